@@ -1,0 +1,33 @@
+# Notes
+
+## Open questions about the spec
+Each has an answer for now, which the app follows.
+
+- **Who keeps the list of residents?** The brief names nobody, and it can't be the owner, who could then add a false resident and read unsent letters. So a resident does it, as *steward*. A steward has to be trusted. They could let in a spy, or remove someone and watch which letters lose a pledge.
+- **May a small group send while others are still waiting for their number?** Yes, since the brief lets any of the group send, and that includes a group of one. The sender is first told how many pledges would be left out. Anyone can then start a new letter from the same words.
+- **May neighbors see how a letter is doing?** They see two counts: how many have pledged, and how many could sign now. Someone who keeps changing their own number can learn from those roughly which numbers were chosen, but not by whom.
+- **Who sees the names on a sent letter?** The owner and every resident. Only the signers and the owner see its thread.
+- **Can someone add their name after a letter is sent?** No. Conditions are met at the moment of sending.
+
+## Rules that must always hold
+
+| Who | May see | May do |
+|-|-|-|
+| A visitor, or someone waiting to be let in | How the board works | Ask to join |
+| A resident | Every letter, the two counts, their own pledges, and the names on sent letters | Write a letter, pledge, change or take back their pledge, and send a letter if they're in its group |
+| A signer | Also that letter's thread | Write in it |
+| A steward, who is a resident | Also who has an account. No more about pledges or writers than any resident | Let people in, invite and remove them, correct names, choose other stewards, and take down an unsent letter |
+| The owner | Sent letters, their signers and their threads | Write in those threads |
+
+1. My name goes on a letter only if I pledged, and only if it has at least as many signers as I asked for, counting me.
+2. A letter is signed by the largest group whose numbers are all met together. Nobody who could be in it is left out.
+3. Only someone in that group can send the letter, and it's sent once.
+4. Once anyone has pledged, the wording never changes, even if every pledge is taken back. What's sent is what was pledged to.
+5. Nobody else can make or change my pledge. It goes only if I take it back, if I'm removed from the board, or if the letter is sent or taken down.
+6. The owner can't tell that an unsent letter or an unmet pledge exists, or who has an account.
+7. Nobody is shown who wrote a letter, who pressed Send, or whose a pledge is until its name is on a sent letter. Nobody is shown my number.
+8. A sent letter and its signatures never change.
+9. Only a letter's signers and the owner can read or write in its thread. Nobody writes under another's name, and a message is never changed.
+10. Only a steward lets someone in. A resident's account never becomes the owner's, and the owner's never becomes a resident's or a steward's.
+
+## Other rules that a user would notice
