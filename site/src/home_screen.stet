@@ -1,0 +1,26 @@
+// The first screen, which depends on who is looking.
+import icons { Icon }
+import ../../src/account
+import ./layout { Shell }
+
+view Home() at "/" in Shell {
+  live me = await Server.account.me()
+
+  if @me.standing is :waiting {
+    <Waiting/>
+  } else {
+    <main class="flow"><h1>"Letters"</h1></main>
+  }
+}
+
+view Waiting() {
+  <main class="flow narrow">
+    <div class="card stack waiting">
+      <Icon name={icons.door_open}/>
+      <h1>"A steward will let you in"</h1>
+      <p>
+        "Stewards are residents who check that each account belongs to a real neighbor, so that the owner can't read along. Tell yours that you've asked to join. This page will change when you're in."
+      </p>
+    </div>
+  </main>
+}

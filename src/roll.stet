@@ -1,0 +1,30 @@
+// The roll says who each account belongs to, and which side of the table they sit on.
+
+// A form shows the message that follows each `where`.
+pub type Name = Text
+  where not it.is_blank() and it.char_count() <= 80, "Enter a name of up to 80 characters."
+
+// The owner has no lot, so this may be empty.
+pub type Lot = Text where it.char_count() <= 12, "Enter just the lot's number, such as 14 or 7B."
+
+// Anyone who acts for the owner, such as a manager, is on the owner's side.
+pub type Side = resident | owner
+
+// `side` is none until a steward lets them in. Someone who is removed keeps their row, so that they
+// can only come back on the same side.
+pub data Person { name: Name, lot: Lot, side: Side? = none, is_removed: Bool = false }
+
+pub type Standing = waiting | resident | owner | removed
+
+pub fn Person.standing(self) -> Standing {
+  // The rules and the checks of access both call this, so only these would notice a mistake in it.
+  claim (result == :resident) == (@side == some(:resident) and not @is_removed)
+  claim (result == :owner) == (@side == some(:owner) and not @is_removed)
+
+  if @is_removed { return :removed }
+  match @side {
+    none => :waiting
+    some(:resident) => :resident
+    some(:owner) => :owner
+  }
+}

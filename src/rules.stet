@@ -1,0 +1,17 @@
+// What may happen to one row in one change. `State.rules` puts these to every row that a change
+// touches. `was` is none for a row that's being added, and `now` for one that's being removed.
+import ./roll { Person }
+
+// ## The roll
+
+pub fn is_asking_to_join(was: Person?, now: Person?) -> Bool {
+  was is none and now is some(person) and person.side is none
+}
+
+// A resident who became the owner would know what's being planned, and an owner who became a
+// resident could find out.
+pub fn keeps_side(was: Person?, now: Person?) -> Bool {
+  earlier = was else return true
+  later = now else return true
+  earlier.side is none or later.side == earlier.side
+}
