@@ -36,3 +36,7 @@
 fieldset[name=code] { display: contents }
 .waiting { padding: 2.5rem; text-align: center }
 .waiting > svg { width: 3rem; height: 3rem; margin-inline: auto; color: var(--primary-text) }
+
+/* People */
+.newcomer { flex-wrap: wrap }
+.newcomer > .row { flex: 0 1 auto; --gap: 0.25rem }

@@ -14,3 +14,9 @@ pub fn own_entry(db: State, user: User) -> Person {
 pub fn entry(db: State, _steward: Staff, person_id: Str) -> Person {
   db.people.get(person_id) else fail calls.not_found("That person is no longer on the list.")
 }
+
+pub fn newcomer(db: State, steward: Staff, person_id: Str) -> Person {
+  person = entry(db, steward, person_id)
+  if person.side is not none { fail calls.invalid("They have already been let in.") }
+  person
+}

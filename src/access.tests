@@ -27,6 +27,7 @@ fn set_up_people(name: Str) -> Customer {
   (leaver, leaver_id) = invited("left-{name}")
   steward.send(Server.people.set_role(leaver_id, :steward))
   steward.send(Server.people.set_removed(leaver_id, true))
+  _ = (joined("new-{name}"), joined("other-{name}"))
   Customer {
     people: [resident],
     staff: [copy steward],

@@ -3,7 +3,8 @@
 //
 // Nothing here sets a password or an address, since whoever can do that can sign in as anyone, and
 // read their pledges. People choose their own passwords, by a link that's mailed to them.
-import calls
+import calls { Edit }
+import fields
 import server/backend { After, Staff, Tx }
 import server/members
 import server/password_reset
@@ -30,14 +31,18 @@ pub fn add_first_steward() {
 
 pub data Account {
   key id: Text,
-  name: Text,
-  lot: Text,
+  name: Name,
+  lot: Lot,
   email: Text,
   standing: Standing,
   is_steward: Bool,
   is_invited: Bool,
   is_me: Bool,
 }
+
+pub Account is fields.Fields
+
+pub data Details { name: Name, lot: Lot }
 
 export query list(staff: Staff) -> List<Account> {
   db = database.state()
@@ -109,4 +114,24 @@ export mutation set_removed(staff: Staff, edit db: State, edit tx: Tx, id: Text,
   }
 
   db.people.put(id, Person { ..person, is_removed })
+}
+
+// This is the only time that a side is chosen for someone who asked to join.
+export mutation let_in(staff: Staff, edit db: State, id: Text, side: Side) {
+  db.people.put(id, Person { ..access.newcomer(db, staff, id), side })
+}
+
+// This deletes their account, so they can ask again if it was a mistake.
+export mutation turn_away(staff: Staff, edit db: State, edit tx: Tx, id: Text) {
+  _ = access.newcomer(db, staff, id)
+  members.remove_account(edit tx, id, members.as_staff(staff), database)
+  db.people.remove(id)
+}
+
+// People can't change their own name or lot, or they could sign as a neighbor.
+export mutation correct(staff: Staff, edit db: State, id: Text, change: Edit<Details>) -> Details {
+  person = access.entry(db, staff, id)
+  details = change.over(Details { name: person.name, lot: person.lot })
+  db.people.put(id, Person { ..person, name: details.name, lot: details.lot })
+  details
 }

@@ -1,6 +1,6 @@
-import test_tabs
-import server/scenarios { TestClient, anonymous, checkpoint }
-import ./account { mailed_code, signed_in }
+import test_tabs { BrowserTab, css }
+import server/scenarios { TestClient, anonymous, becomes_true, checkpoint }
+import ./account { joined, mailed_code, signed_in }
 import ./main { play }
 import ./people
 import ./reset
@@ -18,22 +18,30 @@ pub fn id_of(steward: TestClient, name: Str) -> Text {
   copy (everyone.first_where(it => it.email == email) else panic("not listed")).id
 }
 
+fn choose(tab: BrowserTab, name: Str, item: Str) {
+  tab.click("Change {name}")
+  tab.click(item)
+}
+
 test "a steward invites a resident, makes them a steward, undoes that, and removes them"
     with scenarios, test_tabs {
   play(() => {
     (tab, since) = (signed_in("admin").open_tab("/"), checkpoint())
     tab.click("People")
+    tab.click("Invite someone")
     tab.type("Their name", "ann")
     tab.type("Their email", "ann@example.com")
     tab.click("Send the invitation")
     anonymous().send(Server.reset.set_password(mailed_code("ann", since), "a-password"))
 
     ann = signed_in("ann")
-    tab.click("Make ann a steward")
+    choose(tab, "ann", "Make a steward")
+    tab.click("Make them a steward")
     expect ann.send(Server.people.list()).size == 2
-    tab.click("End ann's turn as steward")
+    choose(tab, "ann", "End their turn as steward")
     expect ann.send(Server.people.list()) fails e and e.kind is :forbidden
-    tab.click("Remove ann")
+    choose(tab, "ann", "Remove from the board")
+    tab.click("Remove them")
     expect ann.send(Server.people.list()) fails e and e.kind is :signed_out
   })
 }
@@ -56,5 +64,48 @@ test "a steward can remove another, even the first, but not themselves" with sce
     ann.send(Server.people.set_removed(id_of(ann, "admin"), true))
     expect first.send(Server.people.list()) fails e and e.kind is :signed_out
     expect ann.send(Server.people.set_removed(ann_id, true)) fails e and e.kind is :forbidden
+  })
+}
+
+test "a steward lets newcomers in on either side, or turns them away" with scenarios, test_tabs {
+  play(() => {
+    (ann, gil, mal) = (joined("ann", "14").open_tab("/"), joined("gil", ""), joined("mal", "14"))
+    tab = signed_in("admin").open_tab("/people")
+    tab.click("Let ann in")
+    expect becomes_true(15s, () => not ann.is_visible("A steward will let you in"))
+    expect tab.is_visible("Lot 14 already has an account: ann.")
+
+    tab.click("gil is the owner")
+    tab.click("Let them in as the owner")
+    expect gil.send(Server.account.me()).standing is :owner
+    tab.click("Turn mal away")
+    tab.click("Turn them away")
+    expect mal.send(Server.account.me()) fails e and e.kind is :signed_out
+    expect tab.texts(css("tbody .badge")) == ["Resident", "Owner", "Steward"]
+  })
+}
+
+test "a second steward's late decision about a newcomer is refused" with scenarios {
+  play(() => {
+    (steward, ann) = (signed_in("admin"), joined("ann"))
+    id = id_of(steward, "ann")
+    expect ann.send(Server.people.let_in(id, :resident)) fails e and e.kind is :forbidden
+    steward.send(Server.people.let_in(id, :resident))
+    for late in [Server.people.let_in(id, :owner), Server.people.turn_away(id)] {
+      expect steward.send(late) fails e and e.message == "They have already been let in."
+    }
+  })
+}
+
+test "the first steward puts in their own name and lot" with scenarios, test_tabs {
+  play(() => {
+    steward = signed_in("admin")
+    tab = steward.open_tab("/people")
+    choose(tab, "Steward", "Correct the name or lot")
+    tab.type("Full name", "Sam Okafor")
+    tab.type("Lot number", "22")
+    tab.click("Save")
+    me = steward.send(Server.account.me())
+    expect (me.name, me.lot) == ("Sam Okafor", "22")
   })
 }

@@ -2,6 +2,8 @@
 import avatar { Avatar }
 import icons { Icon }
 import router
+import widgets/dialog
+import widgets/toasts
 import ../../src/account
 import ./sign_in { SignInAgain }
 
@@ -46,6 +48,8 @@ pub view Shell(children: view()) in Layout {
       </a>
     </header>
     children()
+    <dialog.ConfirmDialog/>
+    <toasts.ToastList/>
   </div>
 }
 

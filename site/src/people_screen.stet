@@ -1,64 +1,135 @@
 // The stewards' list of accounts. For anyone else the query is refused, and they get the error
 // page.
+import icons { Icon }
+import extra/data_table
+import widgets/dialog
 import ../../src/people { Account }
-import ./layout { Field, Shell }
+import ./layout { Shell }
+import ./people_forms { AccountMenu, DetailsDialog, InvitationDialog }
 
 view PeopleScreen() at "/people" in Shell {
   live everyone = await Server.people.list()
+  live newcomers = @everyone.filter(account => account.standing is :waiting)
+  live members = @everyone.filter(account => account.standing is not :waiting)
+  var is_inviting = false
 
   <title>"People"</title>
   <main class="flow">
-    <h1>"People"</h1>
-    <ul class="list">
-      for account in @everyone { <AccountRow account={account}/> }
-    </ul>
-    <InvitationForm/>
+    <header>
+      <hgroup>
+        <h1>"People"</h1>
+        <p>"Only stewards see this list. Nobody, not even a steward, can look up a pledge."</p>
+      </hgroup>
+      <button class="primary" on.click={@is_inviting = true}>
+        <Icon name={icons.user_plus}/>
+        "Invite someone"
+      </button>
+    </header>
+    if not @newcomers.is_empty() {
+      <div class="card stack">
+        <hgroup>
+          <h2>"Waiting to be let in"</h2>
+          <p>
+            "Residents can read unsent letters, so check with each person that they really asked."
+          </p>
+        </hgroup>
+        <ul class="list">
+          for newcomer in @newcomers { <NewcomerRow newcomer={newcomer} members={@members}/> }
+        </ul>
+      </div>
+    }
+    <AccountTable accounts={@members}/>
+    if @is_inviting { <InvitationDialog on.close={@is_inviting = false}/> }
   </main>
 }
 
-view InvitationForm() {
-  <form
-    class="card"
-    on.submit={
-      await Server.people.invite(form)
-      form.reset()
+view NewcomerRow(newcomer: Account, members: List<Account>) {
+  live same_lot = members.filter(it => it.standing is :resident and it.lot == newcomer.lot)
+
+  action let_in_as_owner() {
+    skip if running
+
+    detail =
+      "They'll see every sent letter and its thread, and nothing else. This can't be changed."
+    if await dialog.confirm(
+      "Is {newcomer.name} the owner, or the owner's manager?",
+      detail: detail,
+      accept: "Let them in as the owner",
+    ) {
+      await Server.people.let_in(newcomer.id, :owner)
     }
-  >
-    <Field label="Their name" name="name" required autocomplete="off"/>
-    <Field label="Their lot" name="lot" autocomplete="off"/>
-    <Field label="Their email" name="email" type="email" required autocomplete="off"/>
-    <label>
-      "They are"
-      <select name="side" value="resident">
-        <option value="resident">"A resident"</option>
-        <option value="owner">"The owner, or the owner's manager"</option>
-      </select>
-    </label>
-    <button class="primary">"Send the invitation"</button>
-  </form>
+  }
+
+  action turn_away() {
+    skip if running
+
+    if await dialog.confirm("Turn {newcomer.name} away?", accept: "Turn them away") {
+      await Server.people.turn_away(newcomer.id)
+    }
+  }
+
+  <li class="newcomer">
+    <div>
+      <strong>{newcomer.name}</strong>
+      <small>
+        if newcomer.lot.is_blank() { "No lot given" } else { "Lot {newcomer.lot}" }
+        " · {newcomer.email}"
+      </small>
+      if not newcomer.lot.is_blank() and not @same_lot.is_empty() {
+        names = @same_lot.map(it => Text(it.name)).join(", ")
+        <small class="warning">"Lot {newcomer.lot} already has an account: {names}."</small>
+      }
+    </div>
+    <div class="row">
+      <button
+        aria-label="Let {newcomer.name} in"
+        on.click={await Server.people.let_in(newcomer.id, :resident)}
+      >
+        "Let in as a resident"
+      </button>
+      <button class="ghost" aria-label="{newcomer.name} is the owner" on.click={let_in_as_owner()}>
+        "This is the owner"
+      </button>
+      <button class="ghost" aria-label="Turn {newcomer.name} away" on.click={turn_away()}>
+        "Turn away"
+      </button>
+    </div>
+  </li>
 }
 
-view AccountRow(account: Account) {
-  <li>
-    <div>{account.name} <small>{account.email}</small></div>
-    if account.is_me { return }
-    if account.is_steward {
-      <button on.click={await Server.people.set_role(account.id, :member)}>
-        "End {account.name}'s turn as steward"
-      </button>
-    } else if account.standing is :resident {
-      <button on.click={await Server.people.set_role(account.id, :steward)}>
-        "Make {account.name} a steward"
-      </button>
+view AccountTable(accounts: List<Account>) {
+  live columns = [
+    data_table.column("name", "Name"),
+    data_table.column("lot", "Lot"),
+    data_table.column("email", "Email"),
+    data_table.column("standing", "Role"),
+    data_table.actions_column("Changes"),
+  ]
+  live table = data_table.table(accounts, account => account.id, @columns, default_sort: "name")
+  var correcting: Text? = none
+
+  <data_table.Search table={@table}/>
+  <data_table.Table table={@table} label="Accounts">
+    view cell(account, field) {
+      match field {
+        "standing" => <RoleBadge account={account}/>
+        "actions" => <AccountMenu account={account} on.correct={@correcting = account.id}/>
+        else => "{@table.cell_text(account, field)}"
+      }
     }
-    is_removed = account.standing is :removed
-    <button on.click={await Server.people.set_removed(account.id, not is_removed)}>
-      if is_removed { "Let {account.name} back in" } else { "Remove {account.name}" }
-    </button>
-    if account.is_invited {
-      <button on.click={await Server.people.cancel_invitation(account.id)}>
-        "Cancel {account.name}'s invitation"
-      </button>
-    }
-  </li>
+  </data_table.Table>
+  <data_table.Footer table={@table}/>
+  if accounts.first_where(it => it.id == @correcting) is some(account) {
+    <DetailsDialog account={account} on.close={@correcting = none}/>
+  }
+}
+
+view RoleBadge(account: Account) {
+  match account.standing {
+    :removed => <span class="badge danger">"Removed"</span>
+    :owner => <span class="badge warning">"Owner"</span>
+    _ if account.is_steward => <span class="badge primary">"Steward"</span>
+    else => <span class="badge">"Resident"</span>
+  }
+  if account.is_invited { <small class="muted">" invited"</small> }
 }
