@@ -31,3 +31,7 @@ Each has an answer for now, which the app follows.
 10. Only a steward lets someone in. A resident's account never becomes the owner's, and the owner's never becomes a resident's or a steward's.
 
 ## Other rules that a user would notice
+- People ask to join with a name, a lot and a confirmed email address, or a steward invites them. Each adult has an account of their own, so a lot may have several.
+- Only a steward can change someone's name or lot, so that nobody signs as a neighbor.
+- The owner's side may have several accounts, as for a manager. They all see the same.
+- A resident may have up to ten unsent letters of their own on the board.

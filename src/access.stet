@@ -2,8 +2,13 @@
 // test the user themselves.
 import calls
 import server/backend { Staff, User }
+import server/private_rows
+import ./letter { UnsentLetter }
+import ./notice { Notice }
 import ./roll { Person }
-import ./state { State }
+import ./state { all_residents, State }
+
+// ## The roll
 
 // This is all that someone may see while they wait to be let in.
 pub fn own_entry(db: State, user: User) -> Person {
@@ -19,4 +24,40 @@ pub fn newcomer(db: State, steward: Staff, person_id: Str) -> Person {
   person = entry(db, steward, person_id)
   if person.side is not none { fail calls.invalid("They have already been let in.") }
   person
+}
+
+// ## Unsent letters
+
+// A caller who is a resident. Only this module can make one, so an export can't skip the check, or
+// ask as someone else.
+pub check Resident { pub readonly id: Text }
+
+// This comes before any letter is looked up, so its refusal tells the owner nothing.
+pub fn resident(db: State, user: User) -> Resident {
+  claim succeeds == (db.standing_of(user.id) == :resident)
+  claim if succeeds { result.id == user.id }
+
+  match db.standing_of(user.id) {
+    :resident => Resident { id: user.id }
+    :owner => fail calls.forbidden("Only residents can do that.")
+    :waiting | :removed => fail calls.forbidden("A steward has to let you in first.")
+  }
+}
+
+pub fn unsent(db: State, _resident: Resident, id: Str) -> UnsentLetter {
+  stored = db.unsent.get(id) else fail calls.not_found("That letter isn't on the board.")
+  copy stored.read(private_rows.read_as(all_residents)) else panic("it was saved for them")
+}
+
+pub fn notices(db: State, reader: Resident) -> List<Notice> {
+  db.unsent.all().keys().map(id => Notice(id, unsent(db, reader, id), reader.id))
+}
+
+pub fn own_letter(db: State, writer: Resident, id: Str) -> UnsentLetter {
+  letter = unsent(db, writer, id)
+  if letter.writer_id != writer.id {
+    fail calls.forbidden("Only the letter's writer can do that.")
+  }
+
+  letter
 }

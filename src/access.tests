@@ -1,9 +1,11 @@
+import calls { Edit }
 import server/access_test { Customer }
 import server/scenarios { anonymous }
 import server/two_worlds
 import ./account { joined, signed_in }
 import ./main { play }
 import ./people { invited }
+import ./writing { post_letter, wording_of }
 
 // This finds each export by itself, and fails if one lets someone see or change what's another's,
 // or use what's only for stewards.
@@ -11,6 +13,7 @@ test "each route keeps people apart" with scenarios {
   set_time_limit(5m)
   access_test.run(play, set_up_people, [
     :shared("/_calls/account/join"), :shared("/_calls/reset/*"),
+    :shared("/_calls/board/*"),
   ])
 }
 
@@ -28,6 +31,9 @@ fn set_up_people(name: Str) -> Customer {
   steward.send(Server.people.set_role(leaver_id, :steward))
   steward.send(Server.people.set_removed(leaver_id, true))
   _ = (joined("new-{name}"), joined("other-{name}"))
+  draft = post_letter(resident, "A draft by {name}")
+  rewording = Edit.of(wording_of("A draft by {name}"), wording_of("A better draft by {name}"))
+  _ = resident.send(Server.writing.reword(draft, rewording))
   Customer {
     people: [resident],
     staff: [copy steward],
@@ -47,6 +53,31 @@ test "only a steward can tell who has an account" with scenarios {
       outsiders: [bo, gil, anonymous()],
       () => steward.post_call(Server.people.invite("Ann", "4", "ann@example.com", :resident)),
       () => steward.post_call(Server.people.invite("Amy", "5", "amy@example.com", :resident)),
+    )
+  })
+}
+
+test "only residents can tell that a letter has been posted" with scenarios {
+  set_time_limit(5m)
+  two_worlds.run(play, worlds => {
+    ((ann, _), (gil, _), wyn) = (invited("ann"), invited("gil", :owner), joined("wyn"))
+    _ = worlds.secretly(
+      owner: ann,
+      outsiders: [gil, wyn, anonymous()],
+      () => ann.post_call(Server.writing.post(wording_of("Potholes"))),
+    )
+  })
+}
+
+test "not even a steward can tell who wrote a letter" with scenarios {
+  set_time_limit(5m)
+  two_worlds.run(play, worlds => {
+    ((ann, _), (bo, _), (cy, _)) = (invited("ann"), invited("bo"), invited("cy"))
+    _ = worlds.secretly_either(
+      owner: ann,
+      outsiders: [cy, signed_in("admin")],
+      () => ann.post_call(Server.writing.post(wording_of("Potholes"))),
+      () => bo.post_call(Server.writing.post(wording_of("Potholes"))),
     )
   })
 }

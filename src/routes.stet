@@ -3,9 +3,11 @@ import server/backend
 import server/http
 import ./account
 import ./account_mail
+import ./board
 import ./people
 import ./reset
 import ./state { database }
+import ./writing
 
 // The log is given none of a call's arguments, so that it can't tie anyone to a letter.
 pub fn config() -> http.Config { http.Config {} }
@@ -13,8 +15,10 @@ pub fn config() -> http.Config { http.Config {} }
 // A file's add_routes serves its queries and mutations.
 pub fn add(edit router: backend.Router) {
   account.add_routes(edit router)
+  board.add_routes(edit router)
   people.add_routes(edit router)
   reset.add_routes(edit router)
+  writing.add_routes(edit router)
   backend.add_sign_out(edit router, database)
   router.background(() => account_mail.send_codes(database))
   router.background(() => account_mail.send_links(database))

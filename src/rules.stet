@@ -1,5 +1,6 @@
 // What may happen to one row in one change. `State.rules` puts these to every row that a change
 // touches. `was` is none for a row that's being added, and `now` for one that's being removed.
+import ./letter { UnsentLetter }
 import ./roll { Person }
 
 // ## The roll
@@ -14,4 +15,13 @@ pub fn keeps_side(was: Person?, now: Person?) -> Bool {
   earlier = was else return true
   later = now else return true
   earlier.side is none or later.side == earlier.side
+}
+
+// ## Unsent letters
+
+pub fn respects_writer(was: UnsentLetter?, now: UnsentLetter?, user_id: Str) -> Bool {
+  earlier = was else return now?.writer_id == user_id
+  later = now else return earlier.writer_id == user_id
+  later.writer_id == earlier.writer_id
+    and (later.wording == earlier.wording or earlier.writer_id == user_id)
 }

@@ -1,14 +1,17 @@
 // What the server saves. Rows are held in memory, and each change is synced to a log on disk before
 // the reply is sent. rules.stet says what each rule means.
 import server/members
+import server/private_rows { Private }
 import server/saved_state
 import server/store
+import ./letter { UnsentLetter }
 import ./roles { Role }
 import ./roll { Person, Standing }
 import ./rules
 
 pub type State {
-  pub people: store.Table<Text, Person> = store.Table(),  // by account id
+  pub people: store.Table<Text, Person> = store.Table(),                 // by account id
+  pub unsent: store.Table<Text, Private<UnsentLetter>> = store.Table(),  // by letter id
 }
 
 pub State is store.Tables
@@ -17,6 +20,17 @@ pub fn State.standing_of(self, person_id: Str) -> Standing {
   claim result == (@people.row(person_id)?.standing() else :removed)
 
   @people.get(person_id)?.standing() else :removed
+}
+
+// Unsent letters belong to the residents together.
+pub const all_residents = "residents"
+
+pub fn State.add_unsent(edit self, id: Str, take letter: UnsentLetter) {
+  @unsent.insert(id, Private(all_residents, letter))
+}
+
+pub fn State.put_unsent(edit self, id: Str, take letter: UnsentLetter) {
+  @unsent.put(id, Private(all_residents, letter))
 }
 
 pub const database = saved_state.Database<State>.new()
@@ -38,7 +52,7 @@ pub State is saved_state.Stored {
   // This runs after every change, and nothing is saved if a rule is broken. Each `proved require`
   // has `stet prove` show that no mutation can break its rule, even one that's added later.
   fn rules(before: State, after: State, edit tx: saved_state.Tx) {
-    State { people } = after  // A new table won't compile until it's listed here.
+    State { people, unsent } = after  // A new table won't compile until it's listed here.
 
     kept_roll = tx.keeps_rule(
       "only a steward lets someone in, or changes the roll",
@@ -53,5 +67,20 @@ pub State is saved_state.Stored {
       people.all_changes(before.people, (_, was, now) => rules.keeps_side(was, now)),
     )
     proved require kept_sides
+
+    is_resident = before.standing_of(tx.user_id) == :resident
+    kept_writers = tx.keeps_rule(
+      "only a resident posts a letter, and only its writer rewords or withdraws it",
+      unsent.all_changes(before.unsent, (_, was, now) => {
+        is_resident and rules.respects_writer(opened(was), opened(now), tx.user_id)
+      }),
+    )
+    proved require kept_writers
   }
+}
+
+// The rules have to look inside private rows, and can't show them to anyone.
+fn opened<T: Copy + Owned>(row: Private<T>?) -> T? {
+  stored = try row
+  copy try stored.read(private_rows.read_as(stored.owner))
 }

@@ -1,14 +1,22 @@
 // These tests break each rule in `State.rules` on purpose. The mutations never do, so nothing else
 // would notice if a rule were weakened or removed.
+import ./letter { Title, Wording }
 import ./roll { Side }
 
-// Sam is the steward, Ann, Bo and Cy are residents, and Gil is the owner. Wyn is waiting.
+// Sam is the steward, Ann, Bo and Cy are residents, and Gil is the owner. Wyn is waiting. Ann has
+// written a letter about the rent.
 fn sample_state() -> State {
   var sample = State {}
   for id in ["sam", "ann", "bo", "cy"] { set_side(edit sample, id, :resident) }
   set_side(edit sample, "gil", :owner)
   set_side(edit sample, "wyn", none)
+  sample.add_unsent("rent", letter_by("ann", "Rent"))
   sample
+}
+
+fn letter_by(writer_id: Str, title: Title) -> UnsentLetter {
+  wording = Wording { topic: :other, title, body: "Please." }
+  UnsentLetter { wording, writer_id, posted_at: Moment.epoch() }
 }
 
 fn set_side(edit db: State, id: Str, side: Side?) {
@@ -40,4 +48,18 @@ test "nobody changes sides" {
   expect broken_by("sam", db => set_side(edit db, "gil", :resident)) == rule
   expect broken_by("sam", db => set_side(edit db, "ann", :owner)) == rule
   expect broken_by("sam", db => set_side(edit db, "gil", none)) == rule
+}
+
+test "only a resident posts a letter, and only its writer rewords or withdraws it" {
+  rule = "only a resident posts a letter, and only its writer rewords or withdraws it"
+  expect broken_by("bo", db => db.put_unsent("new", letter_by("bo", "Trees"))) == ""
+  expect broken_by("bo", db => db.put_unsent("new", letter_by("cy", "Trees"))) == rule
+  outsider = each("gil", "wyn", "")
+  expect broken_by(outsider, db => db.put_unsent("new", letter_by(outsider, "Trees"))) == rule
+
+  expect broken_by("ann", db => db.put_unsent("rent", letter_by("ann", "Fees"))) == ""
+  expect broken_by("bo", db => db.put_unsent("rent", letter_by("ann", "Fees"))) == rule
+  expect broken_by("bo", db => db.put_unsent("rent", letter_by("bo", "Rent"))) == rule
+  expect broken_by("ann", db => db.unsent.remove("rent")) == ""
+  expect broken_by("bo", db => db.unsent.remove("rent")) == rule
 }

@@ -1,0 +1,34 @@
+// Putting a letter on the board, and what its writer can still do with it.
+import calls { Edit }
+import codec
+import server/backend { Now, User }
+import ./access
+import ./letter { UnsentLetter, Wording }
+import ./state { State }
+
+// Nobody can tell who is flooding the board, so there has to be a limit.
+const max_unsent_per_writer = 10
+
+export mutation post(user: User, edit db: State, now: Now, wording: Wording) -> Text {
+  writer = access.resident(db, user)
+  if access.notices(db, writer).count(notice => notice.is_mine) >= max_unsent_per_writer {
+    fail calls.invalid("You have {max_unsent_per_writer} letters on the board, which is the limit.")
+  }
+
+  // The store's own ids count up, so their gaps would tell the owner about unsent letters.
+  id = codec.hex(Random.bytes(12))
+  db.add_unsent(id, UnsentLetter { wording, writer_id: writer.id, posted_at: now })
+  id
+}
+
+export mutation reword(user: User, edit db: State, id: Text, change: Edit<Wording>) -> Wording {
+  letter = access.own_letter(db, access.resident(db, user), id)
+  wording = change.over(letter.wording)
+  db.put_unsent(id, UnsentLetter { ..letter, wording })
+  wording
+}
+
+export mutation withdraw(user: User, edit db: State, id: Text) {
+  _ = access.own_letter(db, access.resident(db, user), id)
+  db.unsent.remove(id)
+}

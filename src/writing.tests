@@ -1,0 +1,58 @@
+import server/scenarios { TestClient, anonymous, kill, start }
+import ./account { joined }
+import ./main { play }
+import ./people { invited }
+import ./board
+
+pub fn wording_of(title: Str) -> Wording {
+  Wording { topic: :roads, title, body: "Please see to this before the winter." }
+}
+
+// Returns the letter's id.
+pub fn post_letter(writer: TestClient, title: Str = "Potholes") -> Text {
+  writer.send(Server.writing.post(wording_of(title)))
+}
+
+test "a letter is posted once, even if it's sent again after the server is killed" with scenarios {
+  play(() => {
+    (ann, _) = invited("ann")
+    same_call = ann.with_header("idempotency-key", "k1")
+    id = post_letter(same_call)
+    kill()
+    start([])
+    expect post_letter(same_call) == id
+    expect ann.send(Server.board.all()).unsent.size == 1
+  })
+}
+
+test "only a resident can post a letter" with scenarios {
+  play(() => {
+    expect post_letter(anonymous()) fails e and e.kind is :signed_out
+    expect post_letter(joined("wyn")) fails e and e.message == "A steward has to let you in first."
+    expect post_letter(invited("gil", :owner).0) fails e
+      and e.message == "Only residents can do that."
+  })
+}
+
+test "only its writer can reword or withdraw a letter" with scenarios {
+  play(() => {
+    ((ann, _), (bo, _)) = (invited("ann"), invited("bo"))
+    id = post_letter(ann)
+    rewording = Server.writing.reword(id, Edit.of(wording_of("Potholes"), wording_of("Ruts")))
+    expect bo.send(rewording) fails e and e.message == "Only the letter's writer can do that."
+    expect bo.send(Server.writing.withdraw(id)) fails e and e.kind is :forbidden
+    _ = ann.send(rewording)
+    expect bo.send(Server.board.all()).unsent[0].wording.title == "Ruts"
+    ann.send(Server.writing.withdraw(id))
+    expect bo.send(Server.board.all()).unsent.is_empty()
+  })
+}
+
+test "one resident can't have more than ten letters on the board" with scenarios {
+  play(() => {
+    ((ann, _), (bo, _)) = (invited("ann"), invited("bo"))
+    for number in 1..=10 { _ = post_letter(ann, "Letter {number}") }
+    expect post_letter(ann) fails e and e.message.contains("You have 10 letters")
+    _ = post_letter(bo)
+  })
+}
