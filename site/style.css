@@ -37,6 +37,52 @@ fieldset[name=code] { display: contents }
 .waiting { padding: 2.5rem; text-align: center }
 .waiting > svg { width: 3rem; height: 3rem; margin-inline: auto; color: var(--primary-text) }
 
+/* A main column, with a narrower one beside it if there's room */
+.with-aside { display: grid; gap: 1.75rem; align-items: start }
+@media screen and (min-width: 56rem) {
+  .with-aside { grid-template-columns: minmax(0, 1fr) 22rem }
+}
+.back { display: inline-flex; align-items: center; gap: 0.4rem; justify-self: start; text-decoration: none }
+.tips { color: var(--muted-foreground) }
+.tips :is(h2, strong) { color: var(--foreground) }
+.tools { --gap: 0.5rem; padding-inline: 0.25rem }
+
+/* The board */
+.topic { display: inline-flex; align-items: center; gap: 0.4rem; color: var(--primary-text); font-size: 0.875rem; font-weight: 600 }
+.notices {
+  display: grid;
+  grid-template-columns: repeat(auto-fill, minmax(min(100%, 20rem), 1fr));
+  gap: 1.25rem;
+  margin: 0;
+  padding: 0;
+  list-style: none;
+}
+.notices:empty { display: none }
+.notice { position: relative; display: flex; flex-direction: column; gap: 0.6rem; overflow-wrap: anywhere }
+.notice:hover { border-color: var(--primary) }
+.notice > header { display: flex; justify-content: space-between; align-items: center; gap: 0.5rem }
+.notice h2 { font-size: 1.25rem; line-height: 1.25 }
+.notice h2 a { color: inherit; text-decoration: none }
+.notice h2 a::after { content: ""; position: absolute; inset: 0 }
+.excerpt { display: -webkit-box; -webkit-box-orient: vertical; -webkit-line-clamp: 2; overflow: hidden; color: var(--muted-foreground) }
+
+/* A letter */
+.paper {
+  display: grid;
+  gap: 1.1rem;
+  padding: clamp(1.25rem, 4vw, 3rem);
+  border: 1px solid var(--border);
+  border-radius: 3px;
+  background: var(--card);
+  box-shadow: 0 1px 2px #0001, 0 12px 28px -18px #0005;
+  overflow-wrap: anywhere;
+}
+.paper > header { display: flex; flex-wrap: wrap; justify-content: space-between; gap: 0.5rem; font-size: 0.875rem }
+.paper > footer { display: grid; gap: 0.9rem; padding-top: 1.1rem; border-top: 1px dashed var(--border) }
+.paper h1 { line-height: 1.2 }
+.letter-text { font-family: var(--font-heading); font-size: 1.125rem; line-height: 1.6; white-space: pre-wrap }
+textarea.letter-text { min-height: 16rem; max-height: none }
+
 /* People */
 .newcomer { flex-wrap: wrap }
 .newcomer > .row { flex: 0 1 auto; --gap: 0.25rem }

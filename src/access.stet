@@ -49,7 +49,9 @@ pub fn unsent(db: State, _resident: Resident, id: Str) -> UnsentLetter {
   copy stored.read(private_rows.read_as(all_residents)) else panic("it was saved for them")
 }
 
-pub fn notices(db: State, reader: Resident) -> List<Notice> {
+// Anyone but a resident finds the board empty.
+pub fn notices(db: State, user: User) -> List<Notice> {
+  reader = resident(db, user) catch _ { return [] }
   db.unsent.all().keys().map(id => Notice(id, unsent(db, reader, id), reader.id))
 }
 

@@ -8,7 +8,7 @@ import ./state { State }
 pub data Board { unsent: List<Notice> }
 
 export query all(user: User, db: State) -> Board {
-  notices = access.notices(db, access.resident(db, user))
+  notices = access.notices(db, user)
   Board { unsent: notices.sorted_by(notice => -notice.posted_at.ms()) }
 }
 

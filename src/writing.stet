@@ -11,7 +11,7 @@ const max_unsent_per_writer = 10
 
 export mutation post(user: User, edit db: State, now: Now, wording: Wording) -> Text {
   writer = access.resident(db, user)
-  if access.notices(db, writer).count(notice => notice.is_mine) >= max_unsent_per_writer {
+  if access.notices(db, user).count(notice => notice.is_mine) >= max_unsent_per_writer {
     fail calls.invalid("You have {max_unsent_per_writer} letters on the board, which is the limit.")
   }
 

@@ -1,4 +1,5 @@
-import server/scenarios { TestClient, anonymous, kill, start }
+import test_tabs { css }
+import server/scenarios { TestClient, anonymous, kill, start, wait }
 import ./account { joined }
 import ./main { play }
 import ./people { invited }
@@ -54,5 +55,56 @@ test "one resident can't have more than ten letters on the board" with scenarios
     for number in 1..=10 { _ = post_letter(ann, "Letter {number}") }
     expect post_letter(ann) fails e and e.message.contains("You have 10 letters")
     _ = post_letter(bo)
+  })
+}
+
+// ## Through the page
+
+test "a resident writes a letter, rewords it and withdraws it" with scenarios, test_tabs {
+  play(() => {
+    tab = invited("ann").0.open_tab("/")
+    tab.click("Write a letter")
+    tab.type("Topic", "utilities")
+    tab.type("Subject", "Brown water")
+    tab.type("Letter", " ")
+    tab.click("Show it to my neighbors")
+    expect tab.is_visible("Write up to 5,000 characters.") and tab.value("Subject") == "Brown water"
+    tab.type("Letter", "Please test it.")
+    tab.click("Show it to my neighbors")
+    expect tab.texts(css(".paper .topic")) == ["Water, sewer and power"]
+
+    tab.click("Reword")
+    tab.type("Letter", "Please test it by May.")
+    tab.click("Save")
+    expect tab.texts(css(".paper .body")) == ["Please test it by May."]
+    tab.click("Withdraw")
+    tab.click("Withdraw it")
+    expect tab.address() == "/" and tab.has_text(css(".empty"), "Nothing is on the board.")
+  })
+}
+
+test "a writer is warned before they give away their own lot" with scenarios, test_tabs {
+  play(() => {
+    tab = invited("ann", lot: "14").0.open_tab("/write")
+    tab.type("Letter", "The drain by lot 15 is blocked.")
+    expect tab.count(css(".alert")) == 0
+    tab.type("Letter", "The drain by lot 14 is blocked.")
+    expect tab.has_text(css(".alert"), "This mentions your lot")
+  })
+}
+
+test "a neighbor sees the newest letter first, and none of its writer's tools"
+    with scenarios, test_tabs {
+  play(() => {
+    (ann, _) = invited("ann")
+    for title in ["Rent", "Trees", "Lights"] {
+      _ = post_letter(ann, title)
+      wait(1m)
+    }
+
+    tab = invited("bo").0.open_tab("/")
+    expect tab.texts(css(".notice h2")) == ["Lights", "Trees", "Rent"]
+    tab.click("Trees")
+    expect not tab.is_visible("Reword") and not tab.screen().contains("ann")
   })
 }

@@ -4,9 +4,11 @@ import site
 import ./layout { Layout }
 import ./account_screen
 import ./home_screen
+import ./letter_screen
 import ./people_screen
 import ./reset_screens
 import ./welcome { Welcome }
+import ./writing_screens
 
 const config = site.Config {}
 

@@ -1,15 +1,18 @@
 // The first screen, which depends on who is looking.
 import icons { Icon }
 import ../../src/account
+import ../../src/board
 import ./layout { Shell }
+import ./resident_board { ResidentBoard }
 
 view Home() at "/" in Shell {
   live me = await Server.account.me()
+  live letters = await Server.board.all()
 
-  if @me.standing is :waiting {
-    <Waiting/>
-  } else {
-    <main class="flow"><h1>"Letters"</h1></main>
+  match @me.standing {
+    :resident => <ResidentBoard board={@letters}/>
+    :owner => <main class="flow"><h1>"Letters from residents"</h1></main>
+    :waiting | :removed => <Waiting/>
   }
 }
 

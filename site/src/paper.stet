@@ -1,0 +1,24 @@
+// A letter, drawn as a sheet of paper.
+import locale
+import time
+import ../../src/letter { Wording }
+import ./topics { TopicTag }
+
+// The children go where the signatures do.
+pub view Paper(wording: Wording, dateline: Str, children: view()) {
+  <article class="paper">
+    <header>
+      <TopicTag topic={wording.topic}/>
+      <span class="muted">{dateline}</span>
+    </header>
+    <h1>{wording.title}</h1>
+    <p class="letter-text">"To the owner of the park,"</p>
+    <p class="letter-text body">{wording.body}</p>
+    <footer>children()</footer>
+  </article>
+}
+
+// This leaves out the time of day, which could help someone to guess who was at their screen.
+pub fn day_of(moment: Moment) -> Text {
+  locale.date(locale.local_date(moment) else time.date(moment))
+}

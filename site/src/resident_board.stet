@@ -1,0 +1,37 @@
+// The board, as a resident sees it.
+import icons { Icon }
+import ../../src/board { Board }
+import ../../src/notice { Notice }
+import ./paper { day_of }
+import ./topics { TopicTag }
+
+pub view ResidentBoard(board: Board) {
+  <main class="flow">
+    <header>
+      <hgroup>
+        <h1>"Gathering names"</h1>
+        <p>"Only residents can see these. The owner doesn't know that they exist."</p>
+      </hgroup>
+      <a class="button primary" href="/write"><Icon name={icons.pen_line}/>"Write a letter"</a>
+    </header>
+    if board.unsent.is_empty() {
+      <p class="empty">
+        "Nothing is on the board. If something in the park needs putting right, write the first letter. Your name won't be on it."
+      </p>
+    }
+    <ul class="notices">
+      for notice in board.unsent { <NoticeCard notice={notice}/> }
+    </ul>
+  </main>
+}
+
+view NoticeCard(notice: Notice) {
+  <li class="card notice">
+    <header>
+      <TopicTag topic={notice.wording.topic}/>
+      <small class="muted">{day_of(notice.posted_at)}</small>
+    </header>
+    <h2><a href="/letters/{notice.id}">{notice.wording.title}</a></h2>
+    <p class="excerpt">{notice.wording.body}</p>
+  </li>
+}
