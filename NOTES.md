@@ -35,3 +35,7 @@ Each has an answer for now, which the app follows.
 - Only a steward can change someone's name or lot, so that nobody signs as a neighbor.
 - The owner's side may have several accounts, as for a manager. They all see the same.
 - A resident may have up to ten unsent letters of their own on the board.
+- A pledge's number is from 1 to 999 and counts its maker, so 1 means "even alone". It may be more than there are residents so far.
+- Writing a letter isn't pledging to it.
+- A writer can withdraw their letter only while it has no pledges.
+- Removing someone erases their pledges for good. Their name stays on letters that were already sent.

@@ -1,7 +1,7 @@
 // Who may see and do what. Queries and mutations get their rows from these functions, and don't
 // test the user themselves.
 import calls
-import server/backend { Staff, User }
+import server/backend { Staff, Tx, User }
 import server/private_rows
 import ./letter { UnsentLetter }
 import ./notice { Notice }
@@ -16,12 +16,12 @@ pub fn own_entry(db: State, user: User) -> Person {
 }
 
 // Only a steward may look someone else up.
-pub fn entry(db: State, _steward: Staff, person_id: Str) -> Person {
+pub fn entry(db: State, _staff: Staff, person_id: Str) -> Person {
   db.people.get(person_id) else fail calls.not_found("That person is no longer on the list.")
 }
 
-pub fn newcomer(db: State, steward: Staff, person_id: Str) -> Person {
-  person = entry(db, steward, person_id)
+pub fn newcomer(db: State, staff: Staff, person_id: Str) -> Person {
+  person = entry(db, staff, person_id)
   if person.side is not none { fail calls.invalid("They have already been let in.") }
   person
 }
@@ -42,6 +42,12 @@ pub fn resident(db: State, user: User) -> Resident {
     :owner => fail calls.forbidden("Only residents can do that.")
     :waiting | :removed => fail calls.forbidden("A steward has to let you in first.")
   }
+}
+
+// A steward who touches a letter does so as a resident.
+pub fn steward(db: State, _staff: Staff, tx: Tx) -> Resident {
+  if db.standing_of(tx.user_id) != :resident { fail calls.forbidden("Only residents can do that.") }
+  Resident { id: tx.user_id }
 }
 
 pub fn unsent(db: State, _resident: Resident, id: Str) -> UnsentLetter {

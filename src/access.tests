@@ -5,6 +5,7 @@ import server/two_worlds
 import ./account { joined, signed_in }
 import ./main { play }
 import ./people { invited }
+import ./pledging { make_pledge, pledging }
 import ./writing { post_letter, wording_of }
 
 // This finds each export by itself, and fails if one lets someone see or change what's another's,
@@ -14,6 +15,7 @@ test "each route keeps people apart" with scenarios {
   access_test.run(play, set_up_people, [
     :shared("/_calls/account/join"), :shared("/_calls/reset/*"),
     :shared("/_calls/board/*"),
+    :shared("/_calls/pledging/*"),
   ])
 }
 
@@ -34,6 +36,7 @@ fn set_up_people(name: Str) -> Customer {
   draft = post_letter(resident, "A draft by {name}")
   rewording = Edit.of(wording_of("A draft by {name}"), wording_of("A better draft by {name}"))
   _ = resident.send(Server.writing.reword(draft, rewording))
+  make_pledge(resident, post_letter(resident, "A letter by {name}"), 3)
   Customer {
     people: [resident],
     staff: [copy steward],
@@ -78,6 +81,22 @@ test "not even a steward can tell who wrote a letter" with scenarios {
       outsiders: [cy, signed_in("admin")],
       () => ann.post_call(Server.writing.post(wording_of("Potholes"))),
       () => bo.post_call(Server.writing.post(wording_of("Potholes"))),
+    )
+  })
+}
+
+test "not even the writer or a steward can tell who pledged, or what number they chose"
+    with scenarios {
+  set_time_limit(5m)
+  two_worlds.run(play, worlds => {
+    ((ann, _), (bo, _), (cy, _)) = (invited("ann"), invited("bo"), invited("cy"))
+    id = post_letter(cy)
+    (by_ann, by_bo) = (pledging(ann, id, 5), pledging(bo, id, 9))
+    _ = worlds.secretly_either(
+      owner: ann,
+      outsiders: [cy, signed_in("admin")],
+      () => ann.post_call(by_ann),
+      () => bo.post_call(by_bo),
     )
   })
 }

@@ -1,4 +1,5 @@
 // Letters, as they're saved.
+import ../share/groups { Needed, Pledges }
 
 pub type Topic = rent | utilities | roads | grounds | park_rules | other
 
@@ -11,4 +12,14 @@ pub type Body = Text
 // All that a supporter puts their name to.
 pub data Wording { topic: Topic, title: Title, body: Body }
 
-pub data UnsentLetter { wording: Wording, writer_id: Text, posted_at: Moment }
+// The pledges are inside the letter's private row, since a table's keys aren't private, and whose a
+// pledge is matters more than its number. `is_fixed` says that someone has pledged at some time.
+pub data UnsentLetter {
+  wording: Wording,
+  writer_id: Text,
+  posted_at: Moment,
+  is_fixed: Bool = false,
+  pledges: Pledges = Map(),
+} where is_fixed or pledges.is_empty()
+
+pub fn UnsentLetter.number_of(self, person_id: Str) -> Needed? { copy @pledges.get(person_id) }

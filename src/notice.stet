@@ -1,8 +1,18 @@
 // An unsent letter, as one resident sees it on the board. A notice has no field that could hold
-// anyone else's name.
+// anyone else's name or number.
+import ../share/groups { Needed }
 import ./letter { UnsentLetter, Wording }
 
-pub data Notice { key id: Text, wording: Wording, posted_at: Moment, is_mine: Bool }
+pub data Notice {
+  key id: Text,
+  wording: Wording,
+  posted_at: Moment,
+  is_mine: Bool,
+  is_fixed: Bool,
+  pledged: Int,
+  ready: Int,  // how many would be named if it were sent now
+  my_number: Needed?,
+}
 
 pub fn Notice.new(id: Str, letter: UnsentLetter, reader_id: Str) -> Notice {
   Notice {
@@ -10,5 +20,9 @@ pub fn Notice.new(id: Str, letter: UnsentLetter, reader_id: Str) -> Notice {
     wording: letter.wording,
     posted_at: letter.posted_at,
     is_mine: letter.writer_id == reader_id,
+    is_fixed: letter.is_fixed,
+    pledged: letter.pledges.size,
+    ready: groups.largest_size(letter.pledges),
+    my_number: letter.number_of(reader_id),
   }
 }

@@ -10,6 +10,7 @@ import server/members
 import server/password_reset
 import ./access
 import ./account_mail
+import ./pledging
 import ./roles { Role }
 import ./roll { Lot, Name, Person, Side, Standing }
 import ./state { database, State }
@@ -106,6 +107,7 @@ export mutation set_role(staff: Staff, edit db: State, edit tx: Tx, id: Text, ro
 
 // Someone who is removed, as when they move out, is signed out and can't sign in.
 export mutation set_removed(staff: Staff, edit db: State, edit tx: Tx, id: Text, is_removed: Bool) {
+  steward = access.steward(db, staff, tx)
   person = access.entry(db, staff, id)
   if is_removed {
     members.disable(edit tx, id, members.as_staff(staff), database)
@@ -114,6 +116,7 @@ export mutation set_removed(staff: Staff, edit db: State, edit tx: Tx, id: Text,
   }
 
   db.people.put(id, Person { ..person, is_removed })
+  if is_removed { pledging.erase_pledges_by(edit db, steward, id) }
 }
 
 // This is the only time that a side is chosen for someone who asked to join.

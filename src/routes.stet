@@ -5,6 +5,7 @@ import ./account
 import ./account_mail
 import ./board
 import ./people
+import ./pledging
 import ./reset
 import ./state { database }
 import ./writing
@@ -17,6 +18,7 @@ pub fn add(edit router: backend.Router) {
   account.add_routes(edit router)
   board.add_routes(edit router)
   people.add_routes(edit router)
+  pledging.add_routes(edit router)
   reset.add_routes(edit router)
   writing.add_routes(edit router)
   backend.add_sign_out(edit router, database)

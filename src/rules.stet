@@ -1,7 +1,9 @@
 // What may happen to one row in one change. `State.rules` puts these to every row that a change
 // touches. `was` is none for a row that's being added, and `now` for one that's being removed.
+import ../share/groups { Pledges }
 import ./letter { UnsentLetter }
 import ./roll { Person }
+import ./state { State }
 
 // ## The roll
 
@@ -25,3 +27,27 @@ pub fn respects_writer(was: UnsentLetter?, now: UnsentLetter?, user_id: Str) -> 
   later.writer_id == earlier.writer_id
     and (later.wording == earlier.wording or earlier.writer_id == user_id)
 }
+
+// The letter's type says that one with a pledge `is_fixed`.
+pub fn keeps_wording(was: UnsentLetter?, now: UnsentLetter?) -> Bool {
+  earlier = was else return true
+  later = now else return true
+  not earlier.is_fixed or (later.is_fixed and later.wording == earlier.wording)
+}
+
+pub fn respects_pledges(
+  was: UnsentLetter?,
+  now: UnsentLetter?,
+  user_id: Str,
+  after: State,
+) -> Bool {
+  (earlier, later) = (pledges_to(was), pledges_to(now))
+  none_is_forged = later.all((id, needed) => id == user_id or earlier.get(id) == needed)
+  none_is_lost = earlier.all((id, _) => {
+    id == user_id or later.has(id) or after.standing_of(id) == :removed
+  })
+
+  none_is_forged and none_is_lost
+}
+
+fn pledges_to(letter: UnsentLetter?) -> Pledges { letter?.pledges else Pledges() }

@@ -25,6 +25,8 @@ pub fn State.standing_of(self, person_id: Str) -> Standing {
 // Unsent letters belong to the residents together.
 pub const all_residents = "residents"
 
+pub spec fn State.unsent_row(self, id: Str) -> UnsentLetter? { opened(@unsent.row(id)) }
+
 pub fn State.add_unsent(edit self, id: Str, take letter: UnsentLetter) {
   @unsent.insert(id, Private(all_residents, letter))
 }
@@ -76,6 +78,23 @@ pub State is saved_state.Stored {
       }),
     )
     proved require kept_writers
+
+    kept_wording = tx.keeps_rule(
+      "a letter's wording is fixed once anyone pledges",
+      unsent.all_changes(
+        before.unsent,
+        (_, was, now) => rules.keeps_wording(opened(was), opened(now)),
+      ),
+    )
+    proved require kept_wording
+
+    kept_pledges = tx.keeps_rule(
+      "nobody makes, changes or drops a neighbor's pledge",
+      unsent.all_changes(before.unsent, (_, was, now) => {
+        rules.respects_pledges(opened(was), opened(now), tx.user_id, after)
+      }),
+    )
+    proved require kept_pledges
   }
 }
 

@@ -1,17 +1,26 @@
 // These tests break each rule in `State.rules` on purpose. The mutations never do, so nothing else
 // would notice if a rule were weakened or removed.
+import ../share/groups { Needed }
 import ./letter { Title, Wording }
 import ./roll { Side }
 
 // Sam is the steward, Ann, Bo and Cy are residents, and Gil is the owner. Wyn is waiting. Ann has
-// written a letter about the rent.
+// written two letters. Nobody has pledged to the one about the rent, and three have to the other.
 fn sample_state() -> State {
   var sample = State {}
   for id in ["sam", "ann", "bo", "cy"] { set_side(edit sample, id, :resident) }
   set_side(edit sample, "gil", :owner)
   set_side(edit sample, "wyn", none)
   sample.add_unsent("rent", letter_by("ann", "Rent"))
+  pledges = Map.of_pairs<Text, Needed>([("ann", 2), ("bo", 2), ("cy", 4)])
+  sample.add_unsent("water", UnsentLetter { ..letter_by("ann", "Water"), is_fixed: true, pledges })
   sample
+}
+
+fn edit_water(edit db: State, make_edit: fn(edit UnsentLetter)) {
+  var letter = opened(db.unsent.get("water")) else panic("it's in the sample")
+  make_edit(edit letter)
+  db.put_unsent("water", letter)
 }
 
 fn letter_by(writer_id: Str, title: Title) -> UnsentLetter {
@@ -62,4 +71,21 @@ test "only a resident posts a letter, and only its writer rewords or withdraws i
   expect broken_by("bo", db => db.put_unsent("rent", letter_by("bo", "Rent"))) == rule
   expect broken_by("ann", db => db.unsent.remove("rent")) == ""
   expect broken_by("bo", db => db.unsent.remove("rent")) == rule
+}
+
+test "a letter's wording is fixed once anyone pledges" {
+  rule = "a letter's wording is fixed once anyone pledges"
+  expect broken_by("ann", db => edit_water(edit db, it => { it.wording.body = "Or else." })) == rule
+  expect broken_by("ann", db => edit_water(edit db, it => { it.wording.topic = :rent })) == rule
+  expect broken_by("ann", db => db.put_unsent("water", letter_by("ann", "Water"))) == rule
+}
+
+test "nobody makes, changes or drops a neighbor's pledge" {
+  rule = "nobody makes, changes or drops a neighbor's pledge"
+  expect broken_by("cy", db => edit_water(edit db, it => { it.pledges["cy"] = 1 })) == ""
+  expect broken_by("cy", db => edit_water(edit db, it => _ = it.pledges.swap_remove("cy"))) == ""
+  expect broken_by("ann", db => edit_water(edit db, it => { it.pledges[each("cy", "sam")] = 1 }))
+    == rule
+  expect broken_by("sam", db => edit_water(edit db, it => _ = it.pledges.swap_remove("cy"))) == rule
+  expect broken_by("ann", db => db.unsent.remove("water")) == rule
 }

@@ -23,12 +23,20 @@ export mutation post(user: User, edit db: State, now: Now, wording: Wording) -> 
 
 export mutation reword(user: User, edit db: State, id: Text, change: Edit<Wording>) -> Wording {
   letter = access.own_letter(db, access.resident(db, user), id)
+  if letter.is_fixed {
+    fail calls.invalid("Someone has pledged to this letter, so its wording is fixed.")
+  }
+
   wording = change.over(letter.wording)
   db.put_unsent(id, UnsentLetter { ..letter, wording })
   wording
 }
 
 export mutation withdraw(user: User, edit db: State, id: Text) {
-  _ = access.own_letter(db, access.resident(db, user), id)
+  letter = access.own_letter(db, access.resident(db, user), id)
+  if not letter.pledges.is_empty() {
+    fail calls.invalid("This letter has pledges, so it can't be withdrawn.")
+  }
+
   db.unsent.remove(id)
 }

@@ -51,7 +51,7 @@ action remove(account: Account) {
 
   if await dialog.confirm(
     "Remove {account.name} from the board?",
-    detail: "This is for someone who has left the park. They won't be able to sign in.",
+    detail: "This is for someone who has left the park. They won't be able to sign in, and any pledges of theirs are erased.",
     accept: "Remove them",
     is_destructive: true,
   ) {
