@@ -3,13 +3,17 @@
 /* The build works out the page's colors from this one. */
 @palette { color: #2c6a4d; gray: warm }
 
-/* Many residents are older, so the text is a little larger than usual. */
+/* Many residents are older, so the text and the controls are a little larger than usual. */
 :root {
   --font-size: 16.5px;
   --font-heading: Charter, "Bitstream Charter", "Iowan Old Style", Georgia, serif;
+  --spacing: 4.5px;
   --radius: 0.6rem;
   --background: light-dark(#f8f4ea, #171612);
 }
+
+/* These space their parts by a gap. */
+:is(.notice, .paper, .pledge form) > * { margin-block: 0 }
 
 .brand { font-family: var(--font-heading); font-size: 1.15rem }
 .lead { font-size: 1.15rem; color: var(--muted-foreground) }
@@ -61,9 +65,10 @@ fieldset[name=code] { display: contents }
 .notice { position: relative; display: flex; flex-direction: column; gap: 0.6rem; overflow-wrap: anywhere }
 .notice:hover { border-color: var(--primary) }
 .notice > header { display: flex; justify-content: space-between; align-items: center; gap: 0.5rem }
-.notice h2 { font-size: 1.25rem; line-height: 1.25 }
+.notice h2 { font-family: var(--font-heading); font-size: 1.35rem; line-height: 1.2 }
 .notice h2 a { color: inherit; text-decoration: none }
 .notice h2 a::after { content: ""; position: absolute; inset: 0 }
+.notice > footer { display: flex; flex-wrap: wrap; justify-content: space-between; align-items: end; gap: 0.5rem; margin-top: auto; padding-top: 0.5rem }
 .excerpt { display: -webkit-box; -webkit-box-orient: vertical; -webkit-line-clamp: 2; overflow: hidden; color: var(--muted-foreground) }
 
 /* A letter */
@@ -82,6 +87,20 @@ fieldset[name=code] { display: contents }
 .paper h1 { line-height: 1.2 }
 .letter-text { font-family: var(--font-heading); font-size: 1.125rem; line-height: 1.6; white-space: pre-wrap }
 textarea.letter-text { min-height: 16rem; max-height: none }
+
+/* Pledges */
+.tally { display: grid; gap: 0.4rem; font-size: 0.9rem; font-weight: 500 }
+.street { display: flex; flex-wrap: wrap; align-items: end; gap: 0.3rem 0.2rem }
+.house { width: 1.7rem; height: auto; flex: none }
+.paper .house { width: 2.5rem }
+.house .walls { fill: var(--muted); stroke: var(--muted-foreground); stroke-width: 1.2; stroke-linejoin: round; transition: fill 0.4s }
+.house .windows { fill: var(--muted-foreground); opacity: 0.35; transition: fill 0.4s, opacity 0.4s }
+.house.lit .walls { fill: #2c6a4d; stroke: light-dark(#1d4a35, #7fc4a0) }
+.house.lit .windows { fill: #ffd666; opacity: 1 }
+.pledge h2 { font-size: 1.35rem }
+.sentence { display: flex; flex-wrap: wrap; align-items: center; gap: 0.5rem }
+.number-picker { display: inline-flex; align-items: center; gap: 0.25rem }
+.number-picker input { width: 3.6rem; padding-inline: 0.25rem; font: inherit; text-align: center }
 
 /* People */
 .newcomer { flex-wrap: wrap }

@@ -15,6 +15,12 @@ pub fn own_entry(db: State, user: User) -> Person {
   db.people.get(user.id) else panic("every account is on the roll")
 }
 
+// Anyone but a resident gets 0, since even this would tell the owner something.
+pub fn resident_count(db: State, user: User) -> Int {
+  if db.standing_of(user.id) != :resident { return 0 }
+  db.people.all().values().count(person => person.standing() is :resident)
+}
+
 // Only a steward may look someone else up.
 pub fn entry(db: State, _staff: Staff, person_id: Str) -> Person {
   db.people.get(person_id) else fail calls.not_found("That person is no longer on the list.")

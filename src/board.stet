@@ -15,3 +15,5 @@ export query all(user: User, db: State) -> Board {
 export query letter(user: User, db: State, id: Text) -> Notice {
   Notice(id, access.unsent(db, access.resident(db, user), id), user.id)
 }
+
+export query resident_count(user: User, db: State) -> Int { access.resident_count(db, user) }

@@ -1,5 +1,6 @@
 import calls { Edit, ExportCall }
-import server/scenarios { TestClient, anonymous }
+import test_tabs { css }
+import server/scenarios { TestClient, anonymous, becomes_true, wait }
 import ./account { joined, signed_in }
 import ./main { play }
 import ./notice { Notice }
@@ -116,5 +117,75 @@ test "someone who is removed loses every pledge, even if they're let back in" wi
     sam.send(Server.people.set_removed(zed_id, true))
     sam.send(Server.people.set_removed(zed_id, false))
     for id in letters { expect counts(sam, id) == (1, 0) }
+  })
+}
+
+// ## Through the page
+
+test "a resident pledges, sees their number met, raises it and takes it back"
+    with scenarios, test_tabs {
+  play(() => {
+    id = post_letter(signed_in("admin"))
+    _ = supporters(id, [3, 3, 9])
+    tab = invited("Zed", lot: "7B").0.open_tab("/letters/{id}")
+    expect tab.texts(css(".tally p")) == ["3 pledges, not enough yet"]
+    expect tab.has_text(css(".pledge"), "The board has only 5 residents so far")
+
+    tab.type("Signers needed, counting you", "4")
+    tab.click("One fewer")
+    expect tab.has_text(css(".pledge"), "at least 2 others. You'd sign as Zed, Lot 7B.")
+    tab.click("Pledge privately")
+    expect tab.is_visible("You'll sign if 3 do")
+      and tab.has_text(css(".pledge"), "Your number is met.")
+    expect tab.texts(css(".tally p")) == ["4 pledges, 3 ready to sign"]
+    expect (tab.count(css(".house")), tab.count(css(".house.lit"))) == (4, 3)
+
+    tab.click("Change my number")
+    tab.click("One more")
+    tab.click("Save my number")
+    expect tab.is_visible("You'll sign if 4 do") and tab.has_text(css(".pledge"), "isn't met yet")
+    expect tab.count(css(".house.lit")) == 0
+    tab.click("Take it back")
+    expect tab.texts(css(".tally p")) == ["3 pledges, not enough yet"]
+  })
+}
+
+test "a number that's out of range is explained, and nothing is pledged" with scenarios, test_tabs {
+  play(() => {
+    sam = signed_in("admin")
+    id = post_letter(sam)
+    tab = sam.open_tab("/letters/{id}")
+    tab.type("Signers needed, counting you", each("0", "1000"))
+    tab.click("Pledge privately")
+    expect tab.has_text(css(".pledge"), "Choose a number from 1 to 999.")
+    expect counts(sam, id) == (0, 0)
+  })
+}
+
+test "someone whose letter is reworded as they read is stopped once" with scenarios, test_tabs {
+  play(() => {
+    sam = signed_in("admin")
+    id = post_letter(sam)
+    tab = invited("bo").0.open_tab("/letters/{id}")
+    _ = sam.send(Server.writing.reword(id, Edit.of(wording_of("Potholes"), wording_of("Strike"))))
+    expect becomes_true(15s, () => tab.is_visible("Strike"))
+    tab.click("Pledge privately")
+    expect tab.has_text(css("body"), "has changed since") and counts(sam, id) == (0, 0)
+    tab.click("Pledge privately")
+    expect counts(sam, id) == (1, 0)
+  })
+}
+
+test "a pledge is made once, whatever the network does" with scenarios, test_tabs {
+  play(() => {
+    sam = signed_in("admin")
+    tab = sam.open_tab("/letters/{post_letter(sam)}")
+    tab.set_network(each(:lost_request(1), :lost_reply(1), :repeat(5s)))
+    tab.click("Pledge privately")
+    wait(45s)
+    expect not tab.is_visible("Reword") and not tab.is_visible("Withdraw")
+    tab.click("All letters")
+    expect tab.texts(css(".notice .tally p")) == ["1 pledge, not enough yet"]
+    expect tab.texts(css(".notice .badge")) == ["You'll sign if 10 do"]
   })
 }

@@ -2,13 +2,18 @@
 import icons { Icon }
 import router
 import widgets/dialog
+import ../../src/account
 import ../../src/board
 import ../../src/notice { Notice }
 import ../../src/writing
 import ./layout { Shell }
 import ./paper { Paper, day_of }
+import ./pledge_panel { PledgePanel }
+import ./tally { Tally }
 
 view LetterScreen(id: Text) at "/letters/{id}" in Shell {
+  live me = await Server.account.me()
+  live resident_count = await Server.board.resident_count()
   live notice = await Server.board.letter(id)
 
   <title>{@notice.wording.title}</title>
@@ -16,9 +21,18 @@ view LetterScreen(id: Text) at "/letters/{id}" in Shell {
     <a class="back" href="/"><Icon name={icons.arrow_left}/>"All letters"</a>
     <div class="with-aside">
       <Paper wording={@notice.wording} dateline="Posted {day_of(@notice.posted_at)}">
-        <p class="muted">"Not sent yet. No name appears here until it is."</p>
+        <Tally pledged={@notice.pledged} ready={@notice.ready}/>
+        <small class="muted">
+          "No name appears here until the letter is sent. "
+          if @notice.is_fixed {
+            "The wording is now fixed."
+          } else {
+            "The first pledge fixes the wording."
+          }
+        </small>
       </Paper>
       <aside class="stack">
+        <PledgePanel notice={@notice} me={@me} resident_count={@resident_count}/>
         if @notice.is_mine { <WriterTools notice={@notice}/> }
       </aside>
     </div>
@@ -38,8 +52,12 @@ view WriterTools(notice: Notice) {
   <div class="stack tools">
     <p class="muted">"You wrote this. Nobody else is told that."</p>
     <div class="row">
-      <a class="button small" href="/letters/{notice.id}/edit">"Reword"</a>
-      <button class="small" on.click={withdraw()}>"Withdraw"</button>
+      if not notice.is_fixed {
+        <a class="button small" href="/letters/{notice.id}/edit">"Reword"</a>
+      }
+      if notice.pledged == 0 {
+        <button class="small" on.click={withdraw()}>"Withdraw"</button>
+      }
     </div>
   </div>
 }

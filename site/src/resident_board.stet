@@ -3,6 +3,8 @@ import icons { Icon }
 import ../../src/board { Board }
 import ../../src/notice { Notice }
 import ./paper { day_of }
+import ./pledge_panel { promise_text }
+import ./tally { Tally }
 import ./topics { TopicTag }
 
 pub view ResidentBoard(board: Board) {
@@ -33,5 +35,11 @@ view NoticeCard(notice: Notice) {
     </header>
     <h2><a href="/letters/{notice.id}">{notice.wording.title}</a></h2>
     <p class="excerpt">{notice.wording.body}</p>
+    <footer>
+      <Tally pledged={notice.pledged} ready={notice.ready}/>
+      if notice.my_number is some(needed) {
+        <span class="badge" class.success={needed <= notice.ready}>{promise_text(needed)}</span>
+      }
+    </footer>
   </li>
 }
