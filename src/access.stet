@@ -3,9 +3,11 @@
 import calls
 import server/backend { Staff, Tx, User }
 import server/private_rows
+import ../share/groups { Pledges }
 import ./letter { UnsentLetter }
 import ./notice { Notice }
 import ./roll { Person }
+import ./signed { SignedLetter }
 import ./state { all_residents, State }
 
 // ## The roll
@@ -57,14 +59,19 @@ pub fn steward(db: State, _staff: Staff, tx: Tx) -> Resident {
 }
 
 pub fn unsent(db: State, _resident: Resident, id: Str) -> UnsentLetter {
+  if db.sent.has(id) { fail calls.invalid("This letter has already been sent.") }
   stored = db.unsent.get(id) else fail calls.not_found("That letter isn't on the board.")
   copy stored.read(private_rows.read_as(all_residents)) else panic("it was saved for them")
 }
 
-// Anyone but a resident finds the board empty.
+pub fn notice(db: State, user: User, id: Str) -> Notice? {
+  if db.standing_of(user.id) != :resident or not db.unsent.has(id) { return none }
+  Notice(id, unsent(db, Resident { id: user.id }, id), user.id)
+}
+
 pub fn notices(db: State, user: User) -> List<Notice> {
-  reader = resident(db, user) catch _ { return [] }
-  db.unsent.all().keys().map(id => Notice(id, unsent(db, reader, id), reader.id))
+  if db.standing_of(user.id) != :resident { return [] }
+  db.unsent.all().keys().filter_map(id => notice(db, user, id))
 }
 
 pub fn own_letter(db: State, writer: Resident, id: Str) -> UnsentLetter {
@@ -74,4 +81,23 @@ pub fn own_letter(db: State, writer: Resident, id: Str) -> UnsentLetter {
   }
 
   letter
+}
+
+pub fn check_may_send(sender: Resident, group: Pledges) {
+  claim succeeds == group.has(sender.id)
+
+  if not group.has(sender.id) {
+    fail calls.forbidden("Only someone whose number is met can send this letter.")
+  }
+}
+
+// ## Sent letters
+
+pub fn signed_letter(db: State, user: User, id: Str) -> SignedLetter? {
+  if db.standing_of(user.id) is :waiting | :removed { return none }
+  SignedLetter(id, try db.sent.get(id), user.id)
+}
+
+pub fn signed_letters(db: State, user: User) -> List<SignedLetter> {
+  db.sent.all().keys().filter_map(id => signed_letter(db, user, id))
 }

@@ -6,6 +6,7 @@ import ./account { joined, signed_in }
 import ./main { play }
 import ./people { invited }
 import ./pledging { make_pledge, pledging }
+import ./sending { send_letter, sending }
 import ./writing { post_letter, wording_of }
 
 // This finds each export by itself, and fails if one lets someone see or change what's another's,
@@ -36,7 +37,10 @@ fn set_up_people(name: Str) -> Customer {
   draft = post_letter(resident, "A draft by {name}")
   rewording = Edit.of(wording_of("A draft by {name}"), wording_of("A better draft by {name}"))
   _ = resident.send(Server.writing.reword(draft, rewording))
-  make_pledge(resident, post_letter(resident, "A letter by {name}"), 3)
+  (ready, gone) =
+    (post_letter(resident, "A plea by {name}"), post_letter(resident, "A letter by {name}"))
+  for id in [copy ready, copy gone] { make_pledge(resident, id, 1) }
+  send_letter(resident, gone)
   Customer {
     people: [resident],
     staff: [copy steward],
@@ -98,5 +102,23 @@ test "not even the writer or a steward can tell who pledged, or what number they
       () => ann.post_call(by_ann),
       () => bo.post_call(by_bo),
     )
+  })
+}
+
+test "the owner can't tell that a sent letter had a pledge that wasn't met" with scenarios {
+  set_time_limit(5m)
+  two_worlds.run(play, worlds => {
+    ((ann, _), (bo, _), (gil, _)) = (invited("ann"), invited("bo"), invited("gil", :owner))
+    (first, second) = (post_letter(ann), post_letter(ann))
+    (on_first, on_second) = (pledging(bo, first, 3), pledging(bo, second, 3))
+    _ = worlds.secretly_either(
+      owner: bo,
+      outsiders: [gil],
+      () => bo.post_call(on_first),
+      () => bo.post_call(on_second),
+    )
+
+    make_pledge(ann, first, 1)
+    send_letter(ann, first)
   })
 }

@@ -1,19 +1,27 @@
 // Reading letters.
+import calls
 import server/backend { User }
 import ./access
 import ./notice { Notice }
+import ./signed { SignedLetter }
 import ./state { State }
 
 // The newest letters come first.
-pub data Board { unsent: List<Notice> }
+pub data Board { unsent: List<Notice>, sent: List<SignedLetter> }
+
+pub type Letter = unsent(Notice) | sent(SignedLetter)
 
 export query all(user: User, db: State) -> Board {
-  notices = access.notices(db, user)
-  Board { unsent: notices.sorted_by(notice => -notice.posted_at.ms()) }
+  Board {
+    unsent: access.notices(db, user).sorted_by(notice => -notice.posted_at.ms()),
+    sent: access.signed_letters(db, user).sorted_by(signed => -signed.sent_at.ms()),
+  }
 }
 
-export query letter(user: User, db: State, id: Text) -> Notice {
-  Notice(id, access.unsent(db, access.resident(db, user), id), user.id)
+// For the owner, an unsent letter is the same as one that doesn't exist.
+export query letter(user: User, db: State, id: Text) -> Letter {
+  if access.signed_letter(db, user, id) is some(signed) { return :sent(signed) }
+  :unsent(access.notice(db, user, id) else fail calls.not_found("That letter isn't on the board."))
 }
 
 export query resident_count(user: User, db: State) -> Int { access.resident_count(db, user) }

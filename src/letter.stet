@@ -1,5 +1,6 @@
 // Letters, as they're saved.
 import ../share/groups { Needed, Pledges }
+import ./roll { Lot, Name }
 
 pub type Topic = rent | utilities | roads | grounds | park_rules | other
 
@@ -23,3 +24,8 @@ pub data UnsentLetter {
 } where is_fixed or pledges.is_empty()
 
 pub fn UnsentLetter.number_of(self, person_id: Str) -> Needed? { copy @pledges.get(person_id) }
+
+pub data Signature { name: Name, lot: Lot }
+
+// The signatures are by account id. Nothing here says who wrote the letter or who sent it.
+pub data SentLetter { wording: Wording, sent_at: Moment, signatures: Map<Text, Signature> }

@@ -9,7 +9,8 @@ import ./writing { post_letter, wording_of }
 import ./board
 
 pub fn notice_for(resident: TestClient, id: Str) -> Notice {
-  resident.send(Server.board.letter(id))
+  :unsent(notice) = resident.send(Server.board.letter(id)) else panic("it has been sent")
+  notice
 }
 
 // The call that their page would make, if it were up to date.

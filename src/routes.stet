@@ -7,6 +7,7 @@ import ./board
 import ./people
 import ./pledging
 import ./reset
+import ./sending
 import ./state { database }
 import ./writing
 
@@ -20,6 +21,7 @@ pub fn add(edit router: backend.Router) {
   people.add_routes(edit router)
   pledging.add_routes(edit router)
   reset.add_routes(edit router)
+  sending.add_routes(edit router)
   writing.add_routes(edit router)
   backend.add_sign_out(edit router, database)
   router.background(() => account_mail.send_codes(database))

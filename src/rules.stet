@@ -1,7 +1,7 @@
 // What may happen to one row in one change. `State.rules` puts these to every row that a change
 // touches. `was` is none for a row that's being added, and `now` for one that's being removed.
 import ../share/groups { Pledges }
-import ./letter { UnsentLetter }
+import ./letter { SentLetter, UnsentLetter }
 import ./roll { Person }
 import ./state { State }
 
@@ -51,3 +51,29 @@ pub fn respects_pledges(
 }
 
 fn pledges_to(letter: UnsentLetter?) -> Pledges { letter?.pledges else Pledges() }
+
+// ## Sending
+
+// A letter that's being sent leaves the board, and the rules below take over from those above.
+pub fn is_being_sent(before: State, after: State, id: Str) -> Bool {
+  after.sent.has(id) and not before.sent.has(id)
+}
+
+// This is the harm that must never happen, so it doesn't rely on how the group was found.
+pub fn meets_conditions(unsent: UnsentLetter?, sent: SentLetter?, before: State) -> Bool {
+  pledged = unsent else return false
+  letter = sent else return false
+  letter.signatures.all((id, signature) => {
+    pledged.pledges.get(id) is some(needed)
+      and needed <= letter.signatures.size
+      and before.signature_of(id) == signature
+  })
+}
+
+pub fn is_sent_by_group(unsent: UnsentLetter?, sent: SentLetter?, sender_id: Str) -> Bool {
+  pledged = unsent else return false
+  letter = sent else return false
+  letter.wording == pledged.wording
+    and letter.signatures.size == groups.largest_size(pledged.pledges)
+    and letter.signatures.has(sender_id)
+}

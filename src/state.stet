@@ -4,7 +4,7 @@ import server/members
 import server/private_rows { Private }
 import server/saved_state
 import server/store
-import ./letter { UnsentLetter }
+import ./letter { SentLetter, Signature, UnsentLetter }
 import ./roles { Role }
 import ./roll { Person, Standing }
 import ./rules
@@ -12,6 +12,7 @@ import ./rules
 pub type State {
   pub people: store.Table<Text, Person> = store.Table(),                 // by account id
   pub unsent: store.Table<Text, Private<UnsentLetter>> = store.Table(),  // by letter id
+  pub sent: store.Table<Text, SentLetter> = store.Table(),               // by the same id
 }
 
 pub State is store.Tables
@@ -20,6 +21,16 @@ pub fn State.standing_of(self, person_id: Str) -> Standing {
   claim result == (@people.row(person_id)?.standing() else :removed)
 
   @people.get(person_id)?.standing() else :removed
+}
+
+// Only a resident has one.
+pub fn State.signature_of(self, person_id: Str) -> Signature? {
+  person = try @people.get(person_id)
+  if person.standing() is :resident {
+    Signature { name: person.name, lot: person.lot }
+  } else {
+    none
+  }
 }
 
 // Unsent letters belong to the residents together.
@@ -54,7 +65,7 @@ pub State is saved_state.Stored {
   // This runs after every change, and nothing is saved if a rule is broken. Each `proved require`
   // has `stet prove` show that no mutation can break its rule, even one that's added later.
   fn rules(before: State, after: State, edit tx: saved_state.Tx) {
-    State { people, unsent } = after  // A new table won't compile until it's listed here.
+    State { people, unsent, sent } = after  // A new table won't compile until it's listed here.
 
     kept_roll = tx.keeps_rule(
       "only a steward lets someone in, or changes the roll",
@@ -73,8 +84,9 @@ pub State is saved_state.Stored {
     is_resident = before.standing_of(tx.user_id) == :resident
     kept_writers = tx.keeps_rule(
       "only a resident posts a letter, and only its writer rewords or withdraws it",
-      unsent.all_changes(before.unsent, (_, was, now) => {
-        is_resident and rules.respects_writer(opened(was), opened(now), tx.user_id)
+      unsent.all_changes(before.unsent, (id, was, now) => {
+        rules.is_being_sent(before, after, id)
+          or (is_resident and rules.respects_writer(opened(was), opened(now), tx.user_id))
       }),
     )
     proved require kept_writers
@@ -90,11 +102,33 @@ pub State is saved_state.Stored {
 
     kept_pledges = tx.keeps_rule(
       "nobody makes, changes or drops a neighbor's pledge",
-      unsent.all_changes(before.unsent, (_, was, now) => {
-        rules.respects_pledges(opened(was), opened(now), tx.user_id, after)
+      unsent.all_changes(before.unsent, (id, was, now) => {
+        rules.is_being_sent(before, after, id)
+          or rules.respects_pledges(opened(was), opened(now), tx.user_id, after)
       }),
     )
     proved require kept_pledges
+
+    kept_sent =
+      tx.keeps_rule("a sent letter never changes", sent.all_old_rows(before.sent, _ => false))
+    proved require kept_sent
+
+    kept_conditions = tx.keeps_rule(
+      "a name appears only among as many signers as that person asked for",
+      sent.all_changes(before.sent, (id, _, now) => {
+        rules.meets_conditions(opened(before.unsent.get(id)), now, before)
+      }),
+    )
+    proved require kept_conditions
+
+    kept_sending = tx.keeps_rule(
+      "one of the largest group sends a letter, word for word and with all their names",
+      sent.all_changes(before.sent, (id, _, now) => {
+        not unsent.has(id)
+          and rules.is_sent_by_group(opened(before.unsent.get(id)), now, tx.user_id)
+      }),
+    )
+    proved require kept_sending
   }
 }
 

@@ -34,7 +34,10 @@ fn set_side(edit db: State, id: Str, side: Side?) {
 
 // Returns the name of the first rule that the edit breaks, or "" if it's allowed.
 fn broken_by(user_id: Str, make_edit: fn(edit State)) -> Text {
-  before = sample_state()
+  broken_in(sample_state(), user_id, make_edit)
+}
+
+fn broken_in(before: State, user_id: Str, make_edit: fn(edit State)) -> Text {
   role = if user_id == "sam" { Role.steward } else { Role.member }
   var after = copy before, tx = saved_state.fake_tx(user_id, Moment.epoch(), role.rank())
   make_edit(edit after)
@@ -88,4 +91,47 @@ test "nobody makes, changes or drops a neighbor's pledge" {
     == rule
   expect broken_by("sam", db => edit_water(edit db, it => _ = it.pledges.swap_remove("cy"))) == rule
   expect broken_by("ann", db => db.unsent.remove("water")) == rule
+}
+
+// Moves the letter about water to the sent table, without any of the mutation's checks.
+fn force_send(edit db: State, signer_ids: [Str]) {
+  signatures = Map.of(signer_ids, id => (Text(id), Signature { name: id, lot: "1" }))
+  wording = letter_by("ann", "Water").wording
+  db.sent.put("water", SentLetter { wording, sent_at: Moment.epoch(), signatures })
+  db.unsent.remove("water")
+}
+
+test "a name appears only among as many signers as that person asked for" {
+  rule = "a name appears only among as many signers as that person asked for"
+  expect broken_by("bo", db => force_send(edit db, ["ann", "bo"])) == ""
+  expect broken_by("bo", db => force_send(edit db, ["bo"])) == rule
+  expect broken_by("bo", db => force_send(edit db, ["ann", "bo", "cy"])) == rule
+  expect broken_by("bo", db => force_send(edit db, ["ann", "bo", "cy", "sam"])) == rule
+  expect broken_by("bo", db => {
+    force_send(edit db, ["ann", "bo"])
+    _ = db.sent.update("water", it => { it.signatures["bo"].name = "cy" })
+  }) == rule
+}
+
+test "one of the largest group sends a letter, word for word and with all their names" {
+  rule = "one of the largest group sends a letter, word for word and with all their names"
+  expect broken_by(each("cy", "sam", "gil"), db => force_send(edit db, ["ann", "bo"])) == rule
+  expect broken_by("bo", db => {
+    force_send(edit db, ["ann", "bo"])
+    _ = db.sent.update("water", it => { it.wording.body = "Or else." })
+  }) == rule
+
+  // Once Cy would sign with three, two names are too few.
+  var before = sample_state()
+  edit_water(edit before, it => { it.pledges["cy"] = 3 })
+  expect broken_in(before, "bo", db => force_send(edit db, ["ann", "bo"])) == rule
+}
+
+test "a sent letter never changes" {
+  var before = sample_state()
+  force_send(edit before, ["ann", "bo"])
+  user_id = each("ann", "sam", "gil")
+  rule = "a sent letter never changes"
+  expect broken_in(before, user_id, db => db.sent.remove("water")) == rule
+  expect broken_in(before, user_id, db => force_send(edit db, ["bo"])) == rule
 }

@@ -21,6 +21,10 @@ export mutation post(user: User, edit db: State, now: Now, wording: Wording) -> 
   id
 }
 
+export query own_wording(user: User, db: State, id: Text) -> Wording {
+  access.own_letter(db, access.resident(db, user), id).wording
+}
+
 export mutation reword(user: User, edit db: State, id: Text, change: Edit<Wording>) -> Wording {
   letter = access.own_letter(db, access.resident(db, user), id)
   if letter.is_fixed {

@@ -2,41 +2,49 @@
 import icons { Icon }
 import router
 import widgets/dialog
-import ../../src/account
+import ../../src/account { Me }
 import ../../src/board
 import ../../src/notice { Notice }
 import ../../src/writing
 import ./layout { Shell }
 import ./paper { Paper, day_of }
 import ./pledge_panel { PledgePanel }
+import ./sent_letter { Sent }
 import ./tally { Tally }
 
 view LetterScreen(id: Text) at "/letters/{id}" in Shell {
   live me = await Server.account.me()
   live resident_count = await Server.board.resident_count()
-  live notice = await Server.board.letter(id)
+  live letter = await Server.board.letter(id)
 
-  <title>{@notice.wording.title}</title>
   <main class="flow">
     <a class="back" href="/"><Icon name={icons.arrow_left}/>"All letters"</a>
-    <div class="with-aside">
-      <Paper wording={@notice.wording} dateline="Posted {day_of(@notice.posted_at)}">
-        <Tally pledged={@notice.pledged} ready={@notice.ready}/>
-        <small class="muted">
-          "No name appears here until the letter is sent. "
-          if @notice.is_fixed {
-            "The wording is now fixed."
-          } else {
-            "The first pledge fixes the wording."
-          }
-        </small>
-      </Paper>
-      <aside class="stack">
-        <PledgePanel notice={@notice} me={@me} resident_count={@resident_count}/>
-        if @notice.is_mine { <WriterTools notice={@notice}/> }
-      </aside>
-    </div>
+    match @letter {
+      :unsent(notice) => <Unsent notice={notice} me={@me} resident_count={@resident_count}/>
+      :sent(signed) => <Sent signed={signed}/>
+    }
   </main>
+}
+
+view Unsent(notice: Notice, me: Me, resident_count: Int) {
+  <title>{notice.wording.title}</title>
+  <div class="with-aside">
+    <Paper wording={notice.wording} dateline="Posted {day_of(notice.posted_at)}">
+      <Tally pledged={notice.pledged} ready={notice.ready}/>
+      <small class="muted">
+        "No name appears here until the letter is sent. "
+        if notice.is_fixed {
+          "The wording is now fixed."
+        } else {
+          "The first pledge fixes the wording."
+        }
+      </small>
+    </Paper>
+    <aside class="stack">
+      <PledgePanel notice={notice} me={me} resident_count={resident_count}/>
+      if notice.is_mine { <WriterTools notice={notice}/> }
+    </aside>
+  </div>
 }
 
 view WriterTools(notice: Notice) {

@@ -3,7 +3,6 @@ import editing { Draft }
 import icons { Icon }
 import router
 import ../../src/account { Me }
-import ../../src/board
 import ../../src/letter { Topic, Wording }
 import ../../src/writing
 import ./giveaways { find_giveaway }
@@ -36,8 +35,8 @@ view NewLetter() at "/write" in Shell {
 
 view LetterEditor(id: Text) at "/letters/{id}/edit" in Shell {
   live me = await Server.account.me()
-  live notice = await Server.board.letter(id)
-  var draft = Draft.of(@notice.wording)
+  live wording = await Server.writing.own_wording(id)
+  var draft = Draft.of(@wording)
 
   <title>"Reword your letter"</title>
   <WritingPage heading="Reword your letter">

@@ -1,0 +1,40 @@
+// Sending a letter, which is the only moment at which names appear.
+import calls { Seen }
+import server/backend { Now, User }
+import ../share/groups { Pledges }
+import ./access
+import ./letter { SentLetter, Signature }
+import ./state { State }
+
+// What the sender was told would happen.
+pub data Readiness { id: Text, signers: Int, left_out: Int }
+
+// The unsent letter's row is dropped, and with it who wrote the letter, everyone's number, and
+// every pledge that wasn't met.
+export mutation send(user: User, edit db: State, now: Now, seen: Seen<Readiness>) {
+  (sender, id) = (access.resident(db, user), seen.value.id)
+  letter = access.unsent(db, sender, id)
+  group = groups.largest_group(letter.pledges)
+  access.check_may_send(sender, group)
+  seen.check_unchanged(
+    Readiness { id, signers: group.size, left_out: letter.pledges.size - group.size },
+    message: "The pledges have just changed, so nothing was sent. Check the count, and try again.",
+  )
+
+  signatures = signatures_of(db, group)
+  db.sent.insert(id, SentLetter { wording: letter.wording, sent_at: now, signatures })
+  db.unsent.remove(id)
+}
+
+fn signatures_of(db: State, group: Pledges) -> Map<Text, Signature> {
+  claim result.size == group.size
+  claim every id: Text { result.has(id) == group.has(id) }
+  claim every id, signature in result { db.signature_of(id) == signature }
+
+  var signatures = Map<Text, Signature>()
+  for id, _ in group {
+    signatures[id] = db.signature_of(id) else panic("a leaver's pledges are erased")
+  }
+
+  signatures
+}

@@ -1,0 +1,112 @@
+import calls { ExportCall }
+import tasks
+import server/scenarios { TestClient, anonymous }
+import ./account { joined, signed_in }
+import ./board
+import ./main { play }
+import ./people { id_of, invited }
+import ./pledging { make_pledge, notice_for, pledging, supporters }
+import ./writing { post_letter, wording_of }
+
+// The call that their page would make, if it were up to date.
+pub fn sending(sender: TestClient, id: Str) -> ExportCall<()> {
+  notice = notice_for(sender, id)
+  readiness = Readiness { id, signers: notice.ready, left_out: notice.pledged - notice.ready }
+  Server.sending.send(Seen.of(readiness))
+}
+
+pub fn send_letter(sender: TestClient, id: Str) { sender.send(sending(sender, id)) }
+
+// The names on a letter, or none if it hasn't been sent.
+pub fn names_on(reader: TestClient, id: Str) -> List<Text>? {
+  signed = try reader.send(Server.board.all()).sent.first_where(it => it.id == id)
+  signed.signatures.map(signature => Text(signature.name))
+}
+
+test "a letter goes with just the names of the largest group" with scenarios {
+  play(() => {
+    (sam, (gil, _)) = (signed_in("admin"), invited("gil", :owner))
+    id = post_letter(sam)
+    neighbors = supporters(id, [4, 1, 6, 4, 2])
+    expect names_on(gil, id) is none
+    send_letter(neighbors[each(0, 1, 3, 4)], id)
+    for reader in [gil, copy sam, copy neighbors[2]] {
+      expect names_on(reader, id) == ["Ann", "Bo", "Di", "Ed"]
+    }
+
+    board = sam.send(Server.board.all())
+    expect board.unsent.is_empty() and board.sent[0].wording == wording_of("Potholes")
+  })
+}
+
+test "nobody outside the group can send a letter, not even its writer" with scenarios {
+  play(() => {
+    sam = signed_in("admin")
+    id = post_letter(sam)
+    neighbors = supporters(id, [2, 2, 9])
+    call = sending(sam, id)
+    for outsider in [copy sam, copy neighbors[2], invited("gil", :owner).0, joined("wyn")] {
+      expect outsider.send(call) fails e and e.kind is :forbidden
+    }
+
+    expect anonymous().send(call) fails e and e.kind is :signed_out
+    expect names_on(sam, id) is none
+  })
+}
+
+test "a Send from an old screen is refused once the group has changed" with scenarios {
+  play(() => {
+    id = post_letter(signed_in("admin"))
+    [ann, bo, cy] = supporters(id, [1, 3, 3]) else panic("three were asked for")
+    (by_ann, by_bo) = (sending(ann, id), sending(bo, id))
+    cy.send(Server.pledging.take_back(id))
+    expect bo.send(by_bo) fails e and e.message.contains("whose number is met")
+    expect ann.send(by_ann) fails e and e.message.contains("nothing was sent")
+    send_letter(ann, id)
+    expect names_on(ann, id) == ["Ann"]
+  })
+}
+
+test "a letter that has gone can't be signed, unsigned or sent again" with scenarios {
+  play(() => {
+    sam = signed_in("admin")
+    id = post_letter(sam)
+    [ann, bo] = supporters(id, [2, 2]) else panic("two were asked for")
+    (late_pledge, late_send) = (pledging(sam, id, 1), sending(bo, id))
+    send_letter(ann, id)
+    for call in [late_pledge, late_send, Server.pledging.take_back(id)] {
+      expect bo.send(call) fails e and e.message == "This letter has already been sent."
+    }
+
+    sam.send(Server.people.set_removed(id_of(sam, "bo"), true))
+    expect names_on(ann, id) == ["Ann", "Bo"]
+  })
+}
+
+test "if one leaves as two others send, it goes with all three names or not at all" with scenarios {
+  play(() => {
+    simulate(only: [], () => {
+      id = post_letter(signed_in("admin"))
+      three = supporters(id, [3, 3, 3])
+      calls = [sending(three[0], id), sending(three[1], id), Server.pledging.take_back(id)]
+      replies = tasks.map_index(3, i => three[i].post_call(calls[i]))
+      expect replies.count(reply => reply.status() == 200) == 1
+      if replies[2].status() == 200 {
+        expect names_on(three[0], id) is none
+      } else {
+        expect names_on(three[0], id) == ["Ann", "Bo", "Cy"]
+      }
+    })
+  })
+}
+
+test "a letter is sent once, even if the server crashes or its disk fails" with scenarios {
+  play(() => {
+    id = post_letter(signed_in("admin"))
+    ann = copy supporters(id, [2, 2, 5])[0]
+    (same_call, call) = (ann.with_header("idempotency-key", "send"), sending(ann, id))
+    _ = simulate(() => same_call.post_call(call))
+    same_call.send(call)
+    expect names_on(ann, id) == ["Ann", "Bo"] and ann.send(Server.board.all()).unsent.is_empty()
+  })
+}

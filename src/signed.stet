@@ -1,0 +1,24 @@
+// A sent letter, as the owner or a resident sees it.
+import unicode
+import ./letter { SentLetter, Signature, Wording }
+
+pub data SignedLetter {
+  key id: Text,
+  wording: Wording,
+  sent_at: Moment,
+  signatures: List<Signature>,
+  is_signed_by_me: Bool,
+}
+
+pub fn SignedLetter.new(id: Str, letter: SentLetter, reader_id: Str) -> SignedLetter {
+  // They're saved in the order of their pledges, which would show who went first.
+  signatures = letter.signatures.values()
+    .sorted_by(it => (unicode.lower(it.name), Text(it.name), Text(it.lot)))
+  SignedLetter {
+    id,
+    wording: letter.wording,
+    sent_at: letter.sent_at,
+    signatures,
+    is_signed_by_me: letter.signatures.has(reader_id),
+  }
+}
