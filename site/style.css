@@ -71,6 +71,15 @@ fieldset[name=code] { display: contents }
 .notice > footer { display: flex; flex-wrap: wrap; justify-content: space-between; align-items: end; gap: 0.5rem; margin-top: auto; padding-top: 0.5rem }
 .excerpt { display: -webkit-box; -webkit-box-orient: vertical; -webkit-line-clamp: 2; overflow: hidden; color: var(--muted-foreground) }
 
+.next-part { margin-top: 3rem }
+.next-part h2 { font-family: var(--font-heading); font-size: 1.6rem }
+.sent-list > li { position: relative; flex-wrap: wrap; align-items: center; overflow-wrap: anywhere }
+.sent-list h3 { margin: 0 0 0.2rem; font-family: var(--font-heading); font-size: 1.2rem }
+.sent-list h3 a { color: inherit; text-decoration: none }
+.sent-list h3 a::after { content: ""; position: absolute; inset: 0 }
+.sent-list > li:hover h3 { color: var(--primary-text) }
+.sent-list .row { row-gap: 0 }
+
 /* A letter */
 .paper {
   display: grid;
@@ -88,7 +97,17 @@ fieldset[name=code] { display: contents }
 .letter-text { font-family: var(--font-heading); font-size: 1.125rem; line-height: 1.6; white-space: pre-wrap }
 textarea.letter-text { min-height: 16rem; max-height: none }
 
+.signatures { display: grid; grid-template-columns: repeat(auto-fill, minmax(11rem, 1fr)); gap: 0.9rem 1.5rem; margin: 0; padding: 0; list-style: none }
+.signatures li { display: grid; margin: 0; align-content: start }
+.signatures span { border-bottom: 1px solid var(--border); color: light-dark(#1f3a75, #b5c8f5); font-family: var(--font-heading); font-size: 1.25rem; font-style: italic }
+.signatures small { color: var(--muted-foreground) }
+@media print {
+  .back, .with-aside > aside { display: none }
+  .paper { padding: 0; border: 0; box-shadow: none }
+}
+
 /* Pledges */
+.ready { border-color: var(--primary); background: color-mix(in oklab, var(--primary) 9%, var(--card)) }
 .tally { display: grid; gap: 0.4rem; font-size: 0.9rem; font-weight: 500 }
 .street { display: flex; flex-wrap: wrap; align-items: end; gap: 0.3rem 0.2rem }
 .house { width: 1.7rem; height: auto; flex: none }
@@ -97,7 +116,7 @@ textarea.letter-text { min-height: 16rem; max-height: none }
 .house .windows { fill: var(--muted-foreground); opacity: 0.35; transition: fill 0.4s, opacity 0.4s }
 .house.lit .walls { fill: #2c6a4d; stroke: light-dark(#1d4a35, #7fc4a0) }
 .house.lit .windows { fill: #ffd666; opacity: 1 }
-.pledge h2 { font-size: 1.35rem }
+:is(.pledge, .ready, .own-part) h2 { font-size: 1.35rem }
 .sentence { display: flex; flex-wrap: wrap; align-items: center; gap: 0.5rem }
 .number-picker { display: inline-flex; align-items: center; gap: 0.25rem }
 .number-picker input { width: 3.6rem; padding-inline: 0.25rem; font: inherit; text-align: center }

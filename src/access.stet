@@ -6,7 +6,7 @@ import server/private_rows
 import ../share/groups { Pledges }
 import ./letter { UnsentLetter }
 import ./notice { Notice }
-import ./roll { Person }
+import ./roll { Person, Standing }
 import ./signed { SignedLetter }
 import ./state { all_residents, State }
 
@@ -18,9 +18,9 @@ pub fn own_entry(db: State, user: User) -> Person {
 }
 
 // Anyone but a resident gets 0, since even this would tell the owner something.
-pub fn resident_count(db: State, user: User) -> Int {
+pub fn head_count(db: State, user: User, standing: Standing) -> Int {
   if db.standing_of(user.id) != :resident { return 0 }
-  db.people.all().values().count(person => person.standing() is :resident)
+  db.people.all().values().count(person => person.standing() == standing)
 }
 
 // Only a steward may look someone else up.

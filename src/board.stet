@@ -24,4 +24,11 @@ export query letter(user: User, db: State, id: Text) -> Letter {
   :unsent(access.notice(db, user, id) else fail calls.not_found("That letter isn't on the board."))
 }
 
-export query resident_count(user: User, db: State) -> Int { access.resident_count(db, user) }
+pub data Park { resident_count: Int, has_owner: Bool }
+
+export query park(user: User, db: State) -> Park {
+  Park {
+    resident_count: access.head_count(db, user, :resident),
+    has_owner: access.head_count(db, user, :owner) > 0,
+  }
+}

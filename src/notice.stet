@@ -12,9 +12,14 @@ pub data Notice {
   pledged: Int,
   ready: Int,  // how many would be named if it were sent now
   my_number: Needed?,
+  may_send: Bool,
 }
 
 pub fn Notice.new(id: Str, letter: UnsentLetter, reader_id: Str) -> Notice {
+  // The page offers Send, and says that a number is met, just when the reader is in the group.
+  claim result.may_send == groups.largest_group(letter.pledges).has(reader_id)
+
+  (ready, my_number) = (groups.largest_size(letter.pledges), letter.number_of(reader_id))
   Notice {
     id,
     wording: letter.wording,
@@ -22,7 +27,8 @@ pub fn Notice.new(id: Str, letter: UnsentLetter, reader_id: Str) -> Notice {
     is_mine: letter.writer_id == reader_id,
     is_fixed: letter.is_fixed,
     pledged: letter.pledges.size,
-    ready: groups.largest_size(letter.pledges),
-    my_number: letter.number_of(reader_id),
+    ready,
+    my_number,
+    may_send: my_number is some(needed) and needed <= ready,
   }
 }

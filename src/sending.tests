@@ -1,6 +1,7 @@
 import calls { ExportCall }
 import tasks
-import server/scenarios { TestClient, anonymous }
+import test_tabs { css }
+import server/scenarios { TestClient, anonymous, becomes_true, wait }
 import ./account { joined, signed_in }
 import ./board
 import ./main { play }
@@ -108,5 +109,73 @@ test "a letter is sent once, even if the server crashes or its disk fails" with 
     _ = simulate(() => same_call.post_call(call))
     same_call.send(call)
     expect names_on(ann, id) == ["Ann", "Bo"] and ann.send(Server.board.all()).unsent.is_empty()
+  })
+}
+
+// ## Through the page
+
+test "a signer is told who'd be left off, sends, and the owner's page fills in"
+    with scenarios, test_tabs {
+  play(() => {
+    id = post_letter(signed_in("admin"))
+    (neighbors, (abe, _)) = (supporters(id, [3, 9, 2, 6]), invited("abe", lot: "7B"))
+    make_pledge(abe, id, 3)
+    office = invited("gil", :owner).0.open_tab("/")
+    (left_off, tab) = (neighbors[1].open_tab("/letters/{id}"), abe.open_tab("/"))
+    expect office.is_visible("No letters have been sent to you.")
+    expect not left_off.is_visible("Send to the owner") and tab.is_visible("You can send this")
+
+    tab.click("Potholes")
+    expect tab.has_text(css(".ready"), "You and 2 neighbors can sign together.")
+    tab.click("Send to the owner")
+    expect tab.is_visible("Send it to the owner with 3 names?")
+    expect tab.has_text(css("dialog"), "2 neighbors are waiting for more signers")
+    tab.click("Send it")
+    expect tab.is_visible("You signed this")
+    expect becomes_true(15s, () => left_off.is_visible("Your name isn't on this"))
+
+    expect becomes_true(15s, () => office.texts(css(".facts")) == ["3 signers · Mar 1, 2027"])
+    office.click("Potholes")
+    expect office.is_visible("Signed by 3 residents")
+    expect office.texts(css(".signatures span")) == ["abe", "Ann", "Cy"]
+    expect office.texts(css(".signatures small")) == ["Lot 7B", "Lot 1", "Lot 3"]
+    tab.click("All letters")
+    expect tab.texts(css(".facts")) == ["3 signers, including you · Mar 1, 2027"]
+  })
+}
+
+test "nothing is sent if the group shrinks while the sender is being asked"
+    with scenarios, test_tabs {
+  play(() => {
+    id = post_letter(signed_in("admin"))
+    [ann, bo] = supporters(id, [1, 2]) else panic("two were asked for")
+    tab = ann.open_tab("/letters/{id}")
+    expect tab.has_text(css(".ready"), "The owner has no account yet.")
+    tab.click("Send to the owner")
+    bo.send(Server.pledging.take_back(id))
+    wait(each(0s, 15s))
+    tab.click("Send it")
+    expect names_on(ann, id) is none and tab.has_text(css("body"), "changed")
+  })
+}
+
+test "the owner's link to an unsent letter leads nowhere" with scenarios, test_tabs {
+  play(() => {
+    id = post_letter(signed_in("admin"))
+    tab = invited("gil", :owner).0.open_tab("/letters/{id}")
+    expect tab.is_visible("That letter isn't on the board.")
+  })
+}
+
+test "someone who was left off starts a new letter from the same words" with scenarios, test_tabs {
+  play(() => {
+    id = post_letter(signed_in("admin"))
+    [ann, bo] = supporters(id, [1, 5]) else panic("two were asked for")
+    send_letter(ann, id)
+    tab = bo.open_tab("/letters/{id}")
+    tab.click("Start a new letter from these words")
+    tab.click("Show it to my neighbors")
+    again = copy ann.send(Server.board.all()).unsent[0]
+    expect again.wording == wording_of("Potholes") and again.pledged == 0 and not again.is_fixed
   })
 }

@@ -2,8 +2,10 @@
 import icons { Icon }
 import ../../src/account
 import ../../src/board
+import ../../src/signed { SignedLetter }
 import ./layout { Shell }
 import ./resident_board { ResidentBoard }
+import ./sent_list { SentList }
 
 view Home() at "/" in Shell {
   live me = await Server.account.me()
@@ -11,9 +13,23 @@ view Home() at "/" in Shell {
 
   match @me.standing {
     :resident => <ResidentBoard board={@letters}/>
-    :owner => <main class="flow"><h1>"Letters from residents"</h1></main>
+    :owner => <Inbox letters={@letters.sent}/>
     :waiting | :removed => <Waiting/>
   }
+}
+
+view Inbox(letters: List<SignedLetter>) {
+  <main class="flow">
+    <hgroup>
+      <h1>"Letters from residents"</h1>
+      <p>"Each comes from a group of your residents. Open one to read it and answer them."</p>
+    </hgroup>
+    if letters.is_empty() {
+      <p class="empty">"No letters have been sent to you."</p>
+    } else {
+      <SentList letters={letters}/>
+    }
+  </main>
 }
 
 view Waiting() {

@@ -3,30 +3,32 @@ import icons { Icon }
 import router
 import widgets/dialog
 import ../../src/account { Me }
-import ../../src/board
+import ../../src/board { Park }
 import ../../src/notice { Notice }
 import ../../src/writing
 import ./layout { Shell }
 import ./paper { Paper, day_of }
 import ./pledge_panel { PledgePanel }
+import ./send_panel { SendPanel }
 import ./sent_letter { Sent }
 import ./tally { Tally }
+import ./writing_screens { ReuseLink }
 
 view LetterScreen(id: Text) at "/letters/{id}" in Shell {
   live me = await Server.account.me()
-  live resident_count = await Server.board.resident_count()
+  live park = await Server.board.park()
   live letter = await Server.board.letter(id)
 
   <main class="flow">
     <a class="back" href="/"><Icon name={icons.arrow_left}/>"All letters"</a>
     match @letter {
-      :unsent(notice) => <Unsent notice={notice} me={@me} resident_count={@resident_count}/>
-      :sent(signed) => <Sent signed={signed}/>
+      :unsent(notice) => <Unsent notice={notice} me={@me} park={@park}/>
+      :sent(signed) => <Sent signed={signed} me={@me}/>
     }
   </main>
 }
 
-view Unsent(notice: Notice, me: Me, resident_count: Int) {
+view Unsent(notice: Notice, me: Me, park: Park) {
   <title>{notice.wording.title}</title>
   <div class="with-aside">
     <Paper wording={notice.wording} dateline="Posted {day_of(notice.posted_at)}">
@@ -41,8 +43,10 @@ view Unsent(notice: Notice, me: Me, resident_count: Int) {
       </small>
     </Paper>
     <aside class="stack">
-      <PledgePanel notice={notice} me={me} resident_count={resident_count}/>
+      if notice.may_send { <SendPanel notice={notice} has_owner={park.has_owner}/> }
+      <PledgePanel notice={notice} me={me} resident_count={park.resident_count}/>
       if notice.is_mine { <WriterTools notice={notice}/> }
+      if notice.is_fixed { <ReuseLink id={notice.id}/> }
     </aside>
   </div>
 }

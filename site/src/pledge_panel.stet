@@ -16,7 +16,7 @@ pub view PledgePanel(notice: Notice, me: Me, resident_count: Int) {
     if notice.my_number is some(needed) and not @is_changing {
       <h2>{promise_text(needed)}</h2>
       <p class="muted">
-        if needed <= notice.ready {
+        if notice.may_send {
           "Your number is met. Any of the group can now send this with your name on it."
         } else {
           "Your number isn't met yet. If this were sent now, your name would be left off."

@@ -4,6 +4,7 @@ import ../../src/board { Board }
 import ../../src/notice { Notice }
 import ./paper { day_of }
 import ./pledge_panel { promise_text }
+import ./sent_list { SentList }
 import ./tally { Tally }
 import ./topics { TopicTag }
 
@@ -18,12 +19,19 @@ pub view ResidentBoard(board: Board) {
     </header>
     if board.unsent.is_empty() {
       <p class="empty">
-        "Nothing is on the board. If something in the park needs putting right, write the first letter. Your name won't be on it."
+        "No letter is gathering names. If something in the park needs putting right, write one. Your name won't be on it."
       </p>
     }
     <ul class="notices">
       for notice in board.unsent { <NoticeCard notice={notice}/> }
     </ul>
+    if not board.sent.is_empty() {
+      <hgroup class="next-part">
+        <h2>"Sent to the owner"</h2>
+        <p>"The owner and every resident can see these, and who signed them."</p>
+      </hgroup>
+      <SentList letters={board.sent}/>
+    }
   </main>
 }
 
@@ -37,8 +45,10 @@ view NoticeCard(notice: Notice) {
     <p class="excerpt">{notice.wording.body}</p>
     <footer>
       <Tally pledged={notice.pledged} ready={notice.ready}/>
-      if notice.my_number is some(needed) {
-        <span class="badge" class.success={needed <= notice.ready}>{promise_text(needed)}</span>
+      if notice.may_send {
+        <span class="badge success">"You can send this"</span>
+      } else if notice.my_number is some(needed) {
+        <span class="badge">{promise_text(needed)}</span>
       }
     </footer>
   </li>

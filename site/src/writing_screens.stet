@@ -3,6 +3,7 @@ import editing { Draft }
 import icons { Icon }
 import router
 import ../../src/account { Me }
+import ../../src/board
 import ../../src/letter { Topic, Wording }
 import ../../src/writing
 import ./giveaways { find_giveaway }
@@ -11,7 +12,30 @@ import ./topics { example_subject, topic_label }
 
 view NewLetter() at "/write" in Shell {
   live me = await Server.account.me()
-  var draft = Draft<Wording>.blank().preset((edit new) => new.topic.set(:rent))
+
+  <NewLetterForm key={1} start={none} me={@me}/>
+}
+
+// Fixed words can't be changed, and a sent letter can't be signed, but either can be copied.
+view CopiedLetter(id: Text) at "/letters/{id}/copy" in Shell {
+  live me = await Server.account.me()
+  live letter = await Server.board.letter(id)
+  live wording = match @letter {
+    :unsent(notice) => copy notice.wording
+    :sent(signed) => copy signed.wording
+  }
+
+  <NewLetterForm key={id} start={@wording} me={@me}/>
+}
+
+pub view ReuseLink(id: Str) {
+  <a class="tools" href="/letters/{id}/copy">"Start a new letter from these words"</a>
+}
+
+view NewLetterForm(start: Wording?, me: Me) {
+  var draft = Draft<Wording>.blank().preset((edit new) => {
+    if start is some(wording) { new.set(wording) } else { new.topic.set(:rent) }
+  })
 
   <title>"Write a letter"</title>
   <WritingPage heading="Write a letter">
@@ -24,7 +48,7 @@ view NewLetter() at "/write" in Shell {
         router.replace("/letters/{id}")
       }
     >
-      <WordingFields wording={edit @draft} me={@me}/>
+      <WordingFields wording={edit @draft} me={me}/>
       <footer>
         <button type="button" on.click={router.push("/")}>"Cancel"</button>
         <button class="primary">"Show it to my neighbors"</button>

@@ -1,0 +1,54 @@
+// The button that sends a letter, for someone in its group.
+import calls
+import icons { Icon }
+import widgets/dialog
+import ../../src/notice { Notice }
+import ../../src/sending { Readiness }
+
+pub view SendPanel(notice: Notice, has_owner: Bool) {
+  live readiness = Readiness {
+    id: notice.id,
+    signers: notice.ready,
+    left_out: notice.pledged - notice.ready,
+  }
+
+  live decision = calls.deciding_on(@readiness)
+
+  <div class="card stack ready">
+    <h2>"Ready to send"</h2>
+    <p>
+      if notice.ready == 1 {
+        "You can send this now, with only your name."
+      } else {
+        "You and {(notice.ready - 1).with_noun("neighbor", "neighbors")} can sign together. Nobody is told who pressed Send."
+      }
+    </p>
+    if not has_owner {
+      <p>
+        "The owner has no account yet. They'll see it once they do, or you can print it for them."
+      </p>
+    }
+    <button
+      class="primary"
+      on.click={
+        if await dialog.confirm(
+          "Send it to the owner with {notice.ready.with_noun("name", "names")}?",
+          detail: warning(@readiness.left_out),
+          accept: "Send it",
+          decline: "Not yet",
+        ) {
+          await Server.sending.send(@decision.seen)
+        }
+      }
+    >
+      <Icon name={icons.send}/>
+      "Send to the owner"
+    </button>
+  </div>
+}
+
+fn warning(left_out: Int) -> Text {
+  for_good = "It can't be taken back, and nobody can sign it afterward."
+  if left_out == 0 { return for_good }
+  "{left_out.with_noun("neighbor is", "neighbors are")} waiting for more signers, and would be left off. {for_good}"
+}
