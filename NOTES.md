@@ -42,3 +42,5 @@ Each has an answer for now, which the app follows.
 - Send is refused once if either count has changed since the sender saw it.
 - Signatures are in alphabetical order, with the name and the lot that each signer had when the letter was sent.
 - Sending a letter erases who wrote it, everyone's number, and the pledges that weren't met.
+- A signer's message is from "One of the signers", unless they choose to add their name. The owner's always has theirs.
+- Any signer can mark a matter as settled, without their name. A later message from a signer reopens it, and one from the owner doesn't.

@@ -5,6 +5,7 @@ import server/backend { Staff, Tx, User }
 import server/private_rows
 import ../share/groups { Pledges }
 import ./letter { UnsentLetter }
+import ./message { Author, Message }
 import ./notice { Notice }
 import ./roll { Person, Standing }
 import ./signed { SignedLetter }
@@ -95,9 +96,39 @@ pub fn check_may_send(sender: Resident, group: Pledges) {
 
 pub fn signed_letter(db: State, user: User, id: Str) -> SignedLetter? {
   if db.standing_of(user.id) is :waiting | :removed { return none }
-  SignedLetter(id, try db.sent.get(id), user.id)
+  status = thread(db, user, id).map(messages => message.status_of(messages))
+  SignedLetter(id, try db.sent.get(id), user.id, status)
 }
 
 pub fn signed_letters(db: State, user: User) -> List<SignedLetter> {
   db.sent.all().keys().filter_map(id => signed_letter(db, user, id))
+}
+
+// ## Threads
+
+// Who the user is in a letter's thread, or none if they aren't part of it.
+fn part_in_thread(db: State, user: User, id: Str) -> Author? {
+  letter = try db.sent.get(id)
+  person = try db.people.get(user.id)
+  match person.standing() {
+    :resident => Author.signer(try letter.signatures.get(user.id))
+    :owner => Author.owner(person.name)
+    :waiting | :removed => none
+  }
+}
+
+pub fn thread_author(db: State, user: User, id: Str) -> Author {
+  part_in_thread(db, user, id)
+    else fail calls.forbidden("Only a sent letter's signers and the owner can write in its thread.")
+}
+
+pub fn thread(db: State, user: User, id: Str) -> List<Message>? {
+  spec standing = db.standing_of(user.id)
+  claim (result is not none)
+    == (db.sent.row(id) is some(letter)
+      and (standing == :owner or (standing == :resident and letter.signatures.has(user.id))))
+
+  _ = try part_in_thread(db, user, id)
+  reader = private_rows.read_as(id)
+  db.messages.all().under(id).values().filter_map(stored => copy stored.read(reader))
 }

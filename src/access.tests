@@ -1,12 +1,13 @@
 import calls { Edit }
 import server/access_test { Customer }
-import server/scenarios { anonymous }
+import server/scenarios { Reply, TestClient, anonymous }
 import server/two_worlds
 import ./account { joined, signed_in }
 import ./main { play }
 import ./people { invited }
-import ./pledging { make_pledge, pledging }
+import ./pledging { make_pledge, pledging, supporters }
 import ./sending { send_letter, sending }
+import ./threads { Matter, sent_matter, settling }
 import ./writing { post_letter, wording_of }
 
 // This finds each export by itself, and fails if one lets someone see or change what's another's,
@@ -41,6 +42,8 @@ fn set_up_people(name: Str) -> Customer {
     (post_letter(resident, "A plea by {name}"), post_letter(resident, "A letter by {name}"))
   for id in [copy ready, copy gone] { make_pledge(resident, id, 1) }
   send_letter(resident, gone)
+  resident.send(Server.threads.write(gone, "A message by {name}", true))
+  resident.send(settling(gone, 1))
   Customer {
     people: [resident],
     staff: [copy steward],
@@ -121,4 +124,39 @@ test "the owner can't tell that a sent letter had a pledge that wasn't met" with
     make_pledge(ann, first, 1)
     send_letter(ann, first)
   })
+}
+
+test "a neighbor who didn't sign can't tell what happens in the thread" with scenarios {
+  set_time_limit(5m)
+  two_worlds.run(play, worlds => {
+    Matter { id, ann, cy, gil, .. } = sent_matter()
+    _ = worlds.secretly(
+      owner: ann,
+      outsiders: [cy, signed_in("admin")],
+      () => gil.post_call(Server.threads.write(id, "I'll see to it.", true)),
+    )
+  })
+}
+
+test "the owner can't tell which signer sent a letter, or wrote without a name" with scenarios {
+  set_time_limit(5m)
+  two_worlds.run(play, worlds => {
+    (sam, (gil, _)) = (signed_in("admin"), invited("gil", :owner))
+    (id, other) = (post_letter(sam), post_letter(sam))
+    [ann, bo] = supporters(id, [2, 2]) else panic("two were asked for")
+    _ = worlds.secretly_either(
+      owner: ann,
+      outsiders: [gil],
+      () => speak_up(ann, id, other),
+      () => speak_up(bo, id, other),
+    )
+  })
+}
+
+// Someone has to be able to tell the two worlds apart, so the signer also pledges to another
+// letter.
+fn speak_up(signer: TestClient, id: Str, other_id: Str) -> Reply {
+  make_pledge(signer, other_id, 5)
+  send_letter(signer, id)
+  signer.post_call(Server.threads.write(id, "Any news?", false))
 }

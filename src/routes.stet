@@ -9,6 +9,7 @@ import ./pledging
 import ./reset
 import ./sending
 import ./state { database }
+import ./threads
 import ./writing
 
 // The log is given none of a call's arguments, so that it can't tie anyone to a letter.
@@ -22,6 +23,7 @@ pub fn add(edit router: backend.Router) {
   pledging.add_routes(edit router)
   reset.add_routes(edit router)
   sending.add_routes(edit router)
+  threads.add_routes(edit router)
   writing.add_routes(edit router)
   backend.add_sign_out(edit router, database)
   router.background(() => account_mail.send_codes(database))

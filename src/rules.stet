@@ -2,6 +2,7 @@
 // touches. `was` is none for a row that's being added, and `now` for one that's being removed.
 import ../share/groups { Pledges }
 import ./letter { SentLetter, UnsentLetter }
+import ./message { Message }
 import ./roll { Person }
 import ./state { State }
 
@@ -76,4 +77,18 @@ pub fn is_sent_by_group(unsent: UnsentLetter?, sent: SentLetter?, sender_id: Str
   letter.wording == pledged.wording
     and letter.signatures.size == groups.largest_size(pledged.pledges)
     and letter.signatures.has(sender_id)
+}
+
+// ## Threads
+
+pub fn is_own_message(added: Message?, sent: SentLetter?, user_id: Str, before: State) -> Bool {
+  message = added else return false
+  letter = sent else return false
+  user = before.people.get(user_id) else return false
+  match message.author {
+    :a_signer => user.standing() is :resident and letter.signatures.has(user_id)
+    :signer(signature) =>
+      user.standing() is :resident and letter.signatures.get(user_id) == signature
+    :owner(name) => user.standing() is :owner and name == user.name and message.content is :words(_)
+  }
 }

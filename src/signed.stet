@@ -1,6 +1,7 @@
 // A sent letter, as the owner or a resident sees it.
 import unicode
 import ./letter { SentLetter, Signature, Wording }
+import ./message { Status }
 
 pub data SignedLetter {
   key id: Text,
@@ -8,9 +9,15 @@ pub data SignedLetter {
   sent_at: Moment,
   signatures: List<Signature>,
   is_signed_by_me: Bool,
+  status: Status?,  // none for someone who isn't part of its thread
 }
 
-pub fn SignedLetter.new(id: Str, letter: SentLetter, reader_id: Str) -> SignedLetter {
+pub fn SignedLetter.new(
+  id: Str,
+  letter: SentLetter,
+  reader_id: Str,
+  status: Status?,
+) -> SignedLetter {
   // They're saved in the order of their pledges, which would show who went first.
   signatures = letter.signatures.values()
     .sorted_by(it => (unicode.lower(it.name), Text(it.name), Text(it.lot)))
@@ -20,5 +27,6 @@ pub fn SignedLetter.new(id: Str, letter: SentLetter, reader_id: Str) -> SignedLe
     sent_at: letter.sent_at,
     signatures,
     is_signed_by_me: letter.signatures.has(reader_id),
+    status,
   }
 }

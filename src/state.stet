@@ -5,6 +5,7 @@ import server/private_rows { Private }
 import server/saved_state
 import server/store
 import ./letter { SentLetter, Signature, UnsentLetter }
+import ./message { Message }
 import ./roles { Role }
 import ./roll { Person, Standing }
 import ./rules
@@ -13,6 +14,10 @@ pub type State {
   pub people: store.Table<Text, Person> = store.Table(),                 // by account id
   pub unsent: store.Table<Text, Private<UnsentLetter>> = store.Table(),  // by letter id
   pub sent: store.Table<Text, SentLetter> = store.Table(),               // by the same id
+
+  // The key is the letter's id and the message's place in its thread. The letter is the row's
+  // owner.
+  pub messages: store.Table<(Text, Int), Private<Message>> = store.Table(),
 }
 
 pub State is store.Tables
@@ -46,6 +51,10 @@ pub fn State.put_unsent(edit self, id: Str, take letter: UnsentLetter) {
   @unsent.put(id, Private(all_residents, letter))
 }
 
+pub fn State.add_message(edit self, letter_id: Str, take message: Message) {
+  @messages.insert((letter_id, @messages.count_under(letter_id)), Private(letter_id, message))
+}
+
 pub const database = saved_state.Database<State>.new()
 
 // People sign in with an email address that they've shown is theirs. Their session is in a cookie.
@@ -65,7 +74,8 @@ pub State is saved_state.Stored {
   // This runs after every change, and nothing is saved if a rule is broken. Each `proved require`
   // has `stet prove` show that no mutation can break its rule, even one that's added later.
   fn rules(before: State, after: State, edit tx: saved_state.Tx) {
-    State { people, unsent, sent } = after  // A new table won't compile until it's listed here.
+    // A new table won't compile until it's listed here.
+    State { people, unsent, sent, messages } = after
 
     kept_roll = tx.keeps_rule(
       "only a steward lets someone in, or changes the roll",
@@ -129,6 +139,18 @@ pub State is saved_state.Stored {
       }),
     )
     proved require kept_sending
+
+    kept_messages =
+      tx.keeps_rule("a message never changes", messages.all_old_rows(before.messages, _ => false))
+    proved require kept_messages
+
+    kept_threads = tx.keeps_rule(
+      "only a letter's signers and the owner write in its thread, each as themselves",
+      messages.all_changes(before.messages, (key, _, now) => {
+        rules.is_own_message(opened(now), before.sent.get(key.0), tx.user_id, before)
+      }),
+    )
+    proved require kept_threads
   }
 }
 

@@ -2,6 +2,7 @@
 // would notice if a rule were weakened or removed.
 import ../share/groups { Needed }
 import ./letter { Title, Wording }
+import ./message { Author, Content }
 import ./roll { Side }
 
 // Sam is the steward, Ann, Bo and Cy are residents, and Gil is the owner. Wyn is waiting. Ann has
@@ -134,4 +135,34 @@ test "a sent letter never changes" {
   rule = "a sent letter never changes"
   expect broken_in(before, user_id, db => db.sent.remove("water")) == rule
   expect broken_in(before, user_id, db => force_send(edit db, ["bo"])) == rule
+}
+
+fn said_by(author: Author, content: Content = :words("Hello.")) -> Message {
+  Message { author, content, at: Moment.epoch() }
+}
+
+test "only a letter's signers and the owner write in its thread, each as themselves" {
+  rule = "only a letter's signers and the owner write in its thread, each as themselves"
+  var sent = sample_state()
+  force_send(edit sent, ["ann", "bo"])
+  (as_ann, as_gil) = (said_by(:signer(Signature { name: "ann", lot: "1" })), said_by(:owner("gil")))
+  expect broken_in(sent, "ann", db => db.add_message("water", as_ann)) == ""
+  expect broken_in(sent, "bo", db => db.add_message("water", said_by(:a_signer))) == ""
+  expect broken_in(sent, "gil", db => db.add_message("water", as_gil)) == ""
+
+  expect broken_in(sent, "bo", db => db.add_message("water", as_ann)) == rule
+  expect broken_in(sent, "bo", db => db.add_message("water", said_by(:owner("bo")))) == rule
+  expect broken_in(sent, "gil", db => db.add_message("rent", as_gil)) == rule
+  expect broken_in(sent, "gil", db => db.add_message("water", said_by(:owner("gil"), :settled)))
+    == rule
+  outsider = each("cy", "sam", "gil")
+  expect broken_in(sent, outsider, db => db.add_message("water", said_by(:a_signer))) == rule
+}
+
+test "a message never changes" {
+  var before = sample_state()
+  force_send(edit before, ["ann", "bo"])
+  before.add_message("water", said_by(:owner("gil")))
+  expect broken_in(before, "gil", db => db.messages.remove(("water", 0)))
+    == "a message never changes"
 }

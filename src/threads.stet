@@ -1,0 +1,45 @@
+// The thread between a sent letter's signers and the owner.
+import calls { Seen }
+import server/backend { Now, User }
+import ./access
+import ./message { Author, Content, Message, MessageText }
+import ./state { State }
+
+pub data ShownMessage { author: Author, content: Content, at: Moment }
+
+// It's none for someone who isn't part of it, and for a letter that hasn't been sent.
+export query messages(user: User, db: State, id: Text) -> List<ShownMessage>? {
+  thread = try access.thread(db, user, id)
+  thread.map(it => ShownMessage { author: it.author, content: it.content, at: it.at })
+}
+
+// The owner is always named.
+export mutation write(
+  user: User,
+  edit db: State,
+  now: Now,
+  id: Text,
+  text: MessageText,
+  with_name: Bool,
+) {
+  named = access.thread_author(db, user, id)
+  author = if named is :signer(_) and not with_name { Author.a_signer } else { named }
+  db.add_message(id, Message { author, content: :words(text), at: now })
+}
+
+// How far a signer had read when they chose to call the matter settled.
+pub data Position { id: Text, message_count: Int }
+
+export mutation settle(user: User, edit db: State, now: Now, seen: Seen<Position>) {
+  id = seen.value.id
+  if access.thread_author(db, user, id) is :owner(_) {
+    fail calls.forbidden("Only the signers can say that a matter is settled.")
+  }
+
+  seen.check_unchanged(
+    Position { id, message_count: db.messages.count_under(id) },
+    message: "There's a new message. Read that first.",
+  )
+
+  db.add_message(id, Message { author: :a_signer, content: :settled, at: now })
+}

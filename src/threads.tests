@@ -1,0 +1,87 @@
+import calls { ExportCall }
+import server/scenarios { TestClient, anonymous, kill, start }
+import ./account { joined, signed_in }
+import ./board
+import ./letter { Signature }
+import ./main { play }
+import ./message { Status }
+import ./people { invited }
+import ./pledging { supporters }
+import ./sending { send_letter }
+import ./writing { post_letter }
+
+// Ann and Bo have signed the letter, Cy's pledge wasn't met, and Gil is the owner.
+pub data Matter { id: Text, ann: TestClient, bo: TestClient, cy: TestClient, gil: TestClient }
+
+pub fn sent_matter() -> Matter {
+  (id, (gil, _)) = (post_letter(signed_in("admin")), invited("Gil", :owner))
+  [ann, bo, cy] = supporters(id, [2, 2, 9]) else panic("three were asked for")
+  send_letter(ann, id)
+  Matter { id, ann, bo, cy, gil }
+}
+
+fn authors(reader: TestClient, id: Str) -> List<Author> {
+  (reader.send(Server.threads.messages(id)) else []).map(message => copy message.author)
+}
+
+fn status_for(reader: TestClient) -> Status? { reader.send(Server.board.all()).sent[0].status }
+
+pub fn settling(id: Str, message_count: Int) -> ExportCall<()> {
+  Server.threads.settle(Seen.of(Position { id, message_count }))
+}
+
+test "signers write with or without their names, and the thread outlasts a restart" with scenarios {
+  play(() => {
+    Matter { id, ann, bo, gil, .. } = sent_matter()
+    gil.send(Server.threads.write(id, "Which road?", false))
+    ann.send(Server.threads.write(id, "The east one.", false))
+    bo.send(Server.threads.write(id, "By the mailboxes.", true))
+    kill()
+    start([])
+    by_bo = Author.signer(Signature { name: "Bo", lot: "2" })
+    for reader in [ann, bo, gil] {
+      expect authors(reader, id) == [:owner("Gil"), :a_signer, by_bo]
+    }
+  })
+}
+
+test "nobody else can read or write in a thread, not even the letter's writer" with scenarios {
+  play(() => {
+    Matter { id, ann, cy, .. } = sent_matter()
+    ann.send(Server.threads.write(id, "Any news?", false))
+    for outsider in [cy, signed_in("admin"), joined("wyn")] {
+      expect outsider.send(Server.threads.messages(id)) is none
+      expect outsider.send(Server.threads.write(id, "Me too.", false)) fails e
+        and e.kind is :forbidden
+      expect outsider.send(settling(id, 1)) fails e and e.kind is :forbidden
+    }
+
+    expect anonymous().send(Server.threads.messages(id)) fails e and e.kind is :signed_out
+  })
+}
+
+test "a letter has no thread until it's sent" with scenarios {
+  play(() => {
+    id = post_letter(signed_in("admin"))
+    for person in supporters(id, [1]) + [invited("gil", :owner).0] {
+      expect person.send(Server.threads.messages(id)) is none
+      expect person.send(Server.threads.write(id, "Hello?", true)) fails e and e.kind is :forbidden
+    }
+  })
+}
+
+test "only a signer who has read the whole thread settles a matter, or reopens it" with scenarios {
+  play(() => {
+    Matter { id, ann, bo, cy, gil } = sent_matter()
+    expect status_for(gil) == :waiting_for_owner
+    gil.send(Server.threads.write(id, "It's done.", true))
+    expect status_for(ann) == :answered and status_for(cy) is none
+    expect gil.send(settling(id, 1)) fails e and e.message.contains("Only the signers")
+    expect ann.send(settling(id, 0)) fails e and e.message.contains("There's a new message.")
+    ann.send(settling(id, 1))
+    gil.send(Server.threads.write(id, "Glad to hear it.", true))
+    expect status_for(bo) == :settled
+    bo.send(Server.threads.write(id, "It has washed out again.", false))
+    expect status_for(gil) == :waiting_for_owner
+  })
+}
