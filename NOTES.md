@@ -39,7 +39,7 @@ Each has an answer for now, which the app follows.
 - Writing a letter isn't pledging to it.
 - A writer can withdraw their letter only while it has no pledges.
 - Removing someone erases their pledges for good. Their name stays on letters that were already sent.
-- Send is refused once if either count has changed since the sender saw it.
+- Send is refused if either count has changed since the sender was asked to confirm.
 - Signatures are in alphabetical order, with the name and the lot that each signer had when the letter was sent.
 - Sending a letter erases who wrote it, everyone's number, and the pledges that weren't met.
 - A signer's message is from "One of the signers", unless they choose to add their name. The owner's always has theirs.

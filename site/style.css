@@ -102,7 +102,7 @@ textarea.letter-text { min-height: 16rem; max-height: none }
 .signatures span { border-bottom: 1px solid var(--border); color: light-dark(#1f3a75, #b5c8f5); font-family: var(--font-heading); font-size: 1.25rem; font-style: italic }
 .signatures small { color: var(--muted-foreground) }
 @media print {
-  .back, .with-aside > aside { display: none }
+  .back, .with-aside > aside, .thread { display: none }
   .paper { padding: 0; border: 0; box-shadow: none }
 }
 
@@ -120,6 +120,19 @@ textarea.letter-text { min-height: 16rem; max-height: none }
 .sentence { display: flex; flex-wrap: wrap; align-items: center; gap: 0.5rem }
 .number-picker { display: inline-flex; align-items: center; gap: 0.25rem }
 .number-picker input { width: 3.6rem; padding-inline: 0.25rem; font: inherit; text-align: center }
+
+/* A thread */
+.thread { margin-top: 2.5rem }
+.thread > header { display: flex; flex-wrap: wrap; justify-content: space-between; align-items: center; gap: 0.5rem }
+.thread h2 { font-family: var(--font-heading); font-size: 1.6rem }
+.thread ol { display: grid; gap: 0.75rem; margin: 0; padding: 0; list-style: none }
+.thread li, .thread li > * { margin-block: 0 }
+.message { width: 88%; padding: 0.9rem 1.1rem; border-radius: 0.9rem; background: light-dark(#e3eddf, #1f3229); justify-self: end }
+.message.from-owner { border: 1px solid var(--border); background: var(--card); justify-self: start }
+.message > header { display: flex; flex-wrap: wrap; justify-content: space-between; gap: 0 1rem; padding-bottom: 0.3rem; font-size: 0.9rem }
+.message time { color: var(--muted-foreground) }
+.message p { white-space: pre-wrap; overflow-wrap: anywhere }
+.settled { display: flex; justify-content: center; align-items: center; gap: 0.5rem; padding: 0.5rem; color: var(--primary-text); font-weight: 500 }
 
 /* People */
 .newcomer { flex-wrap: wrap }

@@ -155,7 +155,7 @@ test "nothing is sent if the group shrinks while the sender is being asked"
     bo.send(Server.pledging.take_back(id))
     wait(each(0s, 15s))
     tab.click("Send it")
-    expect names_on(ann, id) is none and tab.has_text(css("body"), "changed")
+    expect names_on(ann, id) is none and tab.has_text(css("body"), "so nothing was sent")
   })
 }
 

@@ -1,5 +1,6 @@
 import calls { ExportCall }
-import server/scenarios { TestClient, anonymous, kill, start }
+import test_tabs { css }
+import server/scenarios { TestClient, anonymous, becomes_true, kill, start, wait }
 import ./account { joined, signed_in }
 import ./board
 import ./letter { Signature }
@@ -83,5 +84,47 @@ test "only a signer who has read the whole thread settles a matter, or reopens i
     expect status_for(bo) == :settled
     bo.send(Server.threads.write(id, "It has washed out again.", false))
     expect status_for(gil) == :waiting_for_owner
+  })
+}
+
+// ## Through the page
+
+test "the owner and a signer talk it over, and the signer settles it" with scenarios, test_tabs {
+  play(() => {
+    Matter { id, ann, cy, gil, .. } = sent_matter()
+    (office, tab) = (gil.open_tab("/"), ann.open_tab("/letters/{id}"))
+    expect office.texts(css(".badge")) == ["Waiting for you"]
+    expect tab.texts(css(".badge")) == ["Waiting for the owner"]
+    office.click("Potholes")
+    office.type("Your message", "Which road?")
+    office.click("Send message")
+    expect office.is_visible("You've answered") and not office.is_visible("Mark as settled")
+    expect becomes_true(15s, () => tab.is_visible("The owner has answered"))
+
+    tab.click(css("[name=with_name]"))
+    for text in ["The east one.", "It's getting worse."] {
+      tab.type("Your message", text)
+      tab.click("Send message")
+    }
+
+    tab.click("Mark as settled")
+    expect becomes_true(15s, () => office.is_visible("Settled"))
+    expect office.texts(css(".message strong"))
+      == ["Gil, for the park", "Ann, Lot 1", "One of the signers"]
+    expect office.texts(css(".message p"))
+      == ["Which road?", "The east one.", "It's getting worse."]
+    expect cy.open_tab("/letters/{id}").count(css(".thread")) == 0
+  })
+}
+
+test "a message is added once, whatever the network does" with scenarios, test_tabs {
+  play(() => {
+    Matter { id, ann, .. } = sent_matter()
+    tab = ann.open_tab("/letters/{id}")
+    tab.type("Your message", "Any news?")
+    tab.set_network(each(:lost_request(1), :lost_reply(1), :repeat(5s)))
+    tab.click("Send message")
+    wait(45s)
+    expect tab.texts(css(".message p")) == ["Any news?"] and tab.value("Your message") == ""
   })
 }

@@ -27,7 +27,7 @@ view Inbox(letters: List<SignedLetter>) {
     if letters.is_empty() {
       <p class="empty">"No letters have been sent to you."</p>
     } else {
-      <SentList letters={letters}/>
+      <SentList letters={letters} is_owner={true}/>
     }
   </main>
 }

@@ -5,6 +5,7 @@ import widgets/dialog
 import ../../src/account { Me }
 import ../../src/board { Park }
 import ../../src/notice { Notice }
+import ../../src/threads
 import ../../src/writing
 import ./layout { Shell }
 import ./paper { Paper, day_of }
@@ -18,12 +19,13 @@ view LetterScreen(id: Text) at "/letters/{id}" in Shell {
   live me = await Server.account.me()
   live park = await Server.board.park()
   live letter = await Server.board.letter(id)
+  live messages = await Server.threads.messages(id)
 
   <main class="flow">
     <a class="back" href="/"><Icon name={icons.arrow_left}/>"All letters"</a>
     match @letter {
       :unsent(notice) => <Unsent notice={notice} me={@me} park={@park}/>
-      :sent(signed) => <Sent signed={signed} me={@me}/>
+      :sent(signed) => <Sent signed={signed} messages={@messages} me={@me}/>
     }
   </main>
 }

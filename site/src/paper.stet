@@ -22,3 +22,7 @@ pub view Paper(wording: Wording, dateline: Str, children: view()) {
 pub fn day_of(moment: Moment) -> Text {
   locale.date(locale.local_date(moment) else time.date(moment))
 }
+
+pub fn signature_text(name: Str, lot: Str) -> Text {
+  if lot.is_blank() { name } else { "{name}, Lot {lot}" }
+}

@@ -6,6 +6,7 @@ import ../../share/groups { max_needed, Needed }
 import ../../src/account { Me }
 import ../../src/notice { Notice }
 import ../../src/pledging { Terms }
+import ./paper { signature_text }
 
 const usual_number = 10
 
@@ -116,8 +117,4 @@ view NumberPicker(edit number: Needed?) {
       <Icon name={icons.plus}/>
     </button>
   </span>
-}
-
-fn signature_text(name: Str, lot: Str) -> Text {
-  if lot.is_blank() { name } else { "{name}, Lot {lot}" }
 }

@@ -30,7 +30,7 @@ pub view ResidentBoard(board: Board) {
         <h2>"Sent to the owner"</h2>
         <p>"The owner and every resident can see these, and who signed them."</p>
       </hgroup>
-      <SentList letters={board.sent}/>
+      <SentList letters={board.sent} is_owner={false}/>
     }
   </main>
 }

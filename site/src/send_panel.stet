@@ -1,18 +1,30 @@
 // The button that sends a letter, for someone in its group.
-import calls
+import calls { Seen }
 import icons { Icon }
 import widgets/dialog
 import ../../src/notice { Notice }
 import ../../src/sending { Readiness }
 
 pub view SendPanel(notice: Notice, has_owner: Bool) {
-  live readiness = Readiness {
-    id: notice.id,
-    signers: notice.ready,
-    left_out: notice.pledged - notice.ready,
-  }
+  // The counts may change while they think it over, so the server is given those in the question.
+  action confirm_and_send() {
+    skip if running
 
-  live decision = calls.deciding_on(@readiness)
+    asked = Readiness {
+      id: notice.id,
+      signers: notice.ready,
+      left_out: notice.pledged - notice.ready,
+    }
+
+    if await dialog.confirm(
+      "Send it to the owner with {asked.signers.with_noun("name", "names")}?",
+      detail: warning(asked.left_out),
+      accept: "Send it",
+      decline: "Not yet",
+    ) {
+      await Server.sending.send(Seen.of(asked))
+    }
+  }
 
   <div class="card stack ready">
     <h2>"Ready to send"</h2>
@@ -28,19 +40,7 @@ pub view SendPanel(notice: Notice, has_owner: Bool) {
         "The owner has no account yet. They'll see it once they do, or you can print it for them."
       </p>
     }
-    <button
-      class="primary"
-      on.click={
-        if await dialog.confirm(
-          "Send it to the owner with {notice.ready.with_noun("name", "names")}?",
-          detail: warning(@readiness.left_out),
-          accept: "Send it",
-          decline: "Not yet",
-        ) {
-          await Server.sending.send(@decision.seen)
-        }
-      }
-    >
+    <button class="primary" on.click={confirm_and_send()}>
       <Icon name={icons.send}/>
       "Send to the owner"
     </button>

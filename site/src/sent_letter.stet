@@ -3,15 +3,22 @@ import icons { Icon }
 import ../../src/account { Me }
 import ../../src/letter { Signature }
 import ../../src/signed { SignedLetter }
+import ../../src/threads { ShownMessage }
 import ./paper { Paper, day_of }
+import ./thread { Thread }
 import ./writing_screens { ReuseLink }
 
-pub view Sent(signed: SignedLetter, me: Me) {
+pub view Sent(signed: SignedLetter, messages: List<ShownMessage>?, me: Me) {
   <title>{signed.wording.title}</title>
   <div class="with-aside">
-    <Paper wording={signed.wording} dateline="Sent {day_of(signed.sent_at)}">
-      <Signatures signatures={signed.signatures}/>
-    </Paper>
+    <div>
+      <Paper wording={signed.wording} dateline="Sent {day_of(signed.sent_at)}">
+        <Signatures signatures={signed.signatures}/>
+      </Paper>
+      if messages is some(thread) and signed.status is some(status) {
+        <Thread id={signed.id} messages={thread} status={status} me={me}/>
+      }
+    </div>
     <aside class="stack">
       if me.standing is :resident { <OwnPart is_signed={signed.is_signed_by_me}/> }
       <button on.click={Window.print()}><Icon name={icons.printer}/>"Print a copy"</button>
@@ -42,6 +49,7 @@ view OwnPart(is_signed: Bool) {
       <p class="muted">
         "If you had pledged, your number wasn't met. That pledge has been erased, and the owner wasn't told of it."
       </p>
+      <p class="muted">"Only the signers and the owner can read the replies."</p>
     }
   </div>
 }

@@ -1,15 +1,16 @@
 // The letters that have been sent, as the owner and the residents both list them.
 import ../../src/signed { SignedLetter }
 import ./paper { day_of }
+import ./thread { StatusBadge }
 import ./topics { TopicTag }
 
-pub view SentList(letters: List<SignedLetter>) {
+pub view SentList(letters: List<SignedLetter>, is_owner: Bool) {
   <ul class="card list sent-list">
-    for signed in letters { <SentRow signed={signed}/> }
+    for signed in letters { <SentRow signed={signed} is_owner={is_owner}/> }
   </ul>
 }
 
-view SentRow(signed: SignedLetter) {
+view SentRow(signed: SignedLetter, is_owner: Bool) {
   <li>
     <div>
       <h3><a href="/letters/{signed.id}">{signed.wording.title}</a></h3>
@@ -22,5 +23,6 @@ view SentRow(signed: SignedLetter) {
         </small>
       </div>
     </div>
+    if signed.status is some(status) { <StatusBadge status={status} is_owner={is_owner}/> }
   </li>
 }
