@@ -44,3 +44,4 @@ Each has an answer for now, which the app follows.
 - Sending a letter erases who wrote it, everyone's number, and the pledges that weren't met.
 - A signer's message is from "One of the signers", unless they choose to add their name. The owner's always has theirs.
 - Any signer can mark a matter as settled, without their name. A later message from a signer reopens it, and one from the owner doesn't.
+- The owner and the signers get an email when a letter is sent, and when the other side writes. It has only a link. There's never mail about an unsent letter.

@@ -1,9 +1,10 @@
 // Sending a letter, which is the only moment at which names appear.
 import calls { Seen }
-import server/backend { Now, User }
+import server/backend { Tx, User }
 import ../share/groups { Pledges }
 import ./access
 import ./letter { SentLetter, Signature }
+import ./news
 import ./state { State }
 
 // What the sender was told would happen.
@@ -11,7 +12,7 @@ pub data Readiness { id: Text, signers: Int, left_out: Int }
 
 // The unsent letter's row is dropped, and with it who wrote the letter, everyone's number, and
 // every pledge that wasn't met.
-export mutation send(user: User, edit db: State, now: Now, seen: Seen<Readiness>) {
+export mutation send(user: User, edit db: State, edit tx: Tx, seen: Seen<Readiness>) {
   (sender, id) = (access.resident(db, user), seen.value.id)
   letter = access.unsent(db, sender, id)
   group = groups.largest_group(letter.pledges)
@@ -22,8 +23,10 @@ export mutation send(user: User, edit db: State, now: Now, seen: Seen<Readiness>
   )
 
   signatures = signatures_of(db, group)
-  db.sent.insert(id, SentLetter { wording: letter.wording, sent_at: now, signatures })
+  db.sent.insert(id, SentLetter { wording: letter.wording, sent_at: tx.now, signatures })
   db.unsent.remove(id)
+  news.tell_owners(db, edit tx, id, :letter_arrived)
+  news.tell_signers(db, edit tx, id, :letter_went)
 }
 
 fn signatures_of(db: State, group: Pledges) -> Map<Text, Signature> {

@@ -1,8 +1,9 @@
 // The thread between a sent letter's signers and the owner.
 import calls { Seen }
-import server/backend { Now, User }
+import server/backend { Now, Tx, User }
 import ./access
 import ./message { Author, Content, Message, MessageText }
+import ./news
 import ./state { State }
 
 pub data ShownMessage { author: Author, content: Content, at: Moment }
@@ -17,14 +18,19 @@ export query messages(user: User, db: State, id: Text) -> List<ShownMessage>? {
 export mutation write(
   user: User,
   edit db: State,
-  now: Now,
+  edit tx: Tx,
   id: Text,
   text: MessageText,
   with_name: Bool,
 ) {
   named = access.thread_author(db, user, id)
   author = if named is :signer(_) and not with_name { Author.a_signer } else { named }
-  db.add_message(id, Message { author, content: :words(text), at: now })
+  db.add_message(id, Message { author, content: :words(text), at: tx.now })
+  if named is :owner(_) {
+    news.tell_signers(db, edit tx, id, :owner_wrote)
+  } else {
+    news.tell_owners(db, edit tx, id, :signers_wrote)
+  }
 }
 
 // How far a signer had read when they chose to call the matter settled.

@@ -22,6 +22,7 @@ pub view SendPanel(notice: Notice, has_owner: Bool) {
       accept: "Send it",
       decline: "Not yet",
     ) {
+      // allow(unchecked-edit): the question has just shown them these counts.
       await Server.sending.send(Seen.of(asked))
     }
   }

@@ -96,8 +96,8 @@ view MessageForm(id: Str, me: Me, children: view()) {
   </form>
 }
 
-// Messages are meant to arrive as they watch, so only one that they haven't been shown stops this.
 view SettleButton(position: Position) {
+  // allow(unchecked-edit): messages are meant to arrive as they watch.
   <button type="button" class="ghost end" on.click={await Server.threads.settle(Seen.of(position))}>
     <Icon name={icons.circle_check}/>
     "Mark as settled"

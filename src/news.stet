@@ -1,0 +1,72 @@
+// Email that tells the owner and the signers to come and look. Others may read a mailbox, so
+// there's never mail about an unsent letter, and none has a name, a subject or a message's text.
+import error
+import json { Json }
+import smtp
+import server/backend { Tx }
+import server/jobs
+import server/mail
+import ./mail_settings
+import ./mail_settings { Mailer }
+import ./state { database, State }
+
+pub table Event  | subject: Str {
+  letter_arrived | "Residents have sent you a letter"
+  letter_went    | "A letter that you pledged to has been sent, with your name"
+  signers_wrote  | "Residents have written about their letter"
+  owner_wrote    | "The owner has answered a letter that you signed"
+}
+
+Event is Json { is_saved = true }
+
+data News { person_id: Text, letter_id: Text, event: Event }
+News is Json { is_saved = true }
+
+data NewsQueue {}
+
+NewsQueue is jobs.Queue {
+  name = "news"
+  Value = News
+}
+
+pub fn tell_owners(db: State, edit tx: Tx, letter_id: Str, event: Event) {
+  owner_ids = db.people.all().keys().filter(id => db.standing_of(id) is :owner)
+  tell(edit tx, owner_ids, letter_id, event)
+}
+
+pub fn tell_signers(db: State, edit tx: Tx, letter_id: Str, event: Event) {
+  letter = db.sent.get(letter_id) else return
+  tell(edit tx, letter.signatures.keys(), letter_id, event)
+}
+
+fn tell(edit tx: Tx, person_ids: [Text], letter_id: Str, event: Event) {
+  for person_id in person_ids {
+    NewsQueue {}.add(edit tx, letter_id, News { person_id, letter_id, event })
+  }
+}
+
+// Sends the news until the server stops. `account_mail` logs what's wrong with the settings.
+pub fn send_all() {
+  mailer = mail_settings.mailer() catch _ { return }
+  site_url = mail_settings.site_url() catch _ { return }
+  NewsQueue {}.run_calls(database, :one_peer, job => send_one(mailer, site_url, job))
+}
+
+fn send_one(mailer: Mailer, site_url: Href, job: jobs.Job<News>) {
+  member = database.members().get(job.value.person_id) else return
+  if member.disabled { return }
+  address =
+    smtp.Address.parse_international(member.name) else fail jobs.give_up(error.other("bad address"))
+
+  link: Href = "{site_url}/letters/{job.value.letter_id}"
+  message = smtp.Mail {
+    sender: smtp.Mailbox { name: "", address: mailer.sender },
+    to: [smtp.Mailbox { name: "", address }],
+    subject: job.value.event.subject,
+    text: "{job.value.event.subject}. Sign in to read it:\n\n{link}\n",
+  }
+
+  with mail.Transport = mailer.relay {
+    jobs.require_sent(mail.try_send(job.idempotency_key, message))
+  }
+}
