@@ -49,7 +49,7 @@ fieldset[name=code] { display: contents }
 .back { display: inline-flex; align-items: center; gap: 0.4rem; justify-self: start; text-decoration: none }
 .tips { color: var(--muted-foreground) }
 .tips :is(h2, strong) { color: var(--foreground) }
-.tools { --gap: 0.5rem; padding-inline: 0.25rem }
+.tools { --gap: 0.5rem; padding-inline: 0.25rem; justify-self: start; align-self: start }
 
 /* The board */
 .topic { display: inline-flex; align-items: center; gap: 0.4rem; color: var(--primary-text); font-size: 0.875rem; font-weight: 600 }
@@ -71,6 +71,7 @@ fieldset[name=code] { display: contents }
 .notice > footer { display: flex; flex-wrap: wrap; justify-content: space-between; align-items: end; gap: 0.5rem; margin-top: auto; padding-top: 0.5rem }
 .excerpt { display: -webkit-box; -webkit-box-orient: vertical; -webkit-line-clamp: 2; overflow: hidden; color: var(--muted-foreground) }
 
+.takedown { font-size: 0.9rem; overflow-wrap: anywhere }
 .next-part { margin-top: 3rem }
 .next-part h2 { font-family: var(--font-heading); font-size: 1.6rem }
 .sent-list > li { position: relative; flex-wrap: wrap; align-items: center; overflow-wrap: anywhere }

@@ -4,7 +4,7 @@ import calls
 import server/backend { Staff, Tx, User }
 import server/private_rows
 import ../share/groups { Pledges }
-import ./letter { UnsentLetter }
+import ./letter { Takedown, UnsentLetter }
 import ./message { Author, Message }
 import ./notice { Notice }
 import ./roll { Person, Standing }
@@ -73,6 +73,10 @@ pub fn notice(db: State, user: User, id: Str) -> Notice? {
 pub fn notices(db: State, user: User) -> List<Notice> {
   if db.standing_of(user.id) != :resident { return [] }
   db.unsent.all().keys().filter_map(id => notice(db, user, id))
+}
+
+pub fn takedowns(db: State, user: User) -> List<Takedown> {
+  if db.standing_of(user.id) is :resident { db.takedowns.all().values() } else { [] }
 }
 
 pub fn own_letter(db: State, writer: Resident, id: Str) -> UnsentLetter {

@@ -7,6 +7,7 @@ import ./main { play }
 import ./people { invited }
 import ./pledging { make_pledge, pledging, supporters }
 import ./sending { send_letter, sending }
+import ./takedowns { taking_down }
 import ./threads { Matter, sent_matter, settling }
 import ./writing { post_letter, wording_of }
 
@@ -18,6 +19,7 @@ test "each route keeps people apart" with scenarios {
     :shared("/_calls/account/join"), :shared("/_calls/reset/*"),
     :shared("/_calls/board/*"),
     :shared("/_calls/pledging/*"),
+    :shared("/_calls/takedowns/recent"),
   ])
 }
 
@@ -44,10 +46,11 @@ fn set_up_people(name: Str) -> Customer {
   send_letter(resident, gone)
   resident.send(Server.threads.write(gone, "A message by {name}", true))
   resident.send(settling(gone, 1))
+  steward.send(taking_down(post_letter(resident)))
   Customer {
     people: [resident],
     staff: [copy steward],
-    staff_only: ["/_calls/people/*"],
+    staff_only: ["/_calls/people/*", "/_calls/takedowns/take_down"],
     refused: [(signed_out, only_when_signed_in), (leaver, only_when_signed_in)],
   }
 }

@@ -29,3 +29,9 @@ pub data Signature { name: Name, lot: Lot }
 
 // The signatures are by account id. Nothing here says who wrote the letter or who sent it.
 pub data SentLetter { wording: Wording, sent_at: Moment, signatures: Map<Text, Signature> }
+
+pub type Reason = Text
+  where not it.is_blank() and it.char_count() <= 200, "Give a reason of up to 200 characters."
+
+// All that's kept of a letter that a steward took down.
+pub data Takedown { topic: Topic, steward_name: Name, reason: Reason, at: Moment }

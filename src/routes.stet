@@ -10,6 +10,7 @@ import ./pledging
 import ./reset
 import ./sending
 import ./state { database }
+import ./takedowns
 import ./threads
 import ./writing
 
@@ -24,6 +25,7 @@ pub fn add(edit router: backend.Router) {
   pledging.add_routes(edit router)
   reset.add_routes(edit router)
   sending.add_routes(edit router)
+  takedowns.add_routes(edit router)
   threads.add_routes(edit router)
   writing.add_routes(edit router)
   backend.add_sign_out(edit router, database)

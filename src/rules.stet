@@ -53,12 +53,13 @@ pub fn respects_pledges(
 
 fn pledges_to(letter: UnsentLetter?) -> Pledges { letter?.pledges else Pledges() }
 
-// ## Sending
-
-// A letter that's being sent leaves the board, and the rules below take over from those above.
-pub fn is_being_sent(before: State, after: State, id: Str) -> Bool {
-  after.sent.has(id) and not before.sent.has(id)
+// A letter that's sent or taken down loses its pledges. Each of those has rules of its own.
+pub fn is_leaving_board(before: State, after: State, id: Str) -> Bool {
+  (after.sent.has(id) and not before.sent.has(id))
+    or (after.takedowns.has(id) and not before.takedowns.has(id))
 }
+
+// ## Sending
 
 // This is the harm that must never happen, so it doesn't rely on how the group was found.
 pub fn meets_conditions(unsent: UnsentLetter?, sent: SentLetter?, before: State) -> Bool {

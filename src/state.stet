@@ -4,7 +4,7 @@ import server/members
 import server/private_rows { Private }
 import server/saved_state
 import server/store
-import ./letter { SentLetter, Signature, UnsentLetter }
+import ./letter { SentLetter, Signature, Takedown, UnsentLetter }
 import ./message { Message }
 import ./roles { Role }
 import ./roll { Person, Standing }
@@ -14,6 +14,7 @@ pub type State {
   pub people: store.Table<Text, Person> = store.Table(),                 // by account id
   pub unsent: store.Table<Text, Private<UnsentLetter>> = store.Table(),  // by letter id
   pub sent: store.Table<Text, SentLetter> = store.Table(),               // by the same id
+  pub takedowns: store.Table<Text, Takedown> = store.Table(),            // by the same id
 
   // The key is the letter's id and the message's place in its thread. The letter is the row's
   // owner.
@@ -75,7 +76,7 @@ pub State is saved_state.Stored {
   // has `stet prove` show that no mutation can break its rule, even one that's added later.
   fn rules(before: State, after: State, edit tx: saved_state.Tx) {
     // A new table won't compile until it's listed here.
-    State { people, unsent, sent, messages } = after
+    State { people, unsent, sent, takedowns, messages } = after
 
     kept_roll = tx.keeps_rule(
       "only a steward lets someone in, or changes the roll",
@@ -95,7 +96,7 @@ pub State is saved_state.Stored {
     kept_writers = tx.keeps_rule(
       "only a resident posts a letter, and only its writer rewords or withdraws it",
       unsent.all_changes(before.unsent, (id, was, now) => {
-        rules.is_being_sent(before, after, id)
+        rules.is_leaving_board(before, after, id)
           or (is_resident and rules.respects_writer(opened(was), opened(now), tx.user_id))
       }),
     )
@@ -113,7 +114,7 @@ pub State is saved_state.Stored {
     kept_pledges = tx.keeps_rule(
       "nobody makes, changes or drops a neighbor's pledge",
       unsent.all_changes(before.unsent, (id, was, now) => {
-        rules.is_being_sent(before, after, id)
+        rules.is_leaving_board(before, after, id)
           or rules.respects_pledges(opened(was), opened(now), tx.user_id, after)
       }),
     )
@@ -139,6 +140,17 @@ pub State is saved_state.Stored {
       }),
     )
     proved require kept_sending
+
+    kept_takedowns = tx.keeps_rule(
+      "only a steward takes a letter down, and that stays on record under their name",
+      takedowns.all_changes(before.takedowns, (id, was, now) => {
+        roles.is_steward(tx.role)
+          and not unsent.has(id)
+          and was is none
+          and now?.steward_name == before.people.get(tx.user_id)?.name
+      }),
+    )
+    proved require kept_takedowns
 
     kept_messages =
       tx.keeps_rule("a message never changes", messages.all_old_rows(before.messages, _ => false))

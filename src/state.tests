@@ -166,3 +166,26 @@ test "a message never changes" {
   expect broken_in(before, "gil", db => db.messages.remove(("water", 0)))
     == "a message never changes"
 }
+
+fn force_takedown(edit db: State, steward_name: Str) {
+  db.takedowns.put("water", Takedown {
+    topic: :other,
+    steward_name,
+    reason: "Old.",
+    at: Moment.epoch(),
+  })
+
+  db.unsent.remove("water")
+}
+
+test "only a steward takes a letter down, and that stays on record under their name" {
+  rule = "only a steward takes a letter down, and that stays on record under their name"
+  expect broken_by("sam", db => force_takedown(edit db, "sam")) == ""
+  expect broken_by("ann", db => force_takedown(edit db, "ann")) == rule
+  expect broken_by("sam", db => force_takedown(edit db, "ann")) == rule
+  expect broken_by("sam", db => db.unsent.remove("water")) != ""
+
+  var before = sample_state()
+  force_takedown(edit before, "sam")
+  expect broken_in(before, "sam", db => db.takedowns.remove("water")) == rule
+}

@@ -3,6 +3,7 @@ import icons { Icon }
 import ../../src/account
 import ../../src/board
 import ../../src/signed { SignedLetter }
+import ../../src/takedowns
 import ./layout { Shell }
 import ./resident_board { ResidentBoard }
 import ./sent_list { SentList }
@@ -10,9 +11,10 @@ import ./sent_list { SentList }
 view Home() at "/" in Shell {
   live me = await Server.account.me()
   live letters = await Server.board.all()
+  live taken_down = await Server.takedowns.recent()
 
   match @me.standing {
-    :resident => <ResidentBoard board={@letters}/>
+    :resident => <ResidentBoard board={@letters} takedowns={@taken_down}/>
     :owner => <Inbox letters={@letters.sent}/>
     :waiting | :removed => <Waiting/>
   }

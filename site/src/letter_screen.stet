@@ -12,6 +12,7 @@ import ./paper { Paper, day_of }
 import ./pledge_panel { PledgePanel }
 import ./send_panel { SendPanel }
 import ./sent_letter { Sent }
+import ./takedown_views { TakeDownButton }
 import ./tally { Tally }
 import ./writing_screens { ReuseLink }
 
@@ -49,6 +50,7 @@ view Unsent(notice: Notice, me: Me, park: Park) {
       <PledgePanel notice={notice} me={me} resident_count={park.resident_count}/>
       if notice.is_mine { <WriterTools notice={notice}/> }
       if notice.is_fixed { <ReuseLink id={notice.id}/> }
+      if me.is_steward { <TakeDownButton notice={notice}/> }
     </aside>
   </div>
 }

@@ -2,13 +2,15 @@
 import icons { Icon }
 import ../../src/board { Board }
 import ../../src/notice { Notice }
+import ../../src/takedowns { ShownTakedown }
 import ./paper { day_of }
 import ./pledge_panel { promise_text }
 import ./sent_list { SentList }
+import ./takedown_views { TakedownList }
 import ./tally { Tally }
 import ./topics { TopicTag }
 
-pub view ResidentBoard(board: Board) {
+pub view ResidentBoard(board: Board, takedowns: List<ShownTakedown>) {
   <main class="flow">
     <header>
       <hgroup>
@@ -25,6 +27,7 @@ pub view ResidentBoard(board: Board) {
     <ul class="notices">
       for notice in board.unsent { <NoticeCard notice={notice}/> }
     </ul>
+    <TakedownList takedowns={takedowns}/>
     if not board.sent.is_empty() {
       <hgroup class="next-part">
         <h2>"Sent to the owner"</h2>

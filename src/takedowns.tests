@@ -1,0 +1,62 @@
+import calls { Edit, ExportCall }
+import test_tabs { css }
+import server/scenarios { wait }
+import ./account { signed_in }
+import ./main { play }
+import ./people { invited }
+import ./pledging { supporters }
+import ./sending { names_on, send_letter }
+import ./writing { post_letter, wording_of }
+
+pub fn taking_down(id: Str, title: Str = "Potholes") -> ExportCall<()> {
+  Server.takedowns.take_down(
+    Seen.of(Objection { id, wording: wording_of(title) }),
+    "It's been fixed.",
+  )
+}
+
+test "a steward takes a letter down, and residents are told who did and why"
+    with scenarios, test_tabs {
+  play(() => {
+    ((zed, _), (gil, _)) = (invited("zed"), invited("gil", :owner))
+    id = post_letter(zed)
+    _ = supporters(id, [5])
+    expect not zed.open_tab("/letters/{id}").is_visible("Take this down, as steward")
+    tab = signed_in("admin").open_tab("/letters/{id}")
+    tab.click("Take this down, as steward")
+    tab.type("Your reason", "The road was paved.")
+    tab.click("Take it down")
+    expect tab.address() == "/"
+
+    board = zed.open_tab("/")
+    expect board.count(css(".notice")) == 0
+    expect board.texts(css(".takedown")) == [
+      "Steward took down a letter under “Roads and lighting” on Mar 1, 2027: The road was paved.",
+    ]
+    expect gil.send(Server.takedowns.recent()).is_empty()
+  })
+}
+
+test "a takedown is listed for 30 days" with scenarios {
+  play(() => {
+    sam = signed_in("admin")
+    sam.send(taking_down(post_letter(sam)))
+    wait(719h)
+    expect sam.send(Server.takedowns.recent()).size == 1
+    wait(1h)
+    expect signed_in("admin").send(Server.takedowns.recent()).is_empty()
+  })
+}
+
+test "only a steward takes a letter down, and not once it's reworded or sent" with scenarios {
+  play(() => {
+    (sam, (zed, _)) = (signed_in("admin"), invited("zed"))
+    id = post_letter(zed)
+    expect zed.send(taking_down(id)) fails e and e.kind is :forbidden
+    _ = zed.send(Server.writing.reword(id, Edit.of(wording_of("Potholes"), wording_of("Ruts"))))
+    expect sam.send(taking_down(id)) fails e and e.code == "changed_elsewhere"
+    send_letter(supporters(id, [1])[0], id)
+    expect sam.send(taking_down(id, "Ruts")) fails e and e.message.contains("already been sent")
+    expect names_on(sam, id) == ["Ann"]
+  })
+}
