@@ -20,17 +20,11 @@
 .own-account { display: flex; align-items: center; gap: 0.5rem; color: inherit; text-decoration: none }
 
 /* Signing in */
-.welcome {
-  display: grid;
-  grid-template-columns: repeat(auto-fit, minmax(min(100%, 22rem), 1fr));
-  align-items: center;
-  gap: 2.5rem 4rem;
-  max-width: 66rem;
-  min-height: 100dvh;
-  margin-inline: auto;
-  padding: 2rem 1.25rem;
-}
-.welcome h1 { font-size: clamp(2.2rem, 6vw, 3.4rem); line-height: 1.05 }
+.welcome { display: grid; gap: 2.5rem; max-width: 66rem; margin-inline: auto; padding: 1.5rem 1.25rem 4rem }
+.welcome .brand { display: flex; align-items: center; gap: 0.5rem; color: inherit; font-weight: 700; text-decoration: none }
+.hero { display: grid; grid-template-columns: repeat(auto-fit, minmax(min(100%, 22rem), 1fr)); align-items: center; gap: 2rem 4rem; margin-bottom: 1rem }
+.hero h1 { font-size: clamp(2.2rem, 6vw, 3.4rem); line-height: 1.05 }
+.hero .house { width: calc(10% - 0.2rem) }
 .sign-in { width: 100%; max-width: 26rem; margin-inline: auto }
 .signed-out { visibility: hidden }
 .sign-in-again { width: 26rem; border: 0; background: none; box-shadow: none }
@@ -134,6 +128,21 @@ textarea.letter-text { min-height: 16rem; max-height: none }
 .message time { color: var(--muted-foreground) }
 .message p { white-space: pre-wrap; overflow-wrap: anywhere }
 .settled { display: flex; justify-content: center; align-items: center; gap: 0.5rem; padding: 0.5rem; color: var(--primary-text); font-weight: 500 }
+
+/* How it works */
+.how { display: grid; gap: 2rem }
+.steps { display: grid; grid-template-columns: repeat(auto-fit, minmax(min(100%, 16rem), 1fr)); gap: 1.5rem 2.5rem; margin: 0; padding: 0; list-style: none; counter-reset: step }
+.steps li { margin: 0; counter-increment: step }
+.steps li > * { margin-block: 0.3rem 0 }
+.steps li::before { content: counter(step); color: var(--primary-text); font: 700 2rem/1 var(--font-heading) }
+.steps p { color: var(--muted-foreground) }
+.neighbors { display: grid; grid-template-columns: repeat(auto-fit, minmax(5.5rem, 1fr)); gap: 0.6rem }
+.neighbors button { display: grid; justify-items: center; gap: 0.1rem; padding: 0.9rem 0.25rem; border: 1px solid var(--border); border-radius: var(--radius); background: none }
+.neighbors button:hover { border-color: var(--primary) }
+.neighbors button[aria-pressed=false] { border-style: dashed; border-color: var(--muted-foreground) }
+.neighbors button[aria-pressed=false] .house { opacity: 0.3 }
+.neighbors .house { width: 4rem; margin-bottom: 0.4rem }
+.questions p { max-width: 44rem; color: var(--muted-foreground) }
 
 /* People */
 .newcomer { flex-wrap: wrap }

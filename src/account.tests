@@ -1,5 +1,5 @@
 // Scenes get their users from `joined`, `signed_in` and `join_by_form`, and from people.tests.
-import test_tabs { BrowserTab, open_tab }
+import test_tabs { BrowserTab, css, open_tab }
 import server/scenarios {
   Checkpoint, Reply, TestClient, anonymous, as_user, becomes_true, checkpoint, last_as_reply,
 }
@@ -81,5 +81,17 @@ test "someone who asks to join is told to wait, and a sign-out clears every tab"
     expect tab.is_visible("A steward will let you in")
     open_tab("/account").click("Sign out")
     expect tab.is_visible("Sign in") and not tab.is_visible("A steward will let you in")
+  })
+}
+
+test "a visitor can try the idea on made-up neighbors" with scenarios, test_tabs {
+  play(() => {
+    tab = open_tab("/")
+    expect tab.has_text(css(".example"), "would see 3 names: June, Rosa, Walt.")
+    tab.click("Mae, who will sign if 5 do")
+    expect tab.has_text(css(".example"), "would see 5 names: Hector, June, Mae, Rosa, Walt.")
+    expect tab.count(css(".example .lit")) == 5
+    tab.click("Walt, who will sign if 3 do")
+    expect tab.has_text(css(".example"), "Nobody's number is met")
   })
 }

@@ -109,3 +109,21 @@ test "the first steward puts in their own name and lot" with scenarios, test_tab
     expect (me.name, me.lot) == ("Sam Okafor", "22")
   })
 }
+
+test "a steward's board lists what's waiting for them, until it's done" with scenarios, test_tabs {
+  play(() => {
+    (steward, _, _) = (signed_in("admin"), joined("ann"), joined("gil", ""))
+    tab = steward.open_tab("/")
+    expect tab.has_text(
+      css(".reminders"),
+      "2 people are waiting to be let in. Put in your own name",
+    )
+    expect tab.has_text(css(".reminders"), "The owner needs an invitation")
+
+    steward.send(Server.people.let_in(id_of(steward, "ann"), :resident))
+    steward.send(Server.people.let_in(id_of(steward, "gil"), :owner))
+    change = Edit.of(Details { name: "Steward", lot: "" }, Details { name: "Sam", lot: "22" })
+    _ = steward.send(Server.people.correct(id_of(steward, "admin"), change))
+    expect becomes_true(15s, () => tab.count(css(".reminders")) == 0)
+  })
+}

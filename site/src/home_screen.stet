@@ -14,7 +14,11 @@ view Home() at "/" in Shell {
   live taken_down = await Server.takedowns.recent()
 
   match @me.standing {
-    :resident => <ResidentBoard board={@letters} takedowns={@taken_down}/>
+    :resident => <ResidentBoard
+      board={@letters}
+      takedowns={@taken_down}
+      is_steward={@me.is_steward}
+    />
     :owner => <Inbox letters={@letters.sent}/>
     :waiting | :removed => <Waiting/>
   }

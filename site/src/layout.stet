@@ -41,6 +41,10 @@ pub view Shell(children: view()) in Layout {
             "People"
           </a>
         }
+        <a href="/how-it-works" aria-current={if @section == "how-it-works" { "page" }}>
+          <Icon name={icons.lightbulb}/>
+          "How it works"
+        </a>
       </nav>
       <a class="own-account" href="/account" aria-label="Your account">
         <Avatar name={@me.name}/>

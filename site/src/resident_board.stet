@@ -6,12 +6,14 @@ import ../../src/takedowns { ShownTakedown }
 import ./paper { day_of }
 import ./pledge_panel { promise_text }
 import ./sent_list { SentList }
+import ./steward_reminders { StewardReminders }
 import ./takedown_views { TakedownList }
 import ./tally { Tally }
 import ./topics { TopicTag }
 
-pub view ResidentBoard(board: Board, takedowns: List<ShownTakedown>) {
+pub view ResidentBoard(board: Board, takedowns: List<ShownTakedown>, is_steward: Bool) {
   <main class="flow">
+    if is_steward { <StewardReminders/> }
     <header>
       <hgroup>
         <h1>"Gathering names"</h1>
