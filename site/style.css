@@ -26,6 +26,9 @@
 .hero h1 { font-size: clamp(2.2rem, 6vw, 3.4rem); line-height: 1.05 }
 .hero .house { width: calc(10% - 0.2rem) }
 .sign-in { width: 100%; max-width: 26rem; margin-inline: auto }
+.hero .sign-in { max-width: none }
+.sign-in button { width: 100% }
+.sign-in a { justify-self: center }
 .signed-out { visibility: hidden }
 .sign-in-again { width: 26rem; border: 0; background: none; box-shadow: none }
 .sign-in-again[open] { display: grid; gap: 1rem }
@@ -62,9 +65,11 @@ fieldset[name=code] { display: contents }
 .notice h2 { font-family: var(--font-heading); font-size: 1.35rem; line-height: 1.2 }
 .notice h2 a { color: inherit; text-decoration: none }
 .notice h2 a::after { content: ""; position: absolute; inset: 0 }
-.notice > footer { display: flex; flex-wrap: wrap; justify-content: space-between; align-items: end; gap: 0.5rem; margin-top: auto; padding-top: 0.5rem }
+.notice > footer { display: grid; justify-content: start; justify-items: start; gap: 0.7rem; margin-top: auto; padding-top: 0.5rem }
 .excerpt { display: -webkit-box; -webkit-box-orient: vertical; -webkit-line-clamp: 2; overflow: hidden; color: var(--muted-foreground) }
 
+.reminders { max-width: none; margin-bottom: 1.75rem }
+.reminders a { white-space: nowrap }
 .takedown { font-size: 0.9rem; overflow-wrap: anywhere }
 .next-part { margin-top: 3rem }
 .next-part h2 { font-family: var(--font-heading); font-size: 1.6rem }
@@ -88,11 +93,12 @@ fieldset[name=code] { display: contents }
 }
 .paper > header { display: flex; flex-wrap: wrap; justify-content: space-between; gap: 0.5rem; font-size: 0.875rem }
 .paper > footer { display: grid; gap: 0.9rem; padding-top: 1.1rem; border-top: 1px dashed var(--border) }
+.paper .body { margin-block: 0.6rem }
 .paper h1 { line-height: 1.2 }
 .letter-text { font-family: var(--font-heading); font-size: 1.125rem; line-height: 1.6; white-space: pre-wrap }
 textarea.letter-text { min-height: 16rem; max-height: none }
 
-.signatures { display: grid; grid-template-columns: repeat(auto-fill, minmax(11rem, 1fr)); gap: 0.9rem 1.5rem; margin: 0; padding: 0; list-style: none }
+.signatures { display: grid; grid-template-columns: repeat(auto-fill, minmax(min(11rem, 45%), 1fr)); gap: 0.9rem 1.25rem; margin: 0; padding: 0; list-style: none }
 .signatures li { display: grid; margin: 0; align-content: start }
 .signatures span { border-bottom: 1px solid var(--border); color: light-dark(#1f3a75, #b5c8f5); font-family: var(--font-heading); font-size: 1.25rem; font-style: italic }
 .signatures small { color: var(--muted-foreground) }
@@ -112,6 +118,7 @@ textarea.letter-text { min-height: 16rem; max-height: none }
 .house.lit .walls { fill: #2c6a4d; stroke: light-dark(#1d4a35, #7fc4a0) }
 .house.lit .windows { fill: #ffd666; opacity: 1 }
 :is(.pledge, .ready, .own-part) h2 { font-size: 1.35rem }
+:is(.pledge, .ready, .own-part) { --gap: 0.8rem }
 .sentence { display: flex; flex-wrap: wrap; align-items: center; gap: 0.5rem }
 .number-picker { display: inline-flex; align-items: center; gap: 0.25rem }
 .number-picker input { width: 3.6rem; padding-inline: 0.25rem; font: inherit; text-align: center }
@@ -146,4 +153,5 @@ textarea.letter-text { min-height: 16rem; max-height: none }
 
 /* People */
 .newcomer { flex-wrap: wrap }
+.newcomer small.warning { color: light-dark(#8a5a00, #f0c060) }
 .newcomer > .row { flex: 0 1 auto; --gap: 0.25rem }

@@ -11,7 +11,8 @@ import ./reset_screens
 import ./welcome { Welcome }
 import ./writing_screens
 
-const config = site.Config {}
+// A computer may be shared, so signing out erases any half-written letter from it.
+const config = site.Config { erase_unsent_at_sign_out: true }
 
 // This takes a screen's place if there's no such address, or if a query that the screen awaits is
 // refused.

@@ -49,12 +49,12 @@ view NoticeCard(notice: Notice) {
     <h2><a href="/letters/{notice.id}">{notice.wording.title}</a></h2>
     <p class="excerpt">{notice.wording.body}</p>
     <footer>
-      <Tally pledged={notice.pledged} ready={notice.ready}/>
       if notice.may_send {
         <span class="badge success">"You can send this"</span>
       } else if notice.my_number is some(needed) {
         <span class="badge">{promise_text(needed)}</span>
       }
+      <Tally pledged={notice.pledged} ready={notice.ready}/>
     </footer>
   </li>
 }

@@ -9,7 +9,7 @@ pub view SignInForm() {
 
   <div class="card stack sign-in">
     <h2>
-      if @is_joining { "Join your neighbors" } else { "Welcome back" }
+      if @is_joining { "Join your neighbors" } else { "Sign in to your park's board" }
     </h2>
     if @is_joining {
       <JoinForm/>

@@ -7,7 +7,7 @@ pub view StewardReminders() {
   live reminders = if @everyone is some(everyone) { reminders_for(everyone) } else { [] }
 
   if not @reminders.is_empty() {
-    <p class="alert reminders">
+    <p class="alert warning reminders">
       <Icon name={icons.users}/>
       <span>"{@reminders.join(" ")} " <a href="/people">"Go to People"</a></span>
     </p>
