@@ -46,3 +46,4 @@ Each has an answer for now, which the app follows.
 - Any signer can mark a matter as settled, without their name. A later message from a signer reopens it, and one from the owner doesn't.
 - The owner and the signers get an email when a letter is sent, and when the other side writes. It has only a link. There's never mail about an unsent letter.
 - A steward who takes down an unsent letter has to give a reason. The letter and its pledges are erased, and for 30 days residents see its topic, the steward's name and the reason.
+- A lot is saved in capitals, without "Lot" or "#".

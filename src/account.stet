@@ -32,7 +32,7 @@ export mutation join(
 
   account_mail.check_can_send()
   backend.sign_up_with_code(edit session, email, password, code, database, (draft, user) => {
-    draft.state.people.insert(user.id, Person { name, lot })
+    draft.state.people.insert(user.id, Person { name, lot: roll.tidy_lot(lot) })
   })
 }
 

@@ -73,7 +73,7 @@ export mutation invite(
   side: Side,
 ) -> After<Invitation, ()> {
   account_mail.check_can_send()
-  After(Invitation { email, person: Person { name, lot, side } })
+  After(Invitation { email, person: Person { name, lot: roll.tidy_lot(lot), side } })
 }
 
 data Invitation { email: Text, person: Person }
@@ -134,7 +134,8 @@ export mutation turn_away(staff: Staff, edit db: State, edit tx: Tx, id: Text) {
 // People can't change their own name or lot, or they could sign as a neighbor.
 export mutation correct(staff: Staff, edit db: State, id: Text, change: Edit<Details>) -> Details {
   person = access.entry(db, staff, id)
-  details = change.over(Details { name: person.name, lot: person.lot })
+  var details = change.over(Details { name: person.name, lot: person.lot })
+  details.lot = roll.tidy_lot(details.lot)
   db.people.put(id, Person { ..person, name: details.name, lot: details.lot })
   details
 }

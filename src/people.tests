@@ -69,9 +69,11 @@ test "a steward can remove another, even the first, but not themselves" with sce
 
 test "a steward lets newcomers in on either side, or turns them away" with scenarios, test_tabs {
   play(() => {
-    (ann, gil, mal) = (joined("ann", "14").open_tab("/"), joined("gil", ""), joined("mal", "14"))
+    (ann, gil, mal) =
+      (joined("ann", "14").open_tab("/"), joined("gil", ""), joined("mal", "Lot 14"))
     tab = signed_in("admin").open_tab("/people")
     tab.click("Let ann in")
+    tab.click("Let them in as a resident")
     expect becomes_true(15s, () => not ann.is_visible("A steward will let you in"))
     expect tab.is_visible("Lot 14 already has an account: ann.")
 
@@ -103,7 +105,7 @@ test "the first steward puts in their own name and lot" with scenarios, test_tab
     tab = steward.open_tab("/people")
     choose(tab, "Steward", "Correct the name or lot")
     tab.type("Full name", "Sam Okafor")
-    tab.type("Lot number", "22")
+    tab.type("Lot number", "#22")
     tab.click("Save")
     me = steward.send(Server.account.me())
     expect (me.name, me.lot) == ("Sam Okafor", "22")
@@ -125,5 +127,17 @@ test "a steward's board lists what's waiting for them, until it's done" with sce
     change = Edit.of(Details { name: "Steward", lot: "" }, Details { name: "Sam", lot: "22" })
     _ = steward.send(Server.people.correct(id_of(steward, "admin"), change))
     expect becomes_true(15s, () => tab.count(css(".reminders")) == 0)
+  })
+}
+
+test "inviting someone who has an account changes nothing, and nor does a late cancellation"
+    with scenarios {
+  play(() => {
+    (steward, (ann, id)) = (signed_in("admin"), invited("ann", lot: "14"))
+    expect steward.send(Server.people.invite("Amy", "9", "ann@example.com", :resident)) fails e
+      and e.kind is :invalid
+    expect steward.send(Server.people.cancel_invitation(id)) fails e and e.kind is :invalid
+    me = ann.send(Server.account.me())
+    expect (me.name, me.lot, me.standing) == ("ann", "14", :resident)
   })
 }

@@ -1,4 +1,5 @@
 // The roll says who each account belongs to, and which side of the table they sit on.
+import unicode
 
 // A form shows the message that follows each `where`.
 pub type Name = Text
@@ -6,6 +7,16 @@ pub type Name = Text
 
 // The owner has no lot, so this may be empty.
 pub type Lot = Text where it.char_count() <= 12, "Enter just the lot's number, such as 14 or 7B."
+
+// People type "Lot 7b" or "#7B" for the same lot, and a letter would then say "Lot Lot 7b".
+pub fn tidy_lot(typed: Lot) -> Lot {
+  upper = unicode.trim(typed).upper_ascii()
+  number = (upper.strip_prefix("LOT") else upper).replace("#", "")
+  Lot.of(number.trim()) else panic("it's no longer than what was typed")
+}
+
+expect tidy_lot(each("7B", " 7b ", "Lot 7b", "lot #7B", "#7B")) == "7B"
+expect tidy_lot(each("", " ", "Lot")) == ""
 
 // Anyone who acts for the owner, such as a manager, is on the owner's side.
 pub type Side = resident | owner

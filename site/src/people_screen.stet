@@ -4,6 +4,7 @@ import icons { Icon }
 import extra/data_table
 import widgets/dialog
 import ../../src/people { Account }
+import ../../src/roll { Side }
 import ./layout { Shell }
 import ./people_forms { AccountMenu, DetailsDialog, InvitationDialog }
 
@@ -46,17 +47,24 @@ view PeopleScreen() at "/people" in Shell {
 view NewcomerRow(newcomer: Account, members: List<Account>) {
   live same_lot = members.filter(it => it.standing is :resident and it.lot == newcomer.lot)
 
-  action let_in_as_owner() {
+  action let_in(side: Side) {
     skip if running
 
-    detail =
-      "They'll see every sent letter and its thread, and nothing else. This can't be changed."
-    if await dialog.confirm(
-      "Is {newcomer.name} the owner, or the owner's manager?",
-      detail: detail,
-      accept: "Let them in as the owner",
-    ) {
-      await Server.people.let_in(newcomer.id, :owner)
+    (question, detail, accept) = match side {
+      :resident => (
+        "Does {newcomer.name} live in the park?",
+        "They'll be able to read every unsent letter, so never do this for the owner's staff.",
+        "Let them in as a resident",
+      )
+      :owner => (
+        "Is {newcomer.name} the owner, or the owner's manager?",
+        "They'll see every sent letter and its thread, and nothing else. This can't be changed.",
+        "Let them in as the owner",
+      )
+    }
+
+    if await dialog.confirm(question, detail: detail, accept: accept) {
+      await Server.people.let_in(newcomer.id, side)
     }
   }
 
@@ -81,13 +89,10 @@ view NewcomerRow(newcomer: Account, members: List<Account>) {
       }
     </div>
     <div class="row">
-      <button
-        aria-label="Let {newcomer.name} in"
-        on.click={await Server.people.let_in(newcomer.id, :resident)}
-      >
+      <button aria-label="Let {newcomer.name} in" on.click={let_in(:resident)}>
         "Let in as a resident"
       </button>
-      <button class="ghost" aria-label="{newcomer.name} is the owner" on.click={let_in_as_owner()}>
+      <button class="ghost" aria-label="{newcomer.name} is the owner" on.click={let_in(:owner)}>
         "This is the owner"
       </button>
       <button class="ghost" aria-label="Turn {newcomer.name} away" on.click={turn_away()}>
