@@ -112,6 +112,64 @@ test "a letter is sent once, even if the server crashes or its disk fails" with 
   })
 }
 
+// ## Against a plain model
+
+type Who = Int where 0 <= it <= 3
+type SmallNumber = Int where 1 <= it <= 5
+type Step = pledge(Who, SmallNumber) | take_back(Who) | leave_and_return(Who)
+
+// Tries each size from the largest down. Someone who hasn't pledged has the number 0.
+fn plain_group(numbers: [Int]) -> List<Int> {
+  for size in reverse 1..=numbers.size {
+    willing = List.filled_by(numbers.size, i => i).filter(i => 0 < numbers[i] <= size)
+    if willing.size >= size { return willing }
+  }
+
+  []
+}
+
+test "after any steps, just the model's group can send, and is named" (
+  steps: List<Step>,
+  sender: Who,
+) with scenarios {
+  set_time_limit(2m)
+  play(() => {
+    (sam, names) = (signed_in("admin"), ["Ann", "Bo", "Cy", "Di"])
+    id = post_letter(sam)
+    var numbers = [2, 3, 4, 5], clients = supporters(id, numbers)
+    for step in steps[..min(steps.size, 12)] {
+      match step {
+        :pledge(who, needed) => {
+          make_pledge(clients[who], id, needed)
+          numbers[who] = needed
+        }
+        :take_back(who) => {
+          clients[who].send(Server.pledging.take_back(id))
+          numbers[who] = 0
+        }
+        :leave_and_return(who) => {
+          for is_removed in [true, false] {
+            sam.send(Server.people.set_removed(id_of(sam, names[who]), is_removed))
+          }
+
+          clients[who] = signed_in(names[who])
+          numbers[who] = 0
+        }
+      }
+    }
+
+    (group, notice) = (plain_group(numbers), notice_for(clients[sender], id))
+    expect (notice.pledged, notice.ready) == (numbers.count(number => number > 0), group.size)
+    expect notice.may_send == group.has(sender)
+    if group.has(sender) {
+      send_letter(clients[sender], id)
+      expect names_on(sam, id) == group.map(who => Text(names[who]))
+    } else {
+      expect send_letter(clients[sender], id) fails e and e.kind is :forbidden
+    }
+  })
+}
+
 // ## Through the page
 
 test "a signer is told who'd be left off, sends, and the owner's page fills in"
