@@ -133,11 +133,15 @@ test "a neighbor who didn't sign can't tell what happens in the thread" with sce
   set_time_limit(5m)
   two_worlds.run(play, worlds => {
     Matter { id, ann, cy, gil, .. } = sent_matter()
+    sam = signed_in("admin")
     _ = worlds.secretly(
       owner: ann,
-      outsiders: [cy, signed_in("admin")],
+      outsiders: [cy, copy sam],
       () => gil.post_call(Server.threads.write(id, "I'll see to it.", true)),
     )
+
+    _ = sam.post_call(taking_down(id))
+    _ = post_letter(cy)  // so that the routes for an unsent letter are tried too
   })
 }
 

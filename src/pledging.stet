@@ -11,6 +11,13 @@ import ./state { State }
 pub data Terms { id: Text, wording: Wording, my_number: Needed? }
 
 export mutation pledge(user: User, edit db: State, seen: Seen<Terms>, needed: Needed) {
+  // The number that's saved is the one that they chose, for the words that they read.
+  claim if succeeds {
+    db.unsent_row(seen.value.id) is some(saved)
+      and saved.number_of(user.id) == needed
+      and saved.wording == seen.value.wording
+  }
+
   (supporter, id) = (access.resident(db, user), seen.value.id)
   var letter = access.unsent(db, supporter, id)
   seen.check_unchanged(
@@ -25,6 +32,8 @@ export mutation pledge(user: User, edit db: State, seen: Seen<Terms>, needed: Ne
 
 // This is always the cautious thing to do, so it doesn't matter how old their screen is.
 export mutation take_back(user: User, edit db: State, id: Text) {
+  claim if succeeds { db.unsent_row(id)?.number_of(user.id) is none }
+
   supporter = access.resident(db, user)
   var letter = access.unsent(db, supporter, id)
   letter.pledges.swap_remove(supporter.id)

@@ -85,14 +85,16 @@ test "a letter that has gone can't be signed, unsigned or sent again" with scena
 }
 
 test "if one leaves as two others send, it goes with all three names or not at all" with scenarios {
+  first = each(0..3)
   play(() => {
     simulate(only: [], () => {
       id = post_letter(signed_in("admin"))
       three = supporters(id, [3, 3, 3])
       calls = [sending(three[0], id), sending(three[1], id), Server.pledging.take_back(id)]
-      replies = tasks.map_index(3, i => three[i].post_call(calls[i]))
-      expect replies.count(reply => reply.status() == 200) == 1
-      if replies[2].status() == 200 {
+      order = [first, (first + 1) % 3, (first + 2) % 3]
+      worked = tasks.map_index(3, i => three[order[i]].post_call(calls[order[i]]).status() == 200)
+      expect worked.count(it => it) == 1
+      if worked.find(true) == order.find(2) {
         expect names_on(three[0], id) is none
       } else {
         expect names_on(three[0], id) == ["Ann", "Bo", "Cy"]
@@ -102,6 +104,7 @@ test "if one leaves as two others send, it goes with all three names or not at a
 }
 
 test "a letter is sent once, even if the server crashes or its disk fails" with scenarios {
+  set_time_limit(2m)
   play(() => {
     id = post_letter(signed_in("admin"))
     ann = copy supporters(id, [2, 2, 5])[0]

@@ -18,6 +18,9 @@ pub fn SignedLetter.new(
   reader_id: Str,
   status: Status?,
 ) -> SignedLetter {
+  // Showing only some of the names would leave the rest with less company than they asked for.
+  claim is_permutation(result.signatures, letter.signatures.values())
+
   // They're saved in the order of their pledges, which would show who went first.
   signatures = letter.signatures.values()
     .sorted_by(it => (unicode.lower(it.name), Text(it.name), Text(it.lot)))
