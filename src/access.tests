@@ -140,8 +140,7 @@ test "a neighbor who didn't sign can't tell what happens in the thread" with sce
       () => gil.post_call(Server.threads.write(id, "I'll see to it.", true)),
     )
 
-    _ = sam.post_call(taking_down(id))
-    _ = post_letter(cy)  // so that the routes for an unsent letter are tried too
+    for letter_id in [id, post_letter(cy)] { _ = sam.post_call(taking_down(letter_id)) }
   })
 }
 

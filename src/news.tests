@@ -1,5 +1,5 @@
 import server/scenarios { Checkpoint, checkpoint, last_as_reply, wait }
-import ./account { signed_in }
+import ./account { joined, signed_in }
 import ./main { play }
 import ./people { id_of, invited }
 import ./pledging { make_pledge, supporters }
@@ -10,7 +10,7 @@ import ./writing { post_letter }
 // Lists a name for each mail that has gone to them.
 fn mailed(since: Checkpoint) -> List<Text> {
   wait(1m)
-  names: List<Text> = ["admin", "ann", "bo", "cy", "gil"]
+  names: List<Text> = ["admin", "ann", "bo", "cy", "gil", "wyn"]
   names.flat_map(name => since.outgoing_calls("MAIL {name}@example.com").map(_ => copy name))
 }
 
@@ -19,6 +19,7 @@ test "nobody is mailed until a letter is sent, and then just its signers and the
   play(() => {
     (id, _) = (post_letter(signed_in("admin")), invited("gil", :owner))
     [ann, bo, _] = supporters(id, [2, 5, 9]) else panic("three were asked for")
+    _ = joined("wyn")
     since = checkpoint()
     make_pledge(bo, id, 2)
     _ = post_letter(ann)

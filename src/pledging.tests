@@ -131,6 +131,8 @@ test "a resident pledges, sees their number met, raises it and takes it back"
     tab = invited("Zed", lot: "7B").0.open_tab("/letters/{id}")
     expect tab.texts(css(".tally p")) == ["3 pledges, not enough yet"]
     expect tab.has_text(css(".pledge"), "The board has only 5 residents so far")
+    tab.type("Signers needed, counting you", "5")
+    expect tab.count(css(".alert")) == 0
 
     tab.type("Signers needed, counting you", "4")
     tab.click("One fewer")
