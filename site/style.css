@@ -103,7 +103,9 @@ textarea.letter-text { min-height: 16rem; max-height: none }
 .signatures span { border-bottom: 1px solid var(--border); color: light-dark(#1f3a75, #b5c8f5); font-family: var(--font-heading); font-size: 1.25rem; font-style: italic }
 .signatures small { color: var(--muted-foreground) }
 @media print {
-  .back, .with-aside > aside, .thread { display: none }
+  /* The header has the name of whoever is printing, which would single them out. */
+  .shell > header, .back, .with-aside > aside, .thread { display: none }
+  :root { --background: white }
   .paper { padding: 0; border: 0; box-shadow: none }
 }
 

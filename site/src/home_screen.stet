@@ -28,7 +28,7 @@ view Inbox(letters: List<SignedLetter>) {
   <main class="flow">
     <hgroup>
       <h1>"Letters from residents"</h1>
-      <p>"Each comes from a group of your residents. Open one to read it and answer them."</p>
+      <p>"Open a letter to read it and answer its signers."</p>
     </hgroup>
     if letters.is_empty() {
       <p class="empty">"No letters have been sent to you."</p>

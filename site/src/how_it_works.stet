@@ -98,7 +98,7 @@ view Questions() {
     <details name="questions">
       <summary>"Can the letter change after I pledge?"</summary>
       <p>
-        "No. The first pledge fixes its wording for good. You can change your number, or take your pledge back, until the letter is sent."
+        "No. Once anyone pledges, its wording is fixed for good. You can change your number, or take your pledge back, until the letter is sent."
       </p>
     </details>
     <details name="questions">

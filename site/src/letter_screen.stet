@@ -39,9 +39,9 @@ view Unsent(notice: Notice, me: Me, park: Park) {
       <small class="muted">
         "No name appears here until the letter is sent. "
         if notice.is_fixed {
-          "The wording is now fixed."
+          "The wording can no longer change."
         } else {
-          "The first pledge fixes the wording."
+          "Once anyone pledges, the wording can't change."
         }
       </small>
     </Paper>

@@ -18,7 +18,6 @@ pub view Paper(wording: Wording, dateline: Str, children: view()) {
   </article>
 }
 
-// This leaves out the time of day, which could help someone to guess who was at their screen.
 pub fn day_of(moment: Moment) -> Text {
   locale.date(locale.local_date(moment) else time.date(moment))
 }
