@@ -3,7 +3,7 @@
 ## Open questions about the spec
 Each has an answer for now, which the app follows.
 
-- **Who keeps the list of residents?** The brief names nobody, and it can't be the owner, who could then add a false resident and read unsent letters. So a resident does it, as *steward*. A steward has to be trusted. They could let in a spy, or remove someone and watch which letters lose a pledge.
+- **Who keeps the list of residents?** The brief names nobody, and it can't be the owner, who could then add a false resident and read unsent letters. So a resident does it, as *steward*. A steward has to be trusted. They could let in a spy, put a false name on an account, or remove someone and watch which letters lose a pledge.
 - **May a small group send while others are still waiting for their number?** Yes, since the brief lets any of the group send, and that includes a group of one. The sender is first told how many pledges would be left out. Anyone can then start a new letter from the same words.
 - **May neighbors see how a letter is doing?** They see two counts: how many have pledged, and how many could sign now. Someone who keeps changing their own number can learn from those roughly which numbers were chosen, but not by whom.
 - **Who sees the names on a sent letter?** The owner and every resident. Only the signers and the owner see its thread.
@@ -25,7 +25,7 @@ Each has an answer for now, which the app follows.
 4. Once anyone has pledged, the wording never changes, even if every pledge is taken back. What's sent is what was pledged to.
 5. Nobody else can make or change my pledge. It goes only if I take it back, if I'm removed from the board, or if the letter is sent or taken down.
 6. The owner can't tell that an unsent letter or an unmet pledge exists, or who has an account.
-7. Nobody is shown who wrote a letter, who pressed Send, or whose a pledge is until its name is on a sent letter. Nobody is shown my number.
+7. Nobody is shown who wrote a letter, who pressed Send, or whose a pledge is until its name is on a sent letter. Nobody else is shown my number.
 8. A sent letter and its signatures never change.
 9. Only a letter's signers and the owner can read or write in its thread. Nobody writes under another's name, and a message is never changed.
 10. Only a steward lets someone in. A resident's account never becomes the owner's, and the owner's never becomes a resident's or a steward's.
@@ -41,9 +41,10 @@ Each has an answer for now, which the app follows.
 - Removing someone erases their pledges for good. Their name stays on letters that were already sent.
 - Send is refused if either count has changed since the sender was asked to confirm.
 - Signatures are in alphabetical order, with the name and the lot that each signer had when the letter was sent.
-- Sending a letter erases who wrote it, everyone's number, and the pledges that weren't met.
+- Sending a letter erases from the board who wrote it, everyone's number, and the pledges that weren't met.
 - A signer's message is from "One of the signers", unless they choose to add their name. The owner's always has theirs.
 - Any signer can mark a matter as settled, without their name. A later message from a signer reopens it, and one from the owner doesn't.
 - The owner and the signers get an email when a letter is sent, and when the other side writes. It has only a link. There's never mail about an unsent letter.
 - A steward who takes down an unsent letter has to give a reason. The letter and its pledges are erased, and for 30 days residents see its topic, the steward's name and the reason.
 - A lot is saved in capitals, without "Lot" or "#".
+- A printed letter has its signatures, but not its thread or the name of whoever printed it.
