@@ -88,6 +88,22 @@ pub fn own_letter(db: State, writer: Resident, id: Str) -> UnsentLetter {
   letter
 }
 
+pub fn check_never_took_part(db: State, steward: Resident, person_id: Str) {
+  claim if succeeds {
+    every id: Text {
+      db.unsent_row(id)?.number_of(person_id) is none
+        and db.sent.row(id)?.signatures.has(person_id) != true
+    }
+  }
+
+  var took_part = db.sent.all().values().any(letter => letter.signatures.has(person_id))
+  for id in db.unsent.all().keys() {
+    if unsent(db, steward, id).pledges.has(person_id) { took_part = true }
+  }
+
+  if took_part { fail calls.invalid("They have already accepted.") }
+}
+
 pub fn check_may_send(sender: Resident, group: Pledges) {
   claim succeeds == group.has(sender.id)
 

@@ -94,6 +94,10 @@ Invitation is backend.Change {
 // Removes someone who hasn't accepted, which ends their link and frees their address.
 export mutation cancel_invitation(staff: Staff, edit db: State, edit tx: Tx, id: Text) {
   members.withdraw_invitation(edit tx, id, members.as_staff(staff), database)
+
+  // That has refused anyone who could ever sign in. It has to come first, or a steward could find
+  // out who has pledged from which refusal they got.
+  access.check_never_took_part(db, access.steward(db, staff, tx), id)
   db.people.remove(id)
 }
 

@@ -3,7 +3,10 @@ import server/scenarios { TestClient, anonymous, becomes_true, checkpoint }
 import ./account { joined, mailed_code, signed_in }
 import ./main { play }
 import ./people
+import ./pledging { make_pledge, notice_for }
 import ./reset
+import ./writing { post_letter }
+import ./board
 
 // Returns someone whom the first steward has invited, and their account's id.
 pub fn invited(name: Str, side: Side = :resident, lot: Str = "1") -> (TestClient, Text) {
@@ -139,5 +142,31 @@ test "inviting someone who has an account changes nothing, and nor does a late c
     expect steward.send(Server.people.cancel_invitation(id)) fails e and e.kind is :invalid
     me = ann.send(Server.account.me())
     expect (me.name, me.lot, me.standing) == ("ann", "14", :resident)
+  })
+}
+
+test "canceling an invitation ends its link, and frees the address for the other side"
+    with scenarios {
+  play(() => {
+    (steward, since) = (signed_in("admin"), checkpoint())
+    make_pledge(steward, post_letter(steward), 5)
+    steward.send(Server.people.invite("Gil", "3", "gil@example.com", :resident))
+    code = mailed_code("gil", since)
+    steward.send(Server.people.cancel_invitation(id_of(steward, "gil")))
+    expect steward.send(Server.board.park()).resident_count == 1
+    expect anonymous().send(Server.reset.set_password(code, "a-password")) fails _
+    expect invited("gil", :owner).0.send(Server.account.me()).standing is :owner
+  })
+}
+
+test "a late cancellation is refused in the same words, whether or not they've pledged"
+    with scenarios {
+  play(() => {
+    (steward, (ann, id)) = (signed_in("admin"), invited("ann"))
+    (letter_id, cancellation) = (post_letter(steward), Server.people.cancel_invitation(id))
+    refusal = steward.post_call(cancellation)
+    make_pledge(ann, letter_id, 5)
+    expect steward.post_call(cancellation).body == refusal.body
+    expect notice_for(ann, letter_id).my_number == 5
   })
 }

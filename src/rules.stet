@@ -20,6 +20,11 @@ pub fn keeps_side(was: Person?, now: Person?) -> Bool {
   earlier.side is none or later.side == earlier.side
 }
 
+// Someone who was never let in can't have pledged or signed.
+pub fn is_deleted_after_entry(was: Person?, now: Person?) -> Bool {
+  was is some(earlier) and earlier.side is not none and now is none
+}
+
 // ## Unsent letters
 
 pub fn respects_writer(was: UnsentLetter?, now: UnsentLetter?, user_id: Str) -> Bool {
@@ -45,7 +50,7 @@ pub fn respects_pledges(
   (earlier, later) = (pledges_to(was), pledges_to(now))
   none_is_forged = later.all((id, needed) => id == user_id or earlier.get(id) == needed)
   none_is_lost = earlier.all((id, _) => {
-    id == user_id or later.has(id) or after.standing_of(id) == :removed
+    id == user_id or later.has(id) or after.people.get(id)?.is_removed == true
   })
 
   none_is_forged and none_is_lost

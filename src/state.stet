@@ -92,6 +92,24 @@ pub State is saved_state.Stored {
     )
     proved require kept_sides
 
+    kept_participants = tx.keeps_rule(
+      "nobody who has pledged or signed is deleted from the roll",
+      people.all_changes(before.people, (id, was, now) => {
+        not rules.is_deleted_after_entry(was, now)
+          or not (has_pledged(before, id) or has_signed(before, id))
+      }),
+    )
+    proved require kept_participants
+
+    // Otherwise they could be added again on the other side. This one is only checked as the server
+    // runs, since a proof doesn't know which accounts the library has deleted.
+    tx.guard_rule(
+      "someone is deleted from the roll only along with their account",
+      people.all_changes(before.people, (id, _, now) => {
+        now is not none or tx.members.get(id) is none
+      }),
+    )
+
     is_resident = before.standing_of(tx.user_id) == :resident
     kept_writers = tx.keeps_rule(
       "only a resident posts a letter, and only its writer rewords or withdraws it",
@@ -164,6 +182,15 @@ pub State is saved_state.Stored {
     )
     proved require kept_threads
   }
+}
+
+// These two read every letter, so the rules only ask them about someone who is leaving.
+fn has_pledged(db: State, person_id: Str) -> Bool {
+  db.unsent.all().values().any(row => opened(row)?.number_of(person_id) is not none)
+}
+
+fn has_signed(db: State, person_id: Str) -> Bool {
+  db.sent.all().values().any(letter => letter.signatures.has(person_id))
 }
 
 // The rules have to look inside private rows, and can't show them to anyone.

@@ -39,9 +39,17 @@ fn broken_by(user_id: Str, make_edit: fn(edit State)) -> Text {
 }
 
 fn broken_in(before: State, user_id: Str, make_edit: fn(edit State)) -> Text {
-  role = if user_id == "sam" { Role.steward } else { Role.member }
-  var after = copy before, tx = saved_state.fake_tx(user_id, Moment.epoch(), role.rank())
+  var after = copy before, tx = tx_of(user_id)
   make_edit(edit after)
+  first_broken(before, after, edit tx)
+}
+
+fn tx_of(user_id: Str) -> saved_state.Tx {
+  role = if user_id == "sam" { Role.steward } else { Role.member }
+  saved_state.fake_tx(user_id, Moment.epoch(), role.rank())
+}
+
+fn first_broken(before: State, after: State, edit tx: saved_state.Tx) -> Text {
   saved_state.run_rules(before, after, edit tx)
   if tx.broken_rule is some(rule) { "{rule.text()}" } else { "" }
 }
@@ -61,6 +69,31 @@ test "nobody changes sides" {
   expect broken_by("sam", db => set_side(edit db, "gil", :resident)) == rule
   expect broken_by("sam", db => set_side(edit db, "ann", :owner)) == rule
   expect broken_by("sam", db => set_side(edit db, "gil", none)) == rule
+}
+
+test "nobody who has pledged or signed is deleted from the roll" {
+  rule = "nobody who has pledged or signed is deleted from the roll"
+  expect broken_by("sam", db => db.people.remove(each("wyn", "gil"))) == ""
+  expect broken_by("sam", db => db.people.remove("cy")) == rule
+  expect broken_by("sam", db => {
+    db.people.remove("cy")
+    edit_water(edit db, it => _ = it.pledges.swap_remove("cy"))
+  }) == rule
+
+  var sent = sample_state()
+  force_send(edit sent, ["ann", "bo"])
+  expect broken_in(sent, "sam", db => db.people.remove("bo")) == rule
+  expect broken_in(sent, "sam", db => db.people.remove("cy")) == ""
+}
+
+test "someone is deleted from the roll only along with their account" {
+  var before = sample_state(), tx = tx_of("sam")
+  account = members.add_account(edit tx, "di@example.com", members.no_password(), database)
+  set_side(edit before, account.id, :owner)
+  var after = copy before
+  after.people.remove(account.id)
+  expect first_broken(before, after, edit tx)
+    == "someone is deleted from the roll only along with their account"
 }
 
 test "only a resident posts a letter, and only its writer rewords or withdraws it" {
