@@ -19,7 +19,12 @@ import ./secrecy  // so that a release proves it
 import ./state { database }
 
 // Nothing else can look inside a private row.
-claim never uses private_rows.read_as except [access.unsent, access.thread, state.State.rules]
+claim never uses private_rows.read_as except [
+  access.unsent,
+  access.thread,
+  state.State.rules,
+  state.State.invariants,
+]
 
 fn main() {
   system.private_file_modes()  // so that this machine's other users can't read what it saves

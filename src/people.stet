@@ -76,7 +76,7 @@ export mutation invite(
   After(Invitation { email, person: Person { name, lot: roll.tidy_lot(lot), side } })
 }
 
-data Invitation { email: Text, person: Person }
+data Invitation { email: Text, person: Person } where not person.is_removed
 
 Invitation is backend.Change {
   fn save(self, staff: Staff, edit db: State, edit tx: Tx) {

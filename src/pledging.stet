@@ -47,7 +47,13 @@ pub fn erase_pledges_by(edit db: State, steward: access.Resident, leaver_id: Str
     differs_only_by(leaver_id, old db.unsent_row(id), db.unsent_row(id))
   }
 
-  for id in db.unsent.all().keys() {
+  claim if succeeds {
+    every id: Text { db.unsent_row(id)?.number_of(leaver_id) is none }
+  }
+
+  ids = db.unsent.all().keys()
+  for done, id in ids {
+    invariant every i in 0..done { db.unsent_row(ids[i])?.number_of(leaver_id) is none }
     invariant every other: Text {
       differs_only_by(leaver_id, old db.unsent_row(other), db.unsent_row(other))
     }

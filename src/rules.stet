@@ -25,6 +25,10 @@ pub fn is_deleted_after_entry(was: Person?, now: Person?) -> Bool {
   was is some(earlier) and earlier.side is not none and now is none
 }
 
+pub fn is_leaving_residents(was: Person?, now: Person?) -> Bool {
+  was?.standing() == :resident and now?.standing() != :resident
+}
+
 // ## Unsent letters
 
 pub fn respects_writer(was: UnsentLetter?, now: UnsentLetter?, user_id: Str) -> Bool {
@@ -54,6 +58,10 @@ pub fn respects_pledges(
   })
 
   none_is_forged and none_is_lost
+}
+
+pub fn has_only_residents(letter: UnsentLetter?, after: State) -> Bool {
+  pledges_to(letter).all((id, _) => after.standing_of(id) == :resident)
 }
 
 fn pledges_to(letter: UnsentLetter?) -> Pledges { letter?.pledges else Pledges() }

@@ -3,7 +3,7 @@ import calls { Seen }
 import server/backend { Tx, User }
 import ../share/groups { Pledges }
 import ./access
-import ./letter { SentLetter, Signature }
+import ./letter { SentLetter, Signature, UnsentLetter }
 import ./news
 import ./state { State }
 
@@ -27,6 +27,14 @@ export mutation send(user: User, edit db: State, edit tx: Tx, seen: Seen<Readine
   db.unsent.remove(id)
   news.tell_owners(db, edit tx, id, :letter_arrived)
   news.tell_signers(db, edit tx, id, :letter_went)
+}
+
+// Saved rows are always valid, so `signatures_of` finds a name for everyone in the group.
+pub proof fn whole_group_can_sign(db: State, id: Str, letter: UnsentLetter) {
+  require db.is_valid() and db.unsent_row(id) == some(letter)
+  claim every signer_id, _ in groups.largest_group(letter.pledges) {
+    db.signature_of(signer_id) is not none
+  }
 }
 
 fn signatures_of(db: State, group: Pledges) -> Map<Text, Signature> {

@@ -29,8 +29,14 @@ pub fn State.standing_of(self, person_id: Str) -> Standing {
   @people.get(person_id)?.standing() else :removed
 }
 
-// Only a resident has one.
 pub fn State.signature_of(self, person_id: Str) -> Signature? {
+  // Sending and its rule both call this, so only these would notice a mistake in it.
+  claim (result is not none) == (@standing_of(person_id) == :resident)
+  claim if result is some(signature) {
+    @people.row(person_id) is some(signer)
+      and (signature.name, signature.lot) == (signer.name, signer.lot)
+  }
+
   person = try @people.get(person_id)
   if person.standing() is :resident {
     Signature { name: person.name, lot: person.lot }
@@ -43,6 +49,17 @@ pub fn State.signature_of(self, person_id: Str) -> Signature? {
 pub const all_residents = "residents"
 
 pub spec fn State.unsent_row(self, id: Str) -> UnsentLetter? { opened(@unsent.row(id)) }
+
+// A pledge that was left behind would swell the counts, and its group couldn't send.
+pub spec fn State.is_valid(self) -> Bool {
+  every letter_id: Text, person_id: Text {
+    if @unsent_row(letter_id)?.number_of(person_id) is not none {
+      @standing_of(person_id) == :resident
+    }
+  }
+}
+
+pub proof fn new_state_is_valid() { claim State {}.is_valid() }
 
 pub fn State.add_unsent(edit self, id: Str, take letter: UnsentLetter) {
   @unsent.insert(id, Private(all_residents, letter))
@@ -181,10 +198,40 @@ pub State is saved_state.Stored {
       }),
     )
     proved require kept_threads
+
+    // `invariants` would refuse a change that left a pledge behind. This shows that none tries to.
+    if not tx.skips_proof {
+      proved require if before.is_valid() { after.is_valid() }
+    }
+  }
+
+  // These are true of the rows themselves. A release also tests them on the rows that it starts
+  // with, such as a backup's.
+  fn invariants(before: State, after: State, edit checks: saved_state.Checks) {
+    State { people, unsent, .. } = after
+
+    // It's enough to read the letters that changed, unless a resident has left or this is a start.
+    nobody_left =
+      people.all_changes(before.people, (_, was, now) => not rules.is_leaving_residents(was, now))
+    only_residents = if nobody_left and before.unsent.size() > 0 {
+      unsent.all_changes(before.unsent, (_, _, now) => rules.has_only_residents(opened(now), after))
+    } else {
+      are_all_supporters_residents(after)
+    }
+
+    checks.guard_rule("every pledge is a current resident's", only_residents)
+    prove if only_residents and before.unsent.size() == 0 { after.is_valid() }
+    proved require if before.is_valid() and checks.have_passed() { after.is_valid() }
   }
 }
 
-// These two read every letter, so the rules only ask them about someone who is leaving.
+// These three read every letter, so they're kept for rare changes.
+fn are_all_supporters_residents(db: State) -> Bool {
+  claim result == db.is_valid()
+
+  db.unsent.all().keys().all(id => rules.has_only_residents(opened(db.unsent.get(id)), db))
+}
+
 fn has_pledged(db: State, person_id: Str) -> Bool {
   db.unsent.all().values().any(row => opened(row)?.number_of(person_id) is not none)
 }

@@ -127,6 +127,25 @@ test "nobody makes, changes or drops a neighbor's pledge" {
   expect broken_by("ann", db => db.unsent.remove("water")) == rule
 }
 
+fn mark_removed(edit db: State, id: Str) {
+  _ = db.people.update(id, person => { person.is_removed = true })
+}
+
+test "every pledge is a current resident's" {
+  rule = "every pledge is a current resident's"
+  expect broken_by("sam", db => mark_removed(edit db, "cy")) == rule
+  expect broken_by("sam", db => {
+    mark_removed(edit db, "cy")
+    edit_water(edit db, it => _ = it.pledges.swap_remove("cy"))
+  }) == ""
+
+  // A start tests the saved rows as if they had all just been added.
+  var saved = sample_state()
+  edit_water(edit saved, it => { it.pledges[each("gil", "wyn", "nobody")] = 1 })
+  expect not are_all_supporters_residents(saved) and are_all_supporters_residents(sample_state())
+  expect broken_in(saved, "bo", db => edit_water(edit db, it => { it.pledges["bo"] = 1 })) == rule
+}
+
 // Moves the letter about water to the sent table, without any of the mutation's checks.
 fn force_send(edit db: State, signer_ids: [Str]) {
   signatures = Map.of(signer_ids, id => (Text(id), Signature { name: id, lot: "1" }))
