@@ -102,6 +102,11 @@ export mutation cancel_invitation(staff: Staff, edit db: State, edit tx: Tx, id:
 }
 
 export mutation set_role(staff: Staff, edit db: State, edit tx: Tx, id: Text, role: Role) {
+  // Nobody changes sides, so whoever has the role stays off the owner's.
+  claim before members.set_role(_, given_id, rank, _, _) {
+    rank < Role.steward.rank() or (old db).standing_of(given_id) == :resident
+  }
+
   if role is :steward and db.standing_of(id) != :resident {
     fail calls.invalid("Only a resident can be a steward.")
   }

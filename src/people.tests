@@ -1,5 +1,5 @@
 import test_tabs { BrowserTab, css }
-import server/scenarios { TestClient, anonymous, becomes_true, checkpoint }
+import server/scenarios { TestClient, anonymous, becomes_true, checkpoint, start }
 import ./account { joined, mailed_code, signed_in }
 import ./main { play }
 import ./people
@@ -57,6 +57,15 @@ test "the owner can't be made a steward, or invited again as a resident" with sc
       and e.message == "Only a resident can be a steward."
     expect steward.send(Server.people.invite("Gil", "3", "gil@example.com", :resident)) fails e
       and e.message.contains("invited on the other side")
+  })
+}
+
+test "naming the owner's address in the settings doesn't make them a steward" with scenarios {
+  play(() => {
+    _ = invited("gil", :owner)
+    start(["ADMIN_EMAIL=gil@example.com"])
+    me = signed_in("gil").send(Server.account.me())
+    expect me.standing is :owner and not me.is_steward
   })
 }
 

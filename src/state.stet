@@ -127,6 +127,11 @@ pub State is saved_state.Stored {
       }),
     )
 
+    // A proof can't follow the library's roles either, so `people.set_role` claims this itself.
+    tx.guard_rule("only a resident is made a steward", tx.members.new_roles().all(given => {
+      not roles.is_steward(given.role) or after.standing_of(given.id) == :resident
+    }))
+
     is_resident = before.standing_of(tx.user_id) == :resident
     kept_writers = tx.keeps_rule(
       "only a resident posts a letter, and only its writer rewords or withdraws it",

@@ -96,6 +96,16 @@ test "someone is deleted from the roll only along with their account" {
     == "someone is deleted from the roll only along with their account"
 }
 
+test "only a resident is made a steward" {
+  side: Side? = each(some(Side.resident), some(:owner), none)
+  var db = sample_state(), tx = tx_of("sam")
+  account = members.add_account(edit tx, "di@example.com", members.no_password(), database)
+  set_side(edit db, account.id, side)
+  members.set_role(edit tx, account.id, Role.steward.rank(), members.allowed_by_app(), database)
+  expect first_broken(db, db, edit tx)
+    == if side is some(:resident) { "" } else { "only a resident is made a steward" }
+}
+
 test "only a resident posts a letter, and only its writer rewords or withdraws it" {
   rule = "only a resident posts a letter, and only its writer rewords or withdraws it"
   expect broken_by("bo", db => db.put_unsent("new", letter_by("bo", "Trees"))) == ""
