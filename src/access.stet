@@ -24,13 +24,28 @@ pub fn head_count(db: State, user: User, standing: Standing) -> Int {
   db.people.all().values().count(person => person.standing() == standing)
 }
 
+// A caller who has the steward's role, and is a resident too. Accounts and their roles are the
+// library's, and the roll is ours, so this doesn't count on the two agreeing.
+pub check Steward { pub readonly resident: Resident }
+
+pub fn steward(db: State, _staff: Staff, tx: Tx) -> Steward {
+  if db.standing_of(tx.user_id) != :resident { fail calls.forbidden("Only residents can do that.") }
+  Steward { resident: Resident { id: tx.user_id } }
+}
+
+pub fn check_may_list_accounts(db: State, staff: Staff) {
+  claim succeeds == (db.standing_of(staff.id) == :resident)
+
+  if db.standing_of(staff.id) != :resident { fail calls.forbidden("Only residents can do that.") }
+}
+
 // Only a steward may look someone else up.
-pub fn entry(db: State, _staff: Staff, person_id: Str) -> Person {
+pub fn entry(db: State, _steward: Steward, person_id: Str) -> Person {
   db.people.get(person_id) else fail calls.not_found("That person is no longer on the list.")
 }
 
-pub fn newcomer(db: State, staff: Staff, person_id: Str) -> Person {
-  person = entry(db, staff, person_id)
+pub fn newcomer(db: State, steward: Steward, person_id: Str) -> Person {
+  person = entry(db, steward, person_id)
   if person.side is not none { fail calls.invalid("They have already been let in.") }
   person
 }
@@ -51,12 +66,6 @@ pub fn resident(db: State, user: User) -> Resident {
     :owner => fail calls.forbidden("Only residents can do that.")
     :waiting | :removed => fail calls.forbidden("A steward has to let you in first.")
   }
-}
-
-// A steward who touches a letter does so as a resident.
-pub fn steward(db: State, _staff: Staff, tx: Tx) -> Resident {
-  if db.standing_of(tx.user_id) != :resident { fail calls.forbidden("Only residents can do that.") }
-  Resident { id: tx.user_id }
 }
 
 pub fn unsent(db: State, _resident: Resident, id: Str) -> UnsentLetter {
@@ -88,7 +97,7 @@ pub fn own_letter(db: State, writer: Resident, id: Str) -> UnsentLetter {
   letter
 }
 
-pub fn check_never_took_part(db: State, steward: Resident, person_id: Str) {
+pub fn check_never_took_part(db: State, steward: Steward, person_id: Str) {
   claim if succeeds {
     every id: Text {
       db.unsent_row(id)?.number_of(person_id) is none
@@ -98,7 +107,7 @@ pub fn check_never_took_part(db: State, steward: Resident, person_id: Str) {
 
   var took_part = db.sent.all().values().any(letter => letter.signatures.has(person_id))
   for id in db.unsent.all().keys() {
-    if unsent(db, steward, id).pledges.has(person_id) { took_part = true }
+    if unsent(db, steward.resident, id).pledges.has(person_id) { took_part = true }
   }
 
   if took_part { fail calls.invalid("They have already accepted.") }

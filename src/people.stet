@@ -46,8 +46,17 @@ pub Account is fields.Fields
 pub data Details { name: Name, lot: Lot }
 
 export query list(staff: Staff) -> List<Account> {
-  db = database.state()
-  database.members().list().items.filter_map(member => {
+  claim if succeeds { accounts returned result }
+
+  accounts(staff, database.state(), database.members().list().items)
+}
+
+// This is apart from the query so that secrecy.stet can call it.
+pub fn accounts(staff: Staff, db: State, everyone: [members.Member]) -> List<Account> {
+  claim succeeds == (db.standing_of(staff.id) == :resident)
+
+  access.check_may_list_accounts(db, staff)
+  everyone.filter_map(member => {
     person = try db.people.get(member.id)
     Account {
       id: member.id,
@@ -80,6 +89,7 @@ data Invitation { email: Text, person: Person } where not person.is_removed
 
 Invitation is backend.Change {
   fn save(self, staff: Staff, edit db: State, edit tx: Tx) {
+    _ = access.steward(db, staff, tx)
     member = password_reset.invite(edit tx, @email, members.as_staff(staff), database)
     if db.people.get(member.id) is some(invited) and invited.side != @person.side {
       fail calls.invalid(
@@ -93,11 +103,12 @@ Invitation is backend.Change {
 
 // Removes someone who hasn't accepted, which ends their link and frees their address.
 export mutation cancel_invitation(staff: Staff, edit db: State, edit tx: Tx, id: Text) {
+  steward = access.steward(db, staff, tx)
   members.withdraw_invitation(edit tx, id, members.as_staff(staff), database)
 
   // That has refused anyone who could ever sign in. It has to come first, or a steward could find
   // out who has pledged from which refusal they got.
-  access.check_never_took_part(db, access.steward(db, staff, tx), id)
+  access.check_never_took_part(db, steward, id)
   db.people.remove(id)
 }
 
@@ -107,6 +118,7 @@ export mutation set_role(staff: Staff, edit db: State, edit tx: Tx, id: Text, ro
     rank < Role.steward.rank() or (old db).standing_of(given_id) == :resident
   }
 
+  _ = access.steward(db, staff, tx)
   if role is :steward and db.standing_of(id) != :resident {
     fail calls.invalid("Only a resident can be a steward.")
   }
@@ -117,7 +129,7 @@ export mutation set_role(staff: Staff, edit db: State, edit tx: Tx, id: Text, ro
 // Someone who is removed, as when they move out, is signed out and can't sign in.
 export mutation set_removed(staff: Staff, edit db: State, edit tx: Tx, id: Text, is_removed: Bool) {
   steward = access.steward(db, staff, tx)
-  person = access.entry(db, staff, id)
+  person = access.entry(db, steward, id)
   if is_removed {
     members.disable(edit tx, id, members.as_staff(staff), database)
   } else {
@@ -129,20 +141,26 @@ export mutation set_removed(staff: Staff, edit db: State, edit tx: Tx, id: Text,
 }
 
 // This is the only time that a side is chosen for someone who asked to join.
-export mutation let_in(staff: Staff, edit db: State, id: Text, side: Side) {
-  db.people.put(id, Person { ..access.newcomer(db, staff, id), side })
+export mutation let_in(staff: Staff, edit db: State, edit tx: Tx, id: Text, side: Side) {
+  db.people.put(id, Person { ..access.newcomer(db, access.steward(db, staff, tx), id), side })
 }
 
 // This deletes their account, so they can ask again if it was a mistake.
 export mutation turn_away(staff: Staff, edit db: State, edit tx: Tx, id: Text) {
-  _ = access.newcomer(db, staff, id)
+  _ = access.newcomer(db, access.steward(db, staff, tx), id)
   members.remove_account(edit tx, id, members.as_staff(staff), database)
   db.people.remove(id)
 }
 
 // People can't change their own name or lot, or they could sign as a neighbor.
-export mutation correct(staff: Staff, edit db: State, id: Text, change: Edit<Details>) -> Details {
-  person = access.entry(db, staff, id)
+export mutation correct(
+  staff: Staff,
+  edit db: State,
+  edit tx: Tx,
+  id: Text,
+  change: Edit<Details>,
+) -> Details {
+  person = access.entry(db, access.steward(db, staff, tx), id)
   var details = change.over(Details { name: person.name, lot: person.lot })
   details.lot = roll.tidy_lot(details.lot)
   db.people.put(id, Person { ..person, name: details.name, lot: details.lot })

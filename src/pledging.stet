@@ -41,7 +41,7 @@ export mutation take_back(user: User, edit db: State, id: Text) {
 }
 
 // Someone who has left can't be counted on to stand with the others.
-pub fn erase_pledges_by(edit db: State, steward: access.Resident, leaver_id: Str) {
+pub fn erase_pledges_by(edit db: State, steward: access.Steward, leaver_id: Str) {
   claim identical(db.people, old db.people)
   claim every id: Text {
     differs_only_by(leaver_id, old db.unsent_row(id), db.unsent_row(id))
@@ -58,7 +58,7 @@ pub fn erase_pledges_by(edit db: State, steward: access.Resident, leaver_id: Str
       differs_only_by(leaver_id, old db.unsent_row(other), db.unsent_row(other))
     }
 
-    var letter = access.unsent(db, steward, id)
+    var letter = access.unsent(db, steward.resident, id)
     if letter.pledges.swap_remove(leaver_id) is not none { db.put_unsent(id, letter) }
   }
 }

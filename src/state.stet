@@ -95,9 +95,19 @@ pub State is saved_state.Stored {
     // A new table won't compile until it's listed here.
     State { people, unsent, sent, takedowns, messages } = after
 
+    // The role alone isn't enough, so it would be no use to the owner. The first steward puts
+    // themselves on the roll.
+    caller = if before.people.has(tx.user_id) {
+      before.people.get(tx.user_id)
+    } else {
+      people.get(tx.user_id)
+    }
+
+    is_steward = roles.is_steward(tx.role) and caller?.standing() == :resident
+
     kept_roll = tx.keeps_rule(
       "only a steward lets someone in, or changes the roll",
-      roles.is_steward(tx.role) or people.all_changes(before.people, (id, was, now) => {
+      is_steward or people.all_changes(before.people, (id, was, now) => {
         id == tx.user_id and rules.is_asking_to_join(was, now)
       }),
     )
@@ -184,7 +194,7 @@ pub State is saved_state.Stored {
     kept_takedowns = tx.keeps_rule(
       "only a steward takes a letter down, and that stays on record under their name",
       takedowns.all_changes(before.takedowns, (id, was, now) => {
-        roles.is_steward(tx.role)
+        is_steward
           and not unsent.has(id)
           and was is none
           and now?.steward_name == before.people.get(tx.user_id)?.name

@@ -64,6 +64,22 @@ test "only a steward lets someone in, or changes the roll" {
   expect broken_by("ann", db => _ = db.people.update("ann", ann => { ann.name = "bo" })) == rule
 }
 
+test "the steward's role is no use to anyone but a resident" {
+  var before = sample_state()
+  if each(true, false) {
+    set_side(edit before, "sam", :owner)
+  } else {
+    mark_removed(edit before, "sam")
+  }
+
+  expect broken_in(before, "sam", db => set_side(edit db, "wyn", :resident))
+    == "only a steward lets someone in, or changes the roll"
+  expect broken_in(before, "sam", db => set_side(edit db, "sam", :resident))
+    == "only a steward lets someone in, or changes the roll"
+  expect broken_in(before, "sam", db => force_takedown(edit db, "sam"))
+    == "only a steward takes a letter down, and that stays on record under their name"
+}
+
 test "nobody changes sides" {
   rule = "nobody changes sides"
   expect broken_by("sam", db => set_side(edit db, "gil", :resident)) == rule

@@ -17,9 +17,9 @@ export mutation take_down(
   reason: Reason,
 ) {
   (steward, id) = (access.steward(db, staff, tx), seen.value.id)
-  wording = access.unsent(db, steward, id).wording
+  wording = access.unsent(db, steward.resident, id).wording
   seen.check_unchanged(Objection { id, wording })
-  steward_name = access.entry(db, staff, steward.id).name
+  steward_name = access.entry(db, steward, steward.resident.id).name
   db.takedowns.insert(id, Takedown { topic: wording.topic, steward_name, reason, at: tx.now })
   db.unsent.remove(id)
 }
