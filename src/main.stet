@@ -18,6 +18,7 @@ import ./people
 import ./routes
 import ./secrecy  // so that a release proves it
 import ./state { database }
+import ./threads
 
 // Nothing else can look inside a private row.
 claim never uses private_rows.read_as except [
@@ -26,6 +27,9 @@ claim never uses private_rows.read_as except [
   state.State.rules,
   state.State.invariants,
 ]
+
+// Nothing else adds a message, and these two each claim when it has a name.
+claim never uses state.State.add_message except [threads.write, threads.settle]
 
 // Nothing else gives anyone a role.
 claim never uses members.set_role except [people.set_role]

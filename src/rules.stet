@@ -101,8 +101,9 @@ pub fn is_own_message(added: Message?, sent: SentLetter?, user_id: Str, before: 
   user = before.people.get(user_id) else return false
   match message.author {
     :a_signer => user.standing() is :resident and letter.signatures.has(user_id)
-    :signer(signature) =>
-      user.standing() is :resident and letter.signatures.get(user_id) == signature
+    :signer(signature) => user.standing() is :resident
+      and letter.signatures.get(user_id) == signature
+      and message.content is :words(_)
     :owner(name) => user.standing() is :owner and name == user.name and message.content is :words(_)
   }
 }

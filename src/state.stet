@@ -17,8 +17,8 @@ pub type State {
   pub takedowns: store.Table<Text, Takedown> = store.Table(),            // by the same id
 
   // The key is the letter's id and the message's place in its thread. The letter is the row's
-  // owner.
-  pub messages: store.Table<(Text, Int), Private<Message>> = store.Table(),
+  // owner. Only `add_message` writes here.
+  pub readonly messages: store.Table<(Text, Int), Private<Message>> = store.Table(),
 }
 
 pub State is store.Tables
@@ -67,6 +67,10 @@ pub fn State.add_unsent(edit self, id: Str, take letter: UnsentLetter) {
 
 pub fn State.put_unsent(edit self, id: Str, take letter: UnsentLetter) {
   @unsent.put(id, Private(all_residents, letter))
+}
+
+pub spec fn State.message_row(self, letter_id: Str, place: Int) -> Message? {
+  opened(@messages.row((letter_id, place)))
 }
 
 pub fn State.add_message(edit self, letter_id: Str, take message: Message) {

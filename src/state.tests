@@ -230,6 +230,8 @@ test "only a letter's signers and the owner write in its thread, each as themsel
 
   expect broken_in(sent, "bo", db => db.add_message("water", as_ann)) == rule
   expect broken_in(sent, "bo", db => db.add_message("water", said_by(:owner("bo")))) == rule
+  expect broken_in(sent, "ann", db => db.add_message("water", said_by(as_ann.author, :settled)))
+    == rule
   expect broken_in(sent, "gil", db => db.add_message("rent", as_gil)) == rule
   expect broken_in(sent, "gil", db => db.add_message("water", said_by(:owner("gil"), :settled)))
     == rule

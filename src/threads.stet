@@ -10,6 +10,12 @@ pub data ShownMessage { author: Author, content: Content, at: Moment }
 
 // It's none for someone who isn't part of it, and for a letter that hasn't been sent.
 export query messages(user: User, db: State, id: Text) -> List<ShownMessage>? {
+  // Each message is shown under the name that it was saved with, or under none.
+  claim if succeeds and result is some(shown) {
+    access.thread(db, user, id) is some(saved)
+      and shown.map(it => it.author) == saved.map(it => it.author)
+  }
+
   thread = try access.thread(db, user, id)
   thread.map(it => ShownMessage { author: it.author, content: it.content, at: it.at })
 }
@@ -23,6 +29,15 @@ export mutation write(
   text: MessageText,
   with_name: Bool,
 ) {
+  // It adds one message, in their words. That has a signer's name only if they asked for it.
+  spec place = old db.messages.count_under(id)
+  claim db.messages.differs_only_at(old db.messages, (id, place))
+  claim if succeeds {
+    db.message_row(id, place) is some(saved)
+      and saved.content == :words(text)
+      and (saved.author is :a_signer) == (db.standing_of(user.id) == :resident and not with_name)
+  }
+
   named = access.thread_author(db, user, id)
   author = if named is :signer(_) and not with_name { Author.a_signer } else { named }
   db.add_message(id, Message { author, content: :words(text), at: tx.now })
@@ -37,6 +52,10 @@ export mutation write(
 pub data Position { id: Text, message_count: Int }
 
 export mutation settle(user: User, edit db: State, now: Now, seen: Seen<Position>) {
+  claim before State.add_message(_, _, added) {
+    added.author is :a_signer and added.content is :settled
+  }
+
   id = seen.value.id
   if access.thread_author(db, user, id) is :owner(_) {
     fail calls.forbidden("Only the signers can say that a matter is settled.")
