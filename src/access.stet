@@ -68,20 +68,34 @@ pub fn resident(db: State, user: User) -> Resident {
   }
 }
 
-pub fn unsent(db: State, _resident: Resident, id: Str) -> UnsentLetter {
-  if db.sent.has(id) { fail calls.invalid("This letter has already been sent.") }
-  stored = db.unsent.get(id) else fail calls.not_found("That letter isn't on the board.")
+// This is the only way into an unsent letter's row.
+fn find_unsent(db: State, _resident: Resident, id: Str) -> UnsentLetter? {
+  claim identical(result, db.unsent_row(id))
+
+  stored = try db.unsent.get(id)
   copy stored.read(private_rows.read_as(all_residents)) else panic("it was saved for them")
 }
 
+pub fn unsent(db: State, resident: Resident, id: Str) -> UnsentLetter {
+  if db.sent.has(id) { fail calls.invalid("This letter has already been sent.") }
+  find_unsent(db, resident, id) else fail calls.not_found("That letter isn't on the board.")
+}
+
 pub fn notice(db: State, user: User, id: Str) -> Notice? {
-  if db.standing_of(user.id) != :resident or not db.unsent.has(id) { return none }
-  Notice(id, unsent(db, Resident { id: user.id }, id), user.id)
+  if db.standing_of(user.id) != :resident { return none }
+  Notice(id, try find_unsent(db, Resident { id: user.id }, id), user.id)
 }
 
 pub fn notices(db: State, user: User) -> List<Notice> {
+  // A resident is given every unsent letter, just as they'd see it if they opened it.
+  spec ids = db.unsent.all().keys()
+  claim result.size == if db.standing_of(user.id) == :resident { ids.size } else { 0 }
+  claim every i in 0..result.size {
+    db.unsent_row(ids[i]) is some(letter) and identical(result[i], Notice(ids[i], letter, user.id))
+  }
+
   if db.standing_of(user.id) != :resident { return [] }
-  db.unsent.all().keys().filter_map(id => notice(db, user, id))
+  db.unsent.all().keys().map(id => notice(db, user, id) else panic("it has just been listed"))
 }
 
 pub fn takedowns(db: State, user: User) -> List<Takedown> {

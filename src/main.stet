@@ -22,7 +22,7 @@ import ./threads
 
 // Nothing else can look inside a private row.
 claim never uses private_rows.read_as except [
-  access.unsent,
+  access.find_unsent,
   access.thread,
   state.State.rules,
   state.State.invariants,

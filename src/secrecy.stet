@@ -8,6 +8,7 @@ import ../share/groups
 import ./account
 import ./board
 import ./letter { UnsentLetter }
+import ./notice { Notice }
 import ./state { State }
 import ./takedowns
 import ./threads
@@ -69,11 +70,23 @@ fn replies(db: State, user: User, now: Now, id: Text) -> Replies {
   }
 }
 
-// A resident who opens an unsent letter learns the two counts and their own part, and no more. They
-// see the same if another neighbor wrote it, and if others pledged, with other numbers.
+// All that a resident may know of an unsent letter is the same in these two. Another neighbor may
+// have written it, and others may have pledged, with other numbers.
+fn looks_alike(letter: UnsentLetter, other: UnsentLetter, reader_id: Str) -> Bool {
+  (other.wording, other.posted_at, other.is_fixed)
+      == (letter.wording, letter.posted_at, letter.is_fixed)
+    and other.pledges.size == letter.pledges.size
+    and groups.largest_size(other.pledges) == groups.largest_size(letter.pledges)
+    and other.number_of(reader_id) == letter.number_of(reader_id)
+    and (other.writer_id == reader_id) == (letter.writer_id == reader_id)
+}
+
+// A resident learns the two counts and their own part, and no more.
 pub fn neighbor_learns_only_counts(
   edit db: State,
   user: User,
+  now: Now,
+  asked_id: Text,
   id: Text,
   other: UnsentLetter,
 ) -> ProofOnly<Bool> fails nothing {
@@ -81,16 +94,34 @@ pub fn neighbor_learns_only_counts(
 
   resident = access.resident(db, user) catch _ { return proof_only(true) }
   letter = access.unsent(db, resident, id) catch _ { return proof_only(true) }
-  looks_alike = (other.wording, other.posted_at, other.is_fixed)
-      == (letter.wording, letter.posted_at, letter.is_fixed)
-    and other.pledges.size == letter.pledges.size
-    and groups.largest_size(other.pledges) == groups.largest_size(letter.pledges)
-    and other.number_of(user.id) == letter.number_of(user.id)
-    and (other.writer_id == user.id) == (letter.writer_id == user.id)
-  if not looks_alike { return proof_only(true) }
+  if not looks_alike(letter, other, user.id) { return proof_only(true) }
 
-  before = outcome(() => board.letter(user, db, id))
+  before = replies(db, user, now, asked_id)
+  spec was = db
   db.put_unsent(id, other)
-  after = outcome(() => board.letter(user, db, id))
+  prove identical(db.unsent.entries().map(row => row.0), was.unsent.entries().map(row => row.0))
+  proof notices_look_alike(was, db, user, id)
+  after = replies(db, user, now, asked_id)
   proof_only(identical(before, after))
+}
+
+// The prover can't tell by itself that walks of two tables agree.
+proof fn notices_look_alike(one: State, other: State, user: User, id: Text) {
+  require identical(one.people, other.people) and other.unsent.differs_only_at(one.unsent, id)
+  require identical(
+    other.unsent.entries().map(row => row.0),
+    one.unsent.entries().map(row => row.0),
+  )
+  require one.unsent_row(id) is some(a)
+    and other.unsent_row(id) is some(b)
+    and looks_alike(a, b, user.id)
+  claim if access.notices(one, user) returns first and access.notices(other, user) returns second {
+    identical(first, second)
+  }
+
+  prove identical(one.unsent.all().keys(), other.unsent.all().keys())
+  prove identical(
+    Notice(id, one.unsent_row(id) else never, user.id),
+    Notice(id, other.unsent_row(id) else never, user.id),
+  )
 }
