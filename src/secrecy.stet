@@ -3,17 +3,58 @@
 // mutations.
 import calls { CallError }
 import error
-import server/backend { Now, User }
+import server/backend { Now, Staff, User }
+import server/members
 import ../share/groups
+import ./access
 import ./account
 import ./board
 import ./letter { UnsentLetter }
 import ./notice { Notice }
+import ./people
 import ./state { State }
 import ./takedowns
 import ./threads
 import ./writing
-import ./access
+
+// Every query. secrecy.tests fails if the server has a route that it doesn't know of, and a row
+// that's added here won't compile until `reply_to` calls its query.
+table Query   | route: Str {
+  me          | "account/me"
+  board       | "board/all"
+  letter      | "board/letter"
+  park        | "board/park"
+  accounts    | "people/list"
+  takedowns   | "takedowns/recent"
+  messages    | "threads/messages"
+  own_wording | "writing/own_wording"
+}
+
+// The queries' arguments. `everyone` is the library's list of accounts.
+data Inputs { now: Now, id: Text, everyone: List<members.Member> }
+
+type Reply =
+  | me(account.Me)
+  | board(board.Board)
+  | letter(board.Letter)
+  | park(board.Park)
+  | accounts(List<people.Account>)
+  | takedowns(List<takedowns.ShownTakedown>)
+  | messages(List<threads.ShownMessage>?)
+  | own_wording(letter.Wording)
+
+fn reply_to(query: Query, db: State, user: User, staff: Staff, inputs: Inputs) -> Outcome<Reply> {
+  outcome(() => match query {
+    :me => Reply.me(account.me(user, db))
+    :board => :board(board.all(user, db))
+    :letter => :letter(board.letter(user, db, inputs.id))
+    :park => :park(board.park(user, db))
+    :accounts => :accounts(people.accounts(staff, db, inputs.everyone))
+    :takedowns => :takedowns(takedowns.recent(user, db, inputs.now))
+    :messages => :messages(threads.messages(user, db, inputs.id))
+    :own_wording => :own_wording(writing.own_wording(user, db, inputs.id))
+  })
+}
 
 // A refusal can give a secret away too.
 type Outcome<T> = replied(T) | refused(CallError) | broke(error.Error)
@@ -34,40 +75,19 @@ fn outcome<T>(ask: fn() -> T fails CallError | error.Error) -> Outcome<T> {
 pub fn owner_learns_nothing(
   edit db: State,
   take other: State,
+  query: Query,
   user: User,
-  now: Now,
-  id: Text,
+  staff: Staff,
+  inputs: Inputs,
 ) -> ProofOnly<Bool> fails nothing {
   claim result
 
   if db.standing_of(user.id) == :resident { return proof_only(true) }
-  before = replies(db, user, now, id)
+  before = reply_to(query, db, user, staff, inputs)
   db.unsent = take other.unsent
   db.takedowns = take other.takedowns
-  after = replies(db, user, now, id)
+  after = reply_to(query, db, user, staff, inputs)
   proof_only(identical(before, after))
-}
-
-data Replies {
-  me: Outcome<account.Me>,
-  all: Outcome<board.Board>,
-  letter: Outcome<board.Letter>,
-  park: Outcome<board.Park>,
-  messages: Outcome<List<threads.ShownMessage>?>,
-  own_wording: Outcome<letter.Wording>,
-  takedowns: Outcome<List<takedowns.ShownTakedown>>,
-}
-
-fn replies(db: State, user: User, now: Now, id: Text) -> Replies {
-  Replies {
-    me: outcome(() => account.me(user, db)),
-    all: outcome(() => board.all(user, db)),
-    letter: outcome(() => board.letter(user, db, id)),
-    park: outcome(() => board.park(user, db)),
-    messages: outcome(() => threads.messages(user, db, id)),
-    own_wording: outcome(() => writing.own_wording(user, db, id)),
-    takedowns: outcome(() => takedowns.recent(user, db, now)),
-  }
 }
 
 // All that a resident may know of an unsent letter is the same in these two. Another neighbor may
@@ -84,9 +104,10 @@ fn looks_alike(letter: UnsentLetter, other: UnsentLetter, reader_id: Str) -> Boo
 // A resident learns the two counts and their own part, and no more.
 pub fn neighbor_learns_only_counts(
   edit db: State,
+  query: Query,
   user: User,
-  now: Now,
-  asked_id: Text,
+  staff: Staff,
+  inputs: Inputs,
   id: Text,
   other: UnsentLetter,
 ) -> ProofOnly<Bool> fails nothing {
@@ -96,12 +117,12 @@ pub fn neighbor_learns_only_counts(
   letter = access.unsent(db, resident, id) catch _ { return proof_only(true) }
   if not looks_alike(letter, other, user.id) { return proof_only(true) }
 
-  before = replies(db, user, now, asked_id)
+  before = reply_to(query, db, user, staff, inputs)
   spec was = db
   db.put_unsent(id, other)
   prove identical(db.unsent.entries().map(row => row.0), was.unsent.entries().map(row => row.0))
   proof notices_look_alike(was, db, user, id)
-  after = replies(db, user, now, asked_id)
+  after = reply_to(query, db, user, staff, inputs)
   proof_only(identical(before, after))
 }
 
