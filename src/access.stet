@@ -138,13 +138,22 @@ pub fn check_may_send(sender: Resident, group: Pledges) {
 // ## Sent letters
 
 pub fn signed_letter(db: State, user: User, id: Str) -> SignedLetter? {
+  // Its status would give away part of its thread.
+  claim if result?.status is not none { thread(db, user, id) is not none }
+
   if db.standing_of(user.id) is :waiting | :removed { return none }
   status = thread(db, user, id).map(messages => message.status_of(messages))
   SignedLetter(id, try db.sent.get(id), user.id, status)
 }
 
 pub fn signed_letters(db: State, user: User) -> List<SignedLetter> {
-  db.sent.all().keys().filter_map(id => signed_letter(db, user, id))
+  // Anyone who has been let in is given every sent letter, just as they'd see it if they opened it.
+  spec ids = db.sent.all().keys()
+  claim result.size == if db.standing_of(user.id) is :resident | :owner { ids.size } else { 0 }
+  claim every i in 0..result.size { identical(signed_letter(db, user, ids[i]), some(result[i])) }
+
+  if db.standing_of(user.id) is :waiting | :removed { return [] }
+  db.sent.all().keys().map(id => signed_letter(db, user, id) else panic("it has just been listed"))
 }
 
 // ## Threads
@@ -170,8 +179,14 @@ pub fn thread(db: State, user: User, id: Str) -> List<Message>? {
   claim (result is not none)
     == (db.sent.row(id) is some(letter)
       and (standing == :owner or (standing == :resident and letter.signatures.has(user.id))))
+  claim if result is some(messages) { identical(messages, saved_messages(db, id)) }
 
   _ = try part_in_thread(db, user, id)
+  saved_messages(db, id)
+}
+
+// main.stet says that only `thread` may use this.
+fn saved_messages(db: State, id: Str) -> List<Message> {
   reader = private_rows.read_as(id)
   db.messages.all().under(id).values().filter_map(stored => copy stored.read(reader))
 }

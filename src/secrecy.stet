@@ -1,21 +1,39 @@
-// Proofs that the queries keep secrets. Each asks a query, changes a secret, and asks again.
-// Nothing calls these functions. access.tests tries the same on every route, including the
-// mutations.
-import calls { CallError }
+// Proofs that the replies keep secrets. Each makes a call, changes a secret, and makes it again.
+// Nothing calls these functions. access.tests tries the same on every route of a running server.
+import calls { CallError, Edit, Seen }
 import error
-import server/backend { Now, Staff, User }
+import server/backend { Now, Staff, Tx, User }
 import server/members
 import ../share/groups
 import ./access
 import ./account
 import ./board
-import ./letter { UnsentLetter }
+import ./letter { UnsentLetter, Wording }
+import ./message { MessageText }
 import ./notice { Notice }
 import ./people
+import ./pledging
+import ./sending
 import ./state { State }
 import ./takedowns
 import ./threads
 import ./writing
+
+// A refusal can give a secret away too.
+type Outcome<T> = replied(T) | refused(CallError) | broke(error.Error)
+
+fn outcome<T>(ask: fn() -> T fails CallError | error.Error) -> Outcome<T> {
+  reply = ask() catch failure {
+    match failure {
+      CallError(refusal) => return :refused(refusal)
+      error.Error(fault) => return :broke(fault)
+    }
+  }
+
+  :replied(reply)
+}
+
+// ## Queries
 
 // Every query. secrecy.tests fails if the server has a route that it doesn't know of, and a row
 // that's added here won't compile until `reply_to` calls its query.
@@ -56,20 +74,6 @@ fn reply_to(query: Query, db: State, user: User, staff: Staff, inputs: Inputs) -
   })
 }
 
-// A refusal can give a secret away too.
-type Outcome<T> = replied(T) | refused(CallError) | broke(error.Error)
-
-fn outcome<T>(ask: fn() -> T fails CallError | error.Error) -> Outcome<T> {
-  reply = ask() catch failure {
-    match failure {
-      CallError(refusal) => return :refused(refusal)
-      error.Error(fault) => return :broke(fault)
-    }
-  }
-
-  :replied(reply)
-}
-
 // Whatever the unsent letters and their pledges are, the owner is told the same. So is anyone else
 // who isn't a resident.
 pub fn owner_learns_nothing(
@@ -88,6 +92,45 @@ pub fn owner_learns_nothing(
   db.takedowns = take other.takedowns
   after = reply_to(query, db, user, staff, inputs)
   proof_only(identical(before, after))
+}
+
+// The owner can't tell who else has an account, or who is waiting, either.
+pub fn owner_learns_no_accounts(
+  edit db: State,
+  take other: State,
+  query: Query,
+  user: User,
+  staff: Staff,
+  inputs: Inputs,
+  other_accounts: List<members.Member>,
+) -> ProofOnly<Bool> fails nothing {
+  claim result
+
+  if db.standing_of(user.id) == :resident or staff.id != user.id { return proof_only(true) }
+  if other.people.get(user.id) != db.people.get(user.id) { return proof_only(true) }
+  before = reply_to(query, db, user, staff, inputs)
+  spec was = db
+  db.people = take other.people
+  proof sent_letters_look_alike(was, db, user)
+  after = reply_to(query, db, user, staff, Inputs { ..inputs, everyone: other_accounts })
+  proof_only(identical(before, after))
+}
+
+// The list is made in a loop, which the prover has to be taken through a letter at a time.
+proof fn sent_letters_look_alike(one: State, other: State, user: User) {
+  require identical(one.sent, other.sent) and identical(one.messages, other.messages)
+  require identical(one.people.row(user.id), other.people.row(user.id))
+  claim if access.signed_letters(one, user) returns first
+      and access.signed_letters(other, user) returns second {
+    identical(first, second)
+  }
+
+  prove every id: Text {
+    if access.signed_letter(one, user, id) returns first
+        and access.signed_letter(other, user, id) returns second {
+      identical(first, second)
+    }
+  }
 }
 
 // All that a resident may know of an unsent letter is the same in these two. Another neighbor may
@@ -145,4 +188,86 @@ proof fn notices_look_alike(one: State, other: State, user: User, id: Text) {
     Notice(id, one.unsent_row(id) else never, user.id),
     Notice(id, other.unsent_row(id) else never, user.id),
   )
+}
+
+// ## Mutations
+
+// Every mutation that takes a `User` and the State. The rest are for stewards, or about passwords.
+table Mutation | route: Str {
+  pledge       | "pledging/pledge"
+  take_back    | "pledging/take_back"
+  send         | "sending/send"
+  write        | "threads/write"
+  settle       | "threads/settle"
+  post         | "writing/post"
+  reword       | "writing/reword"
+  withdraw     | "writing/withdraw"
+}
+
+// Their arguments.
+data Form {
+  now: Now,
+  id: Text,
+  terms: Seen<pledging.Terms>,
+  needed: groups.Needed,
+  readiness: Seen<sending.Readiness>,
+  text: MessageText,
+  with_name: Bool,
+  position: Seen<threads.Position>,
+  wording: Wording,
+  change: Edit<Wording>,
+}
+
+type Answer = done | posted(id: Text) | reworded(Wording)
+
+fn answer_to(mutation: Mutation, edit db: State, edit tx: Tx, user: User, form: Form) -> Answer {
+  match mutation {
+    :pledge => pledging.pledge(user, edit db, form.terms, form.needed)
+    :take_back => pledging.take_back(user, edit db, form.id)
+    :send => sending.send(user, edit db, edit tx, form.readiness)
+    :write => threads.write(user, edit db, edit tx, form.id, form.text, form.with_name)
+    :settle => threads.settle(user, edit db, form.now, form.position)
+    :post => return :posted(writing.post(user, edit db, form.now, form.wording))
+    :reword => return :reworded(writing.reword(user, edit db, form.id, form.change))
+    :withdraw => writing.withdraw(user, edit db, form.id)
+  }
+
+  :done
+}
+
+// Whatever the unsent letters are, the owner gets the same answer or refusal from a mutation, and
+// it leaves the same rows for them to read.
+pub fn owner_learns_nothing_by_trying(
+  edit db: State,
+  take other: State,
+  mutation: Mutation,
+  tx: Tx,
+  user: User,
+  form: Form,
+) -> ProofOnly<Bool> fails nothing {
+  claim result
+
+  if db.standing_of(user.id) == :resident { return proof_only(true) }
+  (first_answer, first) = dry_run(mutation, copy db, copy tx, user, form)
+  db.unsent = take other.unsent
+  db.takedowns = take other.takedowns
+  (second_answer, second) = dry_run(mutation, copy db, copy tx, user, form)
+  proof_only(
+    identical(first_answer, second_answer)
+      and identical(first.people, second.people)
+      and identical(first.sent, second.sent)
+      and identical(first.messages, second.messages)
+  )
+}
+
+fn dry_run(
+  mutation: Mutation,
+  take db: State,
+  take tx: Tx,
+  user: User,
+  form: Form,
+) -> (Outcome<Answer>, State) {
+  // allow(lost-edit): a dry run saves nothing.
+  answer = outcome(() => answer_to(mutation, edit db, edit tx, user, form))
+  (answer, db)
 }
