@@ -30,16 +30,22 @@ NewsQueue is jobs.Queue {
 }
 
 pub fn tell_owners(db: State, edit tx: Tx, letter_id: Str, event: Event) {
+  proved require db.sent.has(letter_id)
+
   owner_ids = db.people.all().keys().filter(id => db.standing_of(id) is :owner)
-  tell(edit tx, owner_ids, letter_id, event)
+  tell(db, edit tx, owner_ids, letter_id, event)
 }
 
 pub fn tell_signers(db: State, edit tx: Tx, letter_id: Str, event: Event) {
   letter = db.sent.get(letter_id) else return
-  tell(edit tx, letter.signatures.keys(), letter_id, event)
+  tell(db, edit tx, letter.signatures.keys(), letter_id, event)
 }
 
-fn tell(edit tx: Tx, person_ids: [Text], letter_id: Str, event: Event) {
+// Mail is only about a letter that has been sent, and only for the owner and its signers.
+fn tell(db: State, edit tx: Tx, person_ids: [Text], letter_id: Str, event: Event) {
+  proved require db.sent.row(letter_id) is some(letter)
+    and every id in person_ids { letter.signatures.has(id) or db.standing_of(id) == :owner }
+
   for person_id in person_ids {
     NewsQueue {}.add(edit tx, letter_id, News { person_id, letter_id, event })
   }

@@ -18,6 +18,8 @@ export mutation pledge(user: User, edit db: State, seen: Seen<Terms>, needed: Ne
       and saved.wording == seen.value.wording
   }
 
+  claim db.unsent.differs_only_at(old db.unsent, seen.value.id)
+
   (supporter, id) = (access.resident(db, user), seen.value.id)
   var letter = access.unsent(db, supporter, id)
   seen.check_unchanged(
@@ -33,6 +35,11 @@ export mutation pledge(user: User, edit db: State, seen: Seen<Terms>, needed: Ne
 // This is always the cautious thing to do, so it doesn't matter how old their screen is.
 export mutation take_back(user: User, edit db: State, id: Text) {
   claim if succeeds { db.unsent_row(id)?.number_of(user.id) is none }
+  claim db.unsent.differs_only_at(old db.unsent, id)
+
+  // Nothing stops a resident from backing out before the letter is sent.
+  claim succeeds
+    == old (db.standing_of(user.id) == :resident and db.unsent.has(id) and not db.sent.has(id))
 
   supporter = access.resident(db, user)
   var letter = access.unsent(db, supporter, id)

@@ -13,6 +13,22 @@ pub data Readiness { id: Text, signers: Int, left_out: Int }
 // The unsent letter's row is dropped, and with it who wrote the letter, everyone's number, and
 // every pledge that wasn't met.
 export mutation send(user: User, edit db: State, edit tx: Tx, seen: Seen<Readiness>) {
+  // Anyone in the group can send it, unless their screen is out of date.
+  spec readiness = seen.value
+  claim if old db.unsent_row(readiness.id) is some(pledged)
+      and old db.standing_of(user.id) == :resident
+      and not old db.sent.has(readiness.id)
+      and groups.largest_group(pledged.pledges).has(user.id)
+      and readiness.signers == groups.largest_size(pledged.pledges)
+      and readiness.signers + readiness.left_out == pledged.pledges.size {
+    succeeds
+  }
+
+  // It goes with as many names as they were told.
+  claim if succeeds {
+    db.sent.row(readiness.id)?.signatures.size == readiness.signers
+  }
+
   (sender, id) = (access.resident(db, user), seen.value.id)
   letter = access.unsent(db, sender, id)
   group = groups.largest_group(letter.pledges)

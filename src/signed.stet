@@ -22,8 +22,11 @@ pub fn SignedLetter.new(
   claim is_permutation(result.signatures, letter.signatures.values())
 
   // They're saved in the order of their pledges, which would show who went first.
-  signatures = letter.signatures.values()
-    .sorted_by(it => (unicode.lower(it.name), Text(it.name), Text(it.lot)))
+  claim every i in 1..result.signatures.size {
+    sort_key(result.signatures[i - 1]) <= sort_key(result.signatures[i])
+  }
+
+  signatures = letter.signatures.values().sorted_by(sort_key)
   SignedLetter {
     id,
     wording: letter.wording,
@@ -32,4 +35,11 @@ pub fn SignedLetter.new(
     is_signed_by_me: letter.signatures.has(reader_id),
     status,
   }
+}
+
+fn sort_key(signature: Signature) -> (Text, Text, Text) {
+  // No two different signatures tie, so none are left in the order that they were saved in.
+  claim (result.1, result.2) == (Text(signature.name), Text(signature.lot))
+
+  (unicode.lower(signature.name), Text(signature.name), Text(signature.lot))
 }

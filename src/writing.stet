@@ -10,6 +10,13 @@ import ./state { State }
 const max_unsent_per_writer = 10
 
 export mutation post(user: User, edit db: State, now: Now, wording: Wording) -> Text {
+  // Writing a letter isn't pledging to it.
+  claim if succeeds {
+    db.unsent_row(result) is some(posted)
+      and posted.wording == wording
+      and posted.pledges.is_empty()
+  }
+
   writer = access.resident(db, user)
   if access.notices(db, user).count(notice => notice.is_mine) >= max_unsent_per_writer {
     fail calls.invalid("You have {max_unsent_per_writer} letters on the board, which is the limit.")
