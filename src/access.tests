@@ -3,6 +3,7 @@ import server/access_test { Customer }
 import server/scenarios { Reply, TestClient, anonymous }
 import server/two_worlds
 import ./account { joined, signed_in }
+import ./letter { Topic, Wording }
 import ./main { play }
 import ./people { invited }
 import ./pledging { make_pledge, pledging, supporters }
@@ -40,6 +41,11 @@ fn set_up_people(name: Str) -> Customer {
   draft = post_letter(resident, "A draft by {name}")
   rewording = Edit.of(wording_of("A draft by {name}"), wording_of("A better draft by {name}"))
   _ = resident.send(Server.writing.reword(draft, rewording))
+  for topic in [Topic.utilities, :grounds, :park_rules, :other] {
+    saved = resident.send(Server.writing.own_wording(draft))
+    _ = resident.send(Server.writing.reword(draft, Edit.of(saved, Wording { ..saved, topic })))
+  }
+
   (ready, gone) =
     (post_letter(resident, "A plea by {name}"), post_letter(resident, "A letter by {name}"))
   for id in [copy ready, copy gone] { make_pledge(resident, id, 1) }

@@ -103,6 +103,39 @@ test "if one leaves as two others send, it goes with all three names or not at a
   })
 }
 
+test "if one is removed as they pledge and another sends, no pledge of theirs is left behind"
+    with scenarios {
+  first = each(0..3)
+  play(() => {
+    simulate(only: [], () => {
+      sam = signed_in("admin")
+      (water, rent) = (post_letter(sam), post_letter(sam))
+      [ann, bo] = supporters(water, [2, 2]) else panic("two were asked for")
+      make_pledge(ann, rent, 1)
+      clients = [copy ann, copy bo, copy sam]
+      calls = [
+        sending(ann, water),
+        pledging(bo, rent, 2),
+        Server.people.set_removed(id_of(sam, "bo"), true),
+      ]
+      order = [first, (first + 1) % 3, (first + 2) % 3]
+      statuses = tasks.map_index(3, i => clients[order[i]].post_call(calls[order[i]]).status())
+      [sent, pledged, removed] =
+        [0, 1, 2].map(who => statuses[(who + 3 - first) % 3]) else panic("three were made")
+      expect sent is 200 | 403 and pledged is 200 | 401 and removed == 200
+      if sent == 200 {
+        expect names_on(ann, water) == ["Ann", "Bo"]
+      } else {
+        expect notice_for(ann, water).pledged == 1
+      }
+
+      expect notice_for(ann, rent).pledged == 1
+      send_letter(ann, rent)
+      expect names_on(ann, rent) == ["Ann"]
+    })
+  })
+}
+
 test "a letter is sent once, even if the server crashes or its disk fails" with scenarios {
   set_time_limit(2m)
   play(() => {

@@ -1,4 +1,5 @@
 import calls { ExportCall }
+import tasks
 import test_tabs { css }
 import server/scenarios { TestClient, anonymous, becomes_true, kill, start, wait }
 import ./account { joined, signed_in }
@@ -58,6 +59,34 @@ test "nobody else can read or write in a thread, not even the letter's writer" w
     }
 
     expect anonymous().send(Server.threads.messages(id)) fails e and e.kind is :signed_out
+  })
+}
+
+test "messages that are written at once are all kept, each with just the name that was asked for"
+    with scenarios {
+  play(() => {
+    Matter { id, ann, bo, gil, .. } = sent_matter()
+    wait(1m)  // so that the mail has gone
+    simulate(only: [], () => {
+      (writers, with_name) = ([copy ann, copy bo, copy gil], [false, true, false])
+      _ = tasks.map_index(3, i => writers[i].send(Server.threads.write(id, "{i}", with_name[i])))
+      thread = gil.send(Server.threads.messages(id)) else []
+      expect thread.size == 3
+      expected: [Author] = [:a_signer, :signer(Signature { name: "Bo", lot: "2" }), :owner("Gil")]
+      for i, author in expected {
+        expect thread.any(it => it.author == author and it.content == :words("{i}"))
+      }
+    })
+  })
+}
+
+test "a signer's message is unnamed unless they tick the box" with scenarios, test_tabs {
+  play(() => {
+    Matter { id, ann, gil, .. } = sent_matter()
+    tab = ann.open_tab("/letters/{id}")
+    tab.type("Your message", "Any news?")
+    tab.click("Send message")
+    expect gil.open_tab("/letters/{id}").texts(css(".message strong")) == ["One of the signers"]
   })
 }
 
