@@ -1,3 +1,4 @@
+import calls { ExportCall }
 import test_tabs { BrowserTab, css }
 import server/scenarios { TestClient, anonymous, becomes_true, checkpoint, start }
 import ./account { joined, mailed_code, signed_in }
@@ -177,5 +178,107 @@ test "a late cancellation is refused in the same words, whether or not they've p
     make_pledge(ann, letter_id, 5)
     expect steward.post_call(cancellation).body == refusal.body
     expect notice_for(ann, letter_id).my_number == 5
+  })
+}
+
+// ## Against a plain model
+
+type Who = ann | bo | cy
+
+type Step =
+  | invite(Who, Side)
+  | cancel_invitation(Who)
+  | let_in(Who, Side)
+  | turn_away(Who)
+  | set_removed(Who, Bool)
+  | set_role(Who, Role)
+
+data Entry {
+  side: Side?,
+  is_invited: Bool = false,
+  is_removed: Bool = false,
+  is_steward: Bool = false,
+  has_pledged: Bool = false,
+}
+
+// Takes the step in the model, and returns whether it's allowed.
+fn take_plainly(edit entries: Map<Who, Entry>, step: Step) -> Bool {
+  match step {
+    :invite(who, side) => {
+      entry = entries.get_or_insert(who, Entry { side, is_invited: true })
+      return entry.is_invited and entry.side == some(side) and not entry.is_removed
+    }
+    :cancel_invitation(who) if entries.get(who)?.is_invited == true => _ = entries.swap_remove(who)
+    :let_in(who, side) if entries.has(who) and entries[who].side is none => entries[who].side = side
+    :turn_away(who) if entries.has(who) and entries[who].side is none =>
+      _ = entries.swap_remove(who)
+    :set_removed(who, is_removed) if entries.has(who) => {
+      entries[who].is_removed = is_removed
+      if is_removed { entries[who].has_pledged = false }
+    }
+    :set_role(who, role)
+      if entries.has(who) and (role is :member or plain_standing(entries[who]) is :resident) =>
+        entries[who].is_steward = role is :steward
+    else => return false
+  }
+
+  true
+}
+
+fn plain_standing(entry: Entry) -> Standing {
+  match (entry.is_removed, entry.side) {
+    (true, _) => :removed
+    (false, none) => :waiting
+    (false, some(:resident)) => :resident
+    (false, some(:owner)) => :owner
+  }
+}
+
+fn account_of(steward: TestClient, who: Who) -> Account? {
+  copy steward.send(Server.people.list()).first_where(it => it.email == "{who.name}@example.com")
+}
+
+fn call_for(steward: TestClient, step: Step) -> ExportCall<()> {
+  match step {
+    :invite(who, side) => Server.people.invite(who.name, "1", "{who.name}@example.com", side)
+    :cancel_invitation(who) =>
+      Server.people.cancel_invitation(account_of(steward, who)?.id else "gone")
+    :let_in(who, side) => Server.people.let_in(account_of(steward, who)?.id else "gone", side)
+    :turn_away(who) => Server.people.turn_away(account_of(steward, who)?.id else "gone")
+    :set_removed(who, is_removed) =>
+      Server.people.set_removed(account_of(steward, who)?.id else "gone", is_removed)
+    :set_role(who, role) => Server.people.set_role(account_of(steward, who)?.id else "gone", role)
+  }
+}
+
+// A step that broke a rule would get 500, so this also tries the rules that aren't proved.
+test "whatever a steward does, the roll and the pledges agree with a plain model" (
+  steps: List<Step>,
+) with scenarios {
+  set_time_limit(2m)
+  play(() => {
+    (sam, (ann, _), _) = (signed_in("admin"), invited("ann"), joined("bo"))
+    letter_id = post_letter(sam)
+    make_pledge(ann, letter_id, 1)
+    var entries = Map.of_pairs<Who, Entry>([
+      (:ann, Entry { side: :resident, has_pledged: true }),
+      (:bo, Entry { side: none }),
+    ])
+
+    for step in steps[..min(steps.size, 16)] {
+      status = sam.post_call(call_for(sam, step)).status()
+      if take_plainly(edit entries, step) {
+        expect status == 200
+      } else {
+        expect 400 <= status < 500
+      }
+
+      for who in Who.all {
+        expect account_of(sam, who).map(it => (it.standing, it.is_invited, it.is_steward))
+          == entries.get(who).map(it => (plain_standing(it), it.is_invited, it.is_steward))
+      }
+
+      expect notice_for(sam, letter_id).pledged == entries.count((_, it) => it.has_pledged)
+    }
   })
 }
