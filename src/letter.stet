@@ -23,7 +23,12 @@ pub data UnsentLetter {
   pledges: Pledges = Map(),
 } where is_fixed or pledges.is_empty()
 
-pub fn UnsentLetter.number_of(self, person_id: Str) -> Needed? { copy @pledges.get(person_id) }
+pub fn UnsentLetter.number_of(self, person_id: Str) -> Needed? {
+  // The claims about pledges call this, so only this one would notice a mistake in it.
+  claim result == @pledges.get(person_id)
+
+  copy @pledges.get(person_id)
+}
 
 pub data Signature { name: Name, lot: Lot }
 

@@ -11,3 +11,6 @@ pub table Role.rank(self) -> Int {
 }
 
 pub fn is_steward(rank: Int) -> Bool { rank >= Role.steward.rank() }
+
+// The rules and the code both call `is_steward`, so only this would notice a mistake in it.
+claim every role: Role { is_steward(role.rank()) == (role is :steward) }

@@ -94,7 +94,8 @@ pub State is saved_state.Stored {
   staff_role = Role.steward.rank()
 
   // This runs after every change, and nothing is saved if a rule is broken. Each `proved require`
-  // has `stet prove` show that no mutation can break its rule, even one that's added later.
+  // has `stet prove` show that no mutation can break its rule, even one that's added later. A
+  // `guard_rule` isn't proved.
   fn rules(before: State, after: State, edit tx: saved_state.Tx) {
     // A new table won't compile until it's listed here.
     State { people, unsent, sent, takedowns, messages } = after
@@ -239,6 +240,8 @@ pub State is saved_state.Stored {
     }
 
     checks.guard_rule("every pledge is a current resident's", only_residents)
+
+    // So the proofs may count on valid rows, whichever release saved them.
     prove if only_residents and before.unsent.size() == 0 { after.is_valid() }
     proved require if before.is_valid() and checks.have_passed() { after.is_valid() }
   }
