@@ -27,8 +27,9 @@ Each has an answer for now, which the app follows.
 6. The owner can't tell that an unsent letter or an unmet pledge exists, or who has an account.
 7. Nobody is shown who wrote a letter, who pressed Send, or whose a pledge is until its name is on a sent letter. Nobody else is shown my number.
 8. A sent letter and its signatures never change.
-9. Only a letter's signers and the owner can read or write in its thread. Nobody writes under another's name, and a message is never changed.
+9. Only a letter's signers and the owner can read or write in its thread. Nobody writes under another's name, a signer is named only if they choose to be, and a message is never changed.
 10. Only a steward lets someone in. A resident's account never becomes the owner's, and the owner's never becomes a resident's or a steward's.
+11. Every pledge is a current resident's, and nobody who has a pledge or a signature is deleted from the roll.
 
 ## Other rules that a user would notice
 - People ask to join with a name, a lot and a confirmed email address, or a steward invites them. Each adult has an account of their own, so a lot may have several.

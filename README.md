@@ -10,31 +10,51 @@ Open http://127.0.0.1:8080 and sign in with those, as the first steward. Under P
 `stet run --watch` serves the app at port 8081 while you work on it. That and `stet test` need Node 22.15 or later.
 
 ## What's proved
-`stet prove` shows these of every change that the server can make:
+`stet prove` shows these of every change that the server can make, including any that's added later:
 - A name goes on a letter only if that resident pledged, and the letter has at least as many signers as they asked for.
 - A letter is sent by one of the largest group, with all of that group's names, and in the words that they pledged to. It never changes afterward.
 - Once anyone pledges, the wording is fixed. Before that, only the writer can change it.
 - Nobody makes or changes another's pledge. They can't drop one either, except by sending the letter or, as steward, by taking it down or removing its maker.
+- Every pledge is a current resident's. So removing someone erases all of theirs, and everyone in a group has a name to sign with.
+- Nobody who has a pledge or a signature is deleted from the roll.
 - Only the signers and the owner write in a thread, never under another's name, and no message is changed.
-- Only a steward lets someone in or takes a letter down, and nobody's entry on the roll changes from resident to owner, or back.
+- Only a steward who is a resident lets someone in or takes a letter down, and nobody's entry on the roll changes from resident to owner, or back.
+
+It shows these of what people are told, refusals included. src/secrecy.stet lists the calls that are covered, and a test fails if the server has a route that's neither there nor listed as left out.
+- No query tells the owner anything about the unsent letters or their pledges, or who has an account, beyond the names on sent letters and messages. The same goes for someone who is waiting or removed, and it would hold even if they had the steward's role.
+- Nor does the owner learn anything of the unsent letters by trying to post, reword, withdraw, pledge, take back, send, write or settle.
+- No query, including the list of letters, tells a resident or a steward more about an unsent letter's writer or pledges than the two counts, whether there has ever been a pledge, and their own part.
 
 It also shows these of particular functions:
-- Any group whose numbers are met together is part of the group that's found. A pledge is saved with the number that was sent, and one that's taken back is gone.
-- What the owner's queries return doesn't depend on the unsent letters or their pledges at all. That covers the seven queries listed in src/secrecy.stet, which are all but the stewards' list of people.
-- A resident who opens an unsent letter learns no more about its writer or its pledges than the two counts, whether there has ever been a pledge, and their own part.
-- A thread is given only to its signers and the owner.
+- Any group whose numbers are met together is part of the group that's found. Anyone in it can send from an up-to-date screen, and the letter goes with as many names as they were told.
+- A pledge is saved with the number that was sent, on that letter alone, and posting a letter isn't a pledge. A resident can always take theirs back from an unsent letter, and then it's gone.
+- A signer's message has their name only if they asked for that, and marking a matter as settled never has. Other modules have no other way to add a message.
+- A thread and its status are given only to the signers and the owner.
+- Every signature is shown, in an order that depends only on the names and lots.
+- Mail about a letter is only queued once it's sent, and only for its signers and the owner.
+- The People screen only makes a resident a steward, and no other code of ours gives a role, apart from the first steward's.
+
+### Where the proofs stop
+- They take the word of Stet's libraries for who is signed in, and for the store.
+- They're about calls that don't panic. They say nothing of how long a reply takes, or of the page.
+- Those about secrets compare the replies to one call. A resident who watches the counts change can learn more, as NOTES.md says.
+- They're about accounts. That each account is one real resident, under their own name, is up to the stewards.
+
+## What's checked as the server runs
+Each rule in the first list is checked again at every change, and nothing is saved if one is broken. These are checked in that way, and aren't proved for every change:
+- Someone is deleted from the roll only along with their account, so that account can't come back on the other side.
+- Whoever is given the steward's role is a resident.
+
+A new release also refuses to start on saved rows that have a pledge by someone who isn't a resident.
 
 ## What's only tested
-- That what's allowed succeeds, and is saved once, through races, lost replies and crashes.
-- That the list of letters, the mutations and their refusals keep those secrets too, and that the owner can't tell who sent a letter, who wrote an unnamed message, or who has an account. src/access.tests plays each scene with and without the secret, and compares the replies. How long a reply takes isn't compared.
-- That the owner can't be made a steward, and that removing someone erases their pledges. That each signer is still a resident is checked at every send.
-- Accounts, email, and everything that the page shows.
-
-The proofs are about accounts. That each account is one real resident, under their own name, is up to the stewards.
+- That the rest of what's allowed succeeds, and that it's all saved once, through races, lost replies and crashes. Pledging, sending and what stewards do to the roll are compared with plain models.
+- That residents' and stewards' mutations, and the calls for joining and passwords, keep those secrets too, and that the owner can't tell who sent a letter or wrote an unnamed message. src/access.tests plays each scene with and without the secret, and compares the replies.
+- Accounts, writing and delivering mail, and everything that the page shows.
 
 ## Reading the code
 - share/groups.stet finds the largest group.
-- src/state.stet has the tables and the rules that every change has to pass, and src/access.stet says who may see what. The queries and mutations are in board, writing, pledging, sending, threads, takedowns and people.stet.
+- src/state.stet has the tables and the rules that every change has to pass, and src/access.stet says who may see what. src/secrecy.stet has the proofs about secrets. The queries and mutations are in board, writing, pledging, sending, threads, takedowns and people.stet.
 - site/ is the page, which starts in site/src/app.stet. It uses Stet's look, dialogs, menus, toasts and, for people, its data table. Letters are cards and rows, and not a data table, since they're there to be read and not compared. The board has no tabs, so that an answer from the owner isn't hidden behind one.
 
 ## Putting it online
