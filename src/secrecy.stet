@@ -248,6 +248,23 @@ pub fn owner_learns_nothing_by_trying(
   claim result
 
   if db.standing_of(user.id) == :resident { return proof_only(true) }
+
+  // Only this one can succeed, and the prover needs it to be a case of its own.
+  if mutation is :write {
+    return ends_alike(:write, edit db, take other, tx, user, form)
+  }
+
+  ends_alike(mutation, edit db, take other, tx, user, form)
+}
+
+fn ends_alike(
+  mutation: Mutation,
+  edit db: State,
+  take other: State,
+  tx: Tx,
+  user: User,
+  form: Form,
+) -> ProofOnly<Bool> {
   (first_answer, first) = dry_run(mutation, copy db, copy tx, user, form)
   db.unsent = take other.unsent
   db.takedowns = take other.takedowns
