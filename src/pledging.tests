@@ -106,6 +106,16 @@ test "only a resident can pledge" with scenarios {
   })
 }
 
+test "a first steward who hasn't put in their name is no company for a neighbor" with scenarios {
+  play(() => {
+    sam = signed_in("admin")
+    id = post_letter(sam)
+    [ann] = supporters(id, [2]) else panic("one was asked for")
+    expect make_pledge(sam, id, 2) fails e and e.message.contains("Put in your own name")
+    expect counts(ann, id) == (1, 0)
+  })
+}
+
 test "someone who is removed loses every pledge, even if they're let back in" with scenarios {
   play(() => {
     (sam, (zed, zed_id)) = (signed_in("admin"), invited("zed"))
