@@ -12,7 +12,7 @@ import ./access
 import ./account_mail
 import ./pledging
 import ./roles { Role }
-import ./roll { Lot, Name, Person, Side, Standing }
+import ./roll { Lot, Name, Person, placeholder_name, Side, Standing }
 import ./state { database, State }
 
 // If the role went to whoever joined first, the owner could take over a new server. If no steward
@@ -25,7 +25,11 @@ pub fn add_first_steward() {
     Role.steward.rank(),
     (draft, steward) => {
       if not roles.is_steward(draft.tx.role) { panic("this change is the new steward's own") }
-      draft.state.people.insert(steward.id, Person { name: "Steward", lot: "", side: :resident })
+      draft.state.people.insert(steward.id, Person {
+        name: placeholder_name,
+        lot: "",
+        side: :resident,
+      })
     },
   )
 }

@@ -5,6 +5,10 @@ import unicode
 pub type Name = Text
   where not it.is_blank() and it.char_count() <= 80, "Enter a name of up to 80 characters."
 
+// The first steward comes from the server's settings, and goes by this until they put in their
+// name.
+pub const placeholder_name = "Steward"
+
 // The owner has no lot, so this may be empty.
 pub type Lot = Text where it.char_count() <= 12, "Enter just the lot's number, such as 14 or 7B."
 

@@ -3,7 +3,7 @@
 import ../share/groups { Pledges }
 import ./letter { SentLetter, UnsentLetter }
 import ./message { Message }
-import ./roll { Person }
+import ./roll { Person, placeholder_name }
 import ./state { State }
 
 // ## The roll
@@ -83,6 +83,12 @@ pub fn meets_conditions(unsent: UnsentLetter?, sent: SentLetter?, before: State)
       and needed <= letter.signatures.size
       and before.signature_of(id) == signature
   })
+}
+
+// A signature that names nobody would leave the others with less company than they asked for.
+pub fn names_every_signer(sent: SentLetter?) -> Bool {
+  letter = sent else return false
+  letter.signatures.all((_, signature) => signature.name != placeholder_name)
 }
 
 pub fn is_sent_by_group(unsent: UnsentLetter?, sent: SentLetter?, sender_id: Str) -> Bool {

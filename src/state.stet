@@ -187,6 +187,12 @@ pub State is saved_state.Stored {
     )
     proved require kept_conditions
 
+    kept_names = tx.keeps_rule(
+      "every signer of a letter is named",
+      sent.all_changes(before.sent, (_, _, now) => rules.names_every_signer(now)),
+    )
+    proved require kept_names
+
     kept_sending = tx.keeps_rule(
       "one of the largest group sends a letter, word for word and with all their names",
       sent.all_changes(before.sent, (id, _, now) => {

@@ -3,7 +3,7 @@
 import ../share/groups { Needed }
 import ./letter { Title, Wording }
 import ./message { Author, Content }
-import ./roll { Side }
+import ./roll { placeholder_name, Side }
 
 // Sam is the steward, Ann, Bo and Cy are residents, and Gil is the owner. Wyn is waiting. Ann has
 // written two letters. Nobody has pledged to the one about the rent, and three have to the other.
@@ -190,6 +190,15 @@ test "a name appears only among as many signers as that person asked for" {
     force_send(edit db, ["ann", "bo"])
     _ = db.sent.update("water", it => { it.signatures["bo"].name = "cy" })
   }) == rule
+}
+
+test "every signer of a letter is named" {
+  var before = sample_state()
+  _ = before.people.update("bo", bo => { bo.name = placeholder_name })
+  expect broken_in(before, "ann", db => {
+    force_send(edit db, ["ann", "bo"])
+    _ = db.sent.update("water", it => { it.signatures["bo"].name = placeholder_name })
+  }) == "every signer of a letter is named"
 }
 
 test "one of the largest group sends a letter, word for word and with all their names" {
