@@ -29,11 +29,12 @@ Each has an answer for now, which the app follows.
 8. A sent letter and its signatures never change.
 9. Only a letter's signers and the owner can read or write in its thread. Nobody writes under another's name, a signer is named only if they choose to be, and a message is never changed.
 10. Only a steward lets someone in. A resident's account never becomes the owner's, and the owner's never becomes a resident's or a steward's.
-11. Every pledge is a current resident's, and nobody who has a pledge or a signature is deleted from the roll.
+11. Every pledge is a current resident's who has a name to sign with, and nobody who has a pledge or a signature is deleted from the roll.
 
 ## Other rules that a user would notice
 - People ask to join with a name, a lot and a confirmed email address, or a steward invites them. Each adult has an account of their own, so a lot may have several.
 - Only a steward can change someone's name or lot, so that nobody signs as a neighbor.
+- The first steward is called "Steward", and can't pledge until they've put in their name. Nobody can be given that name.
 - The owner's side may have several accounts, as for a manager. They all see the same.
 - A resident may have up to ten unsent letters of their own on the board.
 - A pledge's number is from 1 to 999 and counts its maker, so 1 means "even alone". It may be more than there are residents so far.

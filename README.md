@@ -15,7 +15,7 @@ Open http://127.0.0.1:8080 and sign in with those, as the first steward. Under P
 - A letter is sent by one of the largest group, with all of that group's names, and in the words that they pledged to. It never changes afterward.
 - Once anyone pledges, the wording is fixed. Before that, only the writer can change it.
 - Nobody makes or changes another's pledge. They can't drop one either, except by sending the letter or, as steward, by taking it down or removing its maker.
-- Every pledge is a current resident's. So removing someone erases all of theirs, and everyone in a group has a name to sign with.
+- Every pledge is a current resident's, so removing someone erases all of theirs. No pledge or signature is under the first steward's placeholder, "Steward".
 - Nobody who has a pledge or a signature is deleted from the roll.
 - Only the signers and the owner write in a thread, never under another's name, and no message is changed.
 - Only a steward who is a resident lets someone in or takes a letter down, and nobody's entry on the roll changes from resident to owner, or back.
@@ -45,7 +45,7 @@ Each rule in the first list is checked again at every change, and nothing is sav
 - Someone is deleted from the roll only along with their account, so that account can't come back on the other side.
 - Whoever is given the steward's role is a resident.
 
-A new release also refuses to start on saved rows that have a pledge by someone who isn't a resident.
+A new release also refuses to start on saved rows that have a pledge by someone who isn't a resident, or who is still called "Steward". For the second, put in their name on the release that's running, and deploy again.
 
 ## What's only tested
 - That the rest of what's allowed succeeds, and that it's all saved once, through races, lost replies and crashes. Pledging, sending and what stewards do to the roll are compared with plain models.

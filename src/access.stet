@@ -68,6 +68,14 @@ pub fn resident(db: State, user: User) -> Resident {
   }
 }
 
+pub fn check_may_pledge(db: State, supporter: Resident) {
+  claim succeeds == db.may_sign(supporter.id)
+
+  if not db.may_sign(supporter.id) {
+    fail calls.invalid("Put in your own name under People before you pledge.")
+  }
+}
+
 // This is the only way into an unsent letter's row.
 fn find_unsent(db: State, _resident: Resident, id: Str) -> UnsentLetter? {
   claim identical(result, db.unsent_row(id))

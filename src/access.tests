@@ -5,7 +5,7 @@ import server/two_worlds
 import ./account { joined, signed_in }
 import ./letter { Topic, Wording }
 import ./main { play }
-import ./people { invited }
+import ./people { invited, named_steward }
 import ./pledging { make_pledge, pledging, supporters }
 import ./sending { send_letter, sending }
 import ./takedowns { taking_down }
@@ -66,7 +66,7 @@ fn set_up_people(name: Str) -> Customer {
 test "only a steward can tell who has an account" with scenarios {
   set_time_limit(5m)
   two_worlds.run(play, worlds => {
-    (steward, (bo, _), (gil, _)) = (signed_in("admin"), invited("bo"), invited("gil", :owner))
+    (steward, (bo, _), (gil, _)) = (named_steward(), invited("bo"), invited("gil", :owner))
     _ = worlds.secretly_either(
       owner: steward,
       outsiders: [bo, gil, anonymous()],
@@ -94,7 +94,7 @@ test "not even a steward can tell who wrote a letter" with scenarios {
     ((ann, _), (bo, _), (cy, _)) = (invited("ann"), invited("bo"), invited("cy"))
     _ = worlds.secretly_either(
       owner: ann,
-      outsiders: [cy, signed_in("admin")],
+      outsiders: [cy, named_steward()],
       () => ann.post_call(Server.writing.post(wording_of("Potholes"))),
       () => bo.post_call(Server.writing.post(wording_of("Potholes"))),
     )
@@ -110,7 +110,7 @@ test "not even the writer or a steward can tell who pledged, or what number they
     (by_ann, by_bo) = (pledging(ann, id, 5), pledging(bo, id, 9))
     _ = worlds.secretly_either(
       owner: ann,
-      outsiders: [cy, signed_in("admin")],
+      outsiders: [cy, named_steward()],
       () => ann.post_call(by_ann),
       () => bo.post_call(by_bo),
     )
@@ -139,7 +139,7 @@ test "a neighbor who didn't sign can't tell what happens in the thread" with sce
   set_time_limit(5m)
   two_worlds.run(play, worlds => {
     Matter { id, ann, cy, gil, .. } = sent_matter()
-    sam = signed_in("admin")
+    sam = named_steward()
     _ = worlds.secretly(
       owner: ann,
       outsiders: [cy, copy sam],
@@ -153,7 +153,7 @@ test "a neighbor who didn't sign can't tell what happens in the thread" with sce
 test "the owner can't tell which signer sent a letter, or wrote without a name" with scenarios {
   set_time_limit(5m)
   two_worlds.run(play, worlds => {
-    (sam, (gil, _)) = (signed_in("admin"), invited("gil", :owner))
+    (sam, (gil, _)) = (named_steward(), invited("gil", :owner))
     (id, other) = (post_letter(sam), post_letter(sam))
     [ann, bo] = supporters(id, [2, 2]) else panic("two were asked for")
     _ = worlds.secretly_either(

@@ -2,7 +2,7 @@ import test_tabs { css }
 import server/scenarios { wait }
 import ./account { joined, signed_in }
 import ./main { play }
-import ./people { id_of, invited }
+import ./people { id_of, invited, named_steward }
 import ./pledging { make_pledge, supporters }
 import ./sending { send_letter }
 import ./writing { post_letter }
@@ -30,7 +30,7 @@ test "only residents are counted, and only they are told the count" with scenari
 
 test "the letter that was sent last is listed first" with scenarios, test_tabs {
   play(() => {
-    (sam, (gil, _)) = (signed_in("admin"), invited("gil", :owner))
+    (sam, (gil, _)) = (named_steward(), invited("gil", :owner))
     (rent, trees, lights) =
       (post_letter(sam, "Rent"), post_letter(sam, "Trees"), post_letter(sam, "Lights"))
     for id in [trees, rent, lights] {

@@ -86,10 +86,12 @@ export mutation invite(
   side: Side,
 ) -> After<Invitation, ()> {
   account_mail.check_can_send()
+  check_is_named(name)
   After(Invitation { email, person: Person { name, lot: roll.tidy_lot(lot), side } })
 }
 
-data Invitation { email: Text, person: Person } where not person.is_removed
+data Invitation { email: Text, person: Person }
+  where not person.is_removed and person.name != placeholder_name
 
 Invitation is backend.Change {
   fn save(self, staff: Staff, edit db: State, edit tx: Tx) {
@@ -166,7 +168,17 @@ export mutation correct(
 ) -> Details {
   person = access.entry(db, access.steward(db, staff, tx), id)
   var details = change.over(Details { name: person.name, lot: person.lot })
+  check_is_named(details.name)
   details.lot = roll.tidy_lot(details.lot)
   db.people.put(id, Person { ..person, name: details.name, lot: details.lot })
   details
+}
+
+// This doesn't depend on whether they've pledged, or the refusal would tell a steward that.
+fn check_is_named(name: Name) {
+  claim succeeds == (name != placeholder_name)
+
+  if name == placeholder_name {
+    fail calls.invalid("Enter a real name, to sign letters with.")
+  }
 }

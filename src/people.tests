@@ -22,6 +22,14 @@ pub fn id_of(steward: TestClient, name: Str) -> Text {
   copy (everyone.first_where(it => it.email == email) else panic("not listed")).id
 }
 
+// Returns the first steward, once they've put in their name, so that they can pledge.
+pub fn named_steward() -> TestClient {
+  steward = signed_in("admin")
+  change = Edit.of(Details { name: "Steward", lot: "" }, Details { name: "Sam", lot: "22" })
+  _ = steward.send(Server.people.correct(id_of(steward, "admin"), change))
+  steward
+}
+
 fn choose(tab: BrowserTab, name: Str, item: Str) {
   tab.click("Change {name}")
   tab.click(item)
@@ -117,11 +125,25 @@ test "the first steward puts in their own name and lot" with scenarios, test_tab
     steward = signed_in("admin")
     tab = steward.open_tab("/people")
     choose(tab, "Steward", "Correct the name or lot")
-    tab.type("Full name", "Sam Okafor")
     tab.type("Lot number", "#22")
+    tab.click("Save")
+    expect tab.has_text(css("dialog"), "Enter a real name")
+    tab.type("Full name", "Sam Okafor")
     tab.click("Save")
     me = steward.send(Server.account.me())
     expect (me.name, me.lot) == ("Sam Okafor", "22")
+  })
+}
+
+test "nobody is given the placeholder for a name, whether or not they've pledged" with scenarios {
+  play(() => {
+    (steward, (ann, id)) = (signed_in("admin"), invited("ann"))
+    if each(true, false) { make_pledge(ann, post_letter(ann), 5) }
+    change = Edit.of(Details { name: "ann", lot: "1" }, Details { name: "Steward", lot: "1" })
+    expect steward.send(Server.people.correct(id, change)) fails e
+      and e.message.contains("Enter a real name")
+    expect steward.send(Server.people.invite("Steward", "2", "bo@example.com", :resident)) fails e
+      and e.message.contains("Enter a real name")
   })
 }
 
@@ -137,8 +159,7 @@ test "a steward's board lists what's waiting for them, until it's done" with sce
 
     steward.send(Server.people.let_in(id_of(steward, "ann"), :resident))
     steward.send(Server.people.let_in(id_of(steward, "gil"), :owner))
-    change = Edit.of(Details { name: "Steward", lot: "" }, Details { name: "Sam", lot: "22" })
-    _ = steward.send(Server.people.correct(id_of(steward, "admin"), change))
+    _ = named_steward()
     expect becomes_true(15s, () => tab.count(css(".reminders")) == 0)
   })
 }
@@ -158,7 +179,7 @@ test "inviting someone who has an account changes nothing, and nor does a late c
 test "canceling an invitation ends its link, and frees the address for the other side"
     with scenarios {
   play(() => {
-    (steward, since) = (signed_in("admin"), checkpoint())
+    (steward, since) = (named_steward(), checkpoint())
     make_pledge(steward, post_letter(steward), 5)
     steward.send(Server.people.invite("Gil", "3", "gil@example.com", :resident))
     code = mailed_code("gil", since)

@@ -21,6 +21,7 @@ export mutation pledge(user: User, edit db: State, seen: Seen<Terms>, needed: Ne
   claim db.unsent.differs_only_at(old db.unsent, seen.value.id)
 
   (supporter, id) = (access.resident(db, user), seen.value.id)
+  access.check_may_pledge(db, supporter)
   var letter = access.unsent(db, supporter, id)
   seen.check_unchanged(
     Terms { id, wording: letter.wording, my_number: letter.number_of(supporter.id) },

@@ -4,7 +4,7 @@ import server/scenarios { TestClient, anonymous, becomes_true, wait }
 import ./account { joined, signed_in }
 import ./main { play }
 import ./notice { Notice }
-import ./people { invited }
+import ./people { invited, named_steward }
 import ./writing { post_letter, wording_of }
 import ./board
 
@@ -43,7 +43,7 @@ fn counts(resident: TestClient, id: Str) -> (Int, Int) {
 
 test "the counts follow each pledge as it's made, changed and taken back" with scenarios {
   play(() => {
-    sam = signed_in("admin")
+    sam = named_steward()
     id = post_letter(sam)
     [ann, bo, _] = supporters(id, [3, 3, 4]) else panic("three were asked for")
     expect counts(sam, id) == (3, 0)
@@ -113,12 +113,14 @@ test "a first steward who hasn't put in their name is no company for a neighbor"
     [ann] = supporters(id, [2]) else panic("one was asked for")
     expect make_pledge(sam, id, 2) fails e and e.message.contains("Put in your own name")
     expect counts(ann, id) == (1, 0)
+    make_pledge(named_steward(), id, 2)
+    expect counts(ann, id) == (2, 2)
   })
 }
 
 test "someone who is removed loses every pledge, even if they're let back in" with scenarios {
   play(() => {
-    (sam, (zed, zed_id)) = (signed_in("admin"), invited("zed"))
+    (sam, (zed, zed_id)) = (named_steward(), invited("zed"))
     letters = [post_letter(sam), post_letter(sam)]
     for id in letters {
       make_pledge(sam, id, 2)
@@ -165,7 +167,7 @@ test "a resident pledges, sees their number met, raises it and takes it back"
 
 test "a number that's out of range is explained, and nothing is pledged" with scenarios, test_tabs {
   play(() => {
-    sam = signed_in("admin")
+    sam = named_steward()
     id = post_letter(sam)
     tab = sam.open_tab("/letters/{id}")
     tab.type("Signers needed, counting you", each("0", "1000"))
@@ -191,7 +193,7 @@ test "someone whose letter is reworded as they read is stopped once" with scenar
 
 test "a pledge is made once, whatever the network does" with scenarios, test_tabs {
   play(() => {
-    sam = signed_in("admin")
+    sam = named_steward()
     tab = sam.open_tab("/letters/{post_letter(sam)}")
     tab.set_network(each(:lost_request(1), :lost_reply(1), :repeat(5s)))
     tab.click("Pledge privately")

@@ -43,3 +43,10 @@ pub fn Person.standing(self) -> Standing {
     some(:owner) => :owner
   }
 }
+
+// Only someone who has a name to sign with may be counted as company for a neighbor.
+pub fn Person.may_sign(self) -> Bool {
+  claim result == (@standing() == :resident and @name != placeholder_name)
+
+  @standing() is :resident and @name != placeholder_name
+}

@@ -25,8 +25,8 @@ pub fn is_deleted_after_entry(was: Person?, now: Person?) -> Bool {
   was is some(earlier) and earlier.side is not none and now is none
 }
 
-pub fn is_leaving_residents(was: Person?, now: Person?) -> Bool {
-  was?.standing() == :resident and now?.standing() != :resident
+pub fn loses_signature(was: Person?, now: Person?) -> Bool {
+  was?.may_sign() == true and now?.may_sign() != true
 }
 
 // ## Unsent letters
@@ -60,8 +60,8 @@ pub fn respects_pledges(
   none_is_forged and none_is_lost
 }
 
-pub fn has_only_residents(letter: UnsentLetter?, after: State) -> Bool {
-  pledges_to(letter).all((id, _) => after.standing_of(id) == :resident)
+pub fn has_only_signers(letter: UnsentLetter?, after: State) -> Bool {
+  pledges_to(letter).all((id, _) => after.may_sign(id))
 }
 
 fn pledges_to(letter: UnsentLetter?) -> Pledges { letter?.pledges else Pledges() }

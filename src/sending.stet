@@ -60,7 +60,7 @@ fn signatures_of(db: State, group: Pledges) -> Map<Text, Signature> {
 
   var signatures = Map<Text, Signature>()
   for id, _ in group {
-    signatures[id] = db.signature_of(id) else panic("a leaver's pledges are erased")
+    signatures[id] = db.signature_of(id) else panic("whoever has a pledge may sign")
   }
 
   signatures

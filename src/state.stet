@@ -29,20 +29,22 @@ pub fn State.standing_of(self, person_id: Str) -> Standing {
   @people.get(person_id)?.standing() else :removed
 }
 
+pub fn State.may_sign(self, person_id: Str) -> Bool {
+  claim result == (@people.row(person_id)?.may_sign() == true)
+
+  @people.get(person_id)?.may_sign() == true
+}
+
 pub fn State.signature_of(self, person_id: Str) -> Signature? {
   // Sending and its rule both call this, so only these would notice a mistake in it.
-  claim (result is not none) == (@standing_of(person_id) == :resident)
+  claim (result is not none) == @may_sign(person_id)
   claim if result is some(signature) {
     @people.row(person_id) is some(signer)
       and (signature.name, signature.lot) == (signer.name, signer.lot)
   }
 
   person = try @people.get(person_id)
-  if person.standing() is :resident {
-    Signature { name: person.name, lot: person.lot }
-  } else {
-    none
-  }
+  if person.may_sign() { Signature { name: person.name, lot: person.lot } } else { none }
 }
 
 // Unsent letters belong to the residents together.
@@ -50,12 +52,11 @@ pub const all_residents = "residents"
 
 pub spec fn State.unsent_row(self, id: Str) -> UnsentLetter? { opened(@unsent.row(id)) }
 
-// A pledge that was left behind would swell the counts, and its group couldn't send.
+// A pledge by someone who has left, or has no name, would swell the counts, and its group couldn't
+// send.
 pub spec fn State.is_valid(self) -> Bool {
   every letter_id: Text, person_id: Text {
-    if @unsent_row(letter_id)?.number_of(person_id) is not none {
-      @standing_of(person_id) == :resident
-    }
+    if @unsent_row(letter_id)?.number_of(person_id) is not none { @may_sign(person_id) }
   }
 }
 
@@ -179,6 +180,12 @@ pub State is saved_state.Stored {
       tx.keeps_rule("a sent letter never changes", sent.all_old_rows(before.sent, _ => false))
     proved require kept_sent
 
+    kept_names = tx.keeps_rule(
+      "every signer of a letter is named",
+      sent.all_changes(before.sent, (_, _, now) => rules.names_every_signer(now)),
+    )
+    proved require kept_names
+
     kept_conditions = tx.keeps_rule(
       "a name appears only among as many signers as that person asked for",
       sent.all_changes(before.sent, (id, _, now) => {
@@ -186,12 +193,6 @@ pub State is saved_state.Stored {
       }),
     )
     proved require kept_conditions
-
-    kept_names = tx.keeps_rule(
-      "every signer of a letter is named",
-      sent.all_changes(before.sent, (_, _, now) => rules.names_every_signer(now)),
-    )
-    proved require kept_names
 
     kept_sending = tx.keeps_rule(
       "one of the largest group sends a letter, word for word and with all their names",
@@ -236,28 +237,29 @@ pub State is saved_state.Stored {
   fn invariants(before: State, after: State, edit checks: saved_state.Checks) {
     State { people, unsent, .. } = after
 
-    // It's enough to read the letters that changed, unless a resident has left or this is a start.
-    nobody_left =
-      people.all_changes(before.people, (_, was, now) => not rules.is_leaving_residents(was, now))
-    only_residents = if nobody_left and before.unsent.size() > 0 {
-      unsent.all_changes(before.unsent, (_, _, now) => rules.has_only_residents(opened(now), after))
+    // It's enough to read the letters that changed, unless someone can no longer sign or this is a
+    // start.
+    all_still_sign =
+      people.all_changes(before.people, (_, was, now) => not rules.loses_signature(was, now))
+    only_signers = if all_still_sign and before.unsent.size() > 0 {
+      unsent.all_changes(before.unsent, (_, _, now) => rules.has_only_signers(opened(now), after))
     } else {
-      are_all_supporters_residents(after)
+      may_all_supporters_sign(after)
     }
 
-    checks.guard_rule("every pledge is a current resident's", only_residents)
+    checks.guard_rule("every pledge is a current resident's, who has a name", only_signers)
 
     // So the proofs may count on valid rows, whichever release saved them.
-    prove if only_residents and before.unsent.size() == 0 { after.is_valid() }
+    prove if only_signers and before.unsent.size() == 0 { after.is_valid() }
     proved require if before.is_valid() and checks.have_passed() { after.is_valid() }
   }
 }
 
 // These three read every letter, so they're kept for rare changes.
-fn are_all_supporters_residents(db: State) -> Bool {
+fn may_all_supporters_sign(db: State) -> Bool {
   claim result == db.is_valid()
 
-  db.unsent.all().keys().all(id => rules.has_only_residents(opened(db.unsent.get(id)), db))
+  db.unsent.all().keys().all(id => rules.has_only_signers(opened(db.unsent.get(id)), db))
 }
 
 fn has_pledged(db: State, person_id: Str) -> Bool {

@@ -157,18 +157,21 @@ fn mark_removed(edit db: State, id: Str) {
   _ = db.people.update(id, person => { person.is_removed = true })
 }
 
-test "every pledge is a current resident's" {
-  rule = "every pledge is a current resident's"
+test "every pledge is a current resident's, who has a name" {
+  rule = "every pledge is a current resident's, who has a name"
   expect broken_by("sam", db => mark_removed(edit db, "cy")) == rule
   expect broken_by("sam", db => {
     mark_removed(edit db, "cy")
     edit_water(edit db, it => _ = it.pledges.swap_remove("cy"))
   }) == ""
 
+  expect broken_by("sam", db => _ = db.people.update("cy", cy => { cy.name = placeholder_name }))
+    == rule
+
   // A start tests the saved rows as if they had all just been added.
   var saved = sample_state()
   edit_water(edit saved, it => { it.pledges[each("gil", "wyn", "nobody")] = 1 })
-  expect not are_all_supporters_residents(saved) and are_all_supporters_residents(sample_state())
+  expect not may_all_supporters_sign(saved) and may_all_supporters_sign(sample_state())
   expect broken_in(saved, "bo", db => edit_water(edit db, it => { it.pledges["bo"] = 1 })) == rule
 }
 
