@@ -116,6 +116,16 @@ test "only a signer who has read the whole thread settles a matter, or reopens i
   })
 }
 
+test "the owner can't bury a thread in messages" with scenarios {
+  play(() => {
+    Matter { id, ann, gil, .. } = sent_matter()
+    text = MessageText.of("😀".repeat(3_000)) else panic("it's the longest")
+    for _ in 0..100 { _ = gil.post_call(Server.threads.write(id, text, true)) }
+    expect authors(ann, id).size <= 10
+    ann.send(Server.threads.write(id, "Please stop.", false))
+  })
+}
+
 // ## Through the page
 
 test "the owner and a signer talk it over, and the signer settles it" with scenarios, test_tabs {
