@@ -1,10 +1,15 @@
+import calls { Seen }
 import test_tabs { css }
-import server/scenarios { wait }
+import server/scenarios { TestClient, checkpoint, wait }
 import ./account { joined, signed_in }
+import ./letter { Body, Wording }
 import ./main { play }
+import ./message { MessageText }
 import ./people { id_of, invited, named_steward }
-import ./pledging { make_pledge, supporters }
-import ./sending { send_letter }
+import ./pledging { make_pledge, supporters, Terms }
+import ./secrecy { Mutation }
+import ./sending { Readiness, send_letter }
+import ./threads { Matter, sent_matter, settling }
 import ./writing { post_letter }
 
 test "someone who is waiting to be let in can't read even a sent letter" with scenarios {
@@ -54,5 +59,50 @@ test "a card offers Send only to the group, and shows others their own number"
     tab = zed.open_tab("/")
     expect tab.count(css(".notice .badge")) == 0
     expect tab.texts(css(".notice .tally p")) == ["3 pledges, 2 ready to sign"]
+  })
+}
+
+// ## Floods
+
+// Adds what it can with this mutation. A new one won't compile until it's listed here.
+fn try_to_add(flooder: TestClient, mutation: Mutation, thread_id: Str, round: Int, text: Str) {
+  wording = Wording { topic: :other, title: "Again", body: Body.of(text) else panic("it fits") }
+  match mutation {
+    :post => _ = flooder.post_call(Server.writing.post(wording))
+    :send => {
+      id = flooder.send(Server.writing.post(wording)) catch _ { return }
+      flooder.send(Server.pledging.pledge(Seen.of(Terms { id, wording, my_number: none }), 1))
+      _ = flooder.post_call(Server.sending.send(Seen.of(Readiness { id, signers: 1, left_out: 0 })))
+    }
+    :write => {
+      words = MessageText.of(text) else panic("it fits")
+      _ = flooder.post_call(Server.threads.write(thread_id, words, false))
+    }
+    :settle => _ = flooder.post_call(settling(thread_id, round))
+    :pledge | :take_back | :reword | :withdraw => {}  // These add no words for others to load.
+  }
+}
+
+// Sent letters and messages are never erased, so whatever a flood adds has to be loaded for good.
+test "no account can quickly add much to what others have to load, or to their mail"
+    with scenarios {
+  set_time_limit(2m)
+  (mutation, text) = (Mutation.all[each(0..Mutation.all.size)], each("a", "😀".repeat(3_000)))
+  play(() => {
+    Matter { id, ann, bo, gil, .. } = sent_matter()
+    wait(1m)
+    (flooder, since) = (if each(true, false) { copy gil } else { copy bo }, checkpoint())
+    for round in 0..80 { try_to_add(flooder, mutation, id, round, text) }
+    wait(2m)
+
+    for (name, reader) in [("ann", ann), ("gil", gil)] {
+      (board, thread) =
+        (reader.post_call(Server.board.all()), reader.post_call(Server.threads.messages(id)))
+      expect board.status() == 200 and thread.status() == 200
+      expect board.body.size + thread.body.size <= 250_000
+      expect reader.send(Server.board.all()).sent.size <= 60
+      expect (reader.send(Server.threads.messages(id)) else []).size <= 60
+      expect since.outgoing_calls("MAIL {name}@example.com").size <= 60
+    }
   })
 }

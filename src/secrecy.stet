@@ -193,7 +193,7 @@ proof fn notices_look_alike(one: State, other: State, user: User, id: Text) {
 // ## Mutations
 
 // Every mutation that takes a `User` and the State. The rest are for stewards, or about passwords.
-table Mutation | route: Str {
+pub table Mutation | route: Str {
   pledge       | "pledging/pledge"
   take_back    | "pledging/take_back"
   send         | "sending/send"
