@@ -37,6 +37,7 @@ Each has an answer for now, which the app follows.
 - The first steward is called "Steward", and can't pledge until they've put in their name. Nobody can be given that name.
 - The owner's side may have several accounts, as for a manager. They all see the same.
 - A resident may have up to ten unsent letters of their own on the board.
+- In 24 hours from its first, an account may write 100,000 bytes of messages, and separately send 100,000 bytes of letters. Each counts as at least 2,000, and so does marking a matter as settled. So that's 50 short ones, or 33 of the longest messages and 19 of the longest letters in English. Another of the group can still send the letter, and a restart starts the count again.
 - A pledge's number is from 1 to 999 and counts its maker, so 1 means "even alone". It may be more than there are residents so far.
 - Writing a letter isn't pledging to it.
 - A writer can withdraw their letter only while it has no pledges.

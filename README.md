@@ -26,7 +26,7 @@ It shows these of what people are told, refusals included. src/secrecy.stet list
 - No query, including the list of letters, tells a resident or a steward more about an unsent letter's writer or pledges than the two counts, whether there has ever been a pledge, and their own part.
 
 It also shows these of particular functions:
-- Any group whose numbers are met together is part of the group that's found. Anyone in it can send from an up-to-date screen, and the letter goes with as many names as they were told.
+- Any group whose numbers are met together is part of the group that's found. Anyone in it can send from an up-to-date screen, unless their own allowance for the day refuses it, and the letter goes with as many names as they were told.
 - A pledge is saved with the number that was sent, on that letter alone, and posting a letter isn't a pledge. A resident can always take theirs back from an unsent letter, and then it's gone.
 - A signer's message has their name only if they asked for that, and marking a matter as settled never has. Other modules have no other way to add a message.
 - A thread and its status are given only to the signers and the owner.
@@ -50,11 +50,12 @@ A new release also refuses to start on saved rows that have a pledge by someone 
 ## What's only tested
 - That the rest of what's allowed succeeds, and that it's all saved once, through races, lost replies and crashes. Pledging, sending and what stewards do to the roll are compared with plain models.
 - That residents' and stewards' mutations, and the calls for joining and passwords, keep those secrets too, and that the owner can't tell who sent a letter or wrote an unnamed message. src/access.tests plays each scene with and without the secret, and compares the replies.
+- That one account can't flood the board, a thread or a mailbox, and how its allowance for the day is counted.
 - Accounts, writing and delivering mail, and everything that the page shows.
 
 ## Reading the code
 - share/groups.stet finds the largest group.
-- src/state.stet has the tables and the rules that every change has to pass, and src/access.stet says who may see what. src/secrecy.stet has the proofs about secrets. The queries and mutations are in board, writing, pledging, sending, threads, takedowns and people.stet.
+- src/state.stet has the tables and the rules that every change has to pass, and src/access.stet says who may see what. src/secrecy.stet has the proofs about secrets, and src/allowance.stet limits what one account adds in a day. The queries and mutations are in board, writing, pledging, sending, threads, takedowns and people.stet.
 - site/ is the page, which starts in site/src/app.stet. It uses Stet's look, dialogs, menus, toasts and, for people, its data table. Letters are cards and rows, and not a data table, since they're there to be read and not compared. The board has no tabs, so that an answer from the owner isn't hidden behind one.
 
 ## Putting it online

@@ -194,14 +194,14 @@ proof fn notices_look_alike(one: State, other: State, user: User, id: Text) {
 
 // Every mutation that takes a `User` and the State. The rest are for stewards, or about passwords.
 pub table Mutation | route: Str {
-  pledge       | "pledging/pledge"
-  take_back    | "pledging/take_back"
-  send         | "sending/send"
-  write        | "threads/write"
-  settle       | "threads/settle"
-  post         | "writing/post"
-  reword       | "writing/reword"
-  withdraw     | "writing/withdraw"
+  pledge           | "pledging/pledge"
+  take_back        | "pledging/take_back"
+  send             | "sending/send"
+  write            | "threads/write"
+  settle           | "threads/settle"
+  post             | "writing/post"
+  reword           | "writing/reword"
+  withdraw         | "writing/withdraw"
 }
 
 // Their arguments.

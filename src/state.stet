@@ -1,9 +1,11 @@
 // What the server saves. Rows are held in memory, and each change is synced to a log on disk before
 // the reply is sent. rules.stet says what each rule means.
+import calls
 import server/members
 import server/private_rows { Private }
 import server/saved_state
 import server/store
+import ./allowance { Addition, Spent }
 import ./letter { SentLetter, Signature, Takedown, UnsentLetter }
 import ./message { Message }
 import ./roles { Role }
@@ -19,6 +21,9 @@ pub type State {
   // The key is the letter's id and the message's place in its thread. The letter is the row's
   // owner. Only `add_message` writes here.
   pub readonly messages: store.Table<(Text, Int), Private<Message>> = store.Table(),
+
+  // By account id and kind of addition. Saving this would show who wrote an unnamed message.
+  spent: store.Table<(Text, Text), Spent, store.Unsaved> = store.Table(),
 }
 
 pub State is store.Tables
@@ -78,6 +83,22 @@ pub fn State.add_message(edit self, letter_id: Str, take message: Message) {
   @messages.insert((letter_id, @messages.count_under(letter_id)), Private(letter_id, message))
 }
 
+pub spec fn State.can_spend(self, user_id: Str, kind: Addition, bytes: Int, now: Moment) -> Bool {
+  allowance.after_adding(@spent.row((user_id, kind.name)), bytes, now) is not none
+}
+
+pub fn State.spend(edit self, user_id: Str, kind: Addition, bytes: Int, now: Moment) {
+  claim succeeds == old @can_spend(user_id, kind, bytes, now)
+
+  // Nobody uses up a neighbor's allowance.
+  claim @spent.differs_only_at(old @spent, (user_id, kind.name))
+
+  total = allowance.after_adding(@spent.get((user_id, kind.name)), bytes, now)
+    else fail calls.invalid("That's all the {kind.name} that you can send for now. Try tomorrow.")
+
+  @spent.put((user_id, kind.name), total)
+}
+
 pub const database = saved_state.Database<State>.new()
 
 // People sign in with an email address that they've shown is theirs. Their session is in a cookie.
@@ -99,7 +120,7 @@ pub State is saved_state.Stored {
   // `guard_rule` isn't proved.
   fn rules(before: State, after: State, edit tx: saved_state.Tx) {
     // A new table won't compile until it's listed here.
-    State { people, unsent, sent, takedowns, messages } = after
+    State { people, unsent, sent, takedowns, messages, spent: _ } = after
 
     // The role alone isn't enough, so it would be no use to the owner. The first steward puts
     // themselves on the roll.

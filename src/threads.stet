@@ -40,6 +40,7 @@ export mutation write(
 
   named = access.thread_author(db, user, id)
   author = if named is :signer(_) and not with_name { Author.a_signer } else { named }
+  db.spend(user.id, :messages, text.size, tx.now)
   db.add_message(id, Message { author, content: :words(text), at: tx.now })
   if named is :owner(_) {
     news.tell_signers(db, edit tx, id, :owner_wrote)
@@ -66,5 +67,6 @@ export mutation settle(user: User, edit db: State, now: Now, seen: Seen<Position
     message: "There's a new message. Read that first.",
   )
 
+  db.spend(user.id, :messages, 0, now)
   db.add_message(id, Message { author: :a_signer, content: :settled, at: now })
 }
