@@ -88,6 +88,19 @@ test "a steward can remove another, even the first, but not themselves" with sce
   })
 }
 
+test "a steward who is removed and let back in is just a resident" with scenarios, test_tabs {
+  play(() => {
+    ((_, ann_id), sam) = (invited("ann"), signed_in("admin"))
+    sam.send(Server.people.set_role(ann_id, :steward))
+    sam.send(Server.people.set_removed(ann_id, true))
+    choose(sam.open_tab("/people"), "ann", "Let back in")
+    ann = signed_in("ann")
+    expect ann.send(Server.account.me()).standing is :resident
+    expect ann.send(Server.people.set_removed(id_of(sam, "admin"), true)) fails e
+      and e.kind is :forbidden
+  })
+}
+
 test "a steward lets newcomers in on either side, or turns them away" with scenarios, test_tabs {
   play(() => {
     (ann, gil, mal) =
