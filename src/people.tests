@@ -248,7 +248,9 @@ fn take_plainly(edit entries: Map<Who, Entry>, step: Step) -> Bool {
       _ = entries.swap_remove(who)
     :set_removed(who, is_removed) if entries.has(who) => {
       entries[who].is_removed = is_removed
-      if is_removed { entries[who].has_pledged = false }
+      if is_removed {
+        entries[who] = Entry { ..entries[who], has_pledged: false, is_steward: false }
+      }
     }
     :set_role(who, role)
       if entries.has(who) and (role is :member or plain_standing(entries[who]) is :resident) =>

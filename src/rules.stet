@@ -25,6 +25,10 @@ pub fn is_deleted_after_entry(was: Person?, now: Person?) -> Bool {
   was is some(earlier) and earlier.side is not none and now is none
 }
 
+pub fn is_removed_or_restored(was: Person?, now: Person?) -> Bool {
+  was is some(earlier) and now is some(later) and later.is_removed != earlier.is_removed
+}
+
 pub fn loses_signature(was: Person?, now: Person?) -> Bool {
   was?.may_sign() == true and now?.may_sign() != true
 }

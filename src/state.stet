@@ -169,6 +169,15 @@ pub State is saved_state.Stored {
       not roles.is_steward(given.role) or after.standing_of(given.id) == :resident
     }))
 
+    // Otherwise letting someone back in could make them a steward, though nobody had chosen that.
+    tx.guard_rule(
+      "whoever is removed or let back in isn't a steward",
+      people.all_changes(before.people, (id, was, now) => {
+        not rules.is_removed_or_restored(was, now)
+          or not (tx.members.get(id) is some(member) and roles.is_steward(member.role))
+      }),
+    )
+
     is_resident = before.standing_of(tx.user_id) == :resident
     kept_writers = tx.keeps_rule(
       "only a resident posts a letter, and only its writer rewords or withdraws it",

@@ -122,6 +122,17 @@ test "only a resident is made a steward" {
     == if side is some(:resident) { "" } else { "only a resident is made a steward" }
 }
 
+test "whoever is removed or let back in isn't a steward" {
+  var present = sample_state(), tx = tx_of("sam")
+  account = members.add_account(edit tx, "di@example.com", members.no_password(), database)
+  members.set_role(edit tx, account.id, Role.steward.rank(), members.allowed_by_app(), database)
+  set_side(edit present, account.id, :resident)
+  var removed = copy present
+  mark_removed(edit removed, account.id)
+  expect first_broken(removed, present, edit tx)
+    == "whoever is removed or let back in isn't a steward"
+}
+
 test "only a resident posts a letter, and only its writer rewords or withdraws it" {
   rule = "only a resident posts a letter, and only its writer rewords or withdraws it"
   expect broken_by("bo", db => db.put_unsent("new", letter_by("bo", "Trees"))) == ""
