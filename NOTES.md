@@ -41,7 +41,7 @@ Each has an answer for now, which the app follows.
 - A pledge's number is from 1 to 999 and counts its maker, so 1 means "even alone". It may be more than there are residents so far.
 - Writing a letter isn't pledging to it.
 - A writer can withdraw their letter only while it has no pledges.
-- Removing someone erases their pledges for good. Their name stays on letters that were already sent.
+- Removing someone erases their pledges for good, and ends their turn as steward. Their name stays on letters that were already sent.
 - Send is refused if either count has changed since the sender was asked to confirm.
 - Signatures are in alphabetical order, with the name and the lot that each signer had when the letter was sent.
 - Sending a letter erases from the board who wrote it, everyone's number, and the pledges that weren't met.

@@ -43,7 +43,7 @@ It also shows these of particular functions:
 ## What's checked as the server runs
 Each rule in the first list is checked again at every change, and nothing is saved if one is broken. These are checked in that way, and aren't proved for every change:
 - Someone is deleted from the roll only along with their account, so that account can't come back on the other side.
-- Whoever is given the steward's role is a resident.
+- Whoever is given the steward's role is a resident, and whoever is removed or let back in doesn't have it.
 
 A new release also refuses to start on saved rows that have a pledge by someone who isn't a resident, or who is still called "Steward". For the second, put in their name on the release that's running, and deploy again.
 

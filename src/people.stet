@@ -142,6 +142,8 @@ export mutation set_removed(staff: Staff, edit db: State, edit tx: Tx, id: Text,
     members.enable(edit tx, id, members.as_staff(staff), database)
   }
 
+  // Someone whom an earlier release removed may still have the role as they come back.
+  if is_removed != person.is_removed { set_role(staff, edit db, edit tx, id, :member) }
   db.people.put(id, Person { ..person, is_removed })
   if is_removed { pledging.erase_pledges_by(edit db, steward, id) }
 }

@@ -1,4 +1,5 @@
 import calls { ExportCall }
+import tasks
 import test_tabs { BrowserTab, css }
 import server/scenarios { TestClient, anonymous, becomes_true, checkpoint, start }
 import ./account { joined, mailed_code, signed_in }
@@ -88,6 +89,29 @@ test "a steward can remove another, even the first, but not themselves" with sce
   })
 }
 
+test "if two stewards demote or remove each other at once, one is left" with scenarios {
+  is_removal = each(true, false)
+  play(() => {
+    simulate(only: [], () => {
+      ((ann, ann_id), sam) = (invited("ann"), signed_in("admin"))
+      sam.send(Server.people.set_role(ann_id, :steward))
+      (stewards, targets) = ([copy sam, copy ann], [ann_id, id_of(sam, "admin")])
+      _ = tasks.map_index(
+        2,
+        i => stewards[i].post_call(
+          if is_removal {
+            Server.people.set_removed(targets[i], true)
+          } else {
+            Server.people.set_role(targets[i], :member)
+          }
+        ),
+      )
+
+      expect stewards.count(it => it.post_call(Server.people.list()).status() == 200) == 1
+    })
+  })
+}
+
 test "a steward who is removed and let back in is just a resident" with scenarios, test_tabs {
   play(() => {
     ((_, ann_id), sam) = (invited("ann"), signed_in("admin"))
@@ -98,6 +122,11 @@ test "a steward who is removed and let back in is just a resident" with scenario
     expect ann.send(Server.account.me()).standing is :resident
     expect ann.send(Server.people.set_removed(id_of(sam, "admin"), true)) fails e
       and e.kind is :forbidden
+
+    // A second press, from an old screen, doesn't undo a later choice.
+    sam.send(Server.people.set_role(ann_id, :steward))
+    sam.send(Server.people.set_removed(ann_id, false))
+    expect ann.send(Server.account.me()).is_steward
   })
 }
 
