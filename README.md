@@ -37,8 +37,8 @@ It also shows these of particular functions:
 ### Where the proofs stop
 - They take the word of Stet's libraries for who is signed in, and for the store.
 - They're about calls that don't panic. They say nothing of how long a reply takes, or of the page.
-- Those about secrets compare the replies to one call. A resident who watches the counts change can learn more, as NOTES.md says.
-- They're about accounts. That each account is one real resident, under their own name, is up to the stewards.
+- Those about secrets compare the replies to one call. A resident who watches the counts change can learn more, and a steward who removes someone learns which letters they had pledged to, as NOTES.md says.
+- They're about accounts. That each account is one real resident, under their own name, is up to the stewards. So a name that a steward makes up or copies counts as a signer, and every proof still holds.
 
 ## What's checked as the server runs
 Each rule in the first list is checked again at every change, and nothing is saved if one is broken. These are checked in that way, and aren't proved for every change:

@@ -14,7 +14,8 @@ import ./takedowns
 import ./threads
 import ./writing
 
-// The log is given none of a call's arguments, so that it can't tie anyone to a letter.
+// The log is given none of a call's arguments. It still has each write's caller, route and time,
+// which is enough to tie someone to a letter, so README.md says who may run the server.
 pub fn config() -> http.Config { http.Config {} }
 
 // A file's add_routes serves its queries and mutations.

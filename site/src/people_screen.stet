@@ -19,7 +19,7 @@ view PeopleScreen() at "/people" in Shell {
     <header>
       <hgroup>
         <h1>"People"</h1>
-        <p>"Only stewards see this list. Nobody, not even a steward, can look up a pledge."</p>
+        <p>"Only stewards see this list. It doesn't show who has pledged."</p>
       </hgroup>
       <button class="primary" on.click={@is_inviting = true}>
         <Icon name={icons.user_plus}/>
