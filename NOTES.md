@@ -3,11 +3,16 @@
 ## Open questions about the spec
 Each has an answer for now, which the app follows.
 
-- **Who keeps the list of residents?** The brief names nobody, and it can't be the owner, who could then add a false resident and read unsent letters. So a resident does it, as *steward*. A steward has to be trusted. They could let in a spy, put a false name on an account, or remove someone and watch which letters lose a pledge.
-- **May a small group send while others are still waiting for their number?** Yes, since the brief lets any of the group send, and that includes a group of one. The sender is first told how many pledges would be left out. Anyone can then start a new letter from the same words.
-- **May neighbors see how a letter is doing?** They see two counts: how many have pledged, and how many could sign now. Someone who keeps changing their own number can learn from those roughly which numbers were chosen, but not by whom.
+- **Who keeps the list of residents?** The brief names nobody, and it can't be the owner, who could then add a false resident and read unsent letters. So a resident does it, as *steward*. A steward has to be trusted, and the next two questions ask how far.
+- **May one steward alone add people and change names?** For now, yes. So a steward can let in a spy, or invite made-up neighbors whose pledges meet a real one's number, who is then the only real signer. They can also put a neighbor's name on an account of their own, even after it has pledged, and send a letter under it for good. The alternative is that a second steward has to agree, and that a change of name erases that account's pledges.
+- **May a steward remove someone without anyone being told?** For now, yes. The counts then show the steward which letters that person had pledged to. If they're let straight back in, they find only that they're signed out and their pledges are gone. The alternative is to mail them, and to list removals on the board as takedowns are. That would expose a steward who did it, but not stop them.
+- **May a small group send while others are still waiting for their number?** Yes, since the brief lets any of the group send, and that includes a group of one. The sender is first told how many pledges would be left out. Anyone can then start a new letter from the same words. So one resident who sides with the owner can pledge 1 to each new letter and send it, under their own name, which shows the owner its words and erases everyone's pledges. The alternative is a waiting time, or a smallest group that the writer sets.
+- **May neighbors see how a letter is doing?** They see two counts: how many have pledged, and how many could sign now. Someone who keeps changing their own number can learn from those roughly which numbers were chosen, but not by whom, unless there are few residents or nearly all have pledged.
 - **Who sees the names on a sent letter?** The owner and every resident. Only the signers and the owner see its thread.
 - **Can someone add their name after a letter is sent?** No. Conditions are met at the moment of sending.
+- **Should a pledge that was held up on the network still count, if its maker has since pledged and taken that back on another device?** For now it does. Refusing it would mean keeping a record of who has taken a pledge back.
+- **How many people may be waiting to be let in?** Any number, at up to 600 an hour from one network, and a steward turns them away one at a time. A cap would let a stranger stop neighbors from asking, though they could still be invited.
+- **Does someone who hasn't accepted their invitation have an account?** For now, yes, even once it has expired. So they're in the count of residents, and a sender isn't warned that such an owner can't read the letter yet. The alternative is to count only those who can sign in.
 
 ## Rules that must always hold
 
