@@ -3,15 +3,8 @@
 ## Open questions about the spec
 Each has an answer for now, which the app follows.
 
-- **Who keeps the list of residents?** The brief names nobody, and it can't be the owner, who could then add a false resident and read unsent letters. So a resident does it, as *steward*. A steward has to be trusted, and the next two questions ask how far.
-- **May one steward alone add people and change names?** For now, yes. So a steward can let in a spy, or invite made-up neighbors whose pledges meet a real one's number, who is then the only real signer. They can also put a neighbor's name on an account of their own, even after it has pledged, and send a letter under it for good. The alternative is that a second steward has to agree, and that a change of name erases that account's pledges.
 - **May a steward remove someone without anyone being told?** For now, yes. The counts then show the steward which letters that person had pledged to. If they're let straight back in, they find only that they're signed out and their pledges are gone. The alternative is to mail them, and to list removals on the board as takedowns are. That would expose a steward who did it, but not stop them.
-- **May a small group send while others are still waiting for their number?** Yes, since the brief lets any of the group send, and that includes a group of one. The sender is first told how many pledges would be left out. Anyone can then start a new letter from the same words. So one resident who sides with the owner can pledge 1 to each new letter and send it, under their own name, which shows the owner its words and erases everyone's pledges. The alternative is a waiting time, or a smallest group that the writer sets.
-- **May neighbors see how a letter is doing?** They see two counts: how many have pledged, and how many could sign now. Someone who keeps changing their own number can learn from those roughly which numbers were chosen, but not by whom, unless there are few residents or nearly all have pledged.
-- **Who sees the names on a sent letter?** The owner and every resident. Only the signers and the owner see its thread.
-- **Can someone add their name after a letter is sent?** No. Conditions are met at the moment of sending.
 - **Should a pledge that was held up on the network still count, if its maker has since pledged and taken that back on another device?** For now it does. Refusing it would mean keeping a record of who has taken a pledge back.
-- **How many people may be waiting to be let in?** Any number, at up to 600 an hour from one network, and a steward turns them away one at a time. A cap would let a stranger stop neighbors from asking, though they could still be invited.
 - **Does someone who hasn't accepted their invitation have an account?** For now, yes, even once it has expired. So they're in the count of residents, and a sender isn't warned that such an owner can't read the letter yet. The alternative is to count only those who can sign in.
 
 ## Rules that must always hold
@@ -26,27 +19,30 @@ Each has an answer for now, which the app follows.
 
 1. My name goes on a letter only if I pledged, and only if it has at least as many signers as I asked for, counting me.
 2. A letter is signed by the largest group whose numbers are all met together. Nobody who could be in it is left out.
-3. Only someone in that group can send the letter, and it's sent once.
+3. Only someone in that group can send the letter, and it's sent once. Any of them may, even a group of one, with no waiting time.
 4. Once anyone has pledged, the wording never changes, even if every pledge is taken back. What's sent is what was pledged to.
 5. Nobody else can make or change my pledge. It goes only if I take it back, if I'm removed from the board, or if the letter is sent or taken down.
 6. The owner can't tell that an unsent letter or an unmet pledge exists, or who has an account.
 7. Nobody is shown who wrote a letter, who pressed Send, or whose a pledge is until its name is on a sent letter. Nobody else is shown my number.
-8. A sent letter and its signatures never change.
+8. A sent letter and its signatures never change, so for now nobody signs after it's sent. The owner and every resident see its names.
 9. Only a letter's signers and the owner can read or write in its thread. Nobody writes under another's name, a signer is named only if they choose to be, and a message is never changed.
-10. Only a steward lets someone in. A resident's account never becomes the owner's, and the owner's never becomes a resident's or a steward's.
+10. A resident keeps the roll, as *steward*, and is trusted: one alone may add, remove and rename people. Only a steward lets someone in. A resident's account never becomes the owner's, and the owner's never becomes a resident's or a steward's.
 11. Every pledge is a current resident's who has a name to sign with, and nobody who has a pledge or a signature is deleted from the roll.
 
 ## Other rules that a user would notice
 - People ask to join with a name, a lot and a confirmed email address, or a steward invites them. Each adult has an account of their own, so a lot may have several.
-- Only a steward can change someone's name or lot, so that nobody signs as a neighbor.
+- The waiting list has no cap, though one network can add only 600 people to it in an hour.
+- Only a steward can change someone's name or lot, so that nobody signs as a neighbor. A correction keeps their pledges.
 - The first steward is called "Steward", and can't pledge until they've put in their name. Nobody can be given that name.
 - The owner's side may have several accounts, as for a manager. They all see the same.
 - A resident may have up to ten unsent letters of their own on the board.
 - In 24 hours from its first, an account may write 100,000 bytes of messages, and separately send 100,000 bytes of letters. Each counts as at least 2,000, and so does marking a matter as settled. So that's 50 short ones, or 33 of the longest messages and 19 of the longest letters in English. Another of the group can still send the letter, and a restart starts the count again.
 - A pledge's number is from 1 to 999 and counts its maker, so 1 means "even alone". It may be more than there are residents so far.
 - Writing a letter isn't pledging to it.
+- Residents see two counts for an unsent letter: how many have pledged, and how many could sign now. Someone who keeps changing their own number can learn from those roughly which numbers were chosen, but not by whom, unless there are few residents or nearly all have pledged. A steward who removes someone sees which letters lose a pledge.
 - A writer can withdraw their letter only while it has no pledges.
 - Removing someone erases their pledges for good, and ends their turn as steward. Their name stays on letters that were already sent.
+- A sender is first told how many pledges would be left out. Anyone can then start a new letter from the same words.
 - Send is refused if either count has changed since the sender was asked to confirm.
 - Signatures are in alphabetical order, with the name and the lot that each signer had when the letter was sent.
 - Sending a letter erases from the board who wrote it, everyone's number, and the pledges that weren't met.
