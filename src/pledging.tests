@@ -1,10 +1,11 @@
 import calls { Edit, ExportCall }
 import test_tabs { css }
-import server/scenarios { TestClient, anonymous, becomes_true, wait }
+import server/scenarios { TestClient, anonymous, becomes_true, kill, start, wait }
 import ./account { joined, signed_in }
 import ./main { play }
 import ./notice { Notice }
 import ./people { invited, named_steward }
+import ./sending { names_on, send_letter }
 import ./writing { post_letter, wording_of }
 import ./board
 
@@ -93,6 +94,43 @@ test "a pledge that arrives late doesn't undo a more careful one" with scenarios
     make_pledge(ann, id, 10)
     expect ann.send(late) fails e and e.code == "changed_elsewhere"
     expect notice_for(ann, id).my_number == 10
+  })
+}
+
+test "a pledge that was held up is refused after a take-back, and a fresh one isn't"
+    with scenarios {
+  play(() => {
+    ((phone, _), (bo, _)) = (invited("Ann"), invited("Bo", lot: "2"))
+    (computer, id) = (signed_in("Ann"), post_letter(bo))
+    held_up = pledging(phone, id, 2)
+    make_pledge(computer, id, 2)
+    computer.send(Server.pledging.take_back(id))
+    if each(false, true) {
+      kill()
+      start([])
+    }
+
+    expect phone.send(held_up) fails e and e.message.contains("Read it again")
+    make_pledge(bo, id, 2)
+    expect counts(bo, id) == (1, 0)
+    expect send_letter(bo, id) fails e and e.kind is :forbidden
+
+    make_pledge(phone, id, 2)
+    expect counts(bo, id) == (2, 2)
+    send_letter(bo, id)
+    expect names_on(bo, id) == ["Ann", "Bo"]
+  })
+}
+
+test "a neighbor's take-back doesn't stop a pledge from a screen that was open" with scenarios {
+  play(() => {
+    ((ann, _), (bo, _)) = (invited("Ann"), invited("Bo", lot: "2"))
+    id = post_letter(bo)
+    from_open_screen = pledging(ann, id, 3)
+    make_pledge(bo, id, 2)
+    bo.send(Server.pledging.take_back(id))
+    ann.send(from_open_screen)
+    expect notice_for(ann, id).my_number == 3
   })
 }
 
