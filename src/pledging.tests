@@ -4,7 +4,7 @@ import server/scenarios { TestClient, anonymous, becomes_true, kill, start, wait
 import ./account { joined, signed_in }
 import ./main { play }
 import ./notice { Notice }
-import ./people { invited, named_steward }
+import ./people { id_of, invited, named_steward }
 import ./sending { names_on, send_letter }
 import ./writing { post_letter, wording_of }
 import ./board
@@ -168,6 +168,69 @@ test "someone who is removed loses every pledge, even if they're let back in" wi
     sam.send(Server.people.set_removed(zed_id, true))
     sam.send(Server.people.set_removed(zed_id, false))
     for id in letters { expect counts(sam, id) == (1, 0) }
+  })
+}
+
+// ## Late pledges, against a plain model
+
+type Who = Int where 0 <= it <= 1
+type SmallNumber = Int where 1 <= it <= 2
+type Step = pledge(Who, SmallNumber) | take_back(Who) | leave_and_return(Who) | restart
+
+// A pledge that's on its way, with how many steps had been taken and what its screen showed.
+data HeldUp { who: Who, steps_taken: Int, shown: Int?, call: ExportCall<()> }
+
+// A pledge is held up from every screen that either of them is ever shown.
+test "a late pledge counts unless its maker has since taken one back, or has another number" (
+  drawn: List<Step>,
+) with scenarios {
+  set_time_limit(2m)
+  steps = drawn[..min(drawn.size, 8)]
+  play(() => {
+    (sam, names) = (signed_in("admin"), ["Ann", "Bo"])
+    id = post_letter(sam)
+    var clients = names.map(name => invited(name).0), numbers: List<Int?> = [none, none]
+    var held = List<HeldUp>()
+    for steps_taken, step in steps {
+      for who in 0..2 {
+        call = pledging(clients[who], id, 3)
+        held.push(HeldUp { who, steps_taken, shown: numbers[who], call })
+      }
+
+      match step {
+        :pledge(who, needed) => {
+          make_pledge(clients[who], id, needed)
+          numbers[who] = needed
+        }
+        :take_back(who) => {
+          clients[who].send(Server.pledging.take_back(id))
+          numbers[who] = none
+        }
+        :leave_and_return(who) => {
+          for is_removed in [true, false] {
+            sam.send(Server.people.set_removed(id_of(sam, names[who]), is_removed))
+          }
+
+          clients[who] = signed_in(names[who])
+          numbers[who] = none
+        }
+        :restart => {
+          kill()
+          start([])
+        }
+      }
+    }
+
+    for late in held {
+      if steps[late.steps_taken..].has(:take_back(late.who)) or late.shown != numbers[late.who] {
+        expect clients[late.who].send(late.call) fails e and e.message.contains("Read it again")
+      } else {
+        clients[late.who].send(late.call)
+        numbers[late.who] = 3
+      }
+
+      expect notice_for(clients[late.who], id).my_number == numbers[late.who]
+    }
   })
 }
 
