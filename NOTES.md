@@ -4,7 +4,6 @@
 Each has an answer for now, which the app follows.
 
 - **May a steward remove someone without anyone being told?** For now, yes. The counts then show the steward which letters that person had pledged to. If they're let straight back in, they find only that they're signed out and their pledges are gone. The alternative is to mail them, and to list removals on the board as takedowns are. That would expose a steward who did it, but not stop them.
-- **Should a pledge that was held up on the network still count, if its maker has since pledged and taken that back on another device?** For now it does. Refusing it would mean keeping a record of who has taken a pledge back.
 - **Does someone who hasn't accepted their invitation have an account?** For now, yes, even once it has expired. So they're in the count of residents, and a sender isn't warned that such an owner can't read the letter yet. The alternative is to count only those who can sign in.
 
 ## Rules that must always hold
@@ -23,11 +22,12 @@ Each has an answer for now, which the app follows.
 4. Once anyone has pledged, the wording never changes, even if every pledge is taken back. What's sent is what was pledged to.
 5. Nobody else can make or change my pledge. It goes only if I take it back, if I'm removed from the board, or if the letter is sent or taken down.
 6. The owner can't tell that an unsent letter or an unmet pledge exists, or who has an account.
-7. Nobody is shown who wrote a letter, who pressed Send, or whose a pledge is until its name is on a sent letter. Nobody else is shown my number.
+7. Nobody is shown who wrote a letter, who pressed Send, who took a pledge back, or whose a pledge is until its name is on a sent letter. Nobody else is shown my number.
 8. A sent letter and its signatures never change, so for now nobody signs after it's sent. The owner and every resident see its names.
 9. Only a letter's signers and the owner can read or write in its thread. Nobody writes under another's name, a signer is named only if they choose to be, and a message is never changed.
 10. A resident keeps the roll, as *steward*, and is trusted: one alone may add, remove and rename people. Only a steward lets someone in. A resident's account never becomes the owner's, and the owner's never becomes a resident's or a steward's.
 11. Every pledge is a current resident's who has a name to sign with, and nobody who has a pledge or a signature is deleted from the roll.
+12. Once I take my pledge back, only a pledge that I make afterward can put my name on that letter.
 
 ## Other rules that a user would notice
 - People ask to join with a name, a lot and a confirmed email address, or a steward invites them. Each adult has an account of their own, so a lot may have several.
@@ -39,6 +39,7 @@ Each has an answer for now, which the app follows.
 - In 24 hours from its first, an account may write 100,000 bytes of messages, and separately send 100,000 bytes of letters. Each counts as at least 2,000, and so does marking a matter as settled. So that's 50 short ones, or 33 of the longest messages and 19 of the longest letters in English. Another of the group can still send the letter, and a restart starts the count again.
 - A pledge's number is from 1 to 999 and counts its maker, so 1 means "even alone". It may be more than there are residents so far.
 - Writing a letter isn't pledging to it.
+- A pledge is refused if it was made from what its maker's screen showed before their latest take-back on that letter, and they're told to read it again. A neighbor's pledge or take-back never makes it fail. The record of take-backs goes when the letter is sent, withdrawn or taken down.
 - Residents see two counts for an unsent letter: how many have pledged, and how many could sign now. Someone who keeps changing their own number can learn from those roughly which numbers were chosen, but not by whom, unless there are few residents or nearly all have pledged. A steward who removes someone sees which letters lose a pledge.
 - A writer can withdraw their letter only while it has no pledges.
 - Removing someone erases their pledges for good, and ends their turn as steward. Their name stays on letters that were already sent.

@@ -15,6 +15,7 @@ Open http://127.0.0.1:8080 and sign in with those, as the first steward. Under P
 - A letter is sent by one of the largest group, with all of that group's names, and in the words that they pledged to. It never changes afterward.
 - Once anyone pledges, the wording is fixed. Before that, only the writer can change it.
 - Nobody makes or changes another's pledge. They can't drop one either, except by sending the letter or, as steward, by taking it down or removing its maker.
+- While a letter is unsent, the count of a resident's take-backs on it never goes down, and nobody else changes it.
 - Every pledge is a current resident's, so removing someone erases all of theirs. No pledge or signature is under the first steward's placeholder, "Steward".
 - Nobody who has a pledge or a signature is deleted from the roll.
 - Only the signers and the owner write in a thread, never under another's name, and no message is changed.
@@ -23,11 +24,12 @@ Open http://127.0.0.1:8080 and sign in with those, as the first steward. Under P
 It shows these of what people are told, refusals included. src/secrecy.stet lists the calls that are covered, and a test fails if the server has a route that's neither there nor listed as left out.
 - No query tells the owner anything about the unsent letters or their pledges, or who has an account, beyond the names on sent letters and messages. The same goes for someone who is waiting or removed, and it would hold even if they had the steward's role.
 - Nor does the owner learn anything of the unsent letters by trying to post, reword, withdraw, pledge, take back, send, write or settle.
-- No query, including the list of letters, tells a resident or a steward more about an unsent letter's writer or pledges than the two counts, whether there has ever been a pledge, and their own part.
+- No query, including the list of letters, tells a resident or a steward more about an unsent letter's writer, pledges or take-backs than the two counts, whether there has ever been a pledge, and their own part.
 
 It also shows these of particular functions:
 - Any group whose numbers are met together is part of the group that's found. Anyone in it can send from an up-to-date screen, unless their own allowance for the day refuses it, and the letter goes with as many names as they were told.
 - A pledge is saved with the number that was sent, on that letter alone, and posting a letter isn't a pledge. A resident can always take theirs back from an unsent letter, and then it's gone.
+- Every take-back adds to its maker's count, and a pledge is refused unless it brings the count as it now is. So one from an earlier screen is refused. With the letter's words and their own part up to date it's accepted, whatever their neighbors have pledged or taken back. That the page sends the count that it was shown is only tested.
 - A signer's message has their name only if they asked for that, and marking a matter as settled never has. Other modules have no other way to add a message.
 - A thread and its status are given only to the signers and the owner.
 - Every signature is shown, in an order that depends only on the names and lots.

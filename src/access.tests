@@ -117,6 +117,25 @@ test "not even the writer or a steward can tell who pledged, or what number they
   })
 }
 
+test "not even the writer or a steward can tell who took a pledge back" with scenarios {
+  set_time_limit(5m)
+  two_worlds.run(play, worlds => {
+    ((ann, _), (bo, _), (cy, _)) = (invited("ann"), invited("bo"), invited("cy"))
+    id = post_letter(cy)
+    _ = worlds.secretly_either(
+      owner: ann,
+      outsiders: [cy, named_steward()],
+      () => back_out(ann, id),
+      () => back_out(bo, id),
+    )
+  })
+}
+
+fn back_out(supporter: TestClient, id: Str) -> Reply {
+  make_pledge(supporter, id, 5)
+  supporter.post_call(Server.pledging.take_back(id))
+}
+
 test "the owner can't tell that a sent letter had a pledge that wasn't met" with scenarios {
   set_time_limit(5m)
   two_worlds.run(play, worlds => {

@@ -71,7 +71,8 @@ fn try_to_add(flooder: TestClient, mutation: Mutation, thread_id: Str, round: In
     :post => _ = flooder.post_call(Server.writing.post(wording))
     :send => {
       id = flooder.send(Server.writing.post(wording)) catch _ { return }
-      flooder.send(Server.pledging.pledge(Seen.of(Terms { id, wording, my_number: none }), 1))
+      terms = Terms { id, wording, my_number: none, my_take_backs: 0 }
+      flooder.send(Server.pledging.pledge(Seen.of(terms), 1))
       _ = flooder.post_call(Server.sending.send(Seen.of(Readiness { id, signers: 1, left_out: 0 })))
     }
     :write => {

@@ -17,12 +17,15 @@ pub fn Wording.bytes(self) -> Int { Int(@title.size) + @body.size }
 
 // The pledges are inside the letter's private row, since a table's keys aren't private, and whose a
 // pledge is matters more than its number. `is_fixed` says that someone has pledged at some time.
+// `take_backs` says how often each resident has taken theirs back, which tells a pledge that they
+// made before that from one that they made afterward.
 pub data UnsentLetter {
   wording: Wording,
   writer_id: Text,
   posted_at: Moment,
   is_fixed: Bool = false,
   pledges: Pledges = Map(),
+  take_backs: Map<Text, Size> = Map(),
 } where is_fixed or pledges.is_empty()
 
 pub fn UnsentLetter.number_of(self, person_id: Str) -> Needed? {
@@ -30,6 +33,10 @@ pub fn UnsentLetter.number_of(self, person_id: Str) -> Needed? {
   claim result == @pledges.get(person_id)
 
   copy @pledges.get(person_id)
+}
+
+pub fn UnsentLetter.take_backs_by(self, person_id: Str) -> Size {
+  @take_backs.get(person_id) else 0
 }
 
 pub data Signature { name: Name, lot: Lot }

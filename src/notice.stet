@@ -12,12 +12,16 @@ pub data Notice {
   pledged: Int,
   ready: Int,  // how many would be named if it were sent now
   my_number: Needed?,
+  my_take_backs: Int,
   may_send: Bool,
 }
 
 pub fn Notice.new(id: Str, letter: UnsentLetter, reader_id: Str) -> Notice {
   // The page offers Send, and says that a number is met, just when the reader is in the group.
   claim result.may_send == groups.largest_group(letter.pledges).has(reader_id)
+
+  // Their next pledge brings this back, to show which of their take-backs it follows.
+  claim result.my_take_backs == letter.take_backs_by(reader_id)
 
   (ready, my_number) = (groups.largest_size(letter.pledges), letter.number_of(reader_id))
   Notice {
@@ -29,6 +33,7 @@ pub fn Notice.new(id: Str, letter: UnsentLetter, reader_id: Str) -> Notice {
     pledged: letter.pledges.size,
     ready,
     my_number,
+    my_take_backs: letter.take_backs_by(reader_id),
     may_send: my_number is some(needed) and needed <= ready,
   }
 }

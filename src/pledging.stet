@@ -6,9 +6,9 @@ import ./access
 import ./letter { UnsentLetter, Wording }
 import ./state { State }
 
-// What a supporter had in front of them. It has their number so that a pledge from an old screen
-// can't undo a more careful one.
-pub data Terms { id: Text, wording: Wording, my_number: Needed? }
+// What a supporter had in front of them. It has their own part, so that a pledge from an old screen
+// can't undo a more careful one, or a take-back.
+pub data Terms { id: Text, wording: Wording, my_number: Needed?, my_take_backs: Int }
 
 export mutation pledge(user: User, edit db: State, seen: Seen<Terms>, needed: Needed) {
   // The number that's saved is the one that they chose, for the words that they read.
@@ -19,12 +19,29 @@ export mutation pledge(user: User, edit db: State, seen: Seen<Terms>, needed: Ne
   }
 
   claim db.unsent.differs_only_at(old db.unsent, seen.value.id)
+  claim spares_neighbors(user.id, old db.unsent_row(seen.value.id), db.unsent_row(seen.value.id))
+
+  // It's refused if they've taken one back since their screen was drawn. Nothing that a neighbor
+  // pledges or takes back comes into it.
+  spec terms = seen.value
+  claim succeeds
+    == old (db.may_sign(user.id)
+      and not db.sent.has(terms.id)
+      and db.unsent_row(terms.id) is some(shown)
+      and shown.wording == terms.wording
+      and shown.number_of(user.id) == terms.my_number
+      and shown.take_backs_by(user.id) == terms.my_take_backs)
 
   (supporter, id) = (access.resident(db, user), seen.value.id)
   access.check_may_pledge(db, supporter)
   var letter = access.unsent(db, supporter, id)
   seen.check_unchanged(
-    Terms { id, wording: letter.wording, my_number: letter.number_of(supporter.id) },
+    Terms {
+      id,
+      wording: letter.wording,
+      my_number: letter.number_of(supporter.id),
+      my_take_backs: letter.take_backs_by(supporter.id),
+    },
     message: "The letter or your pledge has just changed. Read it again, and then pledge.",
   )
 
@@ -37,6 +54,14 @@ export mutation pledge(user: User, edit db: State, seen: Seen<Terms>, needed: Ne
 export mutation take_back(user: User, edit db: State, id: Text) {
   claim if succeeds { db.unsent_row(id)?.number_of(user.id) is none }
   claim db.unsent.differs_only_at(old db.unsent, id)
+  claim spares_neighbors(user.id, old db.unsent_row(id), db.unsent_row(id))
+
+  // It outdates every screen that they had, even if the pledge that they mean hasn't arrived yet.
+  claim if succeeds {
+    old db.unsent_row(id) is some(was)
+      and db.unsent_row(id) is some(now)
+      and now.take_backs_by(user.id) > was.take_backs_by(user.id)
+  }
 
   // Nothing stops a resident from backing out before the letter is sent.
   claim succeeds
@@ -45,7 +70,19 @@ export mutation take_back(user: User, edit db: State, id: Text) {
   supporter = access.resident(db, user)
   var letter = access.unsent(db, supporter, id)
   letter.pledges.swap_remove(supporter.id)
+  letter.take_backs[supporter.id] = letter.take_backs_by(supporter.id) + 1
   db.put_unsent(id, letter)
+}
+
+// Everyone else's pledge and take-backs are as they were.
+spec fn spares_neighbors(user_id: Str, was: UnsentLetter?, now: UnsentLetter?) -> Bool {
+  earlier = was else return now is none
+  later = now else return false
+  every id: Text {
+    id == user_id
+      or (later.pledges.get(id) == earlier.pledges.get(id)
+        and later.take_backs.get(id) == earlier.take_backs.get(id))
+  }
 }
 
 // Someone who has left can't be counted on to stand with the others.
@@ -77,6 +114,7 @@ spec fn differs_only_by(leaver_id: Str, was: UnsentLetter?, now: UnsentLetter?) 
   later = now else return false
   (later.wording, later.writer_id, later.is_fixed)
       == (earlier.wording, earlier.writer_id, earlier.is_fixed)
+    and identical(later.take_backs, earlier.take_backs)
     and every id: Text {
       later.pledges.get(id) == earlier.pledges.get(id)
         or (id == leaver_id and not later.pledges.has(id))

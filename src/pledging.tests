@@ -1,11 +1,12 @@
 import calls { Edit, ExportCall }
 import test_tabs { css }
-import server/scenarios { TestClient, anonymous, becomes_true, kill, start, wait }
+import server/scenarios { TestClient, anonymous, becomes_true, kill, start, stored_rows, wait }
 import ./account { joined, signed_in }
 import ./main { play }
 import ./notice { Notice }
 import ./people { id_of, invited, named_steward }
 import ./sending { names_on, send_letter }
+import ./takedowns { taking_down }
 import ./writing { post_letter, wording_of }
 import ./board
 
@@ -17,7 +18,13 @@ pub fn notice_for(resident: TestClient, id: Str) -> Notice {
 // The call that their page would make, if it were up to date.
 pub fn pledging(supporter: TestClient, id: Str, needed: Int) -> ExportCall<()> {
   notice = notice_for(supporter, id)
-  terms = Terms { id, wording: notice.wording, my_number: notice.my_number }
+  terms = Terms {
+    id,
+    wording: notice.wording,
+    my_number: notice.my_number,
+    my_take_backs: notice.my_take_backs,
+  }
+
   Server.pledging.pledge(Seen.of(terms), needed)
 }
 
@@ -132,6 +139,36 @@ test "a neighbor's take-back doesn't stop a pledge from a screen that was open" 
     ann.send(from_open_screen)
     expect notice_for(ann, id).my_number == 3
   })
+}
+
+test "the record of a take-back goes when its letter is sent, withdrawn or taken down"
+    with scenarios {
+  play(() => {
+    (sam, (ann, ann_id)) = (named_steward(), invited("ann"))
+    id = post_letter(sam)
+    make_pledge(ann, id, 2)
+    ann.send(Server.pledging.take_back(id))
+    expect tables_that_mention(ann_id) == ["people", "unsent"]
+    match each("send", "withdraw", "take down") {
+      "send" => {
+        make_pledge(sam, id, 1)
+        send_letter(sam, id)
+      }
+      "withdraw" => sam.send(Server.writing.withdraw(id))
+      else => sam.send(taking_down(id))
+    }
+
+    expect tables_that_mention(ann_id) == ["people"]
+  })
+}
+
+// This leaves out the tables of Stet's libraries, which have the accounts.
+fn tables_that_mention(person_id: Str) -> List<Text> {
+  stored_rows()
+    .filter(row => row.key.contains(person_id) or row.value.contains(person_id))
+    .map(row => copy row.table)
+    .filter(name => not name.starts_with("kit_"))
+    .sorted()
 }
 
 test "only a resident can pledge" with scenarios {
@@ -289,6 +326,30 @@ test "someone whose letter is reworded as they read is stopped once" with scenar
     expect tab.has_text(css("body"), "has changed since") and counts(sam, id) == (0, 0)
     tab.click("Pledge privately")
     expect counts(sam, id) == (1, 0)
+  })
+}
+
+test "a phone whose pledge came too late says to read the letter again, and can then pledge"
+    with scenarios, test_tabs {
+  play(() => {
+    (ann, _) = invited("ann")
+    id = post_letter(ann)
+    phone = ann.open_tab("/letters/{id}", browser: "phone")
+    computer = signed_in("ann").open_tab("/letters/{id}")
+    phone.set_network(:late_request(5s))
+    phone.click("Pledge privately")
+    computer.click("Pledge privately")
+    computer.click("Take it back")
+    phone.set_network(:ok)
+    wait(1m)
+    expect phone.has_text(css("body"), "Read it again") and counts(ann, id) == (0, 0)
+    phone.click("Pledge privately")
+    expect phone.is_visible("You'll sign if 10 do") and counts(ann, id) == (1, 0)
+
+    // The screen that took it back is up to date.
+    phone.click("Take it back")
+    phone.click("Pledge privately")
+    expect counts(ann, id) == (1, 0)
   })
 }
 

@@ -64,6 +64,15 @@ pub fn respects_pledges(
   none_is_forged and none_is_lost
 }
 
+// If a count went down, an old screen would be up to date again. If a neighbor could raise it, they
+// could make a pledge fail.
+pub fn keeps_take_backs(was: UnsentLetter?, now: UnsentLetter?, user_id: Str) -> Bool {
+  earlier = was else return true
+  later = now else return true
+  earlier.take_backs.all((id, count) => later.take_backs_by(id) >= count)
+    and later.take_backs.all((id, count) => id == user_id or earlier.take_backs_by(id) == count)
+}
+
 pub fn has_only_signers(letter: UnsentLetter?, after: State) -> Bool {
   pledges_to(letter).all((id, _) => after.may_sign(id))
 }

@@ -134,13 +134,14 @@ proof fn sent_letters_look_alike(one: State, other: State, user: User) {
 }
 
 // All that a resident may know of an unsent letter is the same in these two. Another neighbor may
-// have written it, and others may have pledged, with other numbers.
+// have written it, and others may have pledged, with other numbers, or taken pledges back.
 fn looks_alike(letter: UnsentLetter, other: UnsentLetter, reader_id: Str) -> Bool {
   (other.wording, other.posted_at, other.is_fixed)
       == (letter.wording, letter.posted_at, letter.is_fixed)
     and other.pledges.size == letter.pledges.size
     and groups.largest_size(other.pledges) == groups.largest_size(letter.pledges)
     and other.number_of(reader_id) == letter.number_of(reader_id)
+    and other.take_backs_by(reader_id) == letter.take_backs_by(reader_id)
     and (other.writer_id == reader_id) == (letter.writer_id == reader_id)
 }
 

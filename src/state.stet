@@ -206,6 +206,14 @@ pub State is saved_state.Stored {
     )
     proved require kept_pledges
 
+    kept_take_backs = tx.keeps_rule(
+      "a take-back is never forgotten, or made for a neighbor",
+      unsent.all_changes(before.unsent, (_, was, now) => {
+        rules.keeps_take_backs(opened(was), opened(now), tx.user_id)
+      }),
+    )
+    proved require kept_take_backs
+
     kept_sent =
       tx.keeps_rule("a sent letter never changes", sent.all_old_rows(before.sent, _ => false))
     proved require kept_sent

@@ -164,6 +164,19 @@ test "nobody makes, changes or drops a neighbor's pledge" {
   expect broken_by("ann", db => db.unsent.remove("water")) == rule
 }
 
+test "a take-back is never forgotten, or made for a neighbor" {
+  rule = "a take-back is never forgotten, or made for a neighbor"
+  var before = sample_state()
+  edit_water(edit before, it => { it.take_backs["cy"] = 2 })
+  expect broken_in(before, "cy", db => edit_water(edit db, it => { it.take_backs["cy"] = 3 })) == ""
+  expect broken_in(before, "cy", db => edit_water(edit db, it => { it.take_backs["cy"] = 1 }))
+    == rule
+  expect broken_in(before, "cy", db => edit_water(edit db, it => it.take_backs.clear())) == rule
+  neighbor = each("cy", "ann")
+  expect broken_in(before, "bo", db => edit_water(edit db, it => { it.take_backs[neighbor] = 3 }))
+    == rule
+}
+
 fn mark_removed(edit db: State, id: Str) {
   _ = db.people.update(id, person => { person.is_removed = true })
 }

@@ -52,7 +52,13 @@ pub fn promise_text(needed: Int) -> Text {
 }
 
 view PledgeForm(notice: Notice, me: Me, resident_count: Int, on.close) {
-  live terms = Terms { id: notice.id, wording: notice.wording, my_number: notice.my_number }
+  live terms = Terms {
+    id: notice.id,
+    wording: notice.wording,
+    my_number: notice.my_number,
+    my_take_backs: notice.my_take_backs,
+  }
+
   live decision = calls.deciding_on(@terms)
   var needed: Needed? = notice.my_number else usual_number
 
