@@ -1,8 +1,9 @@
-import server/scenarios { Checkpoint, checkpoint, last_as_reply, wait }
+import calls { Edit }
+import server/scenarios { Checkpoint, TestClient, checkpoint, last_as_reply, wait }
 import ./account { joined, signed_in }
 import ./main { play }
-import ./people { id_of, invited }
-import ./pledging { make_pledge, supporters }
+import ./people { Details, id_of, invited, named_steward }
+import ./pledging { make_pledge, notice_for, supporters }
 import ./sending { send_letter }
 import ./threads { Matter, sent_matter }
 import ./writing { post_letter }
@@ -47,5 +48,62 @@ test "a message is announced to the other side, but not to someone who was remov
     sam.send(Server.people.set_removed(id_of(sam, "bo"), true))
     gil.send(Server.threads.write(id, "Next week.", true))
     expect mailed(answered) == ["ann"]
+  })
+}
+
+// ## A steward's changes
+
+fn last_mail(name: Str, since: Checkpoint) -> Text {
+  copy last_as_reply(since.outgoing_calls("MAIL {name}@example.com")).body
+}
+
+fn correct(steward: TestClient, id: Str, was: (Str, Str), now: (Str, Str)) {
+  change = Edit.of(Details { name: was.0, lot: was.1 }, Details { name: now.0, lot: now.1 })
+  _ = steward.send(Server.people.correct(id, change))
+}
+
+test "a resident is told who removed them, in the same words with or without a pledge"
+    with scenarios {
+  play(() => {
+    (sam, (ann, ann_id), (_, bo_id)) = (named_steward(), invited("Ann"), invited("Bo", lot: "2"))
+    _ = (invited("cy"), invited("gil", :owner))
+    make_pledge(ann, post_letter(ann), 5)
+    removed = checkpoint()
+    for id in [copy ann_id, bo_id] { sam.send(Server.people.set_removed(id, true)) }
+    expect mailed(removed) == ["ann", "bo"]
+    expect last_mail("ann", removed) == last_mail("bo", removed)
+    expect last_mail("ann", removed).lines()[0]
+      == "Sam removed you from the board, as steward. Any pledges of yours are erased."
+
+    again = checkpoint()
+    sam.send(Server.people.set_removed(ann_id, true))
+    expect mailed(again) == []
+    sam.send(Server.people.set_removed(ann_id, false))
+    expect mailed(again) == ["ann"]
+    expect last_mail("ann", again).lines()[0] == "Sam let you back in to the board, as steward."
+  })
+}
+
+test "a resident is told of a correction, but the steward and the owner aren't" with scenarios {
+  play(() => {
+    (sam, (ann, ann_id), (_, gil_id)) = (named_steward(), invited("Ann"), invited("Gil", :owner))
+    id = post_letter(invited("Bo", lot: "2").0)
+    make_pledge(ann, id, 5)
+    corrected = checkpoint()
+    correct(sam, ann_id, ("Ann", "1"), ("Ann Lee", "4"))
+    expect mailed(corrected) == ["ann"] and notice_for(ann, id).my_number == 5
+    expect last_mail("ann", corrected).lines()[..4] == [
+      "Sam changed your name or lot on the board, as steward.",
+      "",
+      "Before: Ann, lot 1",
+      "Now: Ann Lee, lot 4",
+    ]
+
+    later = checkpoint()
+    correct(sam, ann_id, ("Ann Lee", "4"), ("Ann Lee", "Lot 4"))
+    correct(sam, id_of(sam, "admin"), ("Sam", "22"), ("Sam", "23"))
+    correct(sam, gil_id, ("Gil", "1"), ("Gil Park", ""))
+    sam.send(Server.people.set_removed(gil_id, true))
+    expect mailed(later) == []
   })
 }
