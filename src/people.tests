@@ -1,7 +1,6 @@
-import calls { ExportCall }
 import tasks
 import test_tabs { BrowserTab, css }
-import server/scenarios { TestClient, anonymous, becomes_true, checkpoint, start }
+import server/scenarios { Checkpoint, TestClient, anonymous, becomes_true, checkpoint, start, wait }
 import ./account { joined, mailed_code, signed_in }
 import ./main { play }
 import ./people
@@ -255,6 +254,7 @@ type Step =
   | turn_away(Who)
   | set_removed(Who, Bool)
   | set_role(Who, Role)
+  | correct(Who, is_renamed: Bool, has_moved: Bool)
 
 data Entry {
   side: Side?,
@@ -262,14 +262,24 @@ data Entry {
   is_removed: Bool = false,
   is_steward: Bool = false,
   has_pledged: Bool = false,
+  is_renamed: Bool = false,
+  has_moved: Bool = false,
+}
+
+fn details_for(who: Who, is_renamed: Bool, has_moved: Bool) -> Details {
+  Details {
+    name: if is_renamed { "Lee" } else { who.name },
+    lot: if has_moved { "4" } else { "1" },
+  }
 }
 
 // Takes the step in the model, and returns whether it's allowed.
 fn take_plainly(edit entries: Map<Who, Entry>, step: Step) -> Bool {
   match step {
     :invite(who, side) => {
-      entry = entries.get_or_insert(who, Entry { side, is_invited: true })
-      return entry.is_invited and entry.side == some(side) and not entry.is_removed
+      entry = copy entries.get_or_insert(who, Entry { side, is_invited: true })
+      if not entry.is_invited or entry.side != some(side) or entry.is_removed { return false }
+      entries[who] = Entry { ..entry, is_renamed: false, has_moved: false }
     }
     :cancel_invitation(who) if entries.get(who)?.is_invited == true => _ = entries.swap_remove(who)
     :let_in(who, side) if entries.has(who) and entries[who].side is none => entries[who].side = side
@@ -284,10 +294,32 @@ fn take_plainly(edit entries: Map<Who, Entry>, step: Step) -> Bool {
     :set_role(who, role)
       if entries.has(who) and (role is :member or plain_standing(entries[who]) is :resident) =>
         entries[who].is_steward = role is :steward
+    :correct(who, is_renamed, has_moved) if entries.has(who) => entries[who] = Entry {
+      ..entries[who],
+      is_renamed,
+      has_moved,
+    }
     else => return false
   }
 
   true
+}
+
+// This goes by what became of their entry, whichever step did it.
+fn is_owed_mail(was: Entry?, now: Entry?) -> Bool {
+  earlier = was else return false
+  later = now else return false
+  earlier.side == some(:resident)
+    and not earlier.is_invited
+    and (later.is_removed, later.is_renamed, later.has_moved)
+      != (earlier.is_removed, earlier.is_renamed, earlier.has_moved)
+}
+
+// For each mail to them but an invitation, says whether it names the steward.
+fn mails_naming_sam(name: Str, since: Checkpoint) -> List<Bool> {
+  since.outgoing_calls("MAIL {name}@example.com")
+    .filter(mail => not mail.body.contains("/reset#"))
+    .map(mail => mail.body.contains("Sam"))
 }
 
 fn plain_standing(entry: Entry) -> Standing {
@@ -303,26 +335,36 @@ fn account_of(steward: TestClient, who: Who) -> Account? {
   copy steward.send(Server.people.list()).first_where(it => it.email == "{who.name}@example.com")
 }
 
-fn call_for(steward: TestClient, step: Step) -> ExportCall<()> {
-  match step {
-    :invite(who, side) => Server.people.invite(who.name, "1", "{who.name}@example.com", side)
-    :cancel_invitation(who) =>
-      Server.people.cancel_invitation(account_of(steward, who)?.id else "gone")
-    :let_in(who, side) => Server.people.let_in(account_of(steward, who)?.id else "gone", side)
-    :turn_away(who) => Server.people.turn_away(account_of(steward, who)?.id else "gone")
+// Returns the reply's status.
+fn take_really(sam: TestClient, step: Step) -> Int {
+  reply = match step {
+    :invite(who, side) =>
+      sam.post_call(Server.people.invite(who.name, "1", "{who.name}@example.com", side))
+    :cancel_invitation(who) => sam.post_call(Server.people.cancel_invitation(id_for(sam, who)))
+    :let_in(who, side) => sam.post_call(Server.people.let_in(id_for(sam, who), side))
+    :turn_away(who) => sam.post_call(Server.people.turn_away(id_for(sam, who)))
     :set_removed(who, is_removed) =>
-      Server.people.set_removed(account_of(steward, who)?.id else "gone", is_removed)
-    :set_role(who, role) => Server.people.set_role(account_of(steward, who)?.id else "gone", role)
+      sam.post_call(Server.people.set_removed(id_for(sam, who), is_removed))
+    :set_role(who, role) => sam.post_call(Server.people.set_role(id_for(sam, who), role))
+    :correct(who, is_renamed, has_moved) => {
+      now = details_for(who, is_renamed, has_moved)
+      was = account_of(sam, who).map(it => Details { name: it.name, lot: it.lot }) else now
+      sam.post_call(Server.people.correct(id_for(sam, who), Edit.of(was, now)))
+    }
   }
+
+  reply.status()
 }
 
+fn id_for(steward: TestClient, who: Who) -> Text { account_of(steward, who)?.id else "gone" }
+
 // A step that broke a rule would get 500, so this also tries the rules that aren't proved.
-test "whatever a steward does, the roll and the pledges agree with a plain model" (
+test "whatever a steward does, the roll, the pledges and the mail agree with a plain model" (
   steps: List<Step>,
 ) with scenarios {
   set_time_limit(2m)
   play(() => {
-    (sam, (ann, _), _) = (signed_in("admin"), invited("ann"), joined("bo"))
+    (sam, (ann, _), _) = (named_steward(), invited("ann"), joined("bo"))
     letter_id = post_letter(sam)
     make_pledge(ann, letter_id, 1)
     var entries = Map.of_pairs<Who, Entry>([
@@ -331,14 +373,19 @@ test "whatever a steward does, the roll and the pledges agree with a plain model
     ])
 
     for step in steps[..min(steps.size, 16)] {
-      status = sam.post_call(call_for(sam, step)).status()
+      (earlier, since) = (copy entries, checkpoint())
+      status = take_really(sam, step)
       if take_plainly(edit entries, step) {
         expect status == 200
       } else {
         expect 400 <= status < 500
       }
 
+      wait(10s)
+      expect mails_naming_sam("admin", since) == []
       for who in Who.all {
+        expect mails_naming_sam(who.name, since)
+          == if is_owed_mail(earlier.get(who), entries.get(who)) { [true] } else { [] }
         expect account_of(sam, who).map(it => (it.standing, it.is_invited, it.is_steward))
           == entries.get(who).map(it => (plain_standing(it), it.is_invited, it.is_steward))
       }
