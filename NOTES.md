@@ -3,7 +3,6 @@
 ## Open questions about the spec
 Each has an answer for now, which the app follows.
 
-- **May a steward remove someone without anyone being told?** For now, yes. The counts then show the steward which letters that person had pledged to. If they're let straight back in, they find only that they're signed out and their pledges are gone. The alternative is to mail them, and to list removals on the board as takedowns are. That would expose a steward who did it, but not stop them.
 - **Does someone who hasn't accepted their invitation have an account?** For now, yes, even once it has expired. So they're in the count of residents, and a sender isn't warned that such an owner can't read the letter yet. The alternative is to count only those who can sign in.
 
 ## Rules that must always hold
@@ -28,6 +27,7 @@ Each has an answer for now, which the app follows.
 10. A resident keeps the roll, as *steward*, and is trusted: one alone may add, remove and rename people. Only a steward lets someone in. A resident's account never becomes the owner's, and the owner's never becomes a resident's or a steward's.
 11. Every pledge is a current resident's who has a name to sign with, and nobody who has a pledge or a signature is deleted from the roll.
 12. Once I take my pledge back, only a pledge that I make afterward can put my name on that letter.
+13. No email shows whether anyone has an unsent pledge, or tells the owner who has an account.
 
 ## Other rules that a user would notice
 - People ask to join with a name, a lot and a confirmed email address, or a steward invites them. Each adult has an account of their own, so a lot may have several.
@@ -43,6 +43,8 @@ Each has an answer for now, which the app follows.
 - Residents see two counts for an unsent letter: how many have pledged, and how many could sign now. Someone who keeps changing their own number can learn from those roughly which numbers were chosen, but not by whom, unless there are few residents or nearly all have pledged. A steward who removes someone sees which letters lose a pledge.
 - A writer can withdraw their letter only while it has no pledges.
 - Removing someone erases their pledges for good, and ends their turn as steward. Their name stays on letters that were already sent.
+- A resident gets an email when a steward removes them, lets them back in, or changes their name or lot, even while they're removed. It says what was done, and has the name that the steward had at the time. A removal's says that any pledges are erased, and a correction's has the old and new name and lot. No other resident is told, and the change stands even if the email fails.
+- There's no such email if nothing changed, for a steward's own account, for the owner's side, or for anyone who has yet to accept or be let in.
 - A sender is first told how many pledges would be left out. Anyone can then start a new letter from the same words.
 - Send is refused if either count has changed since the sender was asked to confirm.
 - Signatures are in alphabetical order, with the name and the lot that each signer had when the letter was sent.

@@ -34,6 +34,7 @@ It also shows these of particular functions:
 - A thread and its status are given only to the signers and the owner.
 - Every signature is shown, in an order that depends only on the names and lots.
 - Mail about a letter is only queued once it's sent, and only for its signers and the owner.
+- The function that decides whether a change to an account is worth an email passes over no change to a resident's entry, and picks none of anyone else's. It isn't given the pledges. That it's called, and who then gets the email, is only tested.
 - The People screen only makes a resident a steward, and no other code of ours gives a role, apart from the first steward's.
 
 ### Where the proofs stop
@@ -50,14 +51,14 @@ Each rule in the first list is checked again at every change, and nothing is sav
 A new release also refuses to start on saved rows that have a pledge by someone who isn't a resident, or who is still called "Steward". For the second, put in their name on the release that's running, and deploy again.
 
 ## What's only tested
-- That the rest of what's allowed succeeds, and that it's all saved once, through races, lost replies and crashes. Pledging, sending and what stewards do to the roll are compared with plain models.
+- That the rest of what's allowed succeeds, and that it's all saved once, through races, lost replies and crashes. Pledging, sending and what stewards do to the roll, with the mail that it causes, are compared with plain models.
 - That residents' and stewards' mutations, and the calls for joining and passwords, keep those secrets too, and that the owner can't tell who sent a letter or wrote an unnamed message. src/access.tests plays each scene with and without the secret, and compares the replies.
 - That one account can't flood the board, a thread or a mailbox, and how its allowance for the day is counted.
 - Accounts, writing and delivering mail, and everything that the page shows.
 
 ## Reading the code
 - share/groups.stet finds the largest group.
-- src/state.stet has the tables and the rules that every change has to pass, and src/access.stet says who may see what. src/secrecy.stet has the proofs about secrets, and src/allowance.stet limits what one account adds in a day. The queries and mutations are in board, writing, pledging, sending, threads, takedowns and people.stet.
+- src/state.stet has the tables and the rules that every change has to pass, and src/access.stet says who may see what. src/secrecy.stet has the proofs about secrets, and src/allowance.stet limits what one account adds in a day. The queries and mutations are in board, writing, pledging, sending, threads, takedowns and people.stet. src/news.stet mails people about letters, and src/roll_news.stet about their own accounts.
 - site/ is the page, which starts in site/src/app.stet. It uses Stet's look, dialogs, menus, toasts and, for people, its data table. Letters are cards and rows, and not a data table, since they're there to be read and not compared. The board has no tabs, so that an answer from the owner isn't hidden behind one.
 
 ## Putting it online

@@ -61,18 +61,21 @@ pub fn send_all() {
 fn send_one(mailer: Mailer, site_url: Href, job: jobs.Job<News>) {
   member = database.members().get(job.value.person_id) else return
   if member.disabled { return }
-  address =
-    smtp.Address.parse_international(member.name) else fail jobs.give_up(error.other("bad address"))
-
   link: Href = "{site_url}/letters/{job.value.letter_id}"
+  subject = job.value.event.subject
+  text: Text = "{subject}. Sign in to read it:\n\n{link}\n"
+  deliver(mailer, job.idempotency_key, member.name, subject, text)
+}
+
+// If this fails, its job is tried again.
+pub fn deliver(mailer: Mailer, key: Str, to: Str, subject: Str, text: Str) {
+  address = smtp.Address.parse_international(to) else fail jobs.give_up(error.other("bad address"))
   message = smtp.Mail {
     sender: smtp.Mailbox { name: "", address: mailer.sender },
     to: [smtp.Mailbox { name: "", address }],
-    subject: job.value.event.subject,
-    text: "{job.value.event.subject}. Sign in to read it:\n\n{link}\n",
+    subject,
+    text,
   }
 
-  with mail.Transport = mailer.relay {
-    jobs.require_sent(mail.try_send(job.idempotency_key, message))
-  }
+  with mail.Transport = mailer.relay { jobs.require_sent(mail.try_send(key, message)) }
 }

@@ -1,5 +1,7 @@
 import calls { Edit }
-import server/scenarios { Checkpoint, TestClient, checkpoint, last_as_reply, wait }
+import server/scenarios {
+  Checkpoint, TestClient, checkpoint, kill, last_as_reply, set_peer, start, wait,
+}
 import ./account { joined, signed_in }
 import ./main { play }
 import ./people { Details, id_of, invited, named_steward }
@@ -44,8 +46,10 @@ test "a message is announced to the other side, but not to someone who was remov
     ann.send(Server.threads.write(id, "Any news?", false))
     expect mailed(asked) == ["gil"]
 
-    (sam, answered) = (signed_in("admin"), checkpoint())
+    sam = signed_in("admin")
     sam.send(Server.people.set_removed(id_of(sam, "bo"), true))
+    wait(1m)  // so that the mail about that has gone
+    answered = checkpoint()
     gil.send(Server.threads.write(id, "Next week.", true))
     expect mailed(answered) == ["ann"]
   })
@@ -105,5 +109,50 @@ test "a resident is told of a correction, but the steward and the owner aren't" 
     correct(sam, gil_id, ("Gil", "1"), ("Gil Park", ""))
     sam.send(Server.people.set_removed(gil_id, true))
     expect mailed(later) == []
+  })
+}
+
+test "changes stand while mail is down, and are told afterward under the names at the time"
+    with scenarios {
+  play(() => {
+    (sam, (_, id)) = (named_steward(), invited("Ann"))
+    set_peer("smtp", :down)
+    sam.send(Server.people.set_removed(id, true))
+    correct(sam, id, ("Ann", "1"), ("Ann Lee", ""))
+    correct(sam, id_of(sam, "admin"), ("Sam", "22"), ("Someone", "22"))
+    wait(1h)
+    kill()
+    start([])
+    expect sam.send(Server.people.list())
+      .any(it => it.name == "Ann Lee" and it.standing is :removed)
+
+    mended = checkpoint()
+    set_peer("smtp", :ok)
+    wait(1h)
+    expect mended.outgoing_calls("MAIL").map(mail => mail.body.lines()).sorted() == [
+      [
+        "Sam changed your name or lot on the board, as steward.",
+        "",
+        "Before: Ann, lot 1",
+        "Now: Ann Lee, with no lot",
+        "",
+        "https://app.example",
+      ],
+      [
+        "Sam removed you from the board, as steward. Any pledges of yours are erased.",
+        "",
+        "https://app.example",
+      ],
+    ]
+  })
+}
+
+test "a steward can't stop the mail by choosing an odd name" with scenarios {
+  name = each("A\r\n.\r\nQUIT", "A\rB", "A\u{0}B", "😀".repeat(80))
+  play(() => {
+    (sam, (_, id), since) = (named_steward(), invited("Ann"), checkpoint())
+    correct(sam, id, ("Ann", "1"), (name, "4"))
+    expect mailed(since).count(it => it == "ann") == 1
+    expect last_mail("ann", since).contains(", lot 4")
   })
 }

@@ -13,6 +13,7 @@ import ./account_mail
 import ./pledging
 import ./roles { Role }
 import ./roll { Lot, Name, Person, placeholder_name, Side, Standing }
+import ./roll_news
 import ./state { database, State }
 
 // If the role went to whoever joined first, the owner could take over a new server. If no steward
@@ -144,7 +145,7 @@ export mutation set_removed(staff: Staff, edit db: State, edit tx: Tx, id: Text,
 
   // Someone whom an earlier release removed may still have the role as they come back.
   if is_removed != person.is_removed { set_role(staff, edit db, edit tx, id, :member) }
-  db.people.put(id, Person { ..person, is_removed })
+  change_entry(edit db, edit tx, steward, id, Person { ..person, is_removed })
   if is_removed { pledging.erase_pledges_by(edit db, steward, id) }
 }
 
@@ -168,12 +169,25 @@ export mutation correct(
   id: Text,
   change: Edit<Details>,
 ) -> Details {
-  person = access.entry(db, access.steward(db, staff, tx), id)
+  steward = access.steward(db, staff, tx)
+  person = access.entry(db, steward, id)
   var details = change.over(Details { name: person.name, lot: person.lot })
   check_is_named(details.name)
   details.lot = roll.tidy_lot(details.lot)
-  db.people.put(id, Person { ..person, name: details.name, lot: details.lot })
+  change_entry(edit db, edit tx, steward, id, Person {
+    ..person,
+    name: details.name,
+    lot: details.lot,
+  })
+
   details
+}
+
+// A resident is told of whatever a steward changes in their entry.
+fn change_entry(edit db: State, edit tx: Tx, steward: access.Steward, id: Str, changed: Person) {
+  steward_name = access.entry(db, steward, steward.resident.id).name
+  roll_news.tell(edit tx, steward_name, id, access.entry(db, steward, id), changed)
+  db.people.put(id, changed)
 }
 
 // This doesn't depend on whether they've pledged, or the refusal would tell a steward that.

@@ -8,6 +8,7 @@ import ./news
 import ./people
 import ./pledging
 import ./reset
+import ./roll_news
 import ./sending
 import ./state { database }
 import ./takedowns
@@ -33,6 +34,7 @@ pub fn add(edit router: backend.Router) {
   router.background(() => account_mail.send_codes(database))
   router.background(() => account_mail.send_links(database))
   router.background(() => news.send_all())
+  router.background(() => roll_news.send_all())
 }
 
 // Says who sent each request.

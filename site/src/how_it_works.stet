@@ -110,7 +110,7 @@ view Questions() {
     <details name="questions">
       <summary>"Whom do I have to trust?"</summary>
       <p>
-        "The stewards, who are residents, decide who gets in, and under what name. A dishonest one could make up signers, or remove you and see which letters lose a pledge. Any neighbor could repeat what a letter says. And whoever runs this website could read its files and logs, so that should never be the owner."
+        "The stewards, who are residents, decide who gets in, and under what name. A dishonest one could make up signers, or remove you and see which letters lose a pledge, though you'd get an email that says who removed you. Any neighbor could repeat what a letter says. And whoever runs this website could read its files and logs, so that should never be the owner."
       </p>
     </details>
   </div>
