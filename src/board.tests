@@ -1,7 +1,7 @@
 import calls { Seen }
 import test_tabs { css }
-import server/scenarios { TestClient, checkpoint, wait }
-import ./account { joined, signed_in }
+import server/scenarios { TestClient, anonymous, becomes_true, checkpoint, wait }
+import ./account { joined, mailed_code, signed_in }
 import ./letter { Body, Wording }
 import ./main { play }
 import ./message { MessageText }
@@ -11,6 +11,7 @@ import ./secrecy { Mutation }
 import ./sending { Readiness, send_letter }
 import ./threads { Matter, sent_matter, settling }
 import ./writing { post_letter }
+import ./reset
 
 test "someone who is waiting to be let in can't read even a sent letter" with scenarios {
   play(() => {
@@ -30,6 +31,31 @@ test "only residents are counted, and only they are told the count" with scenari
     for outsider in [gil, wyn] {
       expect outsider.send(Server.board.park()).resident_count == 0
     }
+  })
+}
+
+test "an invitation isn't an account until it's accepted" with scenarios, test_tabs {
+  play(() => {
+    (sam, (ann, _), (bo, _)) = (named_steward(), invited("Ann"), invited("Bo", lot: "2"))
+    (id, since) = (post_letter(bo), checkpoint())
+    sam.send(Server.people.invite("Gil", "", "gil@example.com", :owner))
+    sam.send(Server.people.invite("Cy", "3", "cy@example.com", :resident))
+    make_pledge(bo, id, 1)
+    (chooser, sender, steward) =
+      (ann.open_tab("/letters/{id}"), bo.open_tab("/letters/{id}"), sam.open_tab("/"))
+    chooser.type("Signers needed, counting you", "4")
+    expect chooser.has_text(css(".pledge"), "The board has only 3 residents so far")
+    expect sender.has_text(css(".ready"), "The owner has no account yet.")
+    expect steward.texts(css(".reminders"))
+      == ["The owner hasn't accepted their invitation yet. Go to People"]
+
+    for name in ["gil", "cy"] {
+      anonymous().send(Server.reset.set_password(mailed_code(name, since), "a-password"))
+    }
+
+    expect becomes_true(15s, () => chooser.count(css(".alert")) == 0)
+    expect becomes_true(15s, () => not sender.has_text(css(".ready"), "no account"))
+    expect becomes_true(15s, () => steward.count(css(".reminders")) == 0)
   })
 }
 
