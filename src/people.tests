@@ -7,7 +7,7 @@ import ./people
 import ./pledging { make_pledge, notice_for }
 import ./reset
 import ./writing { post_letter }
-import ./board
+import ./board { Park }
 
 // Returns someone whom the first steward has invited, and their account's id.
 pub fn invited(name: Str, side: Side = :resident, lot: Str = "1") -> (TestClient, Text) {
@@ -249,6 +249,7 @@ type Who = ann | bo | cy
 
 type Step =
   | invite(Who, Side)
+  | accept(Who)
   | cancel_invitation(Who)
   | let_in(Who, Side)
   | turn_away(Who)
@@ -281,6 +282,8 @@ fn take_plainly(edit entries: Map<Who, Entry>, step: Step) -> Bool {
       if not entry.is_invited or entry.side != some(side) or entry.is_removed { return false }
       entries[who] = Entry { ..entry, is_renamed: false, has_moved: false }
     }
+    :accept(who) if entries.get(who)?.is_invited == true and not entries[who].is_removed =>
+      entries[who].is_invited = false
     :cancel_invitation(who) if entries.get(who)?.is_invited == true => _ = entries.swap_remove(who)
     :let_in(who, side) if entries.has(who) and entries[who].side is none => entries[who].side = side
     :turn_away(who) if entries.has(who) and entries[who].side is none =>
@@ -340,6 +343,7 @@ fn take_really(sam: TestClient, step: Step) -> Int {
   reply = match step {
     :invite(who, side) =>
       sam.post_call(Server.people.invite(who.name, "1", "{who.name}@example.com", side))
+    :accept(who) => anonymous().post_call(Server.reset.set_password(last_code(who), "a-password"))
     :cancel_invitation(who) => sam.post_call(Server.people.cancel_invitation(id_for(sam, who)))
     :let_in(who, side) => sam.post_call(Server.people.let_in(id_for(sam, who), side))
     :turn_away(who) => sam.post_call(Server.people.turn_away(id_for(sam, who)))
@@ -356,10 +360,17 @@ fn take_really(sam: TestClient, step: Step) -> Int {
   reply.status()
 }
 
+// The code in their latest invitation, if they've had one.
+fn last_code(who: Who) -> Text {
+  mails = Checkpoint {}.outgoing_calls("MAIL {who.name}@example.com")
+  link = mails.flat_map(mail => mail.body.lines()).last_where(line => line.contains("/reset#"))
+  Text(link?.cut('#').1 else "none")
+}
+
 fn id_for(steward: TestClient, who: Who) -> Text { account_of(steward, who)?.id else "gone" }
 
 // A step that broke a rule would get 500, so this also tries the rules that aren't proved.
-test "whatever a steward does, the roll, the pledges and the mail agree with a plain model" (
+test "whatever a steward does, the roll, the counts and the mail agree with a plain model" (
   steps: List<Step>,
 ) with scenarios {
   set_time_limit(2m)
@@ -391,6 +402,11 @@ test "whatever a steward does, the roll, the pledges and the mail agree with a p
       }
 
       expect notice_for(sam, letter_id).pledged == entries.count((_, it) => it.has_pledged)
+      accounts = entries.values().filter(it => not it.is_invited and not it.is_removed)
+      expect sam.send(Server.board.park()) == Park {
+        resident_count: 1 + accounts.count(it => it.side == some(:resident)),
+        has_owner: accounts.any(it => it.side == some(:owner)),
+      }
     }
   })
 }
