@@ -3,7 +3,6 @@
 ## Open questions about the spec
 Each has an answer for now, which the app follows.
 
-- **Does someone who hasn't accepted their invitation have an account?** For now, yes, even once it has expired. So they're in the count of residents, and a sender isn't warned that such an owner can't read the letter yet. The alternative is to count only those who can sign in.
 
 ## Rules that must always hold
 
@@ -35,6 +34,7 @@ Each has an answer for now, which the app follows.
 - Only a steward can change someone's name or lot, so that nobody signs as a neighbor. A correction keeps their pledges.
 - The first steward is called "Steward", and can't pledge until they've put in their name. Nobody can be given that name.
 - The owner's side may have several accounts, as for a manager. They all see the same.
+- The count of residents, and whether the owner has an account, take in only those who have accepted or been let in, and aren't removed. A steward is reminded about the owner until one has an account, and told if an invitation is still unanswered.
 - A resident may have up to ten unsent letters of their own on the board.
 - In 24 hours from its first, an account may write 100,000 bytes of messages, and separately send 100,000 bytes of letters. Each counts as at least 2,000, and so does marking a matter as settled. So that's 50 short ones, or 33 of the longest messages and 19 of the longest letters in English. Another of the group can still send the letter, and a restart starts the count again.
 - A pledge's number is from 1 to 999 and counts its maker, so 1 means "even alone". It may be more than there are residents so far.

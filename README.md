@@ -51,7 +51,7 @@ Each rule in the first list is checked again at every change, and nothing is sav
 A new release also refuses to start on saved rows that have a pledge by someone who isn't a resident, or who is still called "Steward". For the second, put in their name on the release that's running, and deploy again.
 
 ## What's only tested
-- That the rest of what's allowed succeeds, and that it's all saved once, through races, lost replies and crashes. Pledging, sending and what stewards do to the roll, with the mail that it causes, are compared with plain models.
+- That the rest of what's allowed succeeds, and that it's all saved once, through races, lost replies and crashes. Pledging, sending and what stewards do to the roll, with the mail that it causes and the count of accounts, are compared with plain models.
 - That residents' and stewards' mutations, and the calls for joining and passwords, keep those secrets too, and that the owner can't tell who sent a letter or wrote an unnamed message. src/access.tests plays each scene with and without the secret, and compares the replies.
 - That one account can't flood the board, a thread or a mailbox, and how its allowance for the day is counted.
 - Accounts, writing and delivering mail, and everything that the page shows.

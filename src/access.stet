@@ -2,6 +2,7 @@
 // test the user themselves.
 import calls
 import server/backend { Staff, Tx, User }
+import server/members
 import server/private_rows
 import ../share/groups { Pledges }
 import ./letter { Takedown, UnsentLetter }
@@ -18,10 +19,11 @@ pub fn own_entry(db: State, user: User) -> Person {
   db.people.get(user.id) else panic("every account is on the roll")
 }
 
-// Anyone but a resident gets 0, since even this would tell the owner something.
-pub fn head_count(db: State, user: User, standing: Standing) -> Int {
+// Anyone but a resident gets 0, since even this would tell the owner something. Someone who is
+// invited is on the roll already, and only the library's list says whether they've accepted.
+pub fn head_count(db: State, user: User, everyone: [members.Member], standing: Standing) -> Int {
   if db.standing_of(user.id) != :resident { return 0 }
-  db.people.all().values().count(person => person.standing() == standing)
+  everyone.count(member => not member.invited and db.standing_of(member.id) == standing)
 }
 
 // A caller who has the steward's role, and is a resident too. Accounts and their roles are the

@@ -1,10 +1,11 @@
 // Reading letters.
 import calls
 import server/backend { User }
+import server/members
 import ./access
 import ./notice { Notice }
 import ./signed { SignedLetter }
-import ./state { State }
+import ./state { database, State }
 
 // The newest letters come first.
 pub data Board { unsent: List<Notice>, sent: List<SignedLetter> }
@@ -26,9 +27,16 @@ export query letter(user: User, db: State, id: Text) -> Letter {
 
 pub data Park { resident_count: Int, has_owner: Bool }
 
-export query park(user: User, db: State) -> Park {
+export query park(user: User) -> Park {
+  claim if succeeds { park_for returned result }
+
+  park_for(user, database.state(), database.members().list().items)
+}
+
+// This is apart from the query so that secrecy.stet can call it.
+pub fn park_for(user: User, db: State, everyone: [members.Member]) -> Park {
   Park {
-    resident_count: access.head_count(db, user, :resident),
-    has_owner: access.head_count(db, user, :owner) > 0,
+    resident_count: access.head_count(db, user, everyone, :resident),
+    has_owner: access.head_count(db, user, everyone, :owner) > 0,
   }
 }

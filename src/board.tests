@@ -59,6 +59,19 @@ test "an invitation isn't an account until it's accepted" with scenarios, test_t
   })
 }
 
+test "a steward is reminded until one of the owner's side has an account, and again if none has"
+    with scenarios, test_tabs {
+  play(() => {
+    (sam, (_, gil_id)) = (named_steward(), invited("gil", :owner))
+    sam.send(Server.people.invite("Max", "", "max@example.com", :owner))
+    expect sam.open_tab("/").count(css(".reminders")) == 0
+    sam.send(Server.people.set_removed(gil_id, true))
+    expect sam.open_tab("/").has_text(css(".reminders"), "hasn't accepted")
+    sam.send(Server.people.cancel_invitation(id_of(sam, "max")))
+    expect sam.open_tab("/").has_text(css(".reminders"), "needs an invitation")
+  })
+}
+
 test "the letter that was sent last is listed first" with scenarios, test_tabs {
   play(() => {
     (sam, (gil, _)) = (named_steward(), invited("gil", :owner))

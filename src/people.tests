@@ -149,6 +149,15 @@ test "a steward lets newcomers in on either side, or turns them away" with scena
   })
 }
 
+test "a newcomer's row tells an account at their lot from an invitation" with scenarios, test_tabs {
+  play(() => {
+    (sam, _, _) = (named_steward(), invited("Ann", lot: "14"), joined("mal", "14"))
+    sam.send(Server.people.invite("Cy", "14", "cy@example.com", :resident))
+    expect sam.open_tab("/people").texts(css(".newcomer .warning"))
+      == ["Lot 14 already has an account: Ann.", "Lot 14 already has an unanswered invitation: Cy."]
+  })
+}
+
 test "a second steward's late decision about a newcomer is refused" with scenarios {
   play(() => {
     (steward, ann) = (signed_in("admin"), joined("ann"))

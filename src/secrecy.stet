@@ -66,7 +66,7 @@ fn reply_to(query: Query, db: State, user: User, staff: Staff, inputs: Inputs) -
     :me => Reply.me(account.me(user, db))
     :board => :board(board.all(user, db))
     :letter => :letter(board.letter(user, db, inputs.id))
-    :park => :park(board.park(user, db))
+    :park => :park(board.park_for(user, db, inputs.everyone))
     :accounts => :accounts(people.accounts(staff, db, inputs.everyone))
     :takedowns => :takedowns(takedowns.recent(user, db, inputs.now))
     :messages => :messages(threads.messages(user, db, inputs.id))

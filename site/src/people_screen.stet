@@ -83,9 +83,13 @@ view NewcomerRow(newcomer: Account, members: List<Account>) {
         if newcomer.lot.is_blank() { "No lot given" } else { "Lot {newcomer.lot}" }
         " · {newcomer.email}"
       </small>
-      if not newcomer.lot.is_blank() and not @same_lot.is_empty() {
-        names = @same_lot.map(it => Text(it.name)).join(", ")
-        <small class="warning">"Lot {newcomer.lot} already has an account: {names}."</small>
+      if not newcomer.lot.is_blank() {
+        for is_invited in [false, true] {
+          names = @same_lot.filter(it => it.is_invited == is_invited).map(it => Text(it.name))
+          if names.is_empty() { continue }
+          what = if is_invited { "an unanswered invitation" } else { "an account" }
+          <small class="warning">"Lot {newcomer.lot} already has {what}: {names.join(", ")}."</small>
+        }
       }
     </div>
     <div class="row">

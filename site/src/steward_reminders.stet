@@ -26,8 +26,11 @@ fn reminders_for(everyone: [Account]) -> List<Text> {
     reminders.push("Put in your own name and lot before you pledge.")
   }
 
-  if not everyone.any(account => account.standing is :owner) {
+  owners = everyone.filter(account => account.standing is :owner)
+  if owners.is_empty() {
     reminders.push("The owner needs an invitation to read and answer letters.")
+  } else if owners.all(owner => owner.is_invited) {
+    reminders.push("The owner hasn't accepted their invitation yet.")
   }
 
   reminders
