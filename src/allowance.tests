@@ -2,10 +2,12 @@ import server/scenarios { TestClient, wait }
 import ./letter { Body, Wording }
 import ./main { play }
 import ./message { MessageText }
+import ./people { invited, named_steward }
 import ./pledging { make_pledge }
 import ./sending { names_on, send_letter }
 import ./threads { Matter, sent_matter }
 import ./writing { post_letter }
+import ./board
 
 // Returns how many they get to write, out of 60.
 fn messages_written(writer: TestClient, id: Str, size: Int) -> Int {
@@ -51,5 +53,20 @@ test "one resident can send 19 of the longest letters in a day, and another sign
       send_letter(if number < 20 { bo } else { cy }, id)
       expect names_on(bo, id) == ["Bo", "Cy"]
     }
+  })
+}
+
+test "anyone in the group can send, however many letters they've sent that day" with scenarios {
+  play(() => {
+    (sam, (ann, _), (bo, _)) = (named_steward(), invited("Ann"), invited("Bo", lot: "2"))
+    for writer in [copy ann, bo, sam] {
+      for _ in 0..20 {
+        id = post_letter(writer)
+        make_pledge(ann, id, 1)
+        send_letter(ann, id)
+      }
+    }
+
+    expect ann.send(Server.board.all()).sent.size == 60
   })
 }
