@@ -13,16 +13,14 @@ pub data Readiness { id: Text, signers: Int, left_out: Int }
 // The unsent letter's row is dropped, and with it who wrote the letter, everyone's number, and
 // every pledge that wasn't met.
 export mutation send(user: User, edit db: State, edit tx: Tx, seen: Seen<Readiness>) {
-  // Anyone in the group can send it, unless their screen is out of date, or they've used up their
-  // own allowance for the day.
+  // Anyone in the group can send it, unless their screen is out of date.
   spec readiness = seen.value
   claim if old db.unsent_row(readiness.id) is some(pledged)
       and old db.standing_of(user.id) == :resident
       and not old db.sent.has(readiness.id)
       and groups.largest_group(pledged.pledges).has(user.id)
       and readiness.signers == groups.largest_size(pledged.pledges)
-      and readiness.signers + readiness.left_out == pledged.pledges.size
-      and (old db).can_spend(user.id, :letters, pledged.wording.bytes(), tx.now) {
+      and readiness.signers + readiness.left_out == pledged.pledges.size {
     succeeds
   }
 
