@@ -16,7 +16,7 @@ Each has an answer for now, which the app follows.
 
 1. My name goes on a letter only if I pledged, and only if it has at least as many signers as I asked for, counting me.
 2. A letter is signed by the largest group whose numbers are all met together. Nobody who could be in it is left out.
-3. Only someone in that group can send the letter, and it's sent once. Any of them may, even a group of one, with no waiting time.
+3. Only someone in that group can send the letter, and it's sent once. Anyone in it can send from an up-to-date screen, even a group of one, with no waiting time.
 4. Once anyone has pledged, the wording never changes, even if every pledge is taken back. What's sent is what was pledged to.
 5. Nobody else can make or change my pledge. It goes only if I take it back, if I'm removed from the board, or if the letter is sent or taken down.
 6. The owner can't tell that an unsent letter or an unmet pledge exists, or who has an account.
@@ -36,7 +36,8 @@ Each has an answer for now, which the app follows.
 - The owner's side may have several accounts, as for a manager. They all see the same.
 - The count of residents, and whether the owner has an account, take in only those who have accepted or been let in, and aren't removed. A steward is reminded about the owner until one has an account, and told if an invitation is still unanswered.
 - A resident may have up to ten unsent letters of their own on the board.
-- In 24 hours from its first, an account may write 100,000 bytes of messages, and separately send 100,000 bytes of letters. Each counts as at least 2,000, and so does marking a matter as settled. So that's 50 short ones, or 33 of the longest messages and 19 of the longest letters in English. Another of the group can still send the letter, and a restart starts the count again.
+- In 24 hours from their first, a resident may post 20 letters, counting those since sent, withdrawn or taken down. A restart starts the count again.
+- In 24 hours from its first, an account may write 100,000 bytes of messages. Each counts as at least 2,000, and so does marking a matter as settled. So that's 50 short ones, or 33 of the longest in English. A restart starts that count again too.
 - A pledge's number is from 1 to 999 and counts its maker, so 1 means "even alone". It may be more than there are residents so far.
 - Writing a letter isn't pledging to it.
 - A pledge is refused if it was made from what its maker's screen showed before their latest take-back on that letter, and they're told to read it again. A neighbor's pledge or take-back never makes it fail. The record of take-backs goes when the letter is sent, withdrawn or taken down.

@@ -27,7 +27,7 @@ It shows these of what people are told, refusals included. src/secrecy.stet list
 - No query, including the list of letters, tells a resident or a steward more about an unsent letter's writer, pledges or take-backs than the two counts, whether there has ever been a pledge, and their own part.
 
 It also shows these of particular functions:
-- Any group whose numbers are met together is part of the group that's found. Anyone in it can send from an up-to-date screen, unless their own allowance for the day refuses it, and the letter goes with as many names as they were told.
+- Any group whose numbers are met together is part of the group that's found. Anyone in it can send from an up-to-date screen, and the letter goes with as many names as they were told.
 - A pledge is saved with the number that was sent, on that letter alone, and posting a letter isn't a pledge. A resident can always take theirs back from an unsent letter, and then it's gone.
 - Every take-back adds to its maker's count, and a pledge is refused unless it brings the count as it now is. So one from an earlier screen is refused. With the letter's words and their own part up to date it's accepted, whatever their neighbors have pledged or taken back. That the page sends the count that it was shown is only tested.
 - A signer's message has their name only if they asked for that, and marking a matter as settled never has. Other modules have no other way to add a message.
@@ -53,7 +53,7 @@ A new release also refuses to start on saved rows that have a pledge by someone 
 ## What's only tested
 - That the rest of what's allowed succeeds, and that it's all saved once, through races, lost replies and crashes. Pledging, sending and what stewards do to the roll, with the mail that it causes and the count of accounts, are compared with plain models.
 - That residents' and stewards' mutations, and the calls for joining and passwords, keep those secrets too, and that the owner can't tell who sent a letter or wrote an unnamed message. src/access.tests plays each scene with and without the secret, and compares the replies.
-- That one account can't flood the board, a thread or a mailbox, and how its allowance for the day is counted.
+- That one account can't flood the board, a thread or a mailbox with letters or messages, and how its allowances for the day are counted.
 - Accounts, writing and delivering mail, and everything that the page shows.
 
 ## Reading the code

@@ -1,30 +1,29 @@
 // How much one account may add in a day. Sent letters and messages are never erased, and others
 // have to load them, so a flood of either could shut people out of the board for good.
 
-// Each has its own allowance, so that a busy thread can't stop anyone from sending a letter.
-pub type Addition = letters | messages
-
-const bytes_per_day = 100_000
-
-// A short one still sends mail, so it counts as this much.
-const least_bytes = 2_000
+// Letters are counted as they're posted, so that nothing stops a group from sending one. Messages
+// are measured in bytes, and a short one still sends mail, so it counts as `least`.
+pub table Addition | per_day: Int | least: Int | verb: Str {
+  letters          | 20           | 1          | "post"
+  messages         | 100_000      | 2_000      | "send"
+}
 
 // The day starts with their first addition.
-pub data Spent { since: Moment, bytes: Int } where bytes >= 0
+pub data Spent { since: Moment, amount: Int } where amount >= 0
 
-// Returns what they'd have spent after adding this many bytes, or none if that's too much.
-pub fn after_adding(spent: Spent?, bytes: Int, now: Moment) -> Spent? {
-  claim if result is some(total) { bytes <= total.bytes <= bytes_per_day }
+// Returns what they'd have spent after adding this amount, or none if that's too much.
+pub fn after_adding(spent: Spent?, kind: Addition, amount: Int, now: Moment) -> Spent? {
+  claim if result is some(total) { amount <= total.amount <= kind.per_day }
 
-  // Sending's claim relies on this, and would say nothing if everything were refused.
-  claim if (spent?.bytes else 0) <= 75_000 and bytes <= 25_000 { result is not none }
+  // Whatever fits in what's left is allowed.
+  claim if (spent?.amount else 0) + max(amount, kind.least) <= kind.per_day { result is not none }
 
-  cost: Int = max(bytes, least_bytes)
+  cost: Int = max(amount, kind.least)
   total = if spent is some(today) and now < today.since + 24h {
-    Spent { ..today, bytes: today.bytes + cost }
+    Spent { ..today, amount: today.amount + cost }
   } else {
-    Spent { since: now, bytes: cost }
+    Spent { since: now, amount: cost }
   }
 
-  if total.bytes <= bytes_per_day { total } else { none }
+  if total.amount <= kind.per_day { total } else { none }
 }

@@ -1,12 +1,15 @@
+import calls { Seen }
+import tasks
 import server/scenarios { TestClient, wait }
 import ./letter { Body, Wording }
 import ./main { play }
 import ./message { MessageText }
 import ./people { invited, named_steward }
 import ./pledging { make_pledge }
-import ./sending { names_on, send_letter }
+import ./sending { send_letter }
+import ./takedowns { Objection }
 import ./threads { Matter, sent_matter }
-import ./writing { post_letter }
+import ./writing { post_letter, wording_of }
 import ./board
 
 // Returns how many they get to write, out of 60.
@@ -38,21 +41,44 @@ test "each account has 50 short messages a day, or 33 of the longest" with scena
   })
 }
 
-test "one resident can send 19 of the longest letters in a day, and another signer the next"
+test "a resident posts 20 letters a day, however long they are and whatever becomes of them"
     with scenarios {
   play(() => {
-    Matter { bo, cy, .. } = sent_matter()
-    body = Body.of("a".repeat(5_000)) else panic("it's the longest")
-    for number in 1..=20 {
-      id = bo.send(Server.writing.post(Wording { topic: :rent, title: "Rent", body }))
-      for signer in [copy bo, copy cy] { make_pledge(signer, id, 2) }
-      if number == 20 {
-        expect send_letter(bo, id) fails e and e.message.contains("Try tomorrow.")
+    (sam, (ann, _)) = (named_steward(), invited("Ann"))
+    body = Body.of("😀".repeat(5_000)) else panic("it's the longest")
+    wording = Wording { topic: :rent, title: "Rent", body }
+    for number in 0..20 {
+      id = ann.send(Server.writing.post(wording))
+      match number % 3 {
+        0 => ann.send(Server.writing.withdraw(id))
+        1 => sam.send(Server.takedowns.take_down(Seen.of(Objection { id, wording }), "Again."))
+        else => {
+          make_pledge(ann, id, 1)
+          send_letter(ann, id)
+        }
       }
-
-      send_letter(if number < 20 { bo } else { cy }, id)
-      expect names_on(bo, id) == ["Bo", "Cy"]
     }
+
+    expect post_letter(ann) fails e
+      and e.message == "That's all the letters that you can post for now. Try tomorrow."
+  })
+}
+
+test "a post that's refused isn't counted, and posts at once don't get past the limit"
+    with scenarios {
+  play(() => {
+    (ann, _) = invited("Ann")
+    ids = List.filled_by(10, _ => post_letter(ann))
+    for _ in 0..10 {
+      expect post_letter(ann) fails e and e.message.contains("You have 10 letters")
+    }
+
+    for id in ids { ann.send(Server.writing.withdraw(id)) }
+    for _ in 0..8 { ann.send(Server.writing.withdraw(post_letter(ann))) }
+    simulate(only: [], () => {
+      call = Server.writing.post(wording_of("Potholes"))
+      expect tasks.map_index(3, _ => ann.post_call(call).status()).sorted() == [200, 200, 400]
+    })
   })
 }
 
@@ -64,9 +90,18 @@ test "anyone in the group can send, however many letters they've sent that day" 
         id = post_letter(writer)
         make_pledge(ann, id, 1)
         send_letter(ann, id)
+        wait(1m)
       }
+
+      expect post_letter(writer) fails e and e.message.contains("Try tomorrow.")
     }
 
     expect ann.send(Server.board.all()).sent.size == 60
+
+    // It's an hour since her first, and 40 minutes since her last.
+    wait(22h + 59m)
+    expect post_letter(ann) fails e and e.message.contains("Try tomorrow.")
+    wait(1m)
+    _ = post_letter(ann)
   })
 }

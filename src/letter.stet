@@ -13,8 +13,6 @@ pub type Body = Text
 // All that a supporter puts their name to.
 pub data Wording { topic: Topic, title: Title, body: Body }
 
-pub fn Wording.bytes(self) -> Int { Int(@title.size) + @body.size }
-
 // The pledges are inside the letter's private row, since a table's keys aren't private, and whose a
 // pledge is matters more than its number. `is_fixed` says that someone has pledged at some time.
 // `take_backs` says how often each resident has taken theirs back, which tells a pledge that they

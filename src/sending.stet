@@ -38,7 +38,6 @@ export mutation send(user: User, edit db: State, edit tx: Tx, seen: Seen<Readine
     message: "The pledges have just changed, so nothing was sent. Check the count, and try again.",
   )
 
-  db.spend(sender.id, :letters, letter.wording.bytes(), tx.now)
   signatures = signatures_of(db, group)
   db.sent.insert(id, SentLetter { wording: letter.wording, sent_at: tx.now, signatures })
   db.unsent.remove(id)

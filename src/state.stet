@@ -83,18 +83,18 @@ pub fn State.add_message(edit self, letter_id: Str, take message: Message) {
   @messages.insert((letter_id, @messages.count_under(letter_id)), Private(letter_id, message))
 }
 
-pub spec fn State.can_spend(self, user_id: Str, kind: Addition, bytes: Int, now: Moment) -> Bool {
-  allowance.after_adding(@spent.row((user_id, kind.name)), bytes, now) is not none
+pub spec fn State.can_spend(self, user_id: Str, kind: Addition, amount: Int, now: Moment) -> Bool {
+  allowance.after_adding(@spent.row((user_id, kind.name)), kind, amount, now) is not none
 }
 
-pub fn State.spend(edit self, user_id: Str, kind: Addition, bytes: Int, now: Moment) {
-  claim succeeds == old @can_spend(user_id, kind, bytes, now)
+pub fn State.spend(edit self, user_id: Str, kind: Addition, amount: Int, now: Moment) {
+  claim succeeds == old @can_spend(user_id, kind, amount, now)
 
   // Nobody uses up a neighbor's allowance.
   claim @spent.differs_only_at(old @spent, (user_id, kind.name))
 
-  total = allowance.after_adding(@spent.get((user_id, kind.name)), bytes, now)
-    else fail calls.invalid("That's all the {kind.name} that you can send for now. Try tomorrow.")
+  total = allowance.after_adding(@spent.get((user_id, kind.name)), kind, amount, now)
+    else fail calls.invalid("That's all the {kind.name} that you can {kind.verb} for now. Try tomorrow.")
 
   @spent.put((user_id, kind.name), total)
 }

@@ -22,6 +22,8 @@ export mutation post(user: User, edit db: State, now: Now, wording: Wording) -> 
     fail calls.invalid("You have {max_unsent_per_writer} letters on the board, which is the limit.")
   }
 
+  db.spend(writer.id, :letters, 1, now)
+
   // The store's own ids count up, so their gaps would tell the owner about unsent letters.
   id = codec.hex(Random.bytes(12))
   db.add_unsent(id, UnsentLetter { wording, writer_id: writer.id, posted_at: now })
