@@ -31,6 +31,7 @@ Each has an answer for now, which the app follows.
 ## Other rules that a user would notice
 - People ask to join with a name, a lot and a confirmed email address, or a steward invites them. Each adult has an account of their own, so a lot may have several.
 - The waiting list has no cap, though one network can add only 600 people to it in an hour.
+- A steward can tick several of those waiting, or all that are shown, and turn them away with one confirmation that gives the number. Anyone who has been let in meanwhile, or who asked since, is left alone.
 - Only a steward can change someone's name or lot, so that nobody signs as a neighbor. A correction keeps their pledges.
 - The first steward is called "Steward", and can't pledge until they've put in their name. Nobody can be given that name.
 - The owner's side may have several accounts, as for a manager. They all see the same.

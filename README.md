@@ -35,6 +35,7 @@ It also shows these of particular functions:
 - Every signature is shown, in an order that depends only on the names and lots.
 - Mail about a letter is only queued once it's sent, and only for its signers and the owner.
 - The function that decides whether a change to an account is worth an email passes over no change to a resident's entry, and picks none of anyone else's. It isn't given the pledges. That it's called, and who then gets the email, is only tested.
+- Turning several people away takes off the roll just those who were named and are still waiting, and changes nobody else's entry.
 - The People screen only makes a resident a steward, and no other code of ours gives a role, apart from the first steward's.
 
 ### Where the proofs stop

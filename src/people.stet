@@ -161,6 +161,33 @@ export mutation turn_away(staff: Staff, edit db: State, edit tx: Tx, id: Text) {
   db.people.remove(id)
 }
 
+// Turns away those of them who are still waiting, and returns how many that was. Someone who asks
+// again has a new id, so a list from an old screen can't have them.
+export mutation turn_away_several(
+  staff: Staff,
+  edit db: State,
+  edit tx: Tx,
+  ids: List<Text>,
+) -> Int {
+  // Nobody else's entry is touched, such as that of someone who has been let in meanwhile.
+  claim if succeeds {
+    every id: Text {
+      is_turned_away = ids.has(id) and old db.standing_of(id) == :waiting
+      db.people.row(id) == if is_turned_away { none } else { old db.people.row(id) }
+    }
+  }
+
+  _ = access.steward(db, staff, tx)
+  var count = 0
+  for id in ids {
+    if db.standing_of(id) != :waiting { continue }
+    turn_away(staff, edit db, edit tx, id)
+    count += 1
+  }
+
+  count
+}
+
 // People can't change their own name or lot, or they could sign as a neighbor.
 export mutation correct(
   staff: Staff,

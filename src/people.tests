@@ -170,6 +170,43 @@ test "a second steward's late decision about a newcomer is refused" with scenari
   })
 }
 
+test "turning several away spares someone who was turned away meanwhile and has asked again"
+    with scenarios {
+  play(() => {
+    (sam, ann, _) = (signed_in("admin"), joined("ann"), joined("bo"))
+    ticked: List<Text> = [id_of(sam, "ann"), id_of(sam, "bo"), id_of(sam, "ann")]
+    expect ann.send(Server.people.turn_away_several(ticked)) fails e and e.kind is :forbidden
+    sam.send(Server.people.turn_away(id_of(sam, "bo")))
+    wait(1m)
+    bo = joined("bo")
+    expect sam.send(Server.people.turn_away_several(ticked)) == 1
+    expect ann.send(Server.account.me()) fails e and e.kind is :signed_out
+    expect bo.send(Server.account.me()).standing is :waiting
+  })
+}
+
+test "someone who is let in as several are turned away is a resident, or else is gone"
+    with scenarios {
+  first = each(0, 1)
+  play(() => {
+    ((cy, cy_id), sam, ann, _) = (invited("cy"), signed_in("admin"), joined("ann"), joined("bo"))
+    sam.send(Server.people.set_role(cy_id, :steward))
+    (ann_id, bo_id) = (id_of(sam, "ann"), id_of(sam, "bo"))
+    replies = simulate(only: [], () => tasks.map_index(2, i => if i == first {
+      cy.post_call(Server.people.let_in(ann_id, :resident))
+    } else {
+      sam.post_call(Server.people.turn_away_several([ann_id, bo_id]))
+    }))
+
+    if replies[first].status() == 200 {
+      expect replies[1 - first].body == "1" and ann.send(Server.account.me()).standing is :resident
+    } else {
+      expect replies[first].status() == 404 and replies[1 - first].body == "2"
+      expect ann.send(Server.account.me()) fails e and e.kind is :signed_out
+    }
+  })
+}
+
 test "the first steward puts in their own name and lot" with scenarios, test_tabs {
   play(() => {
     steward = signed_in("admin")
@@ -262,6 +299,7 @@ type Step =
   | cancel_invitation(Who)
   | let_in(Who, Side)
   | turn_away(Who)
+  | turn_away_several(List<Who>)
   | set_removed(Who, Bool)
   | set_role(Who, Role)
   | correct(Who, is_renamed: Bool, has_moved: Bool)
@@ -297,6 +335,8 @@ fn take_plainly(edit entries: Map<Who, Entry>, step: Step) -> Bool {
     :let_in(who, side) if entries.has(who) and entries[who].side is none => entries[who].side = side
     :turn_away(who) if entries.has(who) and entries[who].side is none =>
       _ = entries.swap_remove(who)
+    :turn_away_several(ticked) =>
+      entries.retain((who, entry) => not ticked.has(who) or plain_standing(entry) != :waiting)
     :set_removed(who, is_removed) if entries.has(who) => {
       entries[who].is_removed = is_removed
       if is_removed {
@@ -356,6 +396,8 @@ fn take_really(sam: TestClient, step: Step) -> Int {
     :cancel_invitation(who) => sam.post_call(Server.people.cancel_invitation(id_for(sam, who)))
     :let_in(who, side) => sam.post_call(Server.people.let_in(id_for(sam, who), side))
     :turn_away(who) => sam.post_call(Server.people.turn_away(id_for(sam, who)))
+    :turn_away_several(ticked) =>
+      sam.post_call(Server.people.turn_away_several(ticked.map(who => id_for(sam, who))))
     :set_removed(who, is_removed) =>
       sam.post_call(Server.people.set_removed(id_for(sam, who), is_removed))
     :set_role(who, role) => sam.post_call(Server.people.set_role(id_for(sam, who), role))

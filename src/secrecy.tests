@@ -6,7 +6,8 @@ const outside_the_proofs: List<Text> = [
   "account/change_password", "account/join", "account/sign_in",
   "reset/send_link", "reset/set_password",
   "people/invite", "people/cancel_invitation", "people/set_role", "people/set_removed",
-  "people/let_in", "people/turn_away", "people/correct", "takedowns/take_down",
+  "people/let_in", "people/turn_away", "people/turn_away_several", "people/correct",
+  "takedowns/take_down",
   "live", "session", "sign_out",  // the library's
 ]
 
