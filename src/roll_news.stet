@@ -57,7 +57,12 @@ pub fn send_all() {
 
   // Otherwise "let back in" could overtake "removed".
   one_at_a_time = jobs.Options { max_concurrent_per_owner: 1 }
-  RollNewsQueue {}.run_calls(database, :one_peer, job => send_one(mailer, site_url, job), options: one_at_a_time)
+  RollNewsQueue {}.run_calls(
+    database,
+    :one_peer,
+    job => send_one(mailer, site_url, job),
+    options: one_at_a_time,
+  )
 }
 
 // Unlike news of a letter, this goes to someone who has been removed too.

@@ -94,7 +94,9 @@ pub fn State.spend(edit self, user_id: Str, kind: Addition, amount: Int, now: Mo
   claim @spent.differs_only_at(old @spent, (user_id, kind.name))
 
   total = allowance.after_adding(@spent.get((user_id, kind.name)), kind, amount, now)
-    else fail calls.invalid("That's all the {kind.name} that you can {kind.verb} for now. Try tomorrow.")
+    else fail calls.invalid(
+      "That's all the {kind.name} that you can {kind.verb} for now. Try tomorrow."
+    )
 
   @spent.put((user_id, kind.name), total)
 }
