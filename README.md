@@ -60,7 +60,7 @@ A new release also refuses to start on saved rows that have a pledge by someone 
 ## Reading the code
 - share/groups.stet finds the largest group.
 - src/state.stet has the tables and the rules that every change has to pass, and src/access.stet says who may see what. src/secrecy.stet has the proofs about secrets, and src/allowance.stet limits what one account adds in a day. The queries and mutations are in board, writing, pledging, sending, threads, takedowns and people.stet. src/news.stet mails people about letters, and src/roll_news.stet about their own accounts.
-- site/ is the page, which starts in site/src/app.stet. It uses Stet's look, dialogs, menus, toasts and, for people, its data table. Letters are cards and rows, and not a data table, since they're there to be read and not compared. The board has no tabs, so that an answer from the owner isn't hidden behind one.
+- site/ is the page, which starts in site/src/app.stet. It uses Stet's look, dialogs, menus, toasts and, for people, its data table. The waiting list takes only its ticks from that, since each row has warnings and three buttons, and a flood has to be ticked all at once and not by the page. Letters are cards and rows, and not a data table, since they're there to be read and not compared. The board has no tabs, so that an answer from the owner isn't hidden behind one.
 
 ## Putting it online
 **The residents should run it, and never the owner.** Whoever runs the server can read its files, its backups and its log. Those show who pledged, who wrote each letter or message, and who pressed Send, even after the board has erased that.

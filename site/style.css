@@ -157,3 +157,5 @@ textarea.letter-text { min-height: 16rem; max-height: none }
 .newcomer { flex-wrap: wrap }
 .newcomer small.warning { color: light-dark(#8a5a00, #f0c060) }
 .newcomer > .row { flex: 0 1 auto; --gap: 0.25rem }
+.newcomer > input { margin-top: 0.35rem }
+.selection { justify-content: space-between }

@@ -170,6 +170,57 @@ test "a second steward's late decision about a newcomer is refused" with scenari
   })
 }
 
+test "a steward turns away all who were shown, but not one let in meanwhile or one who asked since"
+    with scenarios, test_tabs {
+  is_already_asked = each(true, false)
+  play(() => {
+    (sam, (flo, flo_id)) = (named_steward(), invited("flo"))
+    sam.send(Server.people.set_role(flo_id, :steward))
+    _ = ["ann", "bo", "cy", "di", "ed"].map(name => joined(name))
+    tab = sam.open_tab("/people")
+    expect tab.is_disabled("Turn away those selected")
+    tab.click("Select all rows shown")
+    if is_already_asked { tab.click("Turn away those selected") }
+    flo.send(Server.people.let_in(id_of(flo, "cy"), :resident))
+    _ = joined("wyn")
+    wait(15s)
+    if not is_already_asked { tab.click("Turn away those selected") }
+    expect tab.is_visible(
+      if is_already_asked { "Turn 5 people away?" } else { "Turn 4 people away?" }
+    )
+    tab.click("Turn them away")
+    expect tab.is_visible("You've turned 4 people away.")
+    expect tab.texts(css(".newcomer strong")) == ["wyn"] and not tab.is_checked("Select wyn")
+    expect sam.send(Server.people.list()).map(it => (Text(it.name), it.standing))
+      == [("Sam", :resident), ("flo", :resident), ("cy", :resident), ("wyn", :waiting)]
+  })
+}
+
+test "a steward keeps one of a long waiting list, and can think better of clearing the rest"
+    with scenarios, test_tabs {
+  play(() => {
+    for number in 1..=30 { _ = joined("mal{number}") }
+    tab = signed_in("admin").open_tab("/people")
+    tab.click("Select mal2")
+    tab.click("Turn away those selected")
+    expect tab.is_visible("Turn 1 person away?")
+    tab.click("Cancel")
+    expect tab.count(css(".newcomer")) == 30
+
+    tab.click("Select all rows shown")
+    tab.click("Select mal29")
+    tab.click("Turn away those selected")
+    expect tab.is_visible("Turn 29 people away?")
+    tab.click("Turn them away")
+    expect tab.texts(css(".newcomer strong")) == ["mal29"]
+
+    tab.click("Select mal29")
+    tab.click("Turn away those selected")
+    tab.click("Turn them away")
+    expect tab.is_visible("You've turned 1 person away.") and tab.count(css(".newcomer")) == 0
+  })
+}
+
 test "turning several away spares someone who was turned away meanwhile and has asked again"
     with scenarios {
   play(() => {

@@ -3,6 +3,7 @@
 import icons { Icon }
 import extra/data_table
 import widgets/dialog
+import widgets/toasts
 import ../../src/people { Account }
 import ../../src/roll { Side }
 import ./layout { Shell }
@@ -26,25 +27,54 @@ view PeopleScreen() at "/people" in Shell {
         "Invite someone"
       </button>
     </header>
-    if not @newcomers.is_empty() {
-      <div class="card stack">
-        <hgroup>
-          <h2>"Waiting to be let in"</h2>
-          <p>
-            "Residents can read unsent letters, so check with each person that they really asked."
-          </p>
-        </hgroup>
-        <ul class="list">
-          for newcomer in @newcomers { <NewcomerRow newcomer={newcomer} members={@members}/> }
-        </ul>
-      </div>
-    }
+    if not @newcomers.is_empty() { <WaitingList newcomers={@newcomers} members={@members}/> }
     <AccountTable accounts={@members}/>
     if @is_inviting { <InvitationDialog on.close={@is_inviting = false}/> }
   </main>
 }
 
-view NewcomerRow(newcomer: Account, members: List<Account>) {
+// The data table keeps track of the ticks, and the rows are our own.
+view WaitingList(newcomers: List<Account>, members: List<Account>) {
+  live columns = [data_table.column("name", "Name")]
+  live table = data_table.table(newcomers, it => it.id, @columns, is_paged: false, selectable: true)
+
+  // The list may change while they think it over, so the server is given those in the question.
+  action turn_away_selected() {
+    skip if running
+
+    ids = @table.selected_rows().map(it => copy it.id)
+    if await dialog.confirm("Turn {people_text(ids.size)} away?", accept: "Turn them away") {
+      count = await Server.people.turn_away_several(ids)
+      toasts.show("You've turned {people_text(count)} away.")
+    }
+  }
+
+  <div class="card stack">
+    <hgroup>
+      <h2>"Waiting to be let in"</h2>
+      <p>"Residents can read unsent letters, so check with each person that they really asked."</p>
+    </hgroup>
+    <div class="row selection">
+      <label>
+        <data_table.PageCheckbox table={@table}/> "Select all {newcomers.size.with_commas()}"
+      </label>
+      <button disabled={@table.selected.is_empty()} on.click={turn_away_selected()}>
+        "Turn away those selected"
+      </button>
+    </div>
+    <ul class="list">
+      for row in @table.page key row.id {
+        <NewcomerRow newcomer={row.record} members={members}>
+          <data_table.RowCheckbox table={@table} row={row}/>
+        </NewcomerRow>
+      }
+    </ul>
+  </div>
+}
+
+fn people_text(count: Int) -> Text { count.with_noun("person", "people") }
+
+view NewcomerRow(newcomer: Account, members: List<Account>, children: view()) {
   live same_lot = members.filter(it => it.standing is :resident and it.lot == newcomer.lot)
 
   action let_in(side: Side) {
@@ -77,6 +107,7 @@ view NewcomerRow(newcomer: Account, members: List<Account>) {
   }
 
   <li class="newcomer">
+    children()
     <div>
       <strong>{newcomer.name}</strong>
       <small>
@@ -88,7 +119,9 @@ view NewcomerRow(newcomer: Account, members: List<Account>) {
           names = @same_lot.filter(it => it.is_invited == is_invited).map(it => Text(it.name))
           if names.is_empty() { continue }
           what = if is_invited { "an unanswered invitation" } else { "an account" }
-          <small class="warning">"Lot {newcomer.lot} already has {what}: {names.join(", ")}."</small>
+          <small class="warning">
+            "Lot {newcomer.lot} already has {what}: {names.join(", ")}."
+          </small>
         }
       }
     </div>
