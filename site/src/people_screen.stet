@@ -33,6 +33,9 @@ view PeopleScreen() at "/people" in Shell {
   </main>
 }
 
+// The waiting list has no cap, but the size of a request has.
+const ids_per_call = 10_000
+
 // The data table keeps track of the ticks, and the rows are our own.
 view WaitingList(newcomers: List<Account>, members: List<Account>) {
   live columns = [data_table.column("name", "Name")]
@@ -44,7 +47,11 @@ view WaitingList(newcomers: List<Account>, members: List<Account>) {
 
     ids = @table.selected_rows().map(it => copy it.id)
     if await dialog.confirm("Turn {people_text(ids.size)} away?", accept: "Turn them away") {
-      count = await Server.people.turn_away_several(ids)
+      var count = 0
+      for batch in ids.chunks(ids_per_call) {
+        count += await Server.people.turn_away_several(batch)
+      }
+
       toasts.show("You've turned {people_text(count)} away.")
     }
   }
