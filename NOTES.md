@@ -3,6 +3,8 @@
 ## Open questions about the spec
 Each has an answer for now, which the app follows.
 
+- **Should the first steward have to put in their name before they change a resident's account?** For now, no, so the email then calls them "Steward". The alternative is to refuse until they have, as for a pledge.
+- **Should an owner who has yet to accept be emailed when a letter is sent?** For now, yes, since it may bring them to the board. The email has only a link, which they can't open until they've accepted.
 
 ## Rules that must always hold
 
