@@ -328,6 +328,23 @@ test "canceling an invitation ends its link, and frees the address for the other
   })
 }
 
+test "someone who is removed before they accept needs a new invitation" with scenarios {
+  play(() => {
+    (steward, since) = (named_steward(), checkpoint())
+    steward.send(Server.people.invite("Cy", "3", "cy@example.com", :resident))
+    code = mailed_code("cy", since)
+    for is_removed in [true, false] {
+      steward.send(Server.people.set_removed(id_of(steward, "cy"), is_removed))
+    }
+
+    expect anonymous().send(Server.reset.set_password(code, "a-password")) fails e
+      and e.code == "bad-link"
+    expect steward.send(Server.board.park()).resident_count == 1
+    _ = invited("Cy")
+    expect steward.send(Server.board.park()).resident_count == 2
+  })
+}
+
 test "a late cancellation is refused in the same words, whether or not they've pledged"
     with scenarios {
   play(() => {
@@ -358,6 +375,7 @@ type Step =
 data Entry {
   side: Side?,
   is_invited: Bool = false,
+  has_link: Bool = false,  // Removing someone ends their link, and they need a new invitation.
   is_removed: Bool = false,
   is_steward: Bool = false,
   has_pledged: Bool = false,
@@ -378,10 +396,13 @@ fn take_plainly(edit entries: Map<Who, Entry>, step: Step) -> Bool {
     :invite(who, side) => {
       entry = copy entries.get_or_insert(who, Entry { side, is_invited: true })
       if not entry.is_invited or entry.side != some(side) or entry.is_removed { return false }
-      entries[who] = Entry { ..entry, is_renamed: false, has_moved: false }
+      entries[who] = Entry { ..entry, has_link: true, is_renamed: false, has_moved: false }
     }
-    :accept(who) if entries.get(who)?.is_invited == true and not entries[who].is_removed =>
-      entries[who].is_invited = false
+    :accept(who) if entries.get(who)?.has_link == true => entries[who] = Entry {
+      ..entries[who],
+      is_invited: false,
+      has_link: false,
+    }
     :cancel_invitation(who) if entries.get(who)?.is_invited == true => _ = entries.swap_remove(who)
     :let_in(who, side) if entries.has(who) and entries[who].side is none => entries[who].side = side
     :turn_away(who) if entries.has(who) and entries[who].side is none =>
@@ -391,7 +412,12 @@ fn take_plainly(edit entries: Map<Who, Entry>, step: Step) -> Bool {
     :set_removed(who, is_removed) if entries.has(who) => {
       entries[who].is_removed = is_removed
       if is_removed {
-        entries[who] = Entry { ..entries[who], has_pledged: false, is_steward: false }
+        entries[who] = Entry {
+          ..entries[who],
+          has_link: false,
+          has_pledged: false,
+          is_steward: false,
+        }
       }
     }
     :set_role(who, role)
