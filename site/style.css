@@ -94,6 +94,7 @@ fieldset[name=code] { display: contents }
 .paper > header { display: flex; flex-wrap: wrap; justify-content: space-between; gap: 0.5rem; font-size: 0.875rem }
 .paper > footer { display: grid; gap: 0.9rem; padding-top: 1.1rem; border-top: 1px dashed var(--border) }
 .paper .body { margin-block: 0.6rem }
+.paper .address { margin-block: 0 0.3rem; color: var(--muted-foreground); font-size: 0.875rem }
 .paper h1 { line-height: 1.2 }
 .letter-text { font-family: var(--font-heading); font-size: 1.125rem; line-height: 1.6; white-space: pre-wrap }
 textarea.letter-text { min-height: 16rem; max-height: none }

@@ -108,3 +108,14 @@ test "a neighbor sees the newest letter first, and none of its writer's tools"
     expect not tab.is_visible("Reword") and not tab.screen().contains("ann")
   })
 }
+
+test "a letter's address is above its subject, so that its own greeting is the only one"
+    with scenarios, test_tabs {
+  play(() => {
+    (ann, _) = invited("ann")
+    id = ann.send(Server.writing.post(Wording { ..wording_of("Potholes"), body: "Dear Mr. Hale," }))
+    tab = ann.open_tab("/letters/{id}")
+    expect tab.texts(css(".paper hgroup > *")) == ["To the owner of the park,", "Potholes"]
+    expect tab.texts(css(".letter-text")) == ["Dear Mr. Hale,"]
+  })
+}

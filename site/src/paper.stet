@@ -11,8 +11,10 @@ pub view Paper(wording: Wording, dateline: Str, children: view()) {
       <TopicTag topic={wording.topic}/>
       <span class="muted">{dateline}</span>
     </header>
-    <h1>{wording.title}</h1>
-    <p class="letter-text">"To the owner of the park,"</p>
+    <hgroup>
+      <p class="address">"To the owner of the park,"</p>
+      <h1>{wording.title}</h1>
+    </hgroup>
     <p class="letter-text body">{wording.body}</p>
     <footer>children()</footer>
   </article>
