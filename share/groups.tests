@@ -4,8 +4,8 @@ fn pledges_of(numbers: [Needed]) -> Pledges {
   pledges
 }
 
-fn signing(numbers: [Needed]) -> List<Int> {
-  largest_group(pledges_of(numbers)).values().map(needed => Int(needed)).sorted()
+fn signing(numbers: [Needed], named: Size = 0) -> List<Int> {
+  largest_group(pledges_of(numbers), named).values().map(needed => Int(needed)).sorted()
 }
 
 test "groups that were worked out by hand" {
@@ -24,10 +24,21 @@ test "groups that were worked out by hand" {
   expect signing([4, 1, 4, 4]) == [1, 4, 4, 4]
 }
 
-type SmallNumber = Int where 1 <= it <= 9
+test "the names that are already on a letter count toward everyone's number" {
+  expect signing([], named: 3) == []
+  expect signing([3], named: 1) == []
+  expect signing([3], named: 2) == [3]
+  expect signing([5, 5, 9], named: 2) == []
+  expect signing([5, 5, 9, 4], named: 2) == [4, 5, 5]
+  expect signing([999, 1], named: 997) == [1, 999]
+}
 
-test "it matches trying every possible group" (drawn: List<SmallNumber>) {
+type SmallNumber = Int where 1 <= it <= 9
+type FewNames = Int where 0 <= it <= 4
+
+test "it matches trying every possible group" (drawn: List<SmallNumber>, already: FewNames) {
   numbers = drawn[..min(drawn.size, 8)].map(number => Needed(number))
+  named = each(0, Int(already))
   var best = List<Int>()
   for choice in 0..(1 << numbers.size) {
     var group = List<Int>()
@@ -35,8 +46,8 @@ test "it matches trying every possible group" (drawn: List<SmallNumber>) {
       if ((choice >> i) & 1) == 1 { group.push(needed) }
     }
 
-    if group.all(needed => needed <= group.size) and group.size > best.size { best = group }
+    if group.all(needed => needed <= named + group.size) and group.size > best.size { best = group }
   }
 
-  expect signing(numbers) == best.sorted()
+  expect signing(numbers, named) == best.sorted()
 }
