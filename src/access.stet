@@ -5,7 +5,7 @@ import server/backend { Staff, Tx, User }
 import server/members
 import server/private_rows
 import ../share/groups { Pledges }
-import ./letter { Takedown, UnsentLetter }
+import ./letter { OpenLetter, Takedown, UnsentLetter }
 import ./message { Author, Message }
 import ./notice { Notice }
 import ./roll { Person, Standing }
@@ -125,6 +125,7 @@ pub fn check_never_took_part(db: State, steward: Steward, person_id: Str) {
   claim if succeeds {
     every id: Text {
       db.unsent_row(id)?.number_of(person_id) is none
+        and db.open_row(id)?.support.number_of(person_id) is none
         and db.sent.row(id)?.signatures.has(person_id) != true
     }
   }
@@ -132,6 +133,12 @@ pub fn check_never_took_part(db: State, steward: Steward, person_id: Str) {
   var took_part = db.sent.all().values().any(letter => letter.signatures.has(person_id))
   for id in db.unsent.all().keys() {
     if unsent(db, steward.resident, id).pledges.has(person_id) { took_part = true }
+  }
+
+  for id in db.open.all().keys() {
+    if find_open(db, steward.resident, id)?.support.pledges.has(person_id) == true {
+      took_part = true
+    }
   }
 
   if took_part { fail calls.invalid("They have already accepted.") }
@@ -164,6 +171,16 @@ pub fn signed_letters(db: State, user: User) -> List<SignedLetter> {
 
   if db.standing_of(user.id) is :waiting | :removed { return [] }
   db.sent.all().keys().map(id => signed_letter(db, user, id) else panic("it has just been listed"))
+}
+
+// ## Open letters
+
+// This is the only way into an open letter's row, which may still be there just after it closes.
+pub fn find_open(db: State, _resident: Resident, id: Str) -> OpenLetter? {
+  claim identical(result, db.open_row(id))
+
+  stored = try db.open.get(id)
+  copy stored.read(private_rows.read_as(all_residents)) else panic("it was saved for them")
 }
 
 // ## Threads

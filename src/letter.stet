@@ -13,10 +13,22 @@ pub type Body = Text
 // All that a supporter puts their name to.
 pub data Wording { topic: Topic, title: Title, body: Body }
 
+// The pledges of those who aren't yet named on a letter. `take_backs` says how often each resident
+// has taken theirs back, which tells a pledge that they made before that from one that they made
+// afterward.
+pub data Support { pledges: Pledges = Map(), take_backs: Map<Text, Size> = Map() }
+
+pub fn Support.number_of(self, person_id: Str) -> Needed? {
+  // The claims about pledges call this, so only this one would notice a mistake in it.
+  claim result == @pledges.get(person_id)
+
+  copy @pledges.get(person_id)
+}
+
+pub fn Support.take_backs_by(self, person_id: Str) -> Size { @take_backs.get(person_id) else 0 }
+
 // The pledges are inside the letter's private row, since a table's keys aren't private, and whose a
 // pledge is matters more than its number. `is_fixed` says that someone has pledged at some time.
-// `take_backs` says how often each resident has taken theirs back, which tells a pledge that they
-// made before that from one that they made afterward.
 pub data UnsentLetter {
   wording: Wording,
   writer_id: Text,
@@ -36,6 +48,15 @@ pub fn UnsentLetter.number_of(self, person_id: Str) -> Needed? {
 pub fn UnsentLetter.take_backs_by(self, person_id: Str) -> Size {
   @take_backs.get(person_id) else 0
 }
+
+pub fn UnsentLetter.support(self) -> Support {
+  Support { pledges: @pledges, take_backs: @take_backs }
+}
+
+pub const open_for = 720h  // 30 days
+
+// The private part of a sent letter, which is erased once it closes.
+pub data OpenLetter { closes_at: Moment, support: Support }
 
 pub data Signature { name: Name, lot: Lot }
 

@@ -22,6 +22,7 @@ import ./threads
 
 // Nothing else can look inside a private row.
 claim never uses private_rows.read_as except [
+  access.find_open,
   access.find_unsent,
   access.thread,
   state.State.rules,

@@ -3,7 +3,7 @@ import calls { Seen }
 import server/backend { User }
 import ../share/groups { Needed }
 import ./access
-import ./letter { UnsentLetter, Wording }
+import ./letter { OpenLetter, Support, UnsentLetter, Wording }
 import ./state { State }
 
 // What a supporter had in front of them. It has their own part, so that a pledge from an old screen
@@ -87,6 +87,11 @@ spec fn spares_neighbors(user_id: Str, was: UnsentLetter?, now: UnsentLetter?) -
 
 // Someone who has left can't be counted on to stand with the others.
 pub fn erase_pledges_by(edit db: State, steward: access.Steward, leaver_id: Str) {
+  erase_from_unsent(edit db, steward, leaver_id)
+  erase_from_open(edit db, steward, leaver_id)
+}
+
+fn erase_from_unsent(edit db: State, steward: access.Steward, leaver_id: Str) {
   claim identical(db.people, old db.people)
   claim every id: Text {
     differs_only_by(leaver_id, old db.unsent_row(id), db.unsent_row(id))
@@ -108,15 +113,44 @@ pub fn erase_pledges_by(edit db: State, steward: access.Steward, leaver_id: Str)
   }
 }
 
+fn erase_from_open(edit db: State, steward: access.Steward, leaver_id: Str) {
+  claim identical(db.people, old db.people)
+  claim every id: Text {
+    open_differs_only_by(leaver_id, old db.open_row(id), db.open_row(id))
+  }
+
+  claim every id: Text { db.open_row(id)?.support.number_of(leaver_id) is none }
+
+  ids = db.open.all().keys()
+  for done, id in ids {
+    invariant every i in 0..done { db.open_row(ids[i])?.support.number_of(leaver_id) is none }
+    invariant every other: Text {
+      open_differs_only_by(leaver_id, old db.open_row(other), db.open_row(other))
+    }
+
+    var letter = access.find_open(db, steward.resident, id) else panic("it has just been listed")
+    if letter.support.pledges.swap_remove(leaver_id) is not none { db.put_open(id, letter) }
+  }
+}
+
 // The letter is as it was, except that it may have lost the leaver's pledge.
 spec fn differs_only_by(leaver_id: Str, was: UnsentLetter?, now: UnsentLetter?) -> Bool {
   earlier = was else return now is none
   later = now else return false
   (later.wording, later.writer_id, later.is_fixed)
       == (earlier.wording, earlier.writer_id, earlier.is_fixed)
-    and identical(later.take_backs, earlier.take_backs)
-    and every id: Text {
-      later.pledges.get(id) == earlier.pledges.get(id)
-        or (id == leaver_id and not later.pledges.has(id))
-    }
+    and loses_at_most(leaver_id, earlier.support(), later.support())
+}
+
+spec fn open_differs_only_by(leaver_id: Str, was: OpenLetter?, now: OpenLetter?) -> Bool {
+  earlier = was else return now is none
+  later = now else return false
+  later.closes_at == earlier.closes_at and loses_at_most(leaver_id, earlier.support, later.support)
+}
+
+spec fn loses_at_most(leaver_id: Str, earlier: Support, later: Support) -> Bool {
+  identical(later.take_backs, earlier.take_backs) and every id: Text {
+    later.pledges.get(id) == earlier.pledges.get(id)
+      or (id == leaver_id and not later.pledges.has(id))
+  }
 }

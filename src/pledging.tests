@@ -141,7 +141,7 @@ test "a neighbor's take-back doesn't stop a pledge from a screen that was open" 
   })
 }
 
-test "the record of a take-back goes when its letter is sent, withdrawn or taken down"
+test "the record of a take-back goes when its letter closes, or is withdrawn or taken down"
     with scenarios {
   play(() => {
     (sam, (ann, ann_id)) = (named_steward(), invited("ann"))
@@ -153,6 +153,8 @@ test "the record of a take-back goes when its letter is sent, withdrawn or taken
       "send" => {
         make_pledge(sam, id, 1)
         send_letter(sam, id)
+        expect tables_that_mention(ann_id) == ["open", "people"]
+        wait(721h)
       }
       "withdraw" => sam.send(Server.writing.withdraw(id))
       else => sam.send(taking_down(id))
@@ -163,7 +165,7 @@ test "the record of a take-back goes when its letter is sent, withdrawn or taken
 }
 
 // This leaves out the tables of Stet's libraries, which have the accounts.
-fn tables_that_mention(person_id: Str) -> List<Text> {
+pub fn tables_that_mention(person_id: Str) -> List<Text> {
   stored_rows()
     .filter(row => row.key.contains(person_id) or row.value.contains(person_id))
     .map(row => copy row.table)

@@ -4,6 +4,7 @@ import server/http
 import ./account
 import ./account_mail
 import ./board
+import ./closing
 import ./news
 import ./people
 import ./pledging
@@ -33,6 +34,7 @@ pub fn add(edit router: backend.Router) {
   backend.add_sign_out(edit router, database)
   router.background(() => account_mail.send_codes(database))
   router.background(() => account_mail.send_links(database))
+  router.background(() => closing.erase_when_due())
   router.background(() => news.send_all())
   router.background(() => roll_news.send_all())
 }

@@ -1,7 +1,7 @@
 // What may happen to one row in one change. `State.rules` puts these to every row that a change
 // touches. `was` is none for a row that's being added, and `now` for one that's being removed.
 import ../share/groups { Pledges }
-import ./letter { SentLetter, UnsentLetter }
+import ./letter { open_for, OpenLetter, SentLetter, Support, UnsentLetter }
 import ./message { Message }
 import ./roll { Person, placeholder_name }
 import ./state { State }
@@ -49,16 +49,23 @@ pub fn keeps_wording(was: UnsentLetter?, now: UnsentLetter?) -> Bool {
   not earlier.is_fixed or (later.is_fixed and later.wording == earlier.wording)
 }
 
+// ## Pledges, before sending and after
+
 pub fn respects_pledges(
-  was: UnsentLetter?,
-  now: UnsentLetter?,
+  was: Support?,
+  now: Support?,
+  letter_id: Str,
   user_id: Str,
   after: State,
 ) -> Bool {
   (earlier, later) = (pledges_to(was), pledges_to(now))
   none_is_forged = later.all((id, needed) => id == user_id or earlier.get(id) == needed)
+  sent = after.sent.get(letter_id)
   none_is_lost = earlier.all((id, _) => {
-    id == user_id or later.has(id) or after.people.get(id)?.is_removed == true
+    id == user_id
+      or later.has(id)
+      or is_signer(sent, id)
+      or after.people.get(id)?.is_removed == true
   })
 
   none_is_forged and none_is_lost
@@ -66,23 +73,40 @@ pub fn respects_pledges(
 
 // If a count went down, an old screen would be up to date again. If a neighbor could raise it, they
 // could make a pledge fail.
-pub fn keeps_take_backs(was: UnsentLetter?, now: UnsentLetter?, user_id: Str) -> Bool {
+pub fn keeps_take_backs(was: Support?, now: Support?, user_id: Str) -> Bool {
   earlier = was else return true
   later = now else return true
   earlier.take_backs.all((id, count) => later.take_backs_by(id) >= count)
     and later.take_backs.all((id, count) => id == user_id or earlier.take_backs_by(id) == count)
 }
 
-pub fn has_only_signers(letter: UnsentLetter?, after: State) -> Bool {
-  pledges_to(letter).all((id, _) => after.may_sign(id))
+pub fn has_only_signers(support: Support?, after: State) -> Bool {
+  pledges_to(support).all((id, _) => after.may_sign(id))
 }
 
-fn pledges_to(letter: UnsentLetter?) -> Pledges { letter?.pledges else Pledges() }
+fn pledges_to(support: Support?) -> Pledges { support?.pledges else Pledges() }
 
-// A letter that's sent or taken down loses its pledges. Each of those has rules of its own.
+fn is_signer(letter: SentLetter?, person_id: Str) -> Bool {
+  letter?.signatures.has(person_id) == true
+}
+
+// A letter that's sent or taken down loses its unsent row. Each of those has rules of its own.
 pub fn is_leaving_board(before: State, after: State, id: Str) -> Bool {
   (after.sent.has(id) and not before.sent.has(id))
     or (after.takedowns.has(id) and not before.takedowns.has(id))
+}
+
+// ## Opening and closing
+
+pub fn opens_as_sent(open: OpenLetter?, sent: SentLetter?, time: Moment) -> Bool {
+  sent?.sent_at == time and open?.closes_at == time + open_for
+}
+
+// Its row may only go once its time has come.
+pub fn keeps_closing_time(was: OpenLetter?, now: OpenLetter?, time: Moment) -> Bool {
+  earlier = was else return false
+  later = now else return time >= earlier.closes_at
+  later.closes_at == earlier.closes_at
 }
 
 // ## Sending

@@ -1,17 +1,17 @@
-// Sending a letter, which is the only moment at which names appear.
+// Sending a letter, which is when its first names appear.
 import calls { Seen }
 import server/backend { Tx, User }
 import ../share/groups { Pledges }
 import ./access
-import ./letter { SentLetter, Signature, UnsentLetter }
+import ./letter { open_for, OpenLetter, SentLetter, Signature, Support, UnsentLetter }
 import ./news
 import ./state { State }
 
 // What the sender was told would happen.
 pub data Readiness { id: Text, signers: Int, left_out: Int }
 
-// The unsent letter's row is dropped, and with it who wrote the letter, everyone's number, and
-// every pledge that wasn't met.
+// The unsent letter's row is dropped, and with it who wrote the letter and the signers' numbers.
+// The other pledges wait for more names.
 export mutation send(user: User, edit db: State, edit tx: Tx, seen: Seen<Readiness>) {
   // Anyone in the group can send it, unless their screen is out of date.
   spec readiness = seen.value
@@ -40,6 +40,11 @@ export mutation send(user: User, edit db: State, edit tx: Tx, seen: Seen<Readine
 
   signatures = signatures_of(db, group)
   db.sent.insert(id, SentLetter { wording: letter.wording, sent_at: tx.now, signatures })
+  db.add_open(id, OpenLetter {
+    closes_at: tx.now + open_for,
+    support: without(letter.support(), group),
+  })
+
   db.unsent.remove(id)
   news.tell_owners(db, edit tx, id, :letter_arrived)
   news.tell_signers(db, edit tx, id, :letter_went)
@@ -64,4 +69,9 @@ fn signatures_of(db: State, group: Pledges) -> Map<Text, Signature> {
   }
 
   signatures
+}
+
+// What's left once the group has signed.
+fn without(support: Support, group: Pledges) -> Support {
+  Support { ..support, pledges: support.pledges.filter((id, _) => not group.has(id)) }
 }

@@ -6,7 +6,7 @@ import server/private_rows { Private }
 import server/saved_state
 import server/store
 import ./allowance { Addition, Spent }
-import ./letter { SentLetter, Signature, Takedown, UnsentLetter }
+import ./letter { OpenLetter, SentLetter, Signature, Takedown, UnsentLetter }
 import ./message { Message }
 import ./roles { Role }
 import ./roll { Person, Standing }
@@ -18,6 +18,9 @@ pub type State {
   pub sent: store.Table<Text, SentLetter> = store.Table(),               // by the same id
   pub takedowns: store.Table<Text, Takedown> = store.Table(),            // by the same id
 
+  // By the same id. Every letter gets a row here as it's sent, even if no pledge is left waiting.
+  pub open: store.Table<Text, Private<OpenLetter>, store.InMemory, OpenIndexes> = store.Table(),
+
   // The key is the letter's id and the message's place in its thread. The letter is the row's
   // owner. Only `add_message` writes here.
   pub readonly messages: store.Table<(Text, Int), Private<Message>> = store.Table(),
@@ -27,6 +30,14 @@ pub type State {
 }
 
 pub State is store.Tables
+
+pub data OpenIndexes { closes: store.Due }
+
+pub OpenIndexes is store.Indexes<Text, Private<OpenLetter>> {
+  fn add_keys(edit self, _id: Text, row: Private<OpenLetter>) {
+    @closes.add(row.read_for_index(@closes).closes_at)
+  }
+}
 
 pub fn State.standing_of(self, person_id: Str) -> Standing {
   claim result == (@people.row(person_id)?.standing() else :removed)
@@ -52,16 +63,21 @@ pub fn State.signature_of(self, person_id: Str) -> Signature? {
   if person.may_sign() { Signature { name: person.name, lot: person.lot } } else { none }
 }
 
-// Unsent letters belong to the residents together.
+// Unsent letters, and the pledges to open ones, belong to the residents together.
 pub const all_residents = "residents"
 
 pub spec fn State.unsent_row(self, id: Str) -> UnsentLetter? { opened(@unsent.row(id)) }
 
+pub spec fn State.open_row(self, id: Str) -> OpenLetter? { opened(@open.row(id)) }
+
 // A pledge by someone who has left, or has no name, would swell the counts, and its group couldn't
-// send.
+// sign.
 pub spec fn State.is_valid(self) -> Bool {
   every letter_id: Text, person_id: Text {
-    if @unsent_row(letter_id)?.number_of(person_id) is not none { @may_sign(person_id) }
+    if @unsent_row(letter_id)?.number_of(person_id) is not none
+        or @open_row(letter_id)?.support.number_of(person_id) is not none {
+      @may_sign(person_id)
+    }
   }
 }
 
@@ -73,6 +89,14 @@ pub fn State.add_unsent(edit self, id: Str, take letter: UnsentLetter) {
 
 pub fn State.put_unsent(edit self, id: Str, take letter: UnsentLetter) {
   @unsent.put(id, Private(all_residents, letter))
+}
+
+pub fn State.add_open(edit self, id: Str, take letter: OpenLetter) {
+  @open.insert(id, Private(all_residents, letter))
+}
+
+pub fn State.put_open(edit self, id: Str, take letter: OpenLetter) {
+  @open.put(id, Private(all_residents, letter))
 }
 
 pub spec fn State.message_row(self, letter_id: Str, place: Int) -> Message? {
@@ -122,7 +146,7 @@ pub State is saved_state.Stored {
   // `guard_rule` isn't proved.
   fn rules(before: State, after: State, edit tx: saved_state.Tx) {
     // A new table won't compile until it's listed here.
-    State { people, unsent, sent, takedowns, messages, spent: _ } = after
+    State { people, unsent, sent, takedowns, open, messages, spent: _ } = after
 
     // The role alone isn't enough, so it would be no use to the owner. The first steward puts
     // themselves on the roll.
@@ -203,7 +227,13 @@ pub State is saved_state.Stored {
       "nobody makes, changes or drops a neighbor's pledge",
       unsent.all_changes(before.unsent, (id, was, now) => {
         rules.is_leaving_board(before, after, id)
-          or rules.respects_pledges(opened(was), opened(now), tx.user_id, after)
+          or rules.respects_pledges(
+            opened(was)?.support(),
+            opened(now)?.support(),
+            id,
+            tx.user_id,
+            after,
+          )
       }),
     )
     proved require kept_pledges
@@ -211,10 +241,42 @@ pub State is saved_state.Stored {
     kept_take_backs = tx.keeps_rule(
       "a take-back is never forgotten, or made for a neighbor",
       unsent.all_changes(before.unsent, (_, was, now) => {
-        rules.keeps_take_backs(opened(was), opened(now), tx.user_id)
+        rules.keeps_take_backs(opened(was)?.support(), opened(now)?.support(), tx.user_id)
       }),
     )
     proved require kept_take_backs
+
+    // A row that's new here carries on from the unsent letter's.
+    kept_support = tx.keeps_rule(
+      "neighbors' pledges and take-backs are kept from a letter's sending until it closes",
+      open.all_changes(before.open, (id, was, now) => {
+        earlier = if was is none {
+          opened(before.unsent.get(id))?.support()
+        } else {
+          opened(was)?.support
+        }
+
+        now is none
+          or (rules.respects_pledges(earlier, opened(now)?.support, id, tx.user_id, after)
+            and rules.keeps_take_backs(earlier, opened(now)?.support, tx.user_id))
+      }),
+    )
+    proved require kept_support
+
+    kept_open = tx.keeps_rule(
+      "a letter is open for just 30 days from its sending",
+      open.all_changes(before.open, (id, was, now) => {
+        if was is none {
+          not before.sent.has(id) and rules.opens_as_sent(opened(now), sent.get(id), tx.now)
+        } else {
+          rules.keeps_closing_time(opened(was), opened(now), tx.now)
+        }
+      })
+        and sent.all_changes(before.sent, (id, was, _) => {
+          was is not none or (open.has(id) and not before.open.has(id))
+        }),
+    )
+    proved require kept_open
 
     kept_sent =
       tx.keeps_rule("a sent letter never changes", sent.all_old_rows(before.sent, _ => false))
@@ -275,14 +337,21 @@ pub State is saved_state.Stored {
   // These are true of the rows themselves. A release also tests them on the rows that it starts
   // with, such as a backup's.
   fn invariants(before: State, after: State, edit checks: saved_state.Checks) {
-    State { people, unsent, .. } = after
+    State { people, unsent, open, .. } = after
 
     // It's enough to read the letters that changed, unless someone can no longer sign or this is a
     // start.
     all_still_sign =
       people.all_changes(before.people, (_, was, now) => not rules.loses_signature(was, now))
-    only_signers = if all_still_sign and before.unsent.size() > 0 {
-      unsent.all_changes(before.unsent, (_, _, now) => rules.has_only_signers(opened(now), after))
+    only_signers = if all_still_sign and before.people.size() > 0 {
+      unsent.all_changes(
+        before.unsent,
+        (_, _, now) => rules.has_only_signers(opened(now)?.support(), after),
+      )
+        and open.all_changes(
+          before.open,
+          (_, _, now) => rules.has_only_signers(opened(now)?.support, after),
+        )
     } else {
       may_all_supporters_sign(after)
     }
@@ -290,7 +359,7 @@ pub State is saved_state.Stored {
     checks.guard_rule("every pledge is a current resident's, who has a name", only_signers)
 
     // So the proofs may count on valid rows, whichever release saved them.
-    prove if only_signers and before.unsent.size() == 0 { after.is_valid() }
+    prove if only_signers and before.people.size() == 0 { after.is_valid() }
     proved require if before.is_valid() and checks.have_passed() { after.is_valid() }
   }
 }
@@ -299,11 +368,13 @@ pub State is saved_state.Stored {
 fn may_all_supporters_sign(db: State) -> Bool {
   claim result == db.is_valid()
 
-  db.unsent.all().keys().all(id => rules.has_only_signers(opened(db.unsent.get(id)), db))
+  db.unsent.all().keys().all(id => rules.has_only_signers(opened(db.unsent.get(id))?.support(), db))
+    and db.open.all().keys().all(id => rules.has_only_signers(opened(db.open.get(id))?.support, db))
 }
 
 fn has_pledged(db: State, person_id: Str) -> Bool {
   db.unsent.all().values().any(row => opened(row)?.number_of(person_id) is not none)
+    or db.open.all().values().any(row => opened(row)?.support.number_of(person_id) is not none)
 }
 
 fn has_signed(db: State, person_id: Str) -> Bool {

@@ -1,7 +1,7 @@
 // These tests break each rule in `State.rules` on purpose. The mutations never do, so nothing else
 // would notice if a rule were weakened or removed.
 import ../share/groups { Needed }
-import ./letter { Title, Wording }
+import ./letter { open_for, Support, Title, Wording }
 import ./message { Author, Content }
 import ./roll { placeholder_name, Side }
 
@@ -99,6 +99,8 @@ test "nobody who has pledged or signed is deleted from the roll" {
   var sent = sample_state()
   force_send(edit sent, ["ann", "bo"])
   expect broken_in(sent, "sam", db => db.people.remove("bo")) == rule
+  expect broken_in(sent, "sam", db => db.people.remove("cy")) == rule
+  edit_open(edit sent, it => it.support.pledges.clear())
   expect broken_in(sent, "sam", db => db.people.remove("cy")) == ""
 }
 
@@ -192,6 +194,11 @@ test "every pledge is a current resident's, who has a name" {
   expect broken_by("sam", db => _ = db.people.update("cy", cy => { cy.name = placeholder_name }))
     == rule
 
+  expect broken_in(sent_state(), "sam", db => mark_removed(edit db, "cy")) == rule
+  expect broken_in(sent_state(), "gil", db => edit_open(edit db, it => {
+    it.support.pledges["gil"] = 1
+  })) == rule
+
   // A start tests the saved rows as if they had all just been added.
   var saved = sample_state()
   edit_water(edit saved, it => { it.pledges[each("gil", "wyn", "nobody")] = 1 })
@@ -204,7 +211,69 @@ fn force_send(edit db: State, signer_ids: [Str]) {
   signatures = Map.of(signer_ids, id => (Text(id), Signature { name: id, lot: "1" }))
   wording = letter_by("ann", "Water").wording
   db.sent.put("water", SentLetter { wording, sent_at: Moment.epoch(), signatures })
+  var support = opened(db.unsent.get("water"))?.support() else Support {}
+  support.pledges.retain((id, _) => not signatures.has(id))
+  db.put_open("water", OpenLetter { closes_at: Moment.epoch() + open_for, support })
   db.unsent.remove("water")
+}
+
+// Ann and Bo have signed the letter about water, and Cy's pledge of 4 is waiting.
+fn sent_state() -> State {
+  var sample = sample_state()
+  force_send(edit sample, ["ann", "bo"])
+  sample
+}
+
+fn edit_open(edit db: State, make_edit: fn(edit OpenLetter)) {
+  var letter = opened(db.open.get("water")) else panic("it has been sent")
+  make_edit(edit letter)
+  db.put_open("water", letter)
+}
+
+test "neighbors' pledges and take-backs are kept from a letter's sending until it closes" {
+  rule = "neighbors' pledges and take-backs are kept from a letter's sending until it closes"
+  var unsent = sample_state()
+  edit_water(edit unsent, it => { it.take_backs["cy"] = 2 })
+  var sent = copy unsent
+  force_send(edit sent, ["ann", "bo"])
+  var spoiled = copy sent
+  harm = each(0..5)
+  edit_open(edit spoiled, it => match harm {
+    0 => it.support.pledges.clear()
+    1 => it.support.pledges["cy"] = 3
+    2 => it.support.pledges["sam"] = 3
+    3 => it.support.take_backs.clear()
+    else => it.support.take_backs["cy"] = 3
+  })
+
+  expect broken_at(0s, unsent, "bo", sent) == ""
+  for before in [unsent, sent] { expect broken_at(0s, before, "bo", spoiled) == rule }
+}
+
+test "a letter is open for just 30 days from its sending" {
+  rule = "a letter is open for just 30 days from its sending"
+  shift = each(1ms, -1ms)
+  expect broken_by("bo", db => {
+    db = sent_state()
+    edit_open(edit db, it => { it.closes_at += shift })
+  }) == rule
+
+  expect broken_in(sent_state(), "bo", db => edit_open(edit db, it => { it.closes_at += shift }))
+    == rule
+
+  var closed = sent_state()
+  closed.open.remove("water")
+  expect broken_at(0s, sample_state(), "bo", closed) == rule
+  expect broken_at(720h - 1ms, sent_state(), "", closed) == rule
+  expect broken_at(720h, sent_state(), "", closed) == ""
+  expect broken_in(closed, "bo", db => {
+    db.put_open("water", OpenLetter { closes_at: Moment.epoch() + open_for, support: Support {} })
+  }) == rule
+}
+
+fn broken_at(after_sending: Duration, before: State, user_id: Str, after: State) -> Text {
+  var tx = saved_state.fake_tx(user_id, Moment.epoch() + after_sending, Role.member.rank())
+  first_broken(before, after, edit tx)
 }
 
 test "a name appears only among as many signers as that person asked for" {
@@ -248,7 +317,11 @@ test "a sent letter never changes" {
   user_id = each("ann", "sam", "gil")
   rule = "a sent letter never changes"
   expect broken_in(before, user_id, db => db.sent.remove("water")) == rule
-  expect broken_in(before, user_id, db => force_send(edit db, ["bo"])) == rule
+  expect broken_in(
+    before,
+    user_id,
+    db => _ = db.sent.update("water", it => _ = it.signatures.swap_remove("ann")),
+  ) == rule
 }
 
 fn said_by(author: Author, content: Content = :words("Hello.")) -> Message {
