@@ -5,6 +5,7 @@ import server/backend { Staff, Tx, User }
 import server/members
 import server/private_rows
 import ../share/groups { Pledges }
+import ./gathering { Gathering }
 import ./letter { OpenLetter, Takedown, UnsentLetter }
 import ./message { Author, Message }
 import ./notice { Notice }
@@ -181,6 +182,21 @@ pub fn find_open(db: State, _resident: Resident, id: Str) -> OpenLetter? {
 
   stored = try db.open.get(id)
   copy stored.read(private_rows.read_as(all_residents)) else panic("it was saved for them")
+}
+
+pub fn gathering(db: State, user: User, id: Str, now: Moment) -> Gathering? {
+  // Only residents are shown it, and only until the letter closes, whether or not it's erased yet.
+  claim (result is not none) == (db.standing_of(user.id) == :resident and db.is_open(id, now))
+
+  if db.standing_of(user.id) != :resident { return none }
+  letter = try find_open(db, Resident { id: user.id }, id)
+  if now >= letter.closes_at { return none }
+  Gathering(id, letter, (try db.sent.get(id)).signatures.size, user.id)
+}
+
+pub fn gatherings(db: State, user: User, now: Moment) -> List<Gathering> {
+  if db.standing_of(user.id) != :resident { return [] }
+  db.open.all().keys().filter_map(id => gathering(db, user, id, now))
 }
 
 // ## Threads

@@ -1,8 +1,9 @@
 // Reading letters.
 import calls
-import server/backend { User }
+import server/backend { Now, User }
 import server/members
 import ./access
+import ./gathering { Gathering }
 import ./notice { Notice }
 import ./signed { SignedLetter }
 import ./state { database, State }
@@ -10,7 +11,8 @@ import ./state { database, State }
 // The newest letters come first.
 pub data Board { unsent: List<Notice>, sent: List<SignedLetter> }
 
-pub type Letter = unsent(Notice) | sent(SignedLetter)
+// A sent letter has a gathering while it's open, unless it's the owner who is looking.
+pub type Letter = unsent(Notice) | sent(signed: SignedLetter, gathering: Gathering?)
 
 export query all(user: User, db: State) -> Board {
   Board {
@@ -19,9 +21,18 @@ export query all(user: User, db: State) -> Board {
   }
 }
 
+// A page repeats a query that takes the time every two seconds, so this is apart from `all`, which
+// has every letter's words.
+export query gatherings(user: User, db: State, now: Now) -> List<Gathering> {
+  access.gatherings(db, user, now)
+}
+
 // For the owner, an unsent letter is the same as one that doesn't exist.
-export query letter(user: User, db: State, id: Text) -> Letter {
-  if access.signed_letter(db, user, id) is some(signed) { return :sent(signed) }
+export query letter(user: User, db: State, now: Now, id: Text) -> Letter {
+  if access.signed_letter(db, user, id) is some(signed) {
+    return :sent(signed, access.gathering(db, user, id, now))
+  }
+
   :unsent(access.notice(db, user, id) else fail calls.not_found("That letter isn't on the board."))
 }
 

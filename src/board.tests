@@ -1,6 +1,7 @@
 import calls { Seen }
 import test_tabs { css }
 import server/scenarios { TestClient, anonymous, becomes_true, checkpoint, wait }
+import ../share/groups { Needed }
 import ./account { joined, mailed_code, signed_in }
 import ./letter { Body, Wording }
 import ./main { play }
@@ -12,6 +13,28 @@ import ./sending { Readiness, send_letter }
 import ./threads { Matter, sent_matter, settling }
 import ./writing { post_letter }
 import ./reset
+
+// What they're shown of a sent letter's pledges, which the board and the letter have to agree on.
+pub fn gathering_for(reader: TestClient, id: Str) -> Gathering? {
+  :sent(_, gathering) = reader.send(Server.board.letter(id)) else panic("it hasn't been sent")
+  expect reader.send(Server.board.gatherings()).first_where(it => it.id == id) == gathering
+  gathering
+}
+
+test "every resident sees an open letter's counts and their own pledge, and nobody else does"
+    with scenarios {
+  play(() => {
+    Matter { id, ann, cy, gil, .. } = sent_matter()
+    for (reader, number) in [(ann, 0), (signed_in("admin"), 0), (cy, 9)] {
+      shown = gathering_for(reader, id) else panic("it's open")
+      expect (shown.pledged, shown.ready, shown.may_add) == (1, 0, false)
+      expect shown.my_number == Needed.of(number)
+    }
+
+    expect gathering_for(gil, id) is none
+    expect joined("wyn").send(Server.board.gatherings()).is_empty()
+  })
+}
 
 test "someone who is waiting to be let in can't read even a sent letter" with scenarios {
   play(() => {

@@ -1,5 +1,6 @@
-import server/scenarios { checkpoint, kill, move_clock, start, stored_rows, wait }
+import server/scenarios { checkpoint, kill, move_clock, set_disk_fault, start, stored_rows, wait }
 import ./account { signed_in }
+import ./board { gathering_for }
 import ./main { play }
 import ./people { id_of }
 import ./pledging { supporters, tables_that_mention }
@@ -41,5 +42,23 @@ test "someone who is removed loses their pledge to an open letter" with scenario
     sam.send(Server.people.set_removed(id_of(sam, "bo"), true))
     expect tables_that_mention(id_of(sam, "bo")) == ["people"]
     expect tables_that_mention(id_of(sam, "cy")) == ["open", "people"]
+  })
+}
+
+pub fn wait_until(time: Moment) { wait(Duration.from_ms(time.ms() - checkpoint().at)) }
+
+test "nothing is shown from the moment of closing, even if it can't be erased yet" with scenarios {
+  play(() => {
+    id = post_letter(signed_in("admin"))
+    send_letter(supporters(id, [1, 9])[0], id)
+    wait(719h)
+    bo = signed_in("bo")
+    closes_at = (gathering_for(bo, id) else panic("it's open")).closes_at
+    expect closes_at == bo.send(Server.board.all()).sent[0].sent_at + 720h
+    set_disk_fault(:full)
+    wait_until(closes_at - 1s)
+    expect gathering_for(bo, id)?.my_number == 9
+    wait(1s)
+    expect gathering_for(bo, id) is none and stored_rows("open").size == 1
   })
 }

@@ -8,7 +8,8 @@ import ../share/groups
 import ./access
 import ./account
 import ./board
-import ./letter { UnsentLetter, Wording }
+import ./gathering { Gathering }
+import ./letter { OpenLetter, UnsentLetter, Wording }
 import ./message { MessageText }
 import ./notice { Notice }
 import ./people
@@ -40,6 +41,7 @@ fn outcome<T>(ask: fn() -> T fails CallError | error.Error) -> Outcome<T> {
 table Query   | route: Str {
   me          | "account/me"
   board       | "board/all"
+  gatherings  | "board/gatherings"
   letter      | "board/letter"
   park        | "board/park"
   accounts    | "people/list"
@@ -54,6 +56,7 @@ data Inputs { now: Now, id: Text, everyone: List<members.Member> }
 type Reply =
   | me(account.Me)
   | board(board.Board)
+  | gatherings(List<Gathering>)
   | letter(board.Letter)
   | park(board.Park)
   | accounts(List<people.Account>)
@@ -65,7 +68,8 @@ fn reply_to(query: Query, db: State, user: User, staff: Staff, inputs: Inputs) -
   outcome(() => match query {
     :me => Reply.me(account.me(user, db))
     :board => :board(board.all(user, db))
-    :letter => :letter(board.letter(user, db, inputs.id))
+    :gatherings => :gatherings(board.gatherings(user, db, inputs.now))
+    :letter => :letter(board.letter(user, db, inputs.now, inputs.id))
     :park => :park(board.park_for(user, db, inputs.everyone))
     :accounts => :accounts(people.accounts(staff, db, inputs.everyone))
     :takedowns => :takedowns(takedowns.recent(user, db, inputs.now))
@@ -74,8 +78,8 @@ fn reply_to(query: Query, db: State, user: User, staff: Staff, inputs: Inputs) -
   })
 }
 
-// Whatever the unsent letters and their pledges are, the owner is told the same. So is anyone else
-// who isn't a resident.
+// Whatever the unsent letters are, and the pledges to those or to sent ones, the owner is told the
+// same. So is anyone else who isn't a resident.
 pub fn owner_learns_nothing(
   edit db: State,
   take other: State,
@@ -89,6 +93,7 @@ pub fn owner_learns_nothing(
   if db.standing_of(user.id) == :resident { return proof_only(true) }
   before = reply_to(query, db, user, staff, inputs)
   db.unsent = take other.unsent
+  db.open = take other.open
   db.takedowns = take other.takedowns
   after = reply_to(query, db, user, staff, inputs)
   proof_only(identical(before, after))
@@ -189,6 +194,38 @@ proof fn notices_look_alike(one: State, other: State, user: User, id: Text) {
     Notice(id, one.unsent_row(id) else never, user.id),
     Notice(id, other.unsent_row(id) else never, user.id),
   )
+}
+
+// The same goes for an open letter, which has this many names.
+fn open_looks_alike(letter: OpenLetter, other: OpenLetter, named: Size, reader_id: Str) -> Bool {
+  (one, two) = (letter.support, other.support)
+  other.closes_at == letter.closes_at
+    and two.pledges.size == one.pledges.size
+    and groups.largest_size(two.pledges, named) == groups.largest_size(one.pledges, named)
+    and two.number_of(reader_id) == one.number_of(reader_id)
+    and two.take_backs_by(reader_id) == one.take_backs_by(reader_id)
+}
+
+pub fn neighbor_learns_only_counts_after_sending(
+  edit db: State,
+  query: Query,
+  user: User,
+  staff: Staff,
+  inputs: Inputs,
+  id: Text,
+  other: OpenLetter,
+) -> ProofOnly<Bool> fails nothing {
+  claim result
+
+  resident = access.resident(db, user) catch _ { return proof_only(true) }
+  letter = access.find_open(db, resident, id) else return proof_only(true)
+  named = db.sent.get(id)?.signatures.size else 0
+  if not open_looks_alike(letter, other, named, user.id) { return proof_only(true) }
+
+  before = reply_to(query, db, user, staff, inputs)
+  db.put_open(id, other)
+  after = reply_to(query, db, user, staff, inputs)
+  proof_only(identical(before, after))
 }
 
 // ## Mutations

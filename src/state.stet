@@ -70,6 +70,10 @@ pub spec fn State.unsent_row(self, id: Str) -> UnsentLetter? { opened(@unsent.ro
 
 pub spec fn State.open_row(self, id: Str) -> OpenLetter? { opened(@open.row(id)) }
 
+pub spec fn State.is_open(self, id: Str, now: Moment) -> Bool {
+  @sent.has(id) and @open_row(id) is some(letter) and now < letter.closes_at
+}
+
 // A pledge by someone who has left, or has no name, would swell the counts, and its group couldn't
 // sign.
 pub spec fn State.is_valid(self) -> Bool {

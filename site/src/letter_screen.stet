@@ -26,7 +26,7 @@ view LetterScreen(id: Text) at "/letters/{id}" in Shell {
     <a class="back" href="/"><Icon name={icons.arrow_left}/>"All letters"</a>
     match @letter {
       :unsent(notice) => <Unsent notice={notice} me={@me} park={@park}/>
-      :sent(signed) => <Sent signed={signed} messages={@messages} me={@me}/>
+      :sent(signed, _) => <Sent signed={signed} messages={@messages} me={@me}/>
     }
   </main>
 }

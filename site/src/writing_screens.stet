@@ -16,13 +16,13 @@ view NewLetter() at "/write" in Shell {
   <NewLetterForm key={1} start={none} me={@me}/>
 }
 
-// Fixed words can't be changed, and a sent letter can't be signed, but either can be copied.
+// Fixed words can't be changed, and a closed letter can't be signed, but either can be copied.
 view CopiedLetter(id: Text) at "/letters/{id}/copy" in Shell {
   live me = await Server.account.me()
   live letter = await Server.board.letter(id)
   live wording = match @letter {
     :unsent(notice) => copy notice.wording
-    :sent(signed) => copy signed.wording
+    :sent(signed, _) => copy signed.wording
   }
 
   <NewLetterForm key={id} start={@wording} me={@me}/>
