@@ -6,7 +6,7 @@ import server/members
 import server/private_rows
 import ../share/groups { Pledges }
 import ./gathering { Gathering }
-import ./letter { OpenLetter, Takedown, UnsentLetter }
+import ./letter { OpenLetter, SentLetter, Takedown, UnsentLetter }
 import ./message { Author, Message }
 import ./notice { Notice }
 import ./roll { Person, Standing }
@@ -182,6 +182,19 @@ pub fn find_open(db: State, _resident: Resident, id: Str) -> OpenLetter? {
 
   stored = try db.open.get(id)
   copy stored.read(private_rows.read_as(all_residents)) else panic("it was saved for them")
+}
+
+// A sent letter that this resident could still sign.
+pub fn open_letter(
+  db: State,
+  resident: Resident,
+  id: Str,
+  now: Moment,
+) -> (SentLetter, OpenLetter) {
+  sent = db.sent.get(id) else fail calls.not_found("That letter hasn't been sent.")
+  if sent.signatures.has(resident.id) { fail calls.invalid("Your name is already on this letter.") }
+  if find_open(db, resident, id) is some(open) and now < open.closes_at { return (sent, open) }
+  fail calls.invalid("This letter has closed, and takes no more pledges or names.")
 }
 
 pub fn gathering(db: State, user: User, id: Str, now: Moment) -> Gathering? {

@@ -53,6 +53,16 @@ pub fn UnsentLetter.support(self) -> Support {
   Support { pledges: @pledges, take_backs: @take_backs }
 }
 
+// Once anyone has pledged, the wording stays fixed.
+pub fn UnsentLetter.with_support(self, support: Support) -> UnsentLetter {
+  UnsentLetter {
+    ..self,
+    is_fixed: @is_fixed or not support.pledges.is_empty(),
+    pledges: support.pledges,
+    take_backs: support.take_backs,
+  }
+}
+
 pub const open_for = 720h  // 30 days
 
 // The private part of a sent letter, which is erased once it closes.

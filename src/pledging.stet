@@ -1,6 +1,6 @@
-// Making a pledge, changing it and taking it back.
+// Making a pledge, changing it and taking it back, before a letter is sent and while it's open.
 import calls { Seen }
-import server/backend { User }
+import server/backend { Now, User }
 import ../share/groups { Needed }
 import ./access
 import ./letter { OpenLetter, Support, UnsentLetter, Wording }
@@ -10,72 +10,95 @@ import ./state { State }
 // can't undo a more careful one, or a take-back.
 pub data Terms { id: Text, wording: Wording, my_number: Needed?, my_take_backs: Int }
 
-export mutation pledge(user: User, edit db: State, seen: Seen<Terms>, needed: Needed) {
+export mutation pledge(user: User, edit db: State, now: Now, seen: Seen<Terms>, needed: Needed) {
   // The number that's saved is the one that they chose, for the words that they read.
+  spec terms = seen.value
   claim if succeeds {
-    db.unsent_row(seen.value.id) is some(saved)
-      and saved.number_of(user.id) == needed
-      and saved.wording == seen.value.wording
+    db.support_for(terms.id)?.number_of(user.id) == needed
+      and db.wording_of(terms.id) == terms.wording
   }
 
-  claim db.unsent.differs_only_at(old db.unsent, seen.value.id)
-  claim spares_neighbors(user.id, old db.unsent_row(seen.value.id), db.unsent_row(seen.value.id))
+  claim touches_only(terms.id, old db, db)
+  claim spares_neighbors(user.id, old db.support_for(terms.id), db.support_for(terms.id))
 
   // It's refused if they've taken one back since their screen was drawn. Nothing that a neighbor
-  // pledges or takes back comes into it.
-  spec terms = seen.value
+  // pledges or takes back comes into it, and nor does whether the letter has been sent meanwhile.
   claim succeeds
     == old (db.may_sign(user.id)
-      and not db.sent.has(terms.id)
-      and db.unsent_row(terms.id) is some(shown)
-      and shown.wording == terms.wording
+      and db.awaits(user.id, terms.id, now)
+      and db.wording_of(terms.id) == terms.wording
+      and db.support_for(terms.id) is some(shown)
       and shown.number_of(user.id) == terms.my_number
       and shown.take_backs_by(user.id) == terms.my_take_backs)
 
   (supporter, id) = (access.resident(db, user), seen.value.id)
   access.check_may_pledge(db, supporter)
-  var letter = access.unsent(db, supporter, id)
-  seen.check_unchanged(
-    Terms {
-      id,
-      wording: letter.wording,
-      my_number: letter.number_of(supporter.id),
-      my_take_backs: letter.take_backs_by(supporter.id),
-    },
-    message: "The letter or your pledge has just changed. Read it again, and then pledge.",
-  )
+  edit_support(edit db, supporter, id, now, (wording, edit support) => {
+    seen.check_unchanged(
+      Terms {
+        id,
+        wording,
+        my_number: support.number_of(supporter.id),
+        my_take_backs: support.take_backs_by(supporter.id),
+      },
+      message: "The letter or your pledge has just changed. Read it again, and then pledge.",
+    )
 
-  letter.is_fixed = true
-  letter.pledges[supporter.id] = needed
-  db.put_unsent(id, letter)
+    support.pledges[supporter.id] = needed
+  })
 }
 
 // This is always the cautious thing to do, so it doesn't matter how old their screen is.
-export mutation take_back(user: User, edit db: State, id: Text) {
-  claim if succeeds { db.unsent_row(id)?.number_of(user.id) is none }
-  claim db.unsent.differs_only_at(old db.unsent, id)
-  claim spares_neighbors(user.id, old db.unsent_row(id), db.unsent_row(id))
+export mutation take_back(user: User, edit db: State, now: Now, id: Text) {
+  claim if succeeds { db.support_for(id)?.number_of(user.id) is none }
+  claim touches_only(id, old db, db)
+  claim spares_neighbors(user.id, old db.support_for(id), db.support_for(id))
 
   // It outdates every screen that they had, even if the pledge that they mean hasn't arrived yet.
   claim if succeeds {
-    old db.unsent_row(id) is some(was)
-      and db.unsent_row(id) is some(now)
-      and now.take_backs_by(user.id) > was.take_backs_by(user.id)
+    old db.support_for(id) is some(earlier)
+      and db.support_for(id) is some(later)
+      and later.take_backs_by(user.id) > earlier.take_backs_by(user.id)
   }
 
-  // Nothing stops a resident from backing out before the letter is sent.
-  claim succeeds
-    == old (db.standing_of(user.id) == :resident and db.unsent.has(id) and not db.sent.has(id))
+  // Nothing stops a resident from backing out while their name could still go on the letter.
+  claim succeeds == old (db.standing_of(user.id) == :resident and db.awaits(user.id, id, now))
 
   supporter = access.resident(db, user)
-  var letter = access.unsent(db, supporter, id)
-  letter.pledges.swap_remove(supporter.id)
-  letter.take_backs[supporter.id] = letter.take_backs_by(supporter.id) + 1
-  db.put_unsent(id, letter)
+  edit_support(edit db, supporter, id, now, (_, edit support) => {
+    support.pledges.swap_remove(supporter.id)
+    support.take_backs[supporter.id] = support.take_backs_by(supporter.id) + 1
+  })
+}
+
+fn edit_support(
+  edit db: State,
+  supporter: access.Resident,
+  id: Str,
+  now: Moment,
+  change: fn(Wording, edit Support) fails calls.CallError,
+) {
+  if db.sent.has(id) {
+    var (sent, open) = access.open_letter(db, supporter, id, now)
+    change(sent.wording, edit open.support)
+    db.put_open(id, open)
+  } else {
+    letter = access.unsent(db, supporter, id)
+    var support = letter.support()
+    change(letter.wording, edit support)
+    db.put_unsent(id, letter.with_support(support))
+  }
+}
+
+// No other letter's pledges change, and no name is added by itself.
+spec fn touches_only(id: Str, before: State, after: State) -> Bool {
+  after.unsent.differs_only_at(before.unsent, id)
+    and after.open.differs_only_at(before.open, id)
+    and identical(after.sent, before.sent)
 }
 
 // Everyone else's pledge and take-backs are as they were.
-spec fn spares_neighbors(user_id: Str, was: UnsentLetter?, now: UnsentLetter?) -> Bool {
+spec fn spares_neighbors(user_id: Str, was: Support?, now: Support?) -> Bool {
   earlier = was else return now is none
   later = now else return false
   every id: Text {

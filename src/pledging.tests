@@ -8,24 +8,33 @@ import ./people { id_of, invited, named_steward }
 import ./sending { names_on, send_letter }
 import ./takedowns { taking_down }
 import ./writing { post_letter, wording_of }
-import ./board
+import ./board { gathering_for }
 
 pub fn notice_for(resident: TestClient, id: Str) -> Notice {
   :unsent(notice) = resident.send(Server.board.letter(id)) else panic("it has been sent")
   notice
 }
 
+fn terms_for(supporter: TestClient, id: Str) -> Terms {
+  match supporter.send(Server.board.letter(id)) {
+    :unsent(it) => Terms {
+      id,
+      wording: it.wording,
+      my_number: it.my_number,
+      my_take_backs: it.my_take_backs,
+    }
+    :sent(signed, it) => Terms {
+      id,
+      wording: signed.wording,
+      my_number: it?.my_number,
+      my_take_backs: it?.my_take_backs else 0,
+    }
+  }
+}
+
 // The call that their page would make, if it were up to date.
 pub fn pledging(supporter: TestClient, id: Str, needed: Int) -> ExportCall<()> {
-  notice = notice_for(supporter, id)
-  terms = Terms {
-    id,
-    wording: notice.wording,
-    my_number: notice.my_number,
-    my_take_backs: notice.my_take_backs,
-  }
-
-  Server.pledging.pledge(Seen.of(terms), needed)
+  Server.pledging.pledge(Seen.of(terms_for(supporter, id)), needed)
 }
 
 pub fn make_pledge(supporter: TestClient, id: Str, needed: Int) {
@@ -44,7 +53,13 @@ pub fn supporters(id: Str, numbers: [Int]) -> List<TestClient> {
   clients
 }
 
-fn counts(resident: TestClient, id: Str) -> (Int, Int) {
+// How many have pledged and aren't yet named, and how many could sign now.
+pub fn counts(resident: TestClient, id: Str) -> (Int, Int) {
+  if resident.send(Server.board.letter(id)) is :sent(_, _) {
+    gathering = gathering_for(resident, id) else panic("it has closed")
+    return (gathering.pledged, gathering.ready)
+  }
+
   notice = notice_for(resident, id)
   (notice.pledged, notice.ready)
 }
@@ -210,11 +225,53 @@ test "someone who is removed loses every pledge, even if they're let back in" wi
   })
 }
 
+// ## Once the letter is sent
+
+test "a pledge to an open letter is made, changed and taken back, and adds no name by itself"
+    with scenarios {
+  play(() => {
+    sam = named_steward()
+    id = post_letter(sam)
+    [ann, bo] = supporters(id, [1, 3]) else panic("two were asked for")
+    send_letter(ann, id)
+    expect counts(ann, id) == (1, 0)
+    make_pledge(sam, id, 4)
+    expect counts(ann, id) == (2, 0)
+    make_pledge(sam, id, 3)
+    expect counts(ann, id) == (2, 2) and names_on(ann, id) == ["Ann"]
+    bo.send(Server.pledging.take_back(id))
+    expect counts(ann, id) == (1, 0) and gathering_for(bo, id)?.my_number is none
+  })
+}
+
+test "a sending neither revives a pledge that was taken back, nor stops one from an open screen"
+    with scenarios {
+  play(() => {
+    ((phone, _), (bo, _), (cy, _)) =
+      (invited("Ann"), invited("Bo", lot: "2"), invited("Cy", lot: "3"))
+    (computer, id) = (signed_in("Ann"), post_letter(bo))
+    held_up = pledging(phone, id, 2)
+    make_pledge(computer, id, 2)
+    computer.send(Server.pledging.take_back(id))
+    from_open_screen = pledging(cy, id, 3)
+    make_pledge(bo, id, 1)
+    send_letter(bo, id)
+    kill()
+    start([])
+
+    expect phone.send(held_up) fails e and e.message.contains("Read it again")
+    cy.send(from_open_screen)
+    expect counts(bo, id) == (1, 0)
+    make_pledge(phone, id, 2)
+    expect counts(bo, id) == (2, 2)
+  })
+}
+
 // ## Late pledges, against a plain model
 
 type Who = Int where 0 <= it <= 1
-type SmallNumber = Int where 1 <= it <= 2
-type Step = pledge(Who, SmallNumber) | take_back(Who) | leave_and_return(Who) | restart
+type UnmetNumber = Int where 4 <= it <= 5  // so that Sam's sending names neither of them
+type Step = pledge(Who, UnmetNumber) | take_back(Who) | leave_and_return(Who) | restart | send
 
 // A pledge that's on its way, with how many steps had been taken and what its screen showed.
 data HeldUp { who: Who, steps_taken: Int, shown: Int?, call: ExportCall<()> }
@@ -226,13 +283,13 @@ test "a late pledge counts unless its maker has since taken one back, or has ano
   set_time_limit(2m)
   steps = drawn[..min(drawn.size, 8)]
   play(() => {
-    (sam, names) = (signed_in("admin"), ["Ann", "Bo"])
+    (sam, names) = (named_steward(), ["Ann", "Bo"])
     id = post_letter(sam)
     var clients = names.map(name => invited(name).0), numbers: List<Int?> = [none, none]
     var held = List<HeldUp>()
     for steps_taken, step in steps {
       for who in 0..2 {
-        call = pledging(clients[who], id, 3)
+        call = pledging(clients[who], id, 6)
         held.push(HeldUp { who, steps_taken, shown: numbers[who], call })
       }
 
@@ -257,6 +314,11 @@ test "a late pledge counts unless its maker has since taken one back, or has ano
           kill()
           start([])
         }
+        :send => {
+          if names_on(sam, id) is not none { continue }
+          make_pledge(sam, id, 1)
+          send_letter(sam, id)
+        }
       }
     }
 
@@ -265,10 +327,10 @@ test "a late pledge counts unless its maker has since taken one back, or has ano
         expect clients[late.who].send(late.call) fails e and e.message.contains("Read it again")
       } else {
         clients[late.who].send(late.call)
-        numbers[late.who] = 3
+        numbers[late.who] = 6
       }
 
-      expect notice_for(clients[late.who], id).my_number == numbers[late.who]
+      expect terms_for(clients[late.who], id).my_number == numbers[late.who]
     }
   })
 }

@@ -260,8 +260,8 @@ type Answer = done | posted(id: Text) | reworded(Wording)
 
 fn answer_to(mutation: Mutation, edit db: State, edit tx: Tx, user: User, form: Form) -> Answer {
   match mutation {
-    :pledge => pledging.pledge(user, edit db, form.terms, form.needed)
-    :take_back => pledging.take_back(user, edit db, form.id)
+    :pledge => pledging.pledge(user, edit db, form.now, form.terms, form.needed)
+    :take_back => pledging.take_back(user, edit db, form.now, form.id)
     :send => sending.send(user, edit db, edit tx, form.readiness)
     :write => threads.write(user, edit db, edit tx, form.id, form.text, form.with_name)
     :settle => threads.settle(user, edit db, form.now, form.position)
@@ -273,8 +273,8 @@ fn answer_to(mutation: Mutation, edit db: State, edit tx: Tx, user: User, form: 
   :done
 }
 
-// Whatever the unsent letters are, the owner gets the same answer or refusal from a mutation, and
-// it leaves the same rows for them to read.
+// Whatever the unsent letters and the pledges to sent ones are, the owner gets the same answer or
+// refusal from a mutation, and it leaves the same rows for them to read.
 pub fn owner_learns_nothing_by_trying(
   edit db: State,
   take other: State,
@@ -305,6 +305,7 @@ fn ends_alike(
 ) -> ProofOnly<Bool> {
   (first_answer, first) = dry_run(mutation, copy db, copy tx, user, form)
   db.unsent = take other.unsent
+  db.open = take other.open
   db.takedowns = take other.takedowns
   (second_answer, second) = dry_run(mutation, copy db, copy tx, user, form)
   proof_only(

@@ -68,15 +68,16 @@ test "a Send from an old screen is refused once the group has changed" with scen
   })
 }
 
-test "a letter that has gone can't be signed, unsigned or sent again" with scenarios {
+test "a letter that has gone can't be signed twice, unsigned or sent again" with scenarios {
   play(() => {
     sam = signed_in("admin")
     id = post_letter(sam)
     [ann, bo] = supporters(id, [2, 2]) else panic("two were asked for")
     (late_pledge, late_send) = (pledging(sam, id, 1), sending(bo, id))
     send_letter(ann, id)
-    for call in [late_pledge, late_send, Server.pledging.take_back(id)] {
-      expect bo.send(call) fails e and e.message == "This letter has already been sent."
+    expect bo.send(late_send) fails e and e.message == "This letter has already been sent."
+    for call in [late_pledge, Server.pledging.take_back(id)] {
+      expect bo.send(call) fails e and e.message == "Your name is already on this letter."
     }
 
     sam.send(Server.people.set_removed(id_of(sam, "bo"), true))

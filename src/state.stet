@@ -6,7 +6,7 @@ import server/private_rows { Private }
 import server/saved_state
 import server/store
 import ./allowance { Addition, Spent }
-import ./letter { OpenLetter, SentLetter, Signature, Takedown, UnsentLetter }
+import ./letter { OpenLetter, SentLetter, Signature, Support, Takedown, UnsentLetter, Wording }
 import ./message { Message }
 import ./roles { Role }
 import ./roll { Person, Standing }
@@ -72,6 +72,21 @@ pub spec fn State.open_row(self, id: Str) -> OpenLetter? { opened(@open.row(id))
 
 pub spec fn State.is_open(self, id: Str, now: Moment) -> Bool {
   @sent.has(id) and @open_row(id) is some(letter) and now < letter.closes_at
+}
+
+// These two follow a letter from before its sending to after.
+pub spec fn State.wording_of(self, id: Str) -> Wording? {
+  if @sent.has(id) { @sent.row(id)?.wording } else { @unsent_row(id)?.wording }
+}
+
+pub spec fn State.support_for(self, id: Str) -> Support? {
+  if @sent.has(id) { @open_row(id)?.support } else { @unsent_row(id)?.support() }
+}
+
+// It's unsent, or else it's open and they haven't signed it.
+pub spec fn State.awaits(self, person_id: Str, id: Str, now: Moment) -> Bool {
+  sent = @sent.row(id) else return @unsent.has(id)
+  @is_open(id, now) and not sent.signatures.has(person_id)
 }
 
 // A pledge by someone who has left, or has no name, would swell the counts, and its group couldn't
