@@ -197,6 +197,14 @@ pub fn open_letter(
   fail calls.invalid("This letter has closed, and takes no more pledges or names.")
 }
 
+pub fn check_may_add(adder: Resident, group: Pledges) {
+  claim succeeds == group.has(adder.id)
+
+  if not group.has(adder.id) {
+    fail calls.forbidden("Only someone whose number is met can add names to this letter.")
+  }
+}
+
 pub fn gathering(db: State, user: User, id: Str, now: Moment) -> Gathering? {
   // Only residents are shown it, and only until the letter closes, whether or not it's erased yet.
   claim (result is not none) == (db.standing_of(user.id) == :resident and db.is_open(id, now))

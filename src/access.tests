@@ -7,7 +7,7 @@ import ./letter { Topic, Wording }
 import ./main { play }
 import ./people { invited, named_steward }
 import ./pledging { make_pledge, pledging, supporters }
-import ./sending { send_letter, sending }
+import ./sending { add_names_to, adding, Addition, send_letter, sending, sent_alone }
 import ./takedowns { taking_down }
 import ./threads { Matter, sent_matter, settling }
 import ./writing { post_letter, wording_of }
@@ -33,6 +33,8 @@ const only_when_signed_in = """
 // This is called for each of two residents, on one server.
 fn set_up_people(name: Str) -> Customer {
   ((resident, _), signed_out, steward) = (invited(name), joined("old-{name}"), signed_in("admin"))
+  (early, _) = invited("early-{name}")
+  (joined_late, to_join) = (sent_alone(early), sent_alone(early))
   expect signed_out.post("/_calls/sign_out", "").status() == 204
   (leaver, leaver_id) = invited("left-{name}")
   steward.send(Server.people.set_role(leaver_id, :steward))
@@ -52,6 +54,8 @@ fn set_up_people(name: Str) -> Customer {
   send_letter(resident, gone)
   resident.send(Server.threads.write(gone, "A message by {name}", true))
   resident.send(settling(gone, 1))
+  for id in [copy joined_late, to_join] { make_pledge(resident, id, 2) }
+  add_names_to(resident, joined_late)
   steward.send(taking_down(post_letter(resident)))
   Customer {
     people: [resident],
@@ -154,6 +158,65 @@ test "the owner can't tell that a sent letter had a pledge that wasn't met" with
   })
 }
 
+test "the owner can't tell that an open letter has a pledge waiting" with scenarios {
+  set_time_limit(5m)
+  two_worlds.run(play, worlds => {
+    ((ann, _), (bo, _), (gil, _)) = (invited("ann"), invited("bo"), invited("gil", :owner))
+    id = sent_alone(ann)
+    by_bo = pledging(bo, id, 2)
+    _ = worlds.secretly(owner: bo, outsiders: [copy gil], () => bo.post_call(by_bo))
+    _ = gil.post_call(by_bo)
+    _ = gil.post_call(adding(Addition { id, added: 1, total: 2, waiting: 0 }))
+  })
+}
+
+test "not even a signer or a steward can tell whose pledge is waiting on an open letter"
+    with scenarios {
+  set_time_limit(5m)
+  two_worlds.run(play, worlds => {
+    ((ann, _), (bo, _), (cy, _), sam) =
+      (invited("ann"), invited("bo"), invited("cy"), named_steward())
+    id = sent_alone(cy)
+    (by_ann, by_bo) = (pledging(ann, id, 5), pledging(bo, id, 9))
+    _ = worlds.secretly_either(
+      owner: ann,
+      outsiders: [cy, copy sam],
+      () => ann.post_call(by_ann),
+      () => bo.post_call(by_bo),
+    )
+
+    make_pledge(sam, id, 2)
+    add_names_to(sam, id)
+    for letter_id in [id, post_letter(sam)] { _ = sam.post_call(taking_down(letter_id)) }
+  })
+}
+
+test "nobody else can tell which of the new signers added the names" with scenarios {
+  set_time_limit(5m)
+  two_worlds.run(play, worlds => {
+    (sam, (gil, _)) = (named_steward(), invited("gil", :owner))
+    id = sent_alone(sam)
+    [ann, bo] = supporters(id, [3, 3]) else panic("two were asked for")
+    (call, other) = (adding(Addition { id, added: 2, total: 3, waiting: 0 }), post_letter(sam))
+
+    // As in `speak_up`, the pledge lets Ann tell the two worlds apart.
+    _ = worlds.secretly_either(
+      owner: ann,
+      outsiders: [gil, copy sam],
+      () => {
+        make_pledge(ann, other, 5)
+        ann.post_call(call)
+      },
+      () => {
+        make_pledge(bo, other, 5)
+        bo.post_call(call)
+      },
+    )
+
+    for letter_id in [id, post_letter(sam)] { _ = sam.post_call(taking_down(letter_id)) }
+  })
+}
+
 test "a neighbor who didn't sign can't tell what happens in the thread" with scenarios {
   set_time_limit(5m)
   two_worlds.run(play, worlds => {
@@ -181,6 +244,8 @@ test "the owner can't tell which signer sent a letter, or wrote without a name" 
       () => speak_up(ann, id, other),
       () => speak_up(bo, id, other),
     )
+
+    _ = gil.post_call(adding(Addition { id, added: 1, total: 3, waiting: 0 }))
   })
 }
 

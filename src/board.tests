@@ -9,9 +9,9 @@ import ./message { MessageText }
 import ./people { id_of, invited, named_steward }
 import ./pledging { make_pledge, supporters, Terms }
 import ./secrecy { Mutation }
-import ./sending { Readiness, send_letter }
+import ./sending { Addition, Readiness, send_letter }
 import ./threads { Matter, sent_matter, settling }
-import ./writing { post_letter }
+import ./writing { post_letter, wording_of }
 import ./reset
 
 // What they're shown of a sent letter's pledges, which the board and the letter have to agree on.
@@ -136,6 +136,18 @@ fn try_to_add(flooder: TestClient, mutation: Mutation, thread_id: Str, round: In
       terms = Terms { id, wording, my_number: none, my_take_backs: 0 }
       flooder.send(Server.pledging.pledge(Seen.of(terms), 1))
       _ = flooder.post_call(Server.sending.send(Seen.of(Readiness { id, signers: 1, left_out: 0 })))
+    }
+    :add_names => {
+      terms = Terms {
+        id: thread_id,
+        wording: wording_of("Potholes"),
+        my_number: none,
+        my_take_backs: 0,
+      }
+
+      _ = flooder.post_call(Server.pledging.pledge(Seen.of(terms), 1))
+      addition = Addition { id: thread_id, added: 1, total: 3 + round, waiting: 1 }
+      _ = flooder.post_call(Server.sending.add_names(Seen.of(addition)))
     }
     :write => {
       words = MessageText.of(text) else panic("it fits")

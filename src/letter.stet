@@ -70,8 +70,14 @@ pub data OpenLetter { closes_at: Moment, support: Support }
 
 pub data Signature { name: Name, lot: Lot }
 
-// The signatures are by account id. Nothing here says who wrote the letter or who sent it.
-pub data SentLetter { wording: Wording, sent_at: Moment, signatures: Map<Text, Signature> }
+// The signatures are by account id. Nothing here says who wrote the letter, who sent it or who
+// added names.
+pub data SentLetter {
+  wording: Wording,
+  sent_at: Moment,
+  signatures: Map<Text, Signature>,
+  last_added_at: Moment? = none,
+}
 
 pub type Reason = Text
   where not it.is_blank() and it.char_count() <= 200, "Give a reason of up to 200 characters."

@@ -15,6 +15,8 @@ pub table Event  | subject: Str {
   letter_went    | "A letter that you pledged to has been sent, with your name"
   signers_wrote  | "Residents have written about their letter"
   owner_wrote    | "The owner has answered a letter that you signed"
+  names_arrived  | "Names have been added to a letter from residents"
+  name_added     | "Your name has been added to a letter that you pledged to"
 }
 
 Event is Json { is_saved = true }
@@ -42,7 +44,7 @@ pub fn tell_signers(db: State, edit tx: Tx, letter_id: Str, event: Event) {
 }
 
 // Mail is only about a letter that has been sent, and only for the owner and its signers.
-fn tell(db: State, edit tx: Tx, person_ids: [Text], letter_id: Str, event: Event) {
+pub fn tell(db: State, edit tx: Tx, person_ids: [Text], letter_id: Str, event: Event) {
   proved require db.sent.row(letter_id) is some(letter)
     and every id in person_ids { letter.signatures.has(id) or db.standing_of(id) == :owner }
 

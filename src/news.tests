@@ -11,9 +11,9 @@ import ./threads { Matter, sent_matter }
 import ./writing { post_letter }
 
 // Lists a name for each mail that has gone to them.
-fn mailed(since: Checkpoint) -> List<Text> {
+pub fn mailed(since: Checkpoint) -> List<Text> {
   wait(1m)
-  names: List<Text> = ["admin", "ann", "bo", "cy", "gil", "wyn"]
+  names: List<Text> = ["admin", "ann", "bo", "cy", "di", "ed", "flo", "gil", "wyn"]
   names.flat_map(name => since.outgoing_calls("MAIL {name}@example.com").map(_ => copy name))
 }
 
@@ -57,11 +57,11 @@ test "a message is announced to the other side, but not to someone who was remov
 
 // ## A steward's changes
 
-fn last_mail(name: Str, since: Checkpoint) -> Text {
+pub fn last_mail(name: Str, since: Checkpoint) -> Text {
   copy last_as_reply(since.outgoing_calls("MAIL {name}@example.com")).body
 }
 
-fn correct(steward: TestClient, id: Str, was: (Str, Str), now: (Str, Str)) {
+pub fn correct(steward: TestClient, id: Str, was: (Str, Str), now: (Str, Str)) {
   change = Edit.of(Details { name: was.0, lot: was.1 }, Details { name: now.0, lot: now.1 })
   _ = steward.send(Server.people.correct(id, change))
 }

@@ -109,23 +109,38 @@ pub fn keeps_closing_time(was: OpenLetter?, now: OpenLetter?, time: Moment) -> B
   later.closes_at == earlier.closes_at
 }
 
-// ## Sending
+// ## Signing
+
+pub fn only_gains_names(was: SentLetter?, now: SentLetter?, time: Moment) -> Bool {
+  earlier = was else return now?.last_added_at is none
+  later = now else return false
+  (later.wording, later.sent_at) == (earlier.wording, earlier.sent_at)
+    and earlier.signatures.all((id, signature) => later.signatures.get(id) == signature)
+    and later.signatures.size > earlier.signatures.size
+    and later.last_added_at == time
+}
 
 // This is the harm that must never happen, so it doesn't rely on how the group was found.
-pub fn meets_conditions(unsent: UnsentLetter?, sent: SentLetter?, before: State) -> Bool {
-  pledged = unsent else return false
-  letter = sent else return false
+pub fn meets_conditions(
+  pledged: Support?,
+  was: SentLetter?,
+  now: SentLetter?,
+  before: State,
+) -> Bool {
+  support = pledged else return false
+  letter = now else return false
   letter.signatures.all((id, signature) => {
-    pledged.pledges.get(id) is some(needed)
-      and needed <= letter.signatures.size
-      and before.signature_of(id) == signature
+    is_signer(was, id)
+      or (support.pledges.get(id) is some(needed)
+        and needed <= letter.signatures.size
+        and before.signature_of(id) == signature)
   })
 }
 
 // A signature that names nobody would leave the others with less company than they asked for.
-pub fn names_every_signer(sent: SentLetter?) -> Bool {
-  letter = sent else return false
-  letter.signatures.all((_, signature) => signature.name != placeholder_name)
+pub fn names_every_signer(was: SentLetter?, now: SentLetter?) -> Bool {
+  letter = now else return false
+  letter.signatures.all((id, signature) => is_signer(was, id) or signature.name != placeholder_name)
 }
 
 pub fn is_sent_by_group(unsent: UnsentLetter?, sent: SentLetter?, sender_id: Str) -> Bool {
@@ -134,6 +149,27 @@ pub fn is_sent_by_group(unsent: UnsentLetter?, sent: SentLetter?, sender_id: Str
   letter.wording == pledged.wording
     and letter.signatures.size == groups.largest_size(pledged.pledges)
     and letter.signatures.has(sender_id)
+}
+
+pub fn is_added_by_group(
+  open: OpenLetter?,
+  was: SentLetter?,
+  now: SentLetter?,
+  adder_id: Str,
+  time: Moment,
+) -> Bool {
+  pledged = open else return false
+  earlier = was else return false
+  later = now else return false
+  named = earlier.signatures.size
+  time < pledged.closes_at
+    and later.signatures.size == named + groups.largest_size(pledged.support.pledges, named)
+    and later.signatures.has(adder_id)
+    and not earlier.signatures.has(adder_id)
+}
+
+pub fn has_no_pledge_by_signer(open: OpenLetter?, sent: SentLetter?) -> Bool {
+  pledges_to(open?.support).all((id, _) => not is_signer(sent, id))
 }
 
 // ## Threads

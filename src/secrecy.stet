@@ -234,6 +234,7 @@ pub fn neighbor_learns_only_counts_after_sending(
 pub table Mutation | route: Str {
   pledge           | "pledging/pledge"
   take_back        | "pledging/take_back"
+  add_names        | "sending/add_names"
   send             | "sending/send"
   write            | "threads/write"
   settle           | "threads/settle"
@@ -249,6 +250,7 @@ data Form {
   terms: Seen<pledging.Terms>,
   needed: groups.Needed,
   readiness: Seen<sending.Readiness>,
+  addition: Seen<sending.Addition>,
   text: MessageText,
   with_name: Bool,
   position: Seen<threads.Position>,
@@ -262,6 +264,7 @@ fn answer_to(mutation: Mutation, edit db: State, edit tx: Tx, user: User, form: 
   match mutation {
     :pledge => pledging.pledge(user, edit db, form.now, form.terms, form.needed)
     :take_back => pledging.take_back(user, edit db, form.now, form.id)
+    :add_names => sending.add_names(user, edit db, edit tx, form.addition)
     :send => sending.send(user, edit db, edit tx, form.readiness)
     :write => threads.write(user, edit db, edit tx, form.id, form.text, form.with_name)
     :settle => threads.settle(user, edit db, form.now, form.position)

@@ -1,4 +1,4 @@
-// Sending a letter, which is when its first names appear.
+// Sending a letter, and adding names to it while it's open. Names appear at no other time.
 import calls { Seen }
 import server/backend { Tx, User }
 import ../share/groups { Pledges }
@@ -38,7 +38,7 @@ export mutation send(user: User, edit db: State, edit tx: Tx, seen: Seen<Readine
     message: "The pledges have just changed, so nothing was sent. Check the count, and try again.",
   )
 
-  signatures = signatures_of(db, group)
+  signatures = with_signatures(db, Map(), group)
   db.sent.insert(id, SentLetter { wording: letter.wording, sent_at: tx.now, signatures })
   db.add_open(id, OpenLetter {
     closes_at: tx.now + open_for,
@@ -50,21 +50,75 @@ export mutation send(user: User, edit db: State, edit tx: Tx, seen: Seen<Readine
   news.tell_signers(db, edit tx, id, :letter_went)
 }
 
-// Saved rows are always valid, so `signatures_of` finds a name for everyone in the group.
-pub proof fn whole_group_can_sign(db: State, id: Str, letter: UnsentLetter) {
-  require db.is_valid() and db.unsent_row(id) == some(letter)
-  claim every signer_id, _ in groups.largest_group(letter.pledges) {
-    db.signature_of(signer_id) is not none
+// What whoever adds names was told would happen.
+pub data Addition { id: Text, added: Int, total: Int, waiting: Int }
+
+export mutation add_names(user: User, edit db: State, edit tx: Tx, seen: Seen<Addition>) {
+  // Anyone in the group can add its names while the letter is open, unless a count has changed.
+  // Nobody else can.
+  spec asked = seen.value
+  claim succeeds
+    == old (db.standing_of(user.id) == :resident
+      and db.awaits(user.id, asked.id, tx.now)
+      and db.sent.row(asked.id) is some(signed)
+      and db.open_row(asked.id) is some(pledged)
+      and groups.largest_group(pledged.support.pledges, signed.signatures.size).has(user.id)
+      and asked.added == groups.largest_size(pledged.support.pledges, signed.signatures.size)
+      and asked.total == signed.signatures.size + asked.added
+      and asked.added + asked.waiting == pledged.support.pledges.size)
+
+  // It then has as many names as they were told, and its thread is left alone.
+  claim if succeeds { db.sent.row(asked.id)?.signatures.size == asked.total }
+  claim identical(db.messages, old db.messages)
+
+  (adder, id) = (access.resident(db, user), seen.value.id)
+  var (letter, open) = access.open_letter(db, adder, id, tx.now)
+  group = groups.largest_group(open.support.pledges, letter.signatures.size)
+  access.check_may_add(adder, group)
+  seen.check_unchanged(
+    Addition {
+      id,
+      added: group.size,
+      total: letter.signatures.size + group.size,
+      waiting: open.support.pledges.size - group.size,
+    },
+    message: "The pledges have just changed, so no names were added. Check the counts, and try again.",
+  )
+
+  letter.signatures = with_signatures(db, letter.signatures, group)
+  letter.last_added_at = tx.now
+  db.sent.put(id, letter)
+  db.put_open(id, OpenLetter { ..open, support: without(open.support, group) })
+  news.tell_owners(db, edit tx, id, :names_arrived)
+  news.tell(db, edit tx, group.keys(), id, :name_added)
+}
+
+// Saved rows are always valid, so `with_signatures` finds a name for everyone in the group, and
+// none of them has signed already.
+pub proof fn whole_group_can_sign(db: State, id: Str, support: Support, named: Size) {
+  require db.is_valid() and db.support_for(id) == some(support)
+  claim every signer_id, _ in groups.largest_group(support.pledges, named) {
+    db.signature_of(signer_id) is not none and db.sent.row(id)?.signatures.has(signer_id) != true
   }
 }
 
-fn signatures_of(db: State, group: Pledges) -> Map<Text, Signature> {
-  claim result.size == group.size
-  claim every id: Text { result.has(id) == group.has(id) }
-  claim every id, signature in result { db.signature_of(id) == signature }
+fn with_signatures(
+  db: State,
+  take earlier: Map<Text, Signature>,
+  group: Pledges,
+) -> Map<Text, Signature> {
+  claim result.size == earlier.size + group.size
+  claim every id: Text {
+    if group.has(id) {
+      not earlier.has(id) and result.has(id) and result.get(id) == db.signature_of(id)
+    } else {
+      result.get(id) == earlier.get(id)
+    }
+  }
 
-  var signatures = Map<Text, Signature>()
+  var signatures = earlier
   for id, _ in group {
+    if signatures.has(id) { panic("a signer has no pledge") }
     signatures[id] = db.signature_of(id) else panic("whoever has a pledge may sign")
   }
 

@@ -1,12 +1,13 @@
 import calls { ExportCall }
 import tasks
 import test_tabs { css }
-import server/scenarios { TestClient, anonymous, becomes_true, wait }
+import server/scenarios { TestClient, anonymous, becomes_true, checkpoint, wait }
 import ./account { joined, signed_in }
-import ./board
+import ./board { gathering_for }
 import ./main { play }
+import ./news { last_mail, mailed }
 import ./people { id_of, invited }
-import ./pledging { make_pledge, notice_for, pledging, supporters }
+import ./pledging { counts, make_pledge, notice_for, pledging, supporters }
 import ./writing { post_letter, wording_of }
 
 // The call that their page would make, if it were up to date.
@@ -17,6 +18,25 @@ pub fn sending(sender: TestClient, id: Str) -> ExportCall<()> {
 }
 
 pub fn send_letter(sender: TestClient, id: Str) { sender.send(sending(sender, id)) }
+
+// Returns the id of a letter that they've posted, and sent with only their name.
+pub fn sent_alone(sender: TestClient) -> Text {
+  id = post_letter(sender)
+  make_pledge(sender, id, 1)
+  send_letter(sender, id)
+  id
+}
+
+// What their page would ask them to confirm before adding names, if it were up to date.
+pub fn addition_for(adder: TestClient, id: Str) -> Addition {
+  :sent(signed, some(gathering)) = adder.send(Server.board.letter(id)) else panic("it isn't open")
+  added = gathering.ready
+  Addition { id, added, total: signed.signatures.size + added, waiting: gathering.pledged - added }
+}
+
+pub fn adding(addition: Addition) -> ExportCall<()> { Server.sending.add_names(Seen.of(addition)) }
+
+pub fn add_names_to(adder: TestClient, id: Str) { adder.send(adding(addition_for(adder, id))) }
 
 // The names on a letter, or none if it hasn't been sent.
 pub fn names_on(reader: TestClient, id: Str) -> List<Text>? {
@@ -146,6 +166,42 @@ test "a letter is sent once, even if the server crashes or its disk fails" with 
     _ = simulate(() => same_call.post_call(call))
     same_call.send(call)
     expect names_on(ann, id) == ["Ann", "Bo"] and ann.send(Server.board.all()).unsent.is_empty()
+  })
+}
+
+// ## Adding names
+
+test "those who waited are added together, and only they and the owner are mailed" with scenarios {
+  play(() => {
+    (id, (gil, _)) = (post_letter(signed_in("admin")), invited("gil", :owner))
+    [ann, bo, _, _] = supporters(id, [5, 2, 5, 2]) else panic("four were asked for")
+    (_, (flo, _)) = (invited("Ed", lot: "5"), invited("Flo", lot: "6"))
+    make_pledge(flo, id, 9)
+    send_letter(bo, id)
+    expect names_on(gil, id) == ["Bo", "Di"] and counts(ann, id) == (3, 0)
+
+    wait(24h)
+    since = checkpoint()
+    make_pledge(signed_in("Ed"), id, 4)
+    expect counts(ann, id) == (4, 3)
+    asked = addition_for(ann, id)
+    expect asked == Addition { id, added: 3, total: 5, waiting: 1 }
+    expect flo.send(adding(asked)) fails e and e.message.contains("whose number is met")
+    expect bo.send(adding(asked)) fails e and e.message == "Your name is already on this letter."
+    expect gil.send(adding(asked)) fails e and e.message == "Only residents can do that."
+    expect mailed(since) == []
+
+    ann.send(adding(asked))
+    expect names_on(gil, id) == ["Ann", "Bo", "Cy", "Di", "Ed"]
+    expect counts(ann, id) == (1, 0) and gathering_for(flo, id)?.my_number == 9
+    expect mailed(since) == ["ann", "cy", "ed", "gil"]
+    expect last_mail("gil", since).lines() == [
+      "Names have been added to a letter from residents. Sign in to read it:",
+      "",
+      "https://app.example/letters/{id}",
+    ]
+    expect last_mail("cy", since).lines()[0]
+      == "Your name has been added to a letter that you pledged to. Sign in to read it:"
   })
 }
 

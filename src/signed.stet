@@ -7,6 +7,7 @@ pub data SignedLetter {
   key id: Text,
   wording: Wording,
   sent_at: Moment,
+  last_added_at: Moment?,
   signatures: List<Signature>,
   is_signed_by_me: Bool,
   status: Status?,  // none for someone who isn't part of its thread
@@ -21,7 +22,7 @@ pub fn SignedLetter.new(
   // Showing only some of the names would leave the rest with less company than they asked for.
   claim is_permutation(result.signatures, letter.signatures.values())
 
-  // They're saved in the order of their pledges, which would show who went first.
+  // They're saved in the order that they came in, which would show who went first.
   claim every i in 1..result.signatures.size {
     sort_key(result.signatures[i - 1]) <= sort_key(result.signatures[i])
   }
@@ -31,6 +32,7 @@ pub fn SignedLetter.new(
     id,
     wording: letter.wording,
     sent_at: letter.sent_at,
+    last_added_at: letter.last_added_at,
     signatures,
     is_signed_by_me: letter.signatures.has(reader_id),
     status,

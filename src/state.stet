@@ -89,9 +89,16 @@ pub spec fn State.awaits(self, person_id: Str, id: Str, now: Moment) -> Bool {
   @is_open(id, now) and not sent.signatures.has(person_id)
 }
 
-// A pledge by someone who has left, or has no name, would swell the counts, and its group couldn't
-// sign.
+// A pledge by someone who has left, has no name or has signed already would swell the counts, and
+// its group couldn't sign.
 pub spec fn State.is_valid(self) -> Bool {
+  @may_all_sign() and every letter_id: Text, person_id: Text {
+    @open_row(letter_id)?.support.number_of(person_id) is none
+      or @sent.row(letter_id)?.signatures.has(person_id) != true
+  }
+}
+
+spec fn State.may_all_sign(self) -> Bool {
   every letter_id: Text, person_id: Text {
     if @unsent_row(letter_id)?.number_of(person_id) is not none
         or @open_row(letter_id)?.support.number_of(person_id) is not none {
@@ -268,13 +275,8 @@ pub State is saved_state.Stored {
     // A row that's new here carries on from the unsent letter's.
     kept_support = tx.keeps_rule(
       "neighbors' pledges and take-backs are kept from a letter's sending until it closes",
-      open.all_changes(before.open, (id, was, now) => {
-        earlier = if was is none {
-          opened(before.unsent.get(id))?.support()
-        } else {
-          opened(was)?.support
-        }
-
+      open.all_changes(before.open, (id, _, now) => {
+        earlier = support_in(before, id)
         now is none
           or (rules.respects_pledges(earlier, opened(now)?.support, id, tx.user_id, after)
             and rules.keeps_take_backs(earlier, opened(now)?.support, tx.user_id))
@@ -297,32 +299,44 @@ pub State is saved_state.Stored {
     )
     proved require kept_open
 
-    kept_sent =
-      tx.keeps_rule("a sent letter never changes", sent.all_old_rows(before.sent, _ => false))
+    kept_sent = tx.keeps_rule(
+      "a sent letter never changes, except to gain names",
+      sent.all_changes(before.sent, (_, was, now) => rules.only_gains_names(was, now, tx.now)),
+    )
     proved require kept_sent
 
     kept_names = tx.keeps_rule(
       "every signer of a letter is named",
-      sent.all_changes(before.sent, (_, _, now) => rules.names_every_signer(now)),
+      sent.all_changes(before.sent, (_, was, now) => rules.names_every_signer(was, now)),
     )
     proved require kept_names
 
     kept_conditions = tx.keeps_rule(
       "a name appears only among as many signers as that person asked for",
-      sent.all_changes(before.sent, (id, _, now) => {
-        rules.meets_conditions(opened(before.unsent.get(id)), now, before)
+      sent.all_changes(before.sent, (id, was, now) => {
+        rules.meets_conditions(support_in(before, id), was, now, before)
       }),
     )
     proved require kept_conditions
 
     kept_sending = tx.keeps_rule(
       "one of the largest group sends a letter, word for word and with all their names",
-      sent.all_changes(before.sent, (id, _, now) => {
-        not unsent.has(id)
-          and rules.is_sent_by_group(opened(before.unsent.get(id)), now, tx.user_id)
+      sent.all_changes(before.sent, (id, was, now) => {
+        was is not none
+          or (not unsent.has(id)
+            and rules.is_sent_by_group(opened(before.unsent.get(id)), now, tx.user_id))
       }),
     )
     proved require kept_sending
+
+    kept_adding = tx.keeps_rule(
+      "one of the largest group adds all their names, and only while the letter is open",
+      sent.all_changes(before.sent, (id, was, now) => {
+        was is none
+          or rules.is_added_by_group(opened(before.open.get(id)), was, now, tx.user_id, tx.now)
+      }),
+    )
+    proved require kept_adding
 
     kept_takedowns = tx.keeps_rule(
       "only a steward takes a letter down, and that stays on record under their name",
@@ -356,7 +370,7 @@ pub State is saved_state.Stored {
   // These are true of the rows themselves. A release also tests them on the rows that it starts
   // with, such as a backup's.
   fn invariants(before: State, after: State, edit checks: saved_state.Checks) {
-    State { people, unsent, open, .. } = after
+    State { people, unsent, sent, open, .. } = after
 
     // It's enough to read the letters that changed, unless someone can no longer sign or this is a
     // start.
@@ -377,15 +391,33 @@ pub State is saved_state.Stored {
 
     checks.guard_rule("every pledge is a current resident's, who has a name", only_signers)
 
+    checks.guard_rule(
+      "a signer's number is erased",
+      open.all_changes(before.open, (id, _, _) => is_free_of_signers(after, id))
+        and sent.all_changes(before.sent, (id, _, _) => is_free_of_signers(after, id)),
+    )
+
     // So the proofs may count on valid rows, whichever release saved them.
-    prove if only_signers and before.people.size() == 0 { after.is_valid() }
+    prove if only_signers and before.people.size() == 0 { after.may_all_sign() }
     proved require if before.is_valid() and checks.have_passed() { after.is_valid() }
   }
 }
 
+fn support_in(db: State, id: Str) -> Support? {
+  if db.sent.has(id) {
+    opened(db.open.get(id))?.support
+  } else {
+    opened(db.unsent.get(id))?.support()
+  }
+}
+
+fn is_free_of_signers(db: State, id: Str) -> Bool {
+  rules.has_no_pledge_by_signer(opened(db.open.get(id)), db.sent.get(id))
+}
+
 // These three read every letter, so they're kept for rare changes.
 fn may_all_supporters_sign(db: State) -> Bool {
-  claim result == db.is_valid()
+  claim result == db.may_all_sign()
 
   db.unsent.all().keys().all(id => rules.has_only_signers(opened(db.unsent.get(id))?.support(), db))
     and db.open.all().keys().all(id => rules.has_only_signers(opened(db.open.get(id))?.support, db))

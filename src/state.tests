@@ -311,17 +311,87 @@ test "one of the largest group sends a letter, word for word and with all their 
   expect broken_in(before, "bo", db => force_send(edit db, ["ann", "bo"])) == rule
 }
 
-test "a sent letter never changes" {
+test "a sent letter never changes, except to gain names" {
   var before = sample_state()
   force_send(edit before, ["ann", "bo"])
   user_id = each("ann", "sam", "gil")
-  rule = "a sent letter never changes"
+  rule = "a sent letter never changes, except to gain names"
   expect broken_in(before, user_id, db => db.sent.remove("water")) == rule
   expect broken_in(
     before,
     user_id,
     db => _ = db.sent.update("water", it => _ = it.signatures.swap_remove("ann")),
   ) == rule
+}
+
+// Ann and Bo have signed. Cy and Sam could be added together, and Di would still wait.
+fn ready_to_add() -> State {
+  var sample = sent_state()
+  set_side(edit sample, "di", :resident)
+  edit_open(edit sample, it => {
+    it.support.pledges["sam"] = 3
+    it.support.pledges["di"] = 9
+  })
+
+  sample
+}
+
+// Adds these names, without any of the mutation's checks.
+fn force_add(edit db: State, signer_ids: [Str], after_sending: Duration = 0s) {
+  for id in signer_ids {
+    _ = db.sent.update("water", it => {
+      it.signatures[id] = Signature { name: id, lot: "1" }
+      it.last_added_at = Moment.epoch() + after_sending
+    })
+
+    edit_open(edit db, it => _ = it.support.pledges.swap_remove(id))
+  }
+}
+
+test "adding names changes nothing else about a letter" {
+  harm = each(0..5)
+  expect broken_in(ready_to_add(), "cy", db => {
+    force_add(edit db, ["cy", "sam"])
+    _ = db.sent.update("water", it => match harm {
+      0 => it.wording.body = "Or else."
+      1 => it.sent_at += 1h
+      2 => it.signatures["bo"].lot = "2"
+      3 => _ = it.signatures.swap_remove("bo")
+      else => it.last_added_at = none
+    })
+  }) == "a sent letter never changes, except to gain names"
+}
+
+test "a name is added only by a standing pledge whose number is then met" {
+  rule = "a name appears only among as many signers as that person asked for"
+  expect broken_in(ready_to_add(), "cy", db => force_add(edit db, ["cy", "sam"])) == ""
+  expect broken_in(ready_to_add(), "cy", db => force_add(edit db, ["cy"])) == rule
+  expect broken_in(ready_to_add(), "cy", db => force_add(edit db, ["cy", "sam", "di"])) == rule
+  expect broken_in(sent_state(), each("cy", "sam"), db => force_add(edit db, ["cy", "sam"])) == rule
+}
+
+test "one of the largest group adds all their names, and only while the letter is open" {
+  rule = "one of the largest group adds all their names, and only while the letter is open"
+  outsider = each("ann", "di", "gil", "")
+  expect broken_in(ready_to_add(), outsider, db => force_add(edit db, ["cy", "sam"])) == rule
+  expect broken_in(ready_to_add(), "sam", db => force_add(edit db, ["sam"])) == rule
+  for (after_sending, broken) in [(720h - 1ms, ""), (720h, rule)] {
+    var added = ready_to_add()
+    force_add(edit added, ["cy", "sam"], after_sending)
+    expect broken_at(after_sending, ready_to_add(), "cy", added) == broken
+  }
+}
+
+test "a signer's number is erased" {
+  rule = "a signer's number is erased"
+  expect broken_in(sent_state(), "bo", db => edit_open(edit db, it => {
+    it.support.pledges["bo"] = 2
+  })) == rule
+
+  expect broken_in(ready_to_add(), "cy", db => {
+    force_add(edit db, ["cy", "sam"])
+    db.open = ready_to_add().open
+  }) == rule
 }
 
 fn said_by(author: Author, content: Content = :words("Hello.")) -> Message {
