@@ -2,9 +2,10 @@ import server/scenarios { checkpoint, kill, move_clock, set_disk_fault, start, s
 import ./account { signed_in }
 import ./board { gathering_for }
 import ./main { play }
-import ./people { id_of }
-import ./pledging { supporters, tables_that_mention }
-import ./sending { send_letter }
+import ./people { id_of, invited }
+import ./pledging { counts, make_pledge, pledging, supporters, tables_that_mention }
+import ./sending { add_names_to, adding, addition_for, names_on, send_letter }
+import ./threads
 import ./writing { post_letter }
 
 test "unmet pledges outlast the sending, and are erased after 30 days with no visit and no mail"
@@ -60,5 +61,36 @@ test "nothing is shown from the moment of closing, even if it can't be erased ye
     expect gathering_for(bo, id)?.my_number == 9
     wait(1s)
     expect gathering_for(bo, id) is none and stored_rows("open").size == 1
+  })
+}
+
+test "a late addition doesn't extend the 30 days, and nothing of those who waited is kept"
+    with scenarios {
+  play(() => {
+    id = post_letter(signed_in("admin"))
+    send_letter(supporters(id, [1, 9, 9])[0], id)
+    (_, _, (flo, _)) = (invited("Di", lot: "4"), invited("Ed", lot: "5"), invited("Flo", lot: "6"))
+    make_pledge(signed_in("Bo"), id, 2)
+    make_pledge(flo, id, 9)
+    flo.send(Server.pledging.take_back(id))
+    sent_at = flo.send(Server.board.all()).sent[0].sent_at
+
+    wait_until(sent_at + 719h)
+    [sam, bo, cy, di, ed] =
+      ["admin", "Bo", "Cy", "Di", "Ed"].map(name => signed_in(name)) else panic("there are five")
+    add_names_to(bo, id)
+    make_pledge(di, id, 3)
+    expect counts(di, id) == (2, 1)
+    (by_di, by_ed) = (adding(addition_for(di, id)), pledging(ed, id, 1))
+
+    wait_until(sent_at + 720h)
+    for (late, call) in [(di, by_di), (ed, by_ed), (copy cy, Server.pledging.take_back(id))] {
+      expect late.send(call) fails e and e.message.contains("has closed")
+    }
+
+    expect names_on(cy, id) == ["Ann", "Bo"] and gathering_for(cy, id) is none
+    bo.send(Server.threads.write(id, "Any news?", false))
+    wait(1h)
+    for name in ["cy", "di", "flo"] { expect tables_that_mention(id_of(sam, name)) == ["people"] }
   })
 }

@@ -1,12 +1,12 @@
 import calls { ExportCall }
 import tasks
 import test_tabs { css }
-import server/scenarios { TestClient, anonymous, becomes_true, checkpoint, wait }
+import server/scenarios { TestClient, anonymous, becomes_true, checkpoint, kill, start, wait }
 import ./account { joined, signed_in }
 import ./board { gathering_for }
 import ./main { play }
-import ./news { last_mail, mailed }
-import ./people { id_of, invited }
+import ./news { correct, last_mail, mailed }
+import ./people { id_of, invited, named_steward }
 import ./pledging { counts, make_pledge, notice_for, pledging, supporters }
 import ./writing { post_letter, wording_of }
 
@@ -205,6 +205,95 @@ test "those who waited are added together, and only they and the owner are maile
   })
 }
 
+test "an addition is refused if a count has changed, or if the names are already on"
+    with scenarios {
+  play(() => {
+    (id, (gil, _)) = (post_letter(signed_in("admin")), invited("gil", :owner))
+    [ann, bo, cy] = supporters(id, [1, 5, 5]) else panic("three were asked for")
+    ((di, _), since) = (invited("Di", lot: "4"), checkpoint())
+    send_letter(ann, id)
+    for supporter in [copy bo, copy cy] { make_pledge(supporter, id, 3) }
+    (by_bo, by_cy) = (addition_for(bo, id), addition_for(cy, id))
+    expect by_bo == Addition { id, added: 2, total: 3, waiting: 0 } and by_cy == by_bo
+
+    make_pledge(di, id, 9)
+    again = addition_for(bo, id)
+    expect again == Addition { ..by_bo, waiting: 1 }
+    for stale in [by_bo, Addition { ..again, added: 1 }, Addition { ..again, total: 4 }] {
+      expect bo.send(adding(stale)) fails e and e.message.contains("no names were added")
+    }
+
+    bo.send(adding(again))
+    for call in [adding(by_cy), Server.pledging.take_back(id)] {
+      expect cy.send(call) fails e and e.message == "Your name is already on this letter."
+    }
+
+    expect names_on(gil, id) == ["Ann", "Bo", "Cy"]
+    expect mailed(since) == ["ann", "bo", "cy", "gil", "gil"]
+  })
+}
+
+test "a removed signer still counts, and each signs with their name and lot at that moment"
+    with scenarios {
+  play(() => {
+    sam = named_steward()
+    id = post_letter(sam)
+    send_letter(supporters(id, [2, 2, 5, 5])[0], id)
+    for name in ["Cy", "Di"] { make_pledge(signed_in(name), id, 4) }
+    expect counts(sam, id) == (2, 2)
+    sam.send(Server.people.set_removed(id_of(sam, "ann"), true))
+    expect counts(sam, id) == (2, 2)
+    for is_removed in [true, false] {
+      sam.send(Server.people.set_removed(id_of(sam, "di"), is_removed))
+    }
+
+    expect counts(sam, id) == (1, 0)
+
+    correct(sam, id_of(sam, "bo"), ("Bo", "2"), ("Bo Lee", "2"))
+    correct(sam, id_of(sam, "cy"), ("Cy", "3"), ("Cy Ray", "8"))
+    (ed, _) = invited("Ed", lot: "5")
+    make_pledge(ed, id, 1)
+    expect counts(sam, id) == (2, 2)
+    add_names_to(ed, id)
+    expect sam.send(Server.board.all()).sent[0].signatures.map(it => Text("{it.name} {it.lot}"))
+      == ["Ann 1", "Bo 2", "Cy Ray 8", "Ed 5"]
+  })
+}
+
+test "if one backs out as two others add names, all three are added once or none is"
+    with scenarios {
+  first = each(0..3)
+  play(() => {
+    simulate(only: [], () => {
+      id = sent_alone(named_steward())
+      three = supporters(id, [4, 4, 4])
+      call = adding(addition_for(three[0], id))
+      calls = [copy call, call, Server.pledging.take_back(id)]
+      order = [first, (first + 1) % 3, (first + 2) % 3]
+      worked = tasks.map_index(3, i => three[order[i]].post_call(calls[order[i]]).status() == 200)
+      expect worked.count(it => it) == 1
+      if worked.find(true) == order.find(2) {
+        expect names_on(three[0], id) == ["Sam"] and counts(three[0], id) == (2, 0)
+      } else {
+        expect names_on(three[0], id) == ["Ann", "Bo", "Cy", "Sam"]
+          and counts(three[0], id) == (0, 0)
+      }
+    })
+  })
+}
+
+test "names are added once, even if the server crashes or its disk fails" with scenarios {
+  set_time_limit(2m)
+  play(() => {
+    id = sent_alone(named_steward())
+    ann = copy supporters(id, [3, 3, 9])[0]
+    (same_call, call) = (ann.with_header("idempotency-key", "add"), adding(addition_for(ann, id)))
+    _ = simulate(() => same_call.post_call(call))
+    same_call.send(call)
+    expect names_on(ann, id) == ["Ann", "Bo", "Sam"] and counts(ann, id) == (1, 0)
+  })
+}
+
 // ## Against a plain model
 
 type Who = Int where 0 <= it <= 3
@@ -212,9 +301,9 @@ type SmallNumber = Int where 1 <= it <= 5
 type Step = pledge(Who, SmallNumber) | take_back(Who) | leave_and_return(Who)
 
 // Tries each size from the largest down. Someone who hasn't pledged has the number 0.
-fn plain_group(numbers: [Int]) -> List<Int> {
+fn plain_group(numbers: [Int], named: Int = 0) -> List<Int> {
   for size in reverse 1..=numbers.size {
-    willing = List.filled_by(numbers.size, i => i).filter(i => 0 < numbers[i] <= size)
+    willing = List.filled_by(numbers.size, i => i).filter(i => 0 < numbers[i] <= named + size)
     if willing.size >= size { return willing }
   }
 
@@ -261,6 +350,99 @@ test "after any steps, just the model's group can send, and is named" (
       expect send_letter(clients[sender], id) fails e and e.kind is :forbidden
     }
   })
+}
+
+type LaterStep =
+  | pledge(Who, SmallNumber)
+  | take_back(Who)
+  | leave_and_return(Who)
+  | add(Who)
+  | wait_15_days
+  | restart
+
+test "after any steps on a sent letter, its names, counts and mail are the model's" (
+  steps: List<LaterStep>,
+) with scenarios {
+  set_time_limit(3m)
+  play(() => {
+    (id, names) = (sent_alone(named_steward()), ["Ann", "Bo", "Cy", "Di"])
+    var numbers = [2, 3, 5, 6], signed = [false; 4], days = 0, clients = supporters(id, numbers)
+    for step in steps[..min(steps.size, 10)] {
+      group = if days < 30 { plain_group(numbers, 1 + signed.count(it => it)) } else { [] }
+      match step {
+        :pledge(who, needed) => {
+          call = pledging(clients[who], id, needed)
+          if is_accepted(clients[who], call, signed[who], days) { numbers[who] = needed }
+        }
+        :take_back(who) => {
+          call = Server.pledging.take_back(id)
+          if is_accepted(clients[who], call, signed[who], days) { numbers[who] = 0 }
+        }
+        :leave_and_return(who) => {
+          sam = signed_in("admin")
+          for is_removed in [true, false] {
+            sam.send(Server.people.set_removed(id_of(sam, names[who]), is_removed))
+          }
+
+          clients[who] = signed_in(names[who])
+          numbers[who] = 0
+        }
+        :add(who) => {
+          call = adding(Addition {
+            id,
+            added: group.size,
+            total: 1 + signed.count(it => it) + group.size,
+            waiting: numbers.count(number => number > 0) - group.size,
+          })
+
+          wait(1m)  // so that earlier mail has gone
+          since = checkpoint()
+          if not signed[who] and days < 30 and not group.has(who) {
+            expect clients[who].send(call) fails e and e.kind is :forbidden
+          } else if is_accepted(clients[who], call, signed[who], days) {
+            for member in group { (signed[member], numbers[member]) = (true, 0) }
+          }
+
+          expect mailed(since)
+            == if group.has(who) { group.map(it => names[it].lower_ascii()) } else { [] }
+        }
+        :wait_15_days => {
+          wait(360h)
+          days += 15
+          clients = names.map(name => signed_in(name))
+        }
+        :restart => {
+          kill()
+          start([])
+        }
+      }
+
+      signers = List.filled_by(4, i => i).filter(i => signed[i]).map(i => Text(names[i])) + ["Sam"]
+      expect names_on(clients[0], id) == signers
+      ready = plain_group(numbers, signers.size)
+      for who, client in clients {
+        shown = gathering_for(client, id)
+        expect (shown is none) == (days >= 30)
+        if shown is some(it) {
+          expect (it.pledged, it.ready) == (numbers.count(number => number > 0), ready.size)
+          expect (it.my_number else 0) == numbers[who] and it.may_add == ready.has(who)
+        }
+      }
+    }
+  })
+}
+
+// Makes the call, which has to be refused just if they've signed or the letter has closed.
+fn is_accepted(client: TestClient, call: ExportCall<()>, has_signed: Bool, days: Int) -> Bool {
+  if has_signed {
+    expect client.send(call) fails e and e.message.contains("already on this letter")
+  } else if days >= 30 {
+    expect client.send(call) fails e and e.message.contains("has closed")
+  } else {
+    client.send(call)
+  }
+
+  not has_signed and days < 30
 }
 
 // ## Through the page

@@ -1,8 +1,14 @@
 // These tests break each rule in `State.rules` on purpose. The mutations never do, so nothing else
 // would notice if a rule were weakened or removed.
+import calls { Seen }
+import server/backend { fake_user }
 import ../share/groups { Needed }
+import ./board
 import ./letter { open_for, Support, Title, Wording }
 import ./message { Author, Content }
+import ./pledging { Terms }
+import ./sending { Readiness }
+import ./threads
 import ./roll { placeholder_name, Side }
 
 // Sam is the steward, Ann, Bo and Cy are residents, and Gil is the owner. Wyn is waiting. Ann has
@@ -447,4 +453,31 @@ test "only a steward takes a letter down, and that stays on record under their n
   var before = sample_state()
   force_takedown(edit before, "sam")
   expect broken_in(before, "sam", db => db.takedowns.remove("water")) == rule
+}
+
+// ## An earlier release's rows
+
+test "a letter that was sent with no open row is closed, and pledges to unsent ones carry on" {
+  var db = sample_state()
+  set_side(edit db, "di", :resident)
+  (wording, now) = (letter_by("ann", "Water").wording, Moment.epoch() + 24h)
+  signatures = Map.of_pairs<Text, Signature>([("ann", Signature { name: "ann", lot: "1" })])
+  db.sent.put("old", SentLetter { wording, sent_at: Moment.epoch(), signatures })
+  db.add_message("old", said_by(:a_signer))
+  edit_water(edit db, it => {
+    it.pledges = Map.of_pairs<Text, Needed>([("bo", 1), ("cy", 3)])
+  })
+
+  (ann, bo, di) = (fake_user("ann"), fake_user("bo"), fake_user("di"))
+  expect board.letter(di, db, now, "old") is :sent(signed, none) and signed.signatures.size == 1
+  expect threads.messages(ann, db, "old")?.size == 1
+  terms = Terms { id: "old", wording, my_number: none, my_take_backs: 0 }
+  expect pledging.pledge(di, edit db, now, Seen.of(terms), 3) fails calls.CallError(e)
+    and e.message.contains("has closed")
+
+  var tx = saved_state.fake_tx("bo", now)
+  sending.send(bo, edit db, edit tx, Seen.of(Readiness { id: "water", signers: 1, left_out: 1 }))
+  expect board.gatherings(di, db, now).map(it => (it.pledged, it.ready)) == [(1, 0)]
+  pledging.pledge(di, edit db, now, Seen.of(Terms { ..terms, id: "water" }), 3)
+  expect board.gatherings(di, db, now).map(it => (it.pledged, it.ready)) == [(2, 2)]
 }

@@ -8,8 +8,8 @@ import ./letter { Signature }
 import ./main { play }
 import ./message { Status }
 import ./people { invited }
-import ./pledging { supporters }
-import ./sending { send_letter }
+import ./pledging { counts, make_pledge, supporters }
+import ./sending { add_names_to, send_letter, sent_alone }
 import ./writing { post_letter }
 
 // Ann and Bo have signed the letter, Cy's pledge wasn't met, and Gil is the owner.
@@ -112,6 +112,28 @@ test "only a signer who has read the whole thread settles a matter, or reopens i
     gil.send(Server.threads.write(id, "Glad to hear it.", true))
     expect status_for(bo) == :settled
     bo.send(Server.threads.write(id, "It has washed out again.", false))
+    expect status_for(gil) == :waiting_for_owner
+  })
+}
+
+test "a pledge gives no way into the thread, and a late signer has all of it as it stands"
+    with scenarios {
+  play(() => {
+    ((ann, _), (bo, _), (gil, _)) =
+      (invited("Ann"), invited("Bo", lot: "2"), invited("Gil", :owner))
+    id = sent_alone(ann)
+    gil.send(Server.threads.write(id, "It's done.", true))
+    ann.send(settling(id, 1))
+    make_pledge(bo, id, 2)
+    expect counts(bo, id) == (1, 1)
+    expect bo.send(Server.threads.messages(id)) is none and status_for(bo) is none
+    writing = Server.threads.write(id, "Not by my lot.", false)
+    expect bo.send(writing) fails e and e.kind is :forbidden
+
+    add_names_to(bo, id)
+    expect authors(bo, id) == [:owner("Gil"), :a_signer] and status_for(bo) == :settled
+    bo.send(writing)
+    expect authors(gil, id) == [:owner("Gil"), :a_signer, :a_signer]
     expect status_for(gil) == :waiting_for_owner
   })
 }
