@@ -120,8 +120,8 @@ textarea.letter-text { min-height: 16rem; max-height: none }
 .house .windows { fill: var(--muted-foreground); opacity: 0.35; transition: fill 0.4s, opacity 0.4s }
 .house.lit .walls { fill: #2c6a4d; stroke: light-dark(#1d4a35, #7fc4a0) }
 .house.lit .windows { fill: #ffd666; opacity: 1 }
-:is(.pledge, .ready, .own-part) h2 { font-size: 1.35rem }
-:is(.pledge, .ready, .own-part) { --gap: 0.8rem }
+:is(.pledge, .ready, .own-part, .gathering) h2 { font-size: 1.35rem }
+:is(.pledge, .ready, .own-part, .gathering) { --gap: 0.8rem }
 .sentence { display: flex; flex-wrap: wrap; align-items: center; gap: 0.5rem }
 .number-picker { display: inline-flex; align-items: center; gap: 0.25rem }
 .number-picker input { width: 3.6rem; padding-inline: 0.25rem; font: inherit; text-align: center }

@@ -5,7 +5,7 @@ import ./account { joined, signed_in }
 import ./main { play }
 import ./notice { Notice }
 import ./people { id_of, invited, named_steward }
-import ./sending { names_on, send_letter }
+import ./sending { names_on, send_letter, sent_alone }
 import ./takedowns { taking_down }
 import ./writing { post_letter, wording_of }
 import ./board { gathering_for }
@@ -428,5 +428,49 @@ test "a pledge is made once, whatever the network does" with scenarios, test_tab
     tab.click("All letters")
     expect tab.texts(css(".notice .tally p")) == ["1 pledge, not enough yet"]
     expect tab.texts(css(".notice .badge")) == ["You'll sign if 10 do"]
+  })
+}
+
+test "a resident pledges to an open letter, changes their number and takes it back"
+    with scenarios, test_tabs {
+  play(() => {
+    id = sent_alone(named_steward())
+    _ = supporters(id, [3, 9])
+    tab = invited("Zed", lot: "7B").0.open_tab("/letters/{id}")
+    expect tab.has_text(css(".gathering"), "Until Mar 31, 2027")
+    expect tab.texts(css(".tally p")) == ["2 pledged but not yet named, 0 could be added now"]
+    tab.type("Signers needed, counting you", "2")
+    expect tab.has_text(css(".pledge"), "yours may be the only new one")
+    tab.click("One more")
+    expect tab.has_text(css(".pledge"), "at least 2 others, counting the 1 on it now.")
+    tab.click("Pledge privately")
+    expect tab.is_visible("You'll sign if 3 do")
+      and tab.has_text(css(".pledge"), "can now add your name")
+    expect tab.texts(css(".tally p")) == ["3 pledged but not yet named, 2 could be added now"]
+
+    tab.click("Change my number")
+    tab.click("One more")
+    tab.click("Save my number")
+    expect tab.is_visible("You'll sign if 4 do") and tab.has_text(css(".pledge"), "isn't met yet")
+    tab.click("Take it back")
+    expect tab.texts(css(".tally p")) == ["2 pledged but not yet named, 0 could be added now"]
+  })
+}
+
+test "a number that's being chosen outlasts a neighbor's sending, and so does the warning"
+    with scenarios, test_tabs {
+  play(() => {
+    (sam, (cy, _)) = (named_steward(), invited("Cy"))
+    id = post_letter(sam)
+    tab = cy.open_tab("/letters/{id}")
+    tab.type("Signers needed, counting you", "30")
+    warning = "Your pledge lasts 30 days past the letter's sending. If your name is added in that time, the owner may notice which names are new."
+    expect tab.is_visible(warning)
+    make_pledge(sam, id, 1)
+    send_letter(sam, id)
+    wait(15s)
+    expect tab.is_visible("Signed by 1 resident") and tab.is_visible(warning)
+    tab.click("Pledge privately")
+    expect gathering_for(cy, id)?.my_number == 30 and tab.is_visible(warning)
   })
 }

@@ -3,15 +3,16 @@ import icons { Icon }
 import router
 import widgets/dialog
 import ../../src/account { Me }
-import ../../src/board { Park }
+import ../../src/board
 import ../../src/notice { Notice }
 import ../../src/threads
 import ../../src/writing
 import ./layout { Shell }
+import ./open_panels { OpenPanel }
 import ./paper { Paper, day_of }
-import ./pledge_panel { PledgePanel }
+import ./pledge_panel { choice_on, PledgePanel }
 import ./send_panel { SendPanel }
-import ./sent_letter { Sent }
+import ./sent_letter { Sent, SentTools }
 import ./takedown_views { TakeDownButton }
 import ./tally { Tally }
 import ./writing_screens { ReuseLink }
@@ -24,35 +25,60 @@ view LetterScreen(id: Text) at "/letters/{id}" in Shell {
 
   <main class="flow">
     <a class="back" href="/"><Icon name={icons.arrow_left}/>"All letters"</a>
-    match @letter {
-      :unsent(notice) => <Unsent notice={notice} me={@me} park={@park}/>
-      :sent(signed, _) => <Sent signed={signed} messages={@messages} me={@me}/>
-    }
+    <div class="with-aside">
+      match @letter {
+        :unsent(notice) => <Unsent notice={notice}/>
+        :sent(signed, gathering) => <Sent
+          signed={signed}
+          is_open={gathering is not none}
+          messages={@messages}
+          me={@me}
+        />
+      }
+      <aside class="stack">
+        match @letter {
+          :unsent(notice) => if notice.may_send {
+            <SendPanel notice={notice} has_owner={@park.has_owner}/>
+          }
+          :sent(_, gathering) => if gathering is some(open) { <OpenPanel gathering={open}/> }
+        }
+        // This is outside the matches, so that a neighbor's sending doesn't reset a number that's
+        // being chosen.
+        if choice_on(@letter) is some(choice) {
+          <PledgePanel choice={choice} me={@me} resident_count={@park.resident_count}/>
+        }
+        match @letter {
+          :unsent(notice) => <UnsentTools notice={notice} me={@me}/>
+          :sent(signed, gathering) => <SentTools
+            signed={signed}
+            is_open={gathering is not none}
+            me={@me}
+          />
+        }
+      </aside>
+    </div>
   </main>
 }
 
-view Unsent(notice: Notice, me: Me, park: Park) {
+view Unsent(notice: Notice) {
   <title>{notice.wording.title}</title>
-  <div class="with-aside">
-    <Paper wording={notice.wording} dateline="Posted {day_of(notice.posted_at)}">
-      <Tally pledged={notice.pledged} ready={notice.ready}/>
-      <small class="muted">
-        "No name appears here until the letter is sent. "
-        if notice.is_fixed {
-          "The wording can no longer change."
-        } else {
-          "Once anyone pledges, the wording can't change."
-        }
-      </small>
-    </Paper>
-    <aside class="stack">
-      if notice.may_send { <SendPanel notice={notice} has_owner={park.has_owner}/> }
-      <PledgePanel notice={notice} me={me} resident_count={park.resident_count}/>
-      if notice.is_mine { <WriterTools notice={notice}/> }
-      if notice.is_fixed { <ReuseLink id={notice.id}/> }
-      if me.is_steward { <TakeDownButton notice={notice}/> }
-    </aside>
-  </div>
+  <Paper wording={notice.wording} dateline="Posted {day_of(notice.posted_at)}">
+    <Tally pledged={notice.pledged} ready={notice.ready}/>
+    <small class="muted">
+      "No name appears here until the letter is sent. "
+      if notice.is_fixed {
+        "The wording can no longer change."
+      } else {
+        "Once anyone pledges, the wording can't change."
+      }
+    </small>
+  </Paper>
+}
+
+view UnsentTools(notice: Notice, me: Me) {
+  if notice.is_mine { <WriterTools notice={notice}/> }
+  if notice.is_fixed { <ReuseLink id={notice.id}/> }
+  if me.is_steward { <TakeDownButton notice={notice}/> }
 }
 
 view WriterTools(notice: Notice) {

@@ -4,31 +4,56 @@ import icons { Icon }
 import widgets/toasts
 import ../../share/groups { max_needed, Needed }
 import ../../src/account { Me }
-import ../../src/notice { Notice }
+import ../../src/board { Letter }
 import ../../src/pledging { Terms }
 import ./paper { signature_text }
 
 const usual_number = 10
 
-pub view PledgePanel(notice: Notice, me: Me, resident_count: Int) {
+// What a resident goes by as they pledge. `named` is how many names the letter has, which is 0
+// until it's sent.
+pub data Choice { terms: Terms, is_met: Bool, named: Int }
+
+// It's none for the owner, for a signer, and once the letter has closed.
+pub fn choice_on(letter: Letter) -> Choice? {
+  match letter {
+    :unsent(notice) => Choice {
+      terms: Terms {
+        id: notice.id,
+        wording: notice.wording,
+        my_number: notice.my_number,
+        my_take_backs: notice.my_take_backs,
+      },
+      is_met: notice.may_send,
+      named: 0,
+    }
+    :sent(signed, some(gathering)) if not signed.is_signed_by_me => Choice {
+      terms: Terms {
+        id: signed.id,
+        wording: signed.wording,
+        my_number: gathering.my_number,
+        my_take_backs: gathering.my_take_backs,
+      },
+      is_met: gathering.may_add,
+      named: signed.signatures.size,
+    }
+    :sent(_, _) => none
+  }
+}
+
+pub view PledgePanel(choice: Choice, me: Me, resident_count: Int) {
   var is_changing = false
 
   <div class="card stack pledge">
-    if notice.my_number is some(needed) and not @is_changing {
+    if choice.terms.my_number is some(needed) and not @is_changing {
       <h2>{promise_text(needed)}</h2>
-      <p class="muted">
-        if notice.may_send {
-          "Your number is met. Any of the group can now send this with your name on it."
-        } else {
-          "Your number isn't met yet. If this were sent now, your name would be left off."
-        }
-      </p>
+      <p class="muted">{outlook(choice.is_met, choice.named > 0)}</p>
       <div class="row">
         <button on.click={@is_changing = true}>"Change my number"</button>
         <button
           class="ghost"
           on.click={
-            await Server.pledging.take_back(notice.id)
+            await Server.pledging.take_back(choice.terms.id)
             toasts.show("Your pledge is gone.")
           }
         >
@@ -37,30 +62,34 @@ pub view PledgePanel(notice: Notice, me: Me, resident_count: Int) {
       </div>
     } else {
       <PledgeForm
-        key={notice.id}
-        notice={notice}
+        key={choice.terms.id}
+        terms={choice.terms}
+        named={choice.named}
         me={me}
         resident_count={resident_count}
         on.close={@is_changing = false}
       />
     }
+    <small class="muted">
+      "Your pledge lasts 30 days past the letter's sending. If your name is added in that time, the owner may notice which names are new."
+    </small>
   </div>
+}
+
+table outlook(is_met: Bool, is_sent: Bool) -> Str {
+  true  | false => "Your number is met. Any of the group can now send this with your name on it."
+  true  | true  => "Your number is met. Any of the group can now add your name to this."
+  false | false => "Your number isn't met yet. If this were sent now, your pledge would go on waiting."
+  false | true  => "Your number isn't met yet, so your name stays off for now."
 }
 
 pub fn promise_text(needed: Int) -> Text {
   if needed == 1 { "You'll sign, even alone" } else { "You'll sign if {needed} do" }
 }
 
-view PledgeForm(notice: Notice, me: Me, resident_count: Int, on.close) {
-  live terms = Terms {
-    id: notice.id,
-    wording: notice.wording,
-    my_number: notice.my_number,
-    my_take_backs: notice.my_take_backs,
-  }
-
-  live decision = calls.deciding_on(@terms)
-  var needed: Needed? = notice.my_number else usual_number
+view PledgeForm(terms: Terms, named: Int, me: Me, resident_count: Int, on.close) {
+  live decision = calls.deciding_on(terms)
+  var needed: Needed? = terms.my_number else usual_number
 
   <form
     data-never-store=""
@@ -75,29 +104,37 @@ view PledgeForm(notice: Notice, me: Me, resident_count: Int, on.close) {
     <p>
       match @needed {
         none => "Choose how many signers there have to be, counting you."
-        some(1) => "Your name may be the only one on the letter."
+        some(1) if named == 0 => "Your name may be the only one on the letter."
+        some(n)
+          if n
+            <= named
+              + 1 => "The letter has enough names for that, so yours may be the only new one."
+        some(n)
+          if named
+            > 0 => "Your name appears only with at least {n - 1} others, counting the {named} on it now."
         some(n) => "Your name appears only with at least {(n - 1).with_noun("other", "others")}."
       }
       " You'd sign as "
       <strong>{signature_text(me.name, me.lot)}</strong>
       "."
     </p>
-    if @needed is some(n) and n > resident_count {
+    // A signer who has been removed still counts, and this can't tell whether there's one.
+    if @needed is some(n) and n > max(resident_count, named + 1) {
       <p class="alert warning">
-        "The board has only {resident_count.with_noun("resident", "residents")} so far, so more would have to join."
+        "The board has only {resident_count.with_noun("resident", "residents")} so far, so more {if named == 0 { "would" } else { "may" }} have to join."
       </p>
     }
     <div class="row">
       <button class="primary">
         <Icon name={icons.lock}/>
-        if notice.my_number is none { "Pledge privately" } else { "Save my number" }
+        if terms.my_number is none { "Pledge privately" } else { "Save my number" }
       </button>
-      if notice.my_number is not none {
+      if terms.my_number is not none {
         <button type="button" class="ghost" on.click={on.close()}>"Cancel"</button>
       }
     </div>
     <small class="muted">
-      "You can take it back until the letter is sent. Once your number is met, you won't be asked again."
+      "You can take it back until your name is on the letter. Once your number is met, you won't be asked again."
     </small>
   </form>
 }

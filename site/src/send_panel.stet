@@ -49,7 +49,7 @@ pub view SendPanel(notice: Notice, has_owner: Bool) {
 }
 
 fn warning(left_out: Int) -> Text {
-  for_good = "It can't be taken back, and nobody can sign it afterward."
+  for_good = "It can't be taken back. It stays open to more names for 30 days."
   if left_out == 0 { return for_good }
-  "{left_out.with_noun("neighbor is", "neighbors are")} waiting for more signers, and would be left off. {for_good}"
+  "{left_out.with_noun("neighbor is", "neighbors are")} waiting for more signers, and would be left off for now. {for_good}"
 }

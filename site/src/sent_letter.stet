@@ -8,23 +8,31 @@ import ./paper { Paper, day_of }
 import ./thread { Thread }
 import ./writing_screens { ReuseLink }
 
-pub view Sent(signed: SignedLetter, messages: List<ShownMessage>?, me: Me) {
+// The owner is never told that it `is_open`.
+pub view Sent(signed: SignedLetter, is_open: Bool, messages: List<ShownMessage>?, me: Me) {
   <title>{signed.wording.title}</title>
-  <div class="with-aside">
-    <div>
-      <Paper wording={signed.wording} dateline="Sent {day_of(signed.sent_at)}">
-        <Signatures signatures={signed.signatures}/>
-      </Paper>
-      if messages is some(thread) and signed.status is some(status) {
-        <Thread id={signed.id} messages={thread} status={status} me={me}/>
-      }
-    </div>
-    <aside class="stack">
-      if me.standing is :resident { <OwnPart is_signed={signed.is_signed_by_me}/> }
-      <button on.click={Window.print()}><Icon name={icons.printer}/>"Print a copy"</button>
-      if me.standing is :resident { <ReuseLink id={signed.id}/> }
-    </aside>
+  <div>
+    <Paper wording={signed.wording} dateline={dateline(signed)}>
+      <Signatures signatures={signed.signatures}/>
+    </Paper>
+    if messages is some(thread) and signed.status is some(status) {
+      <Thread id={signed.id} messages={thread} status={status} is_open={is_open} me={me}/>
+    }
   </div>
+}
+
+fn dateline(signed: SignedLetter) -> Text {
+  sent: Text = "Sent {day_of(signed.sent_at)}"
+  added_at = signed.last_added_at else return sent
+  "{sent} · Names last added {day_of(added_at)}"
+}
+
+pub view SentTools(signed: SignedLetter, is_open: Bool, me: Me) {
+  if me.standing is :resident {
+    <OwnPart is_signed={signed.is_signed_by_me} is_open={is_open}/>
+  }
+  <button on.click={Window.print()}><Icon name={icons.printer}/>"Print a copy"</button>
+  if me.standing is :resident { <ReuseLink id={signed.id}/> }
 }
 
 view Signatures(signatures: List<Signature>) {
@@ -39,16 +47,18 @@ view Signatures(signatures: List<Signature>) {
   </ul>
 }
 
-view OwnPart(is_signed: Bool) {
+view OwnPart(is_signed: Bool, is_open: Bool) {
   <div class="card stack own-part">
     if is_signed {
       <h2>"You signed this"</h2>
-      <p class="muted">"It went with at least as many names as you asked for."</p>
+      <p class="muted">"It has at least as many names as you asked for."</p>
     } else {
       <h2>"Your name isn't on this"</h2>
-      <p class="muted">
-        "If you had pledged, your number wasn't met. That pledge has been erased, and the owner wasn't told of it."
-      </p>
+      if not is_open {
+        <p class="muted">
+          "It has closed, so no more names can be added. If you had a pledge, that has ended, and the owner wasn't told of it."
+        </p>
+      }
       <p class="muted">"Only the signers and the owner can read the replies."</p>
     }
   </div>

@@ -3,7 +3,7 @@
 
 const max_houses = 60
 
-pub view Tally(pledged: Int, ready: Int) {
+pub view Tally(pledged: Int, ready: Int, is_sent: Bool = false) {
   <div class="tally">
     if pledged > 0 {
       <div class="street" aria-hidden="true">
@@ -11,7 +11,7 @@ pub view Tally(pledged: Int, ready: Int) {
         if pledged > max_houses { <small>"+{pledged - max_houses}"</small> }
       </div>
     }
-    <p>{tally_text(pledged, ready)}</p>
+    <p>{tally_text(pledged, ready, is_sent)}</p>
   </div>
 }
 
@@ -22,7 +22,11 @@ pub view House(is_lit: Bool) {
   </svg>
 }
 
-fn tally_text(pledged: Int, ready: Int) -> Text {
+fn tally_text(pledged: Int, ready: Int, is_sent: Bool) -> Text {
+  if is_sent {
+    return "{pledged} pledged but not yet named, {ready} could be added now"
+  }
+
   if pledged == 0 { return "No pledges yet" }
   outlook = if ready == 0 { "not enough yet" } else { "{ready} ready to sign" }
   "{pledged.with_noun("pledge", "pledges")}, {outlook}"

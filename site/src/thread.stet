@@ -7,14 +7,17 @@ import ../../src/message { Author, Status }
 import ../../src/threads { Position, ShownMessage }
 import ./paper { signature_text }
 
-pub view Thread(id: Str, messages: List<ShownMessage>, status: Status, me: Me) {
+pub view Thread(id: Str, messages: List<ShownMessage>, status: Status, is_open: Bool, me: Me) {
   live is_owner = me.standing is :owner
 
   <div class="stack thread">
     <header>
       <hgroup>
         <h2>"Thread"</h2>
-        <p>"Only the signers and the owner can read this."</p>
+        <p>
+          "Only the signers and the owner can read this."
+          if is_open { " Whoever signs later can read all of it." }
+        </p>
       </hgroup>
       <StatusBadge status={status} is_owner={@is_owner}/>
     </header>
