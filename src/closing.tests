@@ -1,3 +1,4 @@
+import test_tabs { css }
 import server/scenarios { checkpoint, kill, move_clock, set_disk_fault, start, stored_rows, wait }
 import ./account { signed_in }
 import ./board { gathering_for }
@@ -92,5 +93,24 @@ test "a late addition doesn't extend the 30 days, and nothing of those who waite
     bo.send(Server.threads.write(id, "Any news?", false))
     wait(1h)
     for name in ["cy", "di", "flo"] { expect tables_that_mention(id_of(sam, name)) == ["people"] }
+  })
+}
+
+test "a page that's open as the letter closes drops the counts, and its question"
+    with scenarios, test_tabs {
+  play(() => {
+    id = post_letter(signed_in("admin"))
+    ann = copy supporters(id, [1, 9])[0]
+    send_letter(ann, id)
+    wait_until(ann.send(Server.board.all()).sent[0].sent_at + 720h - 30s)
+    bo = signed_in("bo")
+    make_pledge(bo, id, 2)
+    tab = bo.open_tab("/letters/{id}")
+    tab.click("Add my name")
+    expect tab.is_visible("Add 1 more name, making 2 in all?")
+    wait(35s)
+    expect tab.has_text(css("body"), "changed before you could answer")
+    expect tab.count(css(".gathering, .pledge, .ready, .tally")) == 0
+    expect tab.has_text(css(".own-part"), "It has closed") and names_on(bo, id) == ["Ann"]
   })
 }

@@ -512,3 +512,92 @@ test "someone who was left off starts a new letter from the same words" with sce
     expect again.wording == wording_of("Potholes") and again.pledged == 0 and not again.is_fixed
   })
 }
+
+test "someone in the group confirms the counts and adds the names, and the letter has both dates"
+    with scenarios, test_tabs {
+  play(() => {
+    (id, (gil, _)) = (post_letter(signed_in("admin")), invited("gil", :owner))
+    send_letter(supporters(id, [5, 2, 5, 2, 9, 9])[1], id)
+    expect gil.open_tab("/letters/{id}").texts(css(".paper > header .muted"))
+      == ["Sent Mar 1, 2027"]
+    wait(24h)
+    make_pledge(signed_in("Ed"), id, 4)
+    [tab, left_off, office] = ["Ann", "Flo", "gil"].map(
+      name => signed_in(name).open_tab("/letters/{id}")
+    ) else panic("there are three")
+    expect left_off.count(css(".ready")) == 0
+    expect tab.has_text(css(".ready"), "You and 2 neighbors can sign together.")
+    tab.click("Add our names")
+    expect tab.is_visible("Add 3 more names, making 5 in all?")
+    expect tab.has_text(css("dialog"), "1 neighbor would still be waiting")
+    tab.click("Add them")
+    expect tab.is_visible("You signed this") and tab.count(css(".pledge")) == 0
+    expect tab.has_text(css(".thread"), "Whoever signs later can read all of it.")
+
+    wait(15s)
+    expect left_off.texts(css(".tally p")) == ["1 pledged but not yet named, 0 could be added now"]
+    expect left_off.is_visible("You'll sign if 9 do")
+    for reader in [tab, left_off, office] {
+      expect reader.texts(css(".signatures span")) == ["Ann", "Bo", "Cy", "Di", "Ed"]
+      expect reader.texts(css(".paper > header .muted"))
+        == ["Sent Mar 1, 2027 · Names last added Mar 2, 2027"]
+    }
+  })
+}
+
+test "those who confirm too late are told why no names were added" with scenarios, test_tabs {
+  play(() => {
+    id = sent_alone(named_steward())
+    [first, second] =
+      supporters(id, [3, 3]).map(it => it.open_tab("/letters/{id}")) else panic("there are two")
+    for tab in [copy first, copy second] {
+      tab.click("Add our names")
+      expect tab.is_visible("Add 2 more names, making 3 in all?")
+      expect tab.has_text(css("dialog"), "Nobody would still be waiting.")
+    }
+
+    make_pledge(invited("Di").0, id, 9)
+    wait(each(0s, 15s))
+    first.click("Add them")
+    expect first.has_text(css("body"), "so no names were added")
+    wait(15s)
+    first.click("Add our names")
+    expect first.has_text(css("dialog"), "1 neighbor would still be waiting")
+
+    // A page that hears of the addition first takes its question away, and says so.
+    has_confirmed = each(true, false)
+    if has_confirmed {
+      second.set_network(:late_request(5s))
+      second.click("Add them")
+    }
+
+    first.click("Add them")
+    expect first.texts(css(".signatures span")) == ["Ann", "Bo", "Sam"]
+    second.set_network(:ok)
+    wait(6s)
+    told = if has_confirmed { "already on this letter" } else { "changed before you could answer" }
+    expect second.has_text(css("body"), told) and second.is_visible("You signed this")
+  })
+}
+
+test "someone who takes a pledge back just too late is told that their name is on the letter"
+    with scenarios, test_tabs {
+  play(() => {
+    id = sent_alone(named_steward())
+    [ann, bo] = supporters(id, [3, 3]) else panic("two were asked for")
+    tab = bo.open_tab("/letters/{id}")
+    tab.set_network(:late_request(5s))
+    if each(true, false) {
+      tab.click("Take it back")
+    } else {
+      tab.click("Change my number")
+      tab.click("Save my number")
+    }
+
+    add_names_to(ann, id)
+    tab.set_network(:ok)
+    wait(6s)
+    expect tab.has_text(css("body"), "Your name is already on this letter.")
+    expect not tab.is_visible("Your pledge is gone.")
+  })
+}

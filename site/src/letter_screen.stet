@@ -8,7 +8,7 @@ import ../../src/notice { Notice }
 import ../../src/threads
 import ../../src/writing
 import ./layout { Shell }
-import ./open_panels { OpenPanel }
+import ./open_panels { AddPanel, OpenPanel }
 import ./paper { Paper, day_of }
 import ./pledge_panel { choice_on, PledgePanel }
 import ./send_panel { SendPanel }
@@ -40,7 +40,10 @@ view LetterScreen(id: Text) at "/letters/{id}" in Shell {
           :unsent(notice) => if notice.may_send {
             <SendPanel notice={notice} has_owner={@park.has_owner}/>
           }
-          :sent(_, gathering) => if gathering is some(open) { <OpenPanel gathering={open}/> }
+          :sent(signed, gathering) => if gathering is some(open) {
+            <OpenPanel gathering={open}/>
+            if open.may_add { <AddPanel gathering={open} named={signed.signatures.size}/> }
+          }
         }
         // This is outside the matches, so that a neighbor's sending doesn't reset a number that's
         // being chosen.
