@@ -79,6 +79,8 @@ fieldset[name=code] { display: contents }
 .sent-list h3 a::after { content: ""; position: absolute; inset: 0 }
 .sent-list > li:hover h3 { color: var(--primary-text) }
 .sent-list .row { row-gap: 0 }
+.sent-list .gathering { display: grid; gap: 0.5rem; margin-top: 0.6rem }
+.sent-list .gathering .row { gap: 0.35rem 0.8rem }
 
 /* A letter */
 .paper {
@@ -105,7 +107,7 @@ textarea.letter-text { min-height: 16rem; max-height: none }
 .signatures small { color: var(--muted-foreground) }
 @media print {
   /* The header has the name of whoever is printing, which would single them out. */
-  .shell > header, .back, .with-aside > aside, .thread { display: none }
+  .shell > header, .back, .with-aside > aside, .thread, .sent-list .gathering { display: none }
   :root { --background: white }
   .paper { padding: 0; border: 0; box-shadow: none }
 }

@@ -7,9 +7,9 @@ import ./letter { Body, Wording }
 import ./main { play }
 import ./message { MessageText }
 import ./people { id_of, invited, named_steward }
-import ./pledging { make_pledge, supporters, Terms }
+import ./pledging { make_pledge, pledging, supporters, Terms }
 import ./secrecy { Mutation }
-import ./sending { Addition, Readiness, send_letter }
+import ./sending { adding, Addition, Readiness, send_letter }
 import ./threads { Matter, sent_matter, settling }
 import ./writing { post_letter, wording_of }
 import ./reset
@@ -123,6 +123,65 @@ test "a card offers Send only to the group, and shows others their own number"
     expect tab.texts(css(".notice .tally p")) == ["3 pledges, 2 ready to sign"]
   })
 }
+
+test "a sent letter's row says until when it's open, and shows each resident their own part"
+    with scenarios, test_tabs {
+  play(() => {
+    Matter { id, ann, cy, .. } = sent_matter()
+    (di, _) = invited("di")
+    make_pledge(di, id, 3)
+    expect di.open_tab("/").texts(css(".gathering .badge"))
+      == ["You'll sign if 3 do", "You can add names"]
+    expect cy.open_tab("/").texts(css(".gathering .badge")) == ["You'll sign if 9 do"]
+    tab = ann.open_tab("/")
+    expect tab.count(css(".gathering .badge")) == 0
+    expect tab.has_text(css(".gathering"), "Open until Mar 31, 2027, 9:00")
+    expect tab.texts(css(".tally p")) == ["2 pledged but not yet named, 1 could be added now"]
+  })
+}
+
+test "the owner's screens and mail, and a printed copy, are the same with pledges waiting or none"
+    with scenarios, test_tabs {
+  has_pledges = each(false, true)
+  play(() => {
+    (id, _) = (post_letter(signed_in("admin")), invited("gil", :owner))
+    [ann, bo, cy] = ["Ann", "Bo", "Cy"].map(name => invited(name).0) else panic("there are three")
+    (since, by_gil) = (checkpoint(), pledging(ann, id, 1))
+    if has_pledges { make_pledge(bo, id, 5) }
+    make_pledge(ann, id, 1)
+    for step in 0..4 {
+      match step {
+        0 => send_letter(ann, id)
+        1 => if has_pledges { make_pledge(cy, id, 2) }
+        2 => if has_pledges { cy.send(Server.pledging.take_back(id)) }
+        else => wait(721h)
+      }
+
+      gil = signed_in("gil")
+      addition = adding(Addition { id, added: 1, total: 2, waiting: 1 })
+      for call in [copy by_gil, Server.pledging.take_back(id), addition] {
+        expect gil.send(call) fails e and e.message == "Only residents can do that."
+      }
+
+      office = gil.open_tab("/")
+      expect office.texts(css("main")) == [inbox]
+      office.click("Potholes")
+      expect office.texts(css("main")) == ["All letters {sheet} {empty_thread} Print a copy"]
+
+      // style.css leaves the rest off the paper.
+      printer = signed_in("bo").open_tab("/letters/{id}")
+      expect printer.texts(css(".with-aside > :not(aside)")) == [sheet]
+      for tab in [office, printer] { tab.close() }
+      wait(1m)
+      expect since.outgoing_calls("MAIL gil@").map(mail => copy mail.body.lines()[0])
+        == ["Residents have sent you a letter. Sign in to read it:"]
+    }
+  })
+}
+
+const inbox = "Letters from residents Open a letter to read it and answer its signers. Potholes Roads and lighting 1 signer · Mar 1, 2027 Waiting for you"
+const sheet = "Roads and lighting Sent Mar 1, 2027 To the owner of the park, Potholes Please see to this before the winter. Signed by 1 resident Ann Lot 1"
+const empty_thread = "Thread Only the signers and the owner can read this. Waiting for you Nobody has written yet. Your message Send message"
 
 // ## Floods
 

@@ -79,7 +79,8 @@ test "a resident writes a letter, rewords it and withdraws it" with scenarios, t
     expect tab.texts(css(".paper .body")) == ["Please test it by May."]
     tab.click("Withdraw")
     tab.click("Withdraw it")
-    expect tab.address() == "/" and tab.has_text(css(".empty"), "No letter is gathering names.")
+    expect tab.address() == "/"
+      and tab.has_text(css(".empty"), "No unsent letter is gathering names.")
   })
 }
 

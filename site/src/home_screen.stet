@@ -11,11 +11,13 @@ import ./sent_list { SentList }
 view Home() at "/" in Shell {
   live me = await Server.account.me()
   live letters = await Server.board.all()
+  live gatherings = await Server.board.gatherings()
   live taken_down = await Server.takedowns.recent()
 
   match @me.standing {
     :resident => <ResidentBoard
       board={@letters}
+      gatherings={@gatherings}
       takedowns={@taken_down}
       is_steward={@me.is_steward}
     />
@@ -33,7 +35,7 @@ view Inbox(letters: List<SignedLetter>) {
     if letters.is_empty() {
       <p class="empty">"No letters have been sent to you."</p>
     } else {
-      <SentList letters={letters} is_owner={true}/>
+      <SentList letters={letters} gatherings={[]} is_owner={true}/>
     }
   </main>
 }

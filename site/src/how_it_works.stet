@@ -26,7 +26,7 @@ pub view HowItWorks() {
       </li>
       <li>
         <h2>"The names go together"</h2>
-        <p>"Anyone whose number is met can send the letter. That opens a thread with the owner."</p>
+        <p>"Anyone whose number is met can send the letter. That opens a thread with the owner, and more names can be added for 30 days."</p>
       </li>
     </ol>
     <Example/>
@@ -92,19 +92,25 @@ view Questions() {
     <details name="questions">
       <summary>"What if my number is never met?"</summary>
       <p>
-        "Then your name never appears. If others send the letter without you, your pledge is erased, and the owner isn't told that there was one."
+        "Then your name never appears. If others send the letter without you, your pledge waits 30 days for more names. After that it's erased, and the owner isn't told that there was one."
+      </p>
+    </details>
+    <details name="questions">
+      <summary>"Can I sign a letter that has been sent?"</summary>
+      <p>
+        "Yes, for 30 days from its sending. Pledge as usual, and the names already on it count toward your number. Anyone whose number is met can add all the names that are ready, and the new signers can read the whole thread. Nothing marks who came later, but the owner may notice which names are new."
       </p>
     </details>
     <details name="questions">
       <summary>"Can the letter change after I pledge?"</summary>
       <p>
-        "No. Once anyone pledges, its wording is fixed for good. You can change your number, or take your pledge back, until the letter is sent."
+        "No. Once anyone pledges, its wording is fixed for good. You can change your number, or take your pledge back, until your name is on the letter or it closes."
       </p>
     </details>
     <details name="questions">
       <summary>"What can my neighbors see?"</summary>
       <p>
-        "Before a letter is sent, they see how many have pledged and how many are ready to sign. Afterward, they see the same names that the owner does. They're never shown who wrote it or who sent it."
+        "Until a letter closes, they see how many pledges are waiting and how many are ready to sign, but not whose they are. Once it's sent, they see the same names that the owner does. They're never shown who wrote it, who sent it or who added names."
       </p>
     </details>
     <details name="questions">

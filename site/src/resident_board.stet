@@ -1,6 +1,7 @@
 // The board, as a resident sees it.
 import icons { Icon }
 import ../../src/board { Board }
+import ../../src/gathering { Gathering }
 import ../../src/notice { Notice }
 import ../../src/takedowns { ShownTakedown }
 import ./paper { day_of }
@@ -11,7 +12,7 @@ import ./takedown_views { TakedownList }
 import ./tally { Tally }
 import ./topics { TopicTag }
 
-pub view ResidentBoard(board: Board, takedowns: List<ShownTakedown>, is_steward: Bool) {
+pub view ResidentBoard(board: Board, gatherings: List<Gathering>, takedowns: List<ShownTakedown>, is_steward: Bool) {
   <main class="flow">
     if is_steward { <StewardReminders/> }
     <header>
@@ -23,7 +24,7 @@ pub view ResidentBoard(board: Board, takedowns: List<ShownTakedown>, is_steward:
     </header>
     if board.unsent.is_empty() {
       <p class="empty">
-        "No letter is gathering names. If something in the park needs putting right, write one. Your name won't be on it."
+        "No unsent letter is gathering names. If something in the park needs putting right, write one. Your name won't be on it."
       </p>
     }
     <ul class="notices">
@@ -33,9 +34,9 @@ pub view ResidentBoard(board: Board, takedowns: List<ShownTakedown>, is_steward:
     if not board.sent.is_empty() {
       <hgroup class="next-part">
         <h2>"Sent to the owner"</h2>
-        <p>"The owner and every resident can see these, and who signed them."</p>
+        <p>"The owner and every resident can see these, and who signed them. Only residents see how many more have pledged."</p>
       </hgroup>
-      <SentList letters={board.sent} is_owner={false}/>
+      <SentList letters={board.sent} gatherings={gatherings} is_owner={false}/>
     }
   </main>
 }

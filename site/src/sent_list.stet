@@ -1,16 +1,22 @@
 // The letters that have been sent, as the owner and the residents both list them.
+import locale
+import ../../src/gathering { Gathering }
 import ../../src/signed { SignedLetter }
 import ./paper { day_of }
+import ./pledge_panel { promise_text }
+import ./tally { Tally }
 import ./thread { StatusBadge }
 import ./topics { TopicTag }
 
-pub view SentList(letters: List<SignedLetter>, is_owner: Bool) {
+pub view SentList(letters: List<SignedLetter>, gatherings: List<Gathering>, is_owner: Bool) {
+  live by_id = Map.of(gatherings, it => (copy it.id, copy it))
+
   <ul class="card list sent-list">
-    for signed in letters { <SentRow signed={signed} is_owner={is_owner}/> }
+    for signed in letters { <SentRow signed={signed} gathering={@by_id.get(signed.id)} is_owner={is_owner}/> }
   </ul>
 }
 
-view SentRow(signed: SignedLetter, is_owner: Bool) {
+view SentRow(signed: SignedLetter, gathering: Gathering?, is_owner: Bool) {
   <li>
     <div>
       <h3><a href="/letters/{signed.id}">{signed.wording.title}</a></h3>
@@ -22,7 +28,19 @@ view SentRow(signed: SignedLetter, is_owner: Bool) {
           " · {day_of(signed.sent_at)}"
         </small>
       </div>
+      if gathering is some(open) { <Progress gathering={open}/> }
     </div>
     if signed.status is some(status) { <StatusBadge status={status} is_owner={is_owner}/> }
   </li>
+}
+
+view Progress(gathering: Gathering) {
+  <div class="gathering">
+    <div class="row">
+      <small>"Open until {locale.date_time(gathering.closes_at)}"</small>
+      if gathering.my_number is some(needed) { <span class="badge">{promise_text(needed)}</span> }
+      if gathering.may_add { <span class="badge success">"You can add names"</span> }
+    </div>
+    <Tally pledged={gathering.pledged} ready={gathering.ready} is_sent={true}/>
+  </div>
 }
