@@ -131,15 +131,14 @@ pub fn check_never_took_part(db: State, steward: Steward, person_id: Str) {
     }
   }
 
-  var took_part = db.sent.all().values().any(letter => letter.signatures.has(person_id))
+  has_signed = db.sent.all().values().any(letter => letter.signatures.has(person_id))
+  is_waiting = db.open.all().keys().any(id => {
+    find_open(db, steward.resident, id)?.support.number_of(person_id) is not none
+  })
+
+  var took_part = has_signed or is_waiting
   for id in db.unsent.all().keys() {
     if unsent(db, steward.resident, id).pledges.has(person_id) { took_part = true }
-  }
-
-  for id in db.open.all().keys() {
-    if find_open(db, steward.resident, id)?.support.pledges.has(person_id) == true {
-      took_part = true
-    }
   }
 
   if took_part { fail calls.invalid("They have already accepted.") }
@@ -191,6 +190,11 @@ pub fn open_letter(
   id: Str,
   now: Moment,
 ) -> (SentLetter, OpenLetter) {
+  claim succeeds == (db.sent.has(id) and db.awaits(resident.id, id, now))
+  claim if succeeds {
+    identical(db.sent.row(id), some(result.0)) and identical(db.open_row(id), some(result.1))
+  }
+
   sent = db.sent.get(id) else fail calls.not_found("That letter hasn't been sent.")
   if sent.signatures.has(resident.id) { fail calls.invalid("Your name is already on this letter.") }
   if find_open(db, resident, id) is some(open) and now < open.closes_at { return (sent, open) }
@@ -215,9 +219,15 @@ pub fn gathering(db: State, user: User, id: Str, now: Moment) -> Gathering? {
   Gathering(id, letter, (try db.sent.get(id)).signatures.size, user.id)
 }
 
-pub fn gatherings(db: State, user: User, now: Moment) -> List<Gathering> {
+// This has a none for each letter that has closed and is yet to be erased.
+pub fn gatherings(db: State, user: User, now: Moment) -> List<Gathering?> {
+  // A resident is given every open letter, just as they'd see it if they opened it.
+  spec ids = db.open.all().keys()
+  claim result.size == if db.standing_of(user.id) == :resident { ids.size } else { 0 }
+  claim every i in 0..result.size { identical(gathering(db, user, ids[i], now), result[i]) }
+
   if db.standing_of(user.id) != :resident { return [] }
-  db.open.all().keys().filter_map(id => gathering(db, user, id, now))
+  db.open.all().keys().map(id => gathering(db, user, id, now))
 }
 
 // ## Threads

@@ -24,7 +24,7 @@ export query all(user: User, db: State) -> Board {
 // A page repeats a query that takes the time every two seconds, so this is apart from `all`, which
 // has every letter's words.
 export query gatherings(user: User, db: State, now: Now) -> List<Gathering> {
-  access.gatherings(db, user, now)
+  access.gatherings(db, user, now).filter_map(it => it)
 }
 
 // For the owner, an unsent letter is the same as one that doesn't exist.

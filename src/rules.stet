@@ -102,11 +102,15 @@ pub fn opens_as_sent(open: OpenLetter?, sent: SentLetter?, time: Moment) -> Bool
   sent?.sent_at == time and open?.closes_at == time + open_for
 }
 
-// Its row may only go once its time has come.
-pub fn keeps_closing_time(was: OpenLetter?, now: OpenLetter?, time: Moment) -> Bool {
-  earlier = was else return false
-  later = now else return time >= earlier.closes_at
-  later.closes_at == earlier.closes_at
+// Its row may only go once the 30 days are over.
+pub fn keeps_closing_time(
+  was: OpenLetter?,
+  now: OpenLetter?,
+  sent: SentLetter?,
+  time: Moment,
+) -> Bool {
+  later = now else return sent is some(letter) and time >= letter.sent_at + open_for
+  later.closes_at == was?.closes_at
 }
 
 // ## Signing

@@ -223,9 +223,34 @@ pub fn neighbor_learns_only_counts_after_sending(
   if not open_looks_alike(letter, other, named, user.id) { return proof_only(true) }
 
   before = reply_to(query, db, user, staff, inputs)
+  spec was = db
   db.put_open(id, other)
+  prove identical(db.open.entries().map(row => row.0), was.open.entries().map(row => row.0))
+  proof gatherings_look_alike(was, db, user, id, inputs.now)
+  proof sent_letters_look_alike(was, db, user)
   after = reply_to(query, db, user, staff, inputs)
   proof_only(identical(before, after))
+}
+
+proof fn gatherings_look_alike(one: State, other: State, user: User, id: Text, now: Moment) {
+  require identical(one.people, other.people) and identical(one.sent, other.sent)
+  require other.open.differs_only_at(one.open, id)
+  require identical(other.open.entries().map(row => row.0), one.open.entries().map(row => row.0))
+  require one.open_row(id) is some(a)
+    and other.open_row(id) is some(b)
+    and open_looks_alike(a, b, one.sent.row(id)?.signatures.size else 0, user.id)
+  claim if access.gatherings(one, user, now) returns first
+      and access.gatherings(other, user, now) returns second {
+    identical(first, second)
+  }
+
+  prove identical(one.open.all().keys(), other.open.all().keys())
+  prove every any_id: Text {
+    if access.gathering(one, user, any_id, now) returns first
+        and access.gathering(other, user, any_id, now) returns second {
+      identical(first, second)
+    }
+  }
 }
 
 // ## Mutations

@@ -29,6 +29,8 @@ export mutation send(user: User, edit db: State, edit tx: Tx, seen: Seen<Readine
     db.sent.row(readiness.id)?.signatures.size == readiness.signers
   }
 
+  claim if succeeds { keeps_the_rest(old db, db, readiness.id) }
+
   (sender, id) = (access.resident(db, user), seen.value.id)
   letter = access.unsent(db, sender, id)
   group = groups.largest_group(letter.pledges)
@@ -71,6 +73,14 @@ export mutation add_names(user: User, edit db: State, edit tx: Tx, seen: Seen<Ad
   claim if succeeds { db.sent.row(asked.id)?.signatures.size == asked.total }
   claim identical(db.messages, old db.messages)
 
+  // The other pledges go on waiting, and for no longer than before.
+  claim db.open.differs_only_at(old db.open, asked.id)
+  claim db.sent.differs_only_at(old db.sent, asked.id)
+  claim if succeeds {
+    keeps_the_rest(old db, db, asked.id)
+      and db.open_row(asked.id)?.closes_at == (old db.open_row(asked.id))?.closes_at
+  }
+
   (adder, id) = (access.resident(db, user), seen.value.id)
   var (letter, open) = access.open_letter(db, adder, id, tx.now)
   group = groups.largest_group(open.support.pledges, letter.signatures.size)
@@ -93,12 +103,22 @@ export mutation add_names(user: User, edit db: State, edit tx: Tx, seen: Seen<Ad
   news.tell(db, edit tx, group.keys(), id, :name_added)
 }
 
+// The new signers' numbers are erased. Every other pledge, and every take-back, is as it was.
+spec fn keeps_the_rest(before: State, after: State, id: Str) -> Bool {
+  earlier = before.support_for(id) else return false
+  later = after.open_row(id)?.support else return false
+  identical(later.take_backs, earlier.take_backs) and every person_id: Text {
+    is_new = after.has_signature(id, person_id) and not before.has_signature(id, person_id)
+    later.pledges.get(person_id) == if is_new { none } else { earlier.pledges.get(person_id) }
+  }
+}
+
 // Saved rows are always valid, so `with_signatures` finds a name for everyone in the group, and
 // none of them has signed already.
 pub proof fn whole_group_can_sign(db: State, id: Str, support: Support, named: Size) {
   require db.is_valid() and db.support_for(id) == some(support)
   claim every signer_id, _ in groups.largest_group(support.pledges, named) {
-    db.signature_of(signer_id) is not none and db.sent.row(id)?.signatures.has(signer_id) != true
+    db.signature_of(signer_id) is not none and not db.has_signature(id, signer_id)
   }
 }
 
@@ -127,5 +147,10 @@ fn with_signatures(
 
 // What's left once the group has signed.
 fn without(support: Support, group: Pledges) -> Support {
+  claim identical(result.take_backs, support.take_backs)
+  claim every id: Text {
+    result.pledges.get(id) == if group.has(id) { none } else { support.pledges.get(id) }
+  }
+
   Support { ..support, pledges: support.pledges.filter((id, _) => not group.has(id)) }
 }

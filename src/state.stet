@@ -74,6 +74,10 @@ pub spec fn State.is_open(self, id: Str, now: Moment) -> Bool {
   @sent.has(id) and @open_row(id) is some(letter) and now < letter.closes_at
 }
 
+pub spec fn State.has_signature(self, id: Str, person_id: Str) -> Bool {
+  @sent.row(id)?.signatures.has(person_id) == true
+}
+
 // These two follow a letter from before its sending to after.
 pub spec fn State.wording_of(self, id: Str) -> Wording? {
   if @sent.has(id) { @sent.row(id)?.wording } else { @unsent_row(id)?.wording }
@@ -91,19 +95,21 @@ pub spec fn State.awaits(self, person_id: Str, id: Str, now: Moment) -> Bool {
 
 // A pledge by someone who has left, has no name or has signed already would swell the counts, and
 // its group couldn't sign.
-pub spec fn State.is_valid(self) -> Bool {
-  @may_all_sign() and every letter_id: Text, person_id: Text {
-    @open_row(letter_id)?.support.number_of(person_id) is none
-      or @sent.row(letter_id)?.signatures.has(person_id) != true
-  }
-}
+pub spec fn State.is_valid(self) -> Bool { @may_all_sign() and @has_erased_numbers() }
 
 spec fn State.may_all_sign(self) -> Bool {
+  (every letter_id: Text, person_id: Text {
+    if @unsent_row(letter_id)?.number_of(person_id) is not none { @may_sign(person_id) }
+  })
+    and (every letter_id: Text, person_id: Text {
+      if @open_row(letter_id)?.support.number_of(person_id) is not none { @may_sign(person_id) }
+    })
+}
+
+spec fn State.has_erased_numbers(self) -> Bool {
   every letter_id: Text, person_id: Text {
-    if @unsent_row(letter_id)?.number_of(person_id) is not none
-        or @open_row(letter_id)?.support.number_of(person_id) is not none {
-      @may_sign(person_id)
-    }
+    @open_row(letter_id)?.support.number_of(person_id) is none
+      or not @has_signature(letter_id, person_id)
   }
 }
 
@@ -118,6 +124,8 @@ pub fn State.put_unsent(edit self, id: Str, take letter: UnsentLetter) {
 }
 
 pub fn State.add_open(edit self, id: Str, take letter: OpenLetter) {
+  claim if succeeds { identical(@open_row(id), some(letter)) }
+
   @open.insert(id, Private(all_residents, letter))
 }
 
@@ -275,8 +283,8 @@ pub State is saved_state.Stored {
     // A row that's new here carries on from the unsent letter's.
     kept_support = tx.keeps_rule(
       "neighbors' pledges and take-backs are kept from a letter's sending until it closes",
-      open.all_changes(before.open, (id, _, now) => {
-        earlier = support_in(before, id)
+      open.all_changes(before.open, (id, was, now) => {
+        earlier = if was is none { support_in(before, id) } else { opened(was)?.support }
         now is none
           or (rules.respects_pledges(earlier, opened(now)?.support, id, tx.user_id, after)
             and rules.keeps_take_backs(earlier, opened(now)?.support, tx.user_id))
@@ -290,7 +298,7 @@ pub State is saved_state.Stored {
         if was is none {
           not before.sent.has(id) and rules.opens_as_sent(opened(now), sent.get(id), tx.now)
         } else {
-          rules.keeps_closing_time(opened(was), opened(now), tx.now)
+          rules.keeps_closing_time(opened(was), opened(now), before.sent.get(id), tx.now)
         }
       })
         and sent.all_changes(before.sent, (id, was, _) => {
@@ -391,15 +399,19 @@ pub State is saved_state.Stored {
 
     checks.guard_rule("every pledge is a current resident's, who has a name", only_signers)
 
-    checks.guard_rule(
-      "a signer's number is erased",
-      open.all_changes(before.open, (id, _, _) => is_free_of_signers(after, id))
-        and sent.all_changes(before.sent, (id, _, _) => is_free_of_signers(after, id)),
-    )
-
     // So the proofs may count on valid rows, whichever release saved them.
     prove if only_signers and before.people.size() == 0 { after.may_all_sign() }
-    proved require if before.is_valid() and checks.have_passed() { after.is_valid() }
+    proved require if before.is_valid() and checks.have_passed() { after.may_all_sign() }
+
+    only_unnamed = if before.people.size() > 0 {
+      open.all_changes(before.open, (id, _, _) => is_free_of_signers(after, id))
+        and sent.all_changes(before.sent, (id, _, _) => is_free_of_signers(after, id))
+    } else {
+      are_all_free_of_signers(after)
+    }
+
+    checks.guard_rule("a signer's number is erased", only_unnamed)
+    proved require if before.is_valid() and checks.have_passed() { after.has_erased_numbers() }
   }
 }
 
@@ -412,10 +424,20 @@ fn support_in(db: State, id: Str) -> Support? {
 }
 
 fn is_free_of_signers(db: State, id: Str) -> Bool {
+  claim result == every person_id: Text {
+    db.open_row(id)?.support.number_of(person_id) is none or not db.has_signature(id, person_id)
+  }
+
   rules.has_no_pledge_by_signer(opened(db.open.get(id)), db.sent.get(id))
 }
 
-// These three read every letter, so they're kept for rare changes.
+// These four read every letter, so they're kept for rare changes.
+fn are_all_free_of_signers(db: State) -> Bool {
+  claim result == db.has_erased_numbers()
+
+  db.open.all().keys().all(id => is_free_of_signers(db, id))
+}
+
 fn may_all_supporters_sign(db: State) -> Bool {
   claim result == db.may_all_sign()
 

@@ -26,7 +26,9 @@ pub view HowItWorks() {
       </li>
       <li>
         <h2>"The names go together"</h2>
-        <p>"Anyone whose number is met can send the letter. That opens a thread with the owner, and more names can be added for 30 days."</p>
+        <p>
+          "Anyone whose number is met can send the letter. That opens a thread with the owner, and more names can be added for 30 days."
+        </p>
       </li>
     </ol>
     <Example/>

@@ -42,7 +42,9 @@ view LetterScreen(id: Text) at "/letters/{id}" in Shell {
           }
           :sent(signed, gathering) => if gathering is some(open) {
             <OpenPanel gathering={open}/>
-            if open.may_add { <AddPanel gathering={open} named={signed.signatures.size}/> }
+            if open.may_add {
+              <AddPanel gathering={open} named={signed.signatures.size}/>
+            }
           }
         }
         // This is outside the matches, so that a neighbor's sending doesn't reset a number that's

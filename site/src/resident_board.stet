@@ -12,7 +12,12 @@ import ./takedown_views { TakedownList }
 import ./tally { Tally }
 import ./topics { TopicTag }
 
-pub view ResidentBoard(board: Board, gatherings: List<Gathering>, takedowns: List<ShownTakedown>, is_steward: Bool) {
+pub view ResidentBoard(
+  board: Board,
+  gatherings: List<Gathering>,
+  takedowns: List<ShownTakedown>,
+  is_steward: Bool,
+) {
   <main class="flow">
     if is_steward { <StewardReminders/> }
     <header>
@@ -34,7 +39,9 @@ pub view ResidentBoard(board: Board, gatherings: List<Gathering>, takedowns: Lis
     if not board.sent.is_empty() {
       <hgroup class="next-part">
         <h2>"Sent to the owner"</h2>
-        <p>"The owner and every resident can see these, and who signed them. Only residents see how many more have pledged."</p>
+        <p>
+          "The owner and every resident can see these, and who signed them. Only residents see how many more have pledged."
+        </p>
       </hgroup>
       <SentList letters={board.sent} gatherings={gatherings} is_owner={false}/>
     }

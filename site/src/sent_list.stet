@@ -12,7 +12,9 @@ pub view SentList(letters: List<SignedLetter>, gatherings: List<Gathering>, is_o
   live by_id = Map.of(gatherings, it => (copy it.id, copy it))
 
   <ul class="card list sent-list">
-    for signed in letters { <SentRow signed={signed} gathering={@by_id.get(signed.id)} is_owner={is_owner}/> }
+    for signed in letters {
+      <SentRow signed={signed} gathering={@by_id.get(signed.id)} is_owner={is_owner}/>
+    }
   </ul>
 }
 
