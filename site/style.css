@@ -108,6 +108,8 @@ textarea.letter-text { min-height: 16rem; max-height: none }
 @media print {
   /* The header has the name of whoever is printing, which would single them out. */
   .shell > header, .back, .with-aside > aside, .thread, .sent-list .gathering { display: none }
+  /* A question about sending or adding names has the counts. */
+  :root:has(.paper) dialog { display: none }
   :root { --background: white }
   .paper { padding: 0; border: 0; box-shadow: none }
 }
