@@ -1,7 +1,9 @@
 # Notes
 
 ## Open questions about the spec
-There are none.
+Each has an answer for now, which the app follows.
+
+- **Does erasing a closed letter's pledges have to reach the server's own records?** For now, no, as at sending. The board's rows go, but the store keeps a receipt of each call for a day, with its caller, its time and a checksum, so that a retry isn't saved twice. Logs and backups last longer. Only whoever runs the server can read any of those.
 
 ## Rules that must always hold
 
