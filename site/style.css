@@ -109,7 +109,7 @@ textarea.letter-text { min-height: 16rem; max-height: none }
   /* The header has the name of whoever is printing, which would single them out. */
   .shell > header, .back, .with-aside > aside, .thread, .sent-list .gathering { display: none }
   /* A question about sending or adding names has the counts. */
-  :root:has(.paper) dialog { display: none }
+  dialog:has(.confirm-buttons) { display: none }
   :root { --background: white }
   .paper { padding: 0; border: 0; box-shadow: none }
 }
