@@ -315,7 +315,11 @@ pub fn owner_learns_nothing_by_trying(
 
   if db.standing_of(user.id) == :resident { return proof_only(true) }
 
-  // Only this one can succeed, and the prover needs it to be a case of its own.
+  // Only these two get as far as a thread, and the prover needs each to be a case of its own.
+  if mutation is :settle {
+    return ends_alike(:settle, edit db, take other, tx, user, form)
+  }
+
   if mutation is :write {
     return ends_alike(:write, edit db, take other, tx, user, form)
   }
