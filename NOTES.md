@@ -3,14 +3,14 @@
 ## Open questions about the spec
 Each has an answer for now, which the app follows.
 
-- **Does erasing a closed letter's pledges have to reach the server's own records?** For now, no, as at sending. The board's rows go, but the store keeps a receipt of each call for a day, with its caller, its time and a checksum, so that a retry isn't saved twice. Logs and backups last longer. Only whoever runs the server can read any of those.
+- **Should a thread's activity move a letter for a resident who hasn't signed it?** For now, no. It would tell them when someone wrote or the matter was settled, and rule 9 keeps a thread to its signers and the owner. So two neighbors may see the sent letters in different orders, with different days.
 
 ## Rules that must always hold
 
 | Who | May see | May do |
 |-|-|-|
 | A visitor, or someone waiting to be let in | How the board works | Ask to join |
-| A resident | Every letter, until when a sent one is open, the two counts, their own pledges, and the names on sent letters | Write a letter, pledge, change or take back their pledge, and send a letter or add names to it if they're in its group |
+| A resident | Every letter, until when a sent one is open, the two counts, when an unsent or open letter last got a new pledge, their own pledges, and the names on sent letters | Write a letter, pledge, change or take back their pledge, and send a letter or add names to it if they're in its group |
 | A signer, however late they signed | Also all of that letter's thread | Write in it |
 | A steward, who is a resident | Also who has an account. No more about pledges or writers than any resident | Let people in, invite and remove them, correct names, choose other stewards, and take down an unsent letter |
 | The owner | Sent letters, their signers, their two dates and their threads | Write in those threads |
@@ -28,6 +28,8 @@ Each has an answer for now, which the app follows.
 11. Every pledge is a current resident's who has a name to sign with, and nobody who has a pledge or a signature is deleted from the roll.
 12. Once I take my pledge back, only a pledge that I make afterward can put my name on that letter.
 13. No email shows whether anyone has a pledge waiting, or tells the owner who has an account.
+14. Each list of letters runs from the latest activity to the earliest, and has every letter that its reader may see, once. Only activity that the reader may know of counts, so a pledge never moves a letter for the owner, and a thread never moves one for a resident who hasn't signed it.
+15. Reading a letter, or being refused, never moves it.
 
 ## Other rules that a user would notice
 - People ask to join with a name, a lot and a confirmed email address, or a steward invites them. Each adult has an account of their own, so a lot may have several.
@@ -56,10 +58,17 @@ Each has an answer for now, which the app follows.
 - Wherever someone pledges, they're told that the pledge lasts 30 days past sending, and that the owner may notice which names are new.
 - Whoever adds names first confirms how many would be added, the new total, and how many would still wait, and is refused if any of those has changed. The new signers' numbers are erased, and the thread's status is left alone.
 - From the moment that a letter closes, pledges, take-backs and additions are refused, and no counts or pledges are shown. Its pledges and its record of take-backs are erased within an hour, or within an hour of the server's next start, even if nobody visits.
+- Erasing needn't reach the server's receipts, logs or backups. The store keeps a receipt of each call for a day, with its caller, its time and a checksum, and logs and backups last longer. Only whoever runs the server can read those.
 - Signatures are in one alphabetical list, with the name and the lot that each signer had when they signed, and no mark of who came later. A letter shows the date that it was sent, and the date that names were last added, if any were.
 - A signer's message is from "One of the signers", unless they choose to add their name. The owner's always has theirs.
 - Any signer can mark a matter as settled, without their name. A later message from a signer reopens it, and one from the owner doesn't.
 - The owner and the signers get an email when a letter is sent, and when the other side writes. When names are added, only the new signers and the owner's side get one. It has only a link, and goes to an owner who has yet to accept too. There's never mail about an unsent letter, a pledge or a closing.
 - A steward who takes down an unsent letter has to give a reason. The letter and its pledges are erased, and for 30 days residents see its topic, the steward's name and the reason.
+- A letter has *activity* when it's posted, its wording is changed, it gets a new pledge, it's sent, names are added, someone writes in its thread, or it's marked as settled. A pledge is new if its maker had none standing. Nothing else counts, such as saving the same words again, changing a number, taking a pledge back, or a steward's change to an account.
+- A pledge that's since been taken back, or erased by a removal, still counts as activity. From the moment that a letter closes, no pledge to it does.
+- Unsent and sent letters are listed apart, each by the exact moment of its last activity. In a tie, the one that was posted or sent later comes first. A list that's on screen updates without a reload.
+- Each card or row has the day, as in "Last activity Mar 4, 2027", and the day that it was "Posted" or "Sent". A letter's own page doesn't show its last activity.
+- Rewordings and pledges from before their times were saved don't count as activity.
 - A lot is saved in capitals, without "Lot" or "#".
 - A printed letter has its signatures and its dates. It doesn't have its thread, the name of whoever printed it, whether it's open, or anything about pledges that are waiting.
+- A printed board leaves out the sent letters' last activity, since that may be the day of a pledge.
