@@ -50,6 +50,7 @@ fieldset[name=code] { display: contents }
 
 /* The board */
 .topic { display: inline-flex; align-items: center; gap: 0.4rem; color: var(--primary-text); font-size: 0.875rem; font-weight: 600 }
+.dates { display: flex; flex-wrap: wrap; gap: 0 0.8rem; margin: 0 }
 .notices {
   display: grid;
   grid-template-columns: repeat(auto-fill, minmax(min(100%, 20rem), 1fr));
@@ -61,7 +62,7 @@ fieldset[name=code] { display: contents }
 .notices:empty { display: none }
 .notice { position: relative; display: flex; flex-direction: column; gap: 0.6rem; overflow-wrap: anywhere }
 .notice:hover { border-color: var(--primary) }
-.notice > header { display: flex; justify-content: space-between; align-items: center; gap: 0.5rem }
+.notice > header { display: flex }
 .notice h2 { font-family: var(--font-heading); font-size: 1.35rem; line-height: 1.2 }
 .notice h2 a { color: inherit; text-decoration: none }
 .notice h2 a::after { content: ""; position: absolute; inset: 0 }

@@ -8,7 +8,7 @@ import ./notice { Notice }
 import ./signed { SignedLetter }
 import ./state { database, State }
 
-// The newest letters come first.
+// The newest letters come first. The page orders each list by activity, and leaves ties like this.
 pub data Board { unsent: List<Notice>, sent: List<SignedLetter> }
 
 // A sent letter has a gathering while it's open, unless it's the owner who is looking.

@@ -1,11 +1,13 @@
-import calls { Seen }
-import test_tabs { css }
+import calls { Edit, Seen }
+import test_tabs { BrowserTab, css }
+import time
 import server/scenarios { TestClient, anonymous, becomes_true, checkpoint, wait }
 import ../share/groups { Needed }
 import ./account { joined, mailed_code, signed_in }
 import ./letter { Body, Wording }
 import ./main { play }
 import ./message { MessageText }
+import ./news { correct }
 import ./people { id_of, invited, named_steward }
 import ./pledging { make_pledge, pledging, supporters, Terms }
 import ./secrecy { Mutation }
@@ -182,6 +184,120 @@ test "the owner's screens and mail, and a printed copy, are the same with pledge
 const inbox = "Letters from residents Open a letter to read it and answer its signers. Potholes Roads and lighting 1 signer · Mar 1, 2027 Waiting for you"
 const sheet = "Roads and lighting Sent Mar 1, 2027 To the owner of the park, Potholes Please see to this before the winter. Signed by 1 resident Ann Lot 1"
 const empty_thread = "Thread Only the signers and the owner can read this. Waiting for you Nobody has written yet. Your message Send message"
+
+// ## The latest activity first
+
+// Sam is the steward, Gil is the owner, and the rest are residents.
+fn play_in_park(scene: fn()) {
+  play(() => {
+    _ = (named_steward(), invited("Gil", :owner))
+    for name in ["Ann", "Bo", "Cy", "Di"] { _ = invited(name) }
+    scene()
+  })
+}
+
+// Day 1 is March 1, when a scene starts.
+fn go_to_day(day: Int) {
+  ten_on_day_1 = time.parse("2027-03-01T10:00:00Z") else panic("it's a time")
+  wait(Duration.from_ms((ten_on_day_1 + 24h * (day - 1)).ms() - checkpoint().at))
+}
+
+// What a list on the screen says, as in "Water (4), Rent (2)" for March 4 and March 2.
+fn listed(tab: BrowserTab, list: Str) -> Text {
+  (titles, days) = (tab.texts(css("{list} a")), tab.texts(css("{list} .activity")))
+  expect titles.size == days.size
+  List
+    .filled_by(titles.size, i => {
+      Text("{titles[i]} ({days[i].replace("Last activity Mar ", "").replace(", 2027", "")})")
+    })
+    .join(", ")
+}
+
+fn listed_for(name: Str, list: Str) -> Text {
+  tab = signed_in(name).open_tab("/")
+  shown = listed(tab, list)
+  tab.close()
+  shown
+}
+
+fn unsent_for(name: Str) -> Text { listed_for(name, ".notices") }
+
+fn reword(writer: TestClient, id: Str, body: Body) {
+  saved = writer.send(Server.writing.own_wording(id))
+  _ = writer.send(Server.writing.reword(id, Edit.of(saved, Wording { ..saved, body })))
+}
+
+test "a new pledge or new words put an unsent letter first, on a board that's open"
+    with scenarios, test_tabs {
+  play_in_park(() => {
+    (ann, bo) = (signed_in("Ann"), signed_in("Bo"))
+    water = post_letter(ann, "Water")
+    go_to_day(2)
+    rent = post_letter(ann, "Rent")
+    go_to_day(3)
+    _ = post_letter(ann, "Roads")
+    expect unsent_for("Cy") == "Roads (3), Rent (2), Water (1)"
+
+    go_to_day(4)
+    tab = signed_in("Cy").open_tab("/")
+    make_pledge(bo, water, 5)
+    expect becomes_true(15s, () => listed(tab, ".notices") == "Water (4), Roads (3), Rent (2)")
+    tab.close()
+
+    go_to_day(5)
+    reword(ann, rent, "Please freeze it.")
+    expect unsent_for("Cy") == "Rent (5), Water (4), Roads (3)"
+    expect signed_in("Cy").open_tab("/").texts(css(".notice:nth-child(2) .dates > *"))
+      == ["Last activity Mar 4, 2027", "Posted Mar 1, 2027"]
+  })
+}
+
+test "a changed number, a take-back, a correction, a reading and a refusal move nothing"
+    with scenarios, test_tabs {
+  play_in_park(() => {
+    [sam, ann, bo, cy, di] =
+      ["admin", "Ann", "Bo", "Cy", "Di"].map(name => signed_in(name)) else panic("there are five")
+    water = post_letter(ann, "Water")
+    for supporter in [copy bo, copy cy] { make_pledge(supporter, water, 5) }
+    go_to_day(2)
+    _ = post_letter(ann, "Rent")
+
+    go_to_day(3)
+    make_pledge(bo, water, 4)
+    cy.send(Server.pledging.take_back(water))
+    correct(sam, id_of(sam, "bo"), ("Bo", "1"), ("Bo", "2"))
+    reader = di.open_tab("/letters/{water}")
+    reader.type("Signers needed, counting you", "0")
+    reader.click("Pledge privately")
+    expect reader.has_text(css(".pledge"), "Choose a number from 1 to 999.")
+    reader.close()
+    misread = Terms { id: water, wording: wording_of("Wells"), my_number: none, my_take_backs: 0 }
+    expect di.send(Server.pledging.pledge(Seen.of(misread), 5)) fails e
+      and e.message.contains("Read it again")
+    expect unsent_for("Ann") == "Rent (2), Water (1)"
+
+    go_to_day(4)
+    make_pledge(cy, water, 6)
+    expect unsent_for("Ann") == "Water (4), Rent (2)"
+    go_to_day(5)
+    cy.send(Server.pledging.take_back(water))
+    expect unsent_for("Ann") == "Water (4), Rent (2)"
+  })
+}
+
+test "saving the same words isn't activity, and a removal doesn't undo a pledge's"
+    with scenarios, test_tabs {
+  play_in_park(() => {
+    (sam, ann) = (signed_in("admin"), signed_in("Ann"))
+    (water, rent) = (post_letter(ann, "Water"), post_letter(ann, "Rent"))
+    go_to_day(2)
+    make_pledge(signed_in("Bo"), water, 5)
+    go_to_day(3)
+    reword(ann, rent, wording_of("Rent").body)
+    sam.send(Server.people.set_removed(id_of(sam, "bo"), true))
+    expect unsent_for("Ann") == "Water (2), Rent (1)"
+  })
+}
 
 // ## Floods
 

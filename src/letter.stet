@@ -29,6 +29,7 @@ pub fn Support.take_backs_by(self, person_id: Str) -> Size { @take_backs.get(per
 
 // The pledges are inside the letter's private row, since a table's keys aren't private, and whose a
 // pledge is matters more than its number. `is_fixed` says that someone has pledged at some time.
+// `stirred_at` is when it was last reworded or got a new pledge, and doesn't say by whom.
 pub data UnsentLetter {
   wording: Wording,
   writer_id: Text,
@@ -36,6 +37,7 @@ pub data UnsentLetter {
   is_fixed: Bool = false,
   pledges: Pledges = Map(),
   take_backs: Map<Text, Size> = Map(),
+  stirred_at: Moment? = none,
 } where is_fixed or pledges.is_empty()
 
 pub fn UnsentLetter.number_of(self, person_id: Str) -> Needed? {

@@ -7,6 +7,7 @@ pub data Notice {
   key id: Text,
   wording: Wording,
   posted_at: Moment,
+  active_at: Moment,
   is_mine: Bool,
   is_fixed: Bool,
   pledged: Int,
@@ -28,6 +29,7 @@ pub fn Notice.new(id: Str, letter: UnsentLetter, reader_id: Str) -> Notice {
     id,
     wording: letter.wording,
     posted_at: letter.posted_at,
+    active_at: max(letter.posted_at, letter.stirred_at else letter.posted_at),
     is_mine: letter.writer_id == reader_id,
     is_fixed: letter.is_fixed,
     pledged: letter.pledges.size,

@@ -83,9 +83,12 @@ fn edit_support(
     change(sent.wording, edit open.support)
     db.put_open(id, open)
   } else {
-    letter = access.unsent(db, supporter, id)
-    var support = letter.support()
+    var letter = access.unsent(db, supporter, id), support = letter.support()
     change(letter.wording, edit support)
+    if support.pledges.has(supporter.id) and not letter.pledges.has(supporter.id) {
+      letter.stirred_at = now
+    }
+
     db.put_unsent(id, letter.with_support(support))
   }
 }

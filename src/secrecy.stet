@@ -141,8 +141,8 @@ proof fn sent_letters_look_alike(one: State, other: State, user: User) {
 // All that a resident may know of an unsent letter is the same in these two. Another neighbor may
 // have written it, and others may have pledged, with other numbers, or taken pledges back.
 fn looks_alike(letter: UnsentLetter, other: UnsentLetter, reader_id: Str) -> Bool {
-  (other.wording, other.posted_at, other.is_fixed)
-      == (letter.wording, letter.posted_at, letter.is_fixed)
+  (other.wording, other.posted_at, other.stirred_at, other.is_fixed)
+      == (letter.wording, letter.posted_at, letter.stirred_at, letter.is_fixed)
     and other.pledges.size == letter.pledges.size
     and groups.largest_size(other.pledges) == groups.largest_size(letter.pledges)
     and other.number_of(reader_id) == letter.number_of(reader_id)
@@ -150,7 +150,7 @@ fn looks_alike(letter: UnsentLetter, other: UnsentLetter, reader_id: Str) -> Boo
     and (other.writer_id == reader_id) == (letter.writer_id == reader_id)
 }
 
-// A resident learns the two counts and their own part, and no more.
+// A resident learns the two counts, the time of the last activity and their own part, and no more.
 pub fn neighbor_learns_only_counts(
   edit db: State,
   query: Query,
@@ -294,7 +294,7 @@ fn answer_to(mutation: Mutation, edit db: State, edit tx: Tx, user: User, form: 
     :write => threads.write(user, edit db, edit tx, form.id, form.text, form.with_name)
     :settle => threads.settle(user, edit db, form.now, form.position)
     :post => return :posted(writing.post(user, edit db, form.now, form.wording))
-    :reword => return :reworded(writing.reword(user, edit db, form.id, form.change))
+    :reword => return :reworded(writing.reword(user, edit db, form.now, form.id, form.change))
     :withdraw => writing.withdraw(user, edit db, form.id)
   }
 

@@ -34,14 +34,23 @@ export query own_wording(user: User, db: State, id: Text) -> Wording {
   access.own_letter(db, access.resident(db, user), id).wording
 }
 
-export mutation reword(user: User, edit db: State, id: Text, change: Edit<Wording>) -> Wording {
+export mutation reword(
+  user: User,
+  edit db: State,
+  now: Now,
+  id: Text,
+  change: Edit<Wording>,
+) -> Wording {
   letter = access.own_letter(db, access.resident(db, user), id)
   if letter.is_fixed {
     fail calls.invalid("Someone has pledged to this letter, so its wording is fixed.")
   }
 
   wording = change.over(letter.wording)
-  db.put_unsent(id, UnsentLetter { ..letter, wording })
+  if wording != letter.wording {
+    db.put_unsent(id, UnsentLetter { ..letter, wording, stirred_at: now })
+  }
+
   wording
 }
 

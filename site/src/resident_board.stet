@@ -4,7 +4,7 @@ import ../../src/board { Board }
 import ../../src/gathering { Gathering }
 import ../../src/notice { Notice }
 import ../../src/takedowns { ShownTakedown }
-import ./paper { day_of }
+import ./activity { Dates, latest_first }
 import ./pledge_panel { promise_text }
 import ./sent_list { SentList }
 import ./steward_reminders { StewardReminders }
@@ -33,7 +33,7 @@ pub view ResidentBoard(
       </p>
     }
     <ul class="notices">
-      for notice in board.unsent { <NoticeCard notice={notice}/> }
+      for notice in latest_first(board.unsent, it => it.active_at) { <NoticeCard notice={notice}/> }
     </ul>
     <TakedownList takedowns={takedowns}/>
     if not board.sent.is_empty() {
@@ -50,11 +50,9 @@ pub view ResidentBoard(
 
 view NoticeCard(notice: Notice) {
   <li class="card notice">
-    <header>
-      <TopicTag topic={notice.wording.topic}/>
-      <small class="muted">{day_of(notice.posted_at)}</small>
-    </header>
+    <header><TopicTag topic={notice.wording.topic}/></header>
     <h2><a href="/letters/{notice.id}">{notice.wording.title}</a></h2>
+    <Dates active_at={notice.active_at} event="Posted" since={notice.posted_at}/>
     <p class="excerpt">{notice.wording.body}</p>
     <footer>
       if notice.may_send {
