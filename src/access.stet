@@ -159,8 +159,7 @@ pub fn signed_letter(db: State, user: User, id: Str) -> SignedLetter? {
   claim if result?.status is not none { thread(db, user, id) is not none }
 
   if db.standing_of(user.id) is :waiting | :removed { return none }
-  status = thread(db, user, id).map(messages => message.status_of(messages))
-  SignedLetter(id, try db.sent.get(id), user.id, status)
+  SignedLetter(id, try db.sent.get(id), user.id, thread(db, user, id))
 }
 
 pub fn signed_letters(db: State, user: User) -> List<SignedLetter> {

@@ -1,7 +1,7 @@
 import calls { Edit, Seen }
 import test_tabs { BrowserTab, css }
 import time
-import server/scenarios { TestClient, anonymous, becomes_true, checkpoint, wait }
+import server/scenarios { TestClient, anonymous, becomes_true, checkpoint, kill, start, wait }
 import ../share/groups { Needed }
 import ./account { joined, mailed_code, signed_in }
 import ./letter { Body, Wording }
@@ -181,7 +181,7 @@ test "the owner's screens and mail, and a printed copy, are the same with pledge
   })
 }
 
-const inbox = "Letters from residents Open a letter to read it and answer its signers. Potholes Roads and lighting 1 signer · Mar 1, 2027 Waiting for you"
+const inbox = "Letters from residents Open a letter to read it and answer its signers. Potholes Roads and lighting 1 signer Last activity Mar 1, 2027 Sent Mar 1, 2027 Waiting for you"
 const sheet = "Roads and lighting Sent Mar 1, 2027 To the owner of the park, Potholes Please see to this before the winter. Signed by 1 resident Ann Lot 1"
 const empty_thread = "Thread Only the signers and the owner can read this. Waiting for you Nobody has written yet. Your message Send message"
 
@@ -221,6 +221,8 @@ fn listed_for(name: Str, list: Str) -> Text {
 }
 
 fn unsent_for(name: Str) -> Text { listed_for(name, ".notices") }
+
+fn sent_for(name: Str) -> Text { listed_for(name, ".sent-list") }
 
 fn reword(writer: TestClient, id: Str, body: Body) {
   saved = writer.send(Server.writing.own_wording(id))
@@ -296,6 +298,38 @@ test "saving the same words isn't activity, and a removal doesn't undo a pledge'
     reword(ann, rent, wording_of("Rent").body)
     sam.send(Server.people.set_removed(id_of(sam, "bo"), true))
     expect unsent_for("Ann") == "Water (2), Rent (1)"
+  })
+}
+
+test "a thread puts its letter first, but only for those who are part of it"
+    with scenarios, test_tabs {
+  play_in_park(() => {
+    ann = signed_in("Ann")
+    (rent, water) = (post_letter(ann, "Rent"), post_letter(ann, "Water"))
+    for id in [copy rent, copy water] { make_pledge(ann, id, 1) }
+    send_letter(ann, water)
+    go_to_day(2)
+    send_letter(ann, rent)
+    for name in ["Ann", "Gil"] { expect sent_for(name) == "Rent (2), Water (1)" }
+
+    go_to_day(3)
+    tabs = ["Ann", "Gil"].map(name => signed_in(name).open_tab("/"))
+    signed_in("Gil").send(Server.threads.write(water, "I'll see to it.", true))
+    wait(15s)
+    for tab in tabs {
+      expect listed(tab, ".sent-list") == "Water (3), Rent (2)"
+      tab.close()
+    }
+
+    wait(1h)
+    ann.send(settling(rent, 0))
+    if each(false, true) {
+      kill()
+      start([])
+    }
+
+    for name in ["Ann", "Gil"] { expect sent_for(name) == "Rent (3), Water (3)" }
+    for name in ["Cy", "admin"] { expect sent_for(name) == "Rent (2), Water (1)" }
   })
 }
 

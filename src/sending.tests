@@ -20,8 +20,8 @@ pub fn sending(sender: TestClient, id: Str) -> ExportCall<()> {
 pub fn send_letter(sender: TestClient, id: Str) { sender.send(sending(sender, id)) }
 
 // Returns the id of a letter that they've posted, and sent with only their name.
-pub fn sent_alone(sender: TestClient) -> Text {
-  id = post_letter(sender)
+pub fn sent_alone(sender: TestClient, title: Str = "Potholes") -> Text {
+  id = post_letter(sender, title)
   make_pledge(sender, id, 1)
   send_letter(sender, id)
   id
@@ -467,13 +467,15 @@ test "a signer is told who'd be left off, sends, and the owner's page fills in"
     expect tab.is_visible("You signed this")
     expect becomes_true(15s, () => left_off.is_visible("Your name isn't on this"))
 
-    expect becomes_true(15s, () => office.texts(css(".facts")) == ["3 signers · Mar 1, 2027"])
+    expect becomes_true(15s, () => office.texts(css(".facts")) == ["3 signers"])
+    expect office.texts(css(".dates > *")) == ["Last activity Mar 1, 2027", "Sent Mar 1, 2027"]
     office.click("Potholes")
     expect office.is_visible("Signed by 3 residents")
     expect office.texts(css(".signatures span")) == ["abe", "Ann", "Cy"]
     expect office.texts(css(".signatures small")) == ["Lot 7B", "Lot 1", "Lot 3"]
     tab.click("All letters")
-    expect tab.texts(css(".facts")) == ["3 signers, including you · Mar 1, 2027"]
+    expect tab.texts(css(".facts")) == ["3 signers, including you"]
+    expect tab.texts(css(".dates > *")) == ["Last activity Mar 1, 2027", "Sent Mar 1, 2027"]
   })
 }
 

@@ -1,23 +1,25 @@
 // A sent letter, as the owner or a resident sees it.
 import unicode
 import ./letter { SentLetter, Signature, Wording }
-import ./message { Status }
+import ./message { Message, Status }
 
 pub data SignedLetter {
   key id: Text,
   wording: Wording,
   sent_at: Moment,
   last_added_at: Moment?,
+  active_at: Moment,  // leaving out pledges, and a thread that the reader isn't part of
   signatures: List<Signature>,
   is_signed_by_me: Bool,
   status: Status?,  // none for someone who isn't part of its thread
 }
 
+// `thread` is none if the reader isn't part of it.
 pub fn SignedLetter.new(
   id: Str,
   letter: SentLetter,
   reader_id: Str,
-  status: Status?,
+  thread: List<Message>?,
 ) -> SignedLetter {
   // Showing only some of the names would leave the rest with less company than they asked for.
   claim is_permutation(result.signatures, letter.signatures.values())
@@ -33,10 +35,17 @@ pub fn SignedLetter.new(
     wording: letter.wording,
     sent_at: letter.sent_at,
     last_added_at: letter.last_added_at,
+    active_at: last_activity(letter, thread else []),
     signatures,
     is_signed_by_me: letter.signatures.has(reader_id),
-    status,
+    status: thread.map(messages => message.status_of(messages)),
   }
+}
+
+fn last_activity(letter: SentLetter, messages: [Message]) -> Moment {
+  var latest = max(letter.sent_at, letter.last_added_at else letter.sent_at)
+  for said in messages { latest = max(latest, said.at) }
+  latest
 }
 
 fn sort_key(signature: Signature) -> (Text, Text, Text) {

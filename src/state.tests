@@ -481,3 +481,30 @@ test "a letter that was sent with no open row is closed, and pledges to unsent o
   pledging.pledge(di, edit db, now, Seen.of(Terms { ..terms, id: "water" }), 3)
   expect board.gatherings(di, db, now).map(it => (it.pledged, it.ready)) == [(2, 2)]
 }
+
+test "an earlier release's letters go by the times that it saved" {
+  var db = sample_state()
+  on_day = [0, 1, 2, 3, 4, 5].map(day => Moment.epoch() + 24h * day)
+
+  // Its pledges, such as Bo's on day 4, have no time.
+  db.unsent = store.Table()
+  pledges = Map.of_pairs<Text, Needed>([("bo", 5)])
+  db.add_unsent("roads", UnsentLetter {
+    ..letter_by("ann", "Roads"),
+    posted_at: on_day[1],
+    is_fixed: true,
+    pledges,
+  })
+
+  signatures = Map.of_pairs<Text, Signature>([("ann", Signature { name: "ann", lot: "1" })])
+  for (id, sent_at) in [("water", on_day[2]), ("rent", on_day[3])] {
+    db.sent.put(id, SentLetter { wording: letter_by("ann", id).wording, sent_at, signatures })
+    db.add_open(id, OpenLetter { closes_at: sent_at + open_for, support: Support { pledges } })
+  }
+
+  db.add_message("water", Message { ..said_by(:owner("gil")), at: on_day[5] })
+
+  expect board.all(fake_user("ann"), db).unsent.map(it => it.active_at) == [on_day[1]]
+  expect board.all(fake_user(each("ann", "gil")), db).sent.map(it => (copy it.id, it.active_at))
+    == [("rent", on_day[3]), ("water", on_day[5])]
+}

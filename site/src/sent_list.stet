@@ -2,7 +2,7 @@
 import locale
 import ../../src/gathering { Gathering }
 import ../../src/signed { SignedLetter }
-import ./paper { day_of }
+import ./activity { Dates, latest_first }
 import ./pledge_panel { promise_text }
 import ./tally { Tally }
 import ./thread { StatusBadge }
@@ -12,7 +12,7 @@ pub view SentList(letters: List<SignedLetter>, gatherings: List<Gathering>, is_o
   live by_id = Map.of(gatherings, it => (copy it.id, copy it))
 
   <ul class="card list sent-list">
-    for signed in letters {
+    for signed in latest_first(letters, it => it.active_at) {
       <SentRow signed={signed} gathering={@by_id.get(signed.id)} is_owner={is_owner}/>
     }
   </ul>
@@ -27,9 +27,9 @@ view SentRow(signed: SignedLetter, gathering: Gathering?, is_owner: Bool) {
         <small class="facts">
           "{signed.signatures.size.with_noun("signer", "signers")}"
           if signed.is_signed_by_me { ", including you" }
-          " · {day_of(signed.sent_at)}"
         </small>
       </div>
+      <Dates active_at={signed.active_at} event="Sent" since={signed.sent_at}/>
       if gathering is some(open) { <Progress gathering={open}/> }
     </div>
     if signed.status is some(status) { <StatusBadge status={status} is_owner={is_owner}/> }
