@@ -109,6 +109,8 @@ textarea.letter-text { min-height: 16rem; max-height: none }
 @media print {
   /* The header has the name of whoever is printing, which would single them out. */
   .shell > header, .back, .with-aside > aside, .thread, .sent-list .gathering { display: none }
+  /* This may be the day of a pledge that's waiting. */
+  .sent-list .activity { display: none }
   /* A question about sending or adding names has the counts. */
   dialog:has(.confirm-buttons) { display: none }
   :root { --background: white }

@@ -1,9 +1,12 @@
 import calls { Edit, Seen }
 import test_tabs { BrowserTab, css }
 import time
-import server/scenarios { TestClient, anonymous, becomes_true, checkpoint, kill, start, wait }
+import server/scenarios {
+  TestClient, anonymous, becomes_true, checkpoint, kill, set_disk_fault, start, stored_rows, wait,
+}
 import ../share/groups { Needed }
 import ./account { joined, mailed_code, signed_in }
+import ./closing { wait_until }
 import ./letter { Body, Wording }
 import ./main { play }
 import ./message { MessageText }
@@ -11,7 +14,7 @@ import ./news { correct }
 import ./people { id_of, invited, named_steward }
 import ./pledging { make_pledge, pledging, supporters, Terms }
 import ./secrecy { Mutation }
-import ./sending { adding, Addition, Readiness, send_letter }
+import ./sending { add_names_to, adding, Addition, Readiness, send_letter, sent_alone }
 import ./threads { Matter, sent_matter, settling }
 import ./writing { post_letter, wording_of }
 import ./reset
@@ -199,7 +202,7 @@ fn play_in_park(scene: fn()) {
 // Day 1 is March 1, when a scene starts.
 fn go_to_day(day: Int) {
   ten_on_day_1 = time.parse("2027-03-01T10:00:00Z") else panic("it's a time")
-  wait(Duration.from_ms((ten_on_day_1 + 24h * (day - 1)).ms() - checkpoint().at))
+  wait_until(ten_on_day_1 + 24h * (day - 1))
 }
 
 // What a list on the screen says, as in "Water (4), Rent (2)" for March 4 and March 2.
@@ -330,6 +333,61 @@ test "a thread puts its letter first, but only for those who are part of it"
 
     for name in ["Ann", "Gil"] { expect sent_for(name) == "Rent (3), Water (3)" }
     for name in ["Cy", "admin"] { expect sent_for(name) == "Rent (2), Water (1)" }
+  })
+}
+
+// Ann sends Water alone on day 1, and Rent on day 2. Returns Water's id.
+fn send_water_then_rent() -> Text {
+  water = sent_alone(signed_in("Ann"), "Water")
+  go_to_day(2)
+  _ = sent_alone(signed_in("Ann"), "Rent")
+  water
+}
+
+test "a pledge puts a sent letter first for residents, and added names do for the owner too"
+    with scenarios, test_tabs {
+  play_in_park(() => {
+    (water, bo) = (send_water_then_rent(), signed_in("Bo"))
+    go_to_day(3)
+    tab = signed_in("Ann").open_tab("/")
+    make_pledge(bo, water, 2)
+    expect becomes_true(15s, () => listed(tab, ".sent-list") == "Water (3), Rent (2)")
+    tab.close()
+    expect sent_for("Bo") == "Water (3), Rent (2)" and sent_for("Gil") == "Rent (2), Water (1)"
+
+    go_to_day(4)
+    add_names_to(bo, water)
+    for name in ["Ann", "Bo", "Cy", "Gil"] {
+      expect sent_for(name) == "Water (4), Rent (2)"
+      expect signed_in(name).open_tab("/").texts(css(".sent-list li:first-child .dates > *"))
+        == ["Last activity Mar 4, 2027", "Sent Mar 1, 2027"]
+    }
+  })
+}
+
+test "a pledge stops counting at the moment of closing, even if it can't be erased yet"
+    with scenarios, test_tabs {
+  play_in_park(() => {
+    water = send_water_then_rent()
+    go_to_day(10)
+    make_pledge(signed_in("Bo"), water, 9)
+    expect sent_for("Ann") == "Water (10), Rent (2)"
+
+    closes_at = (gathering_for(signed_in("Ann"), water) else panic("it's open")).closes_at
+    wait_until(closes_at - 30s)
+    (tab, is_disk_full) = (signed_in("Ann").open_tab("/"), each(false, true))
+    if is_disk_full { set_disk_fault(:full) }
+    wait_until(closes_at - 1s)
+    expect listed(tab, ".sent-list") == "Water (10), Rent (2)"
+    wait(5s)
+    expect listed(tab, ".sent-list") == "Rent (2), Water (1)"
+    if is_disk_full {
+      expect stored_rows("open").size == 2
+    } else {
+      tab.close()
+      go_to_day(33)
+      expect sent_for("Ann") == "Rent (2), Water (1)"
+    }
   })
 }
 

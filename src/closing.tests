@@ -47,7 +47,7 @@ test "someone who is removed loses their pledge to an open letter" with scenario
   })
 }
 
-fn wait_until(time: Moment) { wait(Duration.from_ms(time.ms() - checkpoint().at)) }
+pub fn wait_until(time: Moment) { wait(Duration.from_ms(time.ms() - checkpoint().at)) }
 
 test "nothing is shown from the moment of closing, even if it can't be erased yet" with scenarios {
   play(() => {

@@ -6,6 +6,7 @@ import ./letter { OpenLetter }
 pub data Gathering {
   key id: Text,
   closes_at: Moment,
+  last_pledged_at: Moment?,
   pledged: Int,  // and not yet named
   ready: Int,    // how many could be added now
   my_number: Needed?,
@@ -27,6 +28,7 @@ pub fn Gathering.new(id: Str, letter: OpenLetter, named: Size, reader_id: Str) -
   Gathering {
     id,
     closes_at: letter.closes_at,
+    last_pledged_at: letter.last_pledged_at,
     pledged: support.pledges.size,
     ready,
     my_number,

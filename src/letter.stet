@@ -67,8 +67,9 @@ pub fn UnsentLetter.with_support(self, support: Support) -> UnsentLetter {
 
 pub const open_for = 720h  // 30 days
 
-// The private part of a sent letter, which is erased once it closes.
-pub data OpenLetter { closes_at: Moment, support: Support }
+// The private part of a sent letter, which is erased once it closes. `last_pledged_at` is when it
+// last got a new pledge since its sending, and doesn't say whose.
+pub data OpenLetter { closes_at: Moment, support: Support, last_pledged_at: Moment? = none }
 
 pub data Signature { name: Name, lot: Lot }
 

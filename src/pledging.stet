@@ -80,15 +80,15 @@ fn edit_support(
 ) {
   if db.sent.has(id) {
     var (sent, open) = access.open_letter(db, supporter, id, now)
+    had_pledge = open.support.pledges.has(supporter.id)
     change(sent.wording, edit open.support)
+    if open.support.pledges.has(supporter.id) and not had_pledge { open.last_pledged_at = now }
     db.put_open(id, open)
   } else {
     var letter = access.unsent(db, supporter, id), support = letter.support()
+    had_pledge = support.pledges.has(supporter.id)
     change(letter.wording, edit support)
-    if support.pledges.has(supporter.id) and not letter.pledges.has(supporter.id) {
-      letter.stirred_at = now
-    }
-
+    if support.pledges.has(supporter.id) and not had_pledge { letter.stirred_at = now }
     db.put_unsent(id, letter.with_support(support))
   }
 }

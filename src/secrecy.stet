@@ -199,7 +199,7 @@ proof fn notices_look_alike(one: State, other: State, user: User, id: Text) {
 // The same goes for an open letter, which has this many names.
 fn open_looks_alike(letter: OpenLetter, other: OpenLetter, named: Size, reader_id: Str) -> Bool {
   (one, two) = (letter.support, other.support)
-  other.closes_at == letter.closes_at
+  (other.closes_at, other.last_pledged_at) == (letter.closes_at, letter.last_pledged_at)
     and two.pledges.size == one.pledges.size
     and groups.largest_size(two.pledges, named) == groups.largest_size(one.pledges, named)
     and two.number_of(reader_id) == one.number_of(reader_id)

@@ -507,4 +507,6 @@ test "an earlier release's letters go by the times that it saved" {
   expect board.all(fake_user("ann"), db).unsent.map(it => it.active_at) == [on_day[1]]
   expect board.all(fake_user(each("ann", "gil")), db).sent.map(it => (copy it.id, it.active_at))
     == [("rent", on_day[3]), ("water", on_day[5])]
+  expect board.gatherings(fake_user("ann"), db, on_day[5]).map(it => it.last_pledged_at)
+    == [none, none]
 }

@@ -112,7 +112,7 @@ view Questions() {
     <details name="questions">
       <summary>"What can my neighbors see?"</summary>
       <p>
-        "Until a letter closes, they see how many pledges are waiting and how many are ready to sign, but not whose they are. Once it's sent, they see the same names that the owner does. They're never shown who wrote it, who sent it or who added names."
+        "Until a letter closes, they see how many pledges are waiting and how many are ready to sign, and when the latest was made, but not whose they are. Once it's sent, they see the same names that the owner does. They're never shown who wrote it, who sent it or who added names."
       </p>
     </details>
     <details name="questions">

@@ -12,10 +12,16 @@ pub view SentList(letters: List<SignedLetter>, gatherings: List<Gathering>, is_o
   live by_id = Map.of(gatherings, it => (copy it.id, copy it))
 
   <ul class="card list sent-list">
-    for signed in latest_first(letters, it => it.active_at) {
+    for signed in latest_first(letters, it => last_activity(it, @by_id.get(it.id))) {
       <SentRow signed={signed} gathering={@by_id.get(signed.id)} is_owner={is_owner}/>
     }
   </ul>
+}
+
+// A pledge's time comes in the gathering, which the owner never gets, and which goes at the moment
+// that the letter closes. That's why the page orders the letters, and not the server.
+fn last_activity(signed: SignedLetter, gathering: Gathering?) -> Moment {
+  max(signed.active_at, gathering?.last_pledged_at else signed.active_at)
 }
 
 view SentRow(signed: SignedLetter, gathering: Gathering?, is_owner: Bool) {
@@ -29,7 +35,7 @@ view SentRow(signed: SignedLetter, gathering: Gathering?, is_owner: Bool) {
           if signed.is_signed_by_me { ", including you" }
         </small>
       </div>
-      <Dates active_at={signed.active_at} event="Sent" since={signed.sent_at}/>
+      <Dates active_at={last_activity(signed, gathering)} event="Sent" since={signed.sent_at}/>
       if gathering is some(open) { <Progress gathering={open}/> }
     </div>
     if signed.status is some(status) { <StatusBadge status={status} is_owner={is_owner}/> }
