@@ -51,6 +51,7 @@ fieldset[name=code] { display: contents }
 /* The board */
 .topic { display: inline-flex; align-items: center; gap: 0.4rem; color: var(--primary-text); font-size: 0.875rem; font-weight: 600 }
 .dates { display: flex; flex-wrap: wrap; gap: 0 0.8rem; margin: 0 }
+.dates .activity { color: var(--foreground) }
 .notices {
   display: grid;
   grid-template-columns: repeat(auto-fill, minmax(min(100%, 20rem), 1fr));
@@ -66,6 +67,7 @@ fieldset[name=code] { display: contents }
 .notice h2 { font-family: var(--font-heading); font-size: 1.35rem; line-height: 1.2 }
 .notice h2 a { color: inherit; text-decoration: none }
 .notice h2 a::after { content: ""; position: absolute; inset: 0 }
+.notice .dates { flex-direction: column }
 .notice > footer { display: grid; justify-content: start; justify-items: start; gap: 0.7rem; margin-top: auto; padding-top: 0.5rem }
 .excerpt { display: -webkit-box; -webkit-box-orient: vertical; -webkit-line-clamp: 2; overflow: hidden; color: var(--muted-foreground) }
 
@@ -75,6 +77,8 @@ fieldset[name=code] { display: contents }
 .next-part { margin-top: 3rem }
 .next-part h2 { font-family: var(--font-heading); font-size: 1.6rem }
 .sent-list > li { position: relative; flex-wrap: wrap; align-items: center; overflow-wrap: anywhere }
+/* On a phone the status goes below, so that it doesn't squeeze the dates. */
+.sent-list > li > div { flex: 1 1 20rem }
 .sent-list h3 { margin: 0 0 0.2rem; font-family: var(--font-heading); font-size: 1.2rem }
 .sent-list h3 a { color: inherit; text-decoration: none }
 .sent-list h3 a::after { content: ""; position: absolute; inset: 0 }
