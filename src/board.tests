@@ -12,9 +12,9 @@ import ./main { play }
 import ./message { MessageText }
 import ./news { correct }
 import ./people { id_of, invited, named_steward }
-import ./pledging { make_pledge, pledging, supporters, Terms }
+import ./pledging { make_pledge, pledging, supporters, Terms, terms_for }
 import ./secrecy { Mutation }
-import ./sending { add_names_to, adding, Addition, Readiness, send_letter, sent_alone }
+import ./sending { add_names_to, adding, Addition, names_on, Readiness, send_letter, sent_alone }
 import ./threads { Matter, sent_matter, settling }
 import ./writing { post_letter, wording_of }
 import ./reset
@@ -365,6 +365,26 @@ test "a pledge puts a sent letter first for residents, and added names do for th
   })
 }
 
+test "an open letter stays put as its pledge is changed, and then taken back or erased"
+    with scenarios, test_tabs {
+  play_in_park(() => {
+    (water, bo, sam) = (send_water_then_rent(), signed_in("Bo"), signed_in("admin"))
+    go_to_day(3)
+    make_pledge(bo, water, 9)
+    go_to_day(4)
+    make_pledge(bo, water, 8)
+    if each(true, false) {
+      bo.send(Server.pledging.take_back(water))
+    } else {
+      sam.send(Server.people.set_removed(id_of(sam, "bo"), true))
+    }
+
+    kill()
+    start([])
+    expect sent_for("Ann") == "Water (3), Rent (2)"
+  })
+}
+
 test "a pledge stops counting at the moment of closing, even if it can't be erased yet"
     with scenarios, test_tabs {
   play_in_park(() => {
@@ -387,6 +407,112 @@ test "a pledge stops counting at the moment of closing, even if it can't be eras
       tab.close()
       go_to_day(33)
       expect sent_for("Ann") == "Rent (2), Water (1)"
+    }
+  })
+}
+
+// ## Activity, against a plain model
+
+type Which = Int where 0 <= it <= 3
+
+// Ann rewords, sends and settles, Gil writes, and the rest are Bo's. Any of them may be refused.
+type Deed = reword | pledge_2 | pledge_9 | take_back | send | add_name | write | settle
+type Step = act(Which, Deed) | leave_and_return | close | restart
+
+// Who can know of something that happened.
+type Audience = everyone | residents | thread
+data Event { letter: Int, audience: Audience }
+
+// Returns who can know of it, if it was activity.
+fn try_deed(id: Str, deed: Deed, round: Int) -> Audience? {
+  (ann, bo, gil) = (signed_in("Ann"), signed_in("Bo"), signed_in("Gil"))
+  had_pledge = terms_for(bo, id).my_number is not none
+  {
+    match deed {
+      :reword => reword(ann, id, Body.of("Draft {round}") else panic("it fits"))
+      :pledge_2 => make_pledge(bo, id, 2)
+      :pledge_9 => make_pledge(bo, id, 9)
+      :take_back => bo.send(Server.pledging.take_back(id))
+      :send => {
+        make_pledge(ann, id, 1)
+        send_letter(ann, id)
+      }
+      :add_name => bo.send(adding(Addition { id, added: 1, total: 2, waiting: 0 }))
+      :write => gil.send(Server.threads.write(id, "I'll see to it.", true))
+      :settle => ann.send(settling(id, ann.send(Server.threads.messages(id))?.size else 0))
+    }
+  } catch _ {
+    return none
+  }
+
+  match deed {
+    :reword | :send | :add_name => :everyone
+    :pledge_2 | :pledge_9 => if had_pledge { none } else { :residents }
+    :take_back => none
+    :write | :settle => :thread
+  }
+}
+
+test "after any steps, each reader's lists go by the last activity that they can know of" (
+  steps: List<Step>,
+) with scenarios, test_tabs {
+  set_time_limit(3m)
+  titles = ["Water", "Rent", "Roads", "Trees"]
+  play_in_park(() => {
+    var ids = List<Text>(), events = List<Event>()
+    for letter, title in titles {
+      ann = signed_in("Ann")
+      ids.push(if letter < 2 { sent_alone(ann, title) } else { post_letter(ann, title) })
+      events.push(Event { letter, audience: :everyone })
+
+      // The older letter in each list starts with a pledge, or few runs would change one.
+      if letter % 2 == 0 { make_pledge(signed_in("Bo"), ids[letter], 2) }
+      wait(1s)
+    }
+
+    for round, step in steps[..min(steps.size, 12)] {
+      match step {
+        :act(letter, deed) => if try_deed(ids[letter], deed, round) is some(audience) {
+          events.push(Event { letter, audience })
+        }
+        :leave_and_return => {
+          sam = signed_in("admin")
+          for is_removed in [true, false] {
+            sam.send(Server.people.set_removed(id_of(sam, "bo"), is_removed))
+          }
+        }
+        :close => {
+          wait(720h)
+          ann = signed_in("Ann")
+          events.retain(it => it.audience != :residents or names_on(ann, ids[it.letter]) is none)
+        }
+        :restart => {
+          kill()
+          start([])
+        }
+      }
+
+      wait(1s)
+    }
+
+    for name in ["Ann", "Bo", "Cy", "Gil"] {
+      reader = signed_in(name)
+      var unsent = List<Text>(), sent = List<Text>()
+      for event in events.reversed() {
+        (title, signers) = (titles[event.letter], names_on(reader, ids[event.letter]))
+        is_known = match event.audience {
+          :everyone => signers is not none or name != "Gil"
+          :residents => name != "Gil"
+          :thread => name == "Gil" or signers?.has(name) == true
+        }
+
+        edit list = if signers is none { unsent } else { sent }
+        if is_known and not list.has(title) { list.push(title) }
+      }
+
+      tab = reader.open_tab("/")
+      expect (tab.texts(css(".notices a")), tab.texts(css(".sent-list a"))) == (unsent, sent)
+      tab.close()
     }
   })
 }

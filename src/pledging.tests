@@ -15,7 +15,7 @@ pub fn notice_for(resident: TestClient, id: Str) -> Notice {
   notice
 }
 
-fn terms_for(supporter: TestClient, id: Str) -> Terms {
+pub fn terms_for(supporter: TestClient, id: Str) -> Terms {
   match supporter.send(Server.board.letter(id)) {
     :unsent(it) => Terms {
       id,
