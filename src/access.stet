@@ -158,6 +158,11 @@ pub fn signed_letter(db: State, user: User, id: Str) -> SignedLetter? {
   // Its status would give away part of its thread.
   claim if result?.status is not none { thread(db, user, id) is not none }
 
+  // So would the time of its last message.
+  claim if result is some(signed) and thread(db, user, id) is none {
+    signed.active_at == signed.sent_at or signed.active_at == signed.last_added_at
+  }
+
   if db.standing_of(user.id) is :waiting | :removed { return none }
   SignedLetter(id, try db.sent.get(id), user.id, thread(db, user, id))
 }

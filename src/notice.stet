@@ -24,6 +24,13 @@ pub fn Notice.new(id: Str, letter: UnsentLetter, reader_id: Str) -> Notice {
   // Their next pledge brings this back, to show which of their take-backs it follows.
   claim result.my_take_backs == letter.take_backs_by(reader_id)
 
+  // Its last activity is the later of its two saved times.
+  claim if letter.stirred_at is some(at) and at > letter.posted_at {
+    result.active_at == at
+  } else {
+    result.active_at == letter.posted_at
+  }
+
   (ready, my_number) = (groups.largest_size(letter.pledges), letter.number_of(reader_id))
   Notice {
     id,

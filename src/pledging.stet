@@ -21,6 +21,18 @@ export mutation pledge(user: User, edit db: State, now: Now, seen: Seen<Terms>, 
   claim touches_only(terms.id, old db, db)
   claim spares_neighbors(user.id, old db.support_for(terms.id), db.support_for(terms.id))
 
+  // It leaves their own take-backs alone too.
+  claim identical(db.support_for(terms.id)?.take_backs, (old db.support_for(terms.id))?.take_backs)
+
+  // A new pledge is activity. `State.rules` says that a change of number isn't.
+  claim if succeeds and old db.support_for(terms.id)?.number_of(user.id) is none {
+    if db.sent.has(terms.id) {
+      db.open_row(terms.id)?.last_pledged_at == now
+    } else {
+      db.unsent_row(terms.id)?.stirred_at == now
+    }
+  }
+
   // It's refused if they've taken one back since their screen was drawn. Nothing that a neighbor
   // pledges or takes back comes into it, and nor does whether the letter has been sent meanwhile.
   claim succeeds
@@ -163,15 +175,22 @@ fn erase_from_open(edit db: State, steward: access.Steward, leaver_id: Str) {
 spec fn differs_only_by(leaver_id: Str, was: UnsentLetter?, now: UnsentLetter?) -> Bool {
   earlier = was else return now is none
   later = now else return false
-  (later.wording, later.writer_id, later.is_fixed)
-      == (earlier.wording, earlier.writer_id, earlier.is_fixed)
+  (later.wording, later.writer_id, later.is_fixed, later.posted_at, later.stirred_at)
+      == (
+        earlier.wording,
+        earlier.writer_id,
+        earlier.is_fixed,
+        earlier.posted_at,
+        earlier.stirred_at,
+      )
     and loses_at_most(leaver_id, earlier.support(), later.support())
 }
 
 spec fn open_differs_only_by(leaver_id: Str, was: OpenLetter?, now: OpenLetter?) -> Bool {
   earlier = was else return now is none
   later = now else return false
-  later.closes_at == earlier.closes_at and loses_at_most(leaver_id, earlier.support, later.support)
+  (later.closes_at, later.last_pledged_at) == (earlier.closes_at, earlier.last_pledged_at)
+    and loses_at_most(leaver_id, earlier.support, later.support)
 }
 
 spec fn loses_at_most(leaver_id: Str, earlier: Support, later: Support) -> Bool {

@@ -96,6 +96,30 @@ pub fn is_leaving_board(before: State, after: State, id: Str) -> Bool {
     or (after.takedowns.has(id) and not before.takedowns.has(id))
 }
 
+// ## Activity
+
+// Its time can't be moved by anything else, or be put back when a pledge goes.
+pub fn is_stirred_by_activity(was: UnsentLetter?, now: UnsentLetter?, time: Moment) -> Bool {
+  later = now else return true
+  earlier = was else return later.stirred_at is none
+  later.posted_at == earlier.posted_at
+    and (later.stirred_at == earlier.stirred_at
+      or (later.stirred_at == time
+        and (later.wording != earlier.wording or gains_pledge(earlier.pledges, later.pledges))))
+}
+
+pub fn is_dated_by_new_pledge(was: OpenLetter?, now: OpenLetter?, time: Moment) -> Bool {
+  later = now else return true
+  earlier = was else return later.last_pledged_at is none
+  later.last_pledged_at == earlier.last_pledged_at
+    or (later.last_pledged_at == time
+      and gains_pledge(earlier.support.pledges, later.support.pledges))
+}
+
+fn gains_pledge(earlier: Pledges, later: Pledges) -> Bool {
+  later.any((id, _) => not earlier.has(id))
+}
+
 // ## Opening and closing
 
 pub fn opens_as_sent(open: OpenLetter?, sent: SentLetter?, time: Moment) -> Bool {

@@ -43,6 +43,13 @@ pub fn SignedLetter.new(
 }
 
 fn last_activity(letter: SentLetter, messages: [Message]) -> Moment {
+  // Something happened then, and nothing has since.
+  claim result == letter.sent_at
+    or result == letter.last_added_at
+    or messages.any(it => it.at == result)
+  claim result >= letter.sent_at and messages.all(it => result >= it.at)
+  claim if letter.last_added_at is some(added_at) { result >= added_at }
+
   var latest = max(letter.sent_at, letter.last_added_at else letter.sent_at)
   for said in messages { latest = max(latest, said.at) }
   latest

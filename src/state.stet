@@ -346,6 +346,17 @@ pub State is saved_state.Stored {
     )
     proved require kept_adding
 
+    kept_activity = tx.keeps_rule(
+      "only new words or a new pledge are saved as activity, and with the time that they came",
+      unsent.all_changes(before.unsent, (_, was, now) => {
+        rules.is_stirred_by_activity(opened(was), opened(now), tx.now)
+      })
+        and open.all_changes(before.open, (_, was, now) => {
+          rules.is_dated_by_new_pledge(opened(was), opened(now), tx.now)
+        }),
+    )
+    proved require kept_activity
+
     kept_takedowns = tx.keeps_rule(
       "only a steward takes a letter down, and that stays on record under their name",
       takedowns.all_changes(before.takedowns, (id, was, now) => {

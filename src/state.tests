@@ -400,6 +400,34 @@ test "a signer's number is erased" {
   }) == rule
 }
 
+test "only new words or a new pledge are saved as activity, and with the time that they came" {
+  rule = "only new words or a new pledge are saved as activity, and with the time that they came"
+  now = Moment.epoch()
+
+  // Sam has no pledge, and Cy has one.
+  (user_id, time) = (each("sam", "cy"), each(now, now + 1ms))
+  broken = if user_id == "sam" and time == now { "" } else { rule }
+  expect broken_by(user_id, db => edit_water(edit db, it => {
+    it.pledges[user_id] = 7
+    it.stirred_at = time
+  })) == broken
+
+  expect broken_in(sent_state(), user_id, db => edit_open(edit db, it => {
+    it.support.pledges[user_id] = 7
+    it.last_pledged_at = time
+  })) == broken
+
+  stirred = UnsentLetter { ..letter_by("ann", "Rent"), stirred_at: now }
+  reworded = UnsentLetter { ..letter_by("ann", "Fees"), stirred_at: now }
+  expect broken_by("ann", db => db.put_unsent("rent", reworded)) == ""
+  expect broken_by("ann", db => db.put_unsent(each("rent", "new"), stirred)) == rule
+  expect broken_by("ann", db => edit_water(edit db, it => { it.posted_at += 1h })) == rule
+
+  var before = sample_state()
+  before.put_unsent("rent", stirred)
+  expect broken_in(before, "ann", db => db.put_unsent("rent", letter_by("ann", "Rent"))) == rule
+}
+
 fn said_by(author: Author, content: Content = :words("Hello.")) -> Message {
   Message { author, content, at: Moment.epoch() }
 }

@@ -41,6 +41,11 @@ export mutation reword(
   id: Text,
   change: Edit<Wording>,
 ) -> Wording {
+  // New words are activity. `State.rules` says that the same words aren't.
+  claim if succeeds and (old db.unsent_row(id))?.wording != result {
+    db.unsent_row(id) is some(saved) and saved.wording == result and saved.stirred_at == now
+  }
+
   letter = access.own_letter(db, access.resident(db, user), id)
   if letter.is_fixed {
     fail calls.invalid("Someone has pledged to this letter, so its wording is fixed.")

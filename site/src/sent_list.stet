@@ -9,11 +9,11 @@ import ./thread { StatusBadge }
 import ./topics { TopicTag }
 
 pub view SentList(letters: List<SignedLetter>, gatherings: List<Gathering>, is_owner: Bool) {
-  live by_id = Map.of(gatherings, it => (copy it.id, copy it))
+  by_id = Map.of(gatherings, it => (copy it.id, copy it))
 
   <ul class="card list sent-list">
-    for signed in latest_first(letters, it => last_activity(it, @by_id.get(it.id))) {
-      <SentRow signed={signed} gathering={@by_id.get(signed.id)} is_owner={is_owner}/>
+    for signed in latest_first(letters, it => last_activity(it, by_id.get(it.id))) {
+      <SentRow signed={signed} gathering={by_id.get(signed.id)} is_owner={is_owner}/>
     }
   </ul>
 }
