@@ -71,4 +71,4 @@ Each has an answer for now, which the app follows.
 - Rewordings and pledges from before their times were saved don't count as activity.
 - A lot is saved in capitals, without "Lot" or "#".
 - A printed letter has its signatures and its dates. It doesn't have its thread, the name of whoever printed it, whether it's open, or anything about pledges that are waiting.
-- A printed board leaves out the sent letters' last activity, since that may be the day of a pledge.
+- A printed board leaves out the sent letters' last activity, since that may be the day of a pledge. It keeps the screen's order.
