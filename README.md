@@ -10,49 +10,58 @@ Open http://127.0.0.1:8080 and sign in with those, as the first steward. Under P
 `stet run --watch` serves the app at port 8081 while you work on it. That and `stet test` need Node 22.15 or later.
 
 ## What's proved
-`stet prove` shows these of every change that the server can make, including any that's added later:
-- A name goes on a letter, at sending or later, only if that resident has a pledge standing, and the letter then has at least as many names as they asked for. It's the name and lot that they have at that moment.
-- A letter is sent by one of the largest group, with all of that group's names, and in the words that they pledged to. Afterward its words and its date never change, and no signature is changed or lost. No account signs twice.
-- Names are added by one of the largest group, counting those already on the letter, and all of that group's at once. A signer is left with no pledge.
-- A letter closes 720 hours after its sending. That time never moves, no name is added from then on, and a letter that's closed and erased, or that was never open, can't be opened.
-- Once anyone pledges, the wording is fixed. Before that, only the writer can change it.
-- Nobody makes or changes another's pledge. They can't drop one either, except by putting its maker's name on the letter or, as steward, by taking an unsent letter down or removing its maker. Sending keeps the rest, until the letter closes.
-- While a letter is unsent or open, and as it's sent, the count of a resident's take-backs on it never goes down, and nobody else changes it.
-- The time that's saved for an unsent or open letter's activity moves only when its words change or it gets a new pledge, and then to that moment. So changing a number, a take-back or a removal leaves it alone.
-- Every pledge is a current resident's, so removing someone erases all of theirs. No pledge or signature is under the first steward's placeholder, "Steward".
-- Nobody who has a pledge or a signature is deleted from the roll.
+`stet prove` shows all that's in this section. A letter's *group* is the largest set of its pledgers whose numbers are all met together, counting any names already on it. Its *two counts* are how many have pledged and aren't yet named, and how many are in the group.
+
+### Rules that every change keeps
+These hold for every change that the server can make, including any that's added later.
+- A resident's name goes on a letter, at sending or later, only if they have a pledge standing and the letter then has at least as many names as they asked for. They sign with the name and lot that they have at that moment.
+- Only someone in the group can send a letter or add names to it, and the whole group signs at once. A signer is left with no pledge, and no account signs twice.
+- Once anyone pledges, the wording is fixed, and those are the words that are sent. Before that, only the writer can change it.
+- A sent letter's words and date never change, and no signature is changed or lost.
+- A letter's closing time is set as it's sent, and never moves. No name is added from then on, and it can't be opened again. That the time is 720 hours after the sending is only tested.
+- Nobody makes or changes another's pledge. It goes only if its maker takes it back, signs or is removed, or if the letter closes or is taken down.
+- The board counts how often each resident has taken back a pledge to a letter. Until the letter closes, that count never goes down, and nobody else can change it.
+- The time that's saved for a letter's latest rewording or new pledge moves only when one of those happens, and then to that moment. Changing a number, a take-back or a removal leaves it alone.
+- Every pledge is a current resident's, so removing someone erases all of theirs. No pledge or signature is under the first steward's placeholder name, "Steward".
+- Nobody who has a pledge or a signature is deleted from the roll, which is the list of accounts.
 - Only the signers and the owner write in a thread, never under another's name, and no message is changed.
-- Only a steward who is a resident lets someone in or takes a letter down, and nobody's entry on the roll changes from resident to owner, or back.
+- Only a steward who is a resident lets someone in or takes a letter down. Nobody's entry on the roll changes from resident to owner, or back.
 
-It shows these of what people are told, refusals included. src/secrecy.stet lists the calls that are covered, and a test fails if the server has a route that's neither there nor listed as left out.
-- No query tells the owner anything about the unsent letters, the pledges waiting on any letter, whether a letter is open, or who has an account, beyond the names on sent letters and messages. The same goes for someone who is waiting or removed, and it would hold even if they had the steward's role.
-- Nor does the owner learn anything of those letters or pledges by trying to post, reword, withdraw, pledge, take back, send, add names, write or settle.
-- No query, including the list of letters, tells a resident or a steward more about an unsent letter's writer, pledges or take-backs than the two counts, whether there has ever been a pledge, when it was last reworded or got a new pledge, and their own part. Nor does one tell them more about an open letter's pledges or take-backs than the two counts, when it last got a new pledge, and their own part.
+### Secrets that the server's replies keep
+These cover refusals too. src/secrecy.stet lists the calls that are covered, and a test fails if the server has a route that's neither there nor listed as left out.
+- Nothing that the owner reads depends on the unsent letters, or on the pledges waiting on any letter. Nor does it show who has an account, beyond the names on sent letters and messages. The same goes for someone who is waiting or removed, even if they had the steward's role.
+- The owner learns nothing of those letters or pledges by trying to post, reword, withdraw, pledge, take back, send, add names, write or settle.
+- Of who wrote a letter, who pledged and who took a pledge back, a resident or a steward can read only their own part, and these:
+  - for an unsent letter, the two counts, whether it has ever had a pledge, and when it was last reworded or got a new pledge;
+  - for an open letter, the two counts, and when it last got a new pledge.
 
-It also shows these of particular functions:
-- Any group whose numbers are met together is part of the group that's found. Anyone in it can send from an up-to-date screen, and the letter goes with as many names as they were told.
-- Adding names succeeds just when the letter is open, the caller is in the group, and the three numbers that they confirmed are still right. It leaves the thread's messages alone.
-- A sent letter's counts, the time of its latest pledge and the reader's own pledge are given only to residents, and only before its closing time, whether or not they've been erased yet.
-- A pledge is saved with the number that was sent, on that letter alone, and posting a letter isn't a pledge. A pledge adds no name by itself. A resident can always take theirs back while the letter is unsent, or is open and doesn't have their name, and then it's gone. At any other time, pledges and take-backs are refused.
-- Every take-back adds to its maker's count, and a pledge is refused unless it brings the count as it now is. So one from an earlier screen is refused. With the letter's words and their own part up to date it's accepted, whatever their neighbors have pledged, taken back, sent or added, so long as they could still sign. That the page sends the count that it was shown is only tested.
+### What particular functions do
+These don't cover code that's added later and doesn't use those functions.
+- Nobody is left out of the group who could be in it.
+- Anyone in the group who confirms the right counts can send the letter, or add names while it's open, and it then has as many names as they confirmed. Nobody can add names with the wrong counts, and adding them leaves the thread alone.
+- Only residents are given a sent letter's counts, the time of its latest pledge and their own pledge, and only before its closing time.
+- A pledge is saved with the number that the server was sent, on that letter alone, and adds no name by itself. Posting a letter isn't a pledge.
+- A resident can always take their pledge back while the letter is unsent, or is open and doesn't have their name, and then it's gone. At any other time, pledges and take-backs are refused.
+- A pledge is refused if it's from a screen that was drawn before its maker's latest take-back. One from a screen that has the letter's words and their own part up to date is accepted, whatever their neighbors have done, so long as they could still sign.
 - A signer's message has their name only if they asked for that, and marking a matter as settled never has. Other modules have no other way to add a message.
 - A thread and its status are given only to the signers and the owner. For anyone else, its messages don't count as activity.
-- New words and new pledges have their time saved. An unsent letter's last activity is the later of that and its posting. The function that finds a sent letter's gives the latest of its sending, its added names and the messages that it's passed. That the page then counts an open letter's pledges is only tested.
+- An unsent letter's last activity is the latest of its posting, its rewording and its new pledges. A sent letter's is the latest of its sending, its added names and its messages. That the right messages are looked at, and that the page then counts an open letter's pledges, are only tested.
 - The page's sort puts the latest activity first, and keeps every letter, once. That both lists use it, and the order of ties, are only tested.
-- Every signature is shown, in an order that depends only on the names and lots.
-- Mail about a letter is only queued once it's sent, and only for its signers and the owner. That an addition is mailed to just the new signers and the owner is only tested.
-- The function that decides whether a change to an account is worth an email passes over no change to a resident's entry, and picks none of anyone else's. It isn't given the pledges. That it's called, and who then gets the email, is only tested.
-- Turning several people away takes off the roll just those who were named and are still waiting, and changes nobody else's entry.
-- The People screen only makes a resident a steward, and no other code of ours gives a role, apart from the first steward's.
+- A reader is given every signature, in an order that depends only on the names and lots, so it can't show who signed first. That the order is alphabetical isn't proved.
+- Mail about a letter is only queued once it's sent, and only for its signers and the owner. Which of them are mailed, and when, is only tested.
+- Any change to a resident's entry on the roll is judged worth an email, and no change to anyone else's is. That choice doesn't look at pledges. That the email is then sent, and to whom, is only tested.
+- Turning several people away takes off the roll just those who were chosen and are still waiting, and changes nobody else's entry.
+- Only a resident can be made a steward from the People screen. No other code of ours gives a role, apart from the first steward's.
 
 ### Where the proofs stop
-- They take the word of Stet's libraries for who is signed in, and for the store. That includes that a query or a refused call saves nothing, which is why neither can move a letter.
-- They're about calls that don't panic. They say nothing of how long a reply takes, or of what the page draws.
-- Those about secrets compare the replies to one call. An owner who keeps a copy can see which names are new, a resident who watches the counts change can learn more, a resident's page is sent the exact time of a letter's latest pledge though it shows only the day, and a steward who removes someone learns which letters they had pledged to, as NOTES.md says.
-- They're about accounts. That each account is one real resident, under their own name, is up to the stewards. So a name that a steward makes up or copies counts as a signer, and every proof still holds.
+- **The screen.** That the two counts which a resident is shown are right is only tested. So is all that the page draws, and that it sends what the person saw and chose, such as their number or whether to add their name.
+- **Stewards.** The proofs are about accounts. That each account is one real resident, under their own name, is up to the stewards. So a name that a steward makes up or copies counts as a signer, and every proof still holds.
+- **Watching over time.** The proofs about secrets compare the replies to one call. An owner who keeps a copy can see which names are new, and can tell from a letter's date whether it's still open. A resident who watches the counts change can learn more, and their page is sent the exact time of the latest pledge, though it shows only the day. A steward who removes someone learns which letters they had pledged to.
+- **Email and timing.** That no email gives a secret away is only tested. Nothing is proved of how long a reply takes, or of a call that ends in a panic.
+- **Stet's libraries.** The proofs take their word for who is signed in, for live updates and for the store. That includes that reading or being refused saves nothing, which is why neither can move a letter.
 
 ## What's checked as the server runs
-Each rule in the first list is checked again at every change, and nothing is saved if one is broken. These are checked in that way, and aren't proved for every change:
+Each of the rules that every change keeps is checked again as the change is made, and nothing is saved if one is broken. These are checked in that way, and aren't proved for every change:
 - Someone is deleted from the roll only along with their account, so that account can't come back on the other side.
 - Whoever is given the steward's role is a resident, and whoever is removed or let back in doesn't have it.
 
