@@ -19,7 +19,7 @@ These hold for every change that the server can make, including any that's added
 - Once anyone pledges, the wording is fixed, and those are the words that are sent. Before that, only the writer can change it.
 - A sent letter's words and date never change, and no signature is changed or lost.
 - A letter's closing time is set as it's sent, and never moves. No name is added from then on, and it can't be opened again. That the time is 720 hours after the sending is only tested.
-- Nobody makes or changes another's pledge. It goes only if its maker takes it back, signs or is removed, or if the letter closes or is taken down.
+- Nobody makes or changes another's pledge. Unless its maker drops it, it stays until they sign or are removed, or the letter closes or is taken down.
 - The board counts how often each resident has taken back a pledge to a letter. Until the letter closes, that count never goes down, and nobody else can change it.
 - The time that's saved for a letter's latest rewording or new pledge moves only when one of those happens, and then to that moment. Changing a number, a take-back or a removal leaves it alone.
 - Every pledge is a current resident's, so removing someone erases all of theirs. No pledge or signature is under the first steward's placeholder name, "Steward".
