@@ -43,3 +43,44 @@ README.md or NOTES.md allows each of these, apart from the last, which neither m
 - **A neighbor can time a pledge, and work out its number.** Their page is sent the latest pledge's time to the millisecond, which gives away someone who was seen at their phone. By trying 3 and then 2 as his own number, Bo learned that someone had chosen 2 or less.
 - **One account can make the board heavy for good.** Twenty of the longest letters, each sent alone, added 440 KB to what everyone's board loads. That's allowed every day, and a sent letter can't be taken down.
 - **A shared computer's history shows who wrote a letter.** After Ann signed out, it still listed "Reword your letter" at that letter's address.
+
+## 2027-01-09, second review, at 7f6d522
+The code is the same as in the review above, so its findings stand and aren't repeated. I ran the built server with Chromium and a mail relay, and looked where it hadn't.
+
+These all worked:
+- **Accounts:** joining with an address that's invited, removed or already a member's; inviting someone who is waiting or removed; odd addresses; ADMIN_EMAIL set to an existing account's; odd or missing mail settings. How long a sign-in or a reset takes didn't show who has an account.
+- **The page:** pressing and typing before its script has loaded, even as the letter is reworded; taking back while offline; editing or copying a letter as it's pledged to, sent or taken down; Back after a sign-out; a session that ends during the question about sending; printing a five-page letter in dark mode.
+- **Upgrading** from the release before (4803603), with its tabs still open.
+
+I couldn't try `stet deploy docker` or out/backup, since this copy of Stet lacks the tool that makes them.
+
+### Bugs, worst first
+**1. On a small phone, tapping "Take it back" twice pledges again, at 10.**
+- Input: the board has over ten residents, and Ann has pledged 25 to an unsent letter. On a page 360 by 640 pixels, she taps the middle of "Take it back", and taps the same spot again 0.7 seconds later. Nine neighbors then pledge 10, and one of them sends it.
+- Right: she has no pledge, and the letter can't be sent. She only meant to back out, and never chose 10.
+- Seen: the second tap landed on "Pledge privately". The page said "Your pledge is gone." under a card headed "You'll sign if 10 do", and the owner got her name among ten. Gaps from 0.55 to 2 seconds did the same, and shorter ones were ignored. The two buttons also overlap at 320 by 568, but didn't on pages 664 or more high.
+
+**2. A stranger can make the waiting list show a neighbor's email address as their own.**
+- Input: someone asks to join from elpmaxe.liam@htims.de, as Ed Smith. For the lot they paste "7 · " and then U+202E, the invisible mark that reverses text. The real Ed Smith, of lot 7, is ed.smith@mail.example.
+- Right: the row shows the address that was confirmed, whatever is typed beside it. It's the steward's only evidence of who is asking.
+- Seen: on a wide screen the row reads "Lot 7 · ed.smith@mail.example ·". Once let in, the stranger read the unsent letters. This needs a neighbor's address that, read backward, is one that the stranger can get.
+- Also seen: though Ed had an account, the row had no "Lot 7 already has an account". Nor did one for "7" and a zero-width space, which looks just like "7", or for "07" or "No. 7".
+
+**3. The warning that a draft gives its writer away misses an ordinary sign-off.**
+- Input: Ann Lee, of lot 1, writes "The new fee is unfair." and, on the next line, "—Ann Lee".
+- Right: "This mentions your name", as she's told for "- Ann Lee". Its test says that a name is found "however it's punctuated", and phones put in long dashes and curly quotes by themselves.
+- Seen: no warning. Bo then pledged 1, so she couldn't withdraw it, and he sent it to the owner with her name in its words. There's also none for “Ann Lee” in curly quotes, "–Ann Lee", "Ann Lee…", "Ann Lee/Lot 1" or "Lot 1—the end".
+
+**4. Searching People for "steward" or "invited" finds nobody.**
+- Input: a board has two stewards and one unanswered invitation. A steward types either word in Search.
+- Right: the rows whose Role shows that word, as for "owner" and "removed".
+- Seen: no rows. Sorting by Role also leaves the stewards scattered among the residents.
+
+### For the owner to decide
+README.md or NOTES.md allows the first four, and neither mentions the last two. I tried them all.
+- **One resident can count as two, with nobody cheating.** Bo signed a letter alone, and Ann was waiting for 3. Bo then needed a new email address, which can't be changed, so Sam removed him and let him in again, with no warning about his lot. The letter told Bo "Your name isn't on this", so he signed. The owner now has "Signed by 3 residents": Ann Lee, Bo Day and Bo Day. Ann is named with one neighbor, though she asked for two.
+- **A steward can read any thread, and answer as the owner.** Sam invited a second "Gil Ott" as the owner, at his own address. He read the thread of a letter that he hadn't signed, and wrote "Agreed, no rent rise." Ann was emailed that the owner had answered. The real Gil got no email, and his list said "You've answered". "Whom do I have to trust?" doesn't mention this.
+- **Signers who have left still count as company.** Ann asked for 4. Two signers were removed, and she was then named with just one neighbor who was still on the board. A letter doesn't show that a signer has left.
+- **A shared computer's history has the subject of an unsent letter** that was opened on it, after a sign-out too. The owner could read it on a clubhouse computer.
+- **An invitation makes a resident unless the steward changes that, and asks no question.** Sam invited the manager and overlooked "They are", and the manager could read the unsent letters. Letting someone in warns about just that. Even after a removal, that address can't be invited on the owner's side.
+- **Going back to older data revives a pledge that was taken back.** I copied the stopped server's folder, Ann took her pledge back, and I started from the copy. Nobody was told, and Bo sent the letter with her name. README.md says to make backups, but not what to tell residents after restoring one.
