@@ -1,7 +1,7 @@
 import calls { Edit, ExportCall }
-import test_tabs { css }
+import test_tabs { BoundingBox, BrowserTab, css, open_blank_tab }
 import server/scenarios { TestClient, anonymous, becomes_true, kill, start, stored_rows, wait }
-import ./account { joined, signed_in }
+import ./account { joined, sign_in_by_form, signed_in }
 import ./main { play }
 import ./notice { Notice }
 import ./people { id_of, invited, named_steward }
@@ -472,5 +472,51 @@ test "a number that's being chosen outlasts a neighbor's sending, and so does th
     expect tab.is_visible("Signed by 1 resident") and tab.is_visible(warning)
     tab.click("Pledge privately")
     expect gathering_for(cy, id)?.my_number == 30 and tab.is_visible(warning)
+  })
+}
+
+// ## Backing out
+
+// Touches the middle of a part of the screen, whatever is there now.
+fn tap_at(phone: BrowserTab, spot: BoundingBox) {
+  page = phone.bounding_box(css("html"))
+  (x, y) = (spot.x + spot.width / 2.0, spot.y + spot.height / 2.0)
+  phone.finger_down(css("html"), x - page.x, y - page.y)
+  phone.finger_up()
+}
+
+test "a second tap where “Take it back” was makes no pledge, on any phone and after any gap"
+    with scenarios, test_tabs {
+  set_time_limit(3m)
+  (width, height) = each((320, 568), (360, 640), (390, 844))
+  play(() => {
+    (sam, (ann, _)) = (named_steward(), invited("Ann"))
+    neighbors = List.filled_by(11, i => invited("Neighbor{i}", lot: "{i + 2}").0)
+    tab = open_blank_tab()
+    tab.add_touch_screen()
+    tab.resize(width, height)
+    tab.visit("/")
+    sign_in_by_form(tab, "ann", "a-password")
+    for gap in [200ms, 700ms, 2s, 10s] {
+      id = post_letter(sam)
+      make_pledge(ann, id, 25)
+      tab.visit("/letters/{id}")
+      tab.hover("Take it back")
+      spot = tab.bounding_box("Take it back")
+      for pause in [gap, 1s] {
+        tap_at(tab, spot)
+        wait(pause)
+      }
+
+      expect notice_for(ann, id).my_number is none
+      for neighbor in neighbors[..9] { make_pledge(neighbor, id, 10) }
+      expect counts(ann, id) == (9, 0)
+      expect send_letter(neighbors[0], id) fails e and e.kind is :forbidden
+
+      tab.visit("/letters/{id}")
+      tab.type("Signers needed, counting you", "10")
+      tab.click("Pledge privately")
+      expect counts(ann, id) == (10, 10)
+    }
   })
 }
