@@ -520,3 +520,41 @@ test "a second tap where “Take it back” was makes no pledge, on any phone an
     }
   })
 }
+
+// The labels of all the buttons and links that show.
+fn buttons_on(tab: BrowserTab) -> List<Text> {
+  tab.screen().split('[').list()[1..].map(rest => Text(rest.cut(']').0.cut(':').0))
+}
+
+// Where a stray tap lands depends on the screen and on the letter, so no button may be able to.
+test "once a pledge is taken back, no one button makes another, however often it's pressed"
+    with scenarios, test_tabs {
+  (is_sent, needed) = (each(false, true), each(1, 10, 25))
+  way_back = each("stay", "reload", "by the board")
+  play(() => {
+    (sam, (ann, _)) = (named_steward(), invited("Ann"))
+    id = if is_sent { sent_alone(sam) } else { post_letter(sam) }
+    var tried = Set<Text>()
+    loop {
+      make_pledge(ann, id, needed)
+      tab = ann.open_tab("/letters/{id}")
+      tab.click("Take it back")
+      if way_back == "reload" { tab.reload() }
+      if way_back == "by the board" {
+        for link in ["All letters", "Potholes"] { tab.click(link) }
+      }
+
+      button = copy buttons_on(tab).first_where(it => not tried.has(it)) else break
+      for _ in 0..3 {
+        wait(1s)
+        if buttons_on(tab).has(button) { tab.click(button) }
+        expect terms_for(ann, id).my_number is none
+      }
+
+      tried.add(button)
+      tab.close()
+    }
+
+    expect tried.has("Pledge privately")
+  })
+}
