@@ -30,6 +30,7 @@ Each has an answer for now, which the app follows.
 13. No email shows whether anyone has a pledge waiting, or tells the owner who has an account.
 14. Each list of letters runs from the latest activity to the earliest, and has every letter that its reader may see, once. Only activity that the reader may know of counts, so a pledge never moves a letter for the owner, and a thread never moves one for a resident who hasn't signed it.
 15. Reading a letter, or being refused, never moves it.
+16. Backing out of a pledge never makes one.
 
 ## Other rules that a user would notice
 - People ask to join with a name, a lot and a confirmed email address, or a steward invites them. Each adult has an account of their own, so a lot may have several.
@@ -43,6 +44,7 @@ Each has an answer for now, which the app follows.
 - In 24 hours from their first, a resident may post 20 letters, counting those since sent, withdrawn or taken down. A restart starts the count again.
 - In 24 hours from its first, an account may write 100,000 bytes of messages. Each counts as at least 2,000, and so does marking a matter as settled. So that's 50 short ones, or 33 of the longest in English. A restart starts that count again too.
 - A pledge's number is from 1 to 999 and counts its maker, so 1 means "even alone". It may be more than there are residents so far.
+- The number starts at 10. Once someone has taken back a pledge to a letter, it starts blank for them on that letter, so they have to choose one to pledge again.
 - Writing a letter isn't pledging to it.
 - A pledge is refused if it was made from what its maker's screen showed before their latest take-back on that letter, and they're told to read it again. A neighbor's pledge, take-back, sending or adding of names never makes it fail, unless that has put its maker's name on the letter. The record of take-backs goes when the letter closes, or is withdrawn or taken down.
 - Residents see two counts for an unsent or open letter: how many have pledged and aren't yet named, and how many could sign now. Someone who keeps changing their own number can learn from those roughly which numbers were chosen, but not by whom, unless there are few residents or nearly all have pledged. A steward who removes someone sees which letters lose a pledge.

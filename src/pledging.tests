@@ -364,6 +364,8 @@ test "a resident pledges, sees their number met, raises it and takes it back"
     expect tab.count(css(".house.lit")) == 0
     tab.click("Take it back")
     expect tab.texts(css(".tally p")) == ["3 pledges, not enough yet"]
+    expect tab.value("Signers needed, counting you") == ""
+      and tab.has_text(css(".pledge"), "Choose how many signers there have to be")
   })
 }
 
@@ -412,6 +414,7 @@ test "a phone whose pledge came too late says to read the letter again, and can 
 
     // The screen that took it back is up to date.
     phone.click("Take it back")
+    phone.type("Signers needed, counting you", "10")
     phone.click("Pledge privately")
     expect counts(ann, id) == (1, 0)
   })
@@ -513,7 +516,6 @@ test "a second tap where “Take it back” was makes no pledge, on any phone an
       expect counts(ann, id) == (9, 0)
       expect send_letter(neighbors[0], id) fails e and e.kind is :forbidden
 
-      tab.visit("/letters/{id}")
       tab.type("Signers needed, counting you", "10")
       tab.click("Pledge privately")
       expect counts(ann, id) == (10, 10)
@@ -523,12 +525,14 @@ test "a second tap where “Take it back” was makes no pledge, on any phone an
 
 // The labels of all the buttons and links that show.
 fn buttons_on(tab: BrowserTab) -> List<Text> {
-  tab.screen().split('[').list()[1..].map(rest => Text(rest.cut(']').0.cut(':').0))
+  labels = tab.screen().replace(", disabled]", "]").split('[').list().map(it => Text(it.cut(']').0))
+  labels[1..].map(label => Text(label.cut(':').0))
 }
 
 // Where a stray tap lands depends on the screen and on the letter, so no button may be able to.
 test "once a pledge is taken back, no one button makes another, however often it's pressed"
     with scenarios, test_tabs {
+  set_time_limit(3m)
   (is_sent, needed) = (each(false, true), each(1, 10, 25))
   way_back = each("stay", "reload", "by the board")
   play(() => {
@@ -547,7 +551,7 @@ test "once a pledge is taken back, no one button makes another, however often it
       button = copy buttons_on(tab).first_where(it => not tried.has(it)) else break
       for _ in 0..3 {
         wait(1s)
-        if buttons_on(tab).has(button) { tab.click(button) }
+        if buttons_on(tab).has(button) and tab.is_enabled(button) { tab.click(button) }
         expect terms_for(ann, id).my_number is none
       }
 

@@ -87,9 +87,16 @@ pub fn promise_text(needed: Int) -> Text {
   if needed == 1 { "You'll sign, even alone" } else { "You'll sign if {needed} do" }
 }
 
+// This form takes the place of "Take it back", so a second tap may land on its button. With no
+// number filled in, that can't pledge.
+fn starting_number(terms: Terms) -> Needed? {
+  if terms.my_take_backs > 0 { terms.my_number } else { terms.my_number else usual_number }
+}
+
 view PledgeForm(terms: Terms, named: Int, me: Me, resident_count: Int, on.close) {
   live decision = calls.deciding_on(terms)
-  var needed: Needed? = terms.my_number else usual_number
+  var needed = starting_number(terms)
+  live has_yet_to_choose = @needed is none and starting_number(terms) is none
 
   <form
     data-never-store=""
@@ -103,7 +110,7 @@ view PledgeForm(terms: Terms, named: Int, me: Me, resident_count: Int, on.close)
     </fieldset>
     <p>
       match @needed {
-        none => "Choose how many signers there have to be, counting you."
+        none => "Choose how many signers there have to be, from 1 to {max_needed}, counting you."
         some(1) if named == 0 => "Your name may be the only one on the letter."
         some(n)
           if n
@@ -125,7 +132,7 @@ view PledgeForm(terms: Terms, named: Int, me: Me, resident_count: Int, on.close)
       </p>
     }
     <div class="row">
-      <button class="primary">
+      <button class="primary" disabled={@has_yet_to_choose}>
         <Icon name={icons.lock}/>
         if terms.my_number is none { "Pledge privately" } else { "Save my number" }
       </button>
