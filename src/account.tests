@@ -7,14 +7,17 @@ import ./main { play }
 
 // `Server.FILE.NAME(…)` makes the call that the page would. A client's `send` sends it and returns
 // the result, or fails as it would on the page. `post_call` returns the whole reply.
-pub fn joined(name: Str, lot: Str = "1") -> TestClient {
+pub fn joined(name: Str, lot: Str = "1") -> TestClient { joined_at(name, name, lot) }
+
+// `mailbox` is their address up to the @.
+pub fn joined_at(mailbox: Str, name: Str, lot: Str) -> TestClient {
   since = checkpoint()
-  _ = post_join(name, lot, none)
-  as_user(name).with_login(post_join(name, lot, mailed_code(name, since)))
+  _ = post_join(mailbox, name, lot, none)
+  as_user(mailbox).with_login(post_join(mailbox, name, lot, mailed_code(mailbox, since)))
 }
 
-fn post_join(name: Str, lot: Str, code: Text?) -> Reply {
-  anonymous().post_call(Server.account.join(name, lot, "{name}@example.com", "a-password", code))
+fn post_join(mailbox: Str, name: Str, lot: Str, code: Text?) -> Reply {
+  anonymous().post_call(Server.account.join(name, lot, "{mailbox}@example.com", "a-password", code))
 }
 
 // Returns the code in the newest mail to them, which starts with that or with a link that ends in
@@ -67,8 +70,8 @@ test "signing in takes the right password, which its owner can change" with scen
 test "nobody joins without the code that was mailed to their address" with scenarios {
   play(() => {
     since = checkpoint()
-    _ = post_join("ann", "1", none)
-    expect post_join("bo", "2", mailed_code("ann", since)).contains("That code is wrong")
+    _ = post_join("ann", "Ann", "1", none)
+    expect post_join("bo", "Bo", "2", mailed_code("ann", since)).contains("That code is wrong")
     expect anonymous().send(Server.account.sign_in("bo@example.com", "a-password")) fails _
   })
 }

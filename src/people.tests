@@ -1,7 +1,7 @@
 import tasks
 import test_tabs { BrowserTab, css }
 import server/scenarios { Checkpoint, TestClient, anonymous, becomes_true, checkpoint, start, wait }
-import ./account { joined, mailed_code, signed_in }
+import ./account { joined, joined_at, mailed_code, signed_in }
 import ./main { play }
 import ./people
 import ./pledging { make_pledge, notice_for }
@@ -11,10 +11,15 @@ import ./board { Park }
 
 // Returns someone whom the first steward has invited, and their account's id.
 pub fn invited(name: Str, side: Side = :resident, lot: Str = "1") -> (TestClient, Text) {
+  invited_at(name, name, lot, side)
+}
+
+// The other helpers then know them by `mailbox`, which is their address up to the @.
+pub fn invited_at(mailbox: Str, name: Str, lot: Str, side: Side = :resident) -> (TestClient, Text) {
   (steward, since) = (signed_in("admin"), checkpoint())
-  steward.send(Server.people.invite(name, lot, "{name.lower_ascii()}@example.com", side))
-  anonymous().send(Server.reset.set_password(mailed_code(name, since), "a-password"))
-  (signed_in(name), id_of(steward, name))
+  steward.send(Server.people.invite(name, lot, "{mailbox.lower_ascii()}@example.com", side))
+  anonymous().send(Server.reset.set_password(mailed_code(mailbox, since), "a-password"))
+  (signed_in(mailbox), id_of(steward, mailbox))
 }
 
 pub fn id_of(steward: TestClient, name: Str) -> Text {
@@ -354,6 +359,49 @@ test "a late cancellation is refused in the same words, whether or not they've p
     make_pledge(ann, letter_id, 5)
     expect steward.post_call(cancellation).body == refusal.body
     expect notice_for(ann, letter_id).my_number == 5
+  })
+}
+
+// ## Two accounts with one name and lot
+
+const bo_is_taken =
+  "Another resident, or someone who's invited, already has that name and lot: Bo Day, lot 2."
+
+test "a steward can't give a second resident Bo's name and lot, until Bo is removed"
+    with scenarios {
+  play(() => {
+    (sam, (bo, bo_id)) = (named_steward(), invited_at("bo", "Bo Day", "2"))
+    if each(false, true) { make_pledge(bo, post_letter(sam), 5) }
+    second = joined_at("second", "Bo Day", "2")
+    expect second.send(Server.account.me()).standing is :waiting
+
+    wait(1m)
+    (everyone, since) = (sam.send(Server.people.list()), checkpoint())
+    letting_in = Server.people.let_in(id_of(sam, "second"), :resident)
+    renaming = Edit.of(Details { name: "Sam", lot: "22" }, Details { name: "Bo Day", lot: "2" })
+    expect sam.send(letting_in) fails e and e.message == bo_is_taken
+    expect sam.send(Server.people.invite("BO DAY", "Lot 2", "b@example.com", :resident)) fails e
+      and e.message == bo_is_taken
+    expect sam.send(Server.people.correct(id_of(sam, "admin"), renaming)) fails e
+      and e.message == bo_is_taken
+    wait(1m)
+    expect sam.send(Server.people.list()) == everyone and since.outgoing_calls("MAIL").is_empty()
+
+    for _ in 0..2 {
+      sam.send(Server.people.invite("Bo Day Jr.", "2", "jr@example.com", :resident))
+    }
+
+    sam.send(Server.people.invite("Bo Day", "5", "five@example.com", :resident))
+    sam.send(Server.people.set_removed(bo_id, true))
+    sam.send(letting_in)
+    expect second.send(Server.account.me()).standing is :resident
+
+    wait(1m)
+    later = checkpoint()
+    expect sam.send(Server.people.set_removed(bo_id, false)) fails e and e.message == bo_is_taken
+    wait(1m)
+    expect later.outgoing_calls("MAIL").is_empty()
+    expect anonymous().send(Server.account.sign_in("bo@example.com", "a-password")) fails _
   })
 }
 

@@ -1,14 +1,15 @@
 import calls { Edit, ExportCall }
 import test_tabs { BoundingBox, BrowserTab, css, open_blank_tab }
 import server/scenarios { TestClient, anonymous, becomes_true, kill, start, stored_rows, wait }
-import ./account { joined, sign_in_by_form, signed_in }
+import ./account { joined, joined_at, sign_in_by_form, signed_in }
 import ./main { play }
 import ./notice { Notice }
-import ./people { id_of, invited, named_steward }
-import ./sending { names_on, send_letter, sent_alone }
+import ./people { id_of, invited, invited_at, named_steward }
+import ./sending { add_names_to, names_on, send_letter, sent_alone }
 import ./takedowns { taking_down }
 import ./writing { post_letter, wording_of }
 import ./board { gathering_for }
+import ./threads
 
 pub fn notice_for(resident: TestClient, id: Str) -> Notice {
   :unsent(notice) = resident.send(Server.board.letter(id)) else panic("it has been sent")
@@ -264,6 +265,41 @@ test "a sending neither revives a pledge that was taken back, nor stops one from
     expect counts(bo, id) == (1, 0)
     make_pledge(phone, id, 2)
     expect counts(bo, id) == (2, 2)
+  })
+}
+
+test "a signer who comes back with a new account can't be a second name on that letter"
+    with scenarios, test_tabs {
+  play(() => {
+    (sam, (gil, _)) = (named_steward(), invited("Gil", :owner))
+    ((ann, _), (bo, bo_id), (cy, _)) = (
+      invited_at("ann", "Ann Lee", "1"),
+      invited_at("bo", "Bo Day", "2"),
+      invited_at("cy", "Cy Orr", "3"),
+    )
+
+    water = post_letter(ann, "Water")
+    make_pledge(ann, water, 3)
+    make_pledge(bo, water, 1)
+    send_letter(bo, water)
+    sam.send(Server.people.set_removed(bo_id, true))
+    new_bo = joined_at("new-bo", "bo  day", "2")
+    sam.send(Server.people.let_in(id_of(sam, "new-bo"), :resident))
+
+    expect make_pledge(new_bo, water, 1) fails e
+      and e.message == "Your name is already on this letter."
+    expect counts(ann, water) == (1, 0)
+    tab = new_bo.open_tab("/letters/{water}")
+    expect tab.texts(css(".own-part h2")) == ["Your name is already on this"]
+    expect tab.count(css(".pledge, .ready, .thread")) == 0
+    expect new_bo.send(Server.threads.messages(water)) is none
+    expect new_bo.send(Server.threads.write(water, "It's me.", true)) fails e
+      and e.kind is :forbidden
+    for other in [post_letter(ann), sent_alone(cy)] { make_pledge(new_bo, other, 5) }
+
+    make_pledge(cy, water, 3)
+    add_names_to(cy, water)
+    expect names_on(gil, water) == ["Ann Lee", "Bo Day", "Cy Orr"]
   })
 }
 
