@@ -1,6 +1,6 @@
 // Letters, as they're saved.
 import ../share/groups { Needed, Pledges }
-import ./roll { Lot, Name }
+import ./roll { Identity, Lot, Name, Person }
 
 pub type Topic = rent | utilities | roads | grounds | park_rules | other
 
@@ -80,6 +80,12 @@ pub data SentLetter {
   sent_at: Moment,
   signatures: Map<Text, Signature>,
   last_added_at: Moment? = none,
+}
+
+// Whether this resident's name and lot are on it, whichever account put them there.
+pub fn SentLetter.has_name_of(self, person: Person) -> Bool {
+  identity = person.identity() else return false
+  @signatures.any((_, signature) => Identity(signature.name, signature.lot) == identity)
 }
 
 pub type Reason = Text

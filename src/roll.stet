@@ -1,5 +1,6 @@
 // The roll says who each account belongs to, and which side of the table they sit on.
 import unicode
+import server/store
 
 // A form shows the message that follows each `where`.
 pub type Name = Text
@@ -49,4 +50,52 @@ pub fn Person.may_sign(self) -> Bool {
   claim result == (@standing() == :resident and @name != placeholder_name)
 
   @standing() is :resident and @name != placeholder_name
+}
+
+// ## Who is who
+
+// The board can't know who is who, so it takes two people for one if they have the same identity.
+pub data Identity { name: Text, lot: Text }
+
+pub fn Identity.new(name: Str, lot: Str) -> Identity {
+  Identity { name: as_compared(name), lot: as_compared(lot) }
+}
+
+// Leaves out capitals, extra spaces, and invisible marks, which no steward could spot.
+fn as_compared(text: Str) -> Text {
+  visible = unicode.split_where(text, unicode.is_default_ignorable).join("")
+  unicode.words(unicode.name_key(visible)).join(" ")
+}
+
+expect Identity(
+  each("José Day", " JOSÉ  day ", "Jose\u{301}\u{a0}Day\u{200b}"),
+  each("7 B", "7  b"),
+) == Identity("José Day", "7 B")
+
+expect Identity(each("Jose Day", "JoséDay", "José Day Jr."), "7") != Identity("José Day", "7")
+expect Identity("José Day", each("", "70", "7B")) != Identity("José Day", "7")
+expect Identity("José Day", "7") != Identity("José Day 7", "")
+
+// It's none unless they're a current resident, or are invited as one.
+pub fn Person.identity(self) -> Identity? {
+  if @standing() is :resident { Identity(@name, @lot) } else { none }
+}
+
+// Another resident whom this change to one entry would make them match. This isn't given the
+// letters, so it can't depend on who has pledged.
+pub fn new_namesake(
+  people: store.Table<Text, Person>,
+  id: Str,
+  was: Person?,
+  now: Person,
+) -> Person? {
+  claim (result is none)
+    == (now.identity() is none or now.identity() == was?.identity() or every other_id: Text {
+      other_id == id or people.row(other_id)?.identity() != now.identity()
+    })
+
+  identity = try now.identity()
+  if was?.identity() == identity { return none }
+  ids = people.all().keys()
+  people.get(try ids.first_where(it => it != id and people.get(it)?.identity() == identity))
 }

@@ -29,6 +29,14 @@ pub fn is_removed_or_restored(was: Person?, now: Person?) -> Bool {
   was is some(earlier) and now is some(later) and later.is_removed != earlier.is_removed
 }
 
+// A first steward comes from the server's settings, and has to get in even if an earlier one never
+// put in their name. Neither can pledge under the placeholder.
+pub fn gains_no_namesake(id: Str, was: Person?, now: Person?, after: State) -> Bool {
+  later = now else return true
+  (was is none and later.name == placeholder_name)
+    or roll.new_namesake(after.people, id, was, later) is none
+}
+
 pub fn loses_signature(was: Person?, now: Person?) -> Bool {
   was?.may_sign() == true and now?.may_sign() != true
 }
@@ -78,6 +86,18 @@ pub fn keeps_take_backs(was: Support?, now: Support?, user_id: Str) -> Bool {
   later = now else return true
   earlier.take_backs.all((id, count) => later.take_backs_by(id) >= count)
     and later.take_backs.all((id, count) => id == user_id or earlier.take_backs_by(id) == count)
+}
+
+// They may still take back a pledge that they had, or leave it as it is.
+pub fn offers_no_second_name(
+  was: Support?,
+  now: Support?,
+  letter_id: Str,
+  user_id: Str,
+  before: State,
+) -> Bool {
+  needed = now?.number_of(user_id)
+  needed is none or needed == was?.number_of(user_id) or not before.has_name_on(letter_id, user_id)
 }
 
 pub fn has_only_signers(support: Support?, after: State) -> Bool {

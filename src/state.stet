@@ -9,7 +9,7 @@ import ./allowance { Addition, Spent }
 import ./letter { OpenLetter, SentLetter, Signature, Support, Takedown, UnsentLetter, Wording }
 import ./message { Message }
 import ./roles { Role }
-import ./roll { Person, Standing }
+import ./roll { Identity, Person, Standing }
 import ./rules
 
 pub type State {
@@ -61,6 +61,21 @@ pub fn State.signature_of(self, person_id: Str) -> Signature? {
 
   person = try @people.get(person_id)
   if person.may_sign() { Signature { name: person.name, lot: person.lot } } else { none }
+}
+
+// Whether this resident's name and lot are on a sent letter, whichever account put them there.
+pub fn State.has_name_on(self, letter_id: Str, person_id: Str) -> Bool {
+  claim result
+    == (@sent.row(letter_id) is some(letter)
+      and @people.row(person_id) is some(person)
+      and person.standing() == :resident
+      and any _, signature in letter.signatures {
+        Identity(signature.name, signature.lot) == Identity(person.name, person.lot)
+      })
+
+  @sent.get(letter_id) is some(letter)
+    and @people.get(person_id) is some(person)
+    and letter.has_name_of(person)
 }
 
 // Unsent letters, and the pledges to open ones, belong to the residents together.
@@ -206,6 +221,16 @@ pub State is saved_state.Stored {
     )
     proved require kept_sides
 
+    // This isn't an invariant, since those who matched under an earlier release are left alone.
+    kept_identities = tx.keeps_rule(
+      "no change gives two residents the same name and lot",
+      people.all_changes(
+        before.people,
+        (id, was, now) => rules.gains_no_namesake(id, was, now, after),
+      ),
+    )
+    proved require kept_identities
+
     kept_participants = tx.keeps_rule(
       "nobody who has pledged or signed is deleted from the roll",
       people.all_changes(before.people, (id, was, now) => {
@@ -291,6 +316,20 @@ pub State is saved_state.Stored {
       }),
     )
     proved require kept_support
+
+    kept_to_one_name = tx.keeps_rule(
+      "nobody pledges to a letter that has their name and lot",
+      open.all_changes(before.open, (id, was, now) => {
+        rules.offers_no_second_name(
+          opened(was)?.support,
+          opened(now)?.support,
+          id,
+          tx.user_id,
+          before,
+        )
+      }),
+    )
+    proved require kept_to_one_name
 
     kept_open = tx.keeps_rule(
       "a letter is open for just 30 days from its sending",

@@ -9,7 +9,7 @@ import ./message { Author, Content }
 import ./pledging { Terms }
 import ./sending { Readiness }
 import ./threads
-import ./roll { placeholder_name, Side }
+import ./roll { Name, placeholder_name, Side }
 
 // Sam is the steward, Ann, Bo and Cy are residents, and Gil is the owner. Wyn is waiting. Ann has
 // written two letters. Nobody has pledged to the one about the rent, and three have to the other.
@@ -91,6 +91,32 @@ test "nobody changes sides" {
   expect broken_by("sam", db => set_side(edit db, "gil", :resident)) == rule
   expect broken_by("sam", db => set_side(edit db, "ann", :owner)) == rule
   expect broken_by("sam", db => set_side(edit db, "gil", none)) == rule
+}
+
+fn rename(edit db: State, id: Str, name: Name) {
+  _ = db.people.update(id, person => { person.name = name })
+}
+
+test "no change gives two residents the same name and lot" {
+  rule = "no change gives two residents the same name and lot"
+  bo = Person { name: " BO", lot: "1", side: :resident }
+  expect broken_by("sam", db => db.people.put(each("new", "wyn", "ann"), bo)) == rule
+  expect broken_by("sam", db => {
+    for id in ["ann", "cy"] { rename(edit db, id, "di") }
+  }) == rule
+
+  for allowed in [
+    Person { ..bo, lot: "2" },
+    Person { ..bo, side: none },
+    Person { ..bo, side: :owner },
+    Person { ..bo, is_removed: true },
+  ] {
+    expect broken_by("sam", db => db.people.put("new", allowed)) == ""
+  }
+
+  var before = sample_state()
+  before.people.put("gone", Person { ..bo, is_removed: true })
+  expect broken_in(before, "sam", db => db.people.put("gone", bo)) == rule
 }
 
 test "nobody who has pledged or signed is deleted from the roll" {
@@ -256,6 +282,22 @@ test "neighbors' pledges and take-backs are kept from a letter's sending until i
   for before in [unsent, sent] { expect broken_at(0s, before, "bo", spoiled) == rule }
 }
 
+test "nobody pledges to a letter that has their name and lot" {
+  rule = "nobody pledges to a letter that has their name and lot"
+  var before = sent_state()
+
+  // Sam has no pledge, and Cy has one.
+  user_id = each("sam", "cy")
+  rename(edit before, user_id, "ANN")
+  expect broken_in(before, user_id, db => edit_open(edit db, it => {
+    it.support.pledges[user_id] = 7
+  })) == rule
+
+  expect broken_in(before, user_id, db => edit_open(edit db, it => {
+    _ = it.support.pledges.swap_remove(user_id)
+  })) == ""
+}
+
 test "a letter is open for just 30 days from its sending" {
   rule = "a letter is open for just 30 days from its sending"
   shift = each(1ms, -1ms)
@@ -390,7 +432,11 @@ test "one of the largest group adds all their names, and only while the letter i
 
 test "a signer's number is erased" {
   rule = "a signer's number is erased"
-  expect broken_in(sent_state(), "bo", db => edit_open(edit db, it => {
+
+  // Without this correction, the rule about names and lots would refuse it first.
+  var corrected = sent_state()
+  rename(edit corrected, "bo", "robert")
+  expect broken_in(corrected, "bo", db => edit_open(edit db, it => {
     it.support.pledges["bo"] = 2
   })) == rule
 
