@@ -31,12 +31,16 @@ Each has an answer for now, which the app follows.
 14. Each list of letters runs from the latest activity to the earliest, and has every letter that its reader may see, once. Only activity that the reader may know of counts, so a pledge never moves a letter for the owner, and a thread never moves one for a resident who hasn't signed it.
 15. Reading a letter, or being refused, never moves it.
 16. Backing out of a pledge never makes one.
+17. No steward's change gives two current residents the same name and lot, and that refusal never depends on pledges.
 
 ## Other rules that a user would notice
 - People ask to join with a name, a lot and a confirmed email address, or a steward invites them. Each adult has an account of their own, so a lot may have several.
 - The waiting list has no cap, though one network can add only 600 people to it in an hour.
 - A steward can tick several of those waiting, or all that are shown, and turn them away with one confirmation that gives the number. Anyone who has been let in meanwhile, or who asked since, is left alone.
 - Only a steward can change someone's name or lot, so that nobody signs as a neighbor. A correction keeps their pledges.
+- Names and lots are compared without capitals, extra spaces or invisible marks. Two blank lots are the same lot. Accents and punctuation count, and so does a single space, as in "7B" and "7 B".
+- A steward is refused, and told whom it clashes with, if letting in, letting back in, inviting or correcting a resident would make them match another current or invited resident. Nothing changes, and nobody is emailed. Someone who is waiting, removed or on the owner's side matches nobody, so asking to join is never refused for this.
+- Accounts and signatures that already match are left as they are, and either account can be corrected or removed. A first steward from the server's settings is added even if another is still called "Steward".
 - The first steward is called "Steward", and can't pledge until they've put in their name. Nobody can be given that name. They can change a resident's account before that, and the email then calls them "Steward".
 - The owner's side may have several accounts, as for a manager. They all see the same.
 - The count of residents, and whether the owner has an account, take in only those who have accepted or been let in, and aren't removed. A steward is reminded about the owner until one has an account, and told if an invitation is still unanswered.

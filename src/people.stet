@@ -104,7 +104,7 @@ Invitation is backend.Change {
       )
     }
 
-    db.people.put(member.id, @person)
+    put_entry(edit db, member.id, @person)
   }
 }
 
@@ -151,7 +151,8 @@ export mutation set_removed(staff: Staff, edit db: State, edit tx: Tx, id: Text,
 
 // This is the only time that a side is chosen for someone who asked to join.
 export mutation let_in(staff: Staff, edit db: State, edit tx: Tx, id: Text, side: Side) {
-  db.people.put(id, Person { ..access.newcomer(db, access.steward(db, staff, tx), id), side })
+  newcomer = access.newcomer(db, access.steward(db, staff, tx), id)
+  put_entry(edit db, id, Person { ..newcomer, side })
 }
 
 // This deletes their account, so they can ask again if it was a mistake.
@@ -214,7 +215,21 @@ export mutation correct(
 fn change_entry(edit db: State, edit tx: Tx, steward: access.Steward, id: Str, changed: Person) {
   steward_name = access.entry(db, steward, steward.resident.id).name
   roll_news.tell(edit tx, steward_name, id, access.entry(db, steward, id), changed)
-  db.people.put(id, changed)
+  put_entry(edit db, id, changed)
+}
+
+// Someone with two accounts would count as two neighbors.
+fn put_entry(edit db: State, id: Str, person: Person) {
+  // Only the roll decides this, or a refusal could tell a steward who has pledged.
+  claim succeeds == old (roll.new_namesake(db.people, id, db.people.row(id), person) is none)
+
+  if roll.new_namesake(db.people, id, db.people.get(id), person) is some(other) {
+    fail calls.invalid(
+      "Another resident, or someone who's invited, already has that name and lot: {roll.listing_text(other.name, other.lot)}."
+    )
+  }
+
+  db.people.put(id, person)
 }
 
 // This doesn't depend on whether they've pledged, or the refusal would tell a steward that.

@@ -6,6 +6,7 @@ import ./main { play }
 import ./people
 import ./pledging { make_pledge, notice_for }
 import ./reset
+import ./state { sample_state }
 import ./writing { post_letter }
 import ./board { Park }
 
@@ -405,6 +406,75 @@ test "a steward can't give a second resident Bo's name and lot, until Bo is remo
   })
 }
 
+test "a steward's screen gives the reason for refusing a second Bo" with scenarios, test_tabs {
+  play(() => {
+    (sam, (_, gone_id)) = (named_steward(), invited_at("gone", "bo day", "2"))
+    sam.send(Server.people.set_removed(gone_id, true))
+    sam.send(Server.people.invite("Bo Day", "2", "bo@example.com", :resident))
+    _ = joined_at("second", "BO DAY", "2")
+    tab = sam.open_tab("/people")
+    match each("let in", "let back in", "invite", "correct") {
+      "let in" => for button in ["Let BO DAY in", "Let them in as a resident"] { tab.click(button) }
+      "let back in" => choose(tab, "bo day", "Let back in")
+      "invite" => {
+        tab.click("Invite someone")
+        tab.type("Their name", "Bo Day")
+        tab.type("Their lot, if they have one", "#2")
+        tab.type("Their email", "third@example.com")
+        tab.click("Send the invitation")
+      }
+      else => {
+        choose(tab, "Sam", "Correct the name or lot")
+        tab.type("Full name", "Bo Day")
+        tab.type("Lot number", "lot 2")
+        tab.click("Save")
+      }
+    }
+
+    expect tab.has_text(css("body"), bo_is_taken)
+  })
+}
+
+test "if two stewards let in two of the same name and lot at once, one gets in" with scenarios {
+  play(() => {
+    ((cy, cy_id), sam) = (invited("cy"), named_steward())
+    sam.send(Server.people.set_role(cy_id, :steward))
+    newcomers = ["first", "second"].map(mailbox => joined_at(mailbox, "Bo Day", "2"))
+    (stewards, ids) = ([copy sam, cy], [id_of(sam, "first"), id_of(sam, "second")])
+    replies = simulate(
+      only: [],
+      () => tasks.map_index(2, i => stewards[i].post_call(Server.people.let_in(ids[i], :resident))),
+    )
+
+    expect replies.count(it => it.status() == 200) == 1
+    expect replies.count(it => it.contains("already has that name and lot")) == 1
+    expect newcomers.count(it => it.send(Server.account.me()).standing is :resident) == 1
+  })
+}
+
+test "of two who matched under an earlier release, either can be kept, corrected or removed" {
+  bo = Person { name: "Bo Day", lot: "2", side: :resident }
+  var db = sample_state()
+  for id in ["first", "second"] { db.people.put(id, bo) }
+  id = each("first", "second")
+  for kept in [bo, Person { ..bo, name: "BO DAY" }] { put_entry(edit db, id, kept) }
+  put_entry(
+    edit db,
+    id,
+    each(Person { ..bo, name: "Bo Day Jr." }, Person { ..bo, is_removed: true }),
+  )
+  expect put_entry(edit db, id, bo) fails e and e.message == bo_is_taken
+}
+
+test "a new address in the settings adds a steward, though the first has yet to put in their name"
+    with scenarios {
+  play(() => {
+    start(["ADMIN_EMAIL=flo@example.com"])
+    expect signed_in("flo").send(Server.people.list()).map(it => (Text(it.name), it.is_steward))
+      == [("Steward", true), ("Steward", true)]
+  })
+}
+
 // ## Against a plain model
 
 type Who = ann | bo | cy
@@ -440,6 +510,17 @@ fn details_for(who: Who, is_renamed: Bool, has_moved: Bool) -> Details {
 
 // Takes the step in the model, and returns whether it's allowed.
 fn take_plainly(edit entries: Map<Who, Entry>, step: Step) -> Bool {
+  var next = copy entries
+  if not take_whatever_their_names(edit next, step) { return false }
+  residents = next
+    .filter((_, it) => plain_standing(it) is :resident)
+    .map((who, it) => details_for(who, it.is_renamed, it.has_moved))
+  if residents.any(one => residents.count(other => other == one) > 1) { return false }
+  entries = next
+  true
+}
+
+fn take_whatever_their_names(edit entries: Map<Who, Entry>, step: Step) -> Bool {
   match step {
     :invite(who, side) => {
       entry = copy entries.get_or_insert(who, Entry { side, is_invited: true })

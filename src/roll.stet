@@ -23,6 +23,10 @@ pub fn tidy_lot(typed: Lot) -> Lot {
 expect tidy_lot(each("7B", " 7b ", "Lot 7b", "lot #7B", "#7B")) == "7B"
 expect tidy_lot(each("", " ", "Lot")) == ""
 
+pub fn listing_text(name: Str, lot: Str) -> Text {
+  if lot.is_blank() { "{name}, with no lot" } else { "{name}, lot {lot}" }
+}
+
 // Anyone who acts for the owner, such as a manager, is on the owner's side.
 pub type Side = resident | owner
 

@@ -6,7 +6,7 @@ import server/jobs
 import ./mail_settings
 import ./mail_settings { Mailer }
 import ./news
-import ./roll { Person }
+import ./roll { listing_text, Person }
 import ./state { database }
 
 data Listing { name: Text, lot: Text }
@@ -87,13 +87,9 @@ fn words_for(steward_name: Str, change: Change) -> (Text, Text) {
       """
         {steward_name} changed your name or lot on the board, as steward.
 
-        Before: {was.text()}
-        Now: {now.text()}
+        Before: {listing_text(was.name, was.lot)}
+        Now: {listing_text(now.name, now.lot)}
         """,
     )
   }
-}
-
-fn Listing.text(self) -> Text {
-  if @lot.is_blank() { "{@name}, with no lot" } else { "{@name}, lot {@lot}" }
 }

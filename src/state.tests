@@ -13,7 +13,7 @@ import ./roll { Name, placeholder_name, Side }
 
 // Sam is the steward, Ann, Bo and Cy are residents, and Gil is the owner. Wyn is waiting. Ann has
 // written two letters. Nobody has pledged to the one about the rent, and three have to the other.
-fn sample_state() -> State {
+pub fn sample_state() -> State {
   var sample = State {}
   for id in ["sam", "ann", "bo", "cy"] { set_side(edit sample, id, :resident) }
   set_side(edit sample, "gil", :owner)
