@@ -31,7 +31,7 @@ Each has an answer for now, which the app follows.
 14. Each list of letters runs from the latest activity to the earliest, and has every letter that its reader may see, once. Only activity that the reader may know of counts, so a pledge never moves a letter for the owner, and a thread never moves one for a resident who hasn't signed it.
 15. Reading a letter, or being refused, never moves it.
 16. Backing out of a pledge never makes one.
-17. No steward's change gives two current residents the same name and lot, and that refusal never depends on pledges.
+17. I can't pledge to a letter that already has my name and lot. No steward's change gives two current residents the same name and lot, and that refusal never depends on pledges.
 
 ## Other rules that a user would notice
 - People ask to join with a name, a lot and a confirmed email address, or a steward invites them. Each adult has an account of their own, so a lot may have several.
@@ -61,6 +61,7 @@ Each has an answer for now, which the app follows.
 - Sending a letter erases from the board who wrote it and the signers' numbers. The pledges that weren't met are kept.
 - A sent letter is *open* for 30 days (720 hours) from its sending, even if it's settled, and adding names doesn't extend that. Letters that were sent before there were open letters are closed.
 - While it's open, a resident who hasn't signed can pledge, change their number or take it back. A signer who tries is told that their name is already on it, even once it has closed.
+- So is a resident whose name and lot another account put on the letter. Its page says so, and offers them no pledge. They don't get its thread or its mail. If they already had a pledge there, they can take it back but can't change its number.
 - Wherever someone pledges, they're told that the pledge lasts 30 days past sending, and that the owner may notice which names are new.
 - Whoever adds names first confirms how many would be added, the new total, and how many would still wait, and is refused if any of those has changed. The new signers' numbers are erased, and the thread's status is left alone.
 - From the moment that a letter closes, pledges, take-backs and additions are refused, and no counts or pledges are shown. Its pledges and its record of take-backs are erased within an hour, or within an hour of the server's next start, even if nobody visits.

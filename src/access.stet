@@ -71,12 +71,16 @@ pub fn resident(db: State, user: User) -> Resident {
   }
 }
 
-pub fn check_may_pledge(db: State, supporter: Resident) {
-  claim succeeds == db.may_sign(supporter.id)
+const already_named = "Your name is already on this letter."
+
+pub fn check_may_pledge(db: State, supporter: Resident, id: Str) {
+  claim succeeds == (db.may_sign(supporter.id) and not db.has_name_on(id, supporter.id))
 
   if not db.may_sign(supporter.id) {
     fail calls.invalid("Put in your own name under People before you pledge.")
   }
+
+  if db.has_name_on(id, supporter.id) { fail calls.invalid(already_named) }
 }
 
 // This is the only way into an unsent letter's row.
@@ -163,8 +167,12 @@ pub fn signed_letter(db: State, user: User, id: Str) -> SignedLetter? {
     signed.active_at == signed.sent_at or signed.active_at == signed.last_added_at
   }
 
-  if db.standing_of(user.id) is :waiting | :removed { return none }
-  SignedLetter(id, try db.sent.get(id), user.id, thread(db, user, id))
+  // They're told that their name and lot are on it just when that would stop them from pledging.
+  claim if result is some(signed) { signed.has_my_name == db.has_name_on(id, user.id) }
+
+  reader = try db.people.get(user.id)
+  if reader.standing() is :waiting | :removed { return none }
+  SignedLetter(id, try db.sent.get(id), user.id, reader, thread(db, user, id))
 }
 
 pub fn signed_letters(db: State, user: User) -> List<SignedLetter> {
@@ -200,7 +208,7 @@ pub fn open_letter(
   }
 
   sent = db.sent.get(id) else fail calls.not_found("That letter hasn't been sent.")
-  if sent.signatures.has(resident.id) { fail calls.invalid("Your name is already on this letter.") }
+  if sent.signatures.has(resident.id) { fail calls.invalid(already_named) }
   if find_open(db, resident, id) is some(open) and now < open.closes_at { return (sent, open) }
   fail calls.invalid("This letter has closed, and takes no more pledges or names.")
 }

@@ -38,13 +38,14 @@ export mutation pledge(user: User, edit db: State, now: Now, seen: Seen<Terms>, 
   claim succeeds
     == old (db.may_sign(user.id)
       and db.awaits(user.id, terms.id, now)
+      and not db.has_name_on(terms.id, user.id)
       and db.wording_of(terms.id) == terms.wording
       and db.support_for(terms.id) is some(shown)
       and shown.number_of(user.id) == terms.my_number
       and shown.take_backs_by(user.id) == terms.my_take_backs)
 
   (supporter, id) = (access.resident(db, user), seen.value.id)
-  access.check_may_pledge(db, supporter)
+  access.check_may_pledge(db, supporter, id)
   edit_support(edit db, supporter, id, now, (wording, edit support) => {
     seen.check_unchanged(
       Terms {

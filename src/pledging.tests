@@ -3,6 +3,7 @@ import test_tabs { BoundingBox, BrowserTab, css, open_blank_tab }
 import server/scenarios { TestClient, anonymous, becomes_true, kill, start, stored_rows, wait }
 import ./account { joined, joined_at, sign_in_by_form, signed_in }
 import ./main { play }
+import ./news { correct }
 import ./notice { Notice }
 import ./people { id_of, invited, invited_at, named_steward }
 import ./sending { add_names_to, names_on, send_letter, sent_alone }
@@ -300,6 +301,39 @@ test "a signer who comes back with a new account can't be a second name on that 
     make_pledge(cy, water, 3)
     add_names_to(cy, water)
     expect names_on(gil, water) == ["Ann Lee", "Bo Day", "Cy Orr"]
+  })
+}
+
+test "someone who is corrected to a signer's name and lot can only take their pledge back"
+    with scenarios, test_tabs {
+  play(() => {
+    (sam, (bo, bo_id), (rob, rob_id)) =
+      (named_steward(), invited("Bo", lot: "2"), invited("Rob", lot: "2"))
+    id = sent_alone(bo)
+    make_pledge(rob, id, 9)
+    tab = rob.open_tab("/letters/{id}")
+    if each(false, true) { tab.click("Change my number") }
+    sam.send(Server.people.set_removed(bo_id, true))
+    correct(sam, rob_id, ("Rob", "2"), ("Bo", "2"))
+    wait(15s)
+
+    expect make_pledge(rob, id, 2) fails e and e.message == "Your name is already on this letter."
+    expect tab.has_text(css(".pledge"), "could put your name on the letter twice")
+    expect tab.texts(css(".pledge :is(h2, button)")) == ["You'll sign if 9 do", "Take it back"]
+    tab.click("Take it back")
+    expect counts(sam, id) == (0, 0) and tab.count(css(".pledge")) == 0
+  })
+}
+
+test "a namesake at another lot can pledge, and so can a neighbor at the signer's lot"
+    with scenarios, test_tabs {
+  play(() => {
+    id = sent_alone(invited_at("bo", "Bo Day", "2").0)
+    (name, lot) = each(("Bo Day", "5"), ("Bo Day Jr.", "2"))
+    tab = invited_at("other", name, lot).0.open_tab("/letters/{id}")
+    expect tab.texts(css(".own-part h2")) == ["Your name isn't on this"]
+    tab.click("Pledge privately")
+    expect tab.is_visible("You'll sign if 10 do")
   })
 }
 

@@ -2,6 +2,7 @@
 import unicode
 import ./letter { SentLetter, Signature, Wording }
 import ./message { Message, Status }
+import ./roll { Person }
 
 pub data SignedLetter {
   key id: Text,
@@ -11,7 +12,8 @@ pub data SignedLetter {
   active_at: Moment,  // leaving out pledges, and a thread that the reader isn't part of
   signatures: List<Signature>,
   is_signed_by_me: Bool,
-  status: Status?,  // none for someone who isn't part of its thread
+  has_my_name: Bool,  // and lot, though perhaps from another account
+  status: Status?,    // none for someone who isn't part of its thread
 }
 
 // `thread` is none if the reader isn't part of it.
@@ -19,6 +21,7 @@ pub fn SignedLetter.new(
   id: Str,
   letter: SentLetter,
   reader_id: Str,
+  reader: Person,
   thread: List<Message>?,
 ) -> SignedLetter {
   // Showing only some of the names would leave the rest with less company than they asked for.
@@ -38,6 +41,7 @@ pub fn SignedLetter.new(
     active_at: last_activity(letter, thread else []),
     signatures,
     is_signed_by_me: letter.signatures.has(reader_id),
+    has_my_name: letter.has_name_of(reader),
     status: thread.map(messages => message.status_of(messages)),
   }
 }

@@ -556,6 +556,18 @@ test "a letter that was sent with no open row is closed, and pledges to unsent o
   expect board.gatherings(di, db, now).map(it => (it.pledged, it.ready)) == [(2, 2)]
 }
 
+test "two residents who matched under an earlier release keep their accounts and signatures" {
+  var saved = sent_state()
+  rename(edit saved, "ann", "bo")
+  _ = saved.sent.update("water", it => { it.signatures["ann"].name = "bo" })
+  id = each("ann", "bo")
+  expect board.letter(fake_user(id), saved, Moment.epoch(), "water") is :sent(signed, _)
+    and signed.is_signed_by_me
+    and signed.signatures.map(it => Text(it.name)) == ["bo", "bo"]
+  expect broken_in(saved, "sam", db => mark_removed(edit db, id)) == ""
+  expect broken_in(saved, "sam", db => rename(edit db, id, each("bo jr.", "BO"))) == ""
+}
+
 test "an earlier release's letters go by the times that it saved" {
   var db = sample_state()
   on_day = [0, 1, 2, 3, 4, 5].map(day => Moment.epoch() + 24h * day)

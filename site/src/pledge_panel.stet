@@ -11,8 +11,8 @@ import ./paper { signature_text }
 const usual_number = 10
 
 // What a resident goes by as they pledge. `named` is how many names the letter has, which is 0
-// until it's sent.
-pub data Choice { terms: Terms, is_met: Bool, named: Int }
+// until it's sent. If it `has_my_name` and lot already, all that they can do is back out.
+pub data Choice { terms: Terms, is_met: Bool, named: Int, has_my_name: Bool = false }
 
 // It's none for the owner, for a signer, and once the letter has closed.
 pub fn choice_on(letter: Letter) -> Choice? {
@@ -27,6 +27,7 @@ pub fn choice_on(letter: Letter) -> Choice? {
       is_met: notice.may_send,
       named: 0,
     }
+    :sent(signed, some(gathering)) if signed.has_my_name and gathering.my_number is none => none
     :sent(signed, some(gathering)) if not signed.is_signed_by_me => Choice {
       terms: Terms {
         id: signed.id,
@@ -36,6 +37,7 @@ pub fn choice_on(letter: Letter) -> Choice? {
       },
       is_met: gathering.may_add,
       named: signed.signatures.size,
+      has_my_name: signed.has_my_name,
     }
     :sent(_, _) => none
   }
@@ -45,11 +47,18 @@ pub view PledgePanel(choice: Choice, me: Me, resident_count: Int) {
   var is_changing = false
 
   <div class="card stack pledge">
-    if choice.terms.my_number is some(needed) and not @is_changing {
+    if choice.terms.my_number is some(needed) and (choice.has_my_name or not @is_changing) {
       <h2>{promise_text(needed)}</h2>
       <p class="muted">{outlook(choice.is_met, choice.named > 0)}</p>
+      if choice.has_my_name {
+        <p class="alert warning">
+          "This pledge could put your name on the letter twice. If you've already signed, take it back."
+        </p>
+      }
       <div class="row">
-        <button on.click={@is_changing = true}>"Change my number"</button>
+        if not choice.has_my_name {
+          <button on.click={@is_changing = true}>"Change my number"</button>
+        }
         <button
           class="ghost"
           on.click={

@@ -29,7 +29,7 @@ fn dateline(signed: SignedLetter) -> Text {
 
 pub view SentTools(signed: SignedLetter, is_open: Bool, me: Me) {
   if me.standing is :resident {
-    <OwnPart is_signed={signed.is_signed_by_me} is_open={is_open}/>
+    <OwnPart signed={signed} is_open={is_open}/>
   }
   <button on.click={Window.print()}><Icon name={icons.printer}/>"Print a copy"</button>
   if me.standing is :resident { <ReuseLink id={signed.id}/> }
@@ -47,11 +47,16 @@ view Signatures(signatures: List<Signature>) {
   </ul>
 }
 
-view OwnPart(is_signed: Bool, is_open: Bool) {
+view OwnPart(signed: SignedLetter, is_open: Bool) {
   <div class="card stack own-part">
-    if is_signed {
+    if signed.is_signed_by_me {
       <h2>"You signed this"</h2>
       <p class="muted">"It has at least as many names as you asked for."</p>
+    } else if signed.has_my_name {
+      <h2>"Your name is already on this"</h2>
+      <p class="muted">
+        "Another account signed it with your name and lot, so you can't pledge to it or read its replies. If that wasn't you, tell a steward."
+      </p>
     } else {
       <h2>"Your name isn't on this"</h2>
       if not is_open {
