@@ -9,21 +9,23 @@ import ./main { play }
 // the result, or fails as it would on the page. `post_call` returns the whole reply.
 pub fn joined(name: Str, lot: Str = "1") -> TestClient { joined_at(name, name, lot) }
 
-// `mailbox` is their address up to the @.
 pub fn joined_at(mailbox: Str, name: Str, lot: Str) -> TestClient {
   since = checkpoint()
   _ = post_join(mailbox, name, lot, none)
   as_user(mailbox).with_login(post_join(mailbox, name, lot, mailed_code(mailbox, since)))
 }
 
+// A mailbox is a whole address, or just what comes before "@example.com".
+fn address_of(mailbox: Str) -> Text { if mailbox.has('@') { mailbox } else { "{mailbox}@example.com" } }
+
 fn post_join(mailbox: Str, name: Str, lot: Str, code: Text?) -> Reply {
-  anonymous().post_call(Server.account.join(name, lot, "{mailbox}@example.com", "a-password", code))
+  anonymous().post_call(Server.account.join(name, lot, address_of(mailbox), "a-password", code))
 }
 
 // Returns the code in the newest mail to them, which starts with that or with a link that ends in
 // it.
 pub fn mailed_code(name: Str, since: Checkpoint) -> Text {
-  to_them: Text = "MAIL {name.lower_ascii()}@example.com"
+  to_them: Text = "MAIL {address_of(name.lower_ascii())}"
   expect becomes_true(20s, () => not since.outgoing_calls(to_them).is_empty())
   line = copy last_as_reply(since.outgoing_calls(to_them)).body.lines()[0]
   Text(line.cut('#').1 else line)

@@ -363,6 +363,39 @@ test "a late cancellation is refused in the same words, whether or not they've p
   })
 }
 
+// ## Reading who is asking
+
+const marias: List<Text> = ["maria.hernandez1958@mail.example", "maria.hernandez1958@park.example"]
+
+// None of these is cut off, or has to be scrolled to sideways.
+fn all_fit(tab: BrowserTab, selector: Str, width: Int) -> Bool {
+  not tab.overflows_horizontally(css("html, {selector}"))
+    and tab.bounding_boxes(css(selector)).all(it => it.x >= 0.0 and it.x + it.width <= F64(width))
+}
+
+test "on a phone, a steward can read each newcomer's whole address and warning, and is asked by it"
+    with scenarios, test_tabs {
+  width = each(320, 360, 390)
+  play(() => {
+    (sam, _) = (named_steward(), invited_at("ann", "Ann Lee", "1"))
+    long: Text = "{"w".repeat(47)}@mail.example"
+    for address in marias { _ = joined_at(address, "Maria Hernandez", "114") }
+    _ = joined_at(long, "Walt Way", "1")
+    tab = sam.open_tab("/people")
+    tab.resize(width, 640)
+    for words in marias + [long, "Lot 1 already has an account: Ann Lee."] {
+      expect tab.count(css(".newcomer"), showing: words) == 1
+    }
+
+    expect all_fit(tab, ".newcomer > div, .newcomer :is(strong, small)", width)
+    tab.click(css(".newcomer:nth-child(2) button", text: "Let in as a resident"))
+    expect tab.has_text(css("dialog"), marias[1]) and all_fit(tab, "dialog, dialog p", width)
+    tab.click("Let them in as a resident")
+    expect sam.send(Server.people.list()).filter(it => marias.has(it.email)).map(it => it.standing)
+      == [:waiting, :resident]
+  })
+}
+
 // ## Two accounts with one name and lot
 
 const bo_is_taken =
