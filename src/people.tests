@@ -396,6 +396,47 @@ test "on a phone, a steward can read each newcomer's whole address and warning, 
   })
 }
 
+// Whatever shares a line with this mark may be drawn backward.
+const reversing_mark = "\u{202e}"
+
+fn shows_as_confirmed(tab: BrowserTab, place: Str, address: Str, width: Int) -> Bool {
+  parts: Text = "{place} :is(h2, p, small, strong)"
+  lines = tab.texts(css(parts)).filter(line => line.contains(address))
+  not lines.is_empty()
+    and lines.all(line => not line.contains(reversing_mark))
+    and all_fit(tab, "{place}, {parts}", width)
+}
+
+test "whatever a newcomer types, their address is whole and the right way round at any width"
+    with scenarios, test_tabs {
+  set_time_limit(3m)
+  longest: Text = "{"w".repeat(64)}@{"{"m".repeat(60)}.".repeat(3)}museum"
+  (address, name, lot) = each(
+    (longest, "W".repeat(80), "W".repeat(12)),
+    ("elpmaxe.liam@htims.de", "Ed Smith{reversing_mark}", "7 · {reversing_mark}"),
+    ("a@b.example", "{reversing_mark}A", ""),
+  )
+
+  play(() => {
+    sam = named_steward()
+    for i in 0..3 {
+      sam.send(Server.people.invite("{"M".repeat(79)}{i}", lot, "m{i}@example.com", :resident))
+    }
+
+    _ = joined_at(address, name, lot)
+    tab = sam.open_tab("/people")
+    for width in [320, 414, 600, 768, 1_000, 1_280] {
+      tab.resize(width, 640)
+      expect shows_as_confirmed(tab, ".newcomer", address, width)
+      for button in ["Let in as a resident", "This is the owner"] {
+        tab.click(css(".newcomer button", text: button))
+        expect shows_as_confirmed(tab, "dialog", address, width)
+        tab.click("Cancel")
+      }
+    }
+  })
+}
+
 // ## Two accounts with one name and lot
 
 const bo_is_taken =
