@@ -32,9 +32,11 @@ Each has an answer for now, which the app follows.
 15. Reading a letter, or being refused, never moves it.
 16. Backing out of a pledge never makes one.
 17. I can't pledge to a letter that already has my name and lot. No steward's change gives two current residents the same name and lot, and that refusal never depends on pledges.
+18. A steward can read the whole address of whoever they let in, just as it was confirmed.
 
 ## Other rules that a user would notice
 - People ask to join with a name, a lot and a confirmed email address, or a steward invites them. Each adult has an account of their own, so a lot may have several.
+- The waiting list shows each address on a line of its own. That and any warning wrap, so they can be read on a screen from 320 pixels wide. The question before letting someone in, on either side, repeats the address.
 - The waiting list has no cap, though one network can add only 600 people to it in an hour.
 - A steward can tick several of those waiting, or all that are shown, and turn them away with one confirmation that gives the number. Anyone who has been let in meanwhile, or who asked since, is left alone.
 - Only a steward can change someone's name or lot, so that nobody signs as a neighbor. A correction keeps their pledges.

@@ -167,6 +167,10 @@ textarea.letter-text { min-height: 16rem; max-height: none }
 
 /* People */
 .newcomer { flex-wrap: wrap }
+/* The look would cut these short, and the end of an address is where a look-alike differs. */
+.newcomer :is(strong, small) { white-space: normal; overflow-wrap: anywhere }
+dialog:has(.confirm-buttons) { overflow-wrap: anywhere }
+.newcomer small.email { color: var(--foreground) }
 .newcomer small.warning { color: light-dark(#8a5a00, #f0c060) }
 .newcomer > .row { flex: 0 1 auto; --gap: 0.25rem }
 .newcomer > input { margin-top: 0.35rem }

@@ -434,6 +434,15 @@ test "whatever a newcomer types, their address is whole and the right way round 
         tab.click("Cancel")
       }
     }
+
+    // The table may scroll, but doesn't cut it short either.
+    tab.click(css(".newcomer button", text: "Let in as a resident"))
+    tab.click("Let them in as a resident")
+    for width in [320, 768, 1_280] {
+      tab.resize(width, 640)
+      cell = css("td", showing: address)
+      expect tab.count(cell) == 1 and not tab.overflows_horizontally(cell)
+    }
   })
 }
 

@@ -100,7 +100,8 @@ view NewcomerRow(newcomer: Account, members: List<Account>, children: view()) {
       )
     }
 
-    if await dialog.confirm(question, detail: detail, accept: accept) {
+    asked_from = "They asked from {newcomer.email}."
+    if await dialog.confirm(question, detail: "{asked_from} {detail}", accept: accept) {
       await Server.people.let_in(newcomer.id, side)
     }
   }
@@ -119,8 +120,10 @@ view NewcomerRow(newcomer: Account, members: List<Account>, children: view()) {
       <strong>{newcomer.name}</strong>
       <small>
         if newcomer.lot.is_blank() { "No lot given" } else { "Lot {newcomer.lot}" }
-        " · {newcomer.email}"
       </small>
+      // A name or a lot may have an invisible mark that reverses the rest of its line, so neither
+      // shares one with the address, here or in the question.
+      <small class="email">{newcomer.email}</small>
       if not newcomer.lot.is_blank() {
         for is_invited in [false, true] {
           names = @same_lot.filter(it => it.is_invited == is_invited).map(it => Text(it.name))
