@@ -2,7 +2,7 @@ import test_tabs { css }
 import server/scenarios { TestClient, anonymous, kill, start, wait }
 import ./account { joined }
 import ./main { play }
-import ./people { invited }
+import ./people { invited, invited_at }
 import ./board
 
 pub fn wording_of(title: Str) -> Wording {
@@ -91,6 +91,27 @@ test "a writer is warned before they give away their own lot" with scenarios, te
     expect tab.count(css(".alert")) == 0
     tab.type("Letter", "The drain by lot 14 is blocked.")
     expect tab.has_text(css(".alert"), "This mentions your lot")
+  })
+}
+
+test "a writer who signs their draft is warned, and may still post it" with scenarios, test_tabs {
+  play(() => {
+    tab = invited_at("ann", "Ann Lee", "1").0.open_tab("/write")
+    tab.type("Subject", "The new fee")
+    for innocent in ["Ann Leeds", "Joann Lee at lot 14", "Ann Leeño"] {
+      tab.type("Letter", innocent)
+      expect tab.count(css(".alert")) == 0
+    }
+
+    tab.type("Letter", "Lot 1—the end")
+    expect tab.has_text(css(".alert"), "This mentions your lot")
+    for ending in ["—Ann Lee", "–Ann Lee", "“Ann Lee”", "Ann Lee…", "*Ann Lee*", "Ann Lee/Lot 1"] {
+      tab.type("Letter", "It's unfair.\n{ending}")
+      expect tab.has_text(css(".alert"), "This mentions your name")
+    }
+
+    tab.click("Show it to my neighbors")
+    expect tab.texts(css(".paper .body")) == ["It's unfair. Ann Lee/Lot 1"]
   })
 }
 
