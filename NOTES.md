@@ -51,6 +51,7 @@ Each has an answer for now, which the app follows.
 - In 24 hours from its first, an account may write 100,000 bytes of messages. Each counts as at least 2,000, and so does marking a matter as settled. So that's 50 short ones, or 33 of the longest in English. A restart starts that count again too.
 - A pledge's number is from 1 to 999 and counts its maker, so 1 means "even alone". It may be more than there are residents so far.
 - The number starts at 10. Once someone has taken back a pledge to a letter, it starts blank for them on that letter, so they have to choose one to pledge again.
+- A writer is warned if their draft has their full name, or "lot" and their lot, whatever capitals, punctuation, symbols or spaces are around or between the words. It isn't noticed inside a longer word or number, and they may still post.
 - Writing a letter isn't pledging to it.
 - A pledge is refused if it was made from what its maker's screen showed before their latest take-back on that letter, and they're told to read it again. A neighbor's pledge, take-back, sending or adding of names never makes it fail, unless that has put its maker's name on the letter. The record of take-backs goes when the letter closes, or is withdrawn or taken down.
 - Residents see two counts for an unsent or open letter: how many have pledged and aren't yet named, and how many could sign now. Someone who keeps changing their own number can learn from those roughly which numbers were chosen, but not by whom, unless there are few residents or nearly all have pledged. A steward who removes someone sees which letters lose a pledge.

@@ -4,24 +4,28 @@ import unicode
 pub type Giveaway = name | lot
 
 pub fn find_giveaway(draft: Str, name: Str, lot: Str) -> Giveaway? {
-  text = spaced_words(draft)
+  (text, name_words, lot_words) = (" {plain_words(draft)} ", plain_words(name), plain_words(lot))
 
   // A first name alone is too often an ordinary word, such as Will or May.
-  if mentions(text, name) { return :name }
-  if not lot.is_blank() and mentions(text, "lot {lot}") { return :lot }
+  if not name_words.is_empty() and text.contains(" {name_words} ") { return :name }
+  if not lot_words.is_empty() and text.contains(" lot {lot_words} ") { return :lot }
   none
 }
 
-fn mentions(text: Str, phrase: Str) -> Bool { text.contains(spaced_words(phrase)) }
+// Just the words and numbers, in lower case and with one space between them.
+fn plain_words(text: Str) -> Text {
+  var spaced = "", is_in_word = false
+  for c in unicode.name_key(text).chars {
+    is_in_word = not unicode.is_default_ignorable(c) and match unicode.category(c) {
+      :nonspacing_mark | :spacing_mark => is_in_word  // An accent belongs to what it follows.
+      :decimal_number | :letter_number | :other_number => true
+      else => unicode.is_letter(c)
+    }
 
-// Puts one space before and after each word, in place of any punctuation.
-fn spaced_words(text: Str) -> Text {
-  var spaced = ""
-  for c in unicode.lower(text).chars {
-    if ".,;:!?#()'’\"-".contains("{c}") { spaced.push(' ') } else { spaced.push_char(c) }
+    if is_in_word { spaced.push_char(c) } else { spaced.push(' ') }
   }
 
-  " {spaced.words().list().join(" ")} "
+  spaced.words().list().join(" ")
 }
 
 test "a writer's name or lot is found however it's punctuated, but not inside another word" {
