@@ -1,4 +1,4 @@
-import test_tabs { css }
+import test_tabs { BrowserTab, css }
 import server/scenarios { TestClient, anonymous, kill, start, wait }
 import ./account { joined }
 import ./main { play }
@@ -139,5 +139,41 @@ test "a letter's address is above its subject, so that its own greeting is the o
     tab = ann.open_tab("/letters/{id}")
     expect tab.texts(css(".paper hgroup > *")) == ["To the owner of the park,", "Potholes"]
     expect tab.texts(css(".letter-text")) == ["Dear Mr. Hale,"]
+  })
+}
+
+// ## What a browser's history keeps
+
+const secret_words = ["hale", "late", "fees", "unfair"]
+
+fn is_discreet(tab: BrowserTab) -> Bool {
+  kept = "{tab.title()} {tab.address()}".lower_ascii()
+  not secret_words.any(word => kept.contains(word))
+}
+
+test "an unsent letter's subject is on its page, and never in the tab's title or address"
+    with scenarios, test_tabs {
+  play(() => {
+    tab = invited("Ann").0.open_tab("/write")
+    tab.type("Subject", "Mr. Hale's late fees")
+    tab.type("Letter", "They're unfair.")
+    for control in ["Show it to my neighbors", "All letters", "Mr. Hale's late fees", "Reword"] {
+      tab.click(control)
+      expect is_discreet(tab)
+    }
+
+    tab.type("Letter", "They're unfair, and too high.")
+    tab.click("Save")
+    expect tab.texts(css(".paper h1")) == ["Mr. Hale's late fees"] and is_discreet(tab)
+    for control in [
+      "Pledge privately",
+      "Start a new letter from these words",
+      "Show it to my neighbors",
+      "Your account",
+      "Sign out",
+    ] {
+      tab.click(control)
+      expect is_discreet(tab)
+    }
   })
 }
