@@ -594,7 +594,7 @@ test "a second tap where “Take it back” was makes no pledge, on any phone an
 }
 
 // The labels of all the buttons and links that show.
-fn buttons_on(tab: BrowserTab) -> List<Text> {
+pub fn buttons_on(tab: BrowserTab) -> List<Text> {
   labels = tab.screen().replace(", disabled]", "]").split('[').list().map(it => Text(it.cut(']').0))
   labels[1..].map(label => Text(label.cut(':').0))
 }

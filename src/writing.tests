@@ -2,7 +2,8 @@ import test_tabs { BrowserTab, css }
 import server/scenarios { TestClient, anonymous, kill, start, wait }
 import ./account { joined }
 import ./main { play }
-import ./people { invited, invited_at }
+import ./people { invited, invited_at, named_steward }
+import ./pledging { buttons_on, make_pledge }
 import ./board
 
 pub fn wording_of(title: Str) -> Wording {
@@ -175,5 +176,42 @@ test "an unsent letter's subject is on its page, and never in the tab's title or
       tab.click(control)
       expect is_discreet(tab)
     }
+  })
+}
+
+// This finds the screens by itself, so it covers any that are added later.
+test "no screen that a letter leads to has its words in the title or the address"
+    with scenarios, test_tabs {
+  set_time_limit(3m)
+  (is_writer, is_pledged) = (each(true, false), each(false, true))
+  play(() => {
+    (sam, (ann, _)) = (named_steward(), invited("Ann"))
+    wording = Wording { topic: :rent, title: "Mr. Hale's late fees", body: "They're unfair." }
+    (id, reader) = (ann.send(Server.writing.post(wording)), if is_writer { ann } else { sam })
+    if is_pledged { make_pledge(reader, id, 1) }
+
+    var screens: List<Text> = ["/", "/letters/{id}"], done = 0
+    tab = reader.open_tab("/")
+    while done < screens.size {
+      screen = copy screens[done]
+      tab.visit(screen)
+
+      // The writer's tools come last, and a pledge would take some away.
+      for control in buttons_on(tab).reversed() {
+        tab.visit(screen)
+        expect is_discreet(tab)
+        if tab.count(control) != 1 or tab.is_disabled(control) { continue }
+        tab.click(control)
+        expect is_discreet(tab)
+        if tab.address().contains(id) and not screens.has(tab.address()) {
+          screens.push(tab.address())
+        }
+      }
+
+      done += 1
+    }
+
+    expect screens.has("/letters/{id}/copy") == is_pledged
+    expect screens.has("/letters/{id}/edit") == (is_writer and not is_pledged)
   })
 }
