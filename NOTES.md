@@ -33,6 +33,7 @@ Each has an answer for now, which the app follows.
 16. Backing out of a pledge never makes one.
 17. I can't pledge to a letter that already has my name and lot. No steward's change gives two current residents the same name and lot, and that refusal never depends on pledges.
 18. A steward can read the whole address of whoever they let in, just as it was confirmed.
+19. No page's title or address has any of an unsent letter's words, even for a moment.
 
 ## Other rules that a user would notice
 - People ask to join with a name, a lot and a confirmed email address, or a steward invites them. Each adult has an account of their own, so a lot may have several.

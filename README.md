@@ -74,6 +74,15 @@ A new release also refuses to start on saved rows that have a pledge by someone 
 - That one account can't flood the board, a thread or a mailbox with letters or messages, and how its allowances for the day are counted.
 - Accounts, writing and delivering mail, and everything that the page shows. What a printed copy leaves out rests on site/style.css, and was only checked by hand.
 
+## What a shared computer keeps
+No title or address has an unsent letter's words, and its page is just called "A letter". But signing out doesn't clear a browser's history, which can still show:
+- that the board was used, when, and which screens were opened, such as People or "Write a letter";
+- that an unsent letter exists, and its address, which stays the same once it's sent;
+- that someone at that computer reworded or copied it, or came to it straight from writing, which points to its writer;
+- the subject of a sent letter, and of an unsent one that was opened under an earlier release.
+
+So on a shared computer, use a private window, and clear any history from before this release.
+
 ## Reading the code
 - share/groups.stet finds the largest group.
 - src/state.stet has the tables and the rules that every change has to pass, and src/access.stet says who may see what. src/secrecy.stet has the proofs about secrets, and src/allowance.stet limits what one account adds in a day. The queries and mutations are in board, writing, pledging, sending, threads, takedowns and people.stet. src/closing.stet erases a letter's pledges when it closes. src/news.stet mails people about letters, and src/roll_news.stet about their own accounts.

@@ -66,7 +66,8 @@ view LetterScreen(id: Text) at "/letters/{id}" in Shell {
 }
 
 view Unsent(notice: Notice) {
-  <title>{notice.wording.title}</title>
+  // A browser's history keeps the title, and the owner may use this computer next.
+  <title>"A letter"</title>
   <Paper wording={notice.wording} dateline="Posted {day_of(notice.posted_at)}">
     <Tally pledged={notice.pledged} ready={notice.ready}/>
     <small class="muted">
