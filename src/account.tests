@@ -16,7 +16,9 @@ pub fn joined_at(mailbox: Str, name: Str, lot: Str) -> TestClient {
 }
 
 // A mailbox is a whole address, or just what comes before "@example.com".
-fn address_of(mailbox: Str) -> Text { if mailbox.has('@') { mailbox } else { "{mailbox}@example.com" } }
+fn address_of(mailbox: Str) -> Text {
+  if mailbox.has('@') { mailbox } else { "{mailbox}@example.com" }
+}
 
 fn post_join(mailbox: Str, name: Str, lot: Str, code: Text?) -> Reply {
   anonymous().post_call(Server.account.join(name, lot, address_of(mailbox), "a-password", code))

@@ -1,6 +1,6 @@
 // Letters, as they're saved.
 import ../share/groups { Needed, Pledges }
-import ./roll { Identity, Lot, Name, Person }
+import ./roll { Lot, Name, Person }
 
 pub type Topic = rent | utilities | roads | grounds | park_rules | other
 
@@ -85,7 +85,7 @@ pub data SentLetter {
 // Whether this resident's name and lot are on it, whichever account put them there.
 pub fn SentLetter.has_name_of(self, person: Person) -> Bool {
   identity = person.identity() else return false
-  @signatures.any((_, signature) => Identity(signature.name, signature.lot) == identity)
+  @signatures.any((_, signature) => identity.matches(signature.name, signature.lot))
 }
 
 pub type Reason = Text

@@ -65,6 +65,13 @@ pub fn Identity.new(name: Str, lot: Str) -> Identity {
   Identity { name: as_compared(name), lot: as_compared(lot) }
 }
 
+// A lot is short and seldom matches, so this seldom has to read the name.
+pub fn Identity.matches(self, name: Str, lot: Str) -> Bool {
+  claim result == (self == Identity(name, lot))
+
+  as_compared(lot) == @lot and as_compared(name) == @name
+}
+
 // Leaves out capitals, extra spaces, and invisible marks, which no steward could spot.
 fn as_compared(text: Str) -> Text {
   visible = unicode.split_where(text, unicode.is_default_ignorable).join("")

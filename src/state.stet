@@ -70,7 +70,7 @@ pub fn State.has_name_on(self, letter_id: Str, person_id: Str) -> Bool {
       and @people.row(person_id) is some(person)
       and person.standing() == :resident
       and any _, signature in letter.signatures {
-        Identity(signature.name, signature.lot) == Identity(person.name, person.lot)
+        Identity(person.name, person.lot).matches(signature.name, signature.lot)
       })
 
   @sent.get(letter_id) is some(letter)
