@@ -3,7 +3,7 @@
 import ../share/groups { Pledges }
 import ./letter { open_for, OpenLetter, SentLetter, Support, UnsentLetter }
 import ./message { Message }
-import ./roll { Person, placeholder_name }
+import ./roll { Identity, Person, placeholder_name }
 import ./state { State }
 
 // ## The roll
@@ -35,6 +35,25 @@ pub fn gains_no_namesake(id: Str, was: Person?, now: Person?, after: State) -> B
   later = now else return true
   (was is none and later.name == placeholder_name)
     or roll.new_namesake(after.people, id, was, later) is none
+}
+
+// This is the harm that it rules out. Two who would sign alike after a change matched before it.
+pub proof fn nobody_comes_to_count_twice(before: State, after: State, one: Text, other: Text) {
+  require one != other
+  require gains_no_namesake(one, before.people.row(one), after.people.row(one), after)
+  require gains_no_namesake(other, before.people.row(other), after.people.row(other), after)
+  claim if after.may_sign(one)
+      and after.may_sign(other)
+      and are_alike(after.people.row(one), after.people.row(other)) {
+    are_alike(before.people.row(one), before.people.row(other))
+  }
+}
+
+spec fn are_alike(one: Person?, other: Person?) -> Bool {
+  one is some(a)
+    and other is some(b)
+    and (a.standing(), b.standing()) == (:resident, :resident)
+    and Identity(a.name, a.lot) == Identity(b.name, b.lot)
 }
 
 pub fn loses_signature(was: Person?, now: Person?) -> Bool {
