@@ -3,7 +3,7 @@
 ## Open questions about the spec
 Each has an answer for now, which the app follows.
 
-- **Should a thread's activity move a letter for a resident who hasn't signed it?** For now, no. It would tell them when someone wrote or the matter was settled, and rule 9 keeps a thread to its signers and the owner. So two neighbors may see the sent letters in different orders, with different days.
+- **Should a pledge still count if its maker's name and lot are on the letter, or in its group, from another account?** For now, yes, so that name can still appear twice. It takes two accounts that matched under an earlier release, a pledge from that release, or a correction after the pledge. Dropping the pledge would break rules 2 and 5, and refusing the second of two pledges would give the first away. Once the name is on the letter, the pledge's maker is warned and can take it back. A steward should remove or correct one of any two accounts that match.
 
 ## Rules that must always hold
 
@@ -28,7 +28,7 @@ Each has an answer for now, which the app follows.
 11. Every pledge is a current resident's who has a name to sign with, and nobody who has a pledge or a signature is deleted from the roll.
 12. Once I take my pledge back, only a pledge that I make afterward can put my name on that letter.
 13. No email shows whether anyone has a pledge waiting, or tells the owner who has an account.
-14. Each list of letters runs from the latest activity to the earliest, and has every letter that its reader may see, once. Only activity that the reader may know of counts, so a pledge never moves a letter for the owner, and a thread never moves one for a resident who hasn't signed it.
+14. Each list of letters runs from the latest activity to the earliest, and has every letter that its reader may see, once. Only activity that the reader may know of counts, so a pledge never moves a letter for the owner. A thread's activity doesn't move a letter for a resident who hasn't signed it, so two neighbors may see different orders and days.
 15. Reading a letter, or being refused, never moves it.
 16. Backing out of a pledge never makes one.
 17. I can't pledge to a letter that already has my name and lot. No steward's change gives two current residents the same name and lot, and that refusal never depends on pledges.
@@ -65,7 +65,7 @@ Each has an answer for now, which the app follows.
 - Sending a letter erases from the board who wrote it and the signers' numbers. The pledges that weren't met are kept.
 - A sent letter is *open* for 30 days (720 hours) from its sending, even if it's settled, and adding names doesn't extend that. Letters that were sent before there were open letters are closed.
 - While it's open, a resident who hasn't signed can pledge, change their number or take it back. A signer who tries is told that their name is already on it, even once it has closed.
-- So is a resident whose name and lot another account put on the letter. Its page says so, and offers them no pledge. They don't get its thread or its mail. If they already had a pledge there, they can take it back but can't change its number.
+- A resident whose name and lot another account put on a letter is told so on its page, isn't offered a pledge, and is refused one. They don't get its thread or its mail. If they already had a pledge there, they can take it back but can't change its number.
 - Wherever someone pledges, they're told that the pledge lasts 30 days past sending, and that the owner may notice which names are new.
 - Whoever adds names first confirms how many would be added, the new total, and how many would still wait, and is refused if any of those has changed. The new signers' numbers are erased, and the thread's status is left alone.
 - From the moment that a letter closes, pledges, take-backs and additions are refused, and no counts or pledges are shown. Its pledges and its record of take-backs are erased within an hour, or within an hour of the server's next start, even if nobody visits.

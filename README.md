@@ -7,7 +7,7 @@ A mobile home park's board for raising matters with the owner. A resident posts 
 
 Open http://127.0.0.1:8080 and sign in with those, as the first steward. Under People, put in your name and lot, and invite the owner. Neighbors can be invited too, or ask to join. `SMTP=log` prints each email, with its code or link, in place of sending it.
 
-`stet run --watch` serves the app at port 8081 while you work on it. That and `stet test` need Node 22.15 or later.
+`stet run --watch` serves the app at port 8081 while you work on it. That and `stet test` need Node 22.15 or later, and the tests of how it looks on a phone need Chromium.
 
 ## What's proved
 `stet prove` shows all that's in this section. A letter's *group* is the largest set of its pledgers whose numbers are all met together, counting any names already on it. Its *two counts* are how many have pledged and aren't yet named, and how many are in the group.
@@ -16,6 +16,8 @@ Open http://127.0.0.1:8080 and sign in with those, as the first steward. Under P
 These hold for every change that the server can make, including any that's added later.
 - A resident's name goes on a letter, at sending or later, only if they have a pledge standing and the letter then has at least as many names as they asked for. They sign with the name and lot that they have at that moment.
 - Only someone in the group can send a letter or add names to it, and the whole group signs at once. A signer is left with no pledge, and no account signs twice.
+- Nobody makes a pledge, or changes its number, on a sent letter that already has their name and lot, whichever account put them there.
+- No change gives two current or invited residents the same name and lot, unless they matched before it. The one exception is a new first steward, who is called "Steward" and can't pledge. For both of these rules, that capitals and extra spaces are ignored is only tested.
 - Once anyone pledges, the wording is fixed, and those are the words that are sent. Before that, only the writer can change it.
 - A sent letter's words and date never change, and no signature is changed or lost.
 - A letter's closing time is set as it's sent, and never moves. No name is added from then on, and it can't be opened again. That the time is 720 hours after the sending is only tested.
@@ -41,8 +43,10 @@ These don't cover code that's added later and doesn't use those functions.
 - Anyone in the group who confirms the right counts can send the letter, or add names while it's open, and it then has as many names as they confirmed. Nobody can add names with the wrong counts, and adding them leaves the thread alone.
 - Only residents are given a sent letter's counts, the time of its latest pledge and their own pledge, and only before its closing time.
 - A pledge is saved with the number that the server was sent, on that letter alone, and adds no name by itself. Posting a letter isn't a pledge.
-- A resident can always take their pledge back while the letter is unsent, or is open and doesn't have their name, and then it's gone. At any other time, pledges and take-backs are refused.
-- A pledge is refused if it's from a screen that was drawn before its maker's latest take-back. One from a screen that has the letter's words and their own part up to date is accepted, whatever their neighbors have done, so long as they could still sign.
+- A resident can always take their pledge back while the letter is unsent, or is open and their account hasn't signed it, and then it's gone. At any other time, pledges and take-backs are refused.
+- A pledge is refused if it's from a screen that was drawn before its maker's latest take-back. One from a screen that has the letter's words and their own part up to date is accepted, whatever their neighbors have done, so long as they could still sign and it doesn't have their name and lot.
+- A resident's page is told that a sent letter has their name and lot just when it does. That doesn't give them its thread.
+- The check that refuses a steward for a matching name and lot goes by the roll alone, and never by pledges.
 - A signer's message has their name only if they asked for that, and marking a matter as settled never has. Other modules have no other way to add a message.
 - A thread and its status are given only to the signers and the owner. For anyone else, its messages don't count as activity.
 - An unsent letter's last activity is the latest of its posting, its rewording and its new pledges. A sent letter's is the latest of its sending, its added names and its messages. That the right messages are looked at, and that the page then counts an open letter's pledges, are only tested.
@@ -55,7 +59,7 @@ These don't cover code that's added later and doesn't use those functions.
 
 ### Where the proofs stop
 - **The screen.** That the two counts which a resident is shown are right is only tested. So is all that the page draws, and that it sends what the person saw and chose, such as their number or whether to add their name.
-- **Stewards.** The proofs are about accounts. That each account is one real resident, under their own name, is up to the stewards. So a name that a steward makes up or copies counts as a signer, and every proof still holds.
+- **Stewards.** The proofs are about accounts. That each account is one real resident, under their own name, is up to the stewards. The board only goes by name and lot, so another spelling, or a correction after someone has pledged, is still up to the stewards, and so are accounts and pledges that matched under an earlier release. In those ways one neighbor can still count as two, as can a name that a steward makes up, and every proof still holds.
 - **Watching over time.** The proofs about secrets compare the replies to one call. An owner who keeps a copy can see which names are new, and can tell from a letter's date whether it's still open. A resident who watches the counts change can learn more, and their page is sent the exact time of the latest pledge, though it shows only the day. A steward who removes someone learns which letters they had pledged to.
 - **Email and timing.** That no email gives a secret away is only tested. Nothing is proved of how long a reply takes, or of a call that ends in a panic.
 - **Stet's libraries.** The proofs take their word for who is signed in, for live updates and for the store. That includes that reading or being refused saves nothing, which is why neither can move a letter.
@@ -72,6 +76,7 @@ A new release also refuses to start on saved rows that have a pledge by someone 
 - That residents' and stewards' mutations, and the calls for joining and passwords, keep those secrets too, and that the owner can't tell who sent a letter, added names or wrote an unnamed message. src/access.tests plays each scene with and without the secret, and compares the replies.
 - That a closed letter's pledges and take-backs are erased on time, and that an earlier release's letters carry on as they should.
 - That one account can't flood the board, a thread or a mailbox with letters or messages, and how its allowances for the day are counted.
+- That a second tap after a take-back makes no pledge, that a steward can read a newcomer's whole address from 320 pixels up, that a writer is warned of their own name or lot, and that no title or address has an unsent letter's words.
 - Accounts, writing and delivering mail, and everything that the page shows. What a printed copy leaves out rests on site/style.css, and was only checked by hand.
 
 ## What a shared computer keeps
@@ -85,7 +90,7 @@ So on a shared computer, use a private window, and clear any history from before
 
 ## Reading the code
 - share/groups.stet finds the largest group.
-- src/state.stet has the tables and the rules that every change has to pass, and src/access.stet says who may see what. src/secrecy.stet has the proofs about secrets, and src/allowance.stet limits what one account adds in a day. The queries and mutations are in board, writing, pledging, sending, threads, takedowns and people.stet. src/closing.stet erases a letter's pledges when it closes. src/news.stet mails people about letters, and src/roll_news.stet about their own accounts.
+- src/state.stet has the tables and the rules that every change has to pass, and src/access.stet says who may see what. src/roll.stet says when two people have the same name and lot. src/secrecy.stet has the proofs about secrets, and src/allowance.stet limits what one account adds in a day. The queries and mutations are in board, writing, pledging, sending, threads, takedowns and people.stet. src/closing.stet erases a letter's pledges when it closes. src/news.stet mails people about letters, and src/roll_news.stet about their own accounts.
 - site/ is the page, which starts in site/src/app.stet. It orders the letters itself, in site/src/activity.stet, so that a letter can drop back as it closes without the page asking again and again for every letter's words. It uses Stet's look, dialogs, menus, toasts and, for people, its data table. The waiting list takes only its ticks from that, since each row has warnings and three buttons, and a flood has to be ticked all at once and not by the page. Letters are cards and rows, and not a data table, since they're there to be read and not compared. The board has no tabs, so that an answer from the owner isn't hidden behind one.
 
 ## Putting it online
