@@ -17,7 +17,7 @@ These hold for every change that the server can make, including any that's added
 - A resident's name goes on a letter, at sending or later, only if they have a pledge standing and the letter then has at least as many names as they asked for. They sign with the name and lot that they have at that moment.
 - Only someone in the group can send a letter or add names to it, and the whole group signs at once. A signer is left with no pledge, and no account signs twice.
 - Nobody makes a pledge, or changes its number, on a sent letter that already has their name and lot, whichever account put them there.
-- No change gives two current or invited residents the same name and lot, unless they matched before it. The one exception is a new first steward, who is called "Steward" and can't pledge. For both of these rules, that capitals and extra spaces are ignored is only tested.
+- No change gives two current or invited residents the same name and lot, unless they matched before it. The one exception is someone who is added as "Steward", as a first steward is, and so can't pledge. For both of these rules, that capitals and extra spaces are ignored is only tested.
 - Once anyone pledges, the wording is fixed, and those are the words that are sent. Before that, only the writer can change it.
 - A sent letter's words and date never change, and no signature is changed or lost.
 - A letter's closing time is set as it's sent, and never moves. No name is added from then on, and it can't be opened again. That the time is 720 hours after the sending is only tested.
