@@ -79,6 +79,9 @@ A new release also refuses to start on saved rows that have a pledge by someone 
 - That a second tap after a take-back makes no pledge, that a steward can read a newcomer's whole address from 320 pixels up, that a writer is warned of their own name or lot, and that no title or address has an unsent letter's words.
 - Accounts, writing and delivering mail, and everything that the page shows. What a printed copy leaves out rests on site/style.css, and was only checked by hand.
 
+## Known limits
+- **One neighbor can still count as two.** A pledge still counts if its maker's name and lot are on the letter, or in its group, from another account. That takes a correction after the pledge, or accounts that matched before the board began to refuse them. Once the name is on the letter, the pledge's maker is warned and can take it back. A steward should remove or correct one of any two accounts that match.
+
 ## What a shared computer keeps
 No title or address has an unsent letter's words, and its page is just called "A letter". But signing out doesn't clear a browser's history, which can still show:
 - that the board was used, when, and which screens were opened, such as People or "Write a letter";
