@@ -80,16 +80,29 @@ A new release also refuses to start on saved rows that have a pledge by someone 
 - Accounts, writing and delivering mail, and everything that the page shows. What a printed copy leaves out rests on site/style.css, and was only checked by hand.
 
 ## Known limits
-- **One neighbor can still count as two.** A pledge still counts if its maker's name and lot are on the letter, or in its group, from another account. That takes a correction after the pledge, or accounts that matched before the board began to refuse them. Once the name is on the letter, the pledge's maker is warned and can take it back. A steward should remove or correct one of any two accounts that match.
+These are known, and haven't been fixed.
 
-## What a shared computer keeps
-No title or address has an unsent letter's words, and its page is just called "A letter". But signing out doesn't clear a browser's history, which can still show:
-- that the board was used, when, and which screens were opened, such as People or "Write a letter";
-- that an unsent letter exists, and its address, which stays the same once it's sent;
-- that someone at that computer reworded or copied it, or came to it straight from writing, which points to its writer;
-- the subject of a sent letter, and of an unsent one that was opened under an earlier release.
+**Stewards have to be trusted.**
+- A steward can make up signers, and so send a letter on which a neighbor's is the only real name. They can invite themselves on the owner's side, and then read any thread and answer as the owner. They can take a name that looks like a neighbor's, and sign or remove people under it, and that neighbor isn't told. Removing someone also shows them which letters that person had pledged to.
+- An invitation is for a resident unless the steward changes "They are", and it asks no question. A manager who is invited that way can read the unsent letters, and once they've accepted, that address can never be on the owner's side.
 
-So on a shared computer, use a private window, and clear any history from before this release.
+**A name can have less company than it seems to.**
+- Signers who have left still count, and a letter doesn't show that they've left.
+- One neighbor can count as two, under another spelling of their name or lot. A pledge also still counts if its maker's name and lot are on the letter, or in its group, from another account. That takes a correction after the pledge, or accounts that matched before the board began to refuse them. Once the name is on the letter, the pledge's maker is warned and can take it back. A steward should remove or correct one of any two accounts that match.
+- Restoring a backup revives the pledges that were taken back since it was made, and nobody is told. So after a restore, ask every resident to check their pledges.
+
+**Some secrets can be seen or worked out.**
+- A printed board has the unsent letters, their counts and the printer's own pledge. It also shows which letters the printer signed, and its order can show that a sent letter has had a pledge or a message. An unsent letter that's printed from the browser's menu has its counts.
+- A resident who keeps changing their own number can learn from the counts roughly which numbers were chosen, and in a small park, or if nearly all have pledged, by whom. Their page is also sent the exact time of the latest pledge, though it shows only the day.
+- Signing out doesn't clear a browser's history, so on a shared computer, use a private window. A history shows which screens were opened and when, that an unsent letter exists, and the subjects of sent letters. If someone reworded or copied a letter there, or came to it straight from writing, that points to its writer. Older versions of the board left unsent letters' subjects there too.
+
+**There are some smaller faults.**
+- The lot "Lotus 12" is saved as "US 12", "Lot. 7" as ". 7" and "#Lot 7" as "LOT 7". Neither "07" nor "No. 7" is lot 7. The waiting list's warning that a lot already has an account also misses a lot with an invisible mark in it.
+- Accents and a leading space upset the order of signatures, so "Ángel" comes after "Zoe", and " Walt" before "Ana".
+- Someone can join as "Steward". They're then told to put in their name under People, which only a steward can open.
+- Searching People for "steward" or "invited" finds nobody by their role, and sorting by role doesn't bring the stewards together.
+- An email about a removal that the mail relay has delayed can come after the one that says "let back in".
+- One account can add about 440 KB a day to what everyone's board loads, by sending the longest letters alone, and a sent letter can't be taken down.
 
 ## Reading the code
 - share/groups.stet finds the largest group.
