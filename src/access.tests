@@ -2,10 +2,10 @@ import calls { Edit }
 import server/access_test { Customer }
 import server/scenarios { Reply, TestClient, anonymous }
 import server/two_worlds
-import ./account { joined, signed_in }
+import ./helpers/accounts { invited, joined, named_steward, signed_in }
 import ./letter { Topic, Wording }
 import ./main { play }
-import ./people { invited, named_steward }
+import ./people
 import ./pledging { make_pledge, pledging, supporters }
 import ./sending { add_names_to, adding, Addition, send_letter, sending, sent_alone }
 import ./takedowns { taking_down }

@@ -1,45 +1,12 @@
-// Scenes get their users from `joined`, `signed_in` and `join_by_form`, and from people.tests.
 import test_tabs { BrowserTab, css, open_tab }
 import server/scenarios {
   Checkpoint, Reply, TestClient, anonymous, as_user, becomes_true, checkpoint, last_as_reply,
 }
+import ./helpers/accounts { joined, post_join, sign_in_by_form }
+import ./helpers/mailboxes { mailed_code }
 import ./main { play }
 
-// `Server.FILE.NAME(…)` makes the call that the page would. A client's `send` sends it and returns
-// the result, or fails as it would on the page. `post_call` returns the whole reply.
-pub fn joined(name: Str, lot: Str = "1") -> TestClient { joined_at(name, name, lot) }
-
-pub fn joined_at(mailbox: Str, name: Str, lot: Str) -> TestClient {
-  since = checkpoint()
-  _ = post_join(mailbox, name, lot, none)
-  as_user(mailbox).with_login(post_join(mailbox, name, lot, mailed_code(mailbox, since)))
-}
-
-// A mailbox is a whole address, or just what comes before "@example.com".
-fn address_of(mailbox: Str) -> Text {
-  if mailbox.has('@') { mailbox } else { "{mailbox}@example.com" }
-}
-
-fn post_join(mailbox: Str, name: Str, lot: Str, code: Text?) -> Reply {
-  anonymous().post_call(Server.account.join(name, lot, address_of(mailbox), "a-password", code))
-}
-
-// Returns the code in the newest mail to them, which starts with that or with a link that ends in
-// it.
-pub fn mailed_code(name: Str, since: Checkpoint) -> Text {
-  to_them: Text = "MAIL {address_of(name.lower_ascii())}"
-  expect becomes_true(20s, () => not since.outgoing_calls(to_them).is_empty())
-  line = copy last_as_reply(since.outgoing_calls(to_them)).body.lines()[0]
-  Text(line.cut('#').1 else line)
-}
-
-// The settings in `play` add a steward, who is `signed_in("admin")`.
-pub fn signed_in(name: Str) -> TestClient {
-  signing_in = Server.account.sign_in("{name}@example.com", "a-password")
-  as_user(name).with_login(anonymous().post_call(signing_in))
-}
-
-pub fn join_by_form(tab: BrowserTab, name: Str) {
+fn join_by_form(tab: BrowserTab, name: Str) {
   tab.click("Ask to join")
   tab.type("Email", "{name}@example.com")
   tab.type("Full name", name)
@@ -49,12 +16,6 @@ pub fn join_by_form(tab: BrowserTab, name: Str) {
   tab.click("Join")
   tab.type("Code", mailed_code(name, since))
   tab.click("Join")
-}
-
-pub fn sign_in_by_form(tab: BrowserTab, name: Str, password: Str) {
-  tab.type("Email", "{name}@example.com")
-  tab.type("Password", password)
-  tab.click("Sign in")
 }
 
 test "signing in takes the right password, which its owner can change" with scenarios, test_tabs {

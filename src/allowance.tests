@@ -1,16 +1,16 @@
 import calls { Seen }
 import tasks
 import server/scenarios { TestClient, wait }
+import ./board
+import ./helpers/accounts { invited, named_steward }
 import ./letter { Body, Wording }
 import ./main { play }
 import ./message { MessageText }
-import ./people { invited, named_steward }
 import ./pledging { make_pledge }
 import ./sending { send_letter }
 import ./takedowns { Objection }
 import ./threads { Matter, sent_matter }
 import ./writing { post_letter, wording_of }
-import ./board
 
 // Returns how many they get to write, out of 60.
 fn messages_written(writer: TestClient, id: Str, size: Int) -> Int {

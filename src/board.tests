@@ -5,19 +5,21 @@ import server/scenarios {
   TestClient, anonymous, becomes_true, checkpoint, kill, set_disk_fault, start, stored_rows, wait,
 }
 import ../share/groups { Needed }
-import ./account { joined, mailed_code, signed_in }
 import ./closing { wait_until }
+import ./helpers/accounts {
+  correct, id_of, invited, joined, named_steward, remove_and_let_back_in, signed_in,
+}
+import ./helpers/mailboxes { mailed_code }
 import ./letter { Body, Wording }
 import ./main { play }
 import ./message { MessageText }
-import ./news { correct }
-import ./people { id_of, invited, named_steward }
+import ./people
 import ./pledging { make_pledge, pledging, supporters, Terms, terms_for }
+import ./reset
 import ./secrecy { Mutation }
 import ./sending { add_names_to, adding, Addition, names_on, Readiness, send_letter, sent_alone }
 import ./threads { Matter, sent_matter, settling }
 import ./writing { post_letter, wording_of }
-import ./reset
 
 // What they're shown of a sent letter's pledges, which the board and the letter have to agree on.
 pub fn gathering_for(reader: TestClient, id: Str) -> Gathering? {
@@ -475,12 +477,7 @@ test "after any steps, each reader's lists go by the last activity that they can
         :act(letter, deed) => if try_deed(ids[letter], deed, round) is some(audience) {
           events.push(Event { letter, audience })
         }
-        :leave_and_return => {
-          sam = signed_in("admin")
-          for is_removed in [true, false] {
-            sam.send(Server.people.set_removed(id_of(sam, "bo"), is_removed))
-          }
-        }
+        :leave_and_return => remove_and_let_back_in(signed_in("admin"), "bo")
         :close => {
           wait(720h)
           ann = signed_in("Ann")

@@ -1,9 +1,9 @@
 import test_tabs { css }
 import server/scenarios { checkpoint, kill, move_clock, set_disk_fault, start, stored_rows, wait }
-import ./account { signed_in }
 import ./board { gathering_for }
+import ./helpers/accounts { id_of, invited, signed_in }
 import ./main { play }
-import ./people { id_of, invited }
+import ./people
 import ./pledging { counts, make_pledge, pledging, supporters, tables_that_mention }
 import ./sending { add_names_to, adding, addition_for, names_on, send_letter }
 import ./threads

@@ -2,20 +2,14 @@ import calls { Edit }
 import server/scenarios {
   Checkpoint, TestClient, checkpoint, kill, last_as_reply, set_peer, start, wait,
 }
-import ./account { joined, signed_in }
+import ./helpers/accounts { correct, id_of, invited, joined, named_steward, signed_in }
+import ./helpers/mailboxes { last_mail, mailed }
 import ./main { play }
-import ./people { Details, id_of, invited, named_steward }
+import ./people { Details }
 import ./pledging { make_pledge, notice_for, supporters }
 import ./sending { send_letter }
 import ./threads { Matter, sent_matter }
 import ./writing { post_letter }
-
-// Lists a name for each mail that has gone to them.
-pub fn mailed(since: Checkpoint) -> List<Text> {
-  wait(1m)
-  names: List<Text> = ["admin", "ann", "bo", "cy", "di", "ed", "flo", "gil", "wyn"]
-  names.flat_map(name => since.outgoing_calls("MAIL {name}@example.com").map(_ => copy name))
-}
 
 test "nobody is mailed until a letter is sent, and then just its signers and the owner"
     with scenarios {
@@ -56,15 +50,6 @@ test "a message is announced to the other side, but not to someone who was remov
 }
 
 // ## A steward's changes
-
-pub fn last_mail(name: Str, since: Checkpoint) -> Text {
-  copy last_as_reply(since.outgoing_calls("MAIL {name}@example.com")).body
-}
-
-pub fn correct(steward: TestClient, id: Str, was: (Str, Str), now: (Str, Str)) {
-  change = Edit.of(Details { name: was.0, lot: was.1 }, Details { name: now.0, lot: now.1 })
-  _ = steward.send(Server.people.correct(id, change))
-}
 
 test "a resident is told who removed them, in the same words with or without a pledge"
     with scenarios {

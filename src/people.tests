@@ -1,40 +1,19 @@
 import tasks
 import test_tabs { BrowserTab, css }
 import server/scenarios { Checkpoint, TestClient, anonymous, becomes_true, checkpoint, start, wait }
-import ./account { joined, joined_at, mailed_code, signed_in }
+import ./account
+import ./board { Park }
+import ./helpers/accounts {
+  correct, id_of, invited, invited_at, joined, joined_at, named_steward, remove_and_let_back_in,
+  signed_in,
+}
+import ./helpers/mailboxes { mailed_code }
 import ./main { play }
 import ./people
 import ./pledging { make_pledge, notice_for }
 import ./reset
 import ./state { sample_state }
 import ./writing { post_letter }
-import ./board { Park }
-
-// Returns someone whom the first steward has invited, and their account's id.
-pub fn invited(name: Str, side: Side = :resident, lot: Str = "1") -> (TestClient, Text) {
-  invited_at(name, name, lot, side)
-}
-
-// The other helpers then know them by `mailbox`, which is their address up to the @.
-pub fn invited_at(mailbox: Str, name: Str, lot: Str, side: Side = :resident) -> (TestClient, Text) {
-  (steward, since) = (signed_in("admin"), checkpoint())
-  steward.send(Server.people.invite(name, lot, "{mailbox.lower_ascii()}@example.com", side))
-  anonymous().send(Server.reset.set_password(mailed_code(mailbox, since), "a-password"))
-  (signed_in(mailbox), id_of(steward, mailbox))
-}
-
-pub fn id_of(steward: TestClient, name: Str) -> Text {
-  (everyone, email) = (steward.send(Server.people.list()), "{name.lower_ascii()}@example.com")
-  copy (everyone.first_where(it => it.email == email) else panic("not listed")).id
-}
-
-// Returns the first steward, once they've put in their name, so that they can pledge.
-pub fn named_steward() -> TestClient {
-  steward = signed_in("admin")
-  change = Edit.of(Details { name: "Steward", lot: "" }, Details { name: "Sam", lot: "22" })
-  _ = steward.send(Server.people.correct(id_of(steward, "admin"), change))
-  steward
-}
 
 fn choose(tab: BrowserTab, name: Str, item: Str) {
   tab.click("Change {name}")
@@ -339,10 +318,7 @@ test "someone who is removed before they accept needs a new invitation" with sce
     (steward, since) = (named_steward(), checkpoint())
     steward.send(Server.people.invite("Cy", "3", "cy@example.com", :resident))
     code = mailed_code("cy", since)
-    for is_removed in [true, false] {
-      steward.send(Server.people.set_removed(id_of(steward, "cy"), is_removed))
-    }
-
+    remove_and_let_back_in(steward, "cy")
     expect anonymous().send(Server.reset.set_password(code, "a-password")) fails e
       and e.code == "bad-link"
     expect steward.send(Server.board.park()).resident_count == 1

@@ -1,16 +1,18 @@
 import calls { Edit, ExportCall }
 import test_tabs { BoundingBox, BrowserTab, css, open_blank_tab }
 import server/scenarios { TestClient, anonymous, becomes_true, kill, start, stored_rows, wait }
-import ./account { joined, joined_at, sign_in_by_form, signed_in }
+import ./board { gathering_for }
+import ./helpers/accounts {
+  correct, id_of, invited, invited_at, joined, joined_at, named_steward, remove_and_let_back_in,
+  sign_in_by_form, signed_in,
+}
 import ./main { play }
-import ./news { correct }
 import ./notice { Notice }
-import ./people { id_of, invited, invited_at, named_steward }
+import ./people
 import ./sending { add_names_to, names_on, send_letter, sent_alone }
 import ./takedowns { taking_down }
-import ./writing { post_letter, wording_of }
-import ./board { gathering_for }
 import ./threads
+import ./writing { post_letter, wording_of }
 
 pub fn notice_for(resident: TestClient, id: Str) -> Notice {
   :unsent(notice) = resident.send(Server.board.letter(id)) else panic("it has been sent")
@@ -214,15 +216,14 @@ test "a first steward who hasn't put in their name is no company for a neighbor"
 
 test "someone who is removed loses every pledge, even if they're let back in" with scenarios {
   play(() => {
-    (sam, (zed, zed_id)) = (named_steward(), invited("zed"))
+    (sam, (zed, _)) = (named_steward(), invited("zed"))
     letters = [post_letter(sam), post_letter(sam)]
     for id in letters {
       make_pledge(sam, id, 2)
       make_pledge(zed, id, 2)
     }
 
-    sam.send(Server.people.set_removed(zed_id, true))
-    sam.send(Server.people.set_removed(zed_id, false))
+    remove_and_let_back_in(sam, "zed")
     for id in letters { expect counts(sam, id) == (1, 0) }
   })
 }
@@ -373,10 +374,7 @@ test "a late pledge counts unless its maker has since taken one back, or has ano
           numbers[who] = none
         }
         :leave_and_return(who) => {
-          for is_removed in [true, false] {
-            sam.send(Server.people.set_removed(id_of(sam, names[who]), is_removed))
-          }
-
+          remove_and_let_back_in(sam, names[who])
           clients[who] = signed_in(names[who])
           numbers[who] = none
         }

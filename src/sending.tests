@@ -2,11 +2,13 @@ import calls { ExportCall }
 import tasks
 import test_tabs { css }
 import server/scenarios { TestClient, anonymous, becomes_true, checkpoint, kill, start, wait }
-import ./account { joined, signed_in }
 import ./board { gathering_for }
+import ./helpers/accounts {
+  correct, id_of, invited, joined, named_steward, remove_and_let_back_in, signed_in,
+}
+import ./helpers/mailboxes { last_mail, mailed }
 import ./main { play }
-import ./news { correct, last_mail, mailed }
-import ./people { id_of, invited, named_steward }
+import ./people
 import ./pledging { counts, make_pledge, notice_for, pledging, supporters }
 import ./writing { post_letter, wording_of }
 
@@ -243,10 +245,7 @@ test "a removed signer still counts, and each signs with their name and lot at t
     expect counts(sam, id) == (2, 2)
     sam.send(Server.people.set_removed(id_of(sam, "ann"), true))
     expect counts(sam, id) == (2, 2)
-    for is_removed in [true, false] {
-      sam.send(Server.people.set_removed(id_of(sam, "di"), is_removed))
-    }
-
+    remove_and_let_back_in(sam, "di")
     expect counts(sam, id) == (1, 0)
 
     correct(sam, id_of(sam, "bo"), ("Bo", "2"), ("Bo Lee", "2"))
@@ -330,10 +329,7 @@ test "after any steps, just the model's group can send, and is named" (
           numbers[who] = 0
         }
         :leave_and_return(who) => {
-          for is_removed in [true, false] {
-            sam.send(Server.people.set_removed(id_of(sam, names[who]), is_removed))
-          }
-
+          remove_and_let_back_in(sam, names[who])
           clients[who] = signed_in(names[who])
           numbers[who] = 0
         }
@@ -379,11 +375,7 @@ test "after any steps on a sent letter, its names, counts and mail are the model
           if is_accepted(clients[who], call, signed[who], days) { numbers[who] = 0 }
         }
         :leave_and_return(who) => {
-          sam = signed_in("admin")
-          for is_removed in [true, false] {
-            sam.send(Server.people.set_removed(id_of(sam, names[who]), is_removed))
-          }
-
+          remove_and_let_back_in(signed_in("admin"), names[who])
           clients[who] = signed_in(names[who])
           numbers[who] = 0
         }

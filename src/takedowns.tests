@@ -1,9 +1,8 @@
 import calls { Edit, ExportCall }
 import test_tabs { css }
 import server/scenarios { wait }
-import ./account { signed_in }
+import ./helpers/accounts { invited, signed_in }
 import ./main { play }
-import ./people { invited }
 import ./pledging { supporters }
 import ./sending { names_on, send_letter }
 import ./writing { post_letter, wording_of }

@@ -2,12 +2,11 @@ import calls { ExportCall }
 import tasks
 import test_tabs { css }
 import server/scenarios { TestClient, anonymous, becomes_true, kill, start, wait }
-import ./account { joined, signed_in }
 import ./board
+import ./helpers/accounts { invited, joined, signed_in }
 import ./letter { Signature }
 import ./main { play }
 import ./message { Status }
-import ./people { invited }
 import ./pledging { counts, make_pledge, supporters }
 import ./sending { add_names_to, send_letter, sent_alone }
 import ./writing { post_letter }

@@ -1,10 +1,9 @@
 import test_tabs { BrowserTab, css }
 import server/scenarios { TestClient, anonymous, kill, start, wait }
-import ./account { joined }
-import ./main { play }
-import ./people { invited, invited_at, named_steward }
-import ./pledging { buttons_on, make_pledge }
 import ./board
+import ./helpers/accounts { invited, invited_at, joined, named_steward }
+import ./main { play }
+import ./pledging { buttons_on, make_pledge }
 
 pub fn wording_of(title: Str) -> Wording {
   Wording { topic: :roads, title, body: "Please see to this before the winter." }
