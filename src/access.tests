@@ -3,14 +3,17 @@ import server/access_test { Customer }
 import server/scenarios { Reply, TestClient, anonymous }
 import server/two_worlds
 import ./helpers/accounts { invited, joined, named_steward, signed_in }
+import ./helpers/letters {
+  add_names_to, adding, make_pledge, Matter, pledging_by, post_letter, send_letter, sent_alone,
+  sent_matter, settling, supporters, taking_down, wording_of,
+}
 import ./letter { Topic, Wording }
 import ./main { play }
 import ./people
-import ./pledging { make_pledge, pledging, supporters }
-import ./sending { add_names_to, adding, Addition, send_letter, sending, sent_alone }
-import ./takedowns { taking_down }
-import ./threads { Matter, sent_matter, settling }
-import ./writing { post_letter, wording_of }
+import ./pledging
+import ./sending { Addition }
+import ./threads
+import ./writing
 
 // This finds each export by itself, and fails if one lets someone see or change what's another's,
 // or use what's only for stewards.
@@ -111,7 +114,7 @@ test "not even the writer or a steward can tell who pledged, or what number they
   two_worlds.run(play, worlds => {
     ((ann, _), (bo, _), (cy, _)) = (invited("ann"), invited("bo"), invited("cy"))
     id = post_letter(cy)
-    (by_ann, by_bo) = (pledging(ann, id, 5), pledging(bo, id, 9))
+    (by_ann, by_bo) = (pledging_by(ann, id, 5), pledging_by(bo, id, 9))
     _ = worlds.secretly_either(
       owner: ann,
       outsiders: [cy, named_steward()],
@@ -145,7 +148,7 @@ test "the owner can't tell that a sent letter had a pledge that wasn't met" with
   two_worlds.run(play, worlds => {
     ((ann, _), (bo, _), (gil, _)) = (invited("ann"), invited("bo"), invited("gil", :owner))
     (first, second) = (post_letter(ann), post_letter(ann))
-    (on_first, on_second) = (pledging(bo, first, 3), pledging(bo, second, 3))
+    (on_first, on_second) = (pledging_by(bo, first, 3), pledging_by(bo, second, 3))
     _ = worlds.secretly_either(
       owner: bo,
       outsiders: [gil],
@@ -163,7 +166,7 @@ test "the owner can't tell that an open letter has a pledge waiting" with scenar
   two_worlds.run(play, worlds => {
     ((ann, _), (bo, _), (gil, _)) = (invited("ann"), invited("bo"), invited("gil", :owner))
     id = sent_alone(ann)
-    by_bo = pledging(bo, id, 2)
+    by_bo = pledging_by(bo, id, 2)
     _ = worlds.secretly(owner: bo, outsiders: [copy gil], () => bo.post_call(by_bo))
     _ = gil.post_call(by_bo)
     _ = gil.post_call(adding(Addition { id, added: 1, total: 2, waiting: 0 }))
@@ -177,7 +180,7 @@ test "not even a signer or a steward can tell whose pledge is waiting on an open
     ((ann, _), (bo, _), (cy, _), sam) =
       (invited("ann"), invited("bo"), invited("cy"), named_steward())
     id = sent_alone(cy)
-    (by_ann, by_bo) = (pledging(ann, id, 5), pledging(bo, id, 9))
+    (by_ann, by_bo) = (pledging_by(ann, id, 5), pledging_by(bo, id, 9))
     _ = worlds.secretly_either(
       owner: ann,
       outsiders: [cy, copy sam],

@@ -3,14 +3,13 @@ import tasks
 import server/scenarios { TestClient, wait }
 import ./board
 import ./helpers/accounts { invited, named_steward }
+import ./helpers/letters { make_pledge, Matter, post_letter, send_letter, sent_matter, wording_of }
 import ./letter { Body, Wording }
 import ./main { play }
 import ./message { MessageText }
-import ./pledging { make_pledge }
-import ./sending { send_letter }
 import ./takedowns { Objection }
-import ./threads { Matter, sent_matter }
-import ./writing { post_letter, wording_of }
+import ./threads
+import ./writing
 
 // Returns how many they get to write, out of 60.
 fn messages_written(writer: TestClient, id: Str, size: Int) -> Int {

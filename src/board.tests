@@ -5,28 +5,25 @@ import server/scenarios {
   TestClient, anonymous, becomes_true, checkpoint, kill, set_disk_fault, start, stored_rows, wait,
 }
 import ../share/groups { Needed }
-import ./closing { wait_until }
 import ./helpers/accounts {
   correct, id_of, invited, joined, named_steward, remove_and_let_back_in, signed_in,
 }
+import ./helpers/letters {
+  add_names_to, adding, gathering_for, make_pledge, Matter, names_on, pledging_by, post_letter,
+  send_letter, sent_alone, sent_matter, settling, supporters, terms_for, wording_of,
+}
 import ./helpers/mailboxes { mailed_code }
+import ./helpers/scenes { wait_until }
 import ./letter { Body, Wording }
 import ./main { play }
 import ./message { MessageText }
 import ./people
-import ./pledging { make_pledge, pledging, supporters, Terms, terms_for }
+import ./pledging { Terms }
 import ./reset
 import ./secrecy { Mutation }
-import ./sending { add_names_to, adding, Addition, names_on, Readiness, send_letter, sent_alone }
-import ./threads { Matter, sent_matter, settling }
-import ./writing { post_letter, wording_of }
-
-// What they're shown of a sent letter's pledges, which the board and the letter have to agree on.
-pub fn gathering_for(reader: TestClient, id: Str) -> Gathering? {
-  :sent(_, gathering) = reader.send(Server.board.letter(id)) else panic("it hasn't been sent")
-  expect reader.send(Server.board.gatherings()).first_where(it => it.id == id) == gathering
-  gathering
-}
+import ./sending { Addition, Readiness }
+import ./threads
+import ./writing
 
 test "every resident sees an open letter's counts and their own pledge, and nobody else does"
     with scenarios {
@@ -153,7 +150,7 @@ test "the owner's screens and mail, and a printed copy, are the same with pledge
   play(() => {
     (id, _) = (post_letter(signed_in("admin")), invited("gil", :owner))
     [ann, bo, cy] = ["Ann", "Bo", "Cy"].map(name => invited(name).0) else panic("there are three")
-    (since, by_gil) = (checkpoint(), pledging(ann, id, 1))
+    (since, by_gil) = (checkpoint(), pledging_by(ann, id, 1))
     if has_pledges { make_pledge(bo, id, 5) }
     make_pledge(ann, id, 1)
     for step in 0..4 {

@@ -1,13 +1,16 @@
 import test_tabs { css }
-import server/scenarios { checkpoint, kill, move_clock, set_disk_fault, start, stored_rows, wait }
-import ./board { gathering_for }
+import server/scenarios { checkpoint, kill, set_disk_fault, start, stored_rows, wait }
+import ./board
 import ./helpers/accounts { id_of, invited, signed_in }
+import ./helpers/letters {
+  add_names_to, adding, addition_for, counts, gathering_for, make_pledge, names_on, pledging_by,
+  post_letter, send_letter, supporters,
+}
+import ./helpers/scenes { tables_that_mention, wait_until }
 import ./main { play }
 import ./people
-import ./pledging { counts, make_pledge, pledging, supporters, tables_that_mention }
-import ./sending { add_names_to, adding, addition_for, names_on, send_letter }
+import ./pledging
 import ./threads
-import ./writing { post_letter }
 
 test "unmet pledges outlast the sending, and are erased after 30 days with no visit and no mail"
     with scenarios {
@@ -47,8 +50,6 @@ test "someone who is removed loses their pledge to an open letter" with scenario
   })
 }
 
-pub fn wait_until(time: Moment) { wait(Duration.from_ms(time.ms() - checkpoint().at)) }
-
 test "nothing is shown from the moment of closing, even if it can't be erased yet" with scenarios {
   play(() => {
     id = post_letter(signed_in("admin"))
@@ -82,7 +83,7 @@ test "a late addition doesn't extend the 30 days, and nothing of those who waite
     add_names_to(bo, id)
     make_pledge(di, id, 3)
     expect counts(di, id) == (2, 1)
-    (by_di, by_ed) = (adding(addition_for(di, id)), pledging(ed, id, 1))
+    (by_di, by_ed) = (adding(addition_for(di, id)), pledging_by(ed, id, 1))
 
     wait_until(sent_at + 720h)
     for (late, call) in [(di, by_di), (ed, by_ed), (copy cy, Server.pledging.take_back(id))] {

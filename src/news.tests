@@ -1,15 +1,12 @@
-import calls { Edit }
-import server/scenarios {
-  Checkpoint, TestClient, checkpoint, kill, last_as_reply, set_peer, start, wait,
-}
+import server/scenarios { checkpoint, kill, last_as_reply, set_peer, start, wait }
 import ./helpers/accounts { correct, id_of, invited, joined, named_steward, signed_in }
+import ./helpers/letters {
+  make_pledge, Matter, notice_for, post_letter, send_letter, sent_matter, supporters,
+}
 import ./helpers/mailboxes { last_mail, mailed }
 import ./main { play }
-import ./people { Details }
-import ./pledging { make_pledge, notice_for, supporters }
-import ./sending { send_letter }
-import ./threads { Matter, sent_matter }
-import ./writing { post_letter }
+import ./people
+import ./threads
 
 test "nobody is mailed until a letter is sent, and then just its signers and the owner"
     with scenarios {

@@ -7,13 +7,11 @@ import ./helpers/accounts {
   correct, id_of, invited, invited_at, joined, joined_at, named_steward, remove_and_let_back_in,
   signed_in,
 }
+import ./helpers/letters { make_pledge, notice_for, post_letter }
 import ./helpers/mailboxes { mailed_code }
 import ./main { play }
-import ./people
-import ./pledging { make_pledge, notice_for }
 import ./reset
 import ./state { sample_state }
-import ./writing { post_letter }
 
 fn choose(tab: BrowserTab, name: Str, item: Str) {
   tab.click("Change {name}")

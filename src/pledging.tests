@@ -1,72 +1,19 @@
 import calls { Edit, ExportCall }
 import test_tabs { BoundingBox, BrowserTab, css, open_blank_tab }
-import server/scenarios { TestClient, anonymous, becomes_true, kill, start, stored_rows, wait }
-import ./board { gathering_for }
+import server/scenarios { anonymous, becomes_true, kill, start, wait }
 import ./helpers/accounts {
   correct, id_of, invited, invited_at, joined, joined_at, named_steward, remove_and_let_back_in,
   sign_in_by_form, signed_in,
 }
+import ./helpers/letters {
+  add_names_to, counts, gathering_for, make_pledge, names_on, notice_for, pledging_by, post_letter,
+  send_letter, sent_alone, supporters, taking_down, terms_for, wording_of,
+}
+import ./helpers/scenes { buttons_on, tables_that_mention }
 import ./main { play }
-import ./notice { Notice }
 import ./people
-import ./sending { add_names_to, names_on, send_letter, sent_alone }
-import ./takedowns { taking_down }
 import ./threads
-import ./writing { post_letter, wording_of }
-
-pub fn notice_for(resident: TestClient, id: Str) -> Notice {
-  :unsent(notice) = resident.send(Server.board.letter(id)) else panic("it has been sent")
-  notice
-}
-
-pub fn terms_for(supporter: TestClient, id: Str) -> Terms {
-  match supporter.send(Server.board.letter(id)) {
-    :unsent(it) => Terms {
-      id,
-      wording: it.wording,
-      my_number: it.my_number,
-      my_take_backs: it.my_take_backs,
-    }
-    :sent(signed, it) => Terms {
-      id,
-      wording: signed.wording,
-      my_number: it?.my_number,
-      my_take_backs: it?.my_take_backs else 0,
-    }
-  }
-}
-
-// The call that their page would make, if it were up to date.
-pub fn pledging(supporter: TestClient, id: Str, needed: Int) -> ExportCall<()> {
-  Server.pledging.pledge(Seen.of(terms_for(supporter, id)), needed)
-}
-
-pub fn make_pledge(supporter: TestClient, id: Str, needed: Int) {
-  supporter.send(pledging(supporter, id, needed))
-}
-
-// Adds a resident for each number, and has them pledge it. They're Ann at lot 1, Bo at 2 and so on.
-pub fn supporters(id: Str, numbers: [Int]) -> List<TestClient> {
-  names = ["Ann", "Bo", "Cy", "Di", "Ed", "Flo"]
-  var clients = List<TestClient>()
-  for i, needed in numbers {
-    clients.push(invited(names[i], lot: "{i + 1}").0)
-    make_pledge(clients[i], id, needed)
-  }
-
-  clients
-}
-
-// How many have pledged and aren't yet named, and how many could sign now.
-pub fn counts(resident: TestClient, id: Str) -> (Int, Int) {
-  if resident.send(Server.board.letter(id)) is :sent(_, _) {
-    gathering = gathering_for(resident, id) else panic("it has closed")
-    return (gathering.pledged, gathering.ready)
-  }
-
-  notice = notice_for(resident, id)
-  (notice.pledged, notice.ready)
-}
+import ./writing
 
 test "the counts follow each pledge as it's made, changed and taken back" with scenarios {
   play(() => {
@@ -105,7 +52,7 @@ test "nobody pledges to words that they haven't seen" with scenarios {
   play(() => {
     ((ann, _), (bo, _)) = (invited("ann"), invited("bo"))
     id = post_letter(ann)
-    late = pledging(bo, id, 10)
+    late = pledging_by(bo, id, 10)
     _ = ann.send(Server.writing.reword(id, Edit.of(wording_of("Potholes"), wording_of("Strike"))))
     expect bo.send(late) fails e and e.message.contains("Read it again")
     expect not notice_for(bo, id).is_fixed
@@ -116,7 +63,7 @@ test "a pledge that arrives late doesn't undo a more careful one" with scenarios
   play(() => {
     (ann, _) = invited("ann")
     id = post_letter(ann)
-    late = pledging(ann, id, 2)
+    late = pledging_by(ann, id, 2)
     make_pledge(ann, id, 10)
     expect ann.send(late) fails e and e.code == "changed_elsewhere"
     expect notice_for(ann, id).my_number == 10
@@ -128,7 +75,7 @@ test "a pledge that was held up is refused after a take-back, and a fresh one is
   play(() => {
     ((phone, _), (bo, _)) = (invited("Ann"), invited("Bo", lot: "2"))
     (computer, id) = (signed_in("Ann"), post_letter(bo))
-    held_up = pledging(phone, id, 2)
+    held_up = pledging_by(phone, id, 2)
     make_pledge(computer, id, 2)
     computer.send(Server.pledging.take_back(id))
     if each(false, true) {
@@ -152,7 +99,7 @@ test "a neighbor's take-back doesn't stop a pledge from a screen that was open" 
   play(() => {
     ((ann, _), (bo, _)) = (invited("Ann"), invited("Bo", lot: "2"))
     id = post_letter(bo)
-    from_open_screen = pledging(ann, id, 3)
+    from_open_screen = pledging_by(ann, id, 3)
     make_pledge(bo, id, 2)
     bo.send(Server.pledging.take_back(id))
     ann.send(from_open_screen)
@@ -183,19 +130,10 @@ test "the record of a take-back goes when its letter closes, or is withdrawn or 
   })
 }
 
-// This leaves out the tables of Stet's libraries, which have the accounts.
-pub fn tables_that_mention(person_id: Str) -> List<Text> {
-  stored_rows()
-    .filter(row => row.key.contains(person_id) or row.value.contains(person_id))
-    .map(row => copy row.table)
-    .filter(name => not name.starts_with("kit_"))
-    .sorted()
-}
-
 test "only a resident can pledge" with scenarios {
   play(() => {
     (ann, _) = invited("ann")
-    call = pledging(ann, post_letter(ann), 1)
+    call = pledging_by(ann, post_letter(ann), 1)
     expect anonymous().send(call) fails e and e.kind is :signed_out
     expect joined("wyn").send(call) fails e and e.kind is :forbidden
     expect invited("gil", :owner).0.send(call) fails e and e.kind is :forbidden
@@ -253,10 +191,10 @@ test "a sending neither revives a pledge that was taken back, nor stops one from
     ((phone, _), (bo, _), (cy, _)) =
       (invited("Ann"), invited("Bo", lot: "2"), invited("Cy", lot: "3"))
     (computer, id) = (signed_in("Ann"), post_letter(bo))
-    held_up = pledging(phone, id, 2)
+    held_up = pledging_by(phone, id, 2)
     make_pledge(computer, id, 2)
     computer.send(Server.pledging.take_back(id))
-    from_open_screen = pledging(cy, id, 3)
+    from_open_screen = pledging_by(cy, id, 3)
     make_pledge(bo, id, 1)
     send_letter(bo, id)
     kill()
@@ -360,7 +298,7 @@ test "a late pledge counts unless its maker has since taken one back, or has ano
     var held = List<HeldUp>()
     for steps_taken, step in steps {
       for who in 0..2 {
-        call = pledging(clients[who], id, 6)
+        call = pledging_by(clients[who], id, 6)
         held.push(HeldUp { who, steps_taken, shown: numbers[who], call })
       }
 
@@ -589,12 +527,6 @@ test "a second tap where “Take it back” was makes no pledge, on any phone an
       expect counts(ann, id) == (10, 10)
     }
   })
-}
-
-// The labels of all the buttons and links that show.
-pub fn buttons_on(tab: BrowserTab) -> List<Text> {
-  labels = tab.screen().replace(", disabled]", "]").split('[').list().map(it => Text(it.cut(']').0))
-  labels[1..].map(label => Text(label.cut(':').0))
 }
 
 // Where a stray tap lands depends on the screen and on the letter, so no button may be able to.

@@ -2,49 +2,18 @@ import calls { ExportCall }
 import tasks
 import test_tabs { css }
 import server/scenarios { TestClient, anonymous, becomes_true, checkpoint, kill, start, wait }
-import ./board { gathering_for }
+import ./board
 import ./helpers/accounts {
   correct, id_of, invited, joined, named_steward, remove_and_let_back_in, signed_in,
+}
+import ./helpers/letters {
+  add_names_to, adding, addition_for, counts, gathering_for, make_pledge, names_on, notice_for,
+  pledging_by, post_letter, send_letter, sending_by, sent_alone, supporters, wording_of,
 }
 import ./helpers/mailboxes { last_mail, mailed }
 import ./main { play }
 import ./people
-import ./pledging { counts, make_pledge, notice_for, pledging, supporters }
-import ./writing { post_letter, wording_of }
-
-// The call that their page would make, if it were up to date.
-pub fn sending(sender: TestClient, id: Str) -> ExportCall<()> {
-  notice = notice_for(sender, id)
-  readiness = Readiness { id, signers: notice.ready, left_out: notice.pledged - notice.ready }
-  Server.sending.send(Seen.of(readiness))
-}
-
-pub fn send_letter(sender: TestClient, id: Str) { sender.send(sending(sender, id)) }
-
-// Returns the id of a letter that they've posted, and sent with only their name.
-pub fn sent_alone(sender: TestClient, title: Str = "Potholes") -> Text {
-  id = post_letter(sender, title)
-  make_pledge(sender, id, 1)
-  send_letter(sender, id)
-  id
-}
-
-// What their page would ask them to confirm before adding names, if it were up to date.
-pub fn addition_for(adder: TestClient, id: Str) -> Addition {
-  :sent(signed, some(gathering)) = adder.send(Server.board.letter(id)) else panic("it isn't open")
-  added = gathering.ready
-  Addition { id, added, total: signed.signatures.size + added, waiting: gathering.pledged - added }
-}
-
-pub fn adding(addition: Addition) -> ExportCall<()> { Server.sending.add_names(Seen.of(addition)) }
-
-pub fn add_names_to(adder: TestClient, id: Str) { adder.send(adding(addition_for(adder, id))) }
-
-// The names on a letter, or none if it hasn't been sent.
-pub fn names_on(reader: TestClient, id: Str) -> List<Text>? {
-  signed = try reader.send(Server.board.all()).sent.first_where(it => it.id == id)
-  signed.signatures.map(signature => Text(signature.name))
-}
+import ./pledging
 
 test "a letter goes with just the names of the largest group" with scenarios {
   play(() => {
@@ -67,7 +36,7 @@ test "nobody outside the group can send a letter, not even its writer" with scen
     sam = signed_in("admin")
     id = post_letter(sam)
     neighbors = supporters(id, [2, 2, 9])
-    call = sending(sam, id)
+    call = sending_by(sam, id)
     for outsider in [copy sam, copy neighbors[2], invited("gil", :owner).0, joined("wyn")] {
       expect outsider.send(call) fails e and e.kind is :forbidden
     }
@@ -81,7 +50,7 @@ test "a Send from an old screen is refused once the group has changed" with scen
   play(() => {
     id = post_letter(signed_in("admin"))
     [ann, bo, cy] = supporters(id, [1, 3, 3]) else panic("three were asked for")
-    (by_ann, by_bo) = (sending(ann, id), sending(bo, id))
+    (by_ann, by_bo) = (sending_by(ann, id), sending_by(bo, id))
     cy.send(Server.pledging.take_back(id))
     expect bo.send(by_bo) fails e and e.message.contains("whose number is met")
     expect ann.send(by_ann) fails e and e.message.contains("nothing was sent")
@@ -95,7 +64,7 @@ test "a letter that has gone can't be signed twice, unsigned or sent again" with
     sam = signed_in("admin")
     id = post_letter(sam)
     [ann, bo] = supporters(id, [2, 2]) else panic("two were asked for")
-    (late_pledge, late_send) = (pledging(sam, id, 1), sending(bo, id))
+    (late_pledge, late_send) = (pledging_by(sam, id, 1), sending_by(bo, id))
     send_letter(ann, id)
     expect bo.send(late_send) fails e and e.message == "This letter has already been sent."
     for call in [late_pledge, Server.pledging.take_back(id)] {
@@ -113,7 +82,7 @@ test "if one leaves as two others send, it goes with all three names or not at a
     simulate(only: [], () => {
       id = post_letter(signed_in("admin"))
       three = supporters(id, [3, 3, 3])
-      calls = [sending(three[0], id), sending(three[1], id), Server.pledging.take_back(id)]
+      calls = [sending_by(three[0], id), sending_by(three[1], id), Server.pledging.take_back(id)]
       order = [first, (first + 1) % 3, (first + 2) % 3]
       worked = tasks.map_index(3, i => three[order[i]].post_call(calls[order[i]]).status() == 200)
       expect worked.count(it => it) == 1
@@ -137,8 +106,8 @@ test "if one is removed as they pledge and another sends, no pledge of theirs is
       make_pledge(ann, rent, 1)
       clients = [copy ann, copy bo, copy sam]
       calls = [
-        sending(ann, water),
-        pledging(bo, rent, 2),
+        sending_by(ann, water),
+        pledging_by(bo, rent, 2),
         Server.people.set_removed(id_of(sam, "bo"), true),
       ]
       order = [first, (first + 1) % 3, (first + 2) % 3]
@@ -164,7 +133,7 @@ test "a letter is sent once, even if the server crashes or its disk fails" with 
   play(() => {
     id = post_letter(signed_in("admin"))
     ann = copy supporters(id, [2, 2, 5])[0]
-    (same_call, call) = (ann.with_header("idempotency-key", "send"), sending(ann, id))
+    (same_call, call) = (ann.with_header("idempotency-key", "send"), sending_by(ann, id))
     _ = simulate(() => same_call.post_call(call))
     same_call.send(call)
     expect names_on(ann, id) == ["Ann", "Bo"] and ann.send(Server.board.all()).unsent.is_empty()
@@ -367,7 +336,7 @@ test "after any steps on a sent letter, its names, counts and mail are the model
       group = if days < 30 { plain_group(numbers, 1 + signed.count(it => it)) } else { [] }
       match step {
         :pledge(who, needed) => {
-          call = pledging(clients[who], id, needed)
+          call = pledging_by(clients[who], id, needed)
           if is_accepted(clients[who], call, signed[who], days) { numbers[who] = needed }
         }
         :take_back(who) => {

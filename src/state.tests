@@ -7,9 +7,9 @@ import ./board
 import ./letter { open_for, Support, Title, Wording }
 import ./message { Author, Content }
 import ./pledging { Terms }
+import ./roll { Name, placeholder_name, Side }
 import ./sending { Readiness }
 import ./threads
-import ./roll { Name, placeholder_name, Side }
 
 // Sam is the steward, Ann, Bo and Cy are residents, and Gil is the owner. Wyn is waiting. Ann has
 // written two letters. Nobody has pledged to the one about the rent, and three have to the other.

@@ -1,18 +1,10 @@
-import calls { Edit, ExportCall }
+import calls { Edit }
 import test_tabs { css }
 import server/scenarios { wait }
 import ./helpers/accounts { invited, signed_in }
+import ./helpers/letters { names_on, post_letter, send_letter, supporters, taking_down, wording_of }
 import ./main { play }
-import ./pledging { supporters }
-import ./sending { names_on, send_letter }
-import ./writing { post_letter, wording_of }
-
-pub fn taking_down(id: Str, title: Str = "Potholes") -> ExportCall<()> {
-  Server.takedowns.take_down(
-    Seen.of(Objection { id, wording: wording_of(title) }),
-    "It's been fixed.",
-  )
-}
+import ./writing
 
 test "a steward takes a letter down, and residents are told who did and why"
     with scenarios, test_tabs {

@@ -1,35 +1,21 @@
-import calls { ExportCall }
 import tasks
 import test_tabs { css }
 import server/scenarios { TestClient, anonymous, becomes_true, kill, start, wait }
 import ./board
 import ./helpers/accounts { invited, joined, signed_in }
+import ./helpers/letters {
+  add_names_to, counts, make_pledge, Matter, post_letter, sent_alone, sent_matter, settling,
+  supporters,
+}
 import ./letter { Signature }
 import ./main { play }
 import ./message { Status }
-import ./pledging { counts, make_pledge, supporters }
-import ./sending { add_names_to, send_letter, sent_alone }
-import ./writing { post_letter }
-
-// Ann and Bo have signed the letter, Cy's pledge wasn't met, and Gil is the owner.
-pub data Matter { id: Text, ann: TestClient, bo: TestClient, cy: TestClient, gil: TestClient }
-
-pub fn sent_matter() -> Matter {
-  (id, (gil, _)) = (post_letter(signed_in("admin")), invited("Gil", :owner))
-  [ann, bo, cy] = supporters(id, [2, 2, 9]) else panic("three were asked for")
-  send_letter(ann, id)
-  Matter { id, ann, bo, cy, gil }
-}
 
 fn authors(reader: TestClient, id: Str) -> List<Author> {
   (reader.send(Server.threads.messages(id)) else []).map(message => copy message.author)
 }
 
 fn status_for(reader: TestClient) -> Status? { reader.send(Server.board.all()).sent[0].status }
-
-pub fn settling(id: Str, message_count: Int) -> ExportCall<()> {
-  Server.threads.settle(Seen.of(Position { id, message_count }))
-}
 
 test "signers write with or without their names, and the thread outlasts a restart" with scenarios {
   play(() => {

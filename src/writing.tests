@@ -1,18 +1,10 @@
 import test_tabs { BrowserTab, css }
-import server/scenarios { TestClient, anonymous, kill, start, wait }
+import server/scenarios { anonymous, kill, start, wait }
 import ./board
 import ./helpers/accounts { invited, invited_at, joined, named_steward }
+import ./helpers/letters { make_pledge, post_letter, wording_of }
+import ./helpers/scenes { buttons_on }
 import ./main { play }
-import ./pledging { buttons_on, make_pledge }
-
-pub fn wording_of(title: Str) -> Wording {
-  Wording { topic: :roads, title, body: "Please see to this before the winter." }
-}
-
-// Returns the letter's id.
-pub fn post_letter(writer: TestClient, title: Str = "Potholes") -> Text {
-  writer.send(Server.writing.post(wording_of(title)))
-}
 
 test "a letter is posted once, even if it's sent again after the server is killed" with scenarios {
   play(() => {
