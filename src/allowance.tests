@@ -1,12 +1,17 @@
 import calls { Seen }
 import tasks
-import server/scenarios { TestClient, wait }
+import server/scenarios { TestClient, checkpoint, wait }
 import ./board
 import ./helpers/accounts { invited, named_steward }
-import ./helpers/letters { make_pledge, Matter, post_letter, send_letter, sent_matter, wording_of }
+import ./helpers/letters {
+  make_pledge, Matter, post_letter, send_letter, sent_matter, settling, wording_of,
+}
 import ./letter { Body, Wording }
 import ./main { play }
 import ./message { MessageText }
+import ./pledging { Terms }
+import ./secrecy { Mutation }
+import ./sending { Addition, Readiness }
 import ./takedowns { Objection }
 import ./threads
 import ./writing
@@ -102,5 +107,63 @@ test "anyone in the group can send, however many letters they've sent that day" 
     expect post_letter(ann) fails e and e.message.contains("Try tomorrow.")
     wait(1m)
     _ = post_letter(ann)
+  })
+}
+
+// ## Floods
+
+// Adds what it can with this mutation. A new one won't compile until it's listed here.
+fn try_to_add(flooder: TestClient, mutation: Mutation, thread_id: Str, round: Int, text: Str) {
+  wording = Wording { topic: :other, title: "Again", body: Body.of(text) else panic("it fits") }
+  match mutation {
+    :post => _ = flooder.post_call(Server.writing.post(wording))
+    :send => {
+      id = flooder.send(Server.writing.post(wording)) catch _ { return }
+      terms = Terms { id, wording, my_number: none, my_take_backs: 0 }
+      flooder.send(Server.pledging.pledge(Seen.of(terms), 1))
+      _ = flooder.post_call(Server.sending.send(Seen.of(Readiness { id, signers: 1, left_out: 0 })))
+    }
+    :add_names => {
+      terms = Terms {
+        id: thread_id,
+        wording: wording_of("Potholes"),
+        my_number: none,
+        my_take_backs: 0,
+      }
+
+      _ = flooder.post_call(Server.pledging.pledge(Seen.of(terms), 1))
+      addition = Addition { id: thread_id, added: 1, total: 3 + round, waiting: 1 }
+      _ = flooder.post_call(Server.sending.add_names(Seen.of(addition)))
+    }
+    :write => {
+      words = MessageText.of(text) else panic("it fits")
+      _ = flooder.post_call(Server.threads.write(thread_id, words, false))
+    }
+    :settle => _ = flooder.post_call(settling(thread_id, round))
+    :pledge | :take_back | :reword | :withdraw => {}  // These add no words for others to load.
+  }
+}
+
+// Sent letters and messages are never erased, so whatever a flood adds has to be loaded for good.
+test "no account can quickly add much to what others have to load, or to their mail"
+    with scenarios {
+  set_time_limit(2m)
+  (mutation, text) = (Mutation.all[each(0..Mutation.all.size)], each("a", "😀".repeat(3_000)))
+  play(() => {
+    Matter { id, ann, bo, gil, .. } = sent_matter()
+    wait(1m)
+    (flooder, since) = (if each(true, false) { copy gil } else { copy bo }, checkpoint())
+    for round in 0..80 { try_to_add(flooder, mutation, id, round, text) }
+    wait(2m)
+
+    for (name, reader) in [("ann", ann), ("gil", gil)] {
+      (board, thread) =
+        (reader.post_call(Server.board.all()), reader.post_call(Server.threads.messages(id)))
+      expect board.status() == 200 and thread.status() == 200
+      expect board.body.size + thread.body.size <= 250_000
+      expect reader.send(Server.board.all()).sent.size <= 60
+      expect (reader.send(Server.threads.messages(id)) else []).size <= 60
+      expect since.outgoing_calls("MAIL {name}@example.com").size <= 60
+    }
   })
 }

@@ -107,7 +107,7 @@ test "a writer who signs their draft is warned, and may still post it" with scen
   })
 }
 
-test "a neighbor sees the newest letter first, and none of its writer's tools"
+test "a neighbor sees untouched letters by their posting, and none of their writer's tools"
     with scenarios, test_tabs {
   play(() => {
     (ann, _) = invited("ann")
