@@ -11,6 +11,8 @@ import ./roll { Name, placeholder_name, Side }
 import ./sending { Readiness }
 import ./threads
 
+// ## Sample states
+
 // Sam is the steward, Ann, Bo and Cy are residents, and Gil is the owner. Wyn is waiting. Ann has
 // written two letters. Nobody has pledged to the one about the rent, and three have to the other.
 pub fn sample_state() -> State {
@@ -24,10 +26,23 @@ pub fn sample_state() -> State {
   sample
 }
 
-fn edit_water(edit db: State, make_edit: fn(edit UnsentLetter)) {
-  var letter = opened(db.unsent.get("water")) else panic("it's in the sample")
-  make_edit(edit letter)
-  db.put_unsent("water", letter)
+// Ann and Bo have signed the letter about water, and Cy's pledge of 4 is waiting.
+fn sent_state() -> State {
+  var sample = sample_state()
+  force_send(edit sample, ["ann", "bo"])
+  sample
+}
+
+// Ann and Bo have signed. Cy and Sam could be added together, and Di would still wait.
+fn ready_to_add() -> State {
+  var sample = sent_state()
+  set_side(edit sample, "di", :resident)
+  edit_open(edit sample, it => {
+    it.support.pledges["sam"] = 3
+    it.support.pledges["di"] = 9
+  })
+
+  sample
 }
 
 fn letter_by(writer_id: Str, title: Title) -> UnsentLetter {
@@ -35,9 +50,79 @@ fn letter_by(writer_id: Str, title: Title) -> UnsentLetter {
   UnsentLetter { wording, writer_id, posted_at: Moment.epoch() }
 }
 
+fn signed_by(signer_ids: [Str]) -> Map<Text, Signature> {
+  Map.of(signer_ids, id => (Text(id), Signature { name: id, lot: "1" }))
+}
+
+fn said_by(author: Author, content: Content = :words("Hello.")) -> Message {
+  Message { author, content, at: Moment.epoch() }
+}
+
+// ## Edits that make no checks
+
 fn set_side(edit db: State, id: Str, side: Side?) {
   db.people.put(id, Person { name: id, lot: "1", side })
 }
+
+fn rename(edit db: State, id: Str, name: Name) {
+  _ = db.people.update(id, person => { person.name = name })
+}
+
+fn mark_removed(edit db: State, id: Str) {
+  _ = db.people.update(id, person => { person.is_removed = true })
+}
+
+fn edit_water(edit db: State, make_edit: fn(edit UnsentLetter)) {
+  var letter = opened(db.unsent.get("water")) else panic("it's in the sample")
+  make_edit(edit letter)
+  db.put_unsent("water", letter)
+}
+
+fn edit_open(edit db: State, make_edit: fn(edit OpenLetter)) {
+  var letter = opened(db.open.get("water")) else panic("it has been sent")
+  make_edit(edit letter)
+  db.put_open("water", letter)
+}
+
+fn edit_sent(edit db: State, make_edit: fn(edit SentLetter)) {
+  if not db.sent.update("water", make_edit) { panic("it has been sent") }
+}
+
+// Moves the letter about water to the sent table, without any of the mutation's checks.
+fn force_send(edit db: State, signer_ids: [Str]) {
+  signatures = signed_by(signer_ids)
+  wording = letter_by("ann", "Water").wording
+  db.sent.put("water", SentLetter { wording, sent_at: Moment.epoch(), signatures })
+  var support = opened(db.unsent.get("water"))?.support() else Support {}
+  support.pledges.retain((id, _) => not signatures.has(id))
+  db.put_open("water", OpenLetter { closes_at: Moment.epoch() + open_for, support })
+  db.unsent.remove("water")
+}
+
+// Adds these names, without any of the mutation's checks.
+fn force_add(edit db: State, signer_ids: [Str], after_sending: Duration = 0s) {
+  for id in signer_ids {
+    edit_sent(edit db, it => {
+      it.signatures[id] = Signature { name: id, lot: "1" }
+      it.last_added_at = Moment.epoch() + after_sending
+    })
+
+    edit_open(edit db, it => _ = it.support.pledges.swap_remove(id))
+  }
+}
+
+fn force_takedown(edit db: State, steward_name: Str) {
+  db.takedowns.put("water", Takedown {
+    topic: :other,
+    steward_name,
+    reason: "Old.",
+    at: Moment.epoch(),
+  })
+
+  db.unsent.remove("water")
+}
+
+// ## Running the rules
 
 // Returns the name of the first rule that the edit breaks, or "" if it's allowed.
 fn broken_by(user_id: Str, make_edit: fn(edit State)) -> Text {
@@ -47,6 +132,11 @@ fn broken_by(user_id: Str, make_edit: fn(edit State)) -> Text {
 fn broken_in(before: State, user_id: Str, make_edit: fn(edit State)) -> Text {
   var after = copy before, tx = tx_of(user_id)
   make_edit(edit after)
+  first_broken(before, after, edit tx)
+}
+
+fn broken_at(after_sending: Duration, before: State, user_id: Str, after: State) -> Text {
+  var tx = saved_state.fake_tx(user_id, Moment.epoch() + after_sending, Role.member.rank())
   first_broken(before, after, edit tx)
 }
 
@@ -60,6 +150,8 @@ fn first_broken(before: State, after: State, edit tx: saved_state.Tx) -> Text {
   if tx.broken_rule is some(rule) { "{rule.text()}" } else { "" }
 }
 
+// ## The rules
+
 test "only a steward lets someone in, or changes the roll" {
   rule = "only a steward lets someone in, or changes the roll"
   expect broken_by("di", db => set_side(edit db, "di", none)) == ""
@@ -67,7 +159,7 @@ test "only a steward lets someone in, or changes the roll" {
   expect broken_by("di", db => set_side(edit db, "di", :resident)) == rule
   expect broken_by(each("wyn", "ann", "gil"), db => set_side(edit db, "wyn", :resident)) == rule
   expect broken_by("gil", db => db.people.remove("ann")) == rule
-  expect broken_by("ann", db => _ = db.people.update("ann", ann => { ann.name = "bo" })) == rule
+  expect broken_by("ann", db => rename(edit db, "ann", "bo")) == rule
 }
 
 test "the steward's role is no use to anyone but a resident" {
@@ -91,10 +183,6 @@ test "nobody changes sides" {
   expect broken_by("sam", db => set_side(edit db, "gil", :resident)) == rule
   expect broken_by("sam", db => set_side(edit db, "ann", :owner)) == rule
   expect broken_by("sam", db => set_side(edit db, "gil", none)) == rule
-}
-
-fn rename(edit db: State, id: Str, name: Name) {
-  _ = db.people.update(id, person => { person.name = name })
 }
 
 test "no change gives two residents the same name and lot" {
@@ -128,8 +216,7 @@ test "nobody who has pledged or signed is deleted from the roll" {
     edit_water(edit db, it => _ = it.pledges.swap_remove("cy"))
   }) == rule
 
-  var sent = sample_state()
-  force_send(edit sent, ["ann", "bo"])
+  var sent = sent_state()
   expect broken_in(sent, "sam", db => db.people.remove("bo")) == rule
   expect broken_in(sent, "sam", db => db.people.remove("cy")) == rule
   edit_open(edit sent, it => it.support.pledges.clear())
@@ -211,10 +298,6 @@ test "a take-back is never forgotten, or made for a neighbor" {
     == rule
 }
 
-fn mark_removed(edit db: State, id: Str) {
-  _ = db.people.update(id, person => { person.is_removed = true })
-}
-
 test "every pledge is a current resident's, who has a name" {
   rule = "every pledge is a current resident's, who has a name"
   expect broken_by("sam", db => mark_removed(edit db, "cy")) == rule
@@ -223,8 +306,7 @@ test "every pledge is a current resident's, who has a name" {
     edit_water(edit db, it => _ = it.pledges.swap_remove("cy"))
   }) == ""
 
-  expect broken_by("sam", db => _ = db.people.update("cy", cy => { cy.name = placeholder_name }))
-    == rule
+  expect broken_by("sam", db => rename(edit db, "cy", placeholder_name)) == rule
 
   expect broken_in(sent_state(), "sam", db => mark_removed(edit db, "cy")) == rule
   expect broken_in(sent_state(), "gil", db => edit_open(edit db, it => {
@@ -236,30 +318,6 @@ test "every pledge is a current resident's, who has a name" {
   edit_water(edit saved, it => { it.pledges[each("gil", "wyn", "nobody")] = 1 })
   expect not may_all_supporters_sign(saved) and may_all_supporters_sign(sample_state())
   expect broken_in(saved, "bo", db => edit_water(edit db, it => { it.pledges["bo"] = 1 })) == rule
-}
-
-// Moves the letter about water to the sent table, without any of the mutation's checks.
-fn force_send(edit db: State, signer_ids: [Str]) {
-  signatures = Map.of(signer_ids, id => (Text(id), Signature { name: id, lot: "1" }))
-  wording = letter_by("ann", "Water").wording
-  db.sent.put("water", SentLetter { wording, sent_at: Moment.epoch(), signatures })
-  var support = opened(db.unsent.get("water"))?.support() else Support {}
-  support.pledges.retain((id, _) => not signatures.has(id))
-  db.put_open("water", OpenLetter { closes_at: Moment.epoch() + open_for, support })
-  db.unsent.remove("water")
-}
-
-// Ann and Bo have signed the letter about water, and Cy's pledge of 4 is waiting.
-fn sent_state() -> State {
-  var sample = sample_state()
-  force_send(edit sample, ["ann", "bo"])
-  sample
-}
-
-fn edit_open(edit db: State, make_edit: fn(edit OpenLetter)) {
-  var letter = opened(db.open.get("water")) else panic("it has been sent")
-  make_edit(edit letter)
-  db.put_open("water", letter)
 }
 
 test "neighbors' pledges and take-backs are kept from a letter's sending until it closes" {
@@ -319,11 +377,6 @@ test "a letter is open for just 30 days from its sending" {
   }) == rule
 }
 
-fn broken_at(after_sending: Duration, before: State, user_id: Str, after: State) -> Text {
-  var tx = saved_state.fake_tx(user_id, Moment.epoch() + after_sending, Role.member.rank())
-  first_broken(before, after, edit tx)
-}
-
 test "a name appears only among as many signers as that person asked for" {
   rule = "a name appears only among as many signers as that person asked for"
   expect broken_by("bo", db => force_send(edit db, ["ann", "bo"])) == ""
@@ -331,17 +384,17 @@ test "a name appears only among as many signers as that person asked for" {
   expect broken_by("bo", db => force_send(edit db, ["ann", "bo", "cy"])) == rule
   expect broken_by("bo", db => force_send(edit db, ["ann", "bo", "cy", "sam"])) == rule
   expect broken_by("bo", db => {
-    force_send(edit db, ["ann", "bo"])
-    _ = db.sent.update("water", it => { it.signatures["bo"].name = "cy" })
+    db = sent_state()
+    edit_sent(edit db, it => { it.signatures["bo"].name = "cy" })
   }) == rule
 }
 
 test "every signer of a letter is named" {
   var before = sample_state()
-  _ = before.people.update("bo", bo => { bo.name = placeholder_name })
+  rename(edit before, "bo", placeholder_name)
   expect broken_in(before, "ann", db => {
     force_send(edit db, ["ann", "bo"])
-    _ = db.sent.update("water", it => { it.signatures["bo"].name = placeholder_name })
+    edit_sent(edit db, it => { it.signatures["bo"].name = placeholder_name })
   }) == "every signer of a letter is named"
 }
 
@@ -349,8 +402,8 @@ test "one of the largest group sends a letter, word for word and with all their 
   rule = "one of the largest group sends a letter, word for word and with all their names"
   expect broken_by(each("cy", "sam", "gil"), db => force_send(edit db, ["ann", "bo"])) == rule
   expect broken_by("bo", db => {
-    force_send(edit db, ["ann", "bo"])
-    _ = db.sent.update("water", it => { it.wording.body = "Or else." })
+    db = sent_state()
+    edit_sent(edit db, it => { it.wording.body = "Or else." })
   }) == rule
 
   // Once Cy would sign with three, two names are too few.
@@ -360,47 +413,20 @@ test "one of the largest group sends a letter, word for word and with all their 
 }
 
 test "a sent letter never changes, except to gain names" {
-  var before = sample_state()
-  force_send(edit before, ["ann", "bo"])
+  before = sent_state()
   user_id = each("ann", "sam", "gil")
   rule = "a sent letter never changes, except to gain names"
   expect broken_in(before, user_id, db => db.sent.remove("water")) == rule
-  expect broken_in(
-    before,
-    user_id,
-    db => _ = db.sent.update("water", it => _ = it.signatures.swap_remove("ann")),
-  ) == rule
-}
-
-// Ann and Bo have signed. Cy and Sam could be added together, and Di would still wait.
-fn ready_to_add() -> State {
-  var sample = sent_state()
-  set_side(edit sample, "di", :resident)
-  edit_open(edit sample, it => {
-    it.support.pledges["sam"] = 3
-    it.support.pledges["di"] = 9
-  })
-
-  sample
-}
-
-// Adds these names, without any of the mutation's checks.
-fn force_add(edit db: State, signer_ids: [Str], after_sending: Duration = 0s) {
-  for id in signer_ids {
-    _ = db.sent.update("water", it => {
-      it.signatures[id] = Signature { name: id, lot: "1" }
-      it.last_added_at = Moment.epoch() + after_sending
-    })
-
-    edit_open(edit db, it => _ = it.support.pledges.swap_remove(id))
-  }
+  expect broken_in(before, user_id, db => edit_sent(edit db, it => {
+    _ = it.signatures.swap_remove("ann")
+  })) == rule
 }
 
 test "adding names changes nothing else about a letter" {
   harm = each(0..5)
   expect broken_in(ready_to_add(), "cy", db => {
     force_add(edit db, ["cy", "sam"])
-    _ = db.sent.update("water", it => match harm {
+    edit_sent(edit db, it => match harm {
       0 => it.wording.body = "Or else."
       1 => it.sent_at += 1h
       2 => it.signatures["bo"].lot = "2"
@@ -474,14 +500,9 @@ test "only new words or a new pledge are saved as activity, and with the time th
   expect broken_in(before, "ann", db => db.put_unsent("rent", letter_by("ann", "Rent"))) == rule
 }
 
-fn said_by(author: Author, content: Content = :words("Hello.")) -> Message {
-  Message { author, content, at: Moment.epoch() }
-}
-
 test "only a letter's signers and the owner write in its thread, each as themselves" {
   rule = "only a letter's signers and the owner write in its thread, each as themselves"
-  var sent = sample_state()
-  force_send(edit sent, ["ann", "bo"])
+  sent = sent_state()
   (as_ann, as_gil) = (said_by(:signer(Signature { name: "ann", lot: "1" })), said_by(:owner("gil")))
   expect broken_in(sent, "ann", db => db.add_message("water", as_ann)) == ""
   expect broken_in(sent, "bo", db => db.add_message("water", said_by(:a_signer))) == ""
@@ -499,22 +520,10 @@ test "only a letter's signers and the owner write in its thread, each as themsel
 }
 
 test "a message never changes" {
-  var before = sample_state()
-  force_send(edit before, ["ann", "bo"])
+  var before = sent_state()
   before.add_message("water", said_by(:owner("gil")))
   expect broken_in(before, "gil", db => db.messages.remove(("water", 0)))
     == "a message never changes"
-}
-
-fn force_takedown(edit db: State, steward_name: Str) {
-  db.takedowns.put("water", Takedown {
-    topic: :other,
-    steward_name,
-    reason: "Old.",
-    at: Moment.epoch(),
-  })
-
-  db.unsent.remove("water")
 }
 
 test "only a steward takes a letter down, and that stays on record under their name" {
@@ -535,7 +544,7 @@ test "a letter that was sent with no open row is closed, and pledges to unsent o
   var db = sample_state()
   set_side(edit db, "di", :resident)
   (wording, now) = (letter_by("ann", "Water").wording, Moment.epoch() + 24h)
-  signatures = Map.of_pairs<Text, Signature>([("ann", Signature { name: "ann", lot: "1" })])
+  signatures = signed_by(["ann"])
   db.sent.put("old", SentLetter { wording, sent_at: Moment.epoch(), signatures })
   db.add_message("old", said_by(:a_signer))
   edit_water(edit db, it => {
@@ -559,7 +568,7 @@ test "a letter that was sent with no open row is closed, and pledges to unsent o
 test "two residents who matched under an earlier release keep their accounts and signatures" {
   var saved = sent_state()
   rename(edit saved, "ann", "bo")
-  _ = saved.sent.update("water", it => { it.signatures["ann"].name = "bo" })
+  edit_sent(edit saved, it => { it.signatures["ann"].name = "bo" })
   id = each("ann", "bo")
   expect board.letter(fake_user(id), saved, Moment.epoch(), "water") is :sent(signed, _)
     and signed.is_signed_by_me
@@ -582,7 +591,7 @@ test "an earlier release's letters go by the times that it saved" {
     pledges,
   })
 
-  signatures = Map.of_pairs<Text, Signature>([("ann", Signature { name: "ann", lot: "1" })])
+  signatures = signed_by(["ann"])
   for (id, sent_at) in [("water", on_day[2]), ("rent", on_day[3])] {
     db.sent.put(id, SentLetter { wording: letter_by("ann", id).wording, sent_at, signatures })
     db.add_open(id, OpenLetter { closes_at: sent_at + open_for, support: Support { pledges } })
