@@ -1,7 +1,10 @@
+import test_tabs { css }
 import server/scenarios { checkpoint, kill, last_as_reply, set_peer, start, wait }
-import ./helpers/accounts { correct, id_of, invited, joined, named_steward, signed_in }
+import ./helpers/accounts {
+  Cast, correct, full_cast, id_of, invited, invited_at, joined, named_steward, signed_in,
+}
 import ./helpers/letters {
-  make_pledge, Matter, notice_for, post_letter, send_letter, sent_matter, supporters,
+  make_pledge, Matter, notice_for, post_letter, send_letter, sent_alone, sent_matter, supporters,
 }
 import ./helpers/mailboxes { last_mail, mailed }
 import ./main { play }
@@ -43,6 +46,27 @@ test "a message is announced to the other side, but not to someone who was remov
     answered = checkpoint()
     gil.send(Server.threads.write(id, "Next week.", true))
     expect mailed(answered) == ["ann"]
+  })
+}
+
+test "all of the owner's side are mailed, and one's answer is the others' too"
+    with scenarios, test_tabs {
+  play(() => {
+    Cast { gil, ann, .. } = full_cast()
+    (manager, _) = invited_at("max", "Max Roy", "", :owner)
+    sent = checkpoint()
+    id = sent_alone(ann, "Water")
+    expect mailed(sent) == ["ann", "gil", "max"]
+
+    answered = checkpoint()
+    gil.send(Server.threads.write(id, "Which tap?", true))
+    expect mailed(answered) == ["ann"]
+    expect manager.open_tab("/").texts(css(".badge")) == ["You've answered"]
+
+    asked = checkpoint()
+    ann.send(Server.threads.write(id, "All of them.", false))
+    expect mailed(asked) == ["gil", "max"]
+    expect manager.open_tab("/").texts(css(".badge")) == ["Waiting for you"]
   })
 }
 

@@ -4,8 +4,8 @@ import server/scenarios { Checkpoint, TestClient, anonymous, becomes_true, check
 import ./account
 import ./board { Park }
 import ./helpers/accounts {
-  correct, id_of, invited, invited_at, joined, joined_at, named_steward, remove_and_let_back_in,
-  signed_in,
+  Cast, correct, full_cast, id_of, invited, invited_at, joined, joined_at, named_steward,
+  remove_and_let_back_in, signed_in,
 }
 import ./helpers/letters { make_pledge, notice_for, post_letter }
 import ./helpers/mailboxes { mailed_code }
@@ -38,6 +38,20 @@ test "a steward invites a resident, makes them a steward, undoes that, and remov
     choose(tab, "ann", "Remove from the board")
     tab.click("Remove them")
     expect ann.send(Server.people.list()) fails e and e.kind is :signed_out
+  })
+}
+
+test "a resident or the owner who opens People is refused, and shown the way back"
+    with scenarios, test_tabs {
+  play(() => {
+    Cast { gil, ann, .. } = full_cast()
+    for outsider in [ann, gil] {
+      tab = outsider.open_tab("/people")
+      expect tab.texts(css("main > *"))
+        == ["You don't have permission to do that.", "Go to the letters"]
+      tab.click("Go to the letters")
+      expect tab.address() == "/"
+    }
   })
 }
 

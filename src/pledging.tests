@@ -2,8 +2,8 @@ import calls { Edit, ExportCall }
 import test_tabs { BoundingBox, BrowserTab, css, open_blank_tab }
 import server/scenarios { anonymous, becomes_true, kill, start, wait }
 import ./helpers/accounts {
-  correct, id_of, invited, invited_at, joined, joined_at, named_steward, remove_and_let_back_in,
-  sign_in_by_form, signed_in,
+  correct, full_cast, id_of, invited, invited_at, joined, joined_at, named_steward,
+  remove_and_let_back_in, sign_in_by_form, signed_in,
 }
 import ./helpers/letters {
   add_names_to, counts, gathering_for, make_pledge, names_on, notice_for, pledging_by, post_letter,
@@ -372,6 +372,22 @@ test "a resident pledges, sees their number met, raises it and takes it back"
     expect tab.texts(css(".tally p")) == ["3 pledges, not enough yet"]
     expect tab.value("Signers needed, counting you") == ""
       and tab.has_text(css(".pledge"), "Choose how many signers there have to be")
+  })
+}
+
+test "a letter's page draws up to 60 houses, and counts the rest" with scenarios, test_tabs {
+  set_time_limit(2m)
+  play(() => {
+    ann = full_cast().ann
+    id = post_letter(ann, "Water")
+    for (from, to, rest) in [(0, 60, ""), (60, 62, "+2")] {
+      for i in from..to { make_pledge(invited("Neighbor{i}").0, id, 10) }
+      tab = ann.open_tab("/letters/{id}")
+      expect (tab.count(css(".house")), tab.count(css(".house.lit"))) == (60, 60)
+      expect tab.texts(css(".street small")).join("") == rest
+      expect tab.texts(css(".tally p")) == ["{to} pledges, {to} ready to sign"]
+      tab.close()
+    }
   })
 }
 

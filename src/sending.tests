@@ -4,11 +4,12 @@ import test_tabs { css }
 import server/scenarios { TestClient, anonymous, becomes_true, checkpoint, kill, start, wait }
 import ./board
 import ./helpers/accounts {
-  correct, id_of, invited, joined, named_steward, remove_and_let_back_in, signed_in,
+  Cast, correct, full_cast, id_of, invited, invited_at, joined, named_steward,
+  remove_and_let_back_in, signed_in,
 }
 import ./helpers/letters {
   add_names_to, adding, addition_for, counts, gathering_for, make_pledge, names_on, notice_for,
-  pledging_by, post_letter, send_letter, sending_by, sent_alone, supporters, wording_of,
+  pledging_by, post_letter, send_letter, sending_by, sent_alone, supporters, terms_for, wording_of,
 }
 import ./helpers/mailboxes { last_mail, mailed }
 import ./main { play }
@@ -562,5 +563,35 @@ test "someone who takes a pledge back just too late is told that their name is o
     wait(6s)
     expect tab.has_text(css("body"), "Your name is already on this letter.")
     expect not tab.is_visible("Your pledge is gone.")
+  })
+}
+
+test "“Not yet” sends and adds nothing, and someone with no lot signs without one"
+    with scenarios, test_tabs {
+  play(() => {
+    Cast { gil, ann, bo, .. } = full_cast()
+    (id, (di, _)) = (post_letter(ann, "Water"), invited_at("di", "Di Poe", ""))
+    tab = di.open_tab("/letters/{id}")
+    expect tab.has_text(css(".pledge"), "You'd sign as Di Poe.")
+    tab.type("Signers needed, counting you", "1")
+    tab.click("Pledge privately")
+    expect tab.texts(css(".ready > *"))
+      == ["Ready to send", "You can send this now, with only your name.", "Send to the owner"]
+    tab.click("Send to the owner")
+    expect tab.is_visible("Send it to the owner with 1 name?")
+    expect tab.is_visible("It can't be taken back. It stays open to more names for 30 days.")
+    tab.click("Not yet")
+    expect gil.send(Server.board.all()).sent.is_empty() and terms_for(di, id).my_number == 1
+    for button in ["Send to the owner", "Send it"] { tab.click(button) }
+    expect tab.texts(css(".signatures li > *")) == ["Di Poe"]
+
+    make_pledge(bo, id, 2)
+    later = bo.open_tab("/letters/{id}")
+    expect later.texts(css(".ready > *"))
+      == ["Ready to add", "You can add your name now. It would be the only new one.", "Add my name"]
+    for button in ["Add my name", "Not yet"] { later.click(button) }
+    expect names_on(gil, id) == ["Di Poe"] and terms_for(bo, id).my_number == 2
+    for button in ["Add my name", "Add it"] { later.click(button) }
+    expect names_on(gil, id) == ["Bo Day", "Di Poe"]
   })
 }

@@ -1,7 +1,7 @@
 import calls { Edit }
 import test_tabs { css }
 import server/scenarios { wait }
-import ./helpers/accounts { invited, signed_in }
+import ./helpers/accounts { Cast, full_cast, invited, signed_in }
 import ./helpers/letters { names_on, post_letter, send_letter, supporters, taking_down, wording_of }
 import ./main { play }
 import ./writing
@@ -49,5 +49,18 @@ test "only a steward takes a letter down, and not once it's reworded or sent" wi
     send_letter(supporters(id, [1])[0], id)
     expect sam.send(taking_down(id, "Ruts")) fails e and e.message.contains("already been sent")
     expect names_on(sam, id) == ["Ann"]
+  })
+}
+
+test "the latest takedown is listed first, whichever letter was posted first"
+    with scenarios, test_tabs {
+  play(() => {
+    Cast { sam, ann, bo, .. } = full_cast()
+    (rent, roads) = (post_letter(ann, "Rent"), post_letter(ann, "Roads"))
+    sam.send(taking_down(roads, "Roads", "Paved."))
+    wait(1m)
+    sam.send(taking_down(rent, "Rent", "Frozen."))
+    line = "Sam Fox took down a letter under “Roads and lighting” on Mar 1, 2027:"
+    expect bo.open_tab("/").texts(css(".takedown")) == ["{line} Frozen.", "{line} Paved."]
   })
 }

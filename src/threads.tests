@@ -2,7 +2,7 @@ import tasks
 import test_tabs { css }
 import server/scenarios { TestClient, anonymous, becomes_true, kill, start, wait }
 import ./board
-import ./helpers/accounts { invited, joined, signed_in }
+import ./helpers/accounts { Cast, correct, full_cast, id_of, invited, joined, signed_in }
 import ./helpers/letters {
   add_names_to, counts, make_pledge, Matter, post_letter, sent_alone, sent_matter, settling,
   supporters,
@@ -172,5 +172,20 @@ test "a message is added once, whatever the network does" with scenarios, test_t
     tab.click("Send message")
     wait(45s)
     expect tab.texts(css(".message p")) == ["Any news?"] and tab.value("Your message") == ""
+  })
+}
+
+test "a signer writes under the name that they signed with, and the owner under their name now"
+    with scenarios, test_tabs {
+  play(() => {
+    Cast { sam, gil, ann, .. } = full_cast()
+    id = sent_alone(ann, "Water")
+    gil.send(Server.threads.write(id, "Which tap?", true))
+    correct(sam, id_of(sam, "ann"), ("Ann Lee", "1"), ("Ann Ray", "4"))
+    correct(sam, id_of(sam, "gil"), ("Gil Ott", ""), ("Gil Hale", ""))
+    ann.send(Server.threads.write(id, "All of them.", true))
+    gil.send(Server.threads.write(id, "I'll see to it.", true))
+    expect ann.open_tab("/letters/{id}").texts(css(".message strong"))
+      == ["Gil Ott, for the park", "Ann Lee, Lot 1", "Gil Hale, for the park"]
   })
 }

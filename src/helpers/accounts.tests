@@ -69,3 +69,18 @@ pub fn remove_and_let_back_in(steward: TestClient, name: Str) {
   id = id_of(steward, name)
   for is_removed in [true, false] { steward.send(Server.people.set_removed(id, is_removed)) }
 }
+
+// Sam Fox is the steward, and Gil Ott is the owner. Ann Lee, Bo Day and Cy Orr have lots 1 to 3.
+pub data Cast { sam: TestClient, gil: TestClient, ann: TestClient, bo: TestClient, cy: TestClient }
+
+pub fn full_cast() -> Cast {
+  sam = signed_in("admin")
+  correct(sam, id_of(sam, "admin"), ("Steward", ""), ("Sam Fox", "22"))
+  Cast {
+    sam,
+    gil: invited_at("gil", "Gil Ott", "", :owner).0,
+    ann: invited_at("ann", "Ann Lee", "1").0,
+    bo: invited_at("bo", "Bo Day", "2").0,
+    cy: invited_at("cy", "Cy Orr", "3").0,
+  }
+}

@@ -23,11 +23,12 @@ pub fn post_letter(writer: TestClient, title: Str = "Potholes") -> Text {
   writer.send(Server.writing.post(wording_of(title)))
 }
 
-pub fn taking_down(id: Str, title: Str = "Potholes") -> ExportCall<()> {
-  Server.takedowns.take_down(
-    Seen.of(Objection { id, wording: wording_of(title) }),
-    "It's been fixed.",
-  )
+pub fn taking_down(
+  id: Str,
+  title: Str = "Potholes",
+  reason: Str = "It's been fixed.",
+) -> ExportCall<()> {
+  Server.takedowns.take_down(Seen.of(Objection { id, wording: wording_of(title) }), reason)
 }
 
 // ## Reading

@@ -18,7 +18,7 @@ pub fn mailed_code(name: Str, since: Checkpoint) -> Text {
 // Lists a name for each mail that has gone to them.
 pub fn mailed(since: Checkpoint) -> List<Text> {
   wait(1m)
-  names: List<Text> = ["admin", "ann", "bo", "cy", "di", "ed", "flo", "gil", "wyn"]
+  names: List<Text> = ["admin", "ann", "bo", "cy", "di", "ed", "flo", "gil", "max", "wyn"]
   names.flat_map(name => since.outgoing_calls("MAIL {name}@example.com").map(_ => copy name))
 }
 
