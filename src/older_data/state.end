@@ -1,0 +1,2 @@
+
+3798095803 12932 8 5 11178
