@@ -6,8 +6,8 @@ import ./helpers/accounts {
   remove_and_let_back_in, sign_in_by_form, signed_in,
 }
 import ./helpers/letters {
-  add_names_to, counts, gathering_for, make_pledge, names_on, notice_for, pledging_by, post_letter,
-  send_letter, sent_alone, supporters, taking_down, terms_for, wording_of,
+  add_names_to, counts, gathering_for, make_pledge, Matter, names_on, notice_for, pledging_by,
+  post_letter, send_letter, sent_alone, sent_matter, supporters, taking_down, terms_for, wording_of,
 }
 import ./helpers/scenes { buttons_on, tables_that_mention }
 import ./main { play }
@@ -372,6 +372,32 @@ test "a resident pledges, sees their number met, raises it and takes it back"
     expect tab.texts(css(".tally p")) == ["3 pledges, not enough yet"]
     expect tab.value("Signers needed, counting you") == ""
       and tab.has_text(css(".pledge"), "Choose how many signers there have to be")
+  })
+}
+
+test "the form says what each number means, before sending and after" with scenarios, test_tabs {
+  play(() => {
+    Matter { id: sent, ann, .. } = sent_matter()
+    (unsent, (di, _)) = (post_letter(ann), invited("Di"))
+    for (id, number, meaning) in [
+      (copy unsent, "", "Choose how many signers there have to be, from 1 to 999, counting you."),
+      (copy unsent, "1", "Your name may be the only one on the letter."),
+      (copy unsent, "2", "Your name appears only with at least 1 other."),
+      (copy unsent, "3", "Your name appears only with at least 2 others."),
+      (copy sent, "1", "The letter has enough names for that, so yours may be the only new one."),
+      (copy sent, "3", "The letter has enough names for that, so yours may be the only new one."),
+      (copy sent, "4", "Your name appears only with at least 3 others, counting the 2 on it now."),
+    ] {
+      tab = di.open_tab("/letters/{id}")
+      tab.type("Signers needed, counting you", number)
+      expect tab.texts(css(".pledge form > p")) == ["{meaning} You'd sign as Di, Lot 1."]
+    }
+
+    // Someone who has left may be on a sent letter, and still counts.
+    for (id, verb) in [(unsent, "would"), (sent, "may")] {
+      expect di.open_tab("/letters/{id}").texts(css(".pledge .alert"))
+        == ["The board has only 5 residents so far, so more {verb} have to join."]
+    }
   })
 }
 
