@@ -129,7 +129,7 @@ pub fn own_letter(db: State, writer: Resident, id: Str) -> UnsentLetter {
 pub fn check_never_took_part(db: State, steward: Steward, person_id: Str) {
   claim if succeeds {
     every id: Text {
-      db.unsent_row(id)?.number_of(person_id) is none
+      db.unsent_row(id)?.support.number_of(person_id) is none
         and db.open_row(id)?.support.number_of(person_id) is none
         and db.sent.row(id)?.signatures.has(person_id) != true
     }
@@ -142,7 +142,7 @@ pub fn check_never_took_part(db: State, steward: Steward, person_id: Str) {
 
   var took_part = has_signed or is_waiting
   for id in db.unsent.all().keys() {
-    if unsent(db, steward.resident, id).pledges.has(person_id) { took_part = true }
+    if unsent(db, steward.resident, id).support.pledges.has(person_id) { took_part = true }
   }
 
   if took_part { fail calls.invalid("They have already accepted.") }

@@ -1,4 +1,5 @@
 // Letters, as they're saved.
+import server/store
 import ../share/groups { Needed, Pledges }
 import ./roll { Lot, Name, Person }
 
@@ -35,35 +36,9 @@ pub data UnsentLetter {
   writer_id: Text,
   posted_at: Moment,
   is_fixed: Bool = false,
-  pledges: Pledges = Map(),
-  take_backs: Map<Text, Size> = Map(),
+  support: Support = Support {},
   stirred_at: Moment? = none,
-} where is_fixed or pledges.is_empty()
-
-pub fn UnsentLetter.number_of(self, person_id: Str) -> Needed? {
-  // The claims about pledges call this, so only this one would notice a mistake in it.
-  claim result == @pledges.get(person_id)
-
-  copy @pledges.get(person_id)
-}
-
-pub fn UnsentLetter.take_backs_by(self, person_id: Str) -> Size {
-  @take_backs.get(person_id) else 0
-}
-
-pub fn UnsentLetter.support(self) -> Support {
-  Support { pledges: @pledges, take_backs: @take_backs }
-}
-
-// Once anyone has pledged, the wording stays fixed.
-pub fn UnsentLetter.with_support(self, support: Support) -> UnsentLetter {
-  UnsentLetter {
-    ..self,
-    is_fixed: @is_fixed or not support.pledges.is_empty(),
-    pledges: support.pledges,
-    take_backs: support.take_backs,
-  }
-}
+} where is_fixed or support.pledges.is_empty()
 
 pub const open_for = 720h  // 30 days
 
@@ -93,3 +68,33 @@ pub type Reason = Text
 
 // All that's kept of a letter that a steward took down.
 pub data Takedown { topic: Topic, steward_name: Name, reason: Reason, at: Moment }
+
+// ## Rows that older builds saved
+
+pub UnsentLetter is store.Row {
+  version = 2
+
+  fn upgrade(take saved: UnsentLetterV1) -> UnsentLetter {
+    UnsentLetter {
+      wording: saved.wording,
+      writer_id: saved.writer_id,
+      posted_at: saved.posted_at,
+      is_fixed: saved.is_fixed,
+      support: Support { pledges: saved.pledges, take_backs: saved.take_backs },
+      stirred_at: saved.stirred_at,
+    }
+  }
+}
+
+// Keep this for as long as a data folder or a backup may have one.
+data UnsentLetterV1 {
+  wording: Wording,
+  writer_id: Text,
+  posted_at: Moment,
+  is_fixed: Bool = false,
+  pledges: Pledges = Map(),
+  take_backs: Map<Text, Size> = Map(),
+  stirred_at: Moment? = none,
+} where is_fixed or pledges.is_empty()
+
+pub UnsentLetterV1 is store.Row

@@ -19,10 +19,10 @@ pub data Notice {
 
 pub fn Notice.new(id: Str, letter: UnsentLetter, reader_id: Str) -> Notice {
   // The page offers Send, and says that a number is met, just when the reader is in the group.
-  claim result.may_send == groups.largest_group(letter.pledges).has(reader_id)
+  claim result.may_send == groups.largest_group(letter.support.pledges).has(reader_id)
 
   // Their next pledge brings this back, to show which of their take-backs it follows.
-  claim result.my_take_backs == letter.take_backs_by(reader_id)
+  claim result.my_take_backs == letter.support.take_backs_by(reader_id)
 
   // Its last activity is the later of its two saved times.
   claim if letter.stirred_at is some(at) and at > letter.posted_at {
@@ -31,7 +31,8 @@ pub fn Notice.new(id: Str, letter: UnsentLetter, reader_id: Str) -> Notice {
     result.active_at == letter.posted_at
   }
 
-  (ready, my_number) = (groups.largest_size(letter.pledges), letter.number_of(reader_id))
+  (ready, my_number) =
+    (groups.largest_size(letter.support.pledges), letter.support.number_of(reader_id))
   Notice {
     id,
     wording: letter.wording,
@@ -39,10 +40,10 @@ pub fn Notice.new(id: Str, letter: UnsentLetter, reader_id: Str) -> Notice {
     active_at: max(letter.posted_at, letter.stirred_at else letter.posted_at),
     is_mine: letter.writer_id == reader_id,
     is_fixed: letter.is_fixed,
-    pledged: letter.pledges.size,
+    pledged: letter.support.pledges.size,
     ready,
     my_number,
-    my_take_backs: letter.take_backs_by(reader_id),
+    my_take_backs: letter.support.take_backs_by(reader_id),
     may_send: my_number is some(needed) and needed <= ready,
   }
 }

@@ -98,11 +98,12 @@ fn edit_support(
     if open.support.pledges.has(supporter.id) and not had_pledge { open.last_pledged_at = now }
     db.put_open(id, open)
   } else {
-    var letter = access.unsent(db, supporter, id), support = letter.support()
+    var letter = access.unsent(db, supporter, id), support = letter.support
     had_pledge = support.pledges.has(supporter.id)
     change(letter.wording, edit support)
     if support.pledges.has(supporter.id) and not had_pledge { letter.stirred_at = now }
-    db.put_unsent(id, letter.with_support(support))
+    is_fixed = letter.is_fixed or not support.pledges.is_empty()
+    db.put_unsent(id, UnsentLetter { ..letter, is_fixed, support })
   }
 }
 
@@ -137,18 +138,18 @@ fn erase_from_unsent(edit db: State, steward: access.Steward, leaver_id: Str) {
   }
 
   claim if succeeds {
-    every id: Text { db.unsent_row(id)?.number_of(leaver_id) is none }
+    every id: Text { db.unsent_row(id)?.support.number_of(leaver_id) is none }
   }
 
   ids = db.unsent.all().keys()
   for done, id in ids {
-    invariant every i in 0..done { db.unsent_row(ids[i])?.number_of(leaver_id) is none }
+    invariant every i in 0..done { db.unsent_row(ids[i])?.support.number_of(leaver_id) is none }
     invariant every other: Text {
       differs_only_by(leaver_id, old db.unsent_row(other), db.unsent_row(other))
     }
 
     var letter = access.unsent(db, steward.resident, id)
-    if letter.pledges.swap_remove(leaver_id) is not none { db.put_unsent(id, letter) }
+    if letter.support.pledges.swap_remove(leaver_id) is not none { db.put_unsent(id, letter) }
   }
 }
 
@@ -184,7 +185,7 @@ spec fn differs_only_by(leaver_id: Str, was: UnsentLetter?, now: UnsentLetter?) 
         earlier.posted_at,
         earlier.stirred_at,
       )
-    and loses_at_most(leaver_id, earlier.support(), later.support())
+    and loses_at_most(leaver_id, earlier.support, later.support)
 }
 
 spec fn open_differs_only_by(leaver_id: Str, was: OpenLetter?, now: OpenLetter?) -> Bool {

@@ -144,19 +144,18 @@ pub fn is_stirred_by_activity(was: UnsentLetter?, now: UnsentLetter?, time: Mome
   later.posted_at == earlier.posted_at
     and (later.stirred_at == earlier.stirred_at
       or (later.stirred_at == time
-        and (later.wording != earlier.wording or gains_pledge(earlier.pledges, later.pledges))))
+        and (later.wording != earlier.wording or gains_pledge(earlier.support, later.support))))
 }
 
 pub fn is_dated_by_new_pledge(was: OpenLetter?, now: OpenLetter?, time: Moment) -> Bool {
   later = now else return true
   earlier = was else return later.last_pledged_at is none
   later.last_pledged_at == earlier.last_pledged_at
-    or (later.last_pledged_at == time
-      and gains_pledge(earlier.support.pledges, later.support.pledges))
+    or (later.last_pledged_at == time and gains_pledge(earlier.support, later.support))
 }
 
-fn gains_pledge(earlier: Pledges, later: Pledges) -> Bool {
-  later.any((id, _) => not earlier.has(id))
+fn gains_pledge(earlier: Support, later: Support) -> Bool {
+  later.pledges.any((id, _) => not earlier.pledges.has(id))
 }
 
 // ## Opening and closing
@@ -214,7 +213,7 @@ pub fn is_sent_by_group(unsent: UnsentLetter?, sent: SentLetter?, sender_id: Str
   pledged = unsent else return false
   letter = sent else return false
   letter.wording == pledged.wording
-    and letter.signatures.size == groups.largest_size(pledged.pledges)
+    and letter.signatures.size == groups.largest_size(pledged.support.pledges)
     and letter.signatures.has(sender_id)
 }
 

@@ -9,7 +9,7 @@ import ./access
 import ./account
 import ./board
 import ./gathering { Gathering }
-import ./letter { OpenLetter, UnsentLetter, Wording }
+import ./letter { OpenLetter, Support, UnsentLetter, Wording }
 import ./message { MessageText }
 import ./notice { Notice }
 import ./people
@@ -138,15 +138,21 @@ proof fn sent_letters_look_alike(one: State, other: State, user: User) {
   }
 }
 
+// The two counts and the reader's own part are the same in these two, on a letter with this many
+// names. Others may have pledged, with other numbers, or taken pledges back.
+fn pledges_look_alike(one: Support, other: Support, named: Size, reader_id: Str) -> Bool {
+  other.pledges.size == one.pledges.size
+    and groups.largest_size(other.pledges, named) == groups.largest_size(one.pledges, named)
+    and other.number_of(reader_id) == one.number_of(reader_id)
+    and other.take_backs_by(reader_id) == one.take_backs_by(reader_id)
+}
+
 // All that a resident may know of an unsent letter is the same in these two. Another neighbor may
-// have written it, and others may have pledged, with other numbers, or taken pledges back.
+// have written it.
 fn looks_alike(letter: UnsentLetter, other: UnsentLetter, reader_id: Str) -> Bool {
   (other.wording, other.posted_at, other.stirred_at, other.is_fixed)
       == (letter.wording, letter.posted_at, letter.stirred_at, letter.is_fixed)
-    and other.pledges.size == letter.pledges.size
-    and groups.largest_size(other.pledges) == groups.largest_size(letter.pledges)
-    and other.number_of(reader_id) == letter.number_of(reader_id)
-    and other.take_backs_by(reader_id) == letter.take_backs_by(reader_id)
+    and pledges_look_alike(letter.support, other.support, 0, reader_id)
     and (other.writer_id == reader_id) == (letter.writer_id == reader_id)
 }
 
@@ -198,12 +204,8 @@ proof fn notices_look_alike(one: State, other: State, user: User, id: Text) {
 
 // The same goes for an open letter, which has this many names.
 fn open_looks_alike(letter: OpenLetter, other: OpenLetter, named: Size, reader_id: Str) -> Bool {
-  (one, two) = (letter.support, other.support)
   (other.closes_at, other.last_pledged_at) == (letter.closes_at, letter.last_pledged_at)
-    and two.pledges.size == one.pledges.size
-    and groups.largest_size(two.pledges, named) == groups.largest_size(one.pledges, named)
-    and two.number_of(reader_id) == one.number_of(reader_id)
-    and two.take_backs_by(reader_id) == one.take_backs_by(reader_id)
+    and pledges_look_alike(letter.support, other.support, named, reader_id)
 }
 
 pub fn neighbor_learns_only_counts_after_sending(

@@ -18,9 +18,9 @@ export mutation send(user: User, edit db: State, edit tx: Tx, seen: Seen<Readine
   claim if old db.unsent_row(readiness.id) is some(pledged)
       and old db.standing_of(user.id) == :resident
       and not old db.sent.has(readiness.id)
-      and groups.largest_group(pledged.pledges).has(user.id)
-      and readiness.signers == groups.largest_size(pledged.pledges)
-      and readiness.signers + readiness.left_out == pledged.pledges.size {
+      and groups.largest_group(pledged.support.pledges).has(user.id)
+      and readiness.signers == groups.largest_size(pledged.support.pledges)
+      and readiness.signers + readiness.left_out == pledged.support.pledges.size {
     succeeds
   }
 
@@ -33,10 +33,10 @@ export mutation send(user: User, edit db: State, edit tx: Tx, seen: Seen<Readine
 
   (sender, id) = (access.resident(db, user), seen.value.id)
   letter = access.unsent(db, sender, id)
-  group = groups.largest_group(letter.pledges)
+  group = groups.largest_group(letter.support.pledges)
   access.check_may_send(sender, group)
   seen.check_unchanged(
-    Readiness { id, signers: group.size, left_out: letter.pledges.size - group.size },
+    Readiness { id, signers: group.size, left_out: letter.support.pledges.size - group.size },
     message: "The pledges have just changed, so nothing was sent. Check the count, and try again.",
   )
 
@@ -44,7 +44,7 @@ export mutation send(user: User, edit db: State, edit tx: Tx, seen: Seen<Readine
   db.sent.insert(id, SentLetter { wording: letter.wording, sent_at: tx.now, signatures })
   db.add_open(id, OpenLetter {
     closes_at: tx.now + open_for,
-    support: without(letter.support(), group),
+    support: without(letter.support, group),
   })
 
   db.unsent.remove(id)

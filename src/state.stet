@@ -99,7 +99,7 @@ pub spec fn State.wording_of(self, id: Str) -> Wording? {
 }
 
 pub spec fn State.support_for(self, id: Str) -> Support? {
-  if @sent.has(id) { @open_row(id)?.support } else { @unsent_row(id)?.support() }
+  if @sent.has(id) { @open_row(id)?.support } else { @unsent_row(id)?.support }
 }
 
 // It's unsent, or else it's open and they haven't signed it.
@@ -114,7 +114,7 @@ pub spec fn State.is_valid(self) -> Bool { @may_all_sign() and @has_erased_numbe
 
 spec fn State.may_all_sign(self) -> Bool {
   (every letter_id: Text, person_id: Text {
-    if @unsent_row(letter_id)?.number_of(person_id) is not none { @may_sign(person_id) }
+    if @unsent_row(letter_id)?.support.number_of(person_id) is not none { @may_sign(person_id) }
   })
     and (every letter_id: Text, person_id: Text {
       if @open_row(letter_id)?.support.number_of(person_id) is not none { @may_sign(person_id) }
@@ -287,8 +287,8 @@ pub State is saved_state.Stored {
       unsent.all_changes(before.unsent, (id, was, now) => {
         rules.is_leaving_board(before, after, id)
           or rules.respects_pledges(
-            opened(was)?.support(),
-            opened(now)?.support(),
+            opened(was)?.support,
+            opened(now)?.support,
             id,
             tx.user_id,
             after,
@@ -300,7 +300,7 @@ pub State is saved_state.Stored {
     kept_take_backs = tx.keeps_rule(
       "a take-back is never forgotten, or made for a neighbor",
       unsent.all_changes(before.unsent, (_, was, now) => {
-        rules.keeps_take_backs(opened(was)?.support(), opened(now)?.support(), tx.user_id)
+        rules.keeps_take_backs(opened(was)?.support, opened(now)?.support, tx.user_id)
       }),
     )
     proved require kept_take_backs
@@ -437,7 +437,7 @@ pub State is saved_state.Stored {
     only_signers = if all_still_sign and before.people.size() > 0 {
       unsent.all_changes(
         before.unsent,
-        (_, _, now) => rules.has_only_signers(opened(now)?.support(), after),
+        (_, _, now) => rules.has_only_signers(opened(now)?.support, after),
       )
         and open.all_changes(
           before.open,
@@ -469,7 +469,7 @@ fn support_in(db: State, id: Str) -> Support? {
   if db.sent.has(id) {
     opened(db.open.get(id))?.support
   } else {
-    opened(db.unsent.get(id))?.support()
+    opened(db.unsent.get(id))?.support
   }
 }
 
@@ -491,12 +491,12 @@ fn are_all_free_of_signers(db: State) -> Bool {
 fn may_all_supporters_sign(db: State) -> Bool {
   claim result == db.may_all_sign()
 
-  db.unsent.all().keys().all(id => rules.has_only_signers(opened(db.unsent.get(id))?.support(), db))
+  db.unsent.all().keys().all(id => rules.has_only_signers(opened(db.unsent.get(id))?.support, db))
     and db.open.all().keys().all(id => rules.has_only_signers(opened(db.open.get(id))?.support, db))
 }
 
 fn has_pledged(db: State, person_id: Str) -> Bool {
-  db.unsent.all().values().any(row => opened(row)?.number_of(person_id) is not none)
+  db.unsent.all().values().any(row => opened(row)?.support.number_of(person_id) is not none)
     or db.open.all().values().any(row => opened(row)?.support.number_of(person_id) is not none)
 }
 

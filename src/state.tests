@@ -22,7 +22,12 @@ pub fn sample_state() -> State {
   set_side(edit sample, "wyn", none)
   sample.add_unsent("rent", letter_by("ann", "Rent"))
   pledges = Map.of_pairs<Text, Needed>([("ann", 2), ("bo", 2), ("cy", 4)])
-  sample.add_unsent("water", UnsentLetter { ..letter_by("ann", "Water"), is_fixed: true, pledges })
+  sample.add_unsent("water", UnsentLetter {
+    ..letter_by("ann", "Water"),
+    is_fixed: true,
+    support: Support { pledges },
+  })
+
   sample
 }
 
@@ -93,7 +98,7 @@ fn force_send(edit db: State, signer_ids: [Str]) {
   signatures = signed_by(signer_ids)
   wording = letter_by("ann", "Water").wording
   db.sent.put("water", SentLetter { wording, sent_at: Moment.epoch(), signatures })
-  var support = opened(db.unsent.get("water"))?.support() else Support {}
+  var support = opened(db.unsent.get("water"))?.support else Support {}
   support.pledges.retain((id, _) => not signatures.has(id))
   db.put_open("water", OpenLetter { closes_at: Moment.epoch() + open_for, support })
   db.unsent.remove("water")
@@ -213,7 +218,7 @@ test "nobody who has pledged or signed is deleted from the roll" {
   expect broken_by("sam", db => db.people.remove("cy")) == rule
   expect broken_by("sam", db => {
     db.people.remove("cy")
-    edit_water(edit db, it => _ = it.pledges.swap_remove("cy"))
+    edit_water(edit db, it => _ = it.support.pledges.swap_remove("cy"))
   }) == rule
 
   var sent = sent_state()
@@ -277,25 +282,36 @@ test "a letter's wording is fixed once anyone pledges" {
 
 test "nobody makes, changes or drops a neighbor's pledge" {
   rule = "nobody makes, changes or drops a neighbor's pledge"
-  expect broken_by("cy", db => edit_water(edit db, it => { it.pledges["cy"] = 1 })) == ""
-  expect broken_by("cy", db => edit_water(edit db, it => _ = it.pledges.swap_remove("cy"))) == ""
-  expect broken_by("ann", db => edit_water(edit db, it => { it.pledges[each("cy", "sam")] = 1 }))
+  expect broken_by("cy", db => edit_water(edit db, it => { it.support.pledges["cy"] = 1 })) == ""
+  expect broken_by("cy", db => edit_water(edit db, it => _ = it.support.pledges.swap_remove("cy")))
+    == ""
+  expect broken_by("ann", db => edit_water(edit db, it => {
+    it.support.pledges[each("cy", "sam")] = 1
+  })) == rule
+
+  expect broken_by("sam", db => edit_water(edit db, it => _ = it.support.pledges.swap_remove("cy")))
     == rule
-  expect broken_by("sam", db => edit_water(edit db, it => _ = it.pledges.swap_remove("cy"))) == rule
   expect broken_by("ann", db => db.unsent.remove("water")) == rule
 }
 
 test "a take-back is never forgotten, or made for a neighbor" {
   rule = "a take-back is never forgotten, or made for a neighbor"
   var before = sample_state()
-  edit_water(edit before, it => { it.take_backs["cy"] = 2 })
-  expect broken_in(before, "cy", db => edit_water(edit db, it => { it.take_backs["cy"] = 3 })) == ""
-  expect broken_in(before, "cy", db => edit_water(edit db, it => { it.take_backs["cy"] = 1 }))
+  edit_water(edit before, it => { it.support.take_backs["cy"] = 2 })
+  expect broken_in(before, "cy", db => edit_water(edit db, it => {
+    it.support.take_backs["cy"] = 3
+  })) == ""
+
+  expect broken_in(before, "cy", db => edit_water(edit db, it => {
+    it.support.take_backs["cy"] = 1
+  })) == rule
+
+  expect broken_in(before, "cy", db => edit_water(edit db, it => it.support.take_backs.clear()))
     == rule
-  expect broken_in(before, "cy", db => edit_water(edit db, it => it.take_backs.clear())) == rule
   neighbor = each("cy", "ann")
-  expect broken_in(before, "bo", db => edit_water(edit db, it => { it.take_backs[neighbor] = 3 }))
-    == rule
+  expect broken_in(before, "bo", db => edit_water(edit db, it => {
+    it.support.take_backs[neighbor] = 3
+  })) == rule
 }
 
 test "every pledge is a current resident's, who has a name" {
@@ -303,7 +319,7 @@ test "every pledge is a current resident's, who has a name" {
   expect broken_by("sam", db => mark_removed(edit db, "cy")) == rule
   expect broken_by("sam", db => {
     mark_removed(edit db, "cy")
-    edit_water(edit db, it => _ = it.pledges.swap_remove("cy"))
+    edit_water(edit db, it => _ = it.support.pledges.swap_remove("cy"))
   }) == ""
 
   expect broken_by("sam", db => rename(edit db, "cy", placeholder_name)) == rule
@@ -315,15 +331,16 @@ test "every pledge is a current resident's, who has a name" {
 
   // A start tests the saved rows as if they had all just been added.
   var saved = sample_state()
-  edit_water(edit saved, it => { it.pledges[each("gil", "wyn", "nobody")] = 1 })
+  edit_water(edit saved, it => { it.support.pledges[each("gil", "wyn", "nobody")] = 1 })
   expect not may_all_supporters_sign(saved) and may_all_supporters_sign(sample_state())
-  expect broken_in(saved, "bo", db => edit_water(edit db, it => { it.pledges["bo"] = 1 })) == rule
+  expect broken_in(saved, "bo", db => edit_water(edit db, it => { it.support.pledges["bo"] = 1 }))
+    == rule
 }
 
 test "neighbors' pledges and take-backs are kept from a letter's sending until it closes" {
   rule = "neighbors' pledges and take-backs are kept from a letter's sending until it closes"
   var unsent = sample_state()
-  edit_water(edit unsent, it => { it.take_backs["cy"] = 2 })
+  edit_water(edit unsent, it => { it.support.take_backs["cy"] = 2 })
   var sent = copy unsent
   force_send(edit sent, ["ann", "bo"])
   var spoiled = copy sent
@@ -408,7 +425,7 @@ test "one of the largest group sends a letter, word for word and with all their 
 
   // Once Cy would sign with three, two names are too few.
   var before = sample_state()
-  edit_water(edit before, it => { it.pledges["cy"] = 3 })
+  edit_water(edit before, it => { it.support.pledges["cy"] = 3 })
   expect broken_in(before, "bo", db => force_send(edit db, ["ann", "bo"])) == rule
 }
 
@@ -480,7 +497,7 @@ test "only new words or a new pledge are saved as activity, and with the time th
   (user_id, time) = (each("sam", "cy"), each(now, now + 1ms))
   broken = if user_id == "sam" and time == now { "" } else { rule }
   expect broken_by(user_id, db => edit_water(edit db, it => {
-    it.pledges[user_id] = 7
+    it.support.pledges[user_id] = 7
     it.stirred_at = time
   })) == broken
 
@@ -548,7 +565,7 @@ test "a letter that was sent with no open row is closed, and pledges to unsent o
   db.sent.put("old", SentLetter { wording, sent_at: Moment.epoch(), signatures })
   db.add_message("old", said_by(:a_signer))
   edit_water(edit db, it => {
-    it.pledges = Map.of_pairs<Text, Needed>([("bo", 1), ("cy", 3)])
+    it.support.pledges = Map.of_pairs<Text, Needed>([("bo", 1), ("cy", 3)])
   })
 
   (ann, bo, di) = (fake_user("ann"), fake_user("bo"), fake_user("di"))
@@ -588,7 +605,7 @@ test "an earlier release's letters go by the times that it saved" {
     ..letter_by("ann", "Roads"),
     posted_at: on_day[1],
     is_fixed: true,
-    pledges,
+    support: Support { pledges },
   })
 
   signatures = signed_by(["ann"])

@@ -14,7 +14,7 @@ export mutation post(user: User, edit db: State, now: Now, wording: Wording) -> 
   claim if succeeds {
     db.unsent_row(result) is some(posted)
       and posted.wording == wording
-      and posted.pledges.is_empty()
+      and posted.support.pledges.is_empty()
   }
 
   writer = access.resident(db, user)
@@ -61,7 +61,7 @@ export mutation reword(
 
 export mutation withdraw(user: User, edit db: State, id: Text) {
   letter = access.own_letter(db, access.resident(db, user), id)
-  if not letter.pledges.is_empty() {
+  if not letter.support.pledges.is_empty() {
     fail calls.invalid("This letter has pledges, so it can't be withdrawn.")
   }
 
