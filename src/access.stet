@@ -6,7 +6,7 @@ import server/members
 import server/private_rows
 import ../share/groups { Pledges }
 import ./gathering { Gathering }
-import ./letter { OpenLetter, SentLetter, Takedown, UnsentLetter }
+import ./letter { OpenLetter, SentLetter, Support, Takedown, UnsentLetter, Wording }
 import ./message { Author, Message }
 import ./notice { Notice }
 import ./roll { Person, Standing }
@@ -84,7 +84,7 @@ pub fn check_may_pledge(db: State, supporter: Resident, id: Str) {
 }
 
 // This is the only way into an unsent letter's row.
-fn find_unsent(db: State, _resident: Resident, id: Str) -> UnsentLetter? {
+pub fn find_unsent(db: State, _resident: Resident, id: Str) -> UnsentLetter? {
   claim identical(result, db.unsent_row(id))
 
   stored = try db.unsent.get(id)
@@ -129,23 +129,14 @@ pub fn own_letter(db: State, writer: Resident, id: Str) -> UnsentLetter {
 pub fn check_never_took_part(db: State, steward: Steward, person_id: Str) {
   claim if succeeds {
     every id: Text {
-      db.unsent_row(id)?.support.number_of(person_id) is none
-        and db.open_row(id)?.support.number_of(person_id) is none
-        and db.sent.row(id)?.signatures.has(person_id) != true
+      not db.has_pledge(id, person_id) and not db.has_signature(id, person_id)
     }
   }
 
   has_signed = db.sent.all().values().any(letter => letter.signatures.has(person_id))
-  is_waiting = db.open.all().keys().any(id => {
-    find_open(db, steward.resident, id)?.support.number_of(person_id) is not none
-  })
-
-  var took_part = has_signed or is_waiting
-  for id in db.unsent.all().keys() {
-    if unsent(db, steward.resident, id).support.pledges.has(person_id) { took_part = true }
-  }
-
-  if took_part { fail calls.invalid("They have already accepted.") }
+  has_pledged =
+    db.ids_with_support().any(id => support(db, steward.resident, id).pledges.has(person_id))
+  if has_signed or has_pledged { fail calls.invalid("They have already accepted.") }
 }
 
 pub fn check_may_send(sender: Resident, group: Pledges) {
@@ -240,6 +231,28 @@ pub fn gatherings(db: State, user: User, now: Moment) -> List<Gathering?> {
 
   if db.standing_of(user.id) != :resident { return [] }
   db.open.all().keys().map(id => gathering(db, user, id, now))
+}
+
+// ## Pledges, before sending and after
+
+// The words and the pledges of a letter that this resident could still sign.
+pub fn letter_to_pledge(db: State, resident: Resident, id: Str, now: Moment) -> (Wording, Support) {
+  if db.sent.has(id) {
+    (sent, open) = open_letter(db, resident, id, now)
+    return (sent.wording, open.support)
+  }
+
+  letter = unsent(db, resident, id)
+  (letter.wording, letter.support)
+}
+
+// The pledges to a letter that has an unsent row or an open one.
+pub fn support(db: State, resident: Resident, id: Str) -> Support {
+  match (db.sent.has(id), find_unsent(db, resident, id), find_open(db, resident, id)) {
+    (false, some(letter), none) => letter.support
+    (true, none, some(letter)) => letter.support
+    else => panic("sending a letter swaps its unsent row for an open one")
+  }
 }
 
 // ## Threads

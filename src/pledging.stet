@@ -3,7 +3,7 @@ import calls { Seen }
 import server/backend { Now, User }
 import ../share/groups { Needed }
 import ./access
-import ./letter { OpenLetter, Support, UnsentLetter, Wording }
+import ./letter { Support, Wording }
 import ./state { State }
 
 // What a supporter had in front of them. It has their own part, so that a pledge from an old screen
@@ -46,19 +46,21 @@ export mutation pledge(user: User, edit db: State, now: Now, seen: Seen<Terms>, 
 
   (supporter, id) = (access.resident(db, user), seen.value.id)
   access.check_may_pledge(db, supporter, id)
-  edit_support(edit db, supporter, id, now, (wording, edit support) => {
-    seen.check_unchanged(
-      Terms {
-        id,
-        wording,
-        my_number: support.number_of(supporter.id),
-        my_take_backs: support.take_backs_by(supporter.id),
-      },
-      message: "The letter or your pledge has just changed. Read it again, and then pledge.",
-    )
+  var (wording, support) = access.letter_to_pledge(db, supporter, id, now)
+  my_number = support.number_of(supporter.id)
+  seen.check_unchanged(
+    Terms { id, wording, my_number, my_take_backs: support.take_backs_by(supporter.id) },
+    message: "The letter or your pledge has just changed. Read it again, and then pledge.",
+  )
 
-    support.pledges[supporter.id] = needed
-  })
+  support.pledges[supporter.id] = needed
+  put_support(
+    edit db,
+    supporter,
+    id,
+    support,
+    pledged_at: if my_number is none { now } else { none },
+  )
 }
 
 // This is always the cautious thing to do, so it doesn't matter how old their screen is.
@@ -78,34 +80,53 @@ export mutation take_back(user: User, edit db: State, now: Now, id: Text) {
   claim succeeds == old (db.standing_of(user.id) == :resident and db.awaits(user.id, id, now))
 
   supporter = access.resident(db, user)
-  edit_support(edit db, supporter, id, now, (_, edit support) => {
-    support.pledges.swap_remove(supporter.id)
-    support.take_backs[supporter.id] = support.take_backs_by(supporter.id) + 1
-  })
+  var (_, support) = access.letter_to_pledge(db, supporter, id, now)
+  support.pledges.swap_remove(supporter.id)
+  support.take_backs[supporter.id] = support.take_backs_by(supporter.id) + 1
+  put_support(edit db, supporter, id, support)
 }
 
-fn edit_support(
-  edit db: State,
-  supporter: access.Resident,
-  id: Str,
-  now: Moment,
-  change: fn(Wording, edit Support) fails calls.CallError,
-) {
-  if db.sent.has(id) {
-    var (sent, open) = access.open_letter(db, supporter, id, now)
-    had_pledge = open.support.pledges.has(supporter.id)
-    change(sent.wording, edit open.support)
-    if open.support.pledges.has(supporter.id) and not had_pledge { open.last_pledged_at = now }
-    db.put_open(id, open)
-  } else {
-    var letter = access.unsent(db, supporter, id), support = letter.support
-    had_pledge = support.pledges.has(supporter.id)
-    change(letter.wording, edit support)
-    if support.pledges.has(supporter.id) and not had_pledge { letter.stirred_at = now }
-    is_fixed = letter.is_fixed or not support.pledges.is_empty()
-    db.put_unsent(id, UnsentLetter { ..letter, is_fixed, support })
+// Someone who has left can't be counted on to stand with the others.
+pub fn erase_pledges_by(edit db: State, steward: access.Steward, leaver_id: Str) {
+  claim identical(db.people, old db.people)
+  claim every id: Text { differs_only_by(leaver_id, id, old db, db) }
+  claim every id: Text { not db.has_pledge(id, leaver_id) }
+
+  ids = db.ids_with_support()
+  for done, id in ids {
+    invariant every i in 0..done { not db.has_pledge(ids[i], leaver_id) }
+    invariant every other: Text { differs_only_by(leaver_id, other, old db, db) }
+
+    var support = access.support(db, steward.resident, id)
+    if support.pledges.swap_remove(leaver_id) is not none {
+      put_support(edit db, steward.resident, id, support)
+    }
   }
 }
+
+// Saves a letter's pledges in whichever row holds them. `pledged_at` is only for a new pledge.
+fn put_support(
+  edit db: State,
+  resident: access.Resident,
+  id: Str,
+  take support: Support,
+  pledged_at: Moment? = none,
+) {
+  if db.sent.has(id) {
+    var letter = access.find_open(db, resident, id) else panic("its pledges have just been read")
+    letter.support = support
+    if pledged_at is some(time) { letter.last_pledged_at = time }
+    db.put_open(id, letter)
+  } else {
+    var letter = access.find_unsent(db, resident, id) else panic("its pledges have just been read")
+    if not support.pledges.is_empty() { letter.is_fixed = true }
+    letter.support = support
+    if pledged_at is some(time) { letter.stirred_at = time }
+    db.put_unsent(id, letter)
+  }
+}
+
+// ## What the claims mean
 
 // No other letter's pledges change, and no name is added by itself.
 spec fn touches_only(id: Str, before: State, after: State) -> Bool {
@@ -125,77 +146,21 @@ spec fn spares_neighbors(user_id: Str, was: Support?, now: Support?) -> Bool {
   }
 }
 
-// Someone who has left can't be counted on to stand with the others.
-pub fn erase_pledges_by(edit db: State, steward: access.Steward, leaver_id: Str) {
-  erase_from_unsent(edit db, steward, leaver_id)
-  erase_from_open(edit db, steward, leaver_id)
-}
-
-fn erase_from_unsent(edit db: State, steward: access.Steward, leaver_id: Str) {
-  claim identical(db.people, old db.people)
-  claim every id: Text {
-    differs_only_by(leaver_id, old db.unsent_row(id), db.unsent_row(id))
-  }
-
-  claim if succeeds {
-    every id: Text { db.unsent_row(id)?.support.number_of(leaver_id) is none }
-  }
-
-  ids = db.unsent.all().keys()
-  for done, id in ids {
-    invariant every i in 0..done { db.unsent_row(ids[i])?.support.number_of(leaver_id) is none }
-    invariant every other: Text {
-      differs_only_by(leaver_id, old db.unsent_row(other), db.unsent_row(other))
-    }
-
-    var letter = access.unsent(db, steward.resident, id)
-    if letter.support.pledges.swap_remove(leaver_id) is not none { db.put_unsent(id, letter) }
-  }
-}
-
-fn erase_from_open(edit db: State, steward: access.Steward, leaver_id: Str) {
-  claim identical(db.people, old db.people)
-  claim every id: Text {
-    open_differs_only_by(leaver_id, old db.open_row(id), db.open_row(id))
-  }
-
-  claim every id: Text { db.open_row(id)?.support.number_of(leaver_id) is none }
-
-  ids = db.open.all().keys()
-  for done, id in ids {
-    invariant every i in 0..done { db.open_row(ids[i])?.support.number_of(leaver_id) is none }
-    invariant every other: Text {
-      open_differs_only_by(leaver_id, old db.open_row(other), db.open_row(other))
-    }
-
-    var letter = access.find_open(db, steward.resident, id) else panic("it has just been listed")
-    if letter.support.pledges.swap_remove(leaver_id) is not none { db.put_open(id, letter) }
-  }
-}
-
 // The letter is as it was, except that it may have lost the leaver's pledge.
-spec fn differs_only_by(leaver_id: Str, was: UnsentLetter?, now: UnsentLetter?) -> Bool {
-  earlier = was else return now is none
-  later = now else return false
-  (later.wording, later.writer_id, later.is_fixed, later.posted_at, later.stirred_at)
-      == (
-        earlier.wording,
-        earlier.writer_id,
-        earlier.is_fixed,
-        earlier.posted_at,
-        earlier.stirred_at,
-      )
-    and loses_at_most(leaver_id, earlier.support, later.support)
+spec fn differs_only_by(leaver_id: Str, id: Str, before: State, after: State) -> Bool {
+  (was, now) = (before.unsent_row(id), after.unsent_row(id))
+  (was_open, now_open) = (before.open_row(id), after.open_row(id))
+  (now?.wording, now?.writer_id, now?.is_fixed) == (was?.wording, was?.writer_id, was?.is_fixed)
+    and (now?.posted_at, now?.stirred_at) == (was?.posted_at, was?.stirred_at)
+    and now_open?.closes_at == was_open?.closes_at
+    and now_open?.last_pledged_at == was_open?.last_pledged_at
+    and loses_at_most(leaver_id, was?.support, now?.support)
+    and loses_at_most(leaver_id, was_open?.support, now_open?.support)
 }
 
-spec fn open_differs_only_by(leaver_id: Str, was: OpenLetter?, now: OpenLetter?) -> Bool {
+spec fn loses_at_most(leaver_id: Str, was: Support?, now: Support?) -> Bool {
   earlier = was else return now is none
   later = now else return false
-  (later.closes_at, later.last_pledged_at) == (earlier.closes_at, earlier.last_pledged_at)
-    and loses_at_most(leaver_id, earlier.support, later.support)
-}
-
-spec fn loses_at_most(leaver_id: Str, earlier: Support, later: Support) -> Bool {
   identical(later.take_backs, earlier.take_backs) and every id: Text {
     later.pledges.get(id) == earlier.pledges.get(id)
       or (id == leaver_id and not later.pledges.has(id))

@@ -89,6 +89,11 @@ pub spec fn State.is_open(self, id: Str, now: Moment) -> Bool {
   @sent.has(id) and @open_row(id) is some(letter) and now < letter.closes_at
 }
 
+pub spec fn State.has_pledge(self, id: Str, person_id: Str) -> Bool {
+  @unsent_row(id)?.support.number_of(person_id) is not none
+    or @open_row(id)?.support.number_of(person_id) is not none
+}
+
 pub spec fn State.has_signature(self, id: Str, person_id: Str) -> Bool {
   @sent.row(id)?.signatures.has(person_id) == true
 }
@@ -129,6 +134,9 @@ spec fn State.has_erased_numbers(self) -> Bool {
 }
 
 pub proof fn new_state_is_valid() { claim State {}.is_valid() }
+
+// Every letter that has a row for its pledges.
+pub fn State.ids_with_support(self) -> List<Text> { @unsent.all().keys() + @open.all().keys() }
 
 pub fn State.add_unsent(edit self, id: Str, take letter: UnsentLetter) {
   @unsent.insert(id, Private(all_residents, letter))
