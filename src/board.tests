@@ -3,8 +3,8 @@ import server/scenarios { anonymous, becomes_true, checkpoint, wait }
 import ../share/groups { Needed }
 import ./helpers/accounts { id_of, invited, joined, named_steward, signed_in }
 import ./helpers/letters {
-  adding, gathering_for, make_pledge, Matter, pledging_by, post_letter, send_letter, sent_matter,
-  supporters,
+  adding, counts, gathering_for, make_pledge, Matter, pledging_by, post_letter, send_letter,
+  sent_matter, supporters,
 }
 import ./helpers/mailboxes { mailed_code }
 import ./main { play }
@@ -19,12 +19,25 @@ test "every resident sees an open letter's counts and their own pledge, and nobo
     Matter { id, ann, cy, gil, .. } = sent_matter()
     for (reader, number) in [(ann, 0), (signed_in("admin"), 0), (cy, 9)] {
       shown = gathering_for(reader, id) else panic("it's open")
-      expect (shown.pledged, shown.ready, shown.may_add) == (1, 0, false)
-      expect shown.my_number == Needed.of(number)
+      expect counts(reader, id) == (1, 0) and not shown.may_add
+      expect shown.progress.value.my_number == Needed.of(number)
     }
 
     expect gathering_for(gil, id) is none
     expect joined("wyn").send(Server.board.gatherings()).is_empty()
+  })
+}
+
+test "a reply has the counts and the reader's own part where a tab from an older build looks"
+    with scenarios {
+  play(() => {
+    cy = sent_matter().cy
+    make_pledge(cy, post_letter(cy), 1)
+    expect cy.post_call(Server.board.all()).body.contains(
+      `"is_fixed":true,"pledged":1,"ready":1,"my_number":1,"my_take_backs":0,"may_send":true}`
+    )
+    expect cy.post_call(Server.board.gatherings()).body
+      .ends_with(`Z","pledged":1,"ready":0,"my_number":9,"my_take_backs":0,"may_add":false}]`)
   })
 }
 

@@ -4,7 +4,7 @@ import ./board
 import ./helpers/accounts { id_of, invited, signed_in }
 import ./helpers/letters {
   add_names_to, adding, addition_for, counts, gathering_for, make_pledge, names_on, pledging_by,
-  post_letter, send_letter, supporters,
+  post_letter, progress_for, send_letter, supporters,
 }
 import ./helpers/scenes { tables_that_mention, wait_until }
 import ./main { play }
@@ -60,7 +60,7 @@ test "nothing is shown from the moment of closing, even if it can't be erased ye
     expect closes_at == bo.send(Server.board.all()).sent[0].sent_at + 720h
     set_disk_fault(:full)
     wait_until(closes_at - 1s)
-    expect gathering_for(bo, id)?.my_number == 9
+    expect progress_for(bo, id).my_number == 9
     wait(1s)
     expect gathering_for(bo, id) is none and stored_rows("open").size == 1
   })

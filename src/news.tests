@@ -4,7 +4,7 @@ import ./helpers/accounts {
   Cast, correct, full_cast, id_of, invited, invited_at, joined, named_steward, signed_in,
 }
 import ./helpers/letters {
-  make_pledge, Matter, notice_for, post_letter, send_letter, sent_alone, sent_matter, supporters,
+  make_pledge, Matter, post_letter, progress_for, send_letter, sent_alone, sent_matter, supporters,
 }
 import ./helpers/mailboxes { last_mail, mailed }
 import ./main { play }
@@ -101,7 +101,7 @@ test "a resident is told of a correction, but the steward and the owner aren't" 
     make_pledge(ann, id, 5)
     corrected = checkpoint()
     correct(sam, ann_id, ("Ann", "1"), ("Ann Lee", "4"))
-    expect mailed(corrected) == ["ann"] and notice_for(ann, id).my_number == 5
+    expect mailed(corrected) == ["ann"] and progress_for(ann, id).my_number == 5
     expect last_mail("ann", corrected).lines()[..4] == [
       "Sam changed your name or lot on the board, as steward.",
       "",

@@ -7,7 +7,7 @@ import ./helpers/accounts {
   Cast, correct, full_cast, id_of, invited, invited_at, joined, joined_at, named_steward,
   remove_and_let_back_in, signed_in,
 }
-import ./helpers/letters { make_pledge, notice_for, post_letter }
+import ./helpers/letters { make_pledge, post_letter, progress_for }
 import ./helpers/mailboxes { mailed_code }
 import ./main { play }
 import ./reset
@@ -347,7 +347,7 @@ test "a late cancellation is refused in the same words, whether or not they've p
     refusal = steward.post_call(cancellation)
     make_pledge(ann, letter_id, 5)
     expect steward.post_call(cancellation).body == refusal.body
-    expect notice_for(ann, letter_id).my_number == 5
+    expect progress_for(ann, letter_id).my_number == 5
   })
 }
 
@@ -729,7 +729,7 @@ test "whatever a steward does, the roll, the counts and the mail agree with a pl
           == entries.get(who).map(it => (plain_standing(it), it.is_invited, it.is_steward))
       }
 
-      expect notice_for(sam, letter_id).pledged == entries.count((_, it) => it.has_pledged)
+      expect progress_for(sam, letter_id).pledged == entries.count((_, it) => it.has_pledged)
       accounts = entries.values().filter(it => not it.is_invited and not it.is_removed)
       expect sam.send(Server.board.park()) == Park {
         resident_count: 1 + accounts.count(it => it.side == some(:resident)),

@@ -6,8 +6,9 @@ import ./helpers/accounts {
   remove_and_let_back_in, sign_in_by_form, signed_in,
 }
 import ./helpers/letters {
-  add_names_to, counts, gathering_for, make_pledge, Matter, names_on, notice_for, pledging_by,
-  post_letter, send_letter, sent_alone, sent_matter, supporters, taking_down, terms_for, wording_of,
+  add_names_to, counts, make_pledge, Matter, names_on, notice_for, pledging_by, post_letter,
+  progress_for, send_letter, sent_alone, sent_matter, supporters, taking_down, terms_for,
+  wording_of,
 }
 import ./helpers/scenes { buttons_on, tables_that_mention }
 import ./main { play }
@@ -29,7 +30,7 @@ test "the counts follow each pledge as it's made, changed and taken back" with s
     expect counts(sam, id) == (4, 1)
     bo.send(Server.pledging.take_back(id))
     expect counts(sam, id) == (3, 0)
-    expect notice_for(ann, id).my_number == 5 and notice_for(bo, id).my_number is none
+    expect progress_for(ann, id).my_number == 5 and progress_for(bo, id).my_number is none
   })
 }
 
@@ -66,7 +67,7 @@ test "a pledge that arrives late doesn't undo a more careful one" with scenarios
     late = pledging_by(ann, id, 2)
     make_pledge(ann, id, 10)
     expect ann.send(late) fails e and e.code == "changed_elsewhere"
-    expect notice_for(ann, id).my_number == 10
+    expect progress_for(ann, id).my_number == 10
   })
 }
 
@@ -103,7 +104,7 @@ test "a neighbor's take-back doesn't stop a pledge from a screen that was open" 
     make_pledge(bo, id, 2)
     bo.send(Server.pledging.take_back(id))
     ann.send(from_open_screen)
-    expect notice_for(ann, id).my_number == 3
+    expect progress_for(ann, id).my_number == 3
   })
 }
 
@@ -181,7 +182,7 @@ test "a pledge to an open letter is made, changed and taken back, and adds no na
     make_pledge(sam, id, 3)
     expect counts(ann, id) == (2, 2) and names_on(ann, id) == ["Ann"]
     bo.send(Server.pledging.take_back(id))
-    expect counts(ann, id) == (1, 0) and gathering_for(bo, id)?.my_number is none
+    expect counts(ann, id) == (1, 0) and progress_for(bo, id).my_number is none
   })
 }
 
@@ -522,7 +523,7 @@ test "a number that's being chosen outlasts a neighbor's sending, and so does th
     wait(15s)
     expect tab.is_visible("Signed by 1 resident") and tab.is_visible(warning)
     tab.click("Pledge privately")
-    expect gathering_for(cy, id)?.my_number == 30 and tab.is_visible(warning)
+    expect progress_for(cy, id).my_number == 30 and tab.is_visible(warning)
   })
 }
 
@@ -559,7 +560,7 @@ test "a second tap where “Take it back” was makes no pledge, on any phone an
         wait(pause)
       }
 
-      expect notice_for(ann, id).my_number is none
+      expect progress_for(ann, id).my_number is none
       for neighbor in neighbors[..9] { make_pledge(neighbor, id, 10) }
       expect counts(ann, id) == (9, 0)
       expect send_letter(neighbors[0], id) fails e and e.kind is :forbidden

@@ -9,7 +9,8 @@ import ./helpers/accounts {
 }
 import ./helpers/letters {
   add_names_to, adding, addition_for, counts, gathering_for, make_pledge, names_on, notice_for,
-  pledging_by, post_letter, send_letter, sending_by, sent_alone, supporters, terms_for, wording_of,
+  pledging_by, post_letter, progress_for, send_letter, sending_by, sent_alone, supporters,
+  terms_for, wording_of,
 }
 import ./helpers/mailboxes { last_mail, mailed }
 import ./main { play }
@@ -119,10 +120,10 @@ test "if one is removed as they pledge and another sends, no pledge of theirs is
       if sent == 200 {
         expect names_on(ann, water) == ["Ann", "Bo"]
       } else {
-        expect notice_for(ann, water).pledged == 1
+        expect notice_for(ann, water).progress.value.pledged == 1
       }
 
-      expect notice_for(ann, rent).pledged == 1
+      expect progress_for(ann, rent).pledged == 1
       send_letter(ann, rent)
       expect names_on(ann, rent) == ["Ann"]
     })
@@ -165,7 +166,7 @@ test "those who waited are added together, and only they and the owner are maile
 
     ann.send(adding(asked))
     expect names_on(gil, id) == ["Ann", "Bo", "Cy", "Di", "Ed"]
-    expect counts(ann, id) == (1, 0) and gathering_for(flo, id)?.my_number == 9
+    expect counts(ann, id) == (1, 0) and progress_for(flo, id).my_number == 9
     expect mailed(since) == ["ann", "cy", "ed", "gil"]
     expect last_mail("gil", since).lines() == [
       "Names have been added to a letter from residents. Sign in to read it:",
@@ -307,7 +308,7 @@ test "after any steps, just the model's group can send, and is named" (
     }
 
     (group, notice) = (plain_group(numbers), notice_for(clients[sender], id))
-    expect (notice.pledged, notice.ready) == (numbers.count(number => number > 0), group.size)
+    expect counts(clients[sender], id) == (numbers.count(number => number > 0), group.size)
     expect notice.may_send == group.has(sender)
     if group.has(sender) {
       send_letter(clients[sender], id)
@@ -386,8 +387,10 @@ test "after any steps on a sent letter, its names, counts and mail are the model
         shown = gathering_for(client, id)
         expect (shown is none) == (days >= 30)
         if shown is some(it) {
-          expect (it.pledged, it.ready) == (numbers.count(number => number > 0), ready.size)
-          expect (it.my_number else 0) == numbers[who] and it.may_add == ready.has(who)
+          progress = it.progress.value
+          expect (progress.pledged, progress.ready)
+            == (numbers.count(number => number > 0), ready.size)
+          expect (progress.my_number else 0) == numbers[who] and it.may_add == ready.has(who)
         }
       }
     }
@@ -473,7 +476,8 @@ test "someone who was left off starts a new letter from the same words" with sce
     tab.click("Start a new letter from these words")
     tab.click("Show it to my neighbors")
     again = copy ann.send(Server.board.all()).unsent[0]
-    expect again.wording == wording_of("Potholes") and again.pledged == 0 and not again.is_fixed
+    expect again.wording == wording_of("Potholes") and not again.is_fixed
+    expect again.progress.value.pledged == 0
   })
 }
 

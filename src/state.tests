@@ -577,9 +577,13 @@ test "a letter that was sent with no open row is closed, and pledges to unsent o
 
   var tx = saved_state.fake_tx("bo", now)
   sending.send(bo, edit db, edit tx, Seen.of(Readiness { id: "water", signers: 1, left_out: 1 }))
-  expect board.gatherings(di, db, now).map(it => (it.pledged, it.ready)) == [(1, 0)]
+  expect board.gatherings(di, db, now)
+      .map(it => (it.progress.value.pledged, it.progress.value.ready))
+    == [(1, 0)]
   pledging.pledge(di, edit db, now, Seen.of(Terms { ..terms, id: "water" }), 3)
-  expect board.gatherings(di, db, now).map(it => (it.pledged, it.ready)) == [(2, 2)]
+  expect board.gatherings(di, db, now)
+      .map(it => (it.progress.value.pledged, it.progress.value.ready))
+    == [(2, 2)]
 }
 
 test "two residents who matched under an earlier release keep their accounts and signatures" {

@@ -69,7 +69,7 @@ view Unsent(notice: Notice) {
   // A browser's history keeps the title, and the owner may use this computer next.
   <title>"A letter"</title>
   <Paper wording={notice.wording} dateline="Posted {day_of(notice.posted_at)}">
-    <Tally pledged={notice.pledged} ready={notice.ready}/>
+    <Tally progress={notice.progress.value}/>
     <small class="muted">
       "No name appears here until the letter is sent. "
       if notice.is_fixed {
@@ -103,7 +103,7 @@ view WriterTools(notice: Notice) {
       if not notice.is_fixed {
         <a class="button small" href="/letters/{notice.id}/edit">"Reword"</a>
       }
-      if notice.pledged == 0 {
+      if notice.progress.value.pledged == 0 {
         <button class="small" on.click={withdraw()}>"Withdraw"</button>
       }
     </div>

@@ -11,7 +11,7 @@ pub view OpenPanel(gathering: Gathering) {
   <div class="card stack gathering">
     <h2>"Open for more names"</h2>
     <p>"Until {locale.date_time(gathering.closes_at)}. The owner isn't shown these counts."</p>
-    <Tally pledged={gathering.pledged} ready={gathering.ready} is_sent={true}/>
+    <Tally progress={gathering.progress.value} is_sent={true}/>
   </div>
 }
 
@@ -23,9 +23,9 @@ pub view AddPanel(gathering: Gathering, named: Int) {
 
     asked = Addition {
       id: gathering.id,
-      added: gathering.ready,
-      total: named + gathering.ready,
-      waiting: gathering.pledged - gathering.ready,
+      added: gathering.progress.value.ready,
+      total: named + gathering.progress.value.ready,
+      waiting: gathering.progress.value.pledged - gathering.progress.value.ready,
     }
 
     if await dialog.confirm(
@@ -42,15 +42,15 @@ pub view AddPanel(gathering: Gathering, named: Int) {
   <div class="card stack ready">
     <h2>"Ready to add"</h2>
     <p>
-      if gathering.ready == 1 {
+      if gathering.progress.value.ready == 1 {
         "You can add your name now. It would be the only new one."
       } else {
-        "You and {(gathering.ready - 1).with_noun("neighbor", "neighbors")} can sign together. Nobody is told who added the names."
+        "You and {(gathering.progress.value.ready - 1).with_noun("neighbor", "neighbors")} can sign together. Nobody is told who added the names."
       }
     </p>
     <button class="primary" on.click={confirm_and_add()}>
       <Icon name={icons.signature}/>
-      if gathering.ready == 1 { "Add my name" } else { "Add our names" }
+      if gathering.progress.value.ready == 1 { "Add my name" } else { "Add our names" }
     </button>
   </div>
 }

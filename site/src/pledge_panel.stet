@@ -21,19 +21,20 @@ pub fn choice_on(letter: Letter) -> Choice? {
       terms: Terms {
         id: notice.id,
         wording: notice.wording,
-        my_number: notice.my_number,
-        my_take_backs: notice.my_take_backs,
+        my_number: notice.progress.value.my_number,
+        my_take_backs: notice.progress.value.my_take_backs,
       },
       is_met: notice.may_send,
       named: 0,
     }
-    :sent(signed, some(gathering)) if signed.has_my_name and gathering.my_number is none => none
+    :sent(signed, some(gathering))
+      if signed.has_my_name and gathering.progress.value.my_number is none => none
     :sent(signed, some(gathering)) if not signed.is_signed_by_me => Choice {
       terms: Terms {
         id: signed.id,
         wording: signed.wording,
-        my_number: gathering.my_number,
-        my_take_backs: gathering.my_take_backs,
+        my_number: gathering.progress.value.my_number,
+        my_take_backs: gathering.progress.value.my_take_backs,
       },
       is_met: gathering.may_add,
       named: signed.signatures.size,

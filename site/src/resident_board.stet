@@ -57,10 +57,10 @@ view NoticeCard(notice: Notice) {
     <footer>
       if notice.may_send {
         <span class="badge success">"You can send this"</span>
-      } else if notice.my_number is some(needed) {
+      } else if notice.progress.value.my_number is some(needed) {
         <span class="badge">{promise_text(needed)}</span>
       }
-      <Tally pledged={notice.pledged} ready={notice.ready}/>
+      <Tally progress={notice.progress.value}/>
     </footer>
   </li>
 }

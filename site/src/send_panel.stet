@@ -12,8 +12,8 @@ pub view SendPanel(notice: Notice, has_owner: Bool) {
 
     asked = Readiness {
       id: notice.id,
-      signers: notice.ready,
-      left_out: notice.pledged - notice.ready,
+      signers: notice.progress.value.ready,
+      left_out: notice.progress.value.pledged - notice.progress.value.ready,
     }
 
     if await dialog.confirm(
@@ -30,10 +30,10 @@ pub view SendPanel(notice: Notice, has_owner: Bool) {
   <div class="card stack ready">
     <h2>"Ready to send"</h2>
     <p>
-      if notice.ready == 1 {
+      if notice.progress.value.ready == 1 {
         "You can send this now, with only your name."
       } else {
-        "You and {(notice.ready - 1).with_noun("neighbor", "neighbors")} can sign together. Nobody is told who pressed Send."
+        "You and {(notice.progress.value.ready - 1).with_noun("neighbor", "neighbors")} can sign together. Nobody is told who pressed Send."
       }
     </p>
     if not has_owner {

@@ -36,19 +36,21 @@ view SentRow(signed: SignedLetter, gathering: Gathering?, is_owner: Bool) {
         </small>
       </div>
       <Dates active_at={last_activity(signed, gathering)} event="Sent" since={signed.sent_at}/>
-      if gathering is some(open) { <Progress gathering={open}/> }
+      if gathering is some(open) { <OpenFacts gathering={open}/> }
     </div>
     if signed.status is some(status) { <StatusBadge status={status} is_owner={is_owner}/> }
   </li>
 }
 
-view Progress(gathering: Gathering) {
+view OpenFacts(gathering: Gathering) {
   <div class="gathering">
     <div class="row">
       <small>"Open until {locale.date_time(gathering.closes_at)}"</small>
-      if gathering.my_number is some(needed) { <span class="badge">{promise_text(needed)}</span> }
+      if gathering.progress.value.my_number is some(needed) {
+        <span class="badge">{promise_text(needed)}</span>
+      }
       if gathering.may_add { <span class="badge success">"You can add names"</span> }
     </div>
-    <Tally pledged={gathering.pledged} ready={gathering.ready} is_sent={true}/>
+    <Tally progress={gathering.progress.value} is_sent={true}/>
   </div>
 }

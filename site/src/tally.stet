@@ -1,9 +1,12 @@
 // How a letter is doing, as a street of houses and in words. Each house is a pledge, and a lit one
 // is a pledge whose number is met.
+import ../../src/progress { Progress }
 
 const max_houses = 60
 
-pub view Tally(pledged: Int, ready: Int, is_sent: Bool = false) {
+pub view Tally(progress: Progress, is_sent: Bool = false) {
+  (pledged, ready) = (progress.pledged, progress.ready)
+
   <div class="tally">
     if pledged > 0 {
       <div class="street" aria-hidden="true">

@@ -6,6 +6,7 @@ import ../gathering { Gathering }
 import ../letter { Wording }
 import ../notice { Notice }
 import ../pledging { Terms }
+import ../progress { Progress }
 import ../sending { Addition, Readiness }
 import ../takedowns { Objection }
 import ../threads { Position }
@@ -45,15 +46,18 @@ pub fn gathering_for(reader: TestClient, id: Str) -> Gathering? {
   gathering
 }
 
+// What they're shown of the pledges to an unsent or open letter.
+pub fn progress_for(resident: TestClient, id: Str) -> Progress {
+  match resident.send(Server.board.letter(id)) {
+    :unsent(notice) => notice.progress.value
+    :sent(_, _) => (gathering_for(resident, id) else panic("it has closed")).progress.value
+  }
+}
+
 // How many have pledged and aren't yet named, and how many could sign now.
 pub fn counts(resident: TestClient, id: Str) -> (Int, Int) {
-  if resident.send(Server.board.letter(id)) is :sent(_, _) {
-    gathering = gathering_for(resident, id) else panic("it has closed")
-    return (gathering.pledged, gathering.ready)
-  }
-
-  notice = notice_for(resident, id)
-  (notice.pledged, notice.ready)
+  progress = progress_for(resident, id)
+  (progress.pledged, progress.ready)
 }
 
 // The names on a letter, or none if it hasn't been sent.
@@ -65,19 +69,16 @@ pub fn names_on(reader: TestClient, id: Str) -> List<Text>? {
 // ## Pledging
 
 pub fn terms_for(supporter: TestClient, id: Str) -> Terms {
-  match supporter.send(Server.board.letter(id)) {
-    :unsent(it) => Terms {
-      id,
-      wording: it.wording,
-      my_number: it.my_number,
-      my_take_backs: it.my_take_backs,
-    }
-    :sent(signed, it) => Terms {
-      id,
-      wording: signed.wording,
-      my_number: it?.my_number,
-      my_take_backs: it?.my_take_backs else 0,
-    }
+  (wording, progress) = match supporter.send(Server.board.letter(id)) {
+    :unsent(notice) => (notice.wording, some(notice.progress.value))
+    :sent(signed, gathering) => (signed.wording, gathering?.progress.value)
+  }
+
+  Terms {
+    id,
+    wording,
+    my_number: progress?.my_number,
+    my_take_backs: progress?.my_take_backs else 0,
   }
 }
 
@@ -106,8 +107,8 @@ pub fn supporters(id: Str, numbers: [Int]) -> List<TestClient> {
 
 // The call that their page would make, if it were up to date.
 pub fn sending_by(sender: TestClient, id: Str) -> ExportCall<()> {
-  notice = notice_for(sender, id)
-  readiness = Readiness { id, signers: notice.ready, left_out: notice.pledged - notice.ready }
+  shown = notice_for(sender, id).progress.value
+  readiness = Readiness { id, signers: shown.ready, left_out: shown.pledged - shown.ready }
   Server.sending.send(Seen.of(readiness))
 }
 
@@ -124,8 +125,8 @@ pub fn sent_alone(sender: TestClient, title: Str = "Potholes") -> Text {
 // What their page would ask them to confirm before adding names, if it were up to date.
 pub fn addition_for(adder: TestClient, id: Str) -> Addition {
   :sent(signed, some(gathering)) = adder.send(Server.board.letter(id)) else panic("it isn't open")
-  added = gathering.ready
-  Addition { id, added, total: signed.signatures.size + added, waiting: gathering.pledged - added }
+  (pledged, added) = (gathering.progress.value.pledged, gathering.progress.value.ready)
+  Addition { id, added, total: signed.signatures.size + added, waiting: pledged - added }
 }
 
 pub fn adding(addition: Addition) -> ExportCall<()> { Server.sending.add_names(Seen.of(addition)) }
