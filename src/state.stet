@@ -292,38 +292,21 @@ pub State is saved_state.Stored {
 
     kept_pledges = tx.keeps_rule(
       "nobody makes, changes or drops a neighbor's pledge",
-      unsent.all_changes(before.unsent, (id, was, now) => {
-        rules.is_leaving_board(before, after, id)
-          or rules.respects_pledges(
-            opened(was)?.support,
-            opened(now)?.support,
-            id,
-            tx.user_id,
-            after,
-          )
+      all_support_changes(before, after, (id, was, now) => {
+        rules.respects_pledges(was, now, id, tx.user_id, after)
       }),
     )
     proved require kept_pledges
 
     kept_take_backs = tx.keeps_rule(
       "a take-back is never forgotten, or made for a neighbor",
-      unsent.all_changes(before.unsent, (_, was, now) => {
-        rules.keeps_take_backs(opened(was)?.support, opened(now)?.support, tx.user_id)
-      }),
+      all_support_changes(
+        before,
+        after,
+        (_, was, now) => rules.keeps_take_backs(was, now, tx.user_id),
+      ),
     )
     proved require kept_take_backs
-
-    // A row that's new here carries on from the unsent letter's.
-    kept_support = tx.keeps_rule(
-      "neighbors' pledges and take-backs are kept from a letter's sending until it closes",
-      open.all_changes(before.open, (id, was, now) => {
-        earlier = if was is none { support_in(before, id) } else { opened(was)?.support }
-        now is none
-          or (rules.respects_pledges(earlier, opened(now)?.support, id, tx.user_id, after)
-            and rules.keeps_take_backs(earlier, opened(now)?.support, tx.user_id))
-      }),
-    )
-    proved require kept_support
 
     kept_to_one_name = tx.keeps_rule(
       "nobody pledges to a letter that has their name and lot",
@@ -471,6 +454,24 @@ pub State is saved_state.Stored {
     checks.guard_rule("a signer's number is erased", only_unnamed)
     proved require if before.is_valid() and checks.have_passed() { after.has_erased_numbers() }
   }
+}
+
+// Puts a rule to each letter whose pledges may have changed, from its posting until it closes. As
+// it's sent, its open row carries on from its unsent one. This leaves out a row that goes as its
+// letter is sent, is taken down or closes, since each of those has rules of its own.
+inline fn all_support_changes(
+  before: State,
+  after: State,
+  rule: fn(Str, Support?, Support?) -> Bool,
+) -> Bool {
+  after.unsent.all_changes(before.unsent, (id, was, now) => {
+    (now is none and rules.is_leaving_board(before, after, id))
+      or rule(id, opened(was)?.support, opened(now)?.support)
+  })
+    and after.open.all_changes(before.open, (id, was, now) => {
+      earlier = if was is none { support_in(before, id) } else { opened(was)?.support }
+      now is none or rule(id, earlier, opened(now)?.support)
+    })
 }
 
 fn support_in(db: State, id: Str) -> Support? {

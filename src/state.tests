@@ -314,6 +314,31 @@ test "a take-back is never forgotten, or made for a neighbor" {
   })) == rule
 }
 
+test "neighbors' pledges and take-backs are kept from a letter's sending until it closes" {
+  var unsent = sample_state()
+  edit_water(edit unsent, it => { it.support.take_backs["cy"] = 2 })
+  var sent = copy unsent
+  force_send(edit sent, ["ann", "bo"])
+  var spoiled = copy sent
+  harm = each(0..5)
+  edit_open(edit spoiled, it => match harm {
+    0 => it.support.pledges.clear()
+    1 => it.support.pledges["cy"] = 3
+    2 => it.support.pledges["sam"] = 3
+    3 => it.support.take_backs.clear()
+    else => it.support.take_backs["cy"] = 3
+  })
+
+  rule = if harm < 3 {
+    "nobody makes, changes or drops a neighbor's pledge"
+  } else {
+    "a take-back is never forgotten, or made for a neighbor"
+  }
+
+  expect broken_at(0s, unsent, "bo", sent) == ""
+  for before in [unsent, sent] { expect broken_at(0s, before, "bo", spoiled) == rule }
+}
+
 test "every pledge is a current resident's, who has a name" {
   rule = "every pledge is a current resident's, who has a name"
   expect broken_by("sam", db => mark_removed(edit db, "cy")) == rule
@@ -335,26 +360,6 @@ test "every pledge is a current resident's, who has a name" {
   expect not may_all_supporters_sign(saved) and may_all_supporters_sign(sample_state())
   expect broken_in(saved, "bo", db => edit_water(edit db, it => { it.support.pledges["bo"] = 1 }))
     == rule
-}
-
-test "neighbors' pledges and take-backs are kept from a letter's sending until it closes" {
-  rule = "neighbors' pledges and take-backs are kept from a letter's sending until it closes"
-  var unsent = sample_state()
-  edit_water(edit unsent, it => { it.support.take_backs["cy"] = 2 })
-  var sent = copy unsent
-  force_send(edit sent, ["ann", "bo"])
-  var spoiled = copy sent
-  harm = each(0..5)
-  edit_open(edit spoiled, it => match harm {
-    0 => it.support.pledges.clear()
-    1 => it.support.pledges["cy"] = 3
-    2 => it.support.pledges["sam"] = 3
-    3 => it.support.take_backs.clear()
-    else => it.support.take_backs["cy"] = 3
-  })
-
-  expect broken_at(0s, unsent, "bo", sent) == ""
-  for before in [unsent, sent] { expect broken_at(0s, before, "bo", spoiled) == rule }
 }
 
 test "nobody pledges to a letter that has their name and lot" {
