@@ -12,6 +12,8 @@ import ./roles { Role }
 import ./roll { Identity, Person, Standing }
 import ./rules
 
+part state/settings, state/specs
+
 pub type State {
   pub people: store.Table<Text, Person> = store.Table(),                 // by account id
   pub unsent: store.Table<Text, Private<UnsentLetter>> = store.Table(),  // by letter id
@@ -81,60 +83,6 @@ pub fn State.has_name_on(self, letter_id: Str, person_id: Str) -> Bool {
 // Unsent letters, and the pledges to open ones, belong to the residents together.
 pub const all_residents = "residents"
 
-pub spec fn State.unsent_row(self, id: Str) -> UnsentLetter? { opened(@unsent.row(id)) }
-
-pub spec fn State.open_row(self, id: Str) -> OpenLetter? { opened(@open.row(id)) }
-
-pub spec fn State.is_open(self, id: Str, now: Moment) -> Bool {
-  @sent.has(id) and @open_row(id) is some(letter) and now < letter.closes_at
-}
-
-pub spec fn State.has_pledge(self, id: Str, person_id: Str) -> Bool {
-  @unsent_row(id)?.support.number_of(person_id) is not none
-    or @open_row(id)?.support.number_of(person_id) is not none
-}
-
-pub spec fn State.has_signature(self, id: Str, person_id: Str) -> Bool {
-  @sent.row(id)?.signatures.has(person_id) == true
-}
-
-// These two follow a letter from before its sending to after.
-pub spec fn State.wording_of(self, id: Str) -> Wording? {
-  if @sent.has(id) { @sent.row(id)?.wording } else { @unsent_row(id)?.wording }
-}
-
-pub spec fn State.support_for(self, id: Str) -> Support? {
-  if @sent.has(id) { @open_row(id)?.support } else { @unsent_row(id)?.support }
-}
-
-// It's unsent, or else it's open and they haven't signed it.
-pub spec fn State.awaits(self, person_id: Str, id: Str, now: Moment) -> Bool {
-  sent = @sent.row(id) else return @unsent.has(id)
-  @is_open(id, now) and not sent.signatures.has(person_id)
-}
-
-// A pledge by someone who has left, has no name or has signed already would swell the counts, and
-// its group couldn't sign.
-pub spec fn State.is_valid(self) -> Bool { @may_all_sign() and @has_erased_numbers() }
-
-spec fn State.may_all_sign(self) -> Bool {
-  (every letter_id: Text, person_id: Text {
-    if @unsent_row(letter_id)?.support.number_of(person_id) is not none { @may_sign(person_id) }
-  })
-    and (every letter_id: Text, person_id: Text {
-      if @open_row(letter_id)?.support.number_of(person_id) is not none { @may_sign(person_id) }
-    })
-}
-
-spec fn State.has_erased_numbers(self) -> Bool {
-  every letter_id: Text, person_id: Text {
-    @open_row(letter_id)?.support.number_of(person_id) is none
-      or not @has_signature(letter_id, person_id)
-  }
-}
-
-pub proof fn new_state_is_valid() { claim State {}.is_valid() }
-
 // Every letter that has a row for its pledges.
 pub fn State.ids_with_support(self) -> List<Text> { @unsent.all().keys() + @open.all().keys() }
 
@@ -156,16 +104,8 @@ pub fn State.put_open(edit self, id: Str, take letter: OpenLetter) {
   @open.put(id, Private(all_residents, letter))
 }
 
-pub spec fn State.message_row(self, letter_id: Str, place: Int) -> Message? {
-  opened(@messages.row((letter_id, place)))
-}
-
 pub fn State.add_message(edit self, letter_id: Str, take message: Message) {
   @messages.insert((letter_id, @messages.count_under(letter_id)), Private(letter_id, message))
-}
-
-pub spec fn State.can_spend(self, user_id: Str, kind: Addition, amount: Int, now: Moment) -> Bool {
-  allowance.after_adding(@spent.row((user_id, kind.name)), kind, amount, now) is not none
 }
 
 pub fn State.spend(edit self, user_id: Str, kind: Addition, amount: Int, now: Moment) {
@@ -180,17 +120,6 @@ pub fn State.spend(edit self, user_id: Str, kind: Addition, amount: Int, now: Mo
     )
 
   @spent.put((user_id, kind.name), total)
-}
-
-pub const database = saved_state.Database<State>.new()
-
-// People sign in with an email address that they've shown is theirs. Their session is in a cookie.
-pub const store_options: saved_state.Options = saved_state.Options {
-  members: members.Options {
-    token_transport: :cookie,
-    names: :confirmed_emails,
-    top_role: Role.steward.rank(),  // so that a steward who leaves can be removed by another
-  },
 }
 
 pub State is saved_state.Stored {
