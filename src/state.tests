@@ -155,7 +155,7 @@ fn first_broken(before: State, after: State, edit tx: saved_state.Tx) -> Text {
   if tx.broken_rule is some(rule) { "{rule.text()}" } else { "" }
 }
 
-// ## The rules
+// ## The roll
 
 test "only a steward lets someone in, or changes the roll" {
   rule = "only a steward lets someone in, or changes the roll"
@@ -259,6 +259,8 @@ test "whoever is removed or let back in isn't a steward" {
     == "whoever is removed or let back in isn't a steward"
 }
 
+// ## Letters
+
 test "only a resident posts a letter, and only its writer rewords or withdraws it" {
   rule = "only a resident posts a letter, and only its writer rewords or withdraws it"
   expect broken_by("bo", db => db.put_unsent("new", letter_by("bo", "Trees"))) == ""
@@ -279,6 +281,48 @@ test "a letter's wording is fixed once anyone pledges" {
   expect broken_by("ann", db => edit_water(edit db, it => { it.wording.topic = :rent })) == rule
   expect broken_by("ann", db => db.put_unsent("water", letter_by("ann", "Water"))) == rule
 }
+
+test "only new words or a new pledge are saved as activity, and with the time that they came" {
+  rule = "only new words or a new pledge are saved as activity, and with the time that they came"
+  now = Moment.epoch()
+
+  // Sam has no pledge, and Cy has one.
+  (user_id, time) = (each("sam", "cy"), each(now, now + 1ms))
+  broken = if user_id == "sam" and time == now { "" } else { rule }
+  expect broken_by(user_id, db => edit_water(edit db, it => {
+    it.support.pledges[user_id] = 7
+    it.stirred_at = time
+  })) == broken
+
+  expect broken_in(sent_state(), user_id, db => edit_open(edit db, it => {
+    it.support.pledges[user_id] = 7
+    it.last_pledged_at = time
+  })) == broken
+
+  stirred = UnsentLetter { ..letter_by("ann", "Rent"), stirred_at: now }
+  reworded = UnsentLetter { ..letter_by("ann", "Fees"), stirred_at: now }
+  expect broken_by("ann", db => db.put_unsent("rent", reworded)) == ""
+  expect broken_by("ann", db => db.put_unsent(each("rent", "new"), stirred)) == rule
+  expect broken_by("ann", db => edit_water(edit db, it => { it.posted_at += 1h })) == rule
+
+  var before = sample_state()
+  before.put_unsent("rent", stirred)
+  expect broken_in(before, "ann", db => db.put_unsent("rent", letter_by("ann", "Rent"))) == rule
+}
+
+test "only a steward takes a letter down, and that stays on record under their name" {
+  rule = "only a steward takes a letter down, and that stays on record under their name"
+  expect broken_by("sam", db => force_takedown(edit db, "sam")) == ""
+  expect broken_by("ann", db => force_takedown(edit db, "ann")) == rule
+  expect broken_by("sam", db => force_takedown(edit db, "ann")) == rule
+  expect broken_by("sam", db => db.unsent.remove("water")) != ""
+
+  var before = sample_state()
+  force_takedown(edit before, "sam")
+  expect broken_in(before, "sam", db => db.takedowns.remove("water")) == rule
+}
+
+// ## Pledges
 
 test "nobody makes, changes or drops a neighbor's pledge" {
   rule = "nobody makes, changes or drops a neighbor's pledge"
@@ -339,29 +383,6 @@ test "neighbors' pledges and take-backs are kept from a letter's sending until i
   for before in [unsent, sent] { expect broken_at(0s, before, "bo", spoiled) == rule }
 }
 
-test "every pledge is a current resident's, who has a name" {
-  rule = "every pledge is a current resident's, who has a name"
-  expect broken_by("sam", db => mark_removed(edit db, "cy")) == rule
-  expect broken_by("sam", db => {
-    mark_removed(edit db, "cy")
-    edit_water(edit db, it => _ = it.support.pledges.swap_remove("cy"))
-  }) == ""
-
-  expect broken_by("sam", db => rename(edit db, "cy", placeholder_name)) == rule
-
-  expect broken_in(sent_state(), "sam", db => mark_removed(edit db, "cy")) == rule
-  expect broken_in(sent_state(), "gil", db => edit_open(edit db, it => {
-    it.support.pledges["gil"] = 1
-  })) == rule
-
-  // A start tests the saved rows as if they had all just been added.
-  var saved = sample_state()
-  edit_water(edit saved, it => { it.support.pledges[each("gil", "wyn", "nobody")] = 1 })
-  expect not may_all_supporters_sign(saved) and may_all_supporters_sign(sample_state())
-  expect broken_in(saved, "bo", db => edit_water(edit db, it => { it.support.pledges["bo"] = 1 }))
-    == rule
-}
-
 test "nobody pledges to a letter that has their name and lot" {
   rule = "nobody pledges to a letter that has their name and lot"
   var before = sent_state()
@@ -377,6 +398,8 @@ test "nobody pledges to a letter that has their name and lot" {
     _ = it.support.pledges.swap_remove(user_id)
   })) == ""
 }
+
+// ## Signing
 
 test "a letter is open for just 30 days from its sending" {
   rule = "a letter is open for just 30 days from its sending"
@@ -397,41 +420,6 @@ test "a letter is open for just 30 days from its sending" {
   expect broken_in(closed, "bo", db => {
     db.put_open("water", OpenLetter { closes_at: Moment.epoch() + open_for, support: Support {} })
   }) == rule
-}
-
-test "a name appears only among as many signers as that person asked for" {
-  rule = "a name appears only among as many signers as that person asked for"
-  expect broken_by("bo", db => force_send(edit db, ["ann", "bo"])) == ""
-  expect broken_by("bo", db => force_send(edit db, ["bo"])) == rule
-  expect broken_by("bo", db => force_send(edit db, ["ann", "bo", "cy"])) == rule
-  expect broken_by("bo", db => force_send(edit db, ["ann", "bo", "cy", "sam"])) == rule
-  expect broken_by("bo", db => {
-    db = sent_state()
-    edit_sent(edit db, it => { it.signatures["bo"].name = "cy" })
-  }) == rule
-}
-
-test "every signer of a letter is named" {
-  var before = sample_state()
-  rename(edit before, "bo", placeholder_name)
-  expect broken_in(before, "ann", db => {
-    force_send(edit db, ["ann", "bo"])
-    edit_sent(edit db, it => { it.signatures["bo"].name = placeholder_name })
-  }) == "every signer of a letter is named"
-}
-
-test "one of the largest group sends a letter, word for word and with all their names" {
-  rule = "one of the largest group sends a letter, word for word and with all their names"
-  expect broken_by(each("cy", "sam", "gil"), db => force_send(edit db, ["ann", "bo"])) == rule
-  expect broken_by("bo", db => {
-    db = sent_state()
-    edit_sent(edit db, it => { it.wording.body = "Or else." })
-  }) == rule
-
-  // Once Cy would sign with three, two names are too few.
-  var before = sample_state()
-  edit_water(edit before, it => { it.support.pledges["cy"] = 3 })
-  expect broken_in(before, "bo", db => force_send(edit db, ["ann", "bo"])) == rule
 }
 
 test "a sent letter never changes, except to gain names" {
@@ -458,12 +446,47 @@ test "adding names changes nothing else about a letter" {
   }) == "a sent letter never changes, except to gain names"
 }
 
+test "every signer of a letter is named" {
+  var before = sample_state()
+  rename(edit before, "bo", placeholder_name)
+  expect broken_in(before, "ann", db => {
+    force_send(edit db, ["ann", "bo"])
+    edit_sent(edit db, it => { it.signatures["bo"].name = placeholder_name })
+  }) == "every signer of a letter is named"
+}
+
+test "a name appears only among as many signers as that person asked for" {
+  rule = "a name appears only among as many signers as that person asked for"
+  expect broken_by("bo", db => force_send(edit db, ["ann", "bo"])) == ""
+  expect broken_by("bo", db => force_send(edit db, ["bo"])) == rule
+  expect broken_by("bo", db => force_send(edit db, ["ann", "bo", "cy"])) == rule
+  expect broken_by("bo", db => force_send(edit db, ["ann", "bo", "cy", "sam"])) == rule
+  expect broken_by("bo", db => {
+    db = sent_state()
+    edit_sent(edit db, it => { it.signatures["bo"].name = "cy" })
+  }) == rule
+}
+
 test "a name is added only by a standing pledge whose number is then met" {
   rule = "a name appears only among as many signers as that person asked for"
   expect broken_in(ready_to_add(), "cy", db => force_add(edit db, ["cy", "sam"])) == ""
   expect broken_in(ready_to_add(), "cy", db => force_add(edit db, ["cy"])) == rule
   expect broken_in(ready_to_add(), "cy", db => force_add(edit db, ["cy", "sam", "di"])) == rule
   expect broken_in(sent_state(), each("cy", "sam"), db => force_add(edit db, ["cy", "sam"])) == rule
+}
+
+test "one of the largest group sends a letter, word for word and with all their names" {
+  rule = "one of the largest group sends a letter, word for word and with all their names"
+  expect broken_by(each("cy", "sam", "gil"), db => force_send(edit db, ["ann", "bo"])) == rule
+  expect broken_by("bo", db => {
+    db = sent_state()
+    edit_sent(edit db, it => { it.wording.body = "Or else." })
+  }) == rule
+
+  // Once Cy would sign with three, two names are too few.
+  var before = sample_state()
+  edit_water(edit before, it => { it.support.pledges["cy"] = 3 })
+  expect broken_in(before, "bo", db => force_send(edit db, ["ann", "bo"])) == rule
 }
 
 test "one of the largest group adds all their names, and only while the letter is open" {
@@ -478,48 +501,13 @@ test "one of the largest group adds all their names, and only while the letter i
   }
 }
 
-test "a signer's number is erased" {
-  rule = "a signer's number is erased"
+// ## Threads
 
-  // Without this correction, the rule about names and lots would refuse it first.
-  var corrected = sent_state()
-  rename(edit corrected, "bo", "robert")
-  expect broken_in(corrected, "bo", db => edit_open(edit db, it => {
-    it.support.pledges["bo"] = 2
-  })) == rule
-
-  expect broken_in(ready_to_add(), "cy", db => {
-    force_add(edit db, ["cy", "sam"])
-    db.open = ready_to_add().open
-  }) == rule
-}
-
-test "only new words or a new pledge are saved as activity, and with the time that they came" {
-  rule = "only new words or a new pledge are saved as activity, and with the time that they came"
-  now = Moment.epoch()
-
-  // Sam has no pledge, and Cy has one.
-  (user_id, time) = (each("sam", "cy"), each(now, now + 1ms))
-  broken = if user_id == "sam" and time == now { "" } else { rule }
-  expect broken_by(user_id, db => edit_water(edit db, it => {
-    it.support.pledges[user_id] = 7
-    it.stirred_at = time
-  })) == broken
-
-  expect broken_in(sent_state(), user_id, db => edit_open(edit db, it => {
-    it.support.pledges[user_id] = 7
-    it.last_pledged_at = time
-  })) == broken
-
-  stirred = UnsentLetter { ..letter_by("ann", "Rent"), stirred_at: now }
-  reworded = UnsentLetter { ..letter_by("ann", "Fees"), stirred_at: now }
-  expect broken_by("ann", db => db.put_unsent("rent", reworded)) == ""
-  expect broken_by("ann", db => db.put_unsent(each("rent", "new"), stirred)) == rule
-  expect broken_by("ann", db => edit_water(edit db, it => { it.posted_at += 1h })) == rule
-
-  var before = sample_state()
-  before.put_unsent("rent", stirred)
-  expect broken_in(before, "ann", db => db.put_unsent("rent", letter_by("ann", "Rent"))) == rule
+test "a message never changes" {
+  var before = sent_state()
+  before.add_message("water", said_by(:owner("gil")))
+  expect broken_in(before, "gil", db => db.messages.remove(("water", 0)))
+    == "a message never changes"
 }
 
 test "only a letter's signers and the owner write in its thread, each as themselves" {
@@ -541,23 +529,45 @@ test "only a letter's signers and the owner write in its thread, each as themsel
   expect broken_in(sent, outsider, db => db.add_message("water", said_by(:a_signer))) == rule
 }
 
-test "a message never changes" {
-  var before = sent_state()
-  before.add_message("water", said_by(:owner("gil")))
-  expect broken_in(before, "gil", db => db.messages.remove(("water", 0)))
-    == "a message never changes"
+// ## Invariants
+
+test "every pledge is a current resident's, who has a name" {
+  rule = "every pledge is a current resident's, who has a name"
+  expect broken_by("sam", db => mark_removed(edit db, "cy")) == rule
+  expect broken_by("sam", db => {
+    mark_removed(edit db, "cy")
+    edit_water(edit db, it => _ = it.support.pledges.swap_remove("cy"))
+  }) == ""
+
+  expect broken_by("sam", db => rename(edit db, "cy", placeholder_name)) == rule
+
+  expect broken_in(sent_state(), "sam", db => mark_removed(edit db, "cy")) == rule
+  expect broken_in(sent_state(), "gil", db => edit_open(edit db, it => {
+    it.support.pledges["gil"] = 1
+  })) == rule
+
+  // A start tests the saved rows as if they had all just been added.
+  var saved = sample_state()
+  edit_water(edit saved, it => { it.support.pledges[each("gil", "wyn", "nobody")] = 1 })
+  expect not may_all_supporters_sign(saved) and may_all_supporters_sign(sample_state())
+  expect broken_in(saved, "bo", db => edit_water(edit db, it => { it.support.pledges["bo"] = 1 }))
+    == rule
 }
 
-test "only a steward takes a letter down, and that stays on record under their name" {
-  rule = "only a steward takes a letter down, and that stays on record under their name"
-  expect broken_by("sam", db => force_takedown(edit db, "sam")) == ""
-  expect broken_by("ann", db => force_takedown(edit db, "ann")) == rule
-  expect broken_by("sam", db => force_takedown(edit db, "ann")) == rule
-  expect broken_by("sam", db => db.unsent.remove("water")) != ""
+test "a signer's number is erased" {
+  rule = "a signer's number is erased"
 
-  var before = sample_state()
-  force_takedown(edit before, "sam")
-  expect broken_in(before, "sam", db => db.takedowns.remove("water")) == rule
+  // Without this correction, the rule about names and lots would refuse it first.
+  var corrected = sent_state()
+  rename(edit corrected, "bo", "robert")
+  expect broken_in(corrected, "bo", db => edit_open(edit db, it => {
+    it.support.pledges["bo"] = 2
+  })) == rule
+
+  expect broken_in(ready_to_add(), "cy", db => {
+    force_add(edit db, ["cy", "sam"])
+    db.open = ready_to_add().open
+  }) == rule
 }
 
 // ## An earlier release's rows
