@@ -370,6 +370,7 @@ test "a resident pledges, sees their number met, raises it and takes it back"
     expect tab.is_visible("You'll sign if 4 do") and tab.has_text(css(".pledge"), "isn't met yet")
     expect tab.count(css(".house.lit")) == 0
     tab.click("Take it back")
+    expect tab.is_visible("Your pledge is gone.")
     expect tab.texts(css(".tally p")) == ["3 pledges, not enough yet"]
     expect tab.value("Signers needed, counting you") == ""
       and tab.has_text(css(".pledge"), "Choose how many signers there have to be")

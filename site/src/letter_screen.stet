@@ -7,10 +7,11 @@ import ../../src/board
 import ../../src/notice { Notice }
 import ../../src/threads
 import ../../src/writing
+import ./choice { choice_on }
 import ./layout { Shell }
 import ./open_panels { AddPanel, OpenPanel }
 import ./paper { Paper, day_of }
-import ./pledge_panel { choice_on, PledgePanel }
+import ./pledge_panel { PledgePanel }
 import ./send_panel { SendPanel }
 import ./sent_letter { Sent, SentTools }
 import ./takedown_views { TakeDownButton }
