@@ -1,6 +1,6 @@
 import calls { ExportCall }
 import tasks
-import test_tabs { css }
+import test_tabs { css, role }
 import server/scenarios { TestClient, anonymous, becomes_true, checkpoint, kill, start, wait }
 import ./board
 import ./helpers/accounts {
@@ -456,6 +456,24 @@ test "nothing is sent if the group shrinks while the sender is being asked"
     wait(each(0s, 15s))
     tab.click("Send it")
     expect names_on(ann, id) is none and tab.has_text(css("body"), "so nothing was sent")
+  })
+}
+
+test "a question about sending goes once a neighbor has sent it, even if they could now add names"
+    with scenarios, test_tabs {
+  play(() => {
+    id = post_letter(signed_in("admin"))
+    [ann, bo] = supporters(id, [1, 2]) else panic("two were asked for")
+    tab = bo.open_tab("/letters/{id}")
+    tab.click("Send to the owner")
+    tab.set_network(:offline)
+    make_pledge(bo, id, 3)
+    send_letter(ann, id)
+    make_pledge(bo, id, 2)
+    tab.set_network(:ok)
+    wait(1m)
+    expect tab.has_text(css("body"), "changed before you could answer")
+    expect not tab.is_visible(role(:button, "Send it")) and tab.is_visible("Add my name")
   })
 }
 

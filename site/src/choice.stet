@@ -55,5 +55,10 @@ fn own_pledge(my_number: Needed?, has_my_name: Bool) -> OwnPledge? {
 }
 
 pub fn Choice.terms(self) -> Terms {
-  Terms { id: @id, wording: @wording, my_number: @progress.my_number, my_take_backs: @progress.my_take_backs }
+  Terms {
+    id: @id,
+    wording: @wording,
+    my_number: @progress.my_number,
+    my_take_backs: @progress.my_take_backs,
+  }
 }

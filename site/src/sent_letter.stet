@@ -1,10 +1,13 @@
 // A letter that has been sent.
 import icons { Icon }
+import locale
 import ../../src/account { Me }
+import ../../src/gathering { Gathering }
 import ../../src/letter { Signature }
 import ../../src/signed { SignedLetter }
 import ../../src/threads { ShownMessage }
 import ./paper { Paper, day_of }
+import ./tally { Tally }
 import ./thread { Thread }
 import ./writing_screens { ReuseLink }
 
@@ -25,6 +28,15 @@ fn dateline(signed: SignedLetter) -> Text {
   sent: Text = "Sent {day_of(signed.sent_at)}"
   added_at = signed.last_added_at else return sent
   "{sent} · Names last added {day_of(added_at)}"
+}
+
+// What residents are shown while it's open. This isn't printed.
+pub view OpenPanel(gathering: Gathering) {
+  <div class="card stack gathering">
+    <h2>"Open for more names"</h2>
+    <p>"Until {locale.date_time(gathering.closes_at)}. The owner isn't shown these counts."</p>
+    <Tally progress={gathering.progress.value} is_sent={true}/>
+  </div>
 }
 
 pub view SentTools(signed: SignedLetter, is_open: Bool, me: Me) {
