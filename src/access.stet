@@ -13,6 +13,35 @@ import ./roll { Person, Standing }
 import ./signed { SignedLetter }
 import ./state { all_residents, State }
 
+const already_named = "Your name is already on this letter."
+
+// ## Who is calling
+
+// A caller who is a resident. Only this module can make one, so an export can't skip the check, or
+// ask as someone else.
+pub check Resident { pub readonly id: Text }
+
+// This comes before any letter is looked up, so its refusal tells the owner nothing.
+pub fn resident(db: State, user: User) -> Resident {
+  claim succeeds == (db.standing_of(user.id) == :resident)
+  claim if succeeds { result.id == user.id }
+
+  match db.standing_of(user.id) {
+    :resident => Resident { id: user.id }
+    :owner => fail calls.forbidden("Only residents can do that.")
+    :waiting | :removed => fail calls.forbidden("A steward has to let you in first.")
+  }
+}
+
+// A caller who has the steward's role, and is a resident too. Accounts and their roles are the
+// library's, and the roll is ours, so this doesn't count on the two agreeing.
+pub check Steward { pub readonly resident: Resident }
+
+pub fn steward(db: State, _staff: Staff, tx: Tx) -> Steward {
+  if db.standing_of(tx.user_id) != :resident { fail calls.forbidden("Only residents can do that.") }
+  Steward { resident: Resident { id: tx.user_id } }
+}
+
 // ## The roll
 
 // This is all that someone may see while they wait to be let in.
@@ -25,15 +54,6 @@ pub fn own_entry(db: State, user: User) -> Person {
 pub fn head_count(db: State, user: User, everyone: [members.Member], standing: Standing) -> Int {
   if db.standing_of(user.id) != :resident { return 0 }
   everyone.count(member => not member.invited and db.standing_of(member.id) == standing)
-}
-
-// A caller who has the steward's role, and is a resident too. Accounts and their roles are the
-// library's, and the roll is ours, so this doesn't count on the two agreeing.
-pub check Steward { pub readonly resident: Resident }
-
-pub fn steward(db: State, _staff: Staff, tx: Tx) -> Steward {
-  if db.standing_of(tx.user_id) != :resident { fail calls.forbidden("Only residents can do that.") }
-  Steward { resident: Resident { id: tx.user_id } }
 }
 
 pub fn check_may_list_accounts(db: State, staff: Staff) {
@@ -53,35 +73,21 @@ pub fn newcomer(db: State, steward: Steward, person_id: Str) -> Person {
   person
 }
 
+// Refuses a steward who would delete someone who has a pledge or a signature.
+pub fn check_never_took_part(db: State, steward: Steward, person_id: Str) {
+  claim if succeeds {
+    every id: Text {
+      not db.has_pledge(id, person_id) and not db.has_signature(id, person_id)
+    }
+  }
+
+  has_signed = db.sent.all().values().any(letter => letter.signatures.has(person_id))
+  has_pledged =
+    db.ids_with_support().any(id => support(db, steward.resident, id).pledges.has(person_id))
+  if has_signed or has_pledged { fail calls.invalid("They have already accepted.") }
+}
+
 // ## Unsent letters
-
-// A caller who is a resident. Only this module can make one, so an export can't skip the check, or
-// ask as someone else.
-pub check Resident { pub readonly id: Text }
-
-// This comes before any letter is looked up, so its refusal tells the owner nothing.
-pub fn resident(db: State, user: User) -> Resident {
-  claim succeeds == (db.standing_of(user.id) == :resident)
-  claim if succeeds { result.id == user.id }
-
-  match db.standing_of(user.id) {
-    :resident => Resident { id: user.id }
-    :owner => fail calls.forbidden("Only residents can do that.")
-    :waiting | :removed => fail calls.forbidden("A steward has to let you in first.")
-  }
-}
-
-const already_named = "Your name is already on this letter."
-
-pub fn check_may_pledge(db: State, supporter: Resident, id: Str) {
-  claim succeeds == (db.may_sign(supporter.id) and not db.has_name_on(id, supporter.id))
-
-  if not db.may_sign(supporter.id) {
-    fail calls.invalid("Put in your own name under People before you pledge.")
-  }
-
-  if db.has_name_on(id, supporter.id) { fail calls.invalid(already_named) }
-}
 
 // This is the only way into an unsent letter's row.
 pub fn find_unsent(db: State, _resident: Resident, id: Str) -> UnsentLetter? {
@@ -113,10 +119,6 @@ pub fn notices(db: State, user: User) -> List<Notice> {
   db.unsent.all().keys().map(id => notice(db, user, id) else panic("it has just been listed"))
 }
 
-pub fn takedowns(db: State, user: User) -> List<Takedown> {
-  if db.standing_of(user.id) is :resident { db.takedowns.all().values() } else { [] }
-}
-
 pub fn own_letter(db: State, writer: Resident, id: Str) -> UnsentLetter {
   letter = unsent(db, writer, id)
   if letter.writer_id != writer.id {
@@ -126,25 +128,10 @@ pub fn own_letter(db: State, writer: Resident, id: Str) -> UnsentLetter {
   letter
 }
 
-pub fn check_never_took_part(db: State, steward: Steward, person_id: Str) {
-  claim if succeeds {
-    every id: Text {
-      not db.has_pledge(id, person_id) and not db.has_signature(id, person_id)
-    }
-  }
+// ## Takedowns
 
-  has_signed = db.sent.all().values().any(letter => letter.signatures.has(person_id))
-  has_pledged =
-    db.ids_with_support().any(id => support(db, steward.resident, id).pledges.has(person_id))
-  if has_signed or has_pledged { fail calls.invalid("They have already accepted.") }
-}
-
-pub fn check_may_send(sender: Resident, group: Pledges) {
-  claim succeeds == group.has(sender.id)
-
-  if not group.has(sender.id) {
-    fail calls.forbidden("Only someone whose number is met can send this letter.")
-  }
+pub fn takedowns(db: State, user: User) -> List<Takedown> {
+  if db.standing_of(user.id) is :resident { db.takedowns.all().values() } else { [] }
 }
 
 // ## Sent letters
@@ -204,14 +191,6 @@ pub fn open_letter(
   fail calls.invalid("This letter has closed, and takes no more pledges or names.")
 }
 
-pub fn check_may_add(adder: Resident, group: Pledges) {
-  claim succeeds == group.has(adder.id)
-
-  if not group.has(adder.id) {
-    fail calls.forbidden("Only someone whose number is met can add names to this letter.")
-  }
-}
-
 pub fn gathering(db: State, user: User, id: Str, now: Moment) -> Gathering? {
   // Only residents are shown it, and only until the letter closes, whether or not it's erased yet.
   claim (result is not none) == (db.standing_of(user.id) == :resident and db.is_open(id, now))
@@ -235,6 +214,16 @@ pub fn gatherings(db: State, user: User, now: Moment) -> List<Gathering?> {
 
 // ## Pledges, before sending and after
 
+pub fn check_may_pledge(db: State, supporter: Resident, id: Str) {
+  claim succeeds == (db.may_sign(supporter.id) and not db.has_name_on(id, supporter.id))
+
+  if not db.may_sign(supporter.id) {
+    fail calls.invalid("Put in your own name under People before you pledge.")
+  }
+
+  if db.has_name_on(id, supporter.id) { fail calls.invalid(already_named) }
+}
+
 // The words and the pledges of a letter that this resident could still sign.
 pub fn letter_to_pledge(db: State, resident: Resident, id: Str, now: Moment) -> (Wording, Support) {
   if db.sent.has(id) {
@@ -252,6 +241,24 @@ pub fn support(db: State, resident: Resident, id: Str) -> Support {
     (false, some(letter), none) => letter.support
     (true, none, some(letter)) => letter.support
     else => panic("sending a letter swaps its unsent row for an open one")
+  }
+}
+
+// ## Signing
+
+pub fn check_may_send(sender: Resident, group: Pledges) {
+  claim succeeds == group.has(sender.id)
+
+  if not group.has(sender.id) {
+    fail calls.forbidden("Only someone whose number is met can send this letter.")
+  }
+}
+
+pub fn check_may_add(adder: Resident, group: Pledges) {
+  claim succeeds == group.has(adder.id)
+
+  if not group.has(adder.id) {
+    fail calls.forbidden("Only someone whose number is met can add names to this letter.")
   }
 }
 

@@ -3,16 +3,16 @@
 
 // Letters are counted as they're posted, so that nothing stops a group from sending one. Messages
 // are measured in bytes, and a short one still sends mail, so it counts as `least`.
-pub table Addition | per_day: Int | least: Int | verb: Str {
-  letters          | 20           | 1          | "post"
-  messages         | 100_000      | 2_000      | "send"
+pub table Allowance | per_day: Int | least: Int | verb: Str {
+  letters           | 20           | 1          | "post"
+  messages          | 100_000      | 2_000      | "send"
 }
 
-// The day starts with their first addition.
+// The day starts with the first that they add.
 pub data Spent { since: Moment, amount: Int } where amount >= 0
 
 // Returns what they'd have spent after adding this amount, or none if that's too much.
-pub fn after_adding(spent: Spent?, kind: Addition, amount: Int, now: Moment) -> Spent? {
+pub fn after_adding(spent: Spent?, kind: Allowance, amount: Int, now: Moment) -> Spent? {
   claim if result is some(total) { amount <= total.amount <= kind.per_day }
 
   // Whatever fits in what's left is allowed.

@@ -104,7 +104,7 @@ Invitation is backend.Change {
       )
     }
 
-    put_entry(edit db, member.id, @person)
+    put_unless_namesake(edit db, member.id, @person)
   }
 }
 
@@ -145,14 +145,14 @@ export mutation set_removed(staff: Staff, edit db: State, edit tx: Tx, id: Text,
 
   // Someone whom an earlier release removed may still have the role as they come back.
   if is_removed != person.is_removed { set_role(staff, edit db, edit tx, id, :member) }
-  change_entry(edit db, edit tx, steward, id, Person { ..person, is_removed })
+  change_and_mail(edit db, edit tx, steward, id, Person { ..person, is_removed })
   if is_removed { pledging.erase_pledges_by(edit db, steward, id) }
 }
 
 // This is the only time that a side is chosen for someone who asked to join.
 export mutation let_in(staff: Staff, edit db: State, edit tx: Tx, id: Text, side: Side) {
   newcomer = access.newcomer(db, access.steward(db, staff, tx), id)
-  put_entry(edit db, id, Person { ..newcomer, side })
+  put_unless_namesake(edit db, id, Person { ..newcomer, side })
 }
 
 // This deletes their account, so they can ask again if it was a mistake.
@@ -202,7 +202,7 @@ export mutation correct(
   var details = change.over(Details { name: person.name, lot: person.lot })
   check_is_named(details.name)
   details.lot = roll.tidy_lot(details.lot)
-  change_entry(edit db, edit tx, steward, id, Person {
+  change_and_mail(edit db, edit tx, steward, id, Person {
     ..person,
     name: details.name,
     lot: details.lot,
@@ -211,15 +211,16 @@ export mutation correct(
   details
 }
 
-// A resident is told of whatever a steward changes in their entry.
-fn change_entry(edit db: State, edit tx: Tx, steward: access.Steward, id: Str, changed: Person) {
+// A resident is told of whatever a steward changes in their entry. If the change is refused, the
+// mail is dropped with it.
+fn change_and_mail(edit db: State, edit tx: Tx, steward: access.Steward, id: Str, changed: Person) {
   steward_name = access.entry(db, steward, steward.resident.id).name
   roll_news.tell(edit tx, steward_name, id, access.entry(db, steward, id), changed)
-  put_entry(edit db, id, changed)
+  put_unless_namesake(edit db, id, changed)
 }
 
 // Someone with two accounts would count as two neighbors.
-fn put_entry(edit db: State, id: Str, person: Person) {
+fn put_unless_namesake(edit db: State, id: Str, person: Person) {
   // Only the roll decides this, or a refusal could tell a steward who has pledged.
   claim succeeds == old (roll.new_namesake(db.people, id, db.people.row(id), person) is none)
 

@@ -528,13 +528,13 @@ test "of two who matched under an earlier release, either can be kept, corrected
   var db = sample_state()
   for id in ["first", "second"] { db.people.put(id, bo) }
   id = each("first", "second")
-  for kept in [bo, Person { ..bo, name: "BO DAY" }] { put_entry(edit db, id, kept) }
-  put_entry(
+  for kept in [bo, Person { ..bo, name: "BO DAY" }] { put_unless_namesake(edit db, id, kept) }
+  put_unless_namesake(
     edit db,
     id,
     each(Person { ..bo, name: "Bo Day Jr." }, Person { ..bo, is_removed: true }),
   )
-  expect put_entry(edit db, id, bo) fails e and e.message == bo_is_taken
+  expect put_unless_namesake(edit db, id, bo) fails e and e.message == bo_is_taken
 }
 
 test "a new address in the settings adds a steward, though the first has yet to put in their name"

@@ -6,7 +6,7 @@ import server/private_rows { Private }
 import server/saved_state
 import server/store
 import ../share/groups { Pledges }
-import ./allowance { Addition, Spent }
+import ./allowance { Allowance, Spent }
 import ./letter {
   open_for, OpenLetter, SentLetter, Signature, Support, Takedown, UnsentLetter, Wording,
 }
@@ -31,7 +31,7 @@ pub type State {
   // owner. Only `add_message` writes here.
   pub readonly messages: store.Table<(Text, Int), Private<Message>> = store.Table(),
 
-  // By account id and kind of addition. Saving this would show who wrote an unnamed message.
+  // By account id and allowance. Saving this would show who wrote an unnamed message.
   spent: store.Table<(Text, Text), Spent, store.Unsaved> = store.Table(),
 }
 
@@ -112,7 +112,7 @@ pub fn State.add_message(edit self, letter_id: Str, take message: Message) {
   @messages.insert((letter_id, @messages.count_under(letter_id)), Private(letter_id, message))
 }
 
-pub fn State.spend(edit self, user_id: Str, kind: Addition, amount: Int, now: Moment) {
+pub fn State.spend(edit self, user_id: Str, kind: Allowance, amount: Int, now: Moment) {
   claim succeeds == old @can_spend(user_id, kind, amount, now)
 
   // Nobody uses up a neighbor's allowance.

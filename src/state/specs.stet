@@ -43,7 +43,7 @@ pub spec fn State.awaits(self, person_id: Str, id: Str, now: Moment) -> Bool {
 
 // ## Allowances
 
-pub spec fn State.can_spend(self, user_id: Str, kind: Addition, amount: Int, now: Moment) -> Bool {
+pub spec fn State.can_spend(self, user_id: Str, kind: Allowance, amount: Int, now: Moment) -> Bool {
   allowance.after_adding(@spent.row((user_id, kind.name)), kind, amount, now) is not none
 }
 
