@@ -1,12 +1,9 @@
 // Email that tells the owner and the signers to come and look. Others may read a mailbox, so
 // there's never mail about an unsent letter, and none has a name, a subject or a message's text.
-import error
 import json { Json }
-import smtp
 import server/backend { Tx }
 import server/jobs
-import server/mail
-import ./mail_settings
+import ./delivery
 import ./mail_settings { Mailer }
 import ./state { database, State }
 
@@ -56,28 +53,14 @@ pub fn tell(db: State, edit tx: Tx, person_ids: [Text], letter_id: Str, event: E
 // Sends the news until the server stops. `account_mail` logs what's wrong with the settings.
 pub fn send_all() {
   mailer = mail_settings.mailer() catch _ { return }
-  site_url = mail_settings.site_url() catch _ { return }
-  NewsQueue {}.run_calls(database, :one_peer, job => send_one(mailer, site_url, job))
+  NewsQueue {}.run_calls(database, :one_peer, job => send_one(mailer, job))
 }
 
-fn send_one(mailer: Mailer, site_url: Href, job: jobs.Job<News>) {
+fn send_one(mailer: Mailer, job: jobs.Job<News>) {
   member = database.members().get(job.value.person_id) else return
   if member.disabled { return }
-  link: Href = "{site_url}/letters/{job.value.letter_id}"
+  link: Href = "{mailer.site_url}/letters/{job.value.letter_id}"
   subject = job.value.event.subject
   text: Text = "{subject}. Sign in to read it:\n\n{link}\n"
-  deliver(mailer, job.idempotency_key, member.name, subject, text)
-}
-
-// If this fails, its job is tried again.
-pub fn deliver(mailer: Mailer, key: Str, to: Str, subject: Str, text: Str) {
-  address = smtp.Address.parse_international(to) else fail jobs.give_up(error.other("bad address"))
-  message = smtp.Mail {
-    sender: smtp.Mailbox { name: "", address: mailer.sender },
-    to: [smtp.Mailbox { name: "", address }],
-    subject,
-    text,
-  }
-
-  with mail.Transport = mailer.relay { jobs.require_sent(mail.try_send(key, message)) }
+  delivery.send_to_member(mailer, job.idempotency_key, member, subject, text)
 }

@@ -3,9 +3,8 @@
 import json { Json }
 import server/backend { Tx }
 import server/jobs
-import ./mail_settings
+import ./delivery
 import ./mail_settings { Mailer }
-import ./news
 import ./roll { listing_text, Person }
 import ./state { database }
 
@@ -53,23 +52,28 @@ fn change_to_tell(was: Person, now: Person) -> Change? {
 // Sends the mail until the server stops. `account_mail` logs what's wrong with the settings.
 pub fn send_all() {
   mailer = mail_settings.mailer() catch _ { return }
-  site_url = mail_settings.site_url() catch _ { return }
 
-  // Otherwise "let back in" could overtake "removed".
+  // This keeps "let back in" from overtaking "removed", unless the relay puts that one off.
   one_at_a_time = jobs.Options { max_concurrent_per_owner: 1 }
   RollNewsQueue {}.run_calls(
     database,
     :one_peer,
-    job => send_one(mailer, site_url, job),
+    job => send_one(mailer, job),
     options: one_at_a_time,
   )
 }
 
 // Unlike news of a letter, this goes to someone who has been removed too.
-fn send_one(mailer: Mailer, site_url: Href, job: jobs.Job<RollNews>) {
+fn send_one(mailer: Mailer, job: jobs.Job<RollNews>) {
   member = database.members().get(job.value.person_id) else return
   (subject, text) = words_for(job.value.steward_name, job.value.change)
-  news.deliver(mailer, job.idempotency_key, member.name, subject, "{text}\n\n{site_url}\n")
+  delivery.send_to_member(
+    mailer,
+    job.idempotency_key,
+    member,
+    subject,
+    "{text}\n\n{mailer.site_url}\n",
+  )
 }
 
 fn words_for(steward_name: Str, change: Change) -> (Text, Text) {
