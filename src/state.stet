@@ -162,7 +162,7 @@ pub State is saved_state.Stored {
 }
 
 // The rules have to look inside private rows, and can't show them to anyone.
-fn opened<T: Copy + Owned>(row: Private<T>?) -> T? {
+fn opened<T>(row: Private<T>?) -> read T? {
   stored = try row
-  copy try stored.read(private_rows.read_as(stored.owner))
+  stored.read(private_rows.read_as(stored.owner))
 }

@@ -78,13 +78,13 @@ fn mark_removed(edit db: State, id: Str) {
 }
 
 fn edit_water(edit db: State, make_edit: fn(edit UnsentLetter)) {
-  var letter = opened(db.unsent.get("water")) else panic("it's in the sample")
+  var letter = copy opened(db.unsent.get("water")) else panic("it's in the sample")
   make_edit(edit letter)
   db.put_unsent("water", letter)
 }
 
 fn edit_open(edit db: State, make_edit: fn(edit OpenLetter)) {
-  var letter = opened(db.open.get("water")) else panic("it has been sent")
+  var letter = copy opened(db.open.get("water")) else panic("it has been sent")
   make_edit(edit letter)
   db.put_open("water", letter)
 }
