@@ -54,6 +54,7 @@ export mutation pledge(user: User, edit db: State, now: Now, seen: Seen<Terms>, 
   )
 
   support.pledges[supporter.id] = needed
+  prove support.pledges.has(supporter.id)  // for the rule that only a new pledge is activity
   put_support(
     edit db,
     supporter,
@@ -97,10 +98,17 @@ pub fn erase_pledges_by(edit db: State, steward: access.Steward, leaver_id: Str)
     invariant every i in 0..done { not db.has_pledge(ids[i], leaver_id) }
     invariant every other: Text { differs_only_by(leaver_id, other, old db, db) }
 
-    var support = access.support(db, steward.resident, id)
-    if support.pledges.swap_remove(leaver_id) is not none {
-      put_support(edit db, steward.resident, id, support)
-    }
+    erase_pledge(edit db, steward, id, leaver_id)
+  }
+}
+
+fn erase_pledge(edit db: State, steward: access.Steward, id: Str, leaver_id: Str) {
+  claim touches_only(id, old db, db) and identical(db.people, old db.people)
+  claim differs_only_by(leaver_id, id, old db, db) and not db.has_pledge(id, leaver_id)
+
+  var support = access.support(db, steward.resident, id)
+  if support.pledges.swap_remove(leaver_id) is not none {
+    put_support(edit db, steward.resident, id, support)
   }
 }
 

@@ -176,6 +176,7 @@ pub fn neighbor_learns_only_counts(
   spec was = db
   db.put_unsent(id, other)
   prove identical(db.unsent.entries().map(row => row.0), was.unsent.entries().map(row => row.0))
+  prove identical(Notice(id, letter, user.id), Notice(id, other, user.id))
   proof notices_look_alike(was, db, user, id)
   after = reply_to(query, db, user, staff, inputs)
   proof_only(identical(before, after))

@@ -157,7 +157,17 @@ pub State is saved_state.Stored {
   // These are true of the rows themselves. A release also tests them on the rows that it starts
   // with, such as a backup's.
   fn invariants(before: State, after: State, edit checks: saved_state.Checks) {
-    keep_invariants(before, after, edit checks)
+    // Rule 8.
+    only_signers = leaves_only_signers(before, after)
+    checks.guard_rule("every pledge is a current resident's, who has a name", only_signers)
+
+    // So the proofs may count on valid rows, whichever release saved them.
+    prove if only_signers and before.people.size() == 0 { after.may_all_sign() }
+    proved require if before.is_valid() and checks.have_passed() { after.may_all_sign() }
+
+    // Rule 11, since a signer who still had a pledge could be named again.
+    checks.guard_rule("a signer's number is erased", leaves_no_pledge_by_signer(before, after))
+    proved require if before.is_valid() and checks.have_passed() { after.has_erased_numbers() }
   }
 }
 

@@ -1,39 +1,21 @@
-// What's true of the pledges in every saved row, whichever build saved it. These keep parts of
-// rules 8 and 11 of NOTES.md.
+// What `State.invariants` asks of the pledges in every saved row, whichever build saved it.
 part of state
 
-inline fn keep_invariants(before: State, after: State, edit checks: saved_state.Checks) {
-  State { people, unsent, sent, open, .. } = after
+// It's enough to read the letters that changed, unless someone can no longer sign or this is a
+// start.
+inline fn leaves_only_signers(before: State, after: State) -> Bool {
+  State { people, unsent, open, .. } = after
 
-  // Rule 8. It's enough to read the letters that changed, unless someone can no longer sign or this
-  // is a start.
   all_still_sign = people.all_changes(before.people, (_, was, now) => not loses_signature(was, now))
-  only_signers = if all_still_sign and before.people.size() > 0 {
-    unsent.all_changes(before.unsent, (_, _, now) => has_only_signers(opened(now)?.support, after))
-      and open.all_changes(
-        before.open,
-        (_, _, now) => has_only_signers(opened(now)?.support, after),
-      )
-  } else {
-    may_all_supporters_sign(after)
-  }
+  if not all_still_sign or before.people.size() == 0 { return may_all_supporters_sign(after) }
+  unsent.all_changes(before.unsent, (_, _, now) => has_only_signers(opened(now)?.support, after))
+    and open.all_changes(before.open, (_, _, now) => has_only_signers(opened(now)?.support, after))
+}
 
-  checks.guard_rule("every pledge is a current resident's, who has a name", only_signers)
-
-  // So the proofs may count on valid rows, whichever release saved them.
-  prove if only_signers and before.people.size() == 0 { after.may_all_sign() }
-  proved require if before.is_valid() and checks.have_passed() { after.may_all_sign() }
-
-  // Rule 11, since a signer who still had a pledge could be named again.
-  only_unnamed = if before.people.size() > 0 {
-    open.all_changes(before.open, (id, _, _) => is_free_of_signers(after, id))
-      and sent.all_changes(before.sent, (id, _, _) => is_free_of_signers(after, id))
-  } else {
-    are_all_free_of_signers(after)
-  }
-
-  checks.guard_rule("a signer's number is erased", only_unnamed)
-  proved require if before.is_valid() and checks.have_passed() { after.has_erased_numbers() }
+inline fn leaves_no_pledge_by_signer(before: State, after: State) -> Bool {
+  if before.people.size() == 0 { return are_all_free_of_signers(after) }
+  after.open.all_changes(before.open, (id, _, _) => is_free_of_signers(after, id))
+    and after.sent.all_changes(before.sent, (id, _, _) => is_free_of_signers(after, id))
 }
 
 fn loses_signature(was: Person?, now: Person?) -> Bool {

@@ -1,5 +1,5 @@
 // What may happen to pledges and take-backs, before a letter is sent and after. These keep rules 6
-// to 8 of NOTES.md, along with invariants.stet.
+// to 8 of NOTES.md, along with `State.invariants`.
 part of state
 
 inline fn keep_pledge_rules(before: State, after: State, edit tx: saved_state.Tx) {
