@@ -35,7 +35,7 @@ For a hosting service, run `stet release --verify --target x86_64-linux-gnu` and
 - ADMIN_EMAIL and ADMIN_PASSWORD add the first steward, who has to be a resident. Use their own address, since its mail can reset the password. Any steward can demote or remove another, and if none can sign in, a new address adds one.
 - SMTP is the mail relay's HOST:PORT, and SMTP_LOGIN is user:password@HOST if it needs a login. MAIL_FROM is the sender's address, and SITE_URL is where a mail's links lead.
 
-Take a backup before you deploy a new build. It opens what older builds saved, but an older one may refuse what it saves. It won't start on data that has a pledge by someone who has already signed that letter, who isn't a resident, or who is still called "Steward". For the last, put in their name on the build that's running, and deploy again.
+Take a backup before you deploy a new build. It opens what older builds saved, but an older one may refuse what it saves, and a tab that was left open may ask to be reloaded. A new build won't start on data that has a pledge by someone who has already signed that letter, who isn't a resident, or who is still called "Steward". For the last, put in their name on the build that's running, and deploy again.
 
 ## Known limits
 These are known, and haven't been fixed.

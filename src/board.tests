@@ -28,7 +28,7 @@ test "every resident sees an open letter's counts and their own pledge, and nobo
   })
 }
 
-test "a reply has the counts and the reader's own part where a tab from an older build looks"
+test "a reply has the counts and the reader's own part beside the letter's other fields"
     with scenarios {
   play(() => {
     cy = sent_matter().cy

@@ -1,7 +1,6 @@
 // How a letter's pledges stand, as one resident sees them, before its sending or while it's open.
 // This has no field that could hold anyone else's name or number. A notice and a gathering hold it
-// `Flat`, so that a reply has these fields beside theirs, where a tab from an older build expects
-// them.
+// `Flat`, which puts these fields beside their own in a reply.
 import ../share/groups { Needed }
 import ./letter { Support }
 
