@@ -3,7 +3,7 @@
 ## Rules that must always hold
 
 ### The roll
-1. Each person may see and do only what this table gives them. Stewards are trusted, so one alone may do all that's in their row.
+1. This table says who may see and do what. Stewards are trusted, so one alone may do all that's in their row.
 
    | Who | May see | May do |
    |-|-|-|

@@ -2,7 +2,7 @@
 
 This is a board on which the residents of a mobile home park raise matters with its owner, without anyone having to go first.
 
-A resident posts a letter, which the neighbors see without a name and the owner doesn't see at all. Each supporter *pledges* a private number, which is how many signers there must be, counting them, before they're named. A letter's *group* is the largest set of supporters whose numbers are all met together, counting any names that are already on it. Residents see only *two counts*: how many have pledged and aren't yet named, and how many are in the group.
+A resident posts a letter, which the neighbors see without a name and the owner doesn't see at all. Each supporter *pledges* a private number, which is how many signers there must be, counting them, before they're named. A letter's *group* is the largest set of supporters whose numbers are all met together, counting any names that are already on it. In place of the supporters' names, residents see *two counts*: how many have pledged and aren't yet named, and how many are in the group.
 
 Anyone in the group can send the letter with all of the group's names, which opens a thread between those signers and the owner. The letter then stays *open* for 30 days, in which others can pledge and add their names in the same way.
 
@@ -63,7 +63,7 @@ These are known, and haven't been fixed.
 - One account can add about 440 KB a day to what everyone's board loads, by sending the longest letters alone, and a sent letter can't be taken down.
 
 ## What's proved
-`stet prove` shows that what's in this section holds for every input, within the bounds that it ends with.
+`stet prove` shows that what's in this section holds for every input. The last part says where that stops.
 
 ### Every change keeps these rules
 They hold for every change that the server can make, including any that's added later. The server also checks them as it makes each change, and saves nothing if one is broken.
@@ -90,7 +90,7 @@ These don't cover code that's added later and doesn't use those functions.
 
 **The roll.** The check for a matching name and lot goes by the roll alone, and never by pledges. Turning several people away takes off the roll just those who were chosen and are still waiting. Only a resident can be made a steward from the People screen, and no other code of ours gives a role, apart from the first steward's.
 
-**Letters.** An unsent letter's last activity is the latest of its posting, its rewording and its new pledges. A sent letter's is the latest of its sending, its added names and the messages that it's given. The page's sort puts the latest activity first, and keeps every letter, once.
+**Letters.** An unsent letter's last activity is the latest of its posting, its rewording and its new pledges. A sent letter's is the latest of its sending, its added names and its messages, though that the right messages are looked at is only tested. The page's sort puts the latest activity first, and keeps every letter, once.
 
 **Pledges.** Posting a letter isn't a pledge. A pledge is saved with the number that the server was sent, on that letter alone, and adds no name by itself. It's refused if its screen was drawn before its maker's latest take-back. It's accepted if its screen has the letter's words and its maker's own part up to date, whatever the neighbors have done, so long as its maker could still sign and the letter doesn't have their name and lot. A resident can always take a pledge back while the letter is unsent, or is open and their account hasn't signed it. At any other time, pledges and take-backs are refused. Only residents are given a sent letter's counts, and only before its closing time.
 
@@ -108,7 +108,7 @@ These don't cover code that's added later and doesn't use those functions.
 
 ## What's only tested
 - **The page.** All that it draws is only tested, and so is that it sends what the person saw and chose. That includes that a second tap after a take-back makes no pledge, that a steward can read a newcomer's whole address on a phone, that a writer is warned of their own name or lot, and that no title or address has an unsent letter's words. What a printed copy leaves out was only checked by hand.
-- **Counts, names and times.** Tests check that the two counts are right, that capitals and extra spaces are ignored in names and lots, how signatures are ordered, and that a letter closes after 720 hours and its pledges are then erased. They also check that each list is sorted, by the right messages and pledges, and how ties fall.
+- **Counts, names and times.** Tests check that the two counts are right, that capitals and extra spaces are ignored in names and lots, how signatures are ordered, and that a letter closes after 720 hours and its pledges are then erased. They also check that both lists use the page's sort, that an open letter's pledges count in it, and how ties fall.
 - **The other secrets.** No email gives a secret away, and nor do residents' and stewards' mutations, or the calls for joining and passwords. The owner can't tell who sent a letter, added names or wrote an unnamed message. For the calls, src/access.tests plays each scene with and without the secret, and compares the replies.
 - **That the rest works.** What's allowed succeeds, and is saved once, through races, lost replies and crashes. Pledging, signing, the order of the lists and what stewards do to the roll are compared with plain models. Accounts, who is mailed and when, and the daily limits on letters and messages are tested too.
 - **Older data.** A test starts the server on a folder that an older build saved. Others check that a letter which was sent before letters stayed open is closed, and that a rewording or a pledge with no saved time isn't activity.
